@@ -1,0 +1,39 @@
+// These tests run the real main on a simulated network, disk and clock.
+import server/scenarios { power_loss, set_disk_fault, start, write_bytes }
+
+with scenarios
+
+fn with_server(scenario: fn()) {
+  scenarios.run(main, settings: ["--listen", "127.0.0.1:8090"], scenario)
+}
+
+// Sends a line on the named connection, which stays open, and returns what comes back.
+fn send(connection: Str, line: Str) -> Text {
+  write_bytes(connection, "{line}\n", 10s).bytes().utf8_lossy().trim_end()
+}
+
+test "nodes survive a power failure" {
+  with_server(() => {
+    expect send("before", "node n1 100 2000") == "OK node n1"
+    power_loss()
+    start([])
+    expect send("after", "nodes") == "  n1 processing 100 network 2000\nOK nodes 1"
+  })
+}
+
+test "a change that can't be saved is reported, and isn't seen" {
+  with_server(() => {
+    set_disk_fault(:full)
+    expect send("ann", "node n1 1 1") == "ERR not-saved nothing was changed, so try again later"
+    expect send("ann", "nodes") == "OK nodes 0"
+  })
+}
+
+test "a typing mistake leaves the session open, and quit or an endless line ends it" {
+  with_server(() => {
+    expect send("ann", "\r\nnodez\r") == "ERR unknown-command try help"
+    reply = write_bytes("ann", "quit\nnodes\n", 1s)
+    expect reply.bytes() == "OK goodbye\n" and reply.is_closed()
+    expect send("bo", "x".repeat(9_000)) == "ERR too-long a line can have 8192 bytes"
+  })
+}
