@@ -1,10 +1,11 @@
 // These tests run the real main on a simulated network, disk and clock.
-import server/scenarios { power_loss, set_disk_fault, start, write_bytes }
+import server/scenarios { power_loss, set_disk_fault, start, wait, write_bytes }
 
 with scenarios
 
 fn with_server(scenario: fn()) {
-  scenarios.run(main, settings: ["--listen", "127.0.0.1:8090"], scenario)
+  operators = "OPERATORS=ann:ann-0123456789abcdef,bo:bo-0123456789abcdef"
+  scenarios.run(main, settings: [operators, "--listen", "127.0.0.1:8090"], scenario)
 }
 
 // Sends a line on the named connection, which stays open, and returns what comes back.
@@ -12,17 +13,47 @@ fn send(connection: Str, line: Str) -> Text {
   write_bytes(connection, "{line}\n", 10s).bytes().utf8_lossy().trim_end()
 }
 
+fn sign_in(connection: Str, operator: Str) {
+  expect send(connection, "login {operator}-0123456789abcdef") == "OK hello {operator}"
+}
+
+test "without a valid token, the connection is closed and nothing is run" {
+  with_server(() => {
+    for (line, error) in [
+      ("nodes", "ERR usage login TOKEN\n"),
+      ("login eve-0123456789abcdef", "ERR denied no operator has that token\n"),
+    ] {
+      reply = write_bytes(line, "{line}\nnode n1 1 1\n", 1s)
+      expect reply.bytes() == error and reply.is_closed()
+    }
+
+    sign_in("ann", "ann")
+    expect send("ann", "nodes") == "OK nodes 0"
+  })
+}
+
+test "an operator may stay silent for hours" {
+  with_server(() => {
+    sign_in("ann", "ann")
+    wait(12h)
+    expect send("ann", "nodes") == "OK nodes 0"
+  })
+}
+
 test "nodes survive a power failure" {
   with_server(() => {
+    sign_in("before", "ann")
     expect send("before", "node n1 100 2000") == "OK node n1"
     power_loss()
     start([])
+    sign_in("after", "ann")
     expect send("after", "nodes") == "  n1 processing 100 network 2000\nOK nodes 1"
   })
 }
 
 test "a change that can't be saved is reported, and isn't seen" {
   with_server(() => {
+    sign_in("ann", "ann")
     set_disk_fault(:full)
     expect send("ann", "node n1 1 1") == "ERR not-saved nothing was changed, so try again later"
     expect send("ann", "nodes") == "OK nodes 0"
@@ -31,6 +62,7 @@ test "a change that can't be saved is reported, and isn't seen" {
 
 test "a typing mistake leaves the session open, and quit or an endless line ends it" {
   with_server(() => {
+    sign_in("ann", "ann")
     expect send("ann", "\r\nnodez\r") == "ERR unknown-command try help"
     reply = write_bytes("ann", "quit\nnodes\n", 1s)
     expect reply.bytes() == "OK goodbye\n" and reply.is_closed()

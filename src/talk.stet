@@ -2,6 +2,8 @@
 // on disk.
 import error
 import net
+import server/auth_throttle
+import server/config
 import server/listener
 import server/rules
 import ./console
@@ -17,7 +19,12 @@ pub const options: listener.Options = listener.Options {
   shutdown_timeout: 4s,
 }
 
-pub fn handle_connection(edit connection: listener.Connection) {
+pub fn handle_connection(edit connection: listener.Connection, operators: config.Tokens) {
+  operator = sign_in(edit connection, operators) else return
+  connection.send("OK hello {operator}\n")
+
+  // A scan may leave its operator with nothing to type for hours. TCP keepalive drops a dead peer.
+  connection.idle_timeout = forever
   loop {
     connection.mark_idle()  // A shutdown doesn't wait for a connection that is between requests.
     line = connection.read_line(max_line_size)
@@ -25,6 +32,25 @@ pub fn handle_connection(edit connection: listener.Connection) {
     reply = respond(line) else return connection.send("OK goodbye\n")
     connection.send(reply)
   }
+}
+
+// Reads the first line, and returns the name of the operator whose token it gives. If it returns
+// none, the client has been told why, and nothing more that it sent may be run.
+fn sign_in(edit connection: listener.Connection, operators: config.Tokens) -> Text? {
+  connection.mark_idle()
+  line = connection.read_line(max_line_size).utf8_lossy()
+  ["login", token] = line.words().list()[..] else {
+    connection.send("ERR usage login TOKEN\n")
+    return none
+  }
+
+  match auth_throttle.verify_token_text(connection.socket, token, operators) {
+    :valid(operator) => return operator
+    :invalid => connection.send("ERR denied no operator has that token\n")
+    :try_later => connection.send("ERR denied too many tries, so try again later\n")
+  }
+
+  none
 }
 
 // Returns none if the operator asked to quit.

@@ -7,13 +7,14 @@ trap 'kill "$pid" 2> /dev/null || true' EXIT
 connect() { exec 3<> "/dev/tcp/127.0.0.1/$PORT"; }
 
 start_server() {
-  "$PROGRAM" --listen "127.0.0.1:$PORT" &
+  OPERATORS=ann:ann-0123456789abcdef "$PROGRAM" --listen "127.0.0.1:$PORT" &
   pid=$!
   for _ in $(seq 300); do
     (connect) 2> /dev/null && break
     sleep 0.1
   done
   connect
+  expect_reply 'login ann-0123456789abcdef' 'OK hello ann'
 }
 
 # Sends the line $1, and fails unless the last line of its reply is $2.
