@@ -1,9 +1,27 @@
 // Carries out requests, and words their replies. Nothing here waits or uses a port.
+import ./groups { Dish, Group }
 import ./protocol { Command, Query }
+import ./spans { Span }
 import ./telescope { Telescope }
 
-pub fn run(edit telescope: Telescope, command: Command) -> Text {
+pub fn run(edit telescope: Telescope, operator: Str, command: Command) -> Text {
   match command {
+    :create(name) => {
+      telescope.create_group(operator, name)
+      reply([], summary(telescope.group(name)))
+    }
+    :act(name, action) => {
+      telescope.act(operator, name, action)
+      reply([], summary(telescope.group(name)))
+    }
+    :remove(name) => {
+      telescope.remove_group(operator, name)
+      reply([], "{name} removed")
+    }
+    :set_dish_count(count) => {
+      telescope.set_dish_count(count)
+      reply([], "array {count}")
+    }
     :set_node(node) => {
       telescope.set_node(node)
       reply([], "node {node.name}")
@@ -14,6 +32,20 @@ pub fn run(edit telescope: Telescope, command: Command) -> Text {
 pub fn answer(telescope: Telescope, query: Query) -> Text {
   match query {
     :help => reply(protocol.manual.map(((form, use)) => "{form.pad_end(36)}{use}"), "help")
+    :show(name) => {
+      group = telescope.group(name)
+      reply(["owner {group.owner}"], summary(group))
+    }
+    :groups => {
+      lines = telescope.groups.map(group => "{summary(group)} owner {group.owner}")
+      reply(lines, "groups {lines.size}")
+    }
+    :dishes => {
+      free = List
+        .filled_by(telescope.dish_count, dish => Dish(dish))
+        .filter(dish => not telescope.groups.any(group => group.dishes.has(dish)))
+      reply([], "free {dishes_text(free)}")
+    }
     :nodes => {
       lines = telescope.nodes.map(node => {
         "{node.name} processing {node.processing} network {node.network}"
@@ -24,9 +56,15 @@ pub fn answer(telescope: Telescope, query: Query) -> Text {
   }
 }
 
+fn summary(group: Group) -> Text { "{group.name} dishes {dishes_text(group.dishes.keys())}" }
+
+fn dishes_text(dishes: [Dish]) -> Text {
+  spans.describe(dishes.map(dish => Span { first: dish, end: dish + 1 }))
+}
+
 // The details are indented, so a client can tell them from the line that ends the reply.
-fn reply(details: [Text], summary: Str) -> Text {
+fn reply(details: [Text], outcome: Str) -> Text {
   var text = ""
   for line in details { text.add("  {line}\n") }
-  text + "OK {summary}\n"
+  text + "OK {outcome}\n"
 }

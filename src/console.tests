@@ -1,11 +1,11 @@
 // Handles a line as talk.stet does, but without a disk.
-fn send(edit telescope: Telescope, line: Str) -> Text {
+fn send(edit telescope: Telescope, line: Str, operator: Str = "ann") -> Text {
   var draft = copy telescope
   text = {
     match protocol.parse(line) {
       :quit => "OK goodbye"
       :query(query) => answer(draft, query)
-      :command(command) => run(edit draft, command)
+      :command(command) => run(edit draft, operator, command)
     }
   } catch refusal {
     return "ERR {refusal.explanation()}"
@@ -41,11 +41,46 @@ test "a badly written line is told what was expected" {
   var telescope = Telescope()
   for (line, error) in [
     ("nod", "unknown-command try help"),
+    ("claim a 1,,2", "bad-value expected dishes such as 0-15,20, all under 256"),
     ("node a 1", "usage node NODE PROCESSING NETWORK"),
     ("node A 1 1", "bad-value expected a name of up to 32 of a-z, 0-9, - and _"),
-    ("node a 0 1", "bad-value expected a limit from 1 to 1000000000000"),
-    ("node a 1 99999999999999999999", "bad-value expected a limit from 1 to 1000000000000"),
+    ("node a 0 1", "bad-value expected a number from 1 to 1000000000000"),
+    ("node a 1 99999999999999999999", "bad-value expected a number from 1 to 1000000000000"),
   ] {
     expect send(edit telescope, line) == "ERR {error}"
   }
+}
+
+test "a dish is in one group at a time, and a claim is all or nothing" {
+  var telescope = after(["create a", "create b"])
+  expect send(edit telescope, "claim a 5,0-3,2") == "OK a dishes 0-3,5"
+  expect send(edit telescope, "claim b 4-6") == "ERR dish-taken dish 5 is in group a"
+  expect send(edit telescope, "claim b 63-64") == "ERR no-such-dish the array has no dish 64"
+  expect send(edit telescope, "dishes") == "OK free 4,6-63"
+  expect send(edit telescope, "release a 4-5") == "ERR dish-not-held dish 4 is not in this group"
+  expect send(edit telescope, "release a 5") == "OK a dishes 0-3"
+  expect send(edit telescope, "claim b 4-6") == "OK b dishes 4-6"
+  expect send(edit telescope, "remove a") == "OK a removed"
+  expect send(edit telescope, "dishes") == "OK free 0-3,7-63"
+}
+
+test "anyone can see a group, but only its owner can change it" {
+  var telescope = after(["create a"])
+  expect send(edit telescope, "groups", "bo") == "  a dishes none owner ann\nOK groups 1"
+  expect send(edit telescope, "create a", "bo") == "ERR name-taken a group already has that name"
+  expect send(edit telescope, each("claim a 1", "remove a"), "bo")
+    == "ERR not-yours that group belongs to ann"
+  expect send(edit telescope, "show b") == "ERR no-such-group no group has that name"
+}
+
+test "the array can grow, but can't lose a dish that's claimed" {
+  var telescope = after(["array 197", "create a", "claim a 100"])
+  expect send(edit telescope, "array 100") == "ERR dish-taken dish 100 is in group a"
+  expect send(edit telescope, "array 101") == "OK array 101"
+}
+
+test "there's room for 64 groups" {
+  var telescope = Telescope()
+  for i in 0..64 { expect send(edit telescope, "create g{i}").starts_with("OK") }
+  expect send(edit telescope, "create more") == "ERR full there is no room for more groups"
 }

@@ -1,4 +1,5 @@
 // These tests run the real main on a simulated network, disk and clock.
+import tasks
 import server/scenarios { power_loss, set_disk_fault, start, wait, write_bytes }
 
 with scenarios
@@ -67,5 +68,19 @@ test "a typing mistake leaves the session open, and quit or an endless line ends
     reply = write_bytes("ann", "quit\nnodes\n", 1s)
     expect reply.bytes() == "OK goodbye\n" and reply.is_closed()
     expect send("bo", "x".repeat(9_000)) == "ERR too-long a line can have 8192 bytes"
+  })
+}
+
+test "when two operators claim the same dish at once, one gets it" {
+  with_server(() => {
+    operators = ["ann", "bo"]
+    for name in operators {
+      sign_in(name, name)
+      _ = send(name, "create {name}")
+    }
+
+    replies = simulate(only: [], () => tasks.map(operators, name => send(name, "claim {name} 7")))
+    expect replies.count(reply => reply.starts_with("OK")) == 1
+    expect replies.count(reply => reply.starts_with("ERR dish-taken")) == 1
   })
 }

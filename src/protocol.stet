@@ -1,16 +1,31 @@
 // Parses a line into a request. Each number's range is checked here.
+import ./groups { Action, Dish, DishCount, max_dishes }
 import ./names { Name }
-import ./nodes { Capacity, max_capacity, Node }
+import ./nodes { max_capacity, Node }
 import ./refusal { Refusal }
+import ./spans
 
 pub type Request = query(Query) | command(Command) | quit
 
-pub type Query = help | nodes
+pub type Query = help | dishes | nodes | groups | show(Name)
 
-pub type Command = set_node(Node)
+pub type Command =
+  | set_dish_count(DishCount)
+  | set_node(Node)
+  | create(Name)
+  | remove(Name)
+  | act(Name, Action)
 
 // How each request is written, and what it does.
 pub const manual: List<(Text, Text)> = [
+  ("create GROUP", "start an empty group of your own"),
+  ("claim GROUP DISHES", "add dishes, such as 0-15,20"),
+  ("release GROUP DISHES", "give dishes back"),
+  ("remove GROUP", "remove a group, and give back all that it holds"),
+  ("show GROUP", "show a group"),
+  ("groups", "list the groups"),
+  ("array COUNT", "say how many dishes the telescope has"),
+  ("dishes", "list the dishes that are free"),
   ("node NODE PROCESSING NETWORK", "add a compute node, or change its limits"),
   ("nodes", "list the nodes"),
   ("help", "list the commands"),
@@ -20,10 +35,18 @@ pub const manual: List<(Text, Text)> = [
 pub fn parse(line: [u8]) -> Request {
   text = line.utf8() else fail Refusal.unknown_command
   match text.words().list()[..] {
+    ["create", group] => :command(:create(parse_name(group)))
+    ["claim", group, dishes] => act(group, :claim_dishes(parse_dishes(dishes)))
+    ["release", group, dishes] => act(group, :release_dishes(parse_dishes(dishes)))
+    ["remove", group] => :command(:remove(parse_name(group)))
+    ["show", group] => :query(:show(parse_name(group)))
+    ["groups"] => :query(:groups)
+    ["array", count] => :command(:set_dish_count(parse_number(count, 0, max_dishes)))
+    ["dishes"] => :query(:dishes)
     ["node", name, processing, network] => :command(:set_node(Node {
       name: parse_name(name),
-      processing: parse_capacity(processing),
-      network: parse_capacity(network),
+      processing: parse_number(processing, 1, max_capacity),
+      network: parse_number(network, 1, max_capacity),
     }))
     ["nodes"] => :query(:nodes)
     ["help"] => :query(:help)
@@ -32,6 +55,8 @@ pub fn parse(line: [u8]) -> Request {
     [] => fail Refusal.unknown_command
   }
 }
+
+fn act(group: Str, action: Action) -> Request { :command(:act(parse_name(group), action)) }
 
 fn misuse_of(verb: Str) -> Refusal {
   (form, _) =
@@ -43,10 +68,20 @@ fn parse_name(word: Str) -> Name {
   Name.of(word) else fail Refusal.bad_value("a name of up to 32 of a-z, 0-9, - and _")
 }
 
-fn parse_capacity(word: Str) -> Capacity {
-  if word.parse_digits(10) is some(number) and Capacity.of(number) is some(capacity) {
-    return capacity
+fn parse_number(word: Str, low: Int, high: Int) -> Int {
+  claim if succeeds { low <= result <= high }
+
+  if word.parse_digits(10) is some(number) and low <= number <= high { return number }
+  fail Refusal.bad_value("a number from {low} to {high}")
+}
+
+fn parse_dishes(word: Str) -> Set<Dish> {
+  var dishes = Set<Dish>()
+  for part in word.split(',') {
+    span = spans.parse(part, max_dishes)
+      else fail Refusal.bad_value("dishes such as 0-15,20, all under {max_dishes}")
+    for dish in span.first..span.end { dishes.add(dish) }
   }
 
-  fail Refusal.bad_value("a limit from 1 to {max_capacity}")
+  dishes
 }

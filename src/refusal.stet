@@ -1,6 +1,16 @@
 // Why a command was refused. A command that's refused changes nothing.
 
-pub type Refusal = unknown_command | usage(form: Text) | bad_value(expected: Text) | full(of: Text)
+pub type Refusal =
+  | unknown_command
+  | usage(form: Text)
+  | bad_value(expected: Text)
+  | full(of: Text)
+  | no_such_group
+  | name_taken
+  | not_yours(owner: Text)
+  | no_such_dish(dish: Int)
+  | dish_taken(dish: Int, group: Text)
+  | dish_not_held(dish: Int)
 
 // The words that follow "ERR": a code for programs, and then an explanation for people.
 pub fn Refusal.explanation(self) -> Text {
@@ -9,5 +19,11 @@ pub fn Refusal.explanation(self) -> Text {
     :usage(form) => "usage {form}"
     :bad_value(expected) => "bad-value expected {expected}"
     :full(what) => "full there is no room for more {what}"
+    :no_such_group => "no-such-group no group has that name"
+    :name_taken => "name-taken a group already has that name"
+    :not_yours(owner) => "not-yours that group belongs to {owner}"
+    :no_such_dish(dish) => "no-such-dish the array has no dish {dish}"
+    :dish_taken(dish, group) => "dish-taken dish {dish} is in group {group}"
+    :dish_not_held(dish) => "dish-not-held dish {dish} is not in this group"
   }
 }

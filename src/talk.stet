@@ -29,7 +29,7 @@ pub fn handle_connection(edit connection: listener.Connection, operators: config
     connection.mark_idle()  // A shutdown doesn't wait for a connection that is between requests.
     line = connection.read_line(max_line_size)
     if line.trim().is_empty() { continue }
-    reply = respond(line) else return connection.send("OK goodbye\n")
+    reply = respond(operator, line) else return connection.send("OK goodbye\n")
     connection.send(reply)
   }
 }
@@ -54,13 +54,15 @@ fn sign_in(edit connection: listener.Connection, operators: config.Tokens) -> Te
 }
 
 // Returns none if the operator asked to quit.
-fn respond(line: [u8]) -> Text? {
+fn respond(operator: Str, line: [u8]) -> Text? {
   {
     match protocol.parse(line) {
       :quit => none
       :query(query) => console.answer(database.state().telescope, query)
-      :command(command) =>
-        database.change(rules.no_caller(), (state, _) => console.run(edit state.telescope, command))
+      :command(command) => database.change(
+        rules.no_caller(),
+        (state, _) => console.run(edit state.telescope, operator, command),
+      )
     }
   } catch e {
     match e {

@@ -1,14 +1,42 @@
 // The whole telescope, and the rules that span its parts.
 import bytes { Bytes }
+import ./groups { Action, DishCount, Group }
+import ./names { Name }
 import ./nodes { max_nodes, Node }
 import ./refusal { Refusal }
 
-pub type Telescope { pub readonly nodes: List<Node> = [] }
-  claim @nodes.size <= max_nodes
+const max_groups = 64
+
+pub type Telescope {
+  pub readonly dish_count: DishCount = 64,  // The dishes are numbered from 0.
+  pub readonly nodes: List<Node> = [],
+  pub readonly groups: List<Group> = [],  // The oldest is first.
+}
+  claim @nodes.size <= max_nodes and @groups.size <= max_groups
+
+  // No dish is in two groups.
+  // allow(slow-guard): there are at most 64 groups and 256 dishes
+  claim every i, group in @groups {
+    every j, other in @groups {
+      i == j or every dish in group.dishes { not other.dishes.has(dish) }
+    }
+  }
 
 pub Telescope is Bytes
 
 pub fn Telescope.new() -> Telescope { Telescope {} }
+
+// ## Equipment
+
+pub fn Telescope.set_dish_count(edit self, count: DishCount) {
+  for group in @groups {
+    for dish in group.dishes {
+      if dish >= count { fail Refusal.dish_taken(dish, group.name) }
+    }
+  }
+
+  @dish_count = count
+}
 
 // Adds a node, or changes the limits of the one with that name.
 pub fn Telescope.set_node(edit self, take node: Node) {
@@ -17,5 +45,66 @@ pub fn Telescope.set_node(edit self, take node: Node) {
   } else {
     if @nodes.size == max_nodes { fail Refusal.full("nodes") }
     @nodes.push(node)
+  }
+}
+
+// ## Groups
+
+pub fn Telescope.group(self, name: Name) -> read Group {
+  @groups.first_where(group => group.name == name) else fail Refusal.no_such_group
+}
+
+// Returns the position of a group, if this operator may change it.
+fn Telescope.find_own_group(self, operator: Str, name: Name) -> Size {
+  at = @groups.find_where(group => group.name == name) else fail Refusal.no_such_group
+  if @groups[at].owner != operator { fail Refusal.not_yours(@groups[at].owner) }
+  at
+}
+
+pub fn Telescope.create_group(edit self, operator: Str, name: Name) {
+  claim every group in old @groups { @groups.has(group) }
+
+  if @groups.any(group => group.name == name) { fail Refusal.name_taken }
+  if @groups.size == max_groups { fail Refusal.full("groups") }
+  @groups.push(Group(name, operator))
+}
+
+pub fn Telescope.remove_group(edit self, operator: Str, name: Name) {
+  claim every group in old @groups {
+    (group.name == name and group.owner == operator) or @groups.has(group)
+  }
+
+  at = @find_own_group(operator, name)
+  _ = @groups.remove(at)
+}
+
+pub fn Telescope.act(edit self, operator: Str, name: Name, action: Action) {
+  // **Isolation.** Only the named group changes, and only for its owner.
+  claim @nodes == old @nodes and @groups.size == old @groups.size
+  claim every i, group in old @groups {
+    (group.name == name and group.owner == operator) or identical(@groups[i], group)
+  }
+
+  at = @find_own_group(operator, name)
+  var group = copy @groups[at]
+  group.apply(action)
+  @check_dishes_are_free(at, group)
+  @groups[at] = group
+}
+
+// Fails unless the dishes of `changed`, which is to replace the group at `at`, exist and are in no
+// other group.
+fn Telescope.check_dishes_are_free(self, at: Size, changed: Group) {
+  claim if succeeds {
+    every i, other in @groups {
+      i == at or every dish in changed.dishes { not other.dishes.has(dish) }
+    }
+  }
+
+  for dish in changed.dishes {
+    if dish >= @dish_count { fail Refusal.no_such_dish(dish) }
+    for i, other in @groups {
+      if i != at and other.dishes.has(dish) { fail Refusal.dish_taken(dish, other.name) }
+    }
   }
 }
