@@ -1,5 +1,6 @@
 // Carries out requests, and words their replies. Nothing here waits or uses a port.
 import ./groups { Dish, Group }
+import ./load
 import ./protocol { Command, Query }
 import ./spans { Span }
 import ./telescope { Telescope }
@@ -34,7 +35,7 @@ pub fn answer(telescope: Telescope, query: Query) -> Text {
     :help => reply(protocol.manual.map(((form, use)) => "{form.pad_end(36)}{use}"), "help")
     :show(name) => {
       group = telescope.group(name)
-      reply(["owner {group.owner}"], summary(group))
+      reply(settings(group), summary(group))
     }
     :groups => {
       lines = telescope.groups.map(group => "{summary(group)} owner {group.owner}")
@@ -56,7 +57,20 @@ pub fn answer(telescope: Telescope, query: Query) -> Text {
   }
 }
 
-fn summary(group: Group) -> Text { "{group.name} dishes {dishes_text(group.dishes.keys())}" }
+fn summary(group: Group) -> Text {
+  "{group.name} dishes {dishes_text(group.dishes.keys())} channels {group.channels.size()}"
+}
+
+fn settings(group: Group) -> List<Text> {
+  var lines: List<Text> = ["owner {group.owner}", "pairs {load.pair_count(group.dishes.size)}"]
+  if group.averaging is some(ms) { lines.push("averaging {ms}ms") }
+  if group.channel_load() is some(each) {
+    lines.push("load per channel processing {each.processing} network {each.network}")
+  }
+
+  for band in group.channels.bands { lines.push("band {band.channels.text()} rank {band.rank}") }
+  lines
+}
 
 fn dishes_text(dishes: [Dish]) -> Text {
   spans.describe(dishes.map(dish => Span { first: dish, end: dish + 1 }))

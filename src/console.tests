@@ -42,6 +42,13 @@ test "a badly written line is told what was expected" {
   for (line, error) in [
     ("nod", "unknown-command try help"),
     ("claim a 1,,2", "bad-value expected dishes such as 0-15,20, all under 256"),
+    ("channels a", "usage channels GROUP BAND..."),
+    ("channels a 0-65536", "bad-value expected a band such as 0-99:1, with channels under 65536"),
+    ("channels a 1:0", "bad-value expected a number from 1 to 999"),
+    ("channels a 0-9:2 20 9-12:1", "overlap channel 9 is in two bands"),
+    ("average a 8", "bad-value expected a time such as 8s or 500ms"),
+    ("average a 0ms", "bad-value expected a number from 1 to 3600000"),
+    ("average a 3601s", "bad-value expected a number from 1 to 3600"),
     ("node a 1", "usage node NODE PROCESSING NETWORK"),
     ("node A 1 1", "bad-value expected a name of up to 32 of a-z, 0-9, - and _"),
     ("node a 0 1", "bad-value expected a number from 1 to 1000000000000"),
@@ -53,20 +60,20 @@ test "a badly written line is told what was expected" {
 
 test "a dish is in one group at a time, and a claim is all or nothing" {
   var telescope = after(["create a", "create b"])
-  expect send(edit telescope, "claim a 5,0-3,2") == "OK a dishes 0-3,5"
+  expect send(edit telescope, "claim a 5,0-3,2") == "OK a dishes 0-3,5 channels 0"
   expect send(edit telescope, "claim b 4-6") == "ERR dish-taken dish 5 is in group a"
   expect send(edit telescope, "claim b 63-64") == "ERR no-such-dish the array has no dish 64"
   expect send(edit telescope, "dishes") == "OK free 4,6-63"
   expect send(edit telescope, "release a 4-5") == "ERR dish-not-held dish 4 is not in this group"
-  expect send(edit telescope, "release a 5") == "OK a dishes 0-3"
-  expect send(edit telescope, "claim b 4-6") == "OK b dishes 4-6"
+  expect send(edit telescope, "release a 5") == "OK a dishes 0-3 channels 0"
+  expect send(edit telescope, "claim b 4-6") == "OK b dishes 4-6 channels 0"
   expect send(edit telescope, "remove a") == "OK a removed"
   expect send(edit telescope, "dishes") == "OK free 0-3,7-63"
 }
 
 test "anyone can see a group, but only its owner can change it" {
   var telescope = after(["create a"])
-  expect send(edit telescope, "groups", "bo") == "  a dishes none owner ann\nOK groups 1"
+  expect send(edit telescope, "groups", "bo") == "  a dishes none channels 0 owner ann\nOK groups 1"
   expect send(edit telescope, "create a", "bo") == "ERR name-taken a group already has that name"
   expect send(edit telescope, each("claim a 1", "remove a"), "bo")
     == "ERR not-yours that group belongs to ann"
@@ -83,4 +90,26 @@ test "there's room for 64 groups" {
   var telescope = Telescope()
   for i in 0..64 { expect send(edit telescope, "create g{i}").starts_with("OK") }
   expect send(edit telescope, "create more") == "ERR full there is no room for more groups"
+}
+
+test "a group shows its bands by rank, and the load from its pairs of dishes" {
+  var telescope = after(["create a", "claim a 0-3", "average a 7s", "channels a 5"])
+  expect send(edit telescope, "channels a 0-9:2 30 20-29:1") == "OK a dishes 0-3 channels 21"
+  expect send(edit telescope, "show a") == """
+      owner ann
+      pairs 6
+      averaging 7000ms
+      load per channel processing 6 network 28
+      band 20-29 rank 1
+      band 30 rank 1
+      band 0-9 rank 2
+    OK a dishes 0-3 channels 21
+    """
+}
+
+test "a group can have 256 bands" {
+  var telescope = after(["create a"])
+  line = "channels a " + List.filled_by(256, i => "{i}").join(" ")
+  expect send(edit telescope, line) == "OK a dishes none channels 256"
+  expect send(edit telescope, "{line} 256") == "ERR bad-value expected at most 256 bands"
 }

@@ -1,5 +1,7 @@
 // Parses a line into a request. Each number's range is checked here.
+import ./channels { Band, channel_count, lowest_rank, Selection }
 import ./groups { Action, Dish, DishCount, max_dishes }
+import ./load { AveragingMs, max_averaging_ms }
 import ./names { Name }
 import ./nodes { max_capacity, Node }
 import ./refusal { Refusal }
@@ -21,6 +23,8 @@ pub const manual: List<(Text, Text)> = [
   ("create GROUP", "start an empty group of your own"),
   ("claim GROUP DISHES", "add dishes, such as 0-15,20"),
   ("release GROUP DISHES", "give dishes back"),
+  ("channels GROUP BAND...", "choose channels, such as 0-99:1 100-499:2, where 1 is the top rank"),
+  ("average GROUP TIME", "choose the averaging time, such as 8s or 500ms"),
   ("remove GROUP", "remove a group, and give back all that it holds"),
   ("show GROUP", "show a group"),
   ("groups", "list the groups"),
@@ -34,10 +38,13 @@ pub const manual: List<(Text, Text)> = [
 
 pub fn parse(line: [u8]) -> Request {
   text = line.utf8() else fail Refusal.unknown_command
-  match text.words().list()[..] {
+  words = text.words().list()
+  match words[..] {
     ["create", group] => :command(:create(parse_name(group)))
     ["claim", group, dishes] => act(group, :claim_dishes(parse_dishes(dishes)))
     ["release", group, dishes] => act(group, :release_dishes(parse_dishes(dishes)))
+    ["channels", group, _, ..] => act(group, :choose_channels(parse_selection(words[2..])))
+    ["average", group, time] => act(group, :set_averaging(parse_averaging(time)))
     ["remove", group] => :command(:remove(parse_name(group)))
     ["show", group] => :query(:show(parse_name(group)))
     ["groups"] => :query(:groups)
@@ -84,4 +91,21 @@ fn parse_dishes(word: Str) -> Set<Dish> {
   }
 
   dishes
+}
+
+fn parse_selection(words: [Str]) -> Selection {
+  Selection.of_bands(words.map(word => parse_band(word)))
+}
+
+fn parse_band(word: Str) -> Band {
+  (range, rank) = word.cut(':')
+  span = spans.parse(range, channel_count)
+    else fail Refusal.bad_value("a band such as 0-99:1, with channels under {channel_count}")
+  Band { channels: span, rank: parse_number(rank else "1", 1, lowest_rank) }
+}
+
+fn parse_averaging(word: Str) -> AveragingMs {
+  if word.strip_suffix("ms") is some(ms) { return parse_number(ms, 1, max_averaging_ms) }
+  seconds = word.strip_suffix("s") else fail Refusal.bad_value("a time such as 8s or 500ms")
+  parse_number(seconds, 1, max_averaging_ms / 1_000) * 1_000
 }

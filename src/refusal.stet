@@ -11,6 +11,7 @@ pub type Refusal =
   | no_such_dish(dish: Int)
   | dish_taken(dish: Int, group: Text)
   | dish_not_held(dish: Int)
+  | chosen_twice(channel: Int)
 
 // The words that follow "ERR": a code for programs, and then an explanation for people.
 pub fn Refusal.explanation(self) -> Text {
@@ -25,5 +26,6 @@ pub fn Refusal.explanation(self) -> Text {
     :no_such_dish(dish) => "no-such-dish the array has no dish {dish}"
     :dish_taken(dish, group) => "dish-taken dish {dish} is in group {group}"
     :dish_not_held(dish) => "dish-not-held dish {dish} is not in this group"
+    :chosen_twice(channel) => "overlap channel {channel} is in two bands"
   }
 }

@@ -1,0 +1,47 @@
+// The frequency channels that an operator chose, and how they're ranked.
+import bytes { Bytes }
+import ./refusal { Refusal }
+import ./spans { Span }
+
+pub const channel_count = 65_536
+pub const max_bands = 256
+pub const lowest_rank = 999
+
+pub type Rank = Int where 1 <= it <= lowest_rank  // Rank 1 matters most.
+
+pub data Band { channels: Span, rank: Rank }
+
+pub type Selection { pub readonly bands: List<Band> = [] }
+  claim @bands.size <= max_bands
+
+  // The bands that matter most come first, and no channel is in two of them.
+  // allow(slow-guard): there are at most 256 bands
+  claim every j in 0..@bands.size {
+    every i in 0..j {
+      @bands[i].rank <= @bands[j].rank and not @bands[i].channels.overlaps(@bands[j].channels)
+    }
+  }
+
+pub Selection is Bytes
+
+pub fn Selection.empty() -> Selection { Selection {} }
+
+// Puts bands in order of rank. Among equals, the lower channels come first.
+pub fn Selection.of_bands(chosen: [Band]) -> Selection {
+  claim if succeeds { is_permutation(result.bands, chosen) }
+
+  if chosen.size > max_bands { fail Refusal.bad_value("at most {max_bands} bands") }
+  bands = chosen.sorted_by(band => (band.rank, band.channels.first))
+  for j in 0..bands.size {
+    for i in 0..j {
+      if bands[i].channels.overlaps(bands[j].channels) {
+        fail Refusal.chosen_twice(max(bands[i].channels.first, bands[j].channels.first))
+      }
+    }
+  }
+
+  Selection { bands }
+}
+
+// How many channels were chosen.
+pub fn Selection.size(self) -> Size { @bands.sum(band => band.channels.size()) }
