@@ -1,0 +1,114 @@
+// Says where each chosen channel goes under a plan. Whatever an operator is shown comes from here.
+import ./channels { Band, Rank, Selection }
+import ./plans { Plan, share_in }
+import ./spans { Span }
+
+// Neighboring channels of one rank, and their node. They're dropped if it's none.
+pub data Block { channels: Span, rank: Rank, node: Size? }
+
+// Returns the blocks in order of rank.
+pub fn blocks(selection: Selection, plan: Plan) -> List<Block> {
+  spec bands = selection.bands
+
+  // **One node each.** A chosen channel is listed exactly once, under its own rank. No other is.
+  claim every channel: Int {
+    times_listed(result, channel) == if is_chosen(bands, channel) { 1 } else { 0 }
+  }
+
+  claim every block in result { has_its_rank(block, bands) }
+
+  // **Lowest first.** No channel is dropped while one of a lower rank is kept.
+  claim drops_lowest(result)
+
+  // No node is sent more than its share, and only the channels past the plan's end are dropped.
+  claim every node: Int { sent_to(result, node) <= share_in(plan.runs, node) }
+  claim accepted(result) == min(plan.size(), bands.sum(band => band.channels.size()))
+
+  // This walks the bands and the runs together, and ends a block where either of them ends.
+  runs = plan.runs
+  var listed = List<Block>(), band_at = 0, band_used = 0, run_at = 0, run_used = 0
+  while band_at < selection.bands.size {
+    invariant 0 <= band_at <= bands.size and 0 <= run_at <= runs.size
+    invariant 0 <= band_used < if band_at < bands.size { bands[band_at].channels.size() } else { 1 }
+    invariant 0 <= run_used < if run_at < runs.size { runs[run_at].count } else { 1 }
+    invariant every channel: Int {
+      is_done = is_chosen(bands[..band_at], channel)
+        or (band_at < bands.size and 0 <= channel - bands[band_at].channels.first < band_used)
+      times_listed(listed, channel) == if is_done { 1 } else { 0 }
+    }
+
+    invariant every block in listed { has_its_rank(block, bands) }
+    invariant every block in listed { band_at == bands.size or block.rank <= bands[band_at].rank }
+    invariant every block in listed { block.node is not none or run_at == runs.size }
+    invariant drops_lowest(listed)
+    invariant every node: Int {
+      is_current = run_at < runs.size and runs[run_at].node == node
+      sent_to(listed, node)
+        == share_in(runs[..run_at], node) + if is_current { run_used } else { 0 }
+    }
+
+    invariant accepted(listed) == runs[..run_at].sum(run => run.count) + run_used
+    invariant {
+      passed = bands[..band_at].sum(band => band.channels.size()) + band_used
+      if run_at < runs.size { accepted(listed) == passed } else { accepted(listed) <= passed }
+    }
+
+    band = selection.bands[band_at]
+    first = band.channels.first + band_used
+    var count = band.channels.end - first, node: Size? = none
+    if runs.get(run_at) is some(run) {
+      node = run.node
+      count = min(count, run.count - run_used)
+      run_used += count
+      if run_used == run.count {
+        run_at += 1
+        run_used = 0
+      }
+    }
+
+    listed.push(Block { channels: Span { first, end: first + count }, rank: band.rank, node })
+    band_used += count
+    if band_used == band.channels.size() {
+      band_at += 1
+      band_used = 0
+    }
+  }
+
+  listed
+}
+
+// ## The terms that the claims use
+
+spec fn holds(span: Span, channel: Int) -> Bool { span.first <= channel < span.end }
+
+spec fn is_chosen(bands: [Band], channel: Int) -> Bool {
+  any band in bands { holds(band.channels, channel) }
+}
+
+spec fn times_listed(listed: [Block], channel: Int) -> Int {
+  listed.count(block => holds(block.channels, channel))
+}
+
+spec fn has_its_rank(block: Block, bands: [Band]) -> Bool {
+  any band in bands {
+    band.rank == block.rank
+      and holds(band.channels, block.channels.first)
+      and holds(band.channels, block.channels.end - 1)
+  }
+}
+
+spec fn drops_lowest(listed: [Block]) -> Bool {
+  every dropped in listed {
+    every kept in listed {
+      if dropped.node is none and kept.node is not none { kept.rank <= dropped.rank }
+    }
+  }
+}
+
+spec fn sent_to(listed: [Block], node: Int) -> Int {
+  listed.sum(block => if block.node is some(to) and to == node { block.channels.size() } else { 0 })
+}
+
+spec fn accepted(listed: [Block]) -> Int {
+  listed.sum(block => if block.node is none { 0 } else { block.channels.size() })
+}
