@@ -1,9 +1,12 @@
 // Carries out requests, and words their replies. Nothing here waits or uses a port.
+import ./coverage
 import ./groups { Dish, Group }
 import ./load
+import ./nodes { Node }
+import ./plans { Plan }
 import ./protocol { Command, Query }
 import ./spans { Span }
-import ./telescope { Telescope }
+import ./telescope { network_used, processing_used, Telescope }
 
 pub fn run(edit telescope: Telescope, operator: Str, command: Command) -> Text {
   match command {
@@ -35,7 +38,7 @@ pub fn answer(telescope: Telescope, query: Query) -> Text {
     :help => reply(protocol.manual.map(((form, use)) => "{form.pad_end(36)}{use}"), "help")
     :show(name) => {
       group = telescope.group(name)
-      reply(settings(group), summary(group))
+      reply(settings(group) + placement(group, telescope.nodes), summary(group))
     }
     :groups => {
       lines = telescope.groups.map(group => "{summary(group)} owner {group.owner}")
@@ -48,17 +51,23 @@ pub fn answer(telescope: Telescope, query: Query) -> Text {
       reply([], "free {dishes_text(free)}")
     }
     :nodes => {
-      lines = telescope.nodes.map(node => {
-        "{node.name} processing {node.processing} network {node.network}"
-      })
-
+      lines = List.filled_by(telescope.nodes.size, at => node_line(telescope, at))
       reply(lines, "nodes {lines.size}")
     }
   }
 }
 
+fn node_line(telescope: Telescope, at: Size) -> Text {
+  node = telescope.nodes[at]
+  processing = "{processing_used(telescope.groups, at)}/{node.processing}"
+  network = "{network_used(telescope.groups, at)}/{node.network}"
+  "{node.name} processing {processing} network {network}"
+}
+
 fn summary(group: Group) -> Text {
-  "{group.name} dishes {dishes_text(group.dishes.keys())} channels {group.channels.size()}"
+  stage = if group.allocation is none { "idle" } else { "ready" }
+  dishes = dishes_text(group.dishes.keys())
+  "{group.name} {stage} dishes {dishes} channels {group.channels.size()}"
 }
 
 fn settings(group: Group) -> List<Text> {
@@ -70,6 +79,18 @@ fn settings(group: Group) -> List<Text> {
 
   for band in group.channels.bands { lines.push("band {band.channels.text()} rank {band.rank}") }
   lines
+}
+
+fn placement(group: Group, nodes: [Node]) -> List<Text> {
+  allocation = group.allocation else return []
+  plan_lines("plan", group, allocation.plan, nodes)
+}
+
+fn plan_lines(label: Str, group: Group, plan: Plan, nodes: [Node]) -> List<Text> {
+  coverage.blocks(group.channels, plan).map(block => {
+    place = if block.node is some(at) { "on {nodes[at].name}" } else { "dropped" }
+    "{label} {block.channels.text()} rank {block.rank} {place}"
+  })
 }
 
 fn dishes_text(dishes: [Dish]) -> Text {

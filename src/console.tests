@@ -24,7 +24,7 @@ fn after(lines: [Str]) -> Telescope {
 test "a node can be added, and its limits changed" {
   var telescope = after(["node a 1 2", "node b 3 4", "node a 5 6"])
   expect send(edit telescope, "nodes")
-    == "  a processing 5 network 6\n  b processing 3 network 4\nOK nodes 2"
+    == "  a processing 0/5 network 0/6\n  b processing 0/3 network 0/4\nOK nodes 2"
 }
 
 test "there's room for 256 nodes" {
@@ -60,20 +60,21 @@ test "a badly written line is told what was expected" {
 
 test "a dish is in one group at a time, and a claim is all or nothing" {
   var telescope = after(["create a", "create b"])
-  expect send(edit telescope, "claim a 5,0-3,2") == "OK a dishes 0-3,5 channels 0"
+  expect send(edit telescope, "claim a 5,0-3,2") == "OK a idle dishes 0-3,5 channels 0"
   expect send(edit telescope, "claim b 4-6") == "ERR dish-taken dish 5 is in group a"
   expect send(edit telescope, "claim b 63-64") == "ERR no-such-dish the array has no dish 64"
   expect send(edit telescope, "dishes") == "OK free 4,6-63"
   expect send(edit telescope, "release a 4-5") == "ERR dish-not-held dish 4 is not in this group"
-  expect send(edit telescope, "release a 5") == "OK a dishes 0-3 channels 0"
-  expect send(edit telescope, "claim b 4-6") == "OK b dishes 4-6 channels 0"
+  expect send(edit telescope, "release a 5") == "OK a idle dishes 0-3 channels 0"
+  expect send(edit telescope, "claim b 4-6") == "OK b idle dishes 4-6 channels 0"
   expect send(edit telescope, "remove a") == "OK a removed"
   expect send(edit telescope, "dishes") == "OK free 0-3,7-63"
 }
 
 test "anyone can see a group, but only its owner can change it" {
   var telescope = after(["create a"])
-  expect send(edit telescope, "groups", "bo") == "  a dishes none channels 0 owner ann\nOK groups 1"
+  expect send(edit telescope, "groups", "bo")
+    == "  a idle dishes none channels 0 owner ann\nOK groups 1"
   expect send(edit telescope, "create a", "bo") == "ERR name-taken a group already has that name"
   expect send(edit telescope, each("claim a 1", "remove a"), "bo")
     == "ERR not-yours that group belongs to ann"
@@ -94,7 +95,7 @@ test "there's room for 64 groups" {
 
 test "a group shows its bands by rank, and the load from its pairs of dishes" {
   var telescope = after(["create a", "claim a 0-3", "average a 7s", "channels a 5"])
-  expect send(edit telescope, "channels a 0-9:2 30 20-29:1") == "OK a dishes 0-3 channels 21"
+  expect send(edit telescope, "channels a 0-9:2 30 20-29:1") == "OK a idle dishes 0-3 channels 21"
   expect send(edit telescope, "show a") == """
       owner ann
       pairs 6
@@ -103,13 +104,88 @@ test "a group shows its bands by rank, and the load from its pairs of dishes" {
       band 20-29 rank 1
       band 30 rank 1
       band 0-9 rank 2
-    OK a dishes 0-3 channels 21
+    OK a idle dishes 0-3 channels 21
     """
 }
 
 test "a group can have 256 bands" {
   var telescope = after(["create a"])
   line = "channels a " + List.filled_by(256, i => "{i}").join(" ")
-  expect send(edit telescope, line) == "OK a dishes none channels 256"
+  expect send(edit telescope, line) == "OK a idle dishes none channels 256"
   expect send(edit telescope, "{line} 256") == "ERR bad-value expected at most 256 bands"
+}
+
+// Each channel of a group from here takes 1 of a node's processing and 32 of its network.
+fn add_pair(edit telescope: Telescope, name: Str, dishes: Str, bands: Str) {
+  for line in [
+    "create {name}",
+    "claim {name} {dishes}",
+    "average {name} 1s",
+    "channels {name} {bands}",
+  ] {
+    expect send(edit telescope, line).starts_with("OK")
+  }
+}
+
+// The lines that `show` gives under a label, without it.
+fn shown(edit telescope: Telescope, name: Str, label: Str) -> List<Text> {
+  send(edit telescope, "show {name}")
+    .lines()
+    .filter_map(line => line.strip_prefix("  {label} ").map(rest => "{rest}"))
+}
+
+test "configuring is limited by processing on one node, and by network on another" {
+  var telescope = after(["node slow 4 9999", "node narrow 9999 223"])
+  add_pair(edit telescope, "a", "0-1", "0-10")
+  expect send(edit telescope, "configure a") == "ERR no-room only 10 of the 11 channels fit"
+  _ = send(edit telescope, "channels a 0-9")
+  expect send(edit telescope, "configure a") == "OK a ready dishes 0-1 channels 10"
+  expect shown(edit telescope, "a", "plan") == ["0-3 rank 1 on slow", "4-9 rank 1 on narrow"]
+  expect send(edit telescope, "nodes") == """
+      slow processing 4/4 network 128/9999
+      narrow processing 6/9999 network 192/223
+    OK nodes 2
+    """
+}
+
+test "a group gets only what the others leave, until they give it back" {
+  var telescope = after(["node n 10 9999"])
+  add_pair(edit telescope, "a", "0-1", "0-5")
+  add_pair(edit telescope, "b", "2-3", "0-5")
+  for _ in 0..2 {
+    expect send(edit telescope, "configure a").starts_with("OK a ready")
+  }
+
+  expect send(edit telescope, "configure b") == "ERR no-room only 4 of the 6 channels fit"
+  expect send(edit telescope, each("deconfigure a", "remove a")).starts_with("OK")
+  expect send(edit telescope, "configure b").starts_with("OK b ready")
+}
+
+test "a group can't be configured until it has all of its settings" {
+  var telescope = after(["node n 10 9999", "create a", "claim a 0"])
+  for (missing, remedy) in [
+    ("at least two dishes", "claim a 1"),
+    ("channels", "channels a 7"),
+    ("an averaging time", "average a 1s"),
+  ] {
+    expect send(edit telescope, "configure a") == "ERR incomplete the group needs {missing}"
+    _ = send(edit telescope, remedy)
+  }
+
+  expect send(edit telescope, "configure a").starts_with("OK a ready")
+}
+
+test "a configured group's settings are fixed, and its node can't shrink under it" {
+  var telescope = after(["node n 10 9999"])
+  add_pair(edit telescope, "a", "0-1", "0-5")
+  _ = send(edit telescope, "configure a")
+  for line in ["claim a 2", "release a 1", "channels a 0", "average a 1ms"] {
+    expect send(edit telescope, line) == "ERR wrong-stage deconfigure the group first"
+  }
+
+  for line in ["node n 5 192", "node n 6 191"] {
+    expect send(edit telescope, line) == "ERR node-in-use its groups already use more than that"
+  }
+
+  expect send(edit telescope, "node n 6 192") == "OK node n"
 }

@@ -3,6 +3,8 @@ import bytes { Bytes }
 import ./channels { Selection }
 import ./load { AveragingMs, ChannelLoad }
 import ./names { Name }
+import ./nodes { Budget }
+import ./plans { ChannelCount, Plan }
 import ./refusal { Refusal }
 
 pub const max_dishes = 256
@@ -16,6 +18,11 @@ pub type Action =
   | release_dishes(Set<Dish>)
   | choose_channels(Selection)
   | set_averaging(AveragingMs)
+  | configure
+  | deconfigure
+
+// What a configured group has been given.
+pub data Allocation { each: ChannelLoad, plan: Plan }
 
 pub type Group {
   pub readonly name: Name,
@@ -23,31 +30,102 @@ pub type Group {
   pub readonly dishes: Set<Dish> = Set(),
   pub readonly channels: Selection = Selection.empty(),
   pub readonly averaging: AveragingMs? = none,
-}
+  pub readonly allocation: Allocation? = none,
+} where dishes.size <= max_dishes
+  // A configured group is charged for the dishes and the averaging time that it has now.
+  claim if @allocation is some(allocation) {
+    @dishes.size >= 2
+      and @averaging is some(ms)
+      and allocation.each == load.per_channel(@dishes.size, ms)
+  }
 
 pub Group is Bytes
 
 pub fn Group.new(name: Name, owner: Str) -> Group { Group { name, owner } }
 
-pub fn Group.apply(edit self, action: Action) {
+// ## Load
+
+// Returns none until the group has a pair of dishes and an averaging time.
+pub fn Group.channel_load(self) -> ChannelLoad? {
+  if @dishes.size < 2 { return none }
+  load.per_channel(@dishes.size, try @averaging)
+}
+
+pub fn Group.processing_on(self, node: Int) -> Size {
+  allocation = @allocation else return 0
+  allocation.plan.share(node) * allocation.each.processing
+}
+
+pub fn Group.network_on(self, node: Int) -> Size {
+  allocation = @allocation else return 0
+  allocation.plan.share(node) * allocation.each.network
+}
+
+// Whether all of its nodes are among the first `node_count`.
+pub fn Group.is_within(self, node_count: Size) -> Bool {
+  allocation = @allocation else return true
+  allocation.plan.is_within(node_count)
+}
+
+pub spec fn Group.fits(self, budgets: [Budget]) -> Bool {
+  @is_within(budgets.size) and every node, budget in budgets {
+    @processing_on(node) <= budget.processing and @network_on(node) <= budget.network
+  }
+}
+
+// ## Actions
+
+// There's a budget for each node.
+pub fn Group.apply(edit self, action: Action, budgets: [Budget]) {
   claim @name == old @name and @owner == old @owner
+  claim if (old self).fits(budgets) { @fits(budgets) }
 
   match action {
-    :claim_dishes(dishes) => @dishes.add_all(dishes)
+    :claim_dishes(dishes) => {
+      @check_idle()
+      @dishes.add_all(dishes)
+    }
     :release_dishes(dishes) => {
+      @check_idle()
       for dish in dishes {
         if not @dishes.has(dish) { fail Refusal.dish_not_held(dish) }
       }
 
       @dishes.retain(dish => not dishes.has(dish))
     }
-    :choose_channels(channels) => @channels = channels
-    :set_averaging(averaging) => @averaging = averaging
+    :choose_channels(channels) => {
+      @check_idle()
+      @channels = channels
+    }
+    :set_averaging(averaging) => {
+      @check_idle()
+      @averaging = averaging
+    }
+    :configure => @configure(budgets)
+    :deconfigure => @allocation = none
   }
 }
 
-// Returns none until the group has a pair of dishes and an averaging time.
-pub fn Group.channel_load(self) -> ChannelLoad? {
-  if @dishes.size < 2 { return none }
-  load.per_channel(@dishes.size, try @averaging)
+fn Group.check_idle(self) {
+  if @allocation is not none { fail Refusal.wrong_stage("deconfigure the group first") }
+}
+
+// Places every chosen channel afresh.
+fn Group.configure(edit self, budgets: [Budget]) {
+  claim if succeeds {
+    @fits(budgets)
+      and @allocation is some(allocation)
+      and allocation.plan.size() == @channels.size()
+  }
+
+  claim if fails { identical(self, old self) }
+
+  if @dishes.size < 2 { fail Refusal.incomplete("at least two dishes") }
+  wanted = @channels.size()
+  if wanted == 0 { fail Refusal.incomplete("channels") }
+  each = @channel_load() else fail Refusal.incomplete("an averaging time")
+  rooms = budgets.map(budget => budget.room(each))
+  fitting: Int = rooms.sum()
+  if fitting < wanted { fail Refusal.no_room(fitting, wanted) }
+  @allocation = Allocation { each, plan: plans.spread(wanted, rooms) }
 }

@@ -1,5 +1,8 @@
-// A compute node.
+// A compute node, and how many channels fit on it.
+import ./channels { channel_count }
+import ./load { ChannelLoad }
 import ./names { Name }
+import ./plans { ChannelCount }
 
 pub const max_nodes = 256
 pub const max_capacity = 1_000_000_000_000
@@ -10,4 +13,21 @@ pub data Node {
   name: Name,
   processing: Capacity,  // How many pairs of dishes it can correlate, added up over its channels.
   network: Capacity,     // How many bytes it can send in a second.
+}
+
+// What one group may use of a node, which is whatever the other groups leave.
+pub data Budget {
+  processing: Int where 0 <= it <= max_capacity,
+  network: Int where 0 <= it <= max_capacity,
+}
+
+pub spec fn Budget.allows(self, count: Int, each: ChannelLoad) -> Bool {
+  count * each.processing <= @processing and count * each.network <= @network
+}
+
+// How many channels fit, up to all that there are.
+pub fn Budget.room(self, each: ChannelLoad) -> ChannelCount {
+  claim every count in 0..=channel_count { @allows(count, each) == (count <= result) }
+
+  min(min(@processing / each.processing, @network / each.network), channel_count)
 }

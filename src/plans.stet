@@ -28,6 +28,9 @@ pub fn Plan.share(self, node: Int) -> ChannelCount {
   @runs.sum(run => if run.node == node { run.count } else { 0 })
 }
 
+// Whether all of its nodes are among the first `node_count`.
+pub fn Plan.is_within(self, node_count: Size) -> Bool { @runs.all(run => run.node < node_count) }
+
 pub spec fn share_in(runs: [Run], node: Int) -> Int {
   runs.sum(run => if run.node == node { run.count } else { 0 })
 }
@@ -37,7 +40,7 @@ pub fn spread(count: ChannelCount, rooms: [ChannelCount]) -> Plan {
   require count <= rooms.sum()
   claim result.size() == count
   claim every node, room in rooms { result.share(node) <= room }
-  claim every run in result.runs { run.node < rooms.size }
+  claim result.is_within(rooms.size)
 
   var runs = List<Run>(), left: Int = count, room_left: Int = rooms.sum()
   for node, room in rooms {

@@ -25,6 +25,8 @@ pub const manual: List<(Text, Text)> = [
   ("release GROUP DISHES", "give dishes back"),
   ("channels GROUP BAND...", "choose channels, such as 0-99:1 100-499:2, where 1 is the top rank"),
   ("average GROUP TIME", "choose the averaging time, such as 8s or 500ms"),
+  ("configure GROUP", "put all of the channels on nodes"),
+  ("deconfigure GROUP", "give the nodes back, so that the settings can be changed"),
   ("remove GROUP", "remove a group, and give back all that it holds"),
   ("show GROUP", "show a group"),
   ("groups", "list the groups"),
@@ -45,6 +47,8 @@ pub fn parse(line: [u8]) -> Request {
     ["release", group, dishes] => act(group, :release_dishes(parse_dishes(dishes)))
     ["channels", group, _, ..] => act(group, :choose_channels(parse_selection(words[2..])))
     ["average", group, time] => act(group, :set_averaging(parse_averaging(time)))
+    ["configure", group] => act(group, :configure)
+    ["deconfigure", group] => act(group, :deconfigure)
     ["remove", group] => :command(:remove(parse_name(group)))
     ["show", group] => :query(:show(parse_name(group)))
     ["groups"] => :query(:groups)

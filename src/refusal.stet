@@ -5,6 +5,7 @@ pub type Refusal =
   | usage(form: Text)
   | bad_value(expected: Text)
   | full(of: Text)
+  | node_in_use
   | no_such_group
   | name_taken
   | not_yours(owner: Text)
@@ -12,6 +13,9 @@ pub type Refusal =
   | dish_taken(dish: Int, group: Text)
   | dish_not_held(dish: Int)
   | chosen_twice(channel: Int)
+  | incomplete(missing: Text)
+  | no_room(fitting: Int, wanted: Int)
+  | wrong_stage(advice: Text)
 
 // The words that follow "ERR": a code for programs, and then an explanation for people.
 pub fn Refusal.explanation(self) -> Text {
@@ -20,6 +24,7 @@ pub fn Refusal.explanation(self) -> Text {
     :usage(form) => "usage {form}"
     :bad_value(expected) => "bad-value expected {expected}"
     :full(what) => "full there is no room for more {what}"
+    :node_in_use => "node-in-use its groups already use more than that"
     :no_such_group => "no-such-group no group has that name"
     :name_taken => "name-taken a group already has that name"
     :not_yours(owner) => "not-yours that group belongs to {owner}"
@@ -27,5 +32,8 @@ pub fn Refusal.explanation(self) -> Text {
     :dish_taken(dish, group) => "dish-taken dish {dish} is in group {group}"
     :dish_not_held(dish) => "dish-not-held dish {dish} is not in this group"
     :chosen_twice(channel) => "overlap channel {channel} is in two bands"
+    :incomplete(missing) => "incomplete the group needs {missing}"
+    :no_room(fitting, wanted) => "no-room only {fitting} of the {wanted} channels fit"
+    :wrong_stage(advice) => "wrong-stage {advice}"
   }
 }

@@ -2,7 +2,7 @@
 import bytes { Bytes }
 import ./groups { Action, DishCount, Group }
 import ./names { Name }
-import ./nodes { max_nodes, Node }
+import ./nodes { Budget, max_nodes, Node }
 import ./refusal { Refusal }
 
 const max_groups = 64
@@ -22,6 +22,13 @@ pub type Telescope {
     }
   }
 
+  // **Limits.** No node is given more than it can take.
+  // allow(slow-guard): there are at most 64 groups and 256 nodes
+  claim every at, node in @nodes {
+    processing_used(@groups, at) <= node.processing and network_used(@groups, at) <= node.network
+  }
+  claim every group in @groups { group.is_within(@nodes.size) }
+
 pub Telescope is Bytes
 
 pub fn Telescope.new() -> Telescope { Telescope {} }
@@ -38,9 +45,41 @@ pub fn Telescope.set_dish_count(edit self, count: DishCount) {
   @dish_count = count
 }
 
+pub fn processing_used(all: [Group], node: Int) -> i128 {
+  all.sum(group => i128(group.processing_on(node)))
+}
+
+pub fn network_used(all: [Group], node: Int) -> i128 {
+  all.sum(group => i128(group.network_on(node)))
+}
+
+// What the group at `at` may use of each node.
+fn Telescope.budgets_for(self, at: Size) -> List<Budget> {
+  require at < @groups.size
+  claim result.size == @nodes.size
+  claim every node, budget in result {
+    budget.processing
+        == @nodes[node].processing
+          - processing_used(@groups, node)
+          + @groups[at].processing_on(node)
+      and budget.network
+        == @nodes[node].network - network_used(@groups, node) + @groups[at].network_on(node)
+  }
+
+  List.filled_by(@nodes.size, node => Budget {
+    processing: Int(@nodes[node].processing - processing_used(@groups, node))
+      + @groups[at].processing_on(node),
+    network: Int(@nodes[node].network - network_used(@groups, node)) + @groups[at].network_on(node),
+  })
+}
+
 // Adds a node, or changes the limits of the one with that name.
 pub fn Telescope.set_node(edit self, take node: Node) {
   if @nodes.find_where(each => each.name == node.name) is some(at) {
+    if node.processing < processing_used(@groups, at) or node.network < network_used(@groups, at) {
+      fail Refusal.node_in_use
+    }
+
     @nodes[at] = node
   } else {
     if @nodes.size == max_nodes { fail Refusal.full("nodes") }
@@ -87,9 +126,28 @@ pub fn Telescope.act(edit self, operator: Str, name: Name, action: Action) {
 
   at = @find_own_group(operator, name)
   var group = copy @groups[at]
-  group.apply(action)
+  budgets = @budgets_for(at)
+  prove group.fits(budgets)
+  group.apply(action, budgets)
   @check_dishes_are_free(at, group)
+  prove every node, budget in budgets {
+    group.processing_on(node) <= budget.processing and group.network_on(node) <= budget.network
+  }
+
   @groups[at] = group
+  prove every node in 0..@nodes.size {
+    processing_used(@groups, node)
+      == processing_used(old @groups, node)
+        - (old @groups)[at].processing_on(node)
+        + @groups[at].processing_on(node)
+  }
+
+  prove every node in 0..@nodes.size {
+    network_used(@groups, node)
+      == network_used(old @groups, node)
+        - (old @groups)[at].network_on(node)
+        + @groups[at].network_on(node)
+  }
 }
 
 // Fails unless the dishes of `changed`, which is to replace the group at `at`, exist and are in no
