@@ -65,9 +65,8 @@ fn node_line(telescope: Telescope, at: Size) -> Text {
 }
 
 fn summary(group: Group) -> Text {
-  stage = if group.allocation is none { "idle" } else { "ready" }
   dishes = dishes_text(group.dishes.keys())
-  "{group.name} {stage} dishes {dishes} channels {group.channels.size()}"
+  "{group.name} {group.stage().name} dishes {dishes} channels {group.channels.size()}"
 }
 
 fn settings(group: Group) -> List<Text> {

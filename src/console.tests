@@ -189,3 +189,22 @@ test "a configured group's settings are fixed, and its node can't shrink under i
 
   expect send(edit telescope, "node n 6 192") == "OK node n"
 }
+
+test "a scan is legal once a group is configured, and nothing else is until it stops" {
+  var telescope = after(["node n 10 9999"])
+  add_pair(edit telescope, "a", "0-1", "0-5")
+  expect send(edit telescope, "scan a") == "ERR wrong-stage configure the group first"
+  _ = send(edit telescope, "configure a")
+  expect send(edit telescope, "stop a") == "ERR wrong-stage the group is not scanning"
+  expect send(edit telescope, "scan a") == "OK a scanning dishes 0-1 channels 6"
+  expect send(edit telescope, "scan a") == "ERR wrong-stage the group is already scanning"
+  for line in [
+    "claim a 2", "release a 1", "channels a 0", "average a 2s", "configure a", "deconfigure a",
+    "remove a",
+  ] {
+    expect send(edit telescope, line) == "ERR wrong-stage stop the scan first"
+  }
+
+  expect send(edit telescope, "stop a", "bo") == "ERR not-yours that group belongs to ann"
+  expect send(edit telescope, "stop a") == "OK a ready dishes 0-1 channels 6"
+}

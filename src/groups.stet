@@ -20,9 +20,13 @@ pub type Action =
   | set_averaging(AveragingMs)
   | configure
   | deconfigure
+  | start_scan
+  | stop_scan
+
+pub type Stage = idle | ready | scanning
 
 // What a configured group has been given.
-pub data Allocation { each: ChannelLoad, plan: Plan }
+pub data Allocation { each: ChannelLoad, plan: Plan, is_scanning: Bool = false }
 
 pub type Group {
   pub readonly name: Name,
@@ -42,6 +46,11 @@ pub type Group {
 pub Group is Bytes
 
 pub fn Group.new(name: Name, owner: Str) -> Group { Group { name, owner } }
+
+pub fn Group.stage(self) -> Stage {
+  allocation = @allocation else return :idle
+  if allocation.is_scanning { :scanning } else { :ready }
+}
 
 // ## Load
 
@@ -80,6 +89,14 @@ pub fn Group.apply(edit self, action: Action, budgets: [Budget]) {
   claim @name == old @name and @owner == old @owner
   claim if (old self).fits(budgets) { @fits(budgets) }
 
+  // A scan starts only when it's asked for, from the plan that was configured.
+  claim if @stage() is :scanning and old @stage() is not :scanning {
+    action is :start_scan and old @stage() is :ready and @allocation?.plan == old @allocation?.plan
+  }
+
+  // Nothing about a group changes while it scans, except that the scan may be stopped.
+  claim if old @stage() is :scanning and action is not :stop_scan { identical(self, old self) }
+
   match action {
     :claim_dishes(dishes) => {
       @check_idle()
@@ -101,12 +118,35 @@ pub fn Group.apply(edit self, action: Action, budgets: [Budget]) {
       @check_idle()
       @averaging = averaging
     }
-    :configure => @configure(budgets)
-    :deconfigure => @allocation = none
+    :configure => {
+      @check_not_scanning()
+      @configure(budgets)
+    }
+    :deconfigure => {
+      @check_not_scanning()
+      @allocation = none
+    }
+    :start_scan => {
+      edit allocation = @allocation else fail Refusal.wrong_stage("configure the group first")
+      if allocation.is_scanning { fail Refusal.wrong_stage("the group is already scanning") }
+      allocation.is_scanning = true
+    }
+    :stop_scan => {
+      if edit @allocation is some(allocation) and allocation.is_scanning {
+        allocation.is_scanning = false
+      } else {
+        fail Refusal.wrong_stage("the group is not scanning")
+      }
+    }
   }
 }
 
+pub fn Group.check_not_scanning(self) {
+  if @stage() is :scanning { fail Refusal.wrong_stage("stop the scan first") }
+}
+
 fn Group.check_idle(self) {
+  @check_not_scanning()
   if @allocation is not none { fail Refusal.wrong_stage("deconfigure the group first") }
 }
 

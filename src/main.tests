@@ -1,6 +1,6 @@
 // These tests run the real main on a simulated network, disk and clock.
 import tasks
-import server/scenarios { power_loss, set_disk_fault, start, wait, write_bytes }
+import server/scenarios { close, power_loss, set_disk_fault, start, wait, write_bytes }
 
 with scenarios
 
@@ -82,5 +82,49 @@ test "when two operators claim the same dish at once, one gets it" {
     replies = simulate(only: [], () => tasks.map(operators, name => send(name, "claim {name} 7")))
     expect replies.count(reply => reply.starts_with("OK")) == 1
     expect replies.count(reply => reply.starts_with("ERR dish-taken")) == 1
+  })
+}
+
+// Creates a group of two dishes, each of whose channels takes 1 of a node's processing.
+fn add_pair(connection: Str, name: Str, dishes: Str, bands: Str) {
+  for line in [
+    "create {name}",
+    "claim {name} {dishes}",
+    "average {name} 1s",
+    "channels {name} {bands}",
+  ] {
+    expect send(connection, line).starts_with("OK")
+  }
+}
+
+test "when two groups are configured at once with room for one, one gets it" {
+  with_server(() => {
+    operators = ["ann", "bo"]
+    for name in operators { sign_in(name, name) }
+    _ = send("ann", "node n 10 9999")
+    add_pair("ann", "ann", "0-1", "0-5")
+    add_pair("bo", "bo", "2-3", "0-5")
+    replies = simulate(only: [], () => tasks.map(operators, name => send(name, "configure {name}")))
+    expect replies.count(reply => reply.starts_with("OK")) == 1
+    expect replies.has("ERR no-room only 4 of the 6 channels fit")
+  })
+}
+
+test "a scan outlasts its session, and a power failure" {
+  with_server(() => {
+    sign_in("first", "ann")
+    add_pair("first", "a", "0-1", "0-5")
+    for line in ["node n 10 9999", "configure a", "scan a"] { _ = send("first", line) }
+    before = send("first", "show a")
+    expect before.ends_with("OK a scanning dishes 0-1 channels 6")
+    close("first")
+    sign_in("second", "ann")
+    expect send("second", "show a") == before
+
+    power_loss()
+    start([])
+    sign_in("third", "ann")
+    expect send("third", "show a") == before
+    expect send("third", "stop a") == "OK a ready dishes 0-1 channels 6"
   })
 }

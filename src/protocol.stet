@@ -26,6 +26,8 @@ pub const manual: List<(Text, Text)> = [
   ("channels GROUP BAND...", "choose channels, such as 0-99:1 100-499:2, where 1 is the top rank"),
   ("average GROUP TIME", "choose the averaging time, such as 8s or 500ms"),
   ("configure GROUP", "put all of the channels on nodes"),
+  ("scan GROUP", "start a scan"),
+  ("stop GROUP", "end the scan"),
   ("deconfigure GROUP", "give the nodes back, so that the settings can be changed"),
   ("remove GROUP", "remove a group, and give back all that it holds"),
   ("show GROUP", "show a group"),
@@ -48,6 +50,8 @@ pub fn parse(line: [u8]) -> Request {
     ["channels", group, _, ..] => act(group, :choose_channels(parse_selection(words[2..])))
     ["average", group, time] => act(group, :set_averaging(parse_averaging(time)))
     ["configure", group] => act(group, :configure)
+    ["scan", group] => act(group, :start_scan)
+    ["stop", group] => act(group, :stop_scan)
     ["deconfigure", group] => act(group, :deconfigure)
     ["remove", group] => :command(:remove(parse_name(group)))
     ["show", group] => :query(:show(parse_name(group)))

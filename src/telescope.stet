@@ -110,10 +110,12 @@ pub fn Telescope.create_group(edit self, operator: Str, name: Name) {
 
 pub fn Telescope.remove_group(edit self, operator: Str, name: Name) {
   claim every group in old @groups {
-    (group.name == name and group.owner == operator) or @groups.has(group)
+    (group.name == name and group.owner == operator and group.stage() is not :scanning)
+      or @groups.has(group)
   }
 
   at = @find_own_group(operator, name)
+  @groups[at].check_not_scanning()
   _ = @groups.remove(at)
 }
 
