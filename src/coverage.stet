@@ -1,6 +1,6 @@
 // Says where each chosen channel goes under a plan. Whatever an operator is shown comes from here.
 import ./channels { Band, Rank, Selection }
-import ./plans { Plan, share_in }
+import ./plans { Plan, share_in, size_of }
 import ./spans { Span }
 
 // Neighboring channels of one rank, and their node. They're dropped if it's none.
@@ -22,7 +22,7 @@ pub fn blocks(selection: Selection, plan: Plan) -> List<Block> {
 
   // No node is sent more than its share, and only the channels past the plan's end are dropped.
   claim every node: Int { sent_to(result, node) <= share_in(plan.runs, node) }
-  claim accepted(result) == min(plan.size(), bands.sum(band => band.channels.size()))
+  claim accepted(result) == min(size_of(plan.runs), bands.sum(band => band.channels.size()))
 
   // This walks the bands and the runs together, and ends a block where either of them ends.
   runs = plan.runs
@@ -47,7 +47,7 @@ pub fn blocks(selection: Selection, plan: Plan) -> List<Block> {
         == share_in(runs[..run_at], node) + if is_current { run_used } else { 0 }
     }
 
-    invariant accepted(listed) == runs[..run_at].sum(run => run.count) + run_used
+    invariant accepted(listed) == size_of(runs[..run_at]) + run_used
     invariant {
       passed = bands[..band_at].sum(band => band.channels.size()) + band_used
       if run_at < runs.size { accepted(listed) == passed } else { accepted(listed) <= passed }

@@ -31,6 +31,8 @@ pub fn Plan.share(self, node: Int) -> ChannelCount {
 // Whether all of its nodes are among the first `node_count`.
 pub fn Plan.is_within(self, node_count: Size) -> Bool { @runs.all(run => run.node < node_count) }
 
+pub spec fn size_of(runs: [Run]) -> Int { runs.sum(run => run.count) }
+
 pub spec fn share_in(runs: [Run], node: Int) -> Int {
   runs.sum(run => if run.node == node { run.count } else { 0 })
 }
@@ -38,14 +40,14 @@ pub spec fn share_in(runs: [Run], node: Int) -> Int {
 // Gives each node a share of the channels in proportion to its room.
 pub fn spread(count: ChannelCount, rooms: [ChannelCount]) -> Plan {
   require count <= rooms.sum()
-  claim result.size() == count
+  claim size_of(result.runs) == count
   claim every node, room in rooms { result.share(node) <= room }
   claim result.is_within(rooms.size)
 
   var runs = List<Run>(), left: Int = count, room_left: Int = rooms.sum()
   for node, room in rooms {
     invariant room_left == rooms[node..].sum() and 0 <= left <= room_left
-    invariant runs.sum(run => run.count) == count - left
+    invariant size_of(runs) == count - left
     invariant every run in runs { run.node < node }
     invariant every other, limit in rooms {
       share_in(runs, other) <= if other < node { limit } else { 0 }
@@ -61,4 +63,87 @@ pub fn spread(count: ChannelCount, rooms: [ChannelCount]) -> Plan {
   }
 
   Plan { runs }
+}
+
+// ## After a failure
+
+// What's kept of a run: the channels that stay on its node, and then those that need another.
+data Remnant { node: Size, staying: ChannelCount, moving: ChannelCount }
+
+// Keeps as many channels as the rooms can take. A channel only moves if its node has no room for
+// it, so a scan carries on undisturbed on the nodes that still work.
+pub fn Plan.repaired(self, rooms: [ChannelCount]) -> Plan {
+  require @is_within(rooms.size)
+  claim size_of(result.runs) == min(size_of(@runs), rooms.sum())
+  claim every node, room in rooms { result.share(node) <= room }
+  claim result.is_within(rooms.size)
+
+  // The channels that stay get their room first, or one that moves could push them out.
+  kept: Int = min(@size(), rooms.sum())
+  prove kept == min(size_of(@runs), rooms.sum())
+  var free = copy rooms, remnants = List<Remnant>(), left = kept
+  for at, run in @runs {
+    invariant free.size == rooms.size and every remnant in remnants { remnant.node < rooms.size }
+    invariant left == max(kept - size_of(@runs[..at]), 0)
+    invariant total_in(remnants) == kept - left
+    invariant every node, room in rooms { staying_on(remnants, node) + free[node] == room }
+
+    count = min(run.count, left)
+    staying = min(count, free[run.node])
+    remnants.push(Remnant { node: run.node, staying, moving: count - staying })
+    free[run.node] -= staying
+    left -= count
+  }
+
+  var runs = List<Run>()
+  for at, remnant in remnants {
+    invariant free.size == rooms.size and every run in runs { run.node < rooms.size }
+    invariant size_of(runs) == total_in(remnants[..at])
+    invariant every node, room in rooms {
+      share_in(runs, node) + staying_on(remnants[at..], node) + free[node] == room
+    }
+
+    if remnant.staying > 0 {
+      runs.push(Run { node: remnant.node, count: remnant.staying })
+    }
+
+    move(remnant.moving, edit runs, edit free)
+  }
+
+  prove size_of(runs) == kept
+  Plan { runs }
+}
+
+// Adds runs for `count` channels. The node with the most room goes first, so there are few runs.
+fn move(count: ChannelCount, edit runs: List<Run>, edit free: List<ChannelCount>) {
+  claim size_of(runs) == size_of(old runs) + count
+  claim free.size == old free.size
+  claim every node in 0..free.size {
+    share_in(runs, node) + free[node] == share_in(old runs, node) + (old free)[node]
+  }
+
+  claim every run in runs { run.node < free.size or (old runs).has(run) }
+
+  var left: Int = count
+  while left > 0 {
+    invariant left >= 0 and free.size == old free.size
+    invariant size_of(runs) + left == size_of(old runs) + count
+    invariant every node in 0..free.size {
+      share_in(runs, node) + free[node] == share_in(old runs, node) + (old free)[node]
+    }
+
+    invariant every run in runs { run.node < free.size or (old runs).has(run) }
+
+    node = free.find_max_by(room => room) else panic("a plan keeps only the channels that fit")
+    moved = min(left, free[node])
+    runs.push(Run { node, count: moved })
+    free[node] -= moved
+    left -= moved
+  }
+}
+
+spec fn total_in(remnants: [Remnant]) -> Int { remnants.sum(each => each.staying + each.moving) }
+
+spec fn staying_on(remnants: [Remnant], node: Int) -> Int {
+  remnants.sum(each => if each.node == node { each.staying } else { 0 })
 }

@@ -9,3 +9,35 @@ test "channels are spread in proportion to each node's room" {
 test "channels that only just fit fill every node" {
   expect spread(11, [3, 7, 1]).pairs() == [(0, 3), (1, 7), (2, 1)]
 }
+
+test "a failed node's channels go to the node with the most room" {
+  expect spread(9, [9, 9, 9]).repaired([0, 4, 9]).pairs() == [(2, 3), (1, 3), (2, 3)]
+}
+
+test "the last channels are dropped to make room for earlier ones, even from a working node" {
+  expect spread(9, [3, 3, 3]).repaired([0, 3, 4]).pairs() == [(2, 3), (1, 3), (2, 1)]
+  expect spread(9, [3, 3, 3]).repaired([0, 0, 0]).pairs() == []
+}
+
+type SmallRoom = Int where 0 <= it <= 6
+
+fn Plan.node_by_position(self) -> List<Size> {
+  @runs.flat_map(run => List.filled(run.count, run.node))
+}
+
+test "a repair keeps all that fits, and moves nothing off a node that still has room for it" (
+  before: [SmallRoom; 4],
+  changes: List<[SmallRoom; 4]>,
+) {
+  var plan = spread(before.sum(), before.map(room => ChannelCount(room)))
+  for rooms in changes {
+    was = plan.node_by_position()
+    plan = plan.repaired(rooms.map(room => ChannelCount(room)))
+    now = plan.node_by_position()
+    expect now.size == min(was.size, rooms.sum())
+    for position, node in now {
+      had_room = was.count(each => each == was[position]) <= rooms[was[position]]
+      expect node == was[position] or not had_room
+    }
+  }
+}
