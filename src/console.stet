@@ -16,7 +16,8 @@ pub fn run(edit telescope: Telescope, operator: Str, command: Command) -> Text {
     }
     :act(name, action) => {
       telescope.act(operator, name, action)
-      reply([], summary(telescope.group(name)))
+      group = telescope.group(name)
+      reply(proposal_lines([group]), summary(group))
     }
     :remove(name) => {
       telescope.remove_group(operator, name)
@@ -26,9 +27,13 @@ pub fn run(edit telescope: Telescope, operator: Str, command: Command) -> Text {
       telescope.set_dish_count(count)
       reply([], "array {count}")
     }
-    :set_node(node) => {
-      telescope.set_node(node)
-      reply([], "node {node.name}")
+    :set_node(name, processing, network) => {
+      telescope.set_node(name, processing, network)
+      reply(proposal_lines(telescope.groups), "node {name}")
+    }
+    :report(name, is_working) => {
+      telescope.report(name, is_working)
+      reply(proposal_lines(telescope.groups), "node {name} {health(is_working)}")
     }
   }
 }
@@ -38,7 +43,10 @@ pub fn answer(telescope: Telescope, query: Query) -> Text {
     :help => reply(protocol.manual.map(((form, use)) => "{form.pad_end(36)}{use}"), "help")
     :show(name) => {
       group = telescope.group(name)
-      reply(settings(group) + placement(group, telescope.nodes), summary(group))
+      reply(
+        settings(group) + placement(group, telescope.nodes) + proposal_lines([group]),
+        summary(group),
+      )
     }
     :groups => {
       lines = telescope.groups.map(group => "{summary(group)} owner {group.owner}")
@@ -61,12 +69,33 @@ fn node_line(telescope: Telescope, at: Size) -> Text {
   node = telescope.nodes[at]
   processing = "{processing_used(telescope.groups, at)}/{node.processing}"
   network = "{network_used(telescope.groups, at)}/{node.network}"
-  "{node.name} processing {processing} network {network}"
+  "{node.name} {health(node.is_working)} processing {processing} network {network}"
+}
+
+fn health(is_working: Bool) -> Str {
+  if is_working { "working" } else { "failed" }
 }
 
 fn summary(group: Group) -> Text {
   dishes = dishes_text(group.dishes.keys())
-  "{group.name} {group.stage().name} dishes {dishes} channels {group.channels.size()}"
+  chosen = group.channels.size()
+  var text = "{group.name} {group.stage().name} dishes {dishes} channels {chosen}"
+  if group.allocation is some(allocation) and allocation.plan.size() < chosen {
+    text.add(" dropped {chosen - allocation.plan.size()}")
+  }
+
+  if group.has_proposal() { text.add(" degraded") }
+  text
+}
+
+fn proposal_lines(all: [Group]) -> List<Text> { all.filter_map(group => proposal_line(group)) }
+
+fn proposal_line(group: Group) -> Text? {
+  allocation = try group.allocation
+  proposal = try allocation.proposal
+  dropped = coverage.blocks(group.channels, proposal).filter(block => block.node is none)
+  listed = spans.describe(dropped.map(block => block.channels))
+  "proposal {group.name} keep {proposal.size()} of {group.channels.size()} drop {listed}"
 }
 
 fn settings(group: Group) -> List<Text> {
@@ -82,12 +111,19 @@ fn settings(group: Group) -> List<Text> {
 
 fn placement(group: Group, nodes: [Node]) -> List<Text> {
   allocation = group.allocation else return []
-  plan_lines("plan", group, allocation.plan, nodes)
+  lines = plan_lines("plan", group, allocation.plan, nodes)
+  proposal = allocation.proposal else return lines
+  lines + plan_lines("proposed", group, proposal, nodes)
 }
 
 fn plan_lines(label: Str, group: Group, plan: Plan, nodes: [Node]) -> List<Text> {
   coverage.blocks(group.channels, plan).map(block => {
-    place = if block.node is some(at) { "on {nodes[at].name}" } else { "dropped" }
+    place = match block.node {
+      some(at) if nodes[at].is_working => "on {nodes[at].name}"
+      some(at) => "lost on {nodes[at].name}"
+      none => "dropped"
+    }
+
     "{label} {block.channels.text()} rank {block.rank} {place}"
   })
 }

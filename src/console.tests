@@ -24,7 +24,7 @@ fn after(lines: [Str]) -> Telescope {
 test "a node can be added, and its limits changed" {
   var telescope = after(["node a 1 2", "node b 3 4", "node a 5 6"])
   expect send(edit telescope, "nodes")
-    == "  a processing 0/5 network 0/6\n  b processing 0/3 network 0/4\nOK nodes 2"
+    == "  a working processing 0/5 network 0/6\n  b working processing 0/3 network 0/4\nOK nodes 2"
 }
 
 test "there's room for 256 nodes" {
@@ -142,8 +142,8 @@ test "configuring is limited by processing on one node, and by network on anothe
   expect send(edit telescope, "configure a") == "OK a ready dishes 0-1 channels 10"
   expect shown(edit telescope, "a", "plan") == ["0-3 rank 1 on slow", "4-9 rank 1 on narrow"]
   expect send(edit telescope, "nodes") == """
-      slow processing 4/4 network 128/9999
-      narrow processing 6/9999 network 192/223
+      slow working processing 4/4 network 128/9999
+      narrow working processing 6/9999 network 192/223
     OK nodes 2
     """
 }
@@ -207,4 +207,82 @@ test "a scan is legal once a group is configured, and nothing else is until it s
 
   expect send(edit telescope, "stop a", "bo") == "ERR not-yours that group belongs to ann"
   expect send(edit telescope, "stop a") == "OK a ready dishes 0-1 channels 6"
+}
+
+// Group a scans with its top channels, 100-103, on x, and the rest on y and z.
+fn scanning_on_three_nodes() -> Telescope {
+  var telescope = after(["node x 5 9999", "node y 5 9999", "node z 5 9999"])
+  add_pair(edit telescope, "a", "0-1", "0-3:3 50-53:2 100-103:1")
+  for line in ["configure a", "scan a"] { expect send(edit telescope, line).starts_with("OK") }
+  telescope
+}
+
+test "a failure prompts a proposal that drops the lowest rank, and the scan goes on" {
+  var telescope = scanning_on_three_nodes()
+  expect send(edit telescope, "fail x", "bo")
+    == "  proposal a keep 10 of 12 drop 2-3\nOK node x failed"
+  expect shown(edit telescope, "a", "plan")
+    == ["100-103 rank 1 lost on x", "50-53 rank 2 on y", "0-3 rank 3 on z"]
+  proposed = shown(edit telescope, "a", "proposed")
+  expect proposed == [
+    "100-102 rank 1 on z",
+    "103 rank 1 on y",
+    "50-53 rank 2 on y",
+    "0-1 rank 3 on z",
+    "2-3 rank 3 dropped",
+  ]
+  expect send(edit telescope, "accept a 10", "bo").starts_with("ERR not-yours")
+  expect send(edit telescope, "accept a 10") == "OK a scanning dishes 0-1 channels 12 dropped 2"
+  expect shown(edit telescope, "a", "plan") == proposed
+  expect send(edit telescope, "accept a 10").starts_with("ERR no-proposal")
+
+  for line in ["recover x", "stop a"] { _ = send(edit telescope, line) }
+  expect send(edit telescope, "configure a") == "OK a ready dishes 0-1 channels 12"
+}
+
+test "a proposal that a second failure has replaced can't be accepted" {
+  var telescope = scanning_on_three_nodes()
+  for line in ["fail x", "fail y"] { _ = send(edit telescope, line) }
+  expect send(edit telescope, "accept a 10")
+    == "ERR stale-proposal the proposal now keeps 5 channels"
+  expect send(edit telescope, "fail z")
+    .starts_with("  proposal a keep 0 of 12 drop 0-3,50-53,100-103")
+  expect send(edit telescope, "accept a 0") == "OK a idle dishes 0-1 channels 12"
+}
+
+test "a new scan waits for the proposal, which a recovery withdraws" {
+  var telescope = scanning_on_three_nodes()
+  _ = send(edit telescope, "fail x")
+  expect send(edit telescope, "stop a").ends_with("OK a ready dishes 0-1 channels 12 degraded")
+  _ = send(edit telescope, "node x 6 9999")
+  expect send(edit telescope, "scan a").starts_with("ERR degraded")
+  expect send(edit telescope, "recover w") == "ERR no-such-node no node has that name"
+  expect send(edit telescope, "recover x") == "OK node x working"
+  expect send(edit telescope, "scan a") == "OK a scanning dishes 0-1 channels 12"
+}
+
+test "a group that's being set up can't take the room of another's proposal" {
+  var telescope = scanning_on_three_nodes()
+  _ = send(edit telescope, "fail x")
+  add_pair(edit telescope, "b", "2-3", "0")
+  expect send(edit telescope, "configure b") == "ERR no-room only 0 of the 1 channels fit"
+  expect send(edit telescope, "node w 3 9999").starts_with("  proposal a keep 12 of 12 drop none")
+}
+
+test "a scanning group gets the spare room first, and another can ask again when there's more" {
+  var telescope = after(["node x 8 9999"])
+  add_pair(edit telescope, "a", "0-1", "0-3")
+  add_pair(edit telescope, "b", "2-3", "0-3")
+  for line in ["configure a", "configure b", "scan b", "node y 5 9999"] {
+    _ = send(edit telescope, line)
+  }
+
+  expect send(edit telescope, "fail x") == """
+      proposal a keep 1 of 4 drop 1-3
+      proposal b keep 4 of 4 drop none
+    OK node x failed
+    """
+
+  for line in ["stop b", "remove b"] { _ = send(edit telescope, line) }
+  expect send(edit telescope, "propose a").starts_with("  proposal a keep 4 of 4 drop none")
 }

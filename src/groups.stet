@@ -4,7 +4,7 @@ import ./channels { Selection }
 import ./load { AveragingMs, ChannelLoad }
 import ./names { Name }
 import ./nodes { Budget }
-import ./plans { ChannelCount, Plan }
+import ./plans { ChannelCount, Plan, size_of }
 import ./refusal { Refusal }
 
 pub const max_dishes = 256
@@ -22,11 +22,26 @@ pub type Action =
   | deconfigure
   | start_scan
   | stop_scan
+  | propose
+  | accept(keeping: ChannelCount)
 
 pub type Stage = idle | ready | scanning
 
 // What a configured group has been given.
-pub data Allocation { each: ChannelLoad, plan: Plan, is_scanning: Bool = false }
+pub data Allocation {
+  each: ChannelLoad,
+  plan: Plan,
+  proposal: Plan? = none,  // What would replace the plan, while one of its nodes has failed.
+  is_scanning: Bool = false,
+}
+
+// A proposal holds its room, so that no other group can take it while the operator decides.
+fn Allocation.held_on(self, node: Int) -> ChannelCount {
+  claim result >= @plan.share(node)
+
+  proposal = @proposal else return @plan.share(node)
+  max(@plan.share(node), proposal.share(node))
+}
 
 pub type Group {
   pub readonly name: Name,
@@ -52,6 +67,26 @@ pub fn Group.stage(self) -> Stage {
   if allocation.is_scanning { :scanning } else { :ready }
 }
 
+pub fn Group.has_proposal(self) -> Bool {
+  @allocation is some(allocation) and allocation.proposal is not none
+}
+
+// Whether any of its channels is on a node that has failed.
+pub fn Group.is_degraded(self, is_working: fn(Size) -> Bool) -> Bool {
+  @allocation is some(allocation) and allocation.plan.runs.any(run => not is_working(run.node))
+}
+
+// Whether the two are alike in everything but their proposals.
+pub spec fn Group.observes_as(self, other: Group) -> Bool {
+  @name == other.name
+    and @owner == other.owner
+    and @dishes == other.dishes
+    and @channels == other.channels
+    and @averaging == other.averaging
+    and @stage() == other.stage()
+    and @allocation?.plan == other.allocation?.plan
+}
+
 // ## Load
 
 // Returns none until the group has a pair of dishes and an averaging time.
@@ -62,18 +97,19 @@ pub fn Group.channel_load(self) -> ChannelLoad? {
 
 pub fn Group.processing_on(self, node: Int) -> Size {
   allocation = @allocation else return 0
-  allocation.plan.share(node) * allocation.each.processing
+  allocation.held_on(node) * allocation.each.processing
 }
 
 pub fn Group.network_on(self, node: Int) -> Size {
   allocation = @allocation else return 0
-  allocation.plan.share(node) * allocation.each.network
+  allocation.held_on(node) * allocation.each.network
 }
 
 // Whether all of its nodes are among the first `node_count`.
 pub fn Group.is_within(self, node_count: Size) -> Bool {
   allocation = @allocation else return true
   allocation.plan.is_within(node_count)
+    and if allocation.proposal is some(proposal) { proposal.is_within(node_count) } else { true }
 }
 
 pub spec fn Group.fits(self, budgets: [Budget]) -> Bool {
@@ -86,16 +122,25 @@ pub spec fn Group.fits(self, budgets: [Budget]) -> Bool {
 
 // There's a budget for each node.
 pub fn Group.apply(edit self, action: Action, budgets: [Budget]) {
+  proved require @fits(budgets)
   claim @name == old @name and @owner == old @owner
-  claim if (old self).fits(budgets) { @fits(budgets) }
+  claim @fits(budgets)
 
-  // A scan starts only when it's asked for, from the plan that was configured.
+  // A scan starts only when it's asked for, from the plan that was configured, on working nodes.
   claim if @stage() is :scanning and old @stage() is not :scanning {
-    action is :start_scan and old @stage() is :ready and @allocation?.plan == old @allocation?.plan
+    action is :start_scan
+      and old @stage() is :ready
+      and @allocation?.plan == old @allocation?.plan
+      and @allocation is some(allocation)
+      and every run in allocation.plan.runs { budgets[run.node].is_working }
   }
 
-  // Nothing about a group changes while it scans, except that the scan may be stopped.
-  claim if old @stage() is :scanning and action is not :stop_scan { identical(self, old self) }
+  // A proposal changes nothing by itself, and a scan goes on as it is until it's stopped or one is
+  // accepted.
+  claim if action is :propose
+      or (old @stage() is :scanning and action is not :stop_scan | :accept(_)) {
+    @observes_as(old self)
+  }
 
   match action {
     :claim_dishes(dishes) => {
@@ -127,6 +172,10 @@ pub fn Group.apply(edit self, action: Action, budgets: [Budget]) {
       @allocation = none
     }
     :start_scan => {
+      if @stage() is :ready and @is_degraded(node => budgets[node].is_working) {
+        fail Refusal.degraded
+      }
+
       edit allocation = @allocation else fail Refusal.wrong_stage("configure the group first")
       if allocation.is_scanning { fail Refusal.wrong_stage("the group is already scanning") }
       allocation.is_scanning = true
@@ -138,6 +187,8 @@ pub fn Group.apply(edit self, action: Action, budgets: [Budget]) {
         fail Refusal.wrong_stage("the group is not scanning")
       }
     }
+    :propose => @propose(budgets)
+    :accept(keeping) => @accept(keeping)
   }
 }
 
@@ -168,4 +219,42 @@ fn Group.configure(edit self, budgets: [Budget]) {
   fitting: Int = rooms.sum()
   if fitting < wanted { fail Refusal.no_room(fitting, wanted) }
   @allocation = Allocation { each, plan: plans.spread(wanted, rooms) }
+}
+
+// Makes a new proposal if the group needs one, and withdraws any that it had.
+fn Group.propose(edit self, budgets: [Budget]) {
+  proved require @fits(budgets)
+  claim @fits(budgets) and @observes_as(old self)
+
+  // A proposal keeps all that there's room for, and puts nothing on a node that has failed.
+  claim if @allocation is some(allocation) and allocation.proposal is some(proposal) {
+    size_of(proposal.runs)
+        == min(size_of(allocation.plan.runs), budgets.sum(budget => budget.room(allocation.each)))
+      and every node, budget in budgets { budget.is_working or proposal.share(node) == 0 }
+  }
+
+  is_needed = @is_degraded(node => budgets[node].is_working)
+  edit allocation = @allocation else return
+  each = allocation.each
+  rooms = budgets.map(budget => budget.room(each))
+  allocation.proposal = if is_needed { allocation.plan.repaired(rooms) } else { none }
+}
+
+// A plan's size says just which channels it keeps. So by giving it, operators can't accept a loss
+// that they haven't seen.
+fn Group.accept(edit self, keeping: ChannelCount) {
+  claim if succeeds and keeping > 0 {
+    @allocation is some(now)
+      and old @allocation is some(was)
+      and was.proposal == now.plan
+      and now.plan.size() == keeping
+      and now.is_scanning == was.is_scanning
+  }
+
+  edit allocation = @allocation else fail Refusal.no_proposal
+  proposal = allocation.proposal else fail Refusal.no_proposal
+  if proposal.size() != keeping { fail Refusal.stale_proposal(proposal.size()) }
+  allocation.plan = proposal
+  allocation.proposal = none
+  if keeping == 0 { @allocation = none }
 }

@@ -48,7 +48,7 @@ test "nodes survive a power failure" {
     power_loss()
     start([])
     sign_in("after", "ann")
-    expect send("after", "nodes") == "  n1 processing 0/100 network 0/2000\nOK nodes 1"
+    expect send("after", "nodes") == "  n1 working processing 0/100 network 0/2000\nOK nodes 1"
   })
 }
 

@@ -13,12 +13,14 @@ pub data Node {
   name: Name,
   processing: Capacity,  // How many pairs of dishes it can correlate, added up over its channels.
   network: Capacity,     // How many bytes it can send in a second.
+  is_working: Bool = true,
 }
 
 // What one group may use of a node, which is whatever the other groups leave.
 pub data Budget {
   processing: Int where 0 <= it <= max_capacity,
   network: Int where 0 <= it <= max_capacity,
+  is_working: Bool,
 }
 
 pub spec fn Budget.allows(self, count: Int, each: ChannelLoad) -> Bool {
@@ -27,7 +29,12 @@ pub spec fn Budget.allows(self, count: Int, each: ChannelLoad) -> Bool {
 
 // How many channels fit, up to all that there are.
 pub fn Budget.room(self, each: ChannelLoad) -> ChannelCount {
-  claim every count in 0..=channel_count { @allows(count, each) == (count <= result) }
+  claim if @is_working {
+    every count in 0..=channel_count { @allows(count, each) == (count <= result) }
+  } else {
+    result == 0
+  }
 
+  if not @is_working { return 0 }
   min(min(@processing / each.processing, @network / each.network), channel_count)
 }

@@ -3,7 +3,7 @@ import ./channels { Band, channel_count, lowest_rank, Selection }
 import ./groups { Action, Dish, DishCount, max_dishes }
 import ./load { AveragingMs, max_averaging_ms }
 import ./names { Name }
-import ./nodes { max_capacity, Node }
+import ./nodes { Capacity, max_capacity }
 import ./refusal { Refusal }
 import ./spans
 
@@ -13,7 +13,8 @@ pub type Query = help | dishes | nodes | groups | show(Name)
 
 pub type Command =
   | set_dish_count(DishCount)
-  | set_node(Node)
+  | set_node(name: Name, processing: Capacity, network: Capacity)
+  | report(node: Name, is_working: Bool)
   | create(Name)
   | remove(Name)
   | act(Name, Action)
@@ -28,6 +29,8 @@ pub const manual: List<(Text, Text)> = [
   ("configure GROUP", "put all of the channels on nodes"),
   ("scan GROUP", "start a scan"),
   ("stop GROUP", "end the scan"),
+  ("accept GROUP COUNT", "accept the proposal that keeps this many channels"),
+  ("propose GROUP", "work out the proposal again, in case there is more room now"),
   ("deconfigure GROUP", "give the nodes back, so that the settings can be changed"),
   ("remove GROUP", "remove a group, and give back all that it holds"),
   ("show GROUP", "show a group"),
@@ -35,6 +38,8 @@ pub const manual: List<(Text, Text)> = [
   ("array COUNT", "say how many dishes the telescope has"),
   ("dishes", "list the dishes that are free"),
   ("node NODE PROCESSING NETWORK", "add a compute node, or change its limits"),
+  ("fail NODE", "report that a node has failed"),
+  ("recover NODE", "report that it works again"),
   ("nodes", "list the nodes"),
   ("help", "list the commands"),
   ("quit", "end this session"),
@@ -52,17 +57,23 @@ pub fn parse(line: [u8]) -> Request {
     ["configure", group] => act(group, :configure)
     ["scan", group] => act(group, :start_scan)
     ["stop", group] => act(group, :stop_scan)
+    ["accept", group, count] => act(group, :accept(parse_number(count, 0, channel_count)))
+    ["propose", group] => act(group, :propose)
     ["deconfigure", group] => act(group, :deconfigure)
     ["remove", group] => :command(:remove(parse_name(group)))
     ["show", group] => :query(:show(parse_name(group)))
     ["groups"] => :query(:groups)
     ["array", count] => :command(:set_dish_count(parse_number(count, 0, max_dishes)))
     ["dishes"] => :query(:dishes)
-    ["node", name, processing, network] => :command(:set_node(Node {
-      name: parse_name(name),
-      processing: parse_number(processing, 1, max_capacity),
-      network: parse_number(network, 1, max_capacity),
-    }))
+    ["node", name, processing, network] => :command(
+      :set_node(
+        parse_name(name),
+        parse_number(processing, 1, max_capacity),
+        parse_number(network, 1, max_capacity),
+      )
+    )
+    ["fail", node] => :command(:report(parse_name(node), false))
+    ["recover", node] => :command(:report(parse_name(node), true))
     ["nodes"] => :query(:nodes)
     ["help"] => :query(:help)
     ["quit"] => :quit

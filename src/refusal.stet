@@ -5,6 +5,7 @@ pub type Refusal =
   | usage(form: Text)
   | bad_value(expected: Text)
   | full(of: Text)
+  | no_such_node
   | node_in_use
   | no_such_group
   | name_taken
@@ -16,6 +17,9 @@ pub type Refusal =
   | incomplete(missing: Text)
   | no_room(fitting: Int, wanted: Int)
   | wrong_stage(advice: Text)
+  | degraded
+  | no_proposal
+  | stale_proposal(keeps: Int)
 
 // The words that follow "ERR": a code for programs, and then an explanation for people.
 pub fn Refusal.explanation(self) -> Text {
@@ -24,6 +28,7 @@ pub fn Refusal.explanation(self) -> Text {
     :usage(form) => "usage {form}"
     :bad_value(expected) => "bad-value expected {expected}"
     :full(what) => "full there is no room for more {what}"
+    :no_such_node => "no-such-node no node has that name"
     :node_in_use => "node-in-use its groups already use more than that"
     :no_such_group => "no-such-group no group has that name"
     :name_taken => "name-taken a group already has that name"
@@ -35,5 +40,8 @@ pub fn Refusal.explanation(self) -> Text {
     :incomplete(missing) => "incomplete the group needs {missing}"
     :no_room(fitting, wanted) => "no-room only {fitting} of the {wanted} channels fit"
     :wrong_stage(advice) => "wrong-stage {advice}"
+    :degraded => "degraded a node has failed, so accept the proposal or configure again"
+    :no_proposal => "no-proposal none of the group's nodes has failed"
+    :stale_proposal(keeps) => "stale-proposal the proposal now keeps {keeps} channels"
   }
 }

@@ -2,7 +2,7 @@
 import bytes { Bytes }
 import ./groups { Action, DishCount, Group }
 import ./names { Name }
-import ./nodes { Budget, max_nodes, Node }
+import ./nodes { Budget, Capacity, max_nodes, Node }
 import ./refusal { Refusal }
 
 const max_groups = 64
@@ -57,6 +57,7 @@ pub fn network_used(all: [Group], node: Int) -> i128 {
 fn Telescope.budgets_for(self, at: Size) -> List<Budget> {
   require at < @groups.size
   claim result.size == @nodes.size
+  claim every node, budget in result { budget.is_working == @nodes[node].is_working }
   claim every node, budget in result {
     budget.processing
         == @nodes[node].processing
@@ -70,21 +71,65 @@ fn Telescope.budgets_for(self, at: Size) -> List<Budget> {
     processing: Int(@nodes[node].processing - processing_used(@groups, node))
       + @groups[at].processing_on(node),
     network: Int(@nodes[node].network - network_used(@groups, node)) + @groups[at].network_on(node),
+    is_working: @nodes[node].is_working,
   })
 }
 
 // Adds a node, or changes the limits of the one with that name.
-pub fn Telescope.set_node(edit self, take node: Node) {
-  if @nodes.find_where(each => each.name == node.name) is some(at) {
-    if node.processing < processing_used(@groups, at) or node.network < network_used(@groups, at) {
+pub fn Telescope.set_node(edit self, name: Name, processing: Capacity, network: Capacity) {
+  claim observe_alike(@groups, old @groups)
+
+  if @nodes.find_where(node => node.name == name) is some(at) {
+    if processing < processing_used(@groups, at) or network < network_used(@groups, at) {
       fail Refusal.node_in_use
     }
 
-    @nodes[at] = node
+    @nodes[at] = Node { ..@nodes[at], processing, network }
   } else {
     if @nodes.size == max_nodes { fail Refusal.full("nodes") }
-    @nodes.push(node)
+    prove every group in @groups {
+      group.processing_on(@nodes.size) == 0 and group.network_on(@nodes.size) == 0
+    }
+
+    prove processing_used(@groups, @nodes.size) == 0 and network_used(@groups, @nodes.size) == 0
+    @nodes.push(Node { name, processing, network })
   }
+
+  @renew_proposals()
+}
+
+// Records that a node has failed, or that it works again.
+pub fn Telescope.report(edit self, name: Name, is_working: Bool) {
+  claim observe_alike(@groups, old @groups)
+
+  at = @nodes.find_where(node => node.name == name) else fail Refusal.no_such_node
+  @nodes[at].is_working = is_working
+  @renew_proposals()
+}
+
+// Proposals that are no longer needed give up their room first. Then the groups that are scanning
+// choose before those that aren't, and the oldest before the others.
+fn Telescope.renew_proposals(edit self) {
+  claim observe_alike(@groups, old @groups)
+
+  var turns = List<(Int, Size)>()
+  for at, group in @groups {
+    if group.is_degraded(node => @nodes[node].is_working) {
+      turns.push((if group.stage() is :scanning { 1 } else { 2 }, at))
+    } else if group.has_proposal() {
+      turns.push((0, at))
+    }
+  }
+
+  for (_, at) in turns.sorted() {
+    invariant observe_alike(@groups, old @groups)
+
+    @apply_at(at, :propose)
+  }
+}
+
+spec fn observe_alike(now: [Group], was: [Group]) -> Bool {
+  now.size == was.size and every i, group in now { group.observes_as(was[i]) }
 }
 
 // ## Groups
@@ -126,7 +171,15 @@ pub fn Telescope.act(edit self, operator: Str, name: Name, action: Action) {
     (group.name == name and group.owner == operator) or identical(@groups[i], group)
   }
 
-  at = @find_own_group(operator, name)
+  @apply_at(@find_own_group(operator, name), action)
+}
+
+fn Telescope.apply_at(edit self, at: Size, action: Action) {
+  require at < @groups.size
+  claim @nodes == old @nodes and @groups.size == old @groups.size
+  claim every i, group in old @groups { i == at or identical(@groups[i], group) }
+  claim if action is :propose { @groups[at].observes_as((old @groups)[at]) }
+
   var group = copy @groups[at]
   budgets = @budgets_for(at)
   prove group.fits(budgets)
