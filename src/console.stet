@@ -65,6 +65,30 @@ pub fn answer(telescope: Telescope, query: Query) -> Text {
   }
 }
 
+// The proposals that wait for an operator, by the name of their group.
+pub fn pending_proposals(telescope: Telescope, operator: Str) -> Map<Text, Text> {
+  var pending = Map<Text, Text>()
+  for group in telescope.groups {
+    if group.owner == operator and proposal_line(group) is some(line) { pending[group.name] = line }
+  }
+
+  pending
+}
+
+// What to send a session to bring it up to date, given the proposals that it was last told about.
+pub fn notices(told: Map<Text, Text>, pending: Map<Text, Text>) -> Text {
+  var text = ""
+  for name, _ in told {
+    if not pending.has(name) { text.add("NOTICE settled {name}\n") }
+  }
+
+  for name, line in pending {
+    if told.get(name) != line { text.add("NOTICE {line}\n") }
+  }
+
+  text
+}
+
 fn node_line(telescope: Telescope, at: Size) -> Text {
   node = telescope.nodes[at]
   processing = "{processing_used(telescope.groups, at)}/{node.processing}"

@@ -128,3 +128,71 @@ test "a scan outlasts its session, and a power failure" {
     expect send("third", "stop a") == "OK a ready dishes 0-1 channels 6"
   })
 }
+
+fn receive(connection: Str) -> Text { write_bytes(connection, "", 1s).bytes().utf8_lossy() }
+
+// Ann scans channels 0-7 on two nodes that each have room for five, and Bo is signed in.
+fn start_scanning() {
+  for name in ["ann", "bo"] { sign_in(name, name) }
+  add_pair("ann", "a", "0-1", "0-7")
+  for line in ["node x 5 9999", "node y 5 9999", "configure a", "scan a"] {
+    expect send("ann", line).starts_with("OK")
+  }
+}
+
+test "the owner's sessions are told of a proposal without asking, and again when it's settled" {
+  with_server(() => {
+    start_scanning()
+    expect send("bo", "fail x") == "  proposal a keep 5 of 8 drop 5-7\nOK node x failed"
+    expect receive("ann") == "NOTICE proposal a keep 5 of 8 drop 5-7\n"
+    expect send("later", "login ann-0123456789abcdef")
+      == "OK hello ann\nNOTICE proposal a keep 5 of 8 drop 5-7"
+
+    _ = send("bo", "create b")
+    expect receive("ann") == ""
+    _ = send("later", "accept a 5")
+    expect receive("ann") == "NOTICE settled a\n"
+    expect receive("bo") == ""
+  })
+}
+
+test "a notice doesn't lose the line that's being typed" {
+  with_server(() => {
+    start_scanning()
+    _ = write_bytes("ann", "dis", 1s)
+    _ = send("bo", "fail x")
+    expect send("ann", "hes") == "NOTICE proposal a keep 5 of 8 drop 5-7\nOK free 2-63"
+  })
+}
+
+test "an accept that races a second failure never takes a loss that wasn't seen" {
+  with_server(() => {
+    start_scanning()
+    _ = send("bo", "fail x")
+    (reply, _) = simulate(
+      only: [],
+      () => tasks.all(() => send("ann", "accept a 5"), () => send("bo", "fail y")),
+    )
+    expect send("bo", "show a").ends_with(
+      if reply.contains("ERR stale-proposal") {
+        "OK a scanning dishes 0-1 channels 8 degraded"
+      } else {
+        "OK a scanning dishes 0-1 channels 8 dropped 3 degraded"
+      }
+    )
+  })
+}
+
+// This runs many times, each with a different crash, power loss or disk fault.
+test "whatever fails, a report and its proposal are saved together, and a confirmed one is kept" {
+  with_server(() => {
+    start_scanning()
+    reply = simulate(() => send("bo", "fail x"))
+
+    sign_in("reader", "bo")
+    was_saved = send("reader", "nodes").contains("x failed")
+    expect send("reader", "show a").contains("proposal a keep 5") == was_saved
+    expect was_saved or not reply.ends_with("OK node x failed")
+    expect not (was_saved and reply.starts_with("ERR not-saved"))
+  })
+}

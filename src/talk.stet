@@ -25,9 +25,20 @@ pub fn handle_connection(edit connection: listener.Connection, operators: config
 
   // A scan may leave its operator with nothing to type for hours. TCP keepalive drops a dead peer.
   connection.idle_timeout = forever
+  var told = Map<Text, Text>()
   loop {
+    // A session that falls behind skips to the latest proposals, so it needs no outbox.
+    pending = console.pending_proposals(database.state().telescope, operator)
+    if pending != told { connection.send(console.notices(told, pending)) }
+    told = pending
+    news = database.watch(
+      state => console.pending_proposals(state.telescope, operator) != told
+    ) catch _ {
+      fail listener.EndReason.aborted
+    }
+
     connection.mark_idle()  // A shutdown doesn't wait for a connection that is between requests.
-    line = connection.read_line(max_line_size)
+    line = connection.read_line_or(max_line_size, news.key, () => news.is_due()) else continue
     if line.trim().is_empty() { continue }
     reply = respond(operator, line) else return connection.send("OK goodbye\n")
     connection.send(reply)
