@@ -1,25 +1,4 @@
-// Handles a line as talk.stet does, but without a disk.
-fn send(edit telescope: Telescope, line: Str, operator: Str = "ann") -> Text {
-  var draft = copy telescope
-  text = {
-    match protocol.parse(line) {
-      :quit => "OK goodbye"
-      :query(query) => answer(draft, query)
-      :command(command) => run(edit draft, operator, command)
-    }
-  } catch refusal {
-    return "ERR {refusal.explanation()}"
-  }
-
-  telescope = draft
-  text.trim_end()
-}
-
-fn after(lines: [Str]) -> Telescope {
-  var telescope = Telescope()
-  for line in lines { expect not send(edit telescope, line).starts_with("ERR") }
-  telescope
-}
+import ./helpers { after, send }
 
 test "a node can be added, and its limits changed" {
   var telescope = after(["node a 1 2", "node b 3 4", "node a 5 6"])

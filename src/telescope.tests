@@ -1,0 +1,196 @@
+// Runs random commands, and checks the rules in NOTES.md channel by channel. It goes only by what
+// the console prints, and does its own arithmetic.
+import ./helpers { after, send }
+import ./protocol
+
+type Team = a | b | c
+type Host = x | y | z
+type Small = Int where 0 <= it <= 9
+type Verb = configure | deconfigure | scan | stop | propose
+
+type Step =
+  | plain(Team, Verb)
+  | set_up(Team, first_dish: Small, ranks: [Small; 3], seconds: Small)
+  | accept(Team)
+  | break_down(Host)
+  | recover(Host)
+  | resize(Host, processing: Small, network: Small)
+
+data Place { channel: Int, rank: Int, node: Text?, is_lost: Bool }
+data Cost { processing: Int, network: Int }
+data View { text: Text, dishes: List<Int>, cost: Cost, plan: List<Place>, proposed: List<Place> }
+
+fn number(word: Str) -> Int { word.to_int() else panic("not a number: {word}") }
+
+fn numbers(ranges: Str) -> List<Int> {
+  var all = List<Int>()
+  for range in ranges.split(',') {
+    if range == "none" { continue }
+    (first, last) = range.cut('-')
+    for each in number(first)..=number(last else first) { all.push(each) }
+  }
+
+  all
+}
+
+fn places(text: Str, label: Str) -> List<Place> {
+  var all = List<Place>()
+  for line in text.lines() {
+    words = line.words().list()
+    if words[0] != label { continue }
+    node: Text? = if line.contains(" on ") { words[words.size - 1] } else { none }
+    for channel in numbers(words[1]) {
+      all.push(Place { channel, rank: number(words[3]), node, is_lost: line.contains(" lost ") })
+    }
+  }
+
+  all
+}
+
+fn word_after(text: Str, label: Str) -> Text {
+  words = text.words().list()
+  words[(words.find(label) else panic("no {label}")) + 1]
+}
+
+fn view(edit telescope: Telescope, team: Team) -> View {
+  text = send(edit telescope, "show {team.name}")
+  dishes = numbers(word_after(text, "dishes"))
+  pairs = dishes.sum(one => dishes.count(other => other > one))
+  ms = number(word_after(text, "averaging").trim_suffix("ms"))
+  cost = Cost { processing: pairs, network: (pairs * 32_000 + ms - 1) / ms }
+  View { text, dishes, cost, plan: places(text, "plan"), proposed: places(text, "proposed") }
+}
+
+fn views(edit telescope: Telescope) -> List<View> {
+  var all = List<View>()
+  for team in Team.all { all.push(view(edit telescope, team)) }
+  all
+}
+
+fn on(list: [Place], node: Str) -> Int { list.count(place => place.node == node) }
+
+fn kept(list: [Place]) -> Int { list.count(place => place.node is not none) }
+
+// How many of one group's channels the working nodes could take, beside the other groups. It also
+// checks that no node is over a limit.
+fn room_for(team: Team, all: [View], nodes: Str) -> Int {
+  var total = 0
+  for line in nodes.lines() {
+    [name, health, "processing", processing, "network", network] =
+      line.words().list()[..] else continue
+    var free = Cost {
+      processing: number(processing.cut('/').1 else ""),
+      network: number(network.cut('/').1 else ""),
+    }
+
+    var own = 0
+    for at, group in all {
+      held = max(on(group.plan, name), on(group.proposed, name))
+      free.processing -= held * group.cost.processing
+      free.network -= held * group.cost.network
+      if at == Int(team) { own = held }
+    }
+
+    expect free.processing >= 0 and free.network >= 0
+    cost = all[Int(team)].cost
+    if health == "working" and cost.processing > 0 {
+      total += own + min(free.processing / cost.processing, free.network / cost.network)
+    }
+  }
+
+  total
+}
+
+fn check_group(group: View) {
+  chosen = places(group.text, "band").map(place => (place.channel, place.rank))
+  for list in [group.plan, group.proposed] {
+    expect list.is_empty()
+      or list.map(place => (place.channel, place.rank)).sorted() == chosen.sorted()
+    for dropped in list.filter(place => place.node is none) {
+      expect list.all(other => other.node is none or other.rank <= dropped.rank)
+    }
+  }
+
+  expect group.plan.any(place => place.is_lost) == not group.proposed.is_empty()
+  for at, place in group.proposed {
+    was = group.plan[at]
+    expect not place.is_lost and (place.node is none or was.is_lost or place.node == was.node)
+  }
+}
+
+fn lines_for(step: Step, all: [View]) -> List<Text> {
+  match step {
+    :plain(team, verb) => ["{verb.name} {team.name}"]
+    :set_up(team, first, ranks, seconds) => [
+      "stop {team.name}",
+      "deconfigure {team.name}",
+      "release {team.name} {word_after(all[Int(team)].text, "dishes")}",
+      "claim {team.name} {2 * first}-{2 * first + 1 + first % 2}",
+      "channels {team.name} 0-2:{ranks[0] + 1} 3-6:{ranks[1] + 1} 9:{ranks[2] + 1}",
+      "average {team.name} {seconds + 1}s",
+      "configure {team.name}",
+      "scan {team.name}",
+    ]
+    :accept(team) => ["accept {team.name} {kept(all[Int(team)].proposed)}"]
+    :break_down(host) => ["fail {host.name}"]
+    :recover(host) => ["recover {host.name}"]
+    :resize(host, processing, network) => [
+      "node {host.name} {3 * processing + 1} {100 * network + 1}",
+    ]
+  }
+}
+
+fn run_and_check(edit telescope: Telescope, line: Str) {
+  before = views(edit telescope)
+  reply = send(edit telescope, line)
+  now = views(edit telescope)
+  nodes = send(edit telescope, "nodes")
+  (verb, subject) = (line.words().list()[0], line.words().list()[1])
+
+  dishes = now.flat_map(group => copy group.dishes)
+  expect Set.of(dishes).size == dishes.size
+  for team in Team.all {
+    (was, group) = (before[Int(team)], now[Int(team)])
+    check_group(group)
+    room = room_for(team, now, nodes)
+    if Host.from_name(subject) is not none {
+      expect group.plan.map(place => place.node) == was.plan.map(place => place.node)
+      expect group.text.contains("scanning") == was.text.contains("scanning")
+    } else if subject != team.name or reply.starts_with("ERR") {
+      expect group == was
+    } else if verb is "scan" | "configure" {
+      expect kept(group.plan) > 0 and not group.plan.any(place => place.is_lost)
+      expect verb == "scan" or kept(group.plan) == 8
+    }
+
+    if subject == team.name and reply.starts_with("ERR no-room") { expect room < 8 }
+    if not group.proposed.is_empty()
+        and (line == "propose {team.name}" or was.proposed.is_empty()) {
+      expect kept(group.proposed) == min(kept(group.plan), room)
+    }
+
+    if line.starts_with("accept {team.name}") and not was.proposed.is_empty() {
+      expect reply.starts_with("OK") and kept(group.plan) == kept(was.proposed)
+    }
+  }
+}
+
+test "the rules hold after any commands" (steps: List<Step>) {
+  set_time_limit(120s)
+  var telescope = after(["node x 9 900", "node y 30 200", "node z 12 400"])
+  for team in Team.all {
+    for line in ["create {team.name}", "average {team.name} 1s"] { _ = send(edit telescope, line) }
+  }
+
+  busy: List<Step> = [:set_up(:a, 0, [2, 0, 1], 0), :set_up(:b, 2, [0, 1, 1], 1)]
+  for step in busy + steps {
+    for line in lines_for(step, views(edit telescope)) { run_and_check(edit telescope, line) }
+  }
+}
+
+test "no line makes the console panic" (words: List<Text>) {
+  var telescope = after(["node x 9 900", "create a"])
+  for (form, _) in protocol.manual {
+    _ = send(edit telescope, "{form.cut(' ').0} a {words.join(" ")}")
+  }
+}
