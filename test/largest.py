@@ -1,0 +1,99 @@
+#!/usr/bin/env python3
+# Runs the built server at its largest: 256 dishes in 64 groups, each with 256 bands of all 65,536
+# channels, on 256 nodes. Nodes then fail one by one while 100 sessions watch.
+import os
+import socket
+import subprocess
+import time
+
+PORT = int(os.environ["PORT"])
+TOKEN = "ann-0123456789abcdef"
+GROUPS, NODES, CHANNELS, FAILURES = 64, 256, 65536, 3
+slowest = {}
+
+
+def start_server():
+    command = [os.environ["PROGRAM"], "--listen", f"127.0.0.1:{PORT}"]
+    server = subprocess.Popen(command, env={"OPERATORS": f"ann:{TOKEN}"}, stdout=subprocess.PIPE)
+    assert server.stdout.readline().startswith(b"listening")
+    return server
+
+
+def send(session, line):
+    """Returns the words of each line in the reply, which has to be OK."""
+    began = time.monotonic()
+    session.write(line + "\n")
+    session.flush()
+    details = []
+    while (reply := session.readline()).startswith(("  ", "NOTICE")):
+        if reply.startswith("  "):
+            details.append(reply.split())
+    assert reply.startswith("OK"), (line, reply)
+    verb = line.split()[0]
+    slowest[verb] = max(slowest.get(verb, 0), time.monotonic() - began)
+    return details
+
+
+def sign_in():
+    session = socket.create_connection(("127.0.0.1", PORT), timeout=60).makefile("rw")
+    send(session, f"login {TOKEN}")
+    return session
+
+
+def set_up(session):
+    send(session, "array 256")
+    share = GROUPS * CHANNELS // NODES  # The nodes have exactly enough room.
+    for node in range(NODES):
+        send(session, f"node n{node} {share * 6} {share * 24}")
+    bands = " ".join(f"{at * 256}-{at * 256 + 255}:{at * 7 % 256 + 1}" for at in range(256))
+    for group in range(GROUPS):
+        send(session, f"create g{group}")
+        send(session, f"claim g{group} {group * 4}-{group * 4 + 3}")
+        send(session, f"channels g{group} {bands}")
+        send(session, f"average g{group} 8s")
+        send(session, f"configure g{group}")
+        send(session, f"scan g{group}")
+
+
+def check_coverage(shown, dropped):
+    """Every channel is listed once, and just the lowest-ranked ones are dropped."""
+    channels, dropped_ranks = [], []
+    for words in shown:
+        if words[0] == "plan":
+            first, _, last = words[1].partition("-")
+            block = range(int(first), int(last or first) + 1)
+            channels += block
+            assert words[4] != "lost"
+            if words[4] == "dropped":
+                dropped_ranks += [int(words[3])] * len(block)
+    assert sorted(channels) == list(range(CHANNELS))
+    assert len(dropped_ranks) == dropped and min(dropped_ranks) == 257 - dropped // 256
+
+
+server = start_server()
+try:
+    session = sign_in()
+    set_up(session)
+    watchers = [sign_in() for _ in range(100)]
+    for node in range(FAILURES):
+        proposals = send(session, f"fail n{node}")
+        assert len(proposals) == GROUPS
+    for watcher in watchers:
+        assert watcher.readline().startswith("NOTICE proposal g0 keep")
+    for words in proposals:
+        send(session, f"accept {words[1]} {words[3]}")
+    before = send(session, "show g63")
+    check_coverage(before, FAILURES * 256)
+    for line in ["nodes", "groups", "dishes"]:
+        send(session, line)
+
+    server.kill()
+    server.wait()
+    began = time.monotonic()
+    server = start_server()
+    slowest["restart"] = time.monotonic() - began
+    assert send(sign_in(), "show g63") == before
+    print("slowest:", ", ".join(f"{verb} {took * 1000:.0f} ms" for verb, took in slowest.items()))
+finally:
+    server.kill()
+    server.wait()
