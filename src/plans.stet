@@ -12,24 +12,42 @@ pub type ChannelCount = Int where 0 <= it <= channel_count
 // The next `count` channels go to `node`.
 pub data Run { node: Size, count: Int where 1 <= it <= channel_count }
 
-pub type Plan { pub readonly runs: List<Run> = [] }
+pub type Plan {
+  pub readonly runs: List<Run>,
+  shares: List<ChannelCount>,  // The total for each node that there was when the plan was made.
+}
   claim @runs.sum(run => run.count) <= channel_count
+  claim every run in @runs { run.node < @shares.size }
+
+  // allow(slow-guard): there are at most 256 nodes
+  claim every node, share in @shares { share == share_in(@runs, node) }
 
 pub Plan is Bytes
+
+fn Plan.of_runs(take runs: List<Run>, node_count: Size) -> Plan {
+  proved require size_of(runs) <= channel_count and every run in runs { run.node < node_count }
+  claim result.runs == old runs and result.is_within(node_count)
+
+  shares = List.filled_by(node_count, node => {
+    proof sum_le(runs, run => if run.node == node { run.count } else { 0 }, run => run.count)
+    ChannelCount(runs.sum(run => if run.node == node { run.count } else { 0 }))
+  })
+
+  Plan { runs, shares }
+}
 
 // How many channels have a node.
 pub fn Plan.size(self) -> ChannelCount { @runs.sum(run => run.count) }
 
-// How many channels go to this node.
+// How many channels go to this node. One that's newer than the plan gets none.
 pub fn Plan.share(self, node: Int) -> ChannelCount {
   claim result == share_in(@runs, node)
 
-  proof sum_le(@runs, run => if run.node == node { run.count } else { 0 }, run => run.count)
-  @runs.sum(run => if run.node == node { run.count } else { 0 })
+  @shares.get(node) else 0
 }
 
-// Whether all of its nodes are among the first `node_count`.
-pub fn Plan.is_within(self, node_count: Size) -> Bool { @runs.all(run => run.node < node_count) }
+// Whether it was made for no more than the first `node_count` nodes.
+pub fn Plan.is_within(self, node_count: Size) -> Bool { @shares.size <= node_count }
 
 pub spec fn size_of(runs: [Run]) -> Int { runs.sum(run => run.count) }
 
@@ -62,7 +80,7 @@ pub fn spread(count: ChannelCount, rooms: [ChannelCount]) -> Plan {
     room_left -= room
   }
 
-  Plan { runs }
+  Plan.of_runs(runs, rooms.size)
 }
 
 // ## After a failure
@@ -111,7 +129,7 @@ pub fn Plan.repaired(self, rooms: [ChannelCount]) -> Plan {
   }
 
   prove size_of(runs) == kept
-  Plan { runs }
+  Plan.of_runs(runs, rooms.size)
 }
 
 // Adds runs for `count` channels. The node with the most room goes first, so there are few runs.
