@@ -22,10 +22,10 @@ def start_server():
 def send(session, line):
     """Returns the words of each line in the reply, which has to be OK."""
     began = time.monotonic()
-    session.write(line + "\n")
+    session.write(f"{line}\n".encode())
     session.flush()
     details = []
-    while (reply := session.readline()).startswith(("  ", "NOTICE")):
+    while (reply := session.readline().decode()).startswith(("  ", "NOTICE")):
         if reply.startswith("  "):
             details.append(reply.split())
     assert reply.startswith("OK"), (line, reply)
@@ -35,7 +35,7 @@ def send(session, line):
 
 
 def sign_in():
-    session = socket.create_connection(("127.0.0.1", PORT), timeout=60).makefile("rw")
+    session = socket.create_connection(("127.0.0.1", PORT), timeout=60).makefile("rwb")
     send(session, f"login {TOKEN}")
     return session
 
@@ -79,7 +79,7 @@ try:
         proposals = send(session, f"fail n{node}")
         assert len(proposals) == GROUPS
     for watcher in watchers:
-        assert watcher.readline().startswith("NOTICE proposal g0 keep")
+        assert watcher.readline().startswith(b"NOTICE proposal g0 keep")
     for words in proposals:
         send(session, f"accept {words[1]} {words[3]}")
     before = send(session, "show g63")
