@@ -15,6 +15,7 @@ const max_line_size = 8_192
 
 pub const options: listener.Options = listener.Options {
   files_per_connection: 0,
+  memory_per_connection: 256 << 10,  // enough for a long notice about each group
   request_read_timeout: 60s,
   shutdown_timeout: 4s,
 }

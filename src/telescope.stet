@@ -3,6 +3,7 @@ import bytes { Bytes }
 import ./groups { Action, DishCount, Group }
 import ./names { Name }
 import ./nodes { Budget, Capacity, max_nodes, Node }
+import ./plans { share_in }
 import ./refusal { Refusal }
 
 const max_groups = 64
@@ -36,6 +37,8 @@ pub fn Telescope.new() -> Telescope { Telescope {} }
 // ## Equipment
 
 pub fn Telescope.set_dish_count(edit self, count: DishCount) {
+  claim identical(@groups, old @groups)
+
   for group in @groups {
     for dish in group.dishes {
       if dish >= count { fail Refusal.dish_taken(dish, group.name) }
@@ -220,4 +223,30 @@ fn Telescope.check_dishes_are_free(self, at: Size, changed: Group) {
       if i != at and other.dishes.has(dish) { fail Refusal.dish_taken(dish, other.name) }
     }
   }
+}
+
+// ## Overload
+
+// Telescope's claim trusts the code's own accounts. This one starts again from each group's plan,
+// dishes and averaging time.
+pub proof fn no_node_is_overloaded(telescope: Telescope, at: Size) {
+  require at < telescope.nodes.size
+  claim telescope.groups.sum(group => real_processing(group, at)) <= telescope.nodes[at].processing
+  claim telescope.groups.sum(group => real_network(group, at)) <= telescope.nodes[at].network
+
+  sum_le(telescope.groups, group => real_processing(group, at), group => group.processing_on(at))
+  sum_le(telescope.groups, group => real_network(group, at), group => group.network_on(at))
+}
+
+spec fn pairs_in(group: Group) -> Int { group.dishes.size * (group.dishes.size - 1) / 2 }
+
+spec fn real_processing(group: Group, node: Int) -> Int {
+  allocation = group.allocation else return 0
+  share_in(allocation.plan.runs, node) * pairs_in(group)
+}
+
+spec fn real_network(group: Group, node: Int) -> Int {
+  allocation = group.allocation else return 0
+  ms = group.averaging else return 0
+  share_in(allocation.plan.runs, node) * (pairs_in(group) * 32_000).ceil_div(ms)
 }
