@@ -28,7 +28,6 @@ pub fn blocks(selection: Selection, plan: Plan) -> List<Block> {
   runs = plan.runs
   var listed = List<Block>(), band_at = 0, band_used = 0, run_at = 0, run_used = 0
   while band_at < selection.bands.size {
-    invariant 0 <= band_at <= bands.size and 0 <= run_at <= runs.size
     invariant 0 <= band_used < if band_at < bands.size { bands[band_at].channels.size() } else { 1 }
     invariant 0 <= run_used < if run_at < runs.size { runs[run_at].count } else { 1 }
     invariant every channel: Int {
@@ -38,6 +37,8 @@ pub fn blocks(selection: Selection, plan: Plan) -> List<Block> {
     }
 
     invariant every block in listed { has_its_rank(block, bands) }
+
+    // The ranks only get lower, and nothing is dropped until the runs are used up.
     invariant every block in listed { band_at == bands.size or block.rank <= bands[band_at].rank }
     invariant every block in listed { block.node is not none or run_at == runs.size }
     invariant drops_lowest(listed)

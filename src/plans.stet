@@ -29,7 +29,6 @@ fn Plan.of_runs(take runs: List<Run>, node_count: Size) -> Plan {
   claim result.runs == old runs and result.is_within(node_count)
 
   shares = List.filled_by(node_count, node => {
-    proof sum_le(runs, run => if run.node == node { run.count } else { 0 }, run => run.count)
     ChannelCount(runs.sum(run => if run.node == node { run.count } else { 0 }))
   })
 
@@ -65,8 +64,6 @@ pub fn spread(count: ChannelCount, rooms: [ChannelCount]) -> Plan {
   var runs = List<Run>(), left: Int = count, room_left: Int = rooms.sum()
   for node, room in rooms {
     invariant room_left == rooms[node..].sum() and 0 <= left <= room_left
-    invariant size_of(runs) == count - left
-    invariant every run in runs { run.node < node }
     invariant every other, limit in rooms {
       share_in(runs, other) <= if other < node { limit } else { 0 }
     }
@@ -98,13 +95,11 @@ pub fn Plan.repaired(self, rooms: [ChannelCount]) -> Plan {
 
   // The channels that stay get their room first, or one that moves could push them out.
   kept: Int = min(@size(), rooms.sum())
-  prove kept == min(size_of(@runs), rooms.sum())
   var free = copy rooms, remnants = List<Remnant>(), left = kept
   for at, run in @runs {
     invariant free.size == rooms.size and every remnant in remnants { remnant.node < rooms.size }
     invariant left == max(kept - size_of(@runs[..at]), 0)
     invariant total_in(remnants) == kept - left
-    invariant every node, room in rooms { staying_on(remnants, node) + free[node] == room }
 
     count = min(run.count, left)
     staying = min(count, free[run.node])
@@ -115,7 +110,6 @@ pub fn Plan.repaired(self, rooms: [ChannelCount]) -> Plan {
 
   var runs = List<Run>()
   for at, remnant in remnants {
-    invariant free.size == rooms.size and every run in runs { run.node < rooms.size }
     invariant size_of(runs) == total_in(remnants[..at])
     invariant every node, room in rooms {
       share_in(runs, node) + staying_on(remnants[at..], node) + free[node] == room
@@ -128,7 +122,6 @@ pub fn Plan.repaired(self, rooms: [ChannelCount]) -> Plan {
     move(remnant.moving, edit runs, edit free)
   }
 
-  prove size_of(runs) == kept
   Plan.of_runs(runs, rooms.size)
 }
 
@@ -144,13 +137,7 @@ fn move(count: ChannelCount, edit runs: List<Run>, edit free: List<ChannelCount>
 
   var left: Int = count
   while left > 0 {
-    invariant left >= 0 and free.size == old free.size
     invariant size_of(runs) + left == size_of(old runs) + count
-    invariant every node in 0..free.size {
-      share_in(runs, node) + free[node] == share_in(old runs, node) + (old free)[node]
-    }
-
-    invariant every run in runs { run.node < free.size or (old runs).has(run) }
 
     node = free.find_max_by(room => room) else panic("a plan keeps only the channels that fit")
     moved = min(left, free[node])

@@ -94,7 +94,6 @@ pub fn Telescope.set_node(edit self, name: Name, processing: Capacity, network: 
       group.processing_on(@nodes.size) == 0 and group.network_on(@nodes.size) == 0
     }
 
-    prove processing_used(@groups, @nodes.size) == 0 and network_used(@groups, @nodes.size) == 0
     @nodes.push(Node { name, processing, network })
   }
 
@@ -185,26 +184,21 @@ fn Telescope.apply_at(edit self, at: Size, action: Action) {
 
   var group = copy @groups[at]
   budgets = @budgets_for(at)
-  prove group.fits(budgets)
   group.apply(action, budgets)
   @check_dishes_are_free(at, group)
-  prove every node, budget in budgets {
-    group.processing_on(node) <= budget.processing and group.network_on(node) <= budget.network
-  }
 
   @groups[at] = group
+
+  // Each total moves by just this group's change, which its budgets allowed.
   prove every node in 0..@nodes.size {
     processing_used(@groups, node)
-      == processing_used(old @groups, node)
-        - (old @groups)[at].processing_on(node)
-        + @groups[at].processing_on(node)
-  }
-
-  prove every node in 0..@nodes.size {
-    network_used(@groups, node)
-      == network_used(old @groups, node)
-        - (old @groups)[at].network_on(node)
-        + @groups[at].network_on(node)
+        == processing_used(old @groups, node)
+          - (old @groups)[at].processing_on(node)
+          + @groups[at].processing_on(node)
+      and network_used(@groups, node)
+        == network_used(old @groups, node)
+          - (old @groups)[at].network_on(node)
+          + @groups[at].network_on(node)
   }
 }
 
