@@ -18,3 +18,24 @@
 5. No dish is in two groups.
 6. A scan only starts once my group is configured, with all of its channels on working nodes.
 7. What the console has confirmed is still so after a crash.
+
+## Other rules
+- A group needs two dishes, a channel and an averaging time before it can be configured. Its
+  settings can't change again until it's deconfigured.
+- Configuring gives each working node a share in proportion to its room. Configuring a ready group
+  again places all of its chosen channels afresh, which brings back dropped ones. If they don't fit,
+  the old plan stays.
+- Among channels of the same rank, the highest numbers are dropped first.
+- Ranks only count within a group. A failure never takes room from another group.
+- A failure prompts a proposal even if every channel can be moved. The scan goes on meanwhile, but a
+  new one can't start.
+- A proposal holds its room, which `nodes` counts as used. Proposals are worked out again when a node
+  fails, recovers, is added or gets new limits. Scanning groups choose first, and then the oldest.
+- If the failed nodes recover before a proposal is accepted, it's withdrawn and the plan stands.
+- Accepting a proposal that keeps no channels ends the scan, and leaves the group idle.
+- Any operator can see every group, and can change the nodes and the number of dishes. A node's
+  limits can't go below what's in use. A node can't be removed, so report a retired one as failed.
+- To free the group of an operator who has left, give that operator's name a new token and sign in
+  with it.
+- A signed-in session never times out between lines. A bad login or a line of over 8,192 bytes ends
+  the session.

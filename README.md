@@ -1,3 +1,90 @@
 # Telescope subarray setup
 
 A TCP console that takes groups of radio dishes from assignment through configuration to scanning.
+It works out the load from every pair of dishes, and spreads the channels over the compute nodes.
+When a node is reported failed, it proposes which channels to keep.
+
+## Running it
+Give each operator a token of at least 16 random characters. The data is saved in `./data`, or in
+the folder that `--data` names. There's no TLS, so listen only on a network that you trust.
+
+    stet build
+    OPERATORS=ann:change-this-token-0123 tmp/main --listen 127.0.0.1:9000
+
+Then connect with any line-based client, such as `nc 127.0.0.1 9000`. You type what follows `>`.
+
+    > login change-this-token-0123
+    OK hello ann
+    > node x 200000 1000000
+    OK node x
+    > node y 200000 1000000
+    OK node y
+    > node z 200000 1000000
+    OK node z
+    > create pulsar
+    OK pulsar idle dishes none channels 0
+    > claim pulsar 0-15
+    OK pulsar idle dishes 0-15 channels 0
+    > channels pulsar 0-1023:1 1024-4095:2
+    OK pulsar idle dishes 0-15 channels 4096
+    > average pulsar 8s
+    OK pulsar idle dishes 0-15 channels 4096
+    > configure pulsar
+    OK pulsar ready dishes 0-15 channels 4096
+    > scan pulsar
+    OK pulsar scanning dishes 0-15 channels 4096
+    > fail x
+      proposal pulsar keep 3332 of 4096 drop 3332-4095
+    OK node x failed
+    NOTICE proposal pulsar keep 3332 of 4096 drop 3332-4095
+    > accept pulsar 3332
+    OK pulsar scanning dishes 0-15 channels 4096 dropped 764
+    NOTICE settled pulsar
+
+## Commands
+The first line has to be `login TOKEN`. A reply is any number of indented lines, and then one that
+begins with `OK`, or with `ERR` and a code. An `ERR` changes nothing, except `ERR unsure`, which
+means that the disk failed while saving. Between replies, a `NOTICE` says that one of your groups
+has a new proposal, or no longer has one.
+
+| Command | What it does |
+|-|-|
+| `create GROUP`, `remove GROUP` | Starts a group that only you can change, or gives back all that it holds |
+| `claim GROUP 0-15,20`, `release GROUP 20` | Adds dishes, or gives them back |
+| `channels GROUP 0-99:1 100-499:2` | Chooses all of the channels, in bands. Rank 1 matters most, and is the default |
+| `average GROUP 8s` | Chooses the averaging time, in whole `s` or `ms` |
+| `configure GROUP`, `deconfigure GROUP` | Puts all of the channels on nodes, or gives the nodes back |
+| `scan GROUP`, `stop GROUP` | Starts or ends a scan |
+| `accept GROUP COUNT` | Accepts the proposal, if it still keeps that many channels |
+| `propose GROUP` | Works the proposal out again, in case another group has freed some room |
+| `node NODE PROCESSING NETWORK` | Adds a compute node, or changes its limits |
+| `fail NODE`, `recover NODE` | Reports that a node has failed, or works again |
+| `array COUNT` | Sets the number of dishes, which starts at 64 |
+| `show GROUP`, `groups`, `nodes`, `dishes` | Shows where each channel goes, the groups, the nodes' loads, or the free dishes |
+| `help`, `quit` | Lists the commands, or ends the session |
+
+With n dishes there are n(n-1)/2 pairs. For each pair, a channel takes 1 of a node's `PROCESSING`,
+and sends 32 bytes once per averaging time. `NETWORK` is in bytes a second, and a channel's traffic
+is rounded up to a whole number of those.
+
+There can be 256 dishes, 256 nodes and 64 groups. A group can have 256 bands of channels 0 to 65535,
+ranks 1 to 999, and an averaging time of 1 ms to an hour.
+
+## What's proved
+- Configuring gives every chosen channel a node. Under any plan, each chosen channel goes to exactly
+  one node or is listed as dropped.
+- No node is given more processing or network traffic than its limits.
+- No dish is in two groups.
+- A command for one group changes no other group, and a group can only be changed by a command in
+  its owner's name. A node's failure, recovery or new limits change no group, apart from proposals.
+- No channel is dropped while one of a lower rank is kept. When a proposal is made, it keeps as many
+  of the group's remaining channels as the other groups leave room for, and uses no failed node.
+- A scan starts only in a configured group whose channels are all on working nodes. It stays as it
+  is until its owner stops it or accepts a proposal.
+
+## What's only tested
+- That every group that lost channels gets a proposal, and in which order they get the spare room.
+- That a kept channel on a working node doesn't move, and that a configuration that fits is accepted.
+- Signing in, reading commands, the text of replies, and notices.
+- That confirmed changes survive crashes, power failures and disk faults, and that operators who
+  act at the same time can't both get the same dish or room.
