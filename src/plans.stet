@@ -60,24 +60,49 @@ pub fn spread(count: ChannelCount, rooms: [ChannelCount]) -> Plan {
   claim size_of(result.runs) == count
   claim every node, room in rooms { result.share(node) <= room }
   claim result.is_within(rooms.size)
+  claim if count > 0 {
+    every node, room in rooms {
+      is_proportional(result.share(node), count, room, rooms.sum())
+    }
+  }
 
-  var runs = List<Run>(), left: Int = count, room_left: Int = rooms.sum()
+  // What one node gains by rounding is taken off the next, so that the errors don't add up.
+  total: Int = rooms.sum()
+  if total == 0 { return Plan.of_runs([], rooms.size) }
+  var runs = List<Run>(), excess = 0
   for node, room in rooms {
-    invariant room_left == rooms[node..].sum() and 0 <= left <= room_left
+    invariant 0 <= excess < total and size_of(runs) * total == count * rooms[..node].sum() + excess
     invariant every other, limit in rooms {
       share_in(runs, other) <= if other < node { limit } else { 0 }
     }
 
-    if left > 0 and room > 0 {
-      share = (left * room).ceil_div(room_left)
-      runs.push(Run { node, count: share })
-      left -= share
+    invariant every other in 0..node {
+      is_proportional(share_in(runs, other), count, rooms[other], total)
     }
 
-    room_left -= room
+    share = rounded_share(count, room, total, edit excess)
+    if share > 0 { runs.push(Run { node, count: share }) }
+    prove share_in(runs, node) == share
   }
 
   Plan.of_runs(runs, rooms.size)
+}
+
+// The earlier shares were rounded up by `excess / total` of a channel, in all.
+fn rounded_share(count: ChannelCount, room: ChannelCount, total: Int, edit excess: Int) -> Int {
+  proved require 0 <= excess < total and count <= total
+  claim 0 <= result <= room and is_proportional(result, count, room, total)
+  claim 0 <= excess < total and result * total == count * room + excess - old excess
+
+  due = count * room - excess
+  share = max(due, 0).ceil_div(total)
+  excess = share * total - due
+  share
+}
+
+// Whether `share` is less than one channel away from `count * room / total`.
+spec fn is_proportional(share: Int, count: Int, room: Int, total: Int) -> Bool {
+  (share - 1) * total < count * room < (share + 1) * total
 }
 
 // ## After a failure

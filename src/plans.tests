@@ -6,6 +6,11 @@ test "channels are spread in proportion to each node's room" {
   expect spread(1, [9, 9, 9]).pairs() == [(0, 1)]
 }
 
+test "rounding doesn't fill many small nodes and leave a large one empty" {
+  rooms = List.filled(10, ChannelCount(1)) + [990]
+  expect spread(10, rooms).pairs() == [(0, 1), (10, 9)]
+}
+
 test "channels that only just fit fill every node" {
   expect spread(11, [3, 7, 1]).pairs() == [(0, 3), (1, 7), (2, 1)]
 }
