@@ -265,3 +265,54 @@ test "a scanning group gets the spare room first, and another can ask again when
   for line in ["stop b", "remove b"] { _ = send(edit telescope, line) }
   expect send(edit telescope, "propose a").starts_with("  proposal a keep 4 of 4 drop none")
 }
+
+fn send_all(edit telescope: Telescope, lines: [Str]) {
+  for line in lines { expect not send(edit telescope, line).starts_with("ERR") }
+}
+
+test "the older of two groups chooses first, whichever was configured or began to scan first" {
+  var telescope = after(["node x 8 9999"])
+  add_pair(edit telescope, "older", "0-1", "0-3")
+  add_pair(edit telescope, "newer", "2-3", "0-3")
+  send_all(edit telescope, ["configure newer", "configure older", "node y 5 9999"])
+  if each(true, false) { send_all(edit telescope, ["scan newer", "scan older"]) }
+  expect send(edit telescope, "fail x") == """
+      proposal older keep 4 of 4 drop none
+      proposal newer keep 1 of 4 drop 1-3
+    OK node x failed
+    """
+}
+
+// Groups a and c have lost node x, and only a is scanning. Group b has lost v and w, and its
+// proposal holds all of y, which is the one node that works.
+fn waiting_for_room() -> Telescope {
+  var telescope = after(["node x 8 9999"])
+  for (name, dishes) in [("a", "0-1"), ("b", "2-3"), ("c", "4-5")] {
+    add_pair(edit telescope, name, dishes, "0-3")
+  }
+
+  send_all(edit telescope, ["configure a", "configure c", "scan a"])
+  send_all(edit telescope, ["node v 2 9999", "node w 2 9999", "configure b", "node y 4 9999"])
+  send_all(edit telescope, ["fail v", "fail w", "fail x"])
+  telescope
+}
+
+test "a failure doesn't take the room of a waiting proposal, even for a scanning group" {
+  var telescope = waiting_for_room()
+  expect send(edit telescope, "fail x") == """
+      proposal a keep 0 of 4 drop 0-3
+      proposal b keep 4 of 4 drop none
+      proposal c keep 0 of 4 drop 0-3
+    OK node x failed
+    """
+}
+
+test "room that a proposal gives up goes to the first group in line, though its turn has passed" {
+  var telescope = waiting_for_room()
+  expect send(edit telescope, "recover v") == """
+      proposal a keep 2 of 4 drop 2-3
+      proposal b keep 4 of 4 drop none
+      proposal c keep 0 of 4 drop 0-3
+    OK node v working
+    """
+}

@@ -118,6 +118,19 @@ pub spec fn Group.fits(self, budgets: [Budget]) -> Bool {
   }
 }
 
+// Whether its proposal drops a channel that would fit, in the spare room or in what its plan holds.
+pub fn Group.could_keep_more(self, spare: [Budget]) -> Bool {
+  allocation = @allocation else return false
+  proposal = allocation.proposal else return false
+  for node, budget in spare {
+    has_room =
+      proposal.share(node) < allocation.plan.share(node) or budget.has_room(allocation.each)
+    if budget.is_working and has_room { return proposal.size() < allocation.plan.size() }
+  }
+
+  false
+}
+
 // ## Actions
 
 // There's a budget for each node.

@@ -27,6 +27,10 @@ pub spec fn Budget.allows(self, count: Int, each: ChannelLoad) -> Bool {
   count * each.processing <= @processing and count * each.network <= @network
 }
 
+pub fn Budget.has_room(self, each: ChannelLoad) -> Bool {
+  each.processing <= @processing and each.network <= @network
+}
+
 // How many channels fit, up to all that there are.
 pub fn Budget.room(self, each: ChannelLoad) -> ChannelCount {
   claim if @is_working {

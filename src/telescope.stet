@@ -56,6 +56,15 @@ pub fn network_used(all: [Group], node: Int) -> i128 {
   all.sum(group => i128(group.network_on(node)))
 }
 
+// What no group holds of each node.
+fn Telescope.spare(self) -> List<Budget> {
+  List.filled_by(@nodes.size, node => Budget {
+    processing: Int(@nodes[node].processing - processing_used(@groups, node)),
+    network: Int(@nodes[node].network - network_used(@groups, node)),
+    is_working: @nodes[node].is_working,
+  })
+}
+
 // What the group at `at` may use of each node.
 fn Telescope.budgets_for(self, at: Size) -> List<Budget> {
   require at < @groups.size
@@ -109,11 +118,27 @@ pub fn Telescope.report(edit self, name: Name, is_working: Bool) {
   @renew_proposals()
 }
 
-// Proposals that are no longer needed give up their room first. Then the groups that are scanning
-// choose before those that aren't, and the oldest before the others.
 fn Telescope.renew_proposals(edit self) {
   claim observe_alike(@groups, old @groups)
 
+  turns = @turns()
+  for done, at in turns {
+    invariant observe_alike(@groups, old @groups)
+
+    @apply_at(at, :propose)
+
+    // The new proposal may have given up room, which the groups ahead of it choose from first.
+    while @first_to_gain(turns[..done + 1]) is some(ahead) {
+      invariant observe_alike(@groups, old @groups)
+
+      @apply_at(ahead, :propose)
+    }
+  }
+}
+
+// Proposals that are no longer needed give up their room first. Then the groups that are scanning
+// choose before those that aren't, and the oldest before the others.
+fn Telescope.turns(self) -> List<Size> {
   var turns = List<(Int, Size)>()
   for at, group in @groups {
     if group.is_degraded(node => @nodes[node].is_working) {
@@ -123,11 +148,13 @@ fn Telescope.renew_proposals(edit self) {
     }
   }
 
-  for (_, at) in turns.sorted() {
-    invariant observe_alike(@groups, old @groups)
+  turns.sorted().map(((_, at)) => at)
+}
 
-    @apply_at(at, :propose)
-  }
+// The first of these groups whose proposal could keep more channels than it does.
+fn Telescope.first_to_gain(self, turns: [Size]) -> Size? {
+  spare = @spare()
+  turns[try turns.find_where(at => @groups[at].could_keep_more(spare))]
 }
 
 spec fn observe_alike(now: [Group], was: [Group]) -> Bool {

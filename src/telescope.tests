@@ -164,8 +164,9 @@ fn run_and_check(edit telescope: Telescope, line: Str) {
     }
 
     if subject == team.name and reply.starts_with("ERR no-room") { expect room < 8 }
-    if not group.proposed.is_empty()
-        and (line == "propose {team.name}" or was.proposed.is_empty()) {
+    is_renewed = line == "propose {team.name}"
+      or (Host.from_name(subject) is not none and not reply.starts_with("ERR"))
+    if not group.proposed.is_empty() and (is_renewed or was.proposed.is_empty()) {
       expect kept(group.proposed) == min(kept(group.plan), room)
     }
 
