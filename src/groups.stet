@@ -3,7 +3,7 @@ import bytes { Bytes }
 import ./channels { Selection }
 import ./load { AveragingMs, ChannelLoad }
 import ./names { Name }
-import ./nodes { Budget }
+import ./nodes { Budget, working_in }
 import ./plans { ChannelCount, Plan, size_of }
 import ./refusal { Refusal }
 
@@ -76,6 +76,13 @@ pub fn Group.is_degraded(self, is_working: fn(Size) -> Bool) -> Bool {
   @allocation is some(allocation) and allocation.plan.runs.any(run => not is_working(run.node))
 }
 
+// Whether it has a proposal exactly when it has lost channels, and that uses only working nodes.
+pub spec fn Group.answers_failures(self, working: [Bool]) -> Bool {
+  allocation = @allocation else return true
+  proposal = allocation.proposal else return allocation.plan.is_intact(working)
+  not allocation.plan.is_intact(working) and proposal.is_intact(working)
+}
+
 // Whether the two are alike in everything but their proposals.
 pub spec fn Group.observes_as(self, other: Group) -> Bool {
   @name == other.name
@@ -138,6 +145,9 @@ pub fn Group.apply(edit self, action: Action, budgets: [Budget]) {
   proved require @fits(budgets)
   claim @name == old @name and @owner == old @owner
   claim @fits(budgets)
+  claim if action is :propose or (old self).answers_failures(working_in(budgets)) {
+    @answers_failures(working_in(budgets))
+  }
 
   // A scan starts only when it's asked for, from the plan that was configured, on working nodes.
   claim if @stage() is :scanning and old @stage() is not :scanning {
@@ -218,6 +228,7 @@ fn Group.check_idle(self) {
 fn Group.configure(edit self, budgets: [Budget]) {
   claim if succeeds {
     @fits(budgets)
+      and @answers_failures(working_in(budgets))
       and @allocation is some(allocation)
       and allocation.plan.size() == @channels.size()
   }
@@ -238,6 +249,7 @@ fn Group.configure(edit self, budgets: [Budget]) {
 fn Group.propose(edit self, budgets: [Budget]) {
   proved require @fits(budgets)
   claim @fits(budgets) and @observes_as(old self)
+  claim @answers_failures(working_in(budgets))
 
   // A proposal keeps all that there's room for, and puts nothing on a node that has failed.
   claim if @allocation is some(allocation) and allocation.proposal is some(proposal) {

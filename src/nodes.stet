@@ -42,3 +42,5 @@ pub fn Budget.room(self, each: ChannelLoad) -> ChannelCount {
   if not @is_working { return 0 }
   min(min(@processing / each.processing, @network / each.network), channel_count)
 }
+
+pub spec fn working_in(budgets: [Budget]) -> [Bool] { budgets.map(budget => budget.is_working) }

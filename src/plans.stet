@@ -54,10 +54,16 @@ pub spec fn share_in(runs: [Run], node: Int) -> Int {
   runs.sum(run => if run.node == node { run.count } else { 0 })
 }
 
+// Whether all of its channels are on nodes that work.
+pub spec fn Plan.is_intact(self, working: [Bool]) -> Bool {
+  every run in @runs { run.node < working.size and working[run.node] }
+}
+
 // Gives each node a share of the channels in proportion to its room.
 pub fn spread(count: ChannelCount, rooms: [ChannelCount]) -> Plan {
   require count <= rooms.sum()
   claim size_of(result.runs) == count
+  claim every run in result.runs { run.node < rooms.size and rooms[run.node] > 0 }
   claim every node, room in rooms { result.share(node) <= room }
   claim result.is_within(rooms.size)
   claim if count > 0 {
@@ -115,6 +121,7 @@ data Remnant { node: Size, staying: ChannelCount, moving: ChannelCount }
 pub fn Plan.repaired(self, rooms: [ChannelCount]) -> Plan {
   require @is_within(rooms.size)
   claim size_of(result.runs) == min(size_of(@runs), rooms.sum())
+  claim every run in result.runs { run.node < rooms.size and rooms[run.node] > 0 }
   claim every node, room in rooms { result.share(node) <= room }
   claim result.is_within(rooms.size)
 

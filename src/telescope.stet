@@ -2,7 +2,7 @@
 import bytes { Bytes }
 import ./groups { Action, DishCount, Group }
 import ./names { Name }
-import ./nodes { Budget, Capacity, max_nodes, Node }
+import ./nodes { Budget, Capacity, max_nodes, Node, working_in }
 import ./plans { share_in }
 import ./refusal { Refusal }
 
@@ -30,9 +30,24 @@ pub type Telescope {
   }
   claim every group in @groups { group.is_within(@nodes.size) }
 
+  // **Proposals.** A group has one exactly when some of its channels are on a failed node.
+  claim every pub method {
+    if succeeds and (old self).answers_failures() { @answers_failures() }
+  }
+
 pub Telescope is Bytes
 
-pub fn Telescope.new() -> Telescope { Telescope {} }
+pub fn Telescope.new() -> Telescope {
+  claim result.answers_failures()
+
+  Telescope {}
+}
+
+pub spec fn Telescope.working(self) -> [Bool] { @nodes.map(node => node.is_working) }
+
+pub spec fn Telescope.answers_failures(self) -> Bool {
+  every group in @groups { group.answers_failures(@working()) }
+}
 
 // ## Equipment
 
@@ -70,6 +85,7 @@ fn Telescope.budgets_for(self, at: Size) -> List<Budget> {
   require at < @groups.size
   claim result.size == @nodes.size
   claim every node, budget in result { budget.is_working == @nodes[node].is_working }
+  claim working_in(result) == @working()
   claim every node, budget in result {
     budget.processing
         == @nodes[node].processing
@@ -119,17 +135,24 @@ pub fn Telescope.report(edit self, name: Name, is_working: Bool) {
 }
 
 fn Telescope.renew_proposals(edit self) {
-  claim observe_alike(@groups, old @groups)
+  claim observe_alike(@groups, old @groups) and @nodes == old @nodes
+  claim if succeeds { @answers_failures() }
 
   turns = @turns()
   for done, at in turns {
-    invariant observe_alike(@groups, old @groups)
+    invariant observe_alike(@groups, old @groups) and @nodes == old @nodes
+    invariant every i, group in @groups {
+      turns[done..].has(i) or group.answers_failures(@working())
+    }
 
     @apply_at(at, :propose)
 
     // The new proposal may have given up room, which the groups ahead of it choose from first.
     while @first_to_gain(turns[..done + 1]) is some(ahead) {
-      invariant observe_alike(@groups, old @groups)
+      invariant observe_alike(@groups, old @groups) and @nodes == old @nodes
+      invariant every i, group in @groups {
+        turns[done + 1..].has(i) or group.answers_failures(@working())
+      }
 
       @apply_at(ahead, :propose)
     }
@@ -139,16 +162,19 @@ fn Telescope.renew_proposals(edit self) {
 // Proposals that are no longer needed give up their room first. Then the groups that are scanning
 // choose before those that aren't, and the oldest before the others.
 fn Telescope.turns(self) -> List<Size> {
-  var turns = List<(Int, Size)>()
-  for at, group in @groups {
-    if group.is_degraded(node => @nodes[node].is_working) {
-      turns.push((if group.stage() is :scanning { 1 } else { 2 }, at))
-    } else if group.has_proposal() {
-      turns.push((0, at))
-    }
+  claim every at in result { at < @groups.size }
+  claim every at, group in @groups {
+    result.has(at) or (not group.has_proposal() and group.answers_failures(@working()))
   }
 
-  turns.sorted().map(((_, at)) => at)
+  List
+    .filled_by(@groups.size, at => Size(at))
+    .filter(at => @is_degraded(at) or @groups[at].has_proposal())
+    .sorted_by(at => (@is_degraded(at), @groups[at].stage() is not :scanning, at))
+}
+
+fn Telescope.is_degraded(self, at: Size) -> Bool {
+  @groups[at].is_degraded(node => @nodes[node].is_working)
 }
 
 // The first of these groups whose proposal could keep more channels than it does.
@@ -208,6 +234,9 @@ fn Telescope.apply_at(edit self, at: Size, action: Action) {
   claim @nodes == old @nodes and @groups.size == old @groups.size
   claim every i, group in old @groups { i == at or identical(@groups[i], group) }
   claim if action is :propose { @groups[at].observes_as((old @groups)[at]) }
+  claim if succeeds and (action is :propose or (old @groups)[at].answers_failures(@working())) {
+    @groups[at].answers_failures(@working())
+  }
 
   var group = copy @groups[at]
   budgets = @budgets_for(at)
