@@ -127,6 +127,14 @@ pub spec fn Group.fits(self, budgets: [Budget]) -> Bool {
 
 // Whether its proposal drops a channel that would fit, in the spare room or in what its plan holds.
 pub fn Group.could_keep_more(self, spare: [Budget]) -> Bool {
+  claim result
+    == (@allocation is some(now)
+      and now.proposal is some(offer)
+      and size_of(offer.runs) < size_of(now.plan.runs)
+      and any node, budget in spare {
+        budget.is_working and budget.allows(offer.share(node) + 1 - now.held_on(node), now.each)
+      })
+
   allocation = @allocation else return false
   proposal = allocation.proposal else return false
   for node, budget in spare {

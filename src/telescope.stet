@@ -3,7 +3,7 @@ import bytes { Bytes }
 import ./groups { Action, DishCount, Group }
 import ./names { Name }
 import ./nodes { Budget, Capacity, max_nodes, Node, working_in }
-import ./plans { share_in }
+import ./plans { share_in, size_of }
 import ./refusal { Refusal }
 
 const max_groups = 64
@@ -49,6 +49,25 @@ pub spec fn Telescope.answers_failures(self) -> Bool {
   every group in @groups { group.answers_failures(@working()) }
 }
 
+// Whether no proposal drops a channel that a working node has room for.
+pub spec fn Telescope.drops_fewest(self) -> Bool {
+  every group in @groups { @leaves_no_room_for(group) }
+}
+
+// If the group's proposal drops any channel, then one more would overload whichever node took it.
+pub spec fn Telescope.leaves_no_room_for(self, group: Group) -> Bool {
+  allocation = group.allocation else return true
+  proposal = allocation.proposal else return true
+  size_of(proposal.runs) >= size_of(allocation.plan.runs) or every at, node in @nodes {
+    count = share_in(proposal.runs, at) + 1
+    others_processing = processing_used(@groups, at) - group.processing_on(at)
+    others_network = network_used(@groups, at) - group.network_on(at)
+    not node.is_working
+      or others_processing + count * allocation.each.processing > node.processing
+      or others_network + count * allocation.each.network > node.network
+  }
+}
+
 // ## Equipment
 
 pub fn Telescope.set_dish_count(edit self, count: DishCount) {
@@ -73,6 +92,13 @@ pub fn network_used(all: [Group], node: Int) -> i128 {
 
 // What no group holds of each node.
 fn Telescope.spare(self) -> List<Budget> {
+  claim result.size == @nodes.size
+  claim every node, budget in result {
+    budget.processing == @nodes[node].processing - processing_used(@groups, node)
+      and budget.network == @nodes[node].network - network_used(@groups, node)
+      and budget.is_working == @nodes[node].is_working
+  }
+
   List.filled_by(@nodes.size, node => Budget {
     processing: Int(@nodes[node].processing - processing_used(@groups, node)),
     network: Int(@nodes[node].network - network_used(@groups, node)),
@@ -106,6 +132,7 @@ fn Telescope.budgets_for(self, at: Size) -> List<Budget> {
 // Adds a node, or changes the limits of the one with that name.
 pub fn Telescope.set_node(edit self, name: Name, processing: Capacity, network: Capacity) {
   claim observe_alike(@groups, old @groups)
+  claim if succeeds { @drops_fewest() }
 
   if @nodes.find_where(node => node.name == name) is some(at) {
     if processing < processing_used(@groups, at) or network < network_used(@groups, at) {
@@ -128,6 +155,7 @@ pub fn Telescope.set_node(edit self, name: Name, processing: Capacity, network: 
 // Records that a node has failed, or that it works again.
 pub fn Telescope.report(edit self, name: Name, is_working: Bool) {
   claim observe_alike(@groups, old @groups)
+  claim if succeeds { @drops_fewest() }
 
   at = @nodes.find_where(node => node.name == name) else fail Refusal.no_such_node
   @nodes[at].is_working = is_working
@@ -136,7 +164,7 @@ pub fn Telescope.report(edit self, name: Name, is_working: Bool) {
 
 fn Telescope.renew_proposals(edit self) {
   claim observe_alike(@groups, old @groups) and @nodes == old @nodes
-  claim if succeeds { @answers_failures() }
+  claim if succeeds { @answers_failures() and @drops_fewest() }
 
   turns = @turns()
   for done, at in turns {
@@ -144,6 +172,8 @@ fn Telescope.renew_proposals(edit self) {
     invariant every i, group in @groups {
       turns[done..].has(i) or group.answers_failures(@working())
     }
+
+    invariant every ahead in turns[..done] { @leaves_no_room_for(@groups[ahead]) }
 
     @apply_at(at, :propose)
 
@@ -179,8 +209,20 @@ fn Telescope.is_degraded(self, at: Size) -> Bool {
 
 // The first of these groups whose proposal could keep more channels than it does.
 fn Telescope.first_to_gain(self, turns: [Size]) -> Size? {
+  proved require every at in turns { at < @groups.size }
+  claim match result {
+    some(at) => turns.has(at) and not @leaves_no_room_for(@groups[at])
+    none => every at in turns { @leaves_no_room_for(@groups[at]) }
+  }
+
   spare = @spare()
-  turns[try turns.find_where(at => @groups[at].could_keep_more(spare))]
+  for done, at in turns {
+    invariant every ahead in turns[..done] { @leaves_no_room_for(@groups[ahead]) }
+
+    if @groups[at].could_keep_more(spare) { return at }
+  }
+
+  none
 }
 
 spec fn observe_alike(now: [Group], was: [Group]) -> Bool {
