@@ -1,6 +1,6 @@
 // Says where each chosen channel goes under a plan. Whatever an operator is shown comes from here.
 import ./channels { Band, Rank, Selection }
-import ./plans { Plan, share_in, size_of }
+import ./plans { node_at, Plan, share_in, size_of }
 import ./spans { Span }
 
 // Neighboring channels of one rank, and their node. They're dropped if it's none.
@@ -24,6 +24,9 @@ pub fn blocks(selection: Selection, plan: Plan) -> List<Block> {
   claim every node: Int { sent_to(result, node) <= share_in(plan.runs, node) }
   claim accepted(result) == min(size_of(plan.runs), bands.sum(band => band.channels.size()))
 
+  // Each channel goes to the node that the plan has for its position in the order of ranks.
+  claim every block in result { follows_plan(block, bands, plan) }
+
   // This walks the bands and the runs together, and ends a block where either of them ends.
   runs = plan.runs
   var listed = List<Block>(), band_at = 0, band_used = 0, run_at = 0, run_used = 0
@@ -37,6 +40,7 @@ pub fn blocks(selection: Selection, plan: Plan) -> List<Block> {
     }
 
     invariant every block in listed { has_its_rank(block, bands) }
+    invariant every block in listed { follows_plan(block, bands, plan) }
 
     // The ranks only get lower, and nothing is dropped until the runs are used up.
     invariant every block in listed { band_at == bands.size or block.rank <= bands[band_at].rank }
@@ -58,6 +62,7 @@ pub fn blocks(selection: Selection, plan: Plan) -> List<Block> {
     first = band.channels.first + band_used
     var count = band.channels.end - first, node: Size? = none
     if runs.get(run_at) is some(run) {
+      proof plans.run_covers(runs, run_at)
       node = run.node
       count = min(count, run.count - run_used)
       run_used += count
@@ -78,6 +83,26 @@ pub fn blocks(selection: Selection, plan: Plan) -> List<Block> {
   listed
 }
 
+// Plan.carries_on is about positions. This says what it means for each channel that's listed.
+pub proof fn kept_channels_stay(
+  selection: Selection,
+  was: Plan,
+  now: Plan,
+  working: [Bool],
+  channel: Int,
+) {
+  require now.carries_on(was, working)
+  claim every before in blocks(selection, was) {
+    every after in blocks(selection, now) {
+      if holds(before.channels, channel)
+          and holds(after.channels, channel)
+          and after.node is some(to) {
+        before.node is some(from) and (to == from or working.get(from) != true)
+      }
+    }
+  }
+}
+
 // ## The terms that the claims use
 
 spec fn holds(span: Span, channel: Int) -> Bool { span.first <= channel < span.end }
@@ -95,6 +120,17 @@ spec fn has_its_rank(block: Block, bands: [Band]) -> Bool {
     band.rank == block.rank
       and holds(band.channels, block.channels.first)
       and holds(band.channels, block.channels.end - 1)
+  }
+}
+
+spec fn follows_plan(block: Block, bands: [Band], plan: Plan) -> Bool {
+  every at, band in bands {
+    ahead = bands[..at].sum(each => each.channels.size())
+    every channel: Int {
+      if holds(band.channels, channel) and holds(block.channels, channel) {
+        block.node == node_at(plan.runs, ahead + channel - band.channels.first)
+      }
+    }
   }
 }
 

@@ -76,11 +76,14 @@ pub fn Group.is_degraded(self, is_working: fn(Size) -> Bool) -> Bool {
   @allocation is some(allocation) and allocation.plan.runs.any(run => not is_working(run.node))
 }
 
-// Whether it has a proposal exactly when it has lost channels, and that uses only working nodes.
+// Whether it has a proposal exactly when it has lost channels. That has to use only working nodes,
+// and move no channel that's already on one.
 pub spec fn Group.answers_failures(self, working: [Bool]) -> Bool {
   allocation = @allocation else return true
   proposal = allocation.proposal else return allocation.plan.is_intact(working)
-  not allocation.plan.is_intact(working) and proposal.is_intact(working)
+  not allocation.plan.is_intact(working)
+    and proposal.is_intact(working)
+    and proposal.carries_on(allocation.plan, working)
 }
 
 // Whether the two are alike in everything but their proposals.

@@ -54,9 +54,31 @@ pub spec fn share_in(runs: [Run], node: Int) -> Int {
   runs.sum(run => if run.node == node { run.count } else { 0 })
 }
 
+// The node of the channel at this position in the order of ranks, or none if it's dropped.
+pub spec fn node_at(runs: [Run], position: Int) -> Size? {
+  claim (result is not none) == (0 <= position < size_of(runs))
+  claim if result is some(node) {
+    any run in runs { run.node == node }
+  }
+
+  last = try runs.last()
+  earlier = runs[..runs.size - 1]
+  if 0 <= position - size_of(earlier) < last.count { last.node } else { node_at(earlier, position) }
+}
+
 // Whether all of its channels are on nodes that work.
 pub spec fn Plan.is_intact(self, working: [Bool]) -> Bool {
   every run in @runs { run.node < working.size and working[run.node] }
+}
+
+// Whether it keeps only channels that `was` has, and leaves in place those that are on working
+// nodes.
+pub spec fn Plan.carries_on(self, was: Plan, working: [Bool]) -> Bool {
+  size_of(@runs) <= size_of(was.runs) and every position in 0..size_of(@runs) {
+    if node_at(was.runs, position) is some(node) and node < working.size and working[node] {
+      node_at(@runs, position) == node
+    }
+  }
 }
 
 // Gives each node a share of the channels in proportion to its room.
@@ -124,6 +146,11 @@ pub fn Plan.repaired(self, rooms: [ChannelCount]) -> Plan {
   claim every run in result.runs { run.node < rooms.size and rooms[run.node] > 0 }
   claim every node, room in rooms { result.share(node) <= room }
   claim result.is_within(rooms.size)
+  claim every position in 0..size_of(result.runs) {
+    if node_at(@runs, position) is some(node) and has_room(@runs, node, rooms) {
+      node_at(result.runs, position) == node
+    }
+  }
 
   // The channels that stay get their room first, or one that moves could push them out.
   kept: Int = min(@size(), rooms.sum())
@@ -132,6 +159,17 @@ pub fn Plan.repaired(self, rooms: [ChannelCount]) -> Plan {
     invariant free.size == rooms.size and every remnant in remnants { remnant.node < rooms.size }
     invariant left == max(kept - size_of(@runs[..at]), 0)
     invariant total_in(remnants) == kept - left
+    invariant every node, room in rooms { free[node] >= room - share_in(@runs[..at], node) }
+    invariant every remnant in remnants {
+      remnant.moving == 0 or not has_room(@runs, remnant.node, rooms)
+    }
+
+    invariant every position in 0..total_in(remnants) {
+      origin_at(remnants, position) == node_at(@runs, position)
+    }
+
+    prove share_in(@runs[..at], run.node) + run.count <= share_in(@runs, run.node)
+    proof run_covers(@runs, at)
 
     count = min(run.count, left)
     staying = min(count, free[run.node])
@@ -145,6 +183,12 @@ pub fn Plan.repaired(self, rooms: [ChannelCount]) -> Plan {
     invariant size_of(runs) == total_in(remnants[..at])
     invariant every node, room in rooms {
       share_in(runs, node) + staying_on(remnants[at..], node) + free[node] == room
+    }
+
+    invariant every position in 0..size_of(runs) {
+      if origin_at(remnants[..at], position) is some(node) and has_room(@runs, node, rooms) {
+        node_at(runs, position) == node
+      }
     }
 
     if remnant.staying > 0 {
@@ -166,10 +210,17 @@ fn move(count: ChannelCount, edit runs: List<Run>, edit free: List<ChannelCount>
   }
 
   claim every run in runs { run.node < free.size or (old runs).has(run) }
+  claim every position in 0..size_of(old runs) {
+    node_at(runs, position) == node_at(old runs, position)
+  }
 
   var left: Int = count
   while left > 0 {
     invariant size_of(runs) + left == size_of(old runs) + count
+    invariant left <= count
+    invariant every position in 0..size_of(old runs) {
+      node_at(runs, position) == node_at(old runs, position)
+    }
 
     node = free.find_max_by(room => room) else panic("a plan keeps only the channels that fit")
     moved = min(left, free[node])
@@ -183,4 +234,28 @@ spec fn total_in(remnants: [Remnant]) -> Int { remnants.sum(each => each.staying
 
 spec fn staying_on(remnants: [Remnant], node: Int) -> Int {
   remnants.sum(each => if each.node == node { each.staying } else { 0 })
+}
+
+// Whether a node still has room for all that these runs send to it.
+spec fn has_room(runs: [Run], node: Int, rooms: [ChannelCount]) -> Bool {
+  0 <= node < rooms.size and share_in(runs, node) <= rooms[node]
+}
+
+// The node that the channel at this position was on before the repair.
+spec fn origin_at(remnants: [Remnant], position: Int) -> Size? {
+  last = try remnants.last()
+  earlier = remnants[..remnants.size - 1]
+  if position >= total_in(earlier) { last.node } else { origin_at(earlier, position) }
+}
+
+// A run takes the positions that follow those of the runs before it.
+pub proof fn run_covers(runs: [Run], at: Int) {
+  require 0 <= at < runs.size
+  claim every position: Int {
+    if 0 <= position - size_of(runs[..at]) < runs[at].count {
+      node_at(runs, position) == runs[at].node
+    }
+  }
+
+  if at < runs.size - 1 { run_covers(runs[..runs.size - 1], at) }
 }
