@@ -1,4 +1,5 @@
 // Carries out requests, and words their replies. Nothing here waits or uses a port.
+import ./changes { disturbs_one_at_most, is_undisturbed, respects_scans, starts_scans_when_ready }
 import ./coverage
 import ./groups { Dish, Group }
 import ./load
@@ -9,6 +10,31 @@ import ./spans { Span }
 import ./telescope { network_used, processing_used, Telescope }
 
 pub fn run(edit telescope: Telescope, operator: Str, command: Command) -> Text {
+  spec before = old telescope
+  spec is_for_node = command is :set_node(_, _, _) | :report(_, _)
+
+  // **Isolation.** A group changes only by a command that names it and comes from its owner, except
+  // that one for a node may change its proposal.
+  claim every group in before.groups {
+    (names(command, group) and group.owner == operator)
+      or if is_for_node { is_undisturbed(group, telescope) } else { telescope.groups.has(group) }
+  }
+
+  // Nobody is given a group by someone else's command.
+  claim every group in telescope.groups { group.owner == operator or is_undisturbed(group, before) }
+
+  // Even its owner can disturb a scan only by stopping it, or by accepting a proposal.
+  claim every group in before.groups {
+    group.stage() is not :scanning
+      or command is :act(_, :stop_scan | :accept(_))
+      or is_undisturbed(group, telescope)
+  }
+
+  claim disturbs_one_at_most(before, telescope)
+  claim respects_scans(before, telescope) and starts_scans_when_ready(before, telescope)
+  claim if succeeds and before.answers_failures() { telescope.answers_failures() }
+  claim if succeeds and is_for_node { telescope.drops_fewest() }
+
   match command {
     :create(name) => {
       telescope.create_group(operator, name)
@@ -35,6 +61,13 @@ pub fn run(edit telescope: Telescope, operator: Str, command: Command) -> Text {
       telescope.report(name, is_working)
       reply(proposal_lines(telescope.groups), "node {name} {health(is_working)}")
     }
+  }
+}
+
+spec fn names(command: Command, group: Group) -> Bool {
+  match command {
+    :act(name, _) | :remove(name) => name == group.name
+    else => false
   }
 }
 

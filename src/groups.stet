@@ -86,15 +86,36 @@ pub spec fn Group.answers_failures(self, working: [Bool]) -> Bool {
     and proposal.carries_on(allocation.plan, working)
 }
 
-// Whether the two are alike in everything but their proposals.
-pub spec fn Group.observes_as(self, other: Group) -> Bool {
+pub spec fn Group.has_settings_of(self, other: Group) -> Bool {
   @name == other.name
     and @owner == other.owner
     and @dishes == other.dishes
     and @channels == other.channels
     and @averaging == other.averaging
+}
+
+// Whether the two are alike in everything but their proposals.
+pub spec fn Group.observes_as(self, other: Group) -> Bool {
+  @has_settings_of(other)
     and @stage() == other.stage()
     and @allocation?.plan == other.allocation?.plan
+}
+
+// Whether it has the settings of `was`, and either its plan or what was proposed for it.
+pub spec fn Group.follows_scan(self, was: Group) -> Bool {
+  before = was.allocation else return false
+  @has_settings_of(was) and match @allocation {
+    some(now) => now.plan == before.plan or before.proposal == now.plan
+    none => before.proposal is some(proposal) and size_of(proposal.runs) == 0
+  }
+}
+
+// Whether `was` is this group, either already scanning, or ready with this plan on working nodes.
+pub spec fn Group.may_scan_after(self, was: Group, working: [Bool]) -> Bool {
+  before = was.allocation else return false
+  @has_settings_of(was)
+    and (before.is_scanning
+      or (@allocation?.plan == before.plan and before.plan.is_intact(working)))
 }
 
 // ## Load
@@ -175,6 +196,9 @@ pub fn Group.apply(edit self, action: Action, budgets: [Budget]) {
       or (old @stage() is :scanning and action is not :stop_scan | :accept(_)) {
     @observes_as(old self)
   }
+
+  claim if old @stage() is :scanning { @follows_scan(old self) }
+  claim if @stage() is :scanning { @may_scan_after(old self, working_in(budgets)) }
 
   match action {
     :claim_dishes(dishes) => {

@@ -1,5 +1,6 @@
 // The whole telescope, and the rules that span its parts.
 import bytes { Bytes }
+import ./changes { disturbs_one_at_most, respects_scans, starts_scans_when_ready }
 import ./groups { Action, DishCount, Group }
 import ./names { Name }
 import ./nodes { Budget, Capacity, max_nodes, Node, working_in }
@@ -34,6 +35,10 @@ pub type Telescope {
   claim every pub method {
     if succeeds and (old self).answers_failures() { @answers_failures() }
   }
+
+  claim every pub method { disturbs_one_at_most(old self, self) }
+  claim every pub method { respects_scans(old self, self) }
+  claim every pub method { starts_scans_when_ready(old self, self) }
 
 pub Telescope is Bytes
 
@@ -244,6 +249,7 @@ fn Telescope.find_own_group(self, operator: Str, name: Name) -> Size {
 
 pub fn Telescope.create_group(edit self, operator: Str, name: Name) {
   claim every group in old @groups { @groups.has(group) }
+  claim every group in @groups { group.owner == operator or (old @groups).has(group) }
 
   if @groups.any(group => group.name == name) { fail Refusal.name_taken }
   if @groups.size == max_groups { fail Refusal.full("groups") }
@@ -268,6 +274,13 @@ pub fn Telescope.act(edit self, operator: Str, name: Name, action: Action) {
     (group.name == name and group.owner == operator) or identical(@groups[i], group)
   }
 
+  claim every i, group in old @groups {
+    @groups[i].owner == group.owner
+      and (group.stage() is not :scanning
+        or action is :stop_scan | :accept(_)
+        or @groups[i].observes_as(group))
+  }
+
   @apply_at(@find_own_group(operator, name), action)
 }
 
@@ -279,6 +292,15 @@ fn Telescope.apply_at(edit self, at: Size, action: Action) {
   claim if succeeds and (action is :propose or (old @groups)[at].answers_failures(@working())) {
     @groups[at].answers_failures(@working())
   }
+
+  spec was = (old @groups)[at]
+  claim if was.stage() is :scanning {
+    @groups[at].follows_scan(was)
+      and (action is :stop_scan | :accept(_) or @groups[at].observes_as(was))
+  }
+
+  claim if @groups[at].stage() is :scanning { @groups[at].may_scan_after(was, @working()) }
+  claim @groups[at].name == was.name and @groups[at].owner == was.owner
 
   var group = copy @groups[at]
   budgets = @budgets_for(at)
