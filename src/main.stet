@@ -11,6 +11,10 @@ import server/saved_state
 import ./state { database }
 import ./talk
 
+// Nothing is saved but by a session's command.
+claim never uses saved_state.Database.change except [talk.respond]
+claim never uses talk.respond except [talk.handle_connection]
+
 data Options is cli.Cli {
   listen: net.Address,  // where operators connect
   data: cli.File?,      // the folder that holds the groups and nodes (data by default)

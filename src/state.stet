@@ -2,6 +2,7 @@
 // rules are about all of its groups and nodes together.
 import server/saved_state
 import server/store
+import ./changes
 import ./telescope { Telescope }
 
 pub type State { pub telescope: Telescope = Telescope() }
@@ -9,8 +10,14 @@ pub type State { pub telescope: Telescope = Telescope() }
 pub State is store.Tables
 
 pub State is saved_state.Stored {
-  // Telescope keeps its own rules, since no other module can write its fields.
-  fn rules(_before: State, _after: State, edit _tx: saved_state.Tx) {}
+  // These are proved of every change that's saved, including any that's added later, so they never
+  // run. The rules about dishes and nodes' limits are Telescope's own claims.
+  fn rules(before: State, after: State, edit _tx: saved_state.Tx) {
+    proved require changes.disturbs_one_at_most(before.telescope, after.telescope)
+    proved require changes.respects_scans(before.telescope, after.telescope)
+    proved require changes.starts_scans_when_ready(before.telescope, after.telescope)
+    proved require if before.telescope.answers_failures() { after.telescope.answers_failures() }
+  }
 }
 
 pub const database = saved_state.Database<State>.new()

@@ -21,6 +21,9 @@ pub const options: listener.Options = listener.Options {
 }
 
 pub fn handle_connection(edit connection: listener.Connection, operators: config.Tokens) {
+  // Every line is carried out in the name that this connection signed in with.
+  claim before respond(name, _) { last sign_in returned some(signed_in) and name == signed_in }
+
   operator = sign_in(edit connection, operators) else return
   connection.send("OK hello {operator}\n")
 
@@ -49,6 +52,10 @@ pub fn handle_connection(edit connection: listener.Connection, operators: config
 // Reads the first line, and returns the name of the operator whose token it gives. If it returns
 // none, the client has been told why, and nothing more that it sent may be run.
 fn sign_in(edit connection: listener.Connection, operators: config.Tokens) -> Text? {
+  claim if succeeds and result is some(name) {
+    last auth_throttle.verify_token_text returned :valid(verified) and name == verified
+  }
+
   connection.mark_idle()
   line = connection.read_line(max_line_size).utf8_lossy()
   ["login", token] = line.words().list()[..] else {
@@ -67,6 +74,8 @@ fn sign_in(edit connection: listener.Connection, operators: config.Tokens) -> Te
 
 // Returns none if the operator asked to quit.
 fn respond(operator: Str, line: [u8]) -> Text? {
+  claim before console.run(_, name, _) { name == operator }
+
   {
     match protocol.parse(line) {
       :quit => none
