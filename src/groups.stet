@@ -177,6 +177,7 @@ pub fn Group.apply(edit self, action: Action, budgets: [Budget]) {
   proved require @fits(budgets)
   claim @name == old @name and @owner == old @owner
   claim @fits(budgets)
+  claim if action is :propose { succeeds }
   claim if action is :propose or (old self).answers_failures(working_in(budgets)) {
     @answers_failures(working_in(budgets))
   }
@@ -199,6 +200,18 @@ pub fn Group.apply(edit self, action: Action, budgets: [Budget]) {
 
   claim if old @stage() is :scanning { @follows_scan(old self) }
   claim if @stage() is :scanning { @may_scan_after(old self, working_in(budgets)) }
+
+  // A scan that's legal starts, and the proposal that's waiting can always be accepted.
+  claim if old @allocation is some(was) {
+    match action {
+      :start_scan => succeeds == (not was.is_scanning and was.plan.is_intact(working_in(budgets)))
+      :accept(keeping) =>
+        succeeds == (was.proposal is some(offer) and size_of(offer.runs) == keeping)
+      else => true
+    }
+  }
+
+  claim if action is :start_scan and succeeds { @stage() is :scanning }
 
   match action {
     :claim_dishes(dishes) => {
@@ -267,6 +280,11 @@ fn Group.configure(edit self, budgets: [Budget]) {
       and @allocation is some(allocation)
       and allocation.plan.size() == @channels.size()
   }
+
+  // A group that has all of its settings is refused only if its channels don't fit.
+  claim succeeds
+    == (@channel_load() is some(cost)
+      and 0 < @channels.size() <= budgets.sum(budget => budget.room(cost)))
 
   claim if fails { identical(self, old self) }
 

@@ -24,6 +24,10 @@ pub type Telescope {
     }
   }
 
+  claim every group in @groups {
+    every dish in group.dishes { dish < @dish_count }
+  }
+
   // **Limits.** No node is given more than it can take.
   // allow(slow-guard): there are at most 64 groups and 256 nodes
   claim every at, node in @nodes {
@@ -159,6 +163,12 @@ pub fn Telescope.set_node(edit self, name: Name, processing: Capacity, network: 
 
 // Records that a node has failed, or that it works again.
 pub fn Telescope.report(edit self, name: Name, is_working: Bool) {
+  // A report about a node that exists is never refused, and is recorded.
+  claim succeeds == any node in old @nodes { node.name == name }
+  claim if succeeds {
+    any node in @nodes { node.name == name and node.is_working == is_working }
+  }
+
   claim observe_alike(@groups, old @groups)
   claim if succeeds { @drops_fewest() }
 
@@ -169,7 +179,7 @@ pub fn Telescope.report(edit self, name: Name, is_working: Bool) {
 
 fn Telescope.renew_proposals(edit self) {
   claim observe_alike(@groups, old @groups) and @nodes == old @nodes
-  claim if succeeds { @answers_failures() and @drops_fewest() }
+  claim succeeds and @answers_failures() and @drops_fewest()
 
   turns = @turns()
   for done, at in turns {
@@ -288,7 +298,7 @@ fn Telescope.apply_at(edit self, at: Size, action: Action) {
   require at < @groups.size
   claim @nodes == old @nodes and @groups.size == old @groups.size
   claim every i, group in old @groups { i == at or identical(@groups[i], group) }
-  claim if action is :propose { @groups[at].observes_as((old @groups)[at]) }
+  claim if action is :propose { succeeds and @groups[at].observes_as((old @groups)[at]) }
   claim if succeeds and (action is :propose or (old @groups)[at].answers_failures(@working())) {
     @groups[at].answers_failures(@working())
   }
@@ -325,10 +335,8 @@ fn Telescope.apply_at(edit self, at: Size, action: Action) {
 // Fails unless the dishes of `changed`, which is to replace the group at `at`, exist and are in no
 // other group.
 fn Telescope.check_dishes_are_free(self, at: Size, changed: Group) {
-  claim if succeeds {
-    every i, other in @groups {
-      i == at or every dish in changed.dishes { not other.dishes.has(dish) }
-    }
+  claim succeeds == every dish in changed.dishes {
+    dish < @dish_count and every i, other in @groups { i == at or not other.dishes.has(dish) }
   }
 
   for dish in changed.dishes {
