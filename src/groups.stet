@@ -4,7 +4,7 @@ import ./channels { Selection }
 import ./load { AveragingMs, ChannelLoad }
 import ./names { Name }
 import ./nodes { Budget, working_in }
-import ./plans { ChannelCount, Plan, size_of }
+import ./plans { ChannelCount, Plan, share_in, size_of }
 import ./refusal { Refusal }
 
 pub const max_dishes = 256
@@ -149,6 +149,22 @@ pub spec fn Group.fits(self, budgets: [Budget]) -> Bool {
   }
 }
 
+// How many of its plan's channels its proposal drops.
+pub spec fn Group.proposed_loss(self) -> Int {
+  allocation = @allocation else return 0
+  proposal = allocation.proposal else return 0
+  max(size_of(allocation.plan.runs) - size_of(proposal.runs), 0)
+}
+
+// Whether its proposal drops nothing, or else leaves no working node with room for another channel.
+pub spec fn Group.exhausts(self, budgets: [Budget]) -> Bool {
+  allocation = @allocation else return true
+  proposal = allocation.proposal else return true
+  @proposed_loss() == 0 or every node, budget in budgets {
+    not (budget.is_working and budget.allows(share_in(proposal.runs, node) + 1, allocation.each))
+  }
+}
+
 // Whether its proposal drops a channel that would fit, in the spare room or in what its plan holds.
 pub fn Group.could_keep_more(self, spare: [Budget]) -> Bool {
   claim result
@@ -177,7 +193,13 @@ pub fn Group.apply(edit self, action: Action, budgets: [Budget]) {
   proved require @fits(budgets)
   claim @name == old @name and @owner == old @owner
   claim @fits(budgets)
-  claim if action is :propose { succeeds }
+  claim if action is :propose { succeeds and @exhausts(budgets) }
+  claim if action is :propose
+      and (old self).answers_failures(working_in(budgets))
+      and not (old self).exhausts(budgets) {
+    @proposed_loss() < old @proposed_loss()
+  }
+
   claim if action is :propose or (old self).answers_failures(working_in(budgets)) {
     @answers_failures(working_in(budgets))
   }
@@ -302,7 +324,10 @@ fn Group.configure(edit self, budgets: [Budget]) {
 fn Group.propose(edit self, budgets: [Budget]) {
   proved require @fits(budgets)
   claim @fits(budgets) and @observes_as(old self)
-  claim @answers_failures(working_in(budgets))
+  claim @answers_failures(working_in(budgets)) and @exhausts(budgets)
+  claim if (old self).answers_failures(working_in(budgets)) and not (old self).exhausts(budgets) {
+    @proposed_loss() < old @proposed_loss()
+  }
 
   // A proposal keeps all that there's room for, and puts nothing on a node that has failed.
   claim if @allocation is some(allocation) and allocation.proposal is some(proposal) {
@@ -315,7 +340,9 @@ fn Group.propose(edit self, budgets: [Budget]) {
   edit allocation = @allocation else return
   each = allocation.each
   rooms = budgets.map(budget => budget.room(each))
+  proof plans.fills_rooms((allocation.proposal else allocation.plan).runs, rooms)
   allocation.proposal = if is_needed { allocation.plan.repaired(rooms) } else { none }
+  proof plans.fills_rooms((allocation.proposal else allocation.plan).runs, rooms)
 }
 
 // A plan's size says just which channels it keeps. So by giving it, operators can't accept a loss

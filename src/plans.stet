@@ -259,3 +259,34 @@ pub proof fn run_covers(runs: [Run], at: Int) {
 
   if at < runs.size - 1 { run_covers(runs[..runs.size - 1], at) }
 }
+
+// Runs that fit take all of the room just when every node is full.
+pub proof fn fills_rooms(runs: [Run], rooms: [ChannelCount]) {
+  spec fits = (every run in runs { run.node < rooms.size })
+    and every node, room in rooms { share_in(runs, node) <= room }
+  spec is_full = every node, room in rooms { share_in(runs, node) == room }
+  claim if fits {
+    size_of(runs) <= rooms.sum() and (size_of(runs) == rooms.sum()) == is_full
+  }
+
+  if fits {
+    fills_first_rooms(runs, rooms, rooms.size)
+    prove share_below(runs, rooms.size) == size_of(runs)
+  }
+}
+
+spec fn share_below(runs: [Run], end: Int) -> Int {
+  runs.sum(run => if run.node < end { run.count } else { 0 })
+}
+
+proof fn fills_first_rooms(runs: [Run], rooms: [ChannelCount], end: Int) {
+  require 0 <= end <= rooms.size and every node, room in rooms { share_in(runs, node) <= room }
+  claim share_below(runs, end) <= rooms[..end].sum()
+  claim (share_below(runs, end) == rooms[..end].sum())
+    == every node in 0..end { share_in(runs, node) == rooms[node] }
+
+  if end > 0 {
+    fills_first_rooms(runs, rooms, end - 1)
+    prove share_below(runs, end) == share_below(runs, end - 1) + share_in(runs, end - 1)
+  }
+}

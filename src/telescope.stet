@@ -180,6 +180,7 @@ pub fn Telescope.report(edit self, name: Name, is_working: Bool) {
 fn Telescope.renew_proposals(edit self) {
   claim observe_alike(@groups, old @groups) and @nodes == old @nodes
   claim succeeds and @answers_failures() and @drops_fewest()
+  claim terminates
 
   turns = @turns()
   for done, at in turns {
@@ -198,6 +199,11 @@ fn Telescope.renew_proposals(edit self) {
       invariant every i, group in @groups {
         turns[done + 1..].has(i) or group.answers_failures(@working())
       }
+
+      invariant every i in turns[..done + 1] { @groups[i].answers_failures(@working()) }
+
+      // Each pass saves at least one channel, so this ends.
+      decreases proposed_loss(@groups)
 
       @apply_at(ahead, :propose)
     }
@@ -239,6 +245,8 @@ fn Telescope.first_to_gain(self, turns: [Size]) -> Size? {
 
   none
 }
+
+spec fn proposed_loss(all: [Group]) -> Int { all.sum(group => group.proposed_loss()) }
 
 spec fn observe_alike(now: [Group], was: [Group]) -> Bool {
   now.size == was.size and every i, group in now { group.observes_as(was[i]) }
@@ -291,6 +299,10 @@ pub fn Telescope.act(edit self, operator: Str, name: Name, action: Action) {
         or @groups[i].observes_as(group))
   }
 
+  claim if succeeds and action is :propose {
+    any group in @groups { group.name == name and @leaves_no_room_for(group) }
+  }
+
   @apply_at(@find_own_group(operator, name), action)
 }
 
@@ -310,6 +322,13 @@ fn Telescope.apply_at(edit self, at: Size, action: Action) {
   }
 
   claim if @groups[at].stage() is :scanning { @groups[at].may_scan_after(was, @working()) }
+  claim if action is :propose { @leaves_no_room_for(@groups[at]) }
+  claim if action is :propose
+      and was.answers_failures(@working())
+      and not (old self).leaves_no_room_for(was) {
+    proposed_loss(@groups) < proposed_loss(old @groups)
+  }
+
   claim @groups[at].name == was.name and @groups[at].owner == was.owner
 
   var group = copy @groups[at]
