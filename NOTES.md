@@ -6,6 +6,9 @@
   isn't paired with itself.
 - **Does a proposal take effect by itself?** We take it that the operator has to accept it. Until
   then, the failed node's channels are still assigned to it, and are shown as lost.
+- **Should a waiting proposal grow when another group frees room?** We take it that a command for one
+  group changes nothing in another. So it grows at the next node command, or when its owner says
+  `propose`. An operator who accepts before then may drop more channels than they now have to.
 - **What if a new configuration doesn't fit?** We refuse all of it. Only a failure reduces coverage.
 - **Does a group end with its session?** We take it that a dropped connection or a restart mustn't end
   a scan. So groups are saved, and each belongs to the operator who created it.
@@ -18,19 +21,22 @@
 5. No dish is in two groups.
 6. A scan only starts once my group is configured, with all of its channels on working nodes.
 7. What the console has confirmed is still so after a crash.
+8. My group has a proposal exactly when some of its channels are on a failed node.
+9. A channel that a proposal keeps doesn't move, unless its node has failed.
 
 ## Other rules
 - A group needs two dishes, a channel and an averaging time before it can be configured. Its
   settings can't change again until it's deconfigured.
-- Configuring gives each working node a share in proportion to its room. Configuring a ready group
-  again places all of its chosen channels afresh, which brings back dropped ones. If they don't fit,
-  the old plan stays.
+- Configuring gives each working node a share in proportion to its room, to within one channel.
+  Configuring a ready group again places all of its chosen channels afresh, which brings back dropped
+  ones. If they don't fit, the old plan stays.
 - Among channels of the same rank, the highest numbers are dropped first.
 - Ranks only count within a group. A failure never takes room from another group.
 - A failure prompts a proposal even if every channel can be moved. The scan goes on meanwhile, but a
   new one can't start.
 - A proposal holds its room, which `nodes` counts as used. Proposals are worked out again when a node
   fails, recovers, is added or gets new limits. Scanning groups choose first, and then the oldest.
+  Room that a proposal gives up is offered in that order too, but none is made to give any up.
 - If the failed nodes recover before a proposal is accepted, it's withdrawn and the plan stands.
 - Accepting a proposal that keeps no channels ends the scan, and leaves the group idle.
 - Any operator can see every group, and can change the nodes and the number of dishes. A node's

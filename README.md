@@ -71,20 +71,43 @@ There can be 256 dishes, 256 nodes and 64 groups. A group can have 256 bands of 
 ranks 1 to 999, and an averaging time of 1 ms to an hour.
 
 ## What's proved
-- Configuring gives every chosen channel a node. Under any plan, each chosen channel goes to exactly
-  one node or is listed as dropped.
+Of every change that's saved (src/state.stet, and the claims on `Telescope`):
 - No node is given more processing or network traffic than its limits.
-- No dish is in two groups.
-- A command for one group changes no other group, and a group can only be changed by a command in
-  its owner's name. A node's failure, recovery or new limits change no group, apart from proposals.
-- No channel is dropped while one of a lower rank is kept. When a proposal is made, it keeps as many
-  of the group's remaining channels as the other groups leave room for, and uses no failed node.
-- A scan starts only in a configured group whose channels are all on working nodes. It stays as it
-  is until its owner stops it or accepts a proposal.
+- No dish is in two groups, and every claimed dish is in the array.
+- Apart from proposals, one change alters one group at most.
+- A group has a proposal exactly when some of its channels are on a failed node. The proposal uses
+  no failed node, and moves no channel that it keeps off a working one. This is proved of a new
+  server and kept by every change, but isn't checked again when the data is loaded.
+- A scan starts only in a configured group whose channels are all on working nodes. A scanning group
+  keeps its settings, and its plan can only be replaced by its proposal.
+
+Of every command (`console.run`):
+- A group changes only by a command that names it, in its owner's name. The exception is that a
+  node's failure, recovery, arrival or new limits may change proposals.
+- A scan stays as it is until its owner stops it or accepts a proposal.
+- After `node`, `fail` or `recover`, no proposal drops a channel of its plan that a working node has
+  room for, beside what the other groups and their proposals hold. Room that another group frees
+  later isn't used until the next of those commands, or a `propose`.
+
+Of every session (src/talk.stet), taking the libraries' word for checking tokens and saving:
+- No command runs until a token has been accepted, and each runs in the name of that token's operator.
+
+Of the functions that do one job. That a command reaches them with the right values is only tested:
+- Configuring gives every chosen channel a node, and is refused only if a setting is missing or the
+  channels don't fit. Each node's share is less than one channel from its proportion of the room.
+- Under any plan, each chosen channel goes to exactly one node or is listed as dropped, and none is
+  dropped while one of a lower rank is kept.
+- A report about a node that exists is recorded, a ready group on working nodes can start a scan, and
+  a waiting proposal can be accepted, by its own count and no other. `propose` keeps all that fits.
+
+A claim says nothing about a command that panics. Indexes and arithmetic that aren't proved safe are
+checked as the server runs, and a command that fails such a check saves nothing.
 
 ## What's only tested
-- That every group that lost channels gets a proposal, and in which order they get the spare room.
-- That a kept channel on a working node doesn't move, and that a configuration that fits is accepted.
-- Signing in, reading commands, the text of replies, and notices.
-- That confirmed changes survive crashes, power failures and disk faults, and that operators who
-  act at the same time can't both get the same dish or room.
+- The order in which groups get the spare room, and that a failure takes no room from another
+  group's waiting proposal.
+- That the highest numbers are dropped first among channels of the same rank.
+- That the other valid commands are accepted, and do what they say.
+- Which tokens are accepted, reading commands, the text of replies, and notices.
+- That a refused command changes nothing, that confirmed changes survive crashes, power failures and
+  disk faults, and that operators who act at the same time can't both get the same dish or room.
