@@ -195,3 +195,45 @@ test "no line makes the console panic" (words: List<Text>) {
     _ = send(edit telescope, "{form.cut(' ').0} a {words.join(" ")}")
   }
 }
+
+// Three groups whose channels cost 1, 3 and 1, on nodes with little to spare.
+fn crowded(spare: [Small; 3], stopped: [Bool; 3]) -> Telescope {
+  var telescope = Telescope()
+  for at, host in Host.all {
+    expect send(edit telescope, "node {host.name} {15 + spare[at]} 9999").starts_with("OK")
+  }
+
+  dishes = ["0-1", "2-4", "5-6"]
+  for at, team in Team.all {
+    for line in [
+      "create {team.name}",
+      "claim {team.name} {dishes[at]}",
+      "channels {team.name} 0-3:2 4-7:1",
+      "average {team.name} 1s",
+      "configure {team.name}",
+    ] {
+      expect send(edit telescope, line).starts_with("OK")
+    }
+
+    if not stopped[at] {
+      expect send(edit telescope, "scan {team.name}").starts_with("OK")
+    }
+  }
+
+  telescope
+}
+
+// The commands above seldom leave several proposals waiting for the same room.
+test "the rules hold while proposals compete for room" (
+  spare: [Small; 3],
+  stopped: [Bool; 3],
+  flips: List<Host>,
+) {
+  set_time_limit(120s)
+  var telescope = crowded(spare, stopped), has_failed = [false; 3]
+  for host in flips {
+    verb = if has_failed[Int(host)] { "recover" } else { "fail" }
+    has_failed[Int(host)] = not has_failed[Int(host)]
+    run_and_check(edit telescope, "{verb} {host.name}")
+  }
+}
