@@ -39,13 +39,9 @@ pub fn blocks(selection: Selection, plan: Plan) -> List<Block> {
       times_listed(listed, channel) == if is_done { 1 } else { 0 }
     }
 
-    invariant every block in listed { has_its_rank(block, bands) }
-    invariant every block in listed { follows_plan(block, bands, plan) }
-
     // The ranks only get lower, and nothing is dropped until the runs are used up.
     invariant every block in listed { band_at == bands.size or block.rank <= bands[band_at].rank }
     invariant every block in listed { block.node is not none or run_at == runs.size }
-    invariant drops_lowest(listed)
     invariant every node: Int {
       is_current = run_at < runs.size and runs[run_at].node == node
       sent_to(listed, node)

@@ -340,6 +340,17 @@ fn Group.propose(edit self, budgets: [Budget]) {
   edit allocation = @allocation else return
   each = allocation.each
   rooms = budgets.map(budget => budget.room(each))
+
+  // The last proposal still fits on the working nodes, so if it left room, the new one keeps more.
+  prove if allocation.proposal is some(last) {
+    every node, room in rooms { not budgets[node].is_working or last.share(node) <= room }
+  }
+
+  // It has nothing on the others, unless one has just failed.
+  prove if allocation.proposal is some(last) and last.is_intact(working_in(budgets)) {
+    every node, room in rooms { share_in(last.runs, node) <= room }
+  }
+
   proof plans.fills_rooms((allocation.proposal else allocation.plan).runs, rooms)
   allocation.proposal = if is_needed { allocation.plan.repaired(rooms) } else { none }
   proof plans.fills_rooms((allocation.proposal else allocation.plan).runs, rooms)

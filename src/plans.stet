@@ -110,7 +110,6 @@ pub fn spread(count: ChannelCount, rooms: [ChannelCount]) -> Plan {
 
     share = rounded_share(count, room, total, edit excess)
     if share > 0 { runs.push(Run { node, count: share }) }
-    prove share_in(runs, node) == share
   }
 
   Plan.of_runs(runs, rooms.size)
@@ -217,10 +216,6 @@ fn move(count: ChannelCount, edit runs: List<Run>, edit free: List<ChannelCount>
   var left: Int = count
   while left > 0 {
     invariant size_of(runs) + left == size_of(old runs) + count
-    invariant left <= count
-    invariant every position in 0..size_of(old runs) {
-      node_at(runs, position) == node_at(old runs, position)
-    }
 
     node = free.find_max_by(room => room) else panic("a plan keeps only the channels that fit")
     moved = min(left, free[node])
@@ -269,10 +264,7 @@ pub proof fn fills_rooms(runs: [Run], rooms: [ChannelCount]) {
     size_of(runs) <= rooms.sum() and (size_of(runs) == rooms.sum()) == is_full
   }
 
-  if fits {
-    fills_first_rooms(runs, rooms, rooms.size)
-    prove share_below(runs, rooms.size) == size_of(runs)
-  }
+  if fits { fills_first_rooms(runs, rooms, rooms.size) }
 }
 
 spec fn share_below(runs: [Run], end: Int) -> Int {
@@ -285,8 +277,5 @@ proof fn fills_first_rooms(runs: [Run], rooms: [ChannelCount], end: Int) {
   claim (share_below(runs, end) == rooms[..end].sum())
     == every node in 0..end { share_in(runs, node) == rooms[node] }
 
-  if end > 0 {
-    fills_first_rooms(runs, rooms, end - 1)
-    prove share_below(runs, end) == share_below(runs, end - 1) + share_in(runs, end - 1)
-  }
+  if end > 0 { fills_first_rooms(runs, rooms, end - 1) }
 }

@@ -189,7 +189,9 @@ fn Telescope.renew_proposals(edit self) {
       turns[done..].has(i) or group.answers_failures(@working())
     }
 
+    // The groups that have had their turns need nothing more.
     invariant every ahead in turns[..done] { @leaves_no_room_for(@groups[ahead]) }
+    invariant every turn in 0..done { @groups[turns[turn]].answers_failures(@working()) }
 
     @apply_at(at, :propose)
 
@@ -200,7 +202,7 @@ fn Telescope.renew_proposals(edit self) {
         turns[done + 1..].has(i) or group.answers_failures(@working())
       }
 
-      invariant every i in turns[..done + 1] { @groups[i].answers_failures(@working()) }
+      invariant every turn in 0..done + 1 { @groups[turns[turn]].answers_failures(@working()) }
 
       // Each pass saves at least one channel, so this ends.
       decreases proposed_loss(@groups)
