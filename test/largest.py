@@ -78,6 +78,8 @@ try:
     for node in range(FAILURES):
         proposals = send(session, f"fail n{node}")
         assert len(proposals) == GROUPS
+    send(session, f"fail n{FAILURES}")
+    assert send(session, f"recover n{FAILURES}") == proposals
     for watcher in watchers:
         assert watcher.readline().startswith(b"NOTICE proposal g0 keep")
     for words in proposals:
