@@ -101,12 +101,7 @@ pub fn network_used(all: [Group], node: Int) -> i128 {
 
 // What no group holds of each node.
 fn Telescope.spare(self) -> List<Budget> {
-  claim result.size == @nodes.size
-  claim every node, budget in result {
-    budget.processing == @nodes[node].processing - processing_used(@groups, node)
-      and budget.network == @nodes[node].network - network_used(@groups, node)
-      and budget.is_working == @nodes[node].is_working
-  }
+  claim @has_spare(result)
 
   List.filled_by(@nodes.size, node => Budget {
     processing: Int(@nodes[node].processing - processing_used(@groups, node)),
@@ -115,9 +110,18 @@ fn Telescope.spare(self) -> List<Budget> {
   })
 }
 
+spec fn Telescope.has_spare(self, spare: [Budget]) -> Bool {
+  spare.size == @nodes.size and every node, budget in spare {
+    budget.processing == @nodes[node].processing - processing_used(@groups, node)
+      and budget.network == @nodes[node].network - network_used(@groups, node)
+      and budget.is_working == @nodes[node].is_working
+  }
+}
+
 // What the group at `at` may use of each node.
-fn Telescope.budgets_for(self, at: Size) -> List<Budget> {
+fn Telescope.budgets_for(self, at: Size, spare: [Budget]) -> List<Budget> {
   require at < @groups.size
+  proved require @has_spare(spare)
   claim result.size == @nodes.size
   claim every node, budget in result { budget.is_working == @nodes[node].is_working }
   claim working_in(result) == @working()
@@ -131,9 +135,8 @@ fn Telescope.budgets_for(self, at: Size) -> List<Budget> {
   }
 
   List.filled_by(@nodes.size, node => Budget {
-    processing: Int(@nodes[node].processing - processing_used(@groups, node))
-      + @groups[at].processing_on(node),
-    network: Int(@nodes[node].network - network_used(@groups, node)) + @groups[at].network_on(node),
+    processing: spare[node].processing + @groups[at].processing_on(node),
+    network: spare[node].network + @groups[at].network_on(node),
     is_working: @nodes[node].is_working,
   })
 }
@@ -183,7 +186,9 @@ fn Telescope.renew_proposals(edit self) {
   claim terminates
 
   turns = @turns()
+  var spare = @spare()
   for done, at in turns {
+    invariant @has_spare(spare)  // It's slow to add up, so that's done once for each proposal.
     invariant observe_alike(@groups, old @groups) and @nodes == old @nodes
     invariant every i, group in @groups {
       turns[done..].has(i) or group.answers_failures(@working())
@@ -193,10 +198,12 @@ fn Telescope.renew_proposals(edit self) {
     invariant every ahead in turns[..done] { @leaves_no_room_for(@groups[ahead]) }
     invariant every turn in 0..done { @groups[turns[turn]].answers_failures(@working()) }
 
-    @apply_at(at, :propose)
+    @apply_at(at, :propose, spare)
+    spare = @spare()
 
     // The new proposal may have given up room, which the groups ahead of it choose from first.
-    while @first_to_gain(turns[..done + 1]) is some(ahead) {
+    while @first_to_gain(turns[..done + 1], spare) is some(ahead) {
+      invariant @has_spare(spare)
       invariant observe_alike(@groups, old @groups) and @nodes == old @nodes
       invariant every i, group in @groups {
         turns[done + 1..].has(i) or group.answers_failures(@working())
@@ -207,7 +214,8 @@ fn Telescope.renew_proposals(edit self) {
       // Each pass saves at least one channel, so this ends.
       decreases proposed_loss(@groups)
 
-      @apply_at(ahead, :propose)
+      @apply_at(ahead, :propose, spare)
+      spare = @spare()
     }
   }
 }
@@ -231,14 +239,13 @@ fn Telescope.is_degraded(self, at: Size) -> Bool {
 }
 
 // The first of these groups whose proposal could keep more channels than it does.
-fn Telescope.first_to_gain(self, turns: [Size]) -> Size? {
-  proved require every at in turns { at < @groups.size }
+fn Telescope.first_to_gain(self, turns: [Size], spare: [Budget]) -> Size? {
+  proved require @has_spare(spare) and every at in turns { at < @groups.size }
   claim match result {
     some(at) => turns.has(at) and not @leaves_no_room_for(@groups[at])
     none => every at in turns { @leaves_no_room_for(@groups[at]) }
   }
 
-  spare = @spare()
   for done, at in turns {
     invariant every ahead in turns[..done] { @leaves_no_room_for(@groups[ahead]) }
 
@@ -305,11 +312,12 @@ pub fn Telescope.act(edit self, operator: Str, name: Name, action: Action) {
     any group in @groups { group.name == name and @leaves_no_room_for(group) }
   }
 
-  @apply_at(@find_own_group(operator, name), action)
+  @apply_at(@find_own_group(operator, name), action, @spare())
 }
 
-fn Telescope.apply_at(edit self, at: Size, action: Action) {
+fn Telescope.apply_at(edit self, at: Size, action: Action, spare: [Budget]) {
   require at < @groups.size
+  proved require @has_spare(spare)
   claim @nodes == old @nodes and @groups.size == old @groups.size
   claim every i, group in old @groups { i == at or identical(@groups[i], group) }
   claim if action is :propose { succeeds and @groups[at].observes_as((old @groups)[at]) }
@@ -334,7 +342,7 @@ fn Telescope.apply_at(edit self, at: Size, action: Action) {
   claim @groups[at].name == was.name and @groups[at].owner == was.owner
 
   var group = copy @groups[at]
-  budgets = @budgets_for(at)
+  budgets = @budgets_for(at, spare)
   group.apply(action, budgets)
   @check_dishes_are_free(at, group)
 
