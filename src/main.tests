@@ -189,9 +189,11 @@ test "whatever fails, a report and its proposal are saved together, and a confir
     start_scanning()
     reply = simulate(() => send("bo", "fail x"))
 
+    // A save may outlast its connection, so the node and the proposal are read from one reply.
     sign_in("reader", "bo")
-    was_saved = send("reader", "nodes").contains("x failed")
-    expect send("reader", "show a").contains("proposal a keep 5") == was_saved
+    shown = send("reader", "show a")
+    was_saved = shown.contains("lost on x")
+    expect shown.contains("proposal a keep 5") == was_saved
     expect was_saved or not reply.ends_with("OK node x failed")
     expect not (was_saved and reply.starts_with("ERR not-saved"))
   })
