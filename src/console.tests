@@ -127,6 +127,13 @@ test "configuring is limited by processing on one node, and by network on anothe
     """
 }
 
+test "shares are in proportion to room, even where a node has room for more channels than exist" {
+  var telescope = after(["node small 1000 999999999", "node big 999000 999999999"])
+  add_pair(edit telescope, "a", "0-1", "0-59999")
+  expect send(edit telescope, "configure a").starts_with("OK a ready")
+  expect shown(edit telescope, "a", "plan") == ["0-59 rank 1 on small", "60-59999 rank 1 on big"]
+}
+
 test "a group gets only what the others leave, until they give it back" {
   var telescope = after(["node n 10 9999"])
   add_pair(edit telescope, "a", "0-1", "0-5")
