@@ -303,6 +303,13 @@ fn Group.configure(edit self, budgets: [Budget]) {
       and allocation.plan.size() == @channels.size()
   }
 
+  claim if succeeds and @allocation is some(now) {
+    total = budgets.sum(budget => budget.room(now.each))
+    every node, budget in budgets {
+      plans.is_proportional(now.plan.share(node), @channels.size(), budget.room(now.each), total)
+    }
+  }
+
   // A group that has all of its settings is refused only if its channels don't fit.
   claim succeeds
     == (@channel_load() is some(cost)

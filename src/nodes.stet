@@ -34,7 +34,7 @@ pub fn Budget.has_room(self, each: ChannelLoad) -> Bool {
 // How many channels fit, up to all that there are.
 pub fn Budget.room(self, each: ChannelLoad) -> ChannelCount {
   claim if @is_working {
-    every count in 0..=channel_count { @allows(count, each) == (count <= result) }
+    every count: Size { @allows(count, each) == (count <= result) }
   } else {
     result == 0
   }

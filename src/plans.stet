@@ -128,7 +128,7 @@ fn rounded_share(count: ChannelCount, room: ChannelCount, total: Int, edit exces
 }
 
 // Whether `share` is less than one channel away from `count * room / total`.
-spec fn is_proportional(share: Int, count: Int, room: Int, total: Int) -> Bool {
+pub spec fn is_proportional(share: Int, count: Int, room: Int, total: Int) -> Bool {
   (share - 1) * total < count * room < (share + 1) * total
 }
 
