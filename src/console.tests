@@ -134,6 +134,19 @@ test "shares are in proportion to room, even where a node has room for more chan
   expect shown(edit telescope, "a", "plan") == ["0-59 rank 1 on small", "60-59999 rank 1 on big"]
 }
 
+test "the largest nodes share the most channels, and take over from one that fails" {
+  var telescope = Telescope()
+  for i in 0..256 {
+    send_all(edit telescope, ["node n{i} 1000000000000 1000000000000"])
+  }
+
+  add_pair(edit telescope, "a", "0-1", "0-65535")
+  send_all(edit telescope, ["average a 3600s", "configure a"])
+  expect shown(edit telescope, "a", "plan")
+    == List.filled_by(256, i => "{i * 256}-{i * 256 + 255} rank 1 on n{i}")
+  expect send(edit telescope, "fail n0").starts_with("  proposal a keep 65536 of 65536 drop none")
+}
+
 test "a group gets only what the others leave, until they give it back" {
   var telescope = after(["node n 10 9999"])
   add_pair(edit telescope, "a", "0-1", "0-5")

@@ -1,13 +1,14 @@
 // A compute node, and how many channels fit on it.
-import ./channels { channel_count }
 import ./load { ChannelLoad }
 import ./names { Name }
-import ./plans { ChannelCount }
 
 pub const max_nodes = 256
 pub const max_capacity = 1_000_000_000_000
 
 pub type Capacity = Int where 1 <= it <= max_capacity
+
+// How many channels a node can take, which may be more than any group has.
+pub type Room = Int where 0 <= it <= max_capacity
 
 pub data Node {
   name: Name,
@@ -31,8 +32,7 @@ pub fn Budget.has_room(self, each: ChannelLoad) -> Bool {
   each.processing <= @processing and each.network <= @network
 }
 
-// How many channels fit, up to all that there are.
-pub fn Budget.room(self, each: ChannelLoad) -> ChannelCount {
+pub fn Budget.room(self, each: ChannelLoad) -> Room {
   claim if @is_working {
     every count: Size { @allows(count, each) == (count <= result) }
   } else {
@@ -40,7 +40,7 @@ pub fn Budget.room(self, each: ChannelLoad) -> ChannelCount {
   }
 
   if not @is_working { return 0 }
-  min(min(@processing / each.processing, @network / each.network), channel_count)
+  min(@processing / each.processing, @network / each.network)
 }
 
 pub spec fn working_in(budgets: [Budget]) -> [Bool] { budgets.map(budget => budget.is_working) }

@@ -6,6 +6,7 @@
 // `rooms` is how many of the group's channels each node can take, by the node's position.
 import bytes { Bytes }
 import ./channels { channel_count }
+import ./nodes { Room }
 
 pub type ChannelCount = Int where 0 <= it <= channel_count
 
@@ -82,7 +83,7 @@ pub spec fn Plan.carries_on(self, was: Plan, working: [Bool]) -> Bool {
 }
 
 // Gives each node a share of the channels in proportion to its room.
-pub fn spread(count: ChannelCount, rooms: [ChannelCount]) -> Plan {
+pub fn spread(count: ChannelCount, rooms: [Room]) -> Plan {
   require count <= rooms.sum()
   claim size_of(result.runs) == count
   claim every run in result.runs { run.node < rooms.size and rooms[run.node] > 0 }
@@ -116,7 +117,7 @@ pub fn spread(count: ChannelCount, rooms: [ChannelCount]) -> Plan {
 }
 
 // The earlier shares were rounded up by `excess / total` of a channel, in all.
-fn rounded_share(count: ChannelCount, room: ChannelCount, total: Int, edit excess: Int) -> Int {
+fn rounded_share(count: ChannelCount, room: Room, total: Int, edit excess: Int) -> Int {
   proved require 0 <= excess < total and count <= total
   claim 0 <= result <= room and is_proportional(result, count, room, total)
   claim 0 <= excess < total and result * total == count * room + excess - old excess
@@ -139,7 +140,7 @@ data Remnant { node: Size, staying: ChannelCount, moving: ChannelCount }
 
 // Keeps as many channels as the rooms can take. A channel only moves if its node has no room for
 // it, so a scan carries on undisturbed on the nodes that still work.
-pub fn Plan.repaired(self, rooms: [ChannelCount]) -> Plan {
+pub fn Plan.repaired(self, rooms: [Room]) -> Plan {
   require @is_within(rooms.size)
   claim size_of(result.runs) == min(size_of(@runs), rooms.sum())
   claim every run in result.runs { run.node < rooms.size and rooms[run.node] > 0 }
@@ -201,7 +202,7 @@ pub fn Plan.repaired(self, rooms: [ChannelCount]) -> Plan {
 }
 
 // Adds runs for `count` channels. The node with the most room goes first, so there are few runs.
-fn move(count: ChannelCount, edit runs: List<Run>, edit free: List<ChannelCount>) {
+fn move(count: ChannelCount, edit runs: List<Run>, edit free: List<Room>) {
   claim size_of(runs) == size_of(old runs) + count
   claim free.size == old free.size
   claim every node in 0..free.size {
@@ -232,7 +233,7 @@ spec fn staying_on(remnants: [Remnant], node: Int) -> Int {
 }
 
 // Whether a node still has room for all that these runs send to it.
-spec fn has_room(runs: [Run], node: Int, rooms: [ChannelCount]) -> Bool {
+spec fn has_room(runs: [Run], node: Int, rooms: [Room]) -> Bool {
   0 <= node < rooms.size and share_in(runs, node) <= rooms[node]
 }
 
@@ -256,7 +257,7 @@ pub proof fn run_covers(runs: [Run], at: Int) {
 }
 
 // Runs that fit take all of the room just when every node is full.
-pub proof fn fills_rooms(runs: [Run], rooms: [ChannelCount]) {
+pub proof fn fills_rooms(runs: [Run], rooms: [Room]) {
   spec fits = (every run in runs { run.node < rooms.size })
     and every node, room in rooms { share_in(runs, node) <= room }
   spec is_full = every node, room in rooms { share_in(runs, node) == room }
@@ -271,7 +272,7 @@ spec fn share_below(runs: [Run], end: Int) -> Int {
   runs.sum(run => if run.node < end { run.count } else { 0 })
 }
 
-proof fn fills_first_rooms(runs: [Run], rooms: [ChannelCount], end: Int) {
+proof fn fills_first_rooms(runs: [Run], rooms: [Room], end: Int) {
   require 0 <= end <= rooms.size and every node, room in rooms { share_in(runs, node) <= room }
   claim share_below(runs, end) <= rooms[..end].sum()
   claim (share_below(runs, end) == rooms[..end].sum())

@@ -7,7 +7,7 @@ test "channels are spread in proportion to each node's room" {
 }
 
 test "rounding doesn't fill many small nodes and leave a large one empty" {
-  rooms = List.filled(10, ChannelCount(1)) + [990]
+  rooms = List.filled(10, Room(1)) + [990]
   expect spread(10, rooms).pairs() == [(0, 1), (10, 9)]
 }
 
@@ -34,10 +34,10 @@ test "a repair keeps all that fits, and moves nothing off a node that still has 
   before: [SmallRoom; 4],
   changes: List<[SmallRoom; 4]>,
 ) {
-  var plan = spread(before.sum(), before.map(room => ChannelCount(room)))
+  var plan = spread(before.sum(), before.map(room => Room(room)))
   for rooms in changes {
     was = plan.node_by_position()
-    plan = plan.repaired(rooms.map(room => ChannelCount(room)))
+    plan = plan.repaired(rooms.map(room => Room(room)))
     now = plan.node_by_position()
     expect now.size == min(was.size, rooms.sum())
     for position, node in now {
