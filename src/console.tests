@@ -336,3 +336,16 @@ test "room that a proposal gives up goes to the first group in line, though its 
     OK node v working
     """
 }
+
+test "a proposal that drops channels can't be accepted once there's room for more of them" {
+  var telescope = after(["node x 4 9999"])
+  add_pair(edit telescope, "a", "0-1", "0-3")
+  add_pair(edit telescope, "b", "2-3", "0-3")
+  send_all(edit telescope, ["configure a", "scan a", "node y 4 9999", "configure b"])
+  expect send(edit telescope, "fail x").starts_with("  proposal a keep 0 of 4")
+  send_all(edit telescope, [each("deconfigure b", "remove b")])
+  expect send(edit telescope, "accept a 0")
+    == "ERR more-room more channels fit now, so propose again"
+  expect send(edit telescope, "propose a").starts_with("  proposal a keep 4 of 4 drop none")
+  expect send(edit telescope, "accept a 4") == "OK a scanning dishes 0-1 channels 4"
+}
