@@ -30,6 +30,13 @@ pub fn run(edit telescope: Telescope, operator: Str, command: Command) -> Text {
       or is_undisturbed(group, telescope)
   }
 
+  // An accept never drops a channel that a working node has room for.
+  claim if command is :act(_, :accept(_)) {
+    every group in before.groups {
+      telescope.groups.has(group) or before.leaves_no_room_for(group)
+    }
+  }
+
   claim disturbs_one_at_most(before, telescope)
   claim respects_scans(before, telescope) and starts_scans_when_ready(before, telescope)
   claim if succeeds and before.answers_failures() { telescope.answers_failures() }

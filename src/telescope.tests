@@ -142,6 +142,7 @@ fn lines_for(step: Step, all: [View]) -> List<Text> {
 
 fn run_and_check(edit telescope: Telescope, line: Str) {
   before = views(edit telescope)
+  nodes_before = send(edit telescope, "nodes")
   reply = send(edit telescope, line)
   now = views(edit telescope)
   nodes = send(edit telescope, "nodes")
@@ -171,7 +172,11 @@ fn run_and_check(edit telescope: Telescope, line: Str) {
     }
 
     if line.starts_with("accept {team.name}") and not was.proposed.is_empty() {
-      expect reply.starts_with("OK") and kept(group.plan) == kept(was.proposed)
+      if kept(was.proposed) == min(kept(was.plan), room_for(team, before, nodes_before)) {
+        expect reply.starts_with("OK") and kept(group.plan) == kept(was.proposed)
+      } else {
+        expect reply.starts_with("ERR more-room")
+      }
     }
   }
 }
@@ -235,5 +240,20 @@ test "the rules hold while proposals compete for room" (
     verb = if has_failed[Int(host)] { "recover" } else { "fail" }
     has_failed[Int(host)] = not has_failed[Int(host)]
     run_and_check(edit telescope, "{verb} {host.name}")
+  }
+}
+
+test "the rules hold when a group accepts after another has acted" (
+  spare: [Small; 3],
+  stopped: [Bool; 3],
+  failed: Host,
+  other: Team,
+  verb: Verb,
+  accepting: Team,
+) {
+  set_time_limit(120s)
+  var telescope = crowded(spare, stopped)
+  for step in [Step.break_down(failed), :plain(other, verb), :accept(accepting)] {
+    for line in lines_for(step, views(edit telescope)) { run_and_check(edit telescope, line) }
   }
 }
