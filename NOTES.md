@@ -8,7 +8,8 @@
   then, the failed node's channels are still assigned to it, and are shown as lost.
 - **Should a waiting proposal grow when another group frees room?** We take it that a command for one
   group changes nothing in another. So it grows at the next node command, or when its owner says
-  `propose`. An operator who accepts before then may drop more channels than they now have to.
+  `propose`, and can't be accepted while more of its channels would fit. Until then, another group
+  may take that room, even one that isn't scanning.
 - **What if a new configuration doesn't fit?** We refuse all of it. Only a failure reduces coverage.
 - **Does a group end with its session?** We take it that a dropped connection or a restart mustn't end
   a scan. So groups are saved, and each belongs to the operator who created it.

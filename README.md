@@ -55,7 +55,7 @@ has a new proposal, or no longer has one.
 | `average GROUP 8s` | Chooses the averaging time, in whole `s` or `ms` |
 | `configure GROUP`, `deconfigure GROUP` | Puts all of the channels on nodes, or gives the nodes back |
 | `scan GROUP`, `stop GROUP` | Starts or ends a scan |
-| `accept GROUP COUNT` | Accepts the proposal, if it still keeps that many channels |
+| `accept GROUP COUNT` | Accepts the proposal, if it still keeps that many channels and no more would fit |
 | `propose GROUP` | Works the proposal out again, in case another group has freed some room |
 | `node NODE PROCESSING NETWORK` | Adds a compute node, or changes its limits |
 | `fail NODE`, `recover NODE` | Reports that a node has failed, or works again |
@@ -88,6 +88,7 @@ Of every command (`console.run`):
 - After `node`, `fail` or `recover`, no proposal drops a channel of its plan that a working node has
   room for, beside what the other groups and their proposals hold. Room that another group frees
   later isn't used until the next of those commands, or a `propose`.
+- An `accept` never drops a channel that there's such room for.
 
 Of every session (src/talk.stet), taking the libraries' word for checking tokens and saving:
 - No command runs until a token has been accepted, and each runs in the name of that token's operator.
@@ -97,8 +98,9 @@ Of the functions that do one job. That a command reaches them with the right val
   channels don't fit. Each node's share is less than one channel from its proportion of the room.
 - Under any plan, each chosen channel goes to exactly one node or is listed as dropped, and none is
   dropped while one of a lower rank is kept.
-- A report about a node that exists is recorded, a ready group on working nodes can start a scan, and
-  a waiting proposal can be accepted, by its own count and no other. `propose` keeps all that fits.
+- A report about a node that exists is recorded, and a ready group on working nodes can start a scan.
+- `propose` keeps all that fits. The owner can accept a proposal just when they give its count, and
+  no more channels would fit.
 
 A claim says nothing about a command that panics. Indexes and arithmetic that aren't proved safe are
 checked as the server runs, and a command that fails such a check saves nothing.

@@ -149,6 +149,12 @@ pub spec fn Group.fits(self, budgets: [Budget]) -> Bool {
   }
 }
 
+// Whether it has a proposal that keeps just this many channels.
+pub spec fn Group.offers(self, keeping: Int) -> Bool {
+  allocation = @allocation else return false
+  allocation.proposal is some(proposal) and size_of(proposal.runs) == keeping
+}
+
 // How many of its plan's channels its proposal drops.
 pub spec fn Group.proposed_loss(self) -> Int {
   allocation = @allocation else return 0
@@ -223,14 +229,10 @@ pub fn Group.apply(edit self, action: Action, budgets: [Budget]) {
   claim if old @stage() is :scanning { @follows_scan(old self) }
   claim if @stage() is :scanning { @may_scan_after(old self, working_in(budgets)) }
 
-  // A scan that's legal starts, and the proposal that's waiting can always be accepted.
-  claim if old @allocation is some(was) {
-    match action {
-      :start_scan => succeeds == (not was.is_scanning and was.plan.is_intact(working_in(budgets)))
-      :accept(keeping) =>
-        succeeds == (was.proposal is some(offer) and size_of(offer.runs) == keeping)
-      else => true
-    }
+  // A scan that's legal starts, and a proposal is accepted by its own count and no other.
+  claim if action is :accept(keeping) { succeeds == (old self).offers(keeping) }
+  claim if action is :start_scan and old @allocation is some(was) {
+    succeeds == (not was.is_scanning and was.plan.is_intact(working_in(budgets)))
   }
 
   claim if action is :start_scan and succeeds { @stage() is :scanning }

@@ -20,6 +20,7 @@ pub type Refusal =
   | degraded
   | no_proposal
   | stale_proposal(keeps: Int)
+  | more_room
 
 // The words that follow "ERR": a code for programs, and then an explanation for people.
 pub fn Refusal.explanation(self) -> Text {
@@ -43,5 +44,6 @@ pub fn Refusal.explanation(self) -> Text {
     :degraded => "degraded a node has failed, so accept the proposal or configure again"
     :no_proposal => "no-proposal none of the group's nodes has failed"
     :stale_proposal(keeps) => "stale-proposal the proposal now keeps {keeps} channels"
+    :more_room => "more-room more channels fit now, so propose again"
   }
 }

@@ -312,7 +312,25 @@ pub fn Telescope.act(edit self, operator: Str, name: Name, action: Action) {
     any group in @groups { group.name == name and @leaves_no_room_for(group) }
   }
 
-  @apply_at(@find_own_group(operator, name), action, @spare())
+  // The owner can accept a proposal just when the count is right, and no more channels would fit.
+  claim if action is :accept(keeping)
+      and (old @groups).first_where(group => group.name == name) is some(was) {
+    succeeds
+      == (was.owner == operator and was.offers(keeping) and (old self).leaves_no_room_for(was))
+  }
+
+  claim if action is :accept(_) {
+    every i, was in old @groups {
+      identical(@groups[i], was) or (old self).leaves_no_room_for(was)
+    }
+  }
+
+  at = @find_own_group(operator, name)
+  spare = @spare()
+
+  // Another group may have freed some room since the proposal was made.
+  if action is :accept(_) and @groups[at].could_keep_more(spare) { fail Refusal.more_room }
+  @apply_at(at, action, spare)
 }
 
 fn Telescope.apply_at(edit self, at: Size, action: Action, spare: [Budget]) {
@@ -332,6 +350,7 @@ fn Telescope.apply_at(edit self, at: Size, action: Action, spare: [Budget]) {
   }
 
   claim if @groups[at].stage() is :scanning { @groups[at].may_scan_after(was, @working()) }
+  claim if action is :accept(keeping) { succeeds == was.offers(keeping) }
   claim if action is :propose { @leaves_no_room_for(@groups[at]) }
   claim if action is :propose
       and was.answers_failures(@working())
