@@ -10,6 +10,13 @@
   group changes nothing in another. So it grows at the next node command, or when its owner says
   `propose`, and can't be accepted while more of its channels would fit. Until then, another group
   may take that room, even one that isn't scanning.
+- **Should a scan take room from another group's waiting proposal?** We take it that it shouldn't. So
+  a proposal that nobody accepts, for a group that isn't scanning, can leave a scan with no channels.
+- **Should proposals be packed together?** We work them out one group at a time, and each takes the
+  nodes where it has the most room. So one group may use the only node that suits another, which then
+  drops channels that a different packing would keep.
+- **Should a scan get its dropped channels back when there's room again?** We take it that an accepted
+  loss stands until the group is stopped and configured again. Later proposals leave them out too.
 - **What if a new configuration doesn't fit?** We refuse all of it. Only a failure reduces coverage.
 - **Does a group end with its session?** We take it that a dropped connection or a restart mustn't end
   a scan. So groups are saved, and each belongs to the operator who created it.
@@ -18,7 +25,8 @@
 1. Every channel that was accepted goes to exactly one node.
 2. No node is given more processing or more network traffic than it can take.
 3. Nothing that's done to set up another group disturbs my scan.
-4. After a failure, the channels that I ranked lowest are dropped first, and no more than have to be.
+4. After a failure, the channels that I ranked lowest are dropped first. No more are dropped than have
+   to be, beside what the other groups and their proposals hold.
 5. No dish is in two groups.
 6. A scan only starts once my group is configured, with all of its channels on working nodes.
 7. What the console has confirmed is still so after a crash.
@@ -41,8 +49,11 @@
 - If the failed nodes recover before a proposal is accepted, it's withdrawn and the plan stands.
 - Accepting a proposal that keeps no channels ends the scan, and leaves the group idle.
 - Any operator can see every group, and can change the nodes and the number of dishes. A node's
-  limits can't go below what's in use. A node can't be removed, so report a retired one as failed.
+  limits can't go below what's in use, even while it has failed, until its groups have moved off it.
+  A node can't be removed, so report a retired one as failed.
 - To free the group of an operator who has left, give that operator's name a new token and sign in
   with it.
-- A signed-in session never times out between lines. A bad login or a line of over 8,192 bytes ends
-  the session.
+- A proposal's channels may go to other nodes each time that it's worked out. There's a notice only
+  if it keeps a different number of them.
+- A signed-in session never times out between lines. A bad login, a line of over 8,192 bytes or one
+  that's left unfinished for a minute ends the session.

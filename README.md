@@ -88,7 +88,8 @@ Of every command (`console.run`):
 - After `node`, `fail` or `recover`, no proposal drops a channel of its plan that a working node has
   room for, beside what the other groups and their proposals hold. Room that another group frees
   later isn't used until the next of those commands, or a `propose`.
-- An `accept` never drops a channel that there's such room for.
+- An `accept` never drops a channel that there's such room for. Neither rule is about channels that
+  were dropped earlier, or says that the groups are packed in the best way.
 
 Of every session (src/talk.stet), taking the libraries' word for checking tokens and saving:
 - No command runs until a token has been accepted, and each runs in the name of that token's operator.
@@ -99,8 +100,8 @@ Of the functions that do one job. That a command reaches them with the right val
 - Under any plan, each chosen channel goes to exactly one node or is listed as dropped, and none is
   dropped while one of a lower rank is kept.
 - A report about a node that exists is recorded, and a ready group on working nodes can start a scan.
-- `propose` keeps all that fits. The owner can accept a proposal just when they give its count, and
-  no more channels would fit.
+- `propose` keeps all of the plan's channels that fit. The owner can accept a proposal just when they
+  give its count, and no more of them would fit.
 
 A claim says nothing about a command that panics. Indexes and arithmetic that aren't proved safe are
 checked as the server runs, and a command that fails such a check saves nothing.
