@@ -349,3 +349,58 @@ test "a proposal that drops channels can't be accepted once there's room for mor
   expect send(edit telescope, "propose a").starts_with("  proposal a keep 4 of 4 drop none")
   expect send(edit telescope, "accept a 4") == "OK a scanning dishes 0-1 channels 4"
 }
+
+// Group a scans on x, and b is ready on y. Both nodes are full.
+fn scanning_beside_ready() -> Telescope {
+  var telescope = after(["node x 4 9999"])
+  add_pair(edit telescope, "a", "0-1", "0-3")
+  add_pair(edit telescope, "b", "2-3", "0-1:2 2-3:1")
+  send_all(edit telescope, ["configure a", "scan a", "node y 4 9999", "configure b"])
+  telescope
+}
+
+// The proposals that are waiting, with the oldest group's first.
+fn offers(telescope: Telescope) -> List<Text> {
+  proposal_lines(telescope.groups).map(line => "{line.trim_prefix("proposal ")}")
+}
+
+test "room that a group frees goes to a waiting scan before a new group can take it" {
+  var telescope = scanning_beside_ready()
+  send_all(edit telescope, ["fail x"])
+  expect offers(telescope) == ["a keep 0 of 4 drop 0-3"]
+  (line, outcome) =
+    each(("remove b", "OK b removed"), ("deconfigure b", "OK b idle dishes 2-3 channels 4"))
+  expect send(edit telescope, line) == outcome
+  expect offers(telescope) == ["a keep 4 of 4 drop none"]
+
+  add_pair(edit telescope, "c", "4-5", "0-3")
+  expect send(edit telescope, "configure c") == "ERR no-room only 0 of the 4 channels fit"
+  expect send(edit telescope, "accept a 0").starts_with("ERR stale-proposal")
+  expect send(edit telescope, "accept a 4") == "OK a scanning dishes 0-1 channels 4"
+}
+
+test "room that's freed by configuring again goes to a waiting scan" {
+  var telescope = after(["node x 4 9999"])
+  add_pair(edit telescope, "a", "0-1", "0-3")
+  add_pair(edit telescope, "b", "2-3", "0-3")
+
+  // Only b's channels are slow enough for z's network.
+  send_all(edit telescope, ["configure a", "scan a", "node y 4 9999", "average b 8s"])
+  send_all(edit telescope, ["configure b", "node z 4 16", "fail x"])
+  expect offers(telescope) == ["a keep 0 of 4 drop 0-3"]
+  expect send(edit telescope, "configure b") == "OK b ready dishes 2-3 channels 4"
+  expect offers(telescope) == ["a keep 2 of 4 drop 2-3"]
+}
+
+test "freed room goes to the scans first, and then to the oldest group" {
+  var telescope = after(["node x 12 9999"])
+  for (name, dishes) in [("a", "0-1"), ("b", "2-3"), ("c", "4-5")] {
+    add_pair(edit telescope, name, dishes, "0-3")
+    send_all(edit telescope, ["configure {name}"])
+  }
+
+  add_pair(edit telescope, "d", "6-7", "0-5")
+  send_all(edit telescope, ["scan c", "node y 6 9999", "configure d", "fail x", "remove d"])
+  expect offers(telescope)
+    == ["a keep 2 of 4 drop 2-3", "b keep 0 of 4 drop 0-3", "c keep 4 of 4 drop none"]
+}

@@ -1,6 +1,6 @@
 // These tests run the real main on a simulated network, disk and clock.
 import tasks
-import server/scenarios { close, power_loss, set_disk_fault, start, wait, write_bytes }
+import server/scenarios { close, kill, power_loss, set_disk_fault, start, wait, write_bytes }
 
 with scenarios
 
@@ -196,5 +196,54 @@ test "whatever fails, a report and its proposal are saved together, and a confir
     expect shown.contains("proposal a keep 5") == was_saved
     expect was_saved or not reply.ends_with("OK node x failed")
     expect not (was_saved and reply.starts_with("ERR not-saved"))
+  })
+}
+
+// Ann's group a scans on x, and Bo's group b is ready on y. Both nodes are full.
+fn start_scanning_beside_ready() {
+  for name in ["ann", "bo"] { sign_in(name, name) }
+  add_pair("ann", "a", "0-1", "0-3")
+  for line in ["node x 4 9999", "configure a", "scan a", "node y 4 9999"] {
+    expect send("ann", line).starts_with("OK")
+  }
+
+  add_pair("bo", "b", "2-3", "0-1:2 2-3:1")
+  expect send("bo", "configure b").starts_with("OK")
+}
+
+test "a scan's owner is told when another group frees room for it" {
+  with_server(() => {
+    start_scanning_beside_ready()
+    _ = send("bo", "fail x")
+    expect receive("ann") == "NOTICE proposal a keep 0 of 4 drop 0-3\n"
+    expect send("bo", "remove b") == "OK b removed"
+    expect receive("ann") == "NOTICE proposal a keep 4 of 4 drop none\n"
+  })
+}
+
+test "a proposal that grew is saved with the command that freed the room" {
+  with_server(() => {
+    start_scanning_beside_ready()
+    _ = send("bo", "fail x")
+    expect send("bo", "deconfigure b").starts_with("OK")
+    kill()
+    start([])
+    sign_in("reader", "bo")
+    expect send("reader", "show a").contains("proposal a keep 4 of 4 drop none")
+  })
+}
+
+test "a new group that races the freeing of room never gets it before a waiting scan" {
+  with_server(() => {
+    start_scanning_beside_ready()
+    sign_in("other", "bo")
+    add_pair("other", "c", "4-5", "0-3")
+    _ = send("bo", "fail x")
+    (removed, configured) = simulate(
+      only: [],
+      () => tasks.all(() => send("bo", "remove b"), () => send("other", "configure c")),
+    )
+    expect removed == "OK b removed" and configured.starts_with("ERR no-room")
+    expect send("bo", "show a").contains("proposal a keep 4 of 4 drop none")
   })
 }
