@@ -40,7 +40,9 @@ pub fn run(edit telescope: Telescope, operator: Str, command: Command) -> Text {
   claim disturbs_one_at_most(before, telescope)
   claim respects_scans(before, telescope) and starts_scans_when_ready(before, telescope)
   claim if succeeds and before.answers_failures() { telescope.answers_failures() }
-  claim if succeeds and is_for_node { telescope.drops_fewest() }
+
+  // No room is left spare while a proposal drops a channel that it could carry.
+  claim if succeeds { telescope.drops_fewest() }
 
   match command {
     :create(name) => {

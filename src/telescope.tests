@@ -101,6 +101,11 @@ fn room_for(team: Team, all: [View], nodes: Str) -> Int {
   total
 }
 
+// All that `show` says of a group, apart from its proposal.
+fn without_proposal(group: View) -> List<Text> {
+  group.text.lines().filter(line => not line.starts_with("  propos")).map(line => "{line}")
+}
+
 fn check_group(group: View) {
   chosen = places(group.text, "band").map(place => (place.channel, place.rank))
   for list in [group.plan, group.proposed] {
@@ -142,7 +147,6 @@ fn lines_for(step: Step, all: [View]) -> List<Text> {
 
 fn run_and_check(edit telescope: Telescope, line: Str) {
   before = views(edit telescope)
-  nodes_before = send(edit telescope, "nodes")
   reply = send(edit telescope, line)
   now = views(edit telescope)
   nodes = send(edit telescope, "nodes")
@@ -157,26 +161,21 @@ fn run_and_check(edit telescope: Telescope, line: Str) {
     if Host.from_name(subject) is not none {
       expect group.plan.map(place => place.node) == was.plan.map(place => place.node)
       expect group.text.contains("scanning") == was.text.contains("scanning")
-    } else if subject != team.name or reply.starts_with("ERR") {
+    } else if reply.starts_with("ERR") {
       expect group == was
+    } else if subject != team.name {
+      expect without_proposal(group) == without_proposal(was)
+      expect group == was or kept(group.proposed) > kept(was.proposed)
     } else if verb is "scan" | "configure" {
       expect kept(group.plan) > 0 and not group.plan.any(place => place.is_lost)
       expect verb == "scan" or kept(group.plan) == 8
     }
 
     if subject == team.name and reply.starts_with("ERR no-room") { expect room < 8 }
-    is_renewed = line == "propose {team.name}"
-      or (Host.from_name(subject) is not none and not reply.starts_with("ERR"))
-    if not group.proposed.is_empty() and (is_renewed or was.proposed.is_empty()) {
-      expect kept(group.proposed) == min(kept(group.plan), room)
-    }
+    if not group.proposed.is_empty() { expect kept(group.proposed) == min(kept(group.plan), room) }
 
     if line.starts_with("accept {team.name}") and not was.proposed.is_empty() {
-      if kept(was.proposed) == min(kept(was.plan), room_for(team, before, nodes_before)) {
-        expect reply.starts_with("OK") and kept(group.plan) == kept(was.proposed)
-      } else {
-        expect reply.starts_with("ERR more-room")
-      }
+      expect reply.starts_with("OK") and kept(group.plan) == kept(was.proposed)
     }
   }
 }
