@@ -6,10 +6,6 @@
   isn't paired with itself.
 - **Does a proposal take effect by itself?** We take it that the operator has to accept it. Until
   then, the failed node's channels are still assigned to it, and are shown as lost.
-- **Should a waiting proposal grow when another group frees room?** We take it that a command for one
-  group changes nothing in another. So it grows at the next node command, or when its owner says
-  `propose`, and can't be accepted while more of its channels would fit. Until then, another group
-  may take that room, even one that isn't scanning.
 - **Should a scan take room from another group's waiting proposal?** We take it that it shouldn't. So
   a proposal that nobody accepts, for a group that isn't scanning, can leave a scan with no channels.
 - **Should proposals be packed together?** We work them out one group at a time, and each takes the
@@ -24,7 +20,8 @@
 ## What must always hold
 1. Every channel that was accepted goes to exactly one node.
 2. No node is given more processing or more network traffic than it can take.
-3. Nothing that's done to set up another group disturbs my scan.
+3. Nothing that's done to set up another group changes my scan's plan, or makes its proposal keep
+   fewer channels. Another group's command changes that proposal only to keep more.
 4. After a failure, the channels that I ranked lowest are dropped first. No more are dropped than have
    to be, beside what the other groups and their proposals hold.
 5. No dish is in two groups.
@@ -32,6 +29,8 @@
 7. What the console has confirmed is still so after a crash.
 8. My group has a proposal exactly when some of its channels are on a failed node.
 9. A channel that a proposal keeps doesn't move, unless its node has failed.
+10. After every command, no waiting proposal drops a channel of its plan that the spare room could
+    carry.
 
 ## Other rules
 - A group needs two dishes, a channel and an averaging time before it can be configured. Its
@@ -45,7 +44,11 @@
   new one can't start.
 - A proposal holds its room, which `nodes` counts as used. Proposals are worked out again when a node
   fails, recovers, is added or gets new limits. Scanning groups choose first, and then the oldest.
-  Room that a proposal gives up is offered in that order too, but none is made to give any up.
+- Room that any command frees goes to the waiting proposals at once, in that order, and is saved with
+  the command. No proposal is made to give any up.
+- Data from an earlier version loads as it was saved. Its proposals are brought up to date by the
+  first command that succeeds, such as `propose`. Until then, that room can't be taken, and accepting
+  a proposal that would grow gives `ERR more-room`.
 - If the failed nodes recover before a proposal is accepted, it's withdrawn and the plan stands.
 - Accepting a proposal that keeps no channels ends the scan, and leaves the group idle.
 - Any operator can see every group, and can change the nodes and the number of dishes. A node's

@@ -56,7 +56,7 @@ has a new proposal, or no longer has one.
 | `configure GROUP`, `deconfigure GROUP` | Puts all of the channels on nodes, or gives the nodes back |
 | `scan GROUP`, `stop GROUP` | Starts or ends a scan |
 | `accept GROUP COUNT` | Accepts the proposal, if it still keeps that many channels and no more would fit |
-| `propose GROUP` | Works the proposal out again, in case another group has freed some room |
+| `propose GROUP` | Works the proposal out again. It gets any room that comes free without this |
 | `node NODE PROCESSING NETWORK` | Adds a compute node, or changes its limits |
 | `fail NODE`, `recover NODE` | Reports that a node has failed, or works again |
 | `array COUNT` | Sets the number of dishes, which starts at 64 |

@@ -23,6 +23,13 @@ pub spec fn respects_scans(before: Telescope, after: Telescope) -> Bool {
   }
 }
 
+// Whether every scan is just as it was, unless its proposal now keeps more channels.
+pub spec fn scans_only_gain(before: Telescope, after: Telescope) -> Bool {
+  not before.answers_failures() or every was in before.groups {
+    was.stage() is not :scanning or any now in after.groups { now.keeps_up_with(was) }
+  }
+}
+
 // Whether every new scan is of a group that was ready, with all of its channels on working nodes.
 pub spec fn starts_scans_when_ready(before: Telescope, after: Telescope) -> Bool {
   every now in after.groups {

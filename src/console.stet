@@ -13,11 +13,19 @@ pub fn run(edit telescope: Telescope, operator: Str, command: Command) -> Text {
   spec before = old telescope
   spec is_for_node = command is :set_node(_, _, _) | :report(_, _)
 
-  // **Isolation.** A group changes only by a command that names it and comes from its owner, except
-  // that one for a node may change its proposal.
+  // **Isolation.** Apart from its proposal, a group changes only by a command that names it and
+  // comes from its owner.
   claim every group in before.groups {
-    (names(command, group) and group.owner == operator)
-      or if is_for_node { is_undisturbed(group, telescope) } else { telescope.groups.has(group) }
+    (names(command, group) and group.owner == operator) or is_undisturbed(group, telescope)
+  }
+
+  // Another group's command changes a scan's proposal only to keep more channels.
+  claim if before.answers_failures() and not is_for_node {
+    every was in before.groups {
+      was.stage() is not :scanning
+        or (names(command, was) and was.owner == operator)
+        or any now in telescope.groups { now.keeps_up_with(was) }
+    }
   }
 
   // Nobody is given a group by someone else's command.
@@ -28,13 +36,6 @@ pub fn run(edit telescope: Telescope, operator: Str, command: Command) -> Text {
     group.stage() is not :scanning
       or command is :act(_, :stop_scan | :accept(_))
       or is_undisturbed(group, telescope)
-  }
-
-  // An accept never drops a channel that a working node has room for.
-  claim if command is :act(_, :accept(_)) {
-    every group in before.groups {
-      telescope.groups.has(group) or before.leaves_no_room_for(group)
-    }
   }
 
   claim disturbs_one_at_most(before, telescope)

@@ -268,7 +268,7 @@ test "a group that's being set up can't take the room of another's proposal" {
   expect send(edit telescope, "node w 3 9999").starts_with("  proposal a keep 12 of 12 drop none")
 }
 
-test "a scanning group gets the spare room first, and another can ask again when there's more" {
+test "a scanning group gets the spare room first, and another gets it when it's given up" {
   var telescope = after(["node x 8 9999"])
   add_pair(edit telescope, "a", "0-1", "0-3")
   add_pair(edit telescope, "b", "2-3", "0-3")
@@ -283,6 +283,7 @@ test "a scanning group gets the spare room first, and another can ask again when
     """
 
   for line in ["stop b", "remove b"] { _ = send(edit telescope, line) }
+  expect offers(telescope) == ["a keep 4 of 4 drop none"]
   expect send(edit telescope, "propose a").starts_with("  proposal a keep 4 of 4 drop none")
 }
 
@@ -335,19 +336,6 @@ test "room that a proposal gives up goes to the first group in line, though its 
       proposal c keep 0 of 4 drop 0-3
     OK node v working
     """
-}
-
-test "a proposal that drops channels can't be accepted once there's room for more of them" {
-  var telescope = after(["node x 4 9999"])
-  add_pair(edit telescope, "a", "0-1", "0-3")
-  add_pair(edit telescope, "b", "2-3", "0-3")
-  send_all(edit telescope, ["configure a", "scan a", "node y 4 9999", "configure b"])
-  expect send(edit telescope, "fail x").starts_with("  proposal a keep 0 of 4")
-  send_all(edit telescope, [each("deconfigure b", "remove b")])
-  expect send(edit telescope, "accept a 0")
-    == "ERR more-room more channels fit now, so propose again"
-  expect send(edit telescope, "propose a").starts_with("  proposal a keep 4 of 4 drop none")
-  expect send(edit telescope, "accept a 4") == "OK a scanning dishes 0-1 channels 4"
 }
 
 // Group a scans on x, and b is ready on y. Both nodes are full.

@@ -71,6 +71,13 @@ pub fn Group.has_proposal(self) -> Bool {
   @allocation is some(allocation) and allocation.proposal is not none
 }
 
+// How many channels its proposal keeps, or 0 if it has none.
+pub fn Group.proposed_size(self) -> ChannelCount {
+  allocation = @allocation else return 0
+  proposal = allocation.proposal else return 0
+  proposal.size()
+}
+
 // Whether any of its channels is on a node that has failed.
 pub fn Group.is_degraded(self, is_working: fn(Size) -> Bool) -> Bool {
   @allocation is some(allocation) and allocation.plan.runs.any(run => not is_working(run.node))
@@ -99,6 +106,18 @@ pub spec fn Group.observes_as(self, other: Group) -> Bool {
   @has_settings_of(other)
     and @stage() == other.stage()
     and @allocation?.plan == other.allocation?.plan
+}
+
+// Whether it's what `was` may become by another group's command. A sound proposal stays sound, and
+// a scan's changes only to keep more channels.
+pub spec fn Group.may_replace(self, was: Group, working: [Bool]) -> Bool {
+  not was.answers_failures(working)
+    or (@answers_failures(working) and (was.stage() is not :scanning or @keeps_up_with(was)))
+}
+
+// Whether it's just as it was, or else alike but with a proposal that keeps more channels.
+pub spec fn Group.keeps_up_with(self, was: Group) -> Bool {
+  identical(self, was) or (@observes_as(was) and @proposed_loss() < was.proposed_loss())
 }
 
 // Whether it has the settings of `was`, and either its plan or what was proposed for it.

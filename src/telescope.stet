@@ -1,6 +1,8 @@
 // The whole telescope, and the rules that span its parts.
 import bytes { Bytes }
-import ./changes { disturbs_one_at_most, respects_scans, starts_scans_when_ready }
+import ./changes {
+  disturbs_one_at_most, is_undisturbed, respects_scans, scans_only_gain, starts_scans_when_ready,
+}
 import ./groups { Action, DishCount, Group }
 import ./names { Name }
 import ./nodes { Budget, Capacity, max_nodes, Node, working_in }
@@ -38,6 +40,11 @@ pub type Telescope {
   // **Proposals.** A group has one exactly when some of its channels are on a failed node.
   claim every pub method {
     if succeeds and (old self).answers_failures() { @answers_failures() }
+  }
+
+  // No change leaves room spare while a proposal drops a channel that it could carry.
+  claim every pub method {
+    if succeeds { @drops_fewest() }
   }
 
   claim every pub method { disturbs_one_at_most(old self, self) }
@@ -80,7 +87,9 @@ pub spec fn Telescope.leaves_no_room_for(self, group: Group) -> Bool {
 // ## Equipment
 
 pub fn Telescope.set_dish_count(edit self, count: DishCount) {
-  claim identical(@groups, old @groups)
+  claim observe_alike(@groups, old @groups)
+  claim if (old self).drops_fewest() { identical(@groups, old @groups) }
+  claim scans_only_gain(old self, self)
 
   for group in @groups {
     for dish in group.dishes {
@@ -89,6 +98,7 @@ pub fn Telescope.set_dish_count(edit self, count: DishCount) {
   }
 
   @dish_count = count
+  @offer_room()
 }
 
 pub fn processing_used(all: [Group], node: Int) -> i128 {
@@ -144,7 +154,6 @@ fn Telescope.budgets_for(self, at: Size, spare: [Budget]) -> List<Budget> {
 // Adds a node, or changes the limits of the one with that name.
 pub fn Telescope.set_node(edit self, name: Name, processing: Capacity, network: Capacity) {
   claim observe_alike(@groups, old @groups)
-  claim if succeeds { @drops_fewest() }
 
   if @nodes.find_where(node => node.name == name) is some(at) {
     if processing < processing_used(@groups, at) or network < network_used(@groups, at) {
@@ -173,7 +182,6 @@ pub fn Telescope.report(edit self, name: Name, is_working: Bool) {
   }
 
   claim observe_alike(@groups, old @groups)
-  claim if succeeds { @drops_fewest() }
 
   at = @nodes.find_where(node => node.name == name) else fail Refusal.no_such_node
   @nodes[at].is_working = is_working
@@ -202,21 +210,44 @@ fn Telescope.renew_proposals(edit self) {
     spare = @spare()
 
     // The new proposal may have given up room, which the groups ahead of it choose from first.
-    while @first_to_gain(turns[..done + 1], spare) is some(ahead) {
-      invariant @has_spare(spare)
-      invariant observe_alike(@groups, old @groups) and @nodes == old @nodes
-      invariant every i, group in @groups {
-        turns[done + 1..].has(i) or group.answers_failures(@working())
-      }
+    @grow_proposals(turns[..done + 1], edit spare)
+  }
+}
 
-      invariant every turn in 0..done + 1 { @groups[turns[turn]].answers_failures(@working()) }
+// Gives the spare room to the waiting proposals. Every change ends with this, even one that frees
+// nothing, since data that an earlier version saved may have room that was never offered.
+fn Telescope.offer_room(edit self) {
+  claim observe_alike(@groups, old @groups) and @nodes == old @nodes
+  claim succeeds and @drops_fewest()
+  claim if (old self).drops_fewest() { identical(self, old self) }
+  claim every i, was in old @groups { @groups[i].may_replace(was, @working()) }
+  claim terminates
 
-      // Each pass saves at least one channel, so this ends.
-      decreases proposed_loss(@groups)
+  var spare = @spare()
+  @grow_proposals(@turns(), edit spare)
+}
 
-      @apply_at(ahead, :propose, spare)
-      spare = @spare()
-    }
+// Works out again the first of these proposals that could keep more channels, until none could.
+fn Telescope.grow_proposals(edit self, turns: [Size], edit spare: List<Budget>) {
+  proved require @has_spare(spare) and every at in turns { at < @groups.size }
+  claim observe_alike(@groups, old @groups) and @nodes == old @nodes
+  claim succeeds and @has_spare(spare)
+  claim every at in turns { @leaves_no_room_for(@groups[at]) }
+  claim if (old self).drops_fewest() { identical(self, old self) }
+  claim every i, was in old @groups { @groups[i].may_replace(was, @working()) }
+  claim terminates
+
+  while @first_to_gain(turns, spare) is some(at) {
+    invariant @has_spare(spare)
+    invariant observe_alike(@groups, old @groups) and @nodes == old @nodes
+    invariant if (old self).drops_fewest() { identical(self, old self) }
+    invariant every i, was in old @groups { @groups[i].may_replace(was, @working()) }
+
+    // Each pass mends a proposal or saves at least one channel, so this ends.
+    decreases (unanswered(@groups, @working()), proposed_loss(@groups))
+
+    @apply_at(at, :propose, spare)
+    spare = @spare()
   }
 }
 
@@ -257,6 +288,10 @@ fn Telescope.first_to_gain(self, turns: [Size], spare: [Budget]) -> Size? {
 
 spec fn proposed_loss(all: [Group]) -> Int { all.sum(group => group.proposed_loss()) }
 
+spec fn unanswered(all: [Group], working: [Bool]) -> Int {
+  all.count(group => not group.answers_failures(working))
+}
+
 spec fn observe_alike(now: [Group], was: [Group]) -> Bool {
   now.size == was.size and every i, group in now { group.observes_as(was[i]) }
 }
@@ -275,30 +310,37 @@ fn Telescope.find_own_group(self, operator: Str, name: Name) -> Size {
 }
 
 pub fn Telescope.create_group(edit self, operator: Str, name: Name) {
-  claim every group in old @groups { @groups.has(group) }
-  claim every group in @groups { group.owner == operator or (old @groups).has(group) }
+  claim every group in old @groups { is_undisturbed(group, self) }
+  claim every group in @groups { group.owner == operator or is_undisturbed(group, old self) }
+  claim scans_only_gain(old self, self)
 
   if @groups.any(group => group.name == name) { fail Refusal.name_taken }
   if @groups.size == max_groups { fail Refusal.full("groups") }
   @groups.push(Group(name, operator))
+  @offer_room()
 }
 
 pub fn Telescope.remove_group(edit self, operator: Str, name: Name) {
   claim every group in old @groups {
     (group.name == name and group.owner == operator and group.stage() is not :scanning)
-      or @groups.has(group)
+      or is_undisturbed(group, self)
   }
+
+  claim every group in @groups { is_undisturbed(group, old self) }
+  claim scans_only_gain(old self, self)
 
   at = @find_own_group(operator, name)
   @groups[at].check_not_scanning()
   _ = @groups.remove(at)
+  @offer_room()
 }
 
 pub fn Telescope.act(edit self, operator: Str, name: Name, action: Action) {
-  // **Isolation.** Only the named group changes, and only for its owner.
+  // **Isolation.** Apart from proposals, only the named group changes, and only for its owner.
   claim @nodes == old @nodes and @groups.size == old @groups.size
   claim every i, group in old @groups {
-    (group.name == name and group.owner == operator) or identical(@groups[i], group)
+    (group.name == name and group.owner == operator)
+      or (@groups[i].observes_as(group) and @groups[i].may_replace(group, @working()))
   }
 
   claim every i, group in old @groups {
@@ -308,34 +350,31 @@ pub fn Telescope.act(edit self, operator: Str, name: Name, action: Action) {
         or @groups[i].observes_as(group))
   }
 
-  claim if succeeds and action is :propose {
-    any group in @groups { group.name == name and @leaves_no_room_for(group) }
-  }
-
-  // The owner can accept a proposal just when the count is right, and no more channels would fit.
+  // The owner can accept a proposal just when the count is right.
   claim if action is :accept(keeping)
+      and (old self).drops_fewest()
       and (old @groups).first_where(group => group.name == name) is some(was) {
-    succeeds
-      == (was.owner == operator and was.offers(keeping) and (old self).leaves_no_room_for(was))
-  }
-
-  claim if action is :accept(_) {
-    every i, was in old @groups {
-      identical(@groups[i], was) or (old self).leaves_no_room_for(was)
-    }
+    succeeds == (was.owner == operator and was.offers(keeping))
   }
 
   at = @find_own_group(operator, name)
-  spare = @spare()
 
-  // Another group may have freed some room since the proposal was made.
-  if action is :accept(_) and @groups[at].could_keep_more(spare) { fail Refusal.more_room }
-  @apply_at(at, action, spare)
+  // If an earlier version saved room that was never offered, this action mustn't get to it first.
+  shown = @groups[at].proposed_size()
+  @offer_room()
+  if action is :accept(_) and @groups[at].proposed_size() > shown { fail Refusal.more_room }
+
+  @apply_at(at, action, @spare())
+  @offer_room()
 }
 
 fn Telescope.apply_at(edit self, at: Size, action: Action, spare: [Budget]) {
   require at < @groups.size
   proved require @has_spare(spare)
+
+  // An accept never drops a channel that there's room for.
+  proved require if action is :accept(_) { @drops_fewest() }
+
   claim @nodes == old @nodes and @groups.size == old @groups.size
   claim every i, group in old @groups { i == at or identical(@groups[i], group) }
   claim if action is :propose { succeeds and @groups[at].observes_as((old @groups)[at]) }
@@ -355,7 +394,8 @@ fn Telescope.apply_at(edit self, at: Size, action: Action, spare: [Budget]) {
   claim if action is :propose
       and was.answers_failures(@working())
       and not (old self).leaves_no_room_for(was) {
-    proposed_loss(@groups) < proposed_loss(old @groups)
+    @groups[at].proposed_loss() < was.proposed_loss()
+      and proposed_loss(@groups) < proposed_loss(old @groups)
   }
 
   claim @groups[at].name == was.name and @groups[at].owner == was.owner

@@ -256,3 +256,36 @@ test "the rules hold when a group accepts after another has acted" (
     for line in lines_for(step, views(edit telescope)) { run_and_check(edit telescope, line) }
   }
 }
+
+// ## Data that an earlier version saved
+
+// Group a scans on x, which has failed, and b is ready on y. Group c is ready to be configured.
+fn waiting_beside_ready() -> Telescope {
+  var telescope = after(["node x 4 9999"])
+  for (name, dishes) in [("a", "0-1"), ("b", "2-3"), ("c", "4-5")] {
+    for line in ["create {name}", "claim {name} {dishes}", "channels {name} 0-3"] {
+      expect send(edit telescope, line).starts_with("OK")
+    }
+
+    expect send(edit telescope, "average {name} 1s").starts_with("OK")
+  }
+
+  for line in ["configure a", "scan a", "node y 4 9999", "configure b", "fail x"] {
+    expect not send(edit telescope, line).starts_with("ERR")
+  }
+
+  telescope
+}
+
+test "room that was saved without being offered can't be given up, or taken by a new group" {
+  var telescope = waiting_beside_ready()
+  telescope.apply_at(1, :deconfigure, telescope.spare())
+  expect kept(view(edit telescope, :a).proposed) == 0
+  expect send(edit telescope, "accept a 0")
+    == "ERR more-room more channels fit now, so propose again"
+  expect send(edit telescope, "configure c").starts_with("ERR no-room")
+
+  expect not send(edit telescope, each("propose a", "create d", "remove c", "array 9"))
+    .starts_with("ERR")
+  expect send(edit telescope, "accept a 4") == "OK a scanning dishes 0-1 channels 4"
+}
