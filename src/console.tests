@@ -392,3 +392,106 @@ test "freed room goes to the scans first, and then to the oldest group" {
   expect offers(telescope)
     == ["a keep 2 of 4 drop 2-3", "b keep 0 of 4 drop 0-3", "c keep 4 of 4 drop none"]
 }
+
+test "a scan takes the room of a ready group's proposal, which gets it back after a recovery" {
+  var telescope = scanning_beside_ready()
+  send_all(edit telescope, ["node z 6 9999", "fail y"])
+  expect offers(telescope) == ["b keep 4 of 4 drop none"]
+  expect send(edit telescope, "fail x") == """
+      proposal a keep 4 of 4 drop none
+      proposal b keep 2 of 4 drop 0-1
+    OK node x failed
+    """
+  expect send(edit telescope, "accept b 4").starts_with("ERR stale-proposal")
+  send_all(edit telescope, ["recover x"])
+  expect offers(telescope) == ["b keep 4 of 4 drop none"]
+}
+
+test "a scan takes nothing from another scan's proposal, until that scan stops" {
+  var telescope = scanning_beside_ready()
+  send_all(edit telescope, ["scan b", "node z 6 9999", "fail y", "fail x"])
+  expect offers(telescope) == ["a keep 2 of 4 drop 2-3", "b keep 4 of 4 drop none"]
+  expect send(edit telescope, "stop b")
+    == "  proposal b keep 2 of 4 drop 0-1\nOK b ready dishes 2-3 channels 4 degraded"
+  expect offers(telescope) == ["a keep 4 of 4 drop none", "b keep 2 of 4 drop 0-1"]
+}
+
+test "a scan takes nothing that another group's plan holds" {
+  var telescope = scanning_beside_ready()
+  send_all(edit telescope, ["node z 6 9999", "fail y", "accept b 4", "fail x"])
+  expect offers(telescope) == ["a keep 2 of 4 drop 2-3"]
+  expect send(edit telescope, "show b").ends_with("OK b ready dishes 2-3 channels 4")
+  expect shown(edit telescope, "b", "plan") == ["2-3 rank 1 on z", "0-1 rank 2 on z"]
+}
+
+test "a scan takes from the newest group first, and from the next only if it has to" {
+  var telescope = scanning_beside_ready()
+  add_pair(edit telescope, "c", "4-5", "0-3")
+  (room, of_b, of_c) = each(
+    (10, "4 of 4 drop none", "2 of 4 drop 2-3"),
+    (8, "4 of 4 drop none", "0 of 4 drop 0-3"),
+    (7, "3 of 4 drop 1", "0 of 4 drop 0-3"),
+  )
+  send_all(edit telescope, ["node y 8 9999", "configure c", "node z {room} 9999", "fail y"])
+  send_all(edit telescope, ["fail x"])
+  expect offers(telescope) == ["a keep 4 of 4 drop none", "b keep {of_b}", "c keep {of_c}"]
+}
+
+test "a scan takes nothing while the spare room is enough" {
+  var telescope = scanning_beside_ready()
+  send_all(edit telescope, ["node z 8 9999", "fail y"])
+  before = send(edit telescope, "show b")
+  send_all(edit telescope, ["fail x"])
+  expect offers(telescope) == ["a keep 4 of 4 drop none", "b keep 4 of 4 drop none"]
+  expect send(edit telescope, "show b") == before
+}
+
+test "a scan uses spare room that only it can, before it takes any" {
+  var telescope = scanning_beside_ready()
+
+  // Only a's channels are slow enough for w's network.
+  send_all(edit telescope, ["stop a", "deconfigure a", "average a 8s", "configure a", "scan a"])
+  send_all(edit telescope, ["node z 4 9999", "node w 3 16", "fail y", "fail x"])
+  expect offers(telescope) == ["a keep 4 of 4 drop none", "b keep 3 of 4 drop 1"]
+}
+
+// Group a scans on x with one channel that costs 3. The others, which cost 1, are ready on y.
+fn costly_scan(bands_of_b: Str, bands_of_c: Str) -> Telescope {
+  var telescope = after(["node x 3 9999"])
+  add_pair(edit telescope, "a", "0-2", "0")
+  add_pair(edit telescope, "b", "3-4", bands_of_b)
+  add_pair(edit telescope, "c", "5-6", bands_of_c)
+  send_all(edit telescope, ["configure a", "scan a", "node y 9 9999", "configure b", "configure c"])
+  telescope
+}
+
+test "a scan puts together room from two groups, when neither holds enough for a channel" {
+  var telescope = costly_scan("0-1", "0-1")
+  send_all(edit telescope, ["node z 4 9999", "fail y", "fail x"])
+  expect offers(telescope)
+    == ["a keep 1 of 1 drop none", "b keep 1 of 2 drop 1", "c keep 0 of 2 drop 0-1"]
+}
+
+test "a group keeps room that's no use to the scan, even from an older one that lost its own" {
+  var telescope = costly_scan("0-2", "0-1")
+  send_all(edit telescope, ["node z 3 9999", "node w 2 9999", "fail y", "fail x"])
+  expect offers(telescope)
+    == ["a keep 1 of 1 drop none", "b keep 0 of 3 drop 0-2", "c keep 2 of 2 drop none"]
+}
+
+test "a scan of 32 dishes keeps every channel after two of eight nodes fail" {
+  var telescope = Telescope()
+  for (name, dishes, first_node) in [("live", "0-31", 0), ("next", "32-63", 4)] {
+    for node in first_node..first_node + 4 {
+      send_all(edit telescope, ["node n{node} 600000 100000000"])
+    }
+
+    add_pair(edit telescope, name, dishes, "0-4095")
+    send_all(edit telescope, ["average {name} 8s", "configure {name}"])
+    if name == "live" { send_all(edit telescope, ["scan live"]) }
+  }
+
+  send_all(edit telescope, ["fail n4", "fail n0"])
+  expect offers(telescope)
+    == ["live keep 4096 of 4096 drop none", "next keep 3158 of 4096 drop 3158-4095"]
+}

@@ -247,3 +247,55 @@ test "a new group that races the freeing of room never gets it before a waiting 
     expect send("bo", "show a").contains("proposal a keep 4 of 4 drop none")
   })
 }
+
+test "both owners are told when a scan takes room from a proposal, and when it gives it back" {
+  with_server(() => {
+    start_scanning_beside_ready()
+    for line in ["node z 6 9999", "fail y"] { _ = send("ann", line) }
+    expect receive("bo") == "NOTICE proposal b keep 4 of 4 drop none\n"
+    expect send("ann", "fail x").ends_with("NOTICE proposal a keep 4 of 4 drop none")
+    expect receive("bo") == "NOTICE proposal b keep 2 of 4 drop 0-1\n"
+    expect send("ann", "recover x") == "OK node x working\nNOTICE settled a"
+    expect receive("bo") == "NOTICE proposal b keep 4 of 4 drop none\n"
+  })
+}
+
+test "both owners are told when a group stops scanning and loses room to a scan" {
+  with_server(() => {
+    start_scanning_beside_ready()
+    for line in ["scan b", "node z 6 9999", "fail y", "fail x"] { _ = send("bo", line) }
+    expect receive("ann") == "NOTICE proposal a keep 2 of 4 drop 2-3\n"
+    expect send("bo", "stop b").ends_with("NOTICE proposal b keep 2 of 4 drop 0-1")
+    expect receive("ann") == "NOTICE proposal a keep 4 of 4 drop none\n"
+  })
+}
+
+test "there's no notice about a group that a scan took nothing from" {
+  with_server(() => {
+    start_scanning_beside_ready()
+    add_pair("bo", "c", "4-5", "0-3")
+    (room, notices) = each((10, "NOTICE proposal c keep 2 of 4 drop 2-3\n"), (12, ""))
+    for line in ["node y 8 9999", "configure c", "node z {room} 9999", "fail y"] {
+      _ = send("bo", line)
+    }
+
+    _ = send("ann", "fail x")
+    expect receive("bo") == notices
+  })
+}
+
+test "an accept that races a scan's failure either keeps its room, or is refused" {
+  with_server(() => {
+    start_scanning_beside_ready()
+    for line in ["node z 6 9999", "fail y"] { _ = send("bo", line) }
+    (accepted, failed) = simulate(
+      only: [],
+      () => tasks.all(() => send("bo", "accept b 4"), () => send("ann", "fail x")),
+    )
+    if accepted.contains("ERR stale-proposal") {
+      expect failed.contains("proposal a keep 4 of 4")
+    } else {
+      expect accepted.starts_with("OK b ready") and failed.contains("proposal a keep 2 of 4")
+    }
+  })
+}
