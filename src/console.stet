@@ -45,6 +45,9 @@ pub fn run(edit telescope: Telescope, operator: Str, command: Command) -> Text {
   // No room is left spare while a proposal drops a channel that it could carry.
   claim if succeeds { telescope.drops_fewest() }
 
+  // No scan drops a channel for the sake of a proposal of a group that isn't scanning.
+  claim if succeeds { telescope.puts_scans_first() }
+
   match command {
     :create(name) => {
       telescope.create_group(operator, name)

@@ -36,11 +36,16 @@ pub data Allocation {
 }
 
 // A proposal holds its room, so that no other group can take it while the operator decides.
-fn Allocation.held_on(self, node: Int) -> ChannelCount {
+pub fn Allocation.held_on(self, node: Int) -> ChannelCount {
   claim result >= @plan.share(node)
 
   proposal = @proposal else return @plan.share(node)
   max(@plan.share(node), proposal.share(node))
+}
+
+// How much of that a scan may take. It's what only the proposal holds, unless this is a scan too.
+fn Allocation.tentative_on(self, node: Int) -> ChannelCount {
+  if @is_scanning { 0 } else { @held_on(node) - @plan.share(node) }
 }
 
 pub type Group {
@@ -153,6 +158,16 @@ pub fn Group.processing_on(self, node: Int) -> Size {
 pub fn Group.network_on(self, node: Int) -> Size {
   allocation = @allocation else return 0
   allocation.held_on(node) * allocation.each.network
+}
+
+pub fn Group.tentative_processing_on(self, node: Int) -> Size {
+  allocation = @allocation else return 0
+  allocation.tentative_on(node) * allocation.each.processing
+}
+
+pub fn Group.tentative_network_on(self, node: Int) -> Size {
+  allocation = @allocation else return 0
+  allocation.tentative_on(node) * allocation.each.network
 }
 
 // Whether all of its nodes are among the first `node_count`.

@@ -84,6 +84,26 @@ pub spec fn Telescope.leaves_no_room_for(self, group: Group) -> Bool {
   }
 }
 
+// Whether no scan's proposal drops a channel for the sake of one whose group isn't scanning.
+pub spec fn Telescope.puts_scans_first(self) -> Bool {
+  every group in @groups { @leaves_nothing_to_take_for(group) }
+}
+
+// If a scan's proposal drops any channel, then one more would overload whichever node took it, even
+// if the groups that aren't scanning held only their plans.
+spec fn Telescope.leaves_nothing_to_take_for(self, group: Group) -> Bool {
+  allocation = group.allocation else return true
+  proposal = allocation.proposal else return true
+  not allocation.is_scanning or group.proposed_loss() == 0 or every at, node in @nodes {
+    more = share_in(proposal.runs, at) + 1 - allocation.held_on(at)
+    firm_processing = processing_used(@groups, at) - tentative_processing(@groups, at)
+    firm_network = network_used(@groups, at) - tentative_network(@groups, at)
+    not node.is_working
+      or firm_processing + more * allocation.each.processing > node.processing
+      or firm_network + more * allocation.each.network > node.network
+  }
+}
+
 // ## Equipment
 
 pub fn Telescope.set_dish_count(edit self, count: DishCount) {
@@ -107,6 +127,14 @@ pub fn processing_used(all: [Group], node: Int) -> i128 {
 
 pub fn network_used(all: [Group], node: Int) -> i128 {
   all.sum(group => i128(group.network_on(node)))
+}
+
+fn tentative_processing(all: [Group], node: Int) -> i128 {
+  all.sum(group => i128(group.tentative_processing_on(node)))
+}
+
+fn tentative_network(all: [Group], node: Int) -> i128 {
+  all.sum(group => i128(group.tentative_network_on(node)))
 }
 
 // What no group holds of each node.

@@ -71,8 +71,10 @@ fn on(list: [Place], node: Str) -> Int { list.count(place => place.node == node)
 
 fn kept(list: [Place]) -> Int { list.count(place => place.node is not none) }
 
-// How many of one group's channels the working nodes could take, beside the other groups. It also
-// checks that no node is over a limit.
+fn is_scanning(group: View) -> Bool { group.text.contains(" scanning ") }
+
+// How many of one group's channels the working nodes could take, beside all that the others hold.
+// It also checks that no node is over a limit.
 fn room_for(team: Team, all: [View], nodes: Str) -> Int {
   var total = 0
   for line in nodes.lines() {
@@ -99,6 +101,25 @@ fn room_for(team: Team, all: [View], nodes: Str) -> Int {
   }
 
   total
+}
+
+// The groups, with no proposals for those that aren't scanning, apart from the oldest `spared`.
+fn withdrawn(all: [View], spared: Int) -> List<View> {
+  List.filled_by(all.size, at => {
+    if at < spared or is_scanning(all[at]) { all[at] } else { View { ..all[at], proposed: [] } }
+  })
+}
+
+// After a node fails, a group with nothing on it has lost room only if a scan couldn't have kept as
+// much from the spare room and the proposals of newer groups. This knows that of a lone scan.
+fn check_who_lost(failed: Str, before: [View], now: [View], nodes: Str) {
+  [scan] = Team.all.filter(team => is_scanning(now[Int(team)]))[..] else return
+  for at, was in before {
+    is_hit = on(was.plan, failed) + on(was.proposed, failed) > 0
+    if not is_hit and kept(now[at].proposed) < kept(was.proposed) {
+      expect room_for(scan, withdrawn(before, at + 1), nodes) < kept(now[Int(scan)].proposed)
+    }
+  }
 }
 
 // All that `show` says of a group, apart from its proposal.
@@ -154,25 +175,35 @@ fn run_and_check(edit telescope: Telescope, line: Str) {
 
   dishes = now.flat_map(group => copy group.dishes)
   expect Set.of(dishes).size == dishes.size
+  if verb == "fail" { check_who_lost(subject, before, now, nodes) }
+  has_scan_gained = Team.all.any(team => {
+    is_scanning(now[Int(team)]) and kept(now[Int(team)].proposed) > kept(before[Int(team)].proposed)
+  })
+
   for team in Team.all {
     (was, group) = (before[Int(team)], now[Int(team)])
     check_group(group)
     room = room_for(team, now, nodes)
-    if Host.from_name(subject) is not none {
+    if verb is "node" | "fail" | "recover" {
       expect group.plan.map(place => place.node) == was.plan.map(place => place.node)
-      expect group.text.contains("scanning") == was.text.contains("scanning")
+      expect is_scanning(group) == is_scanning(was)
     } else if reply.starts_with("ERR") {
       expect group == was
     } else if subject != team.name {
       expect without_proposal(group) == without_proposal(was)
-      expect group == was or kept(group.proposed) > kept(was.proposed)
+      expect group == was
+        or kept(group.proposed) > kept(was.proposed)
+        or (not is_scanning(group) and has_scan_gained)
     } else if verb is "scan" | "configure" {
       expect kept(group.plan) > 0 and not group.plan.any(place => place.is_lost)
       expect verb == "scan" or kept(group.plan) == 8
     }
 
     if subject == team.name and reply.starts_with("ERR no-room") { expect room < 8 }
-    if not group.proposed.is_empty() { expect kept(group.proposed) == min(kept(group.plan), room) }
+    if not group.proposed.is_empty() {
+      reach = if is_scanning(group) { room_for(team, withdrawn(now, 0), nodes) } else { room }
+      expect kept(group.proposed) == min(kept(group.plan), reach)
+    }
 
     if line.starts_with("accept {team.name}") and not was.proposed.is_empty() {
       expect reply.starts_with("OK") and kept(group.plan) == kept(was.proposed)
@@ -253,6 +284,52 @@ test "the rules hold when a group accepts after another has acted" (
   set_time_limit(120s)
   var telescope = crowded(spare, stopped)
   for step in [Step.break_down(failed), :plain(other, verb), :accept(accepting)] {
+    for line in lines_for(step, views(edit telescope)) { run_and_check(edit telescope, line) }
+  }
+}
+
+// Each group fills a node of its own, and two more nodes are empty. The groups' channels differ in
+// both of their costs, so room that suits one may be no use to another.
+fn apart(spare: [(Small, Small); 2], scanning: [Bool; 3]) -> Telescope {
+  var telescope = Telescope()
+  for at, team in Team.all {
+    (dishes, pairs, seconds) = [("0-1", 1, 1), ("2-4", 3, 4), ("5-6", 1, 2)][at]
+    for line in [
+      "node {Host.all[at].name} {8 * pairs} 9999",
+      "create {team.name}",
+      "claim {team.name} {dishes}",
+      "channels {team.name} 0-3:2 4-7:1",
+      "average {team.name} {seconds}s",
+      "configure {team.name}",
+    ] {
+      expect send(edit telescope, line).starts_with("OK")
+    }
+
+    if scanning[at] {
+      expect send(edit telescope, "scan {team.name}").starts_with("OK")
+    }
+  }
+
+  for at, (processing, network) in spare {
+    line = "node spare{at} {2 * processing + 3} {40 * network + 70}"
+    expect send(edit telescope, line).starts_with("OK")
+  }
+
+  telescope
+}
+
+test "the rules hold when a scan fails after the others' proposals have taken the spare room" (
+  spare: [(Small, Small); 2],
+  last: Team,
+  also_scanning: Team,
+  steps: List<Step>,
+) {
+  set_time_limit(120s)
+  var scanning = [false; 3]
+  for team in [last, also_scanning] { scanning[Int(team)] = true }
+  var telescope = apart(spare, scanning)
+  failures = Host.all.sorted_by(host => Int(host) == Int(last)).map(host => Step.break_down(host))
+  for step in failures + steps {
     for line in lines_for(step, views(edit telescope)) { run_and_check(edit telescope, line) }
   }
 }
