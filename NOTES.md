@@ -6,8 +6,6 @@
   isn't paired with itself.
 - **Does a proposal take effect by itself?** We take it that the operator has to accept it. Until
   then, the failed node's channels are still assigned to it, and are shown as lost.
-- **Should a scan take room from another group's waiting proposal?** We take it that it shouldn't. So
-  a proposal that nobody accepts, for a group that isn't scanning, can leave a scan with no channels.
 - **Should proposals be packed together?** We work them out one group at a time, and each takes the
   nodes where it has the most room. So one group may use the only node that suits another, which then
   drops channels that a different packing would keep.
@@ -23,7 +21,7 @@
 3. Nothing that's done to set up another group changes my scan's plan, or makes its proposal keep
    fewer channels. Another group's command changes that proposal only to keep more.
 4. After a failure, the channels that I ranked lowest are dropped first. No more are dropped than have
-   to be, beside what the other groups and their proposals hold.
+   to be, beside what the other groups hold and my group may not take.
 5. No dish is in two groups.
 6. A scan only starts once my group is configured, with all of its channels on working nodes.
 7. What the console has confirmed is still so after a crash.
@@ -31,6 +29,10 @@
 9. A channel that a proposal keeps doesn't move, unless its node has failed.
 10. After every command, no waiting proposal drops a channel of its plan that the spare room could
     carry.
+11. My scan's proposal never drops a channel for the sake of a proposal of a group that isn't
+    scanning.
+12. Room that any group's plan holds is never taken, nor is the room of a scan's proposal. A group
+    that isn't scanning takes from nobody.
 
 ## Other rules
 - A group needs two dishes, a channel and an averaging time before it can be configured. Its
@@ -39,16 +41,22 @@
   Configuring a ready group again places all of its chosen channels afresh, which brings back dropped
   ones. If they don't fit, the old plan stays.
 - Among channels of the same rank, the highest numbers are dropped first.
-- Ranks only count within a group. A failure never takes room from another group.
+- Ranks only count within a group.
 - A failure prompts a proposal even if every channel can be moved. The scan goes on meanwhile, but a
   new one can't start.
 - A proposal holds its room, which `nodes` counts as used. Proposals are worked out again when a node
   fails, recovers, is added or gets new limits. Scanning groups choose first, and then the oldest.
 - Room that any command frees goes to the waiting proposals at once, in that order, and is saved with
-  the command. No proposal is made to give any up.
+  the command.
+- A scan that would otherwise drop a channel takes room that only the proposal of a group that isn't
+  scanning holds, from the moment that group stops. It uses the spare room first, then the newest such
+  group's, and the next one's only if it would still drop a channel. It takes only what it needs, and
+  leaves room that's no use to it.
+- A group that loses room has its proposal worked out again in what's left. If room comes free later,
+  it waits its turn like any other.
 - Data from an earlier version loads as it was saved. Its proposals are brought up to date by the
   first command that succeeds, such as `propose`. Until then, that room can't be taken, and accepting
-  a proposal that would grow gives `ERR more-room`.
+  a proposal that would grow gives `ERR more-room`, and one that would shrink `ERR stale-proposal`.
 - If the failed nodes recover before a proposal is accepted, it's withdrawn and the plan stands.
 - Accepting a proposal that keeps no channels ends the scan, and leaves the group idle.
 - Any operator can see every group, and can change the nodes and the number of dishes. A node's

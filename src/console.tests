@@ -304,8 +304,8 @@ test "the older of two groups chooses first, whichever was configured or began t
     """
 }
 
-// Groups a and c have lost node x, and only a is scanning. Group b has lost v and w, and its
-// proposal holds all of y, which is the one node that works.
+// Groups a and c have lost node x, and only a is scanning. Group b, which is scanning too, has lost
+// v and w, and its proposal holds all of y, which is the one node that works.
 fn waiting_for_room() -> Telescope {
   var telescope = after(["node x 8 9999"])
   for (name, dishes) in [("a", "0-1"), ("b", "2-3"), ("c", "4-5")] {
@@ -314,11 +314,11 @@ fn waiting_for_room() -> Telescope {
 
   send_all(edit telescope, ["configure a", "configure c", "scan a"])
   send_all(edit telescope, ["node v 2 9999", "node w 2 9999", "configure b", "node y 4 9999"])
-  send_all(edit telescope, ["fail v", "fail w", "fail x"])
+  send_all(edit telescope, ["scan b", "fail v", "fail w", "fail x"])
   telescope
 }
 
-test "a failure doesn't take the room of a waiting proposal, even for a scanning group" {
+test "a failure doesn't take the room of a scan's proposal, even for an older scan" {
   var telescope = waiting_for_room()
   expect send(edit telescope, "fail x") == """
       proposal a keep 0 of 4 drop 0-3
@@ -494,4 +494,10 @@ test "a scan of 32 dishes keeps every channel after two of eight nodes fail" {
   send_all(edit telescope, ["fail n4", "fail n0"])
   expect offers(telescope)
     == ["live keep 4096 of 4096 drop none", "next keep 3158 of 4096 drop 3158-4095"]
+}
+
+test "a group that isn't scanning takes from nobody, even if it's older" {
+  var telescope = scanning_beside_ready()
+  send_all(edit telescope, ["stop a", "node z 6 9999", "fail y", "fail x"])
+  expect offers(telescope) == ["a keep 2 of 4 drop 2-3", "b keep 4 of 4 drop none"]
 }

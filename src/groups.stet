@@ -1,6 +1,6 @@
 // One group of dishes, and the rules for changing it.
 import bytes { Bytes }
-import ./channels { Selection }
+import ./channels { channel_count, Selection }
 import ./load { AveragingMs, ChannelLoad }
 import ./names { Name }
 import ./nodes { Budget, working_in }
@@ -120,6 +120,12 @@ pub spec fn Group.may_replace(self, was: Group, working: [Bool]) -> Bool {
     or (@answers_failures(working) and (was.stage() is not :scanning or @keeps_up_with(was)))
 }
 
+// Whether it's just as it was, or else isn't scanning and has had its proposal worked out again.
+pub spec fn Group.yields_from(self, was: Group, working: [Bool]) -> Bool {
+  identical(self, was)
+    or (@observes_as(was) and was.stage() is not :scanning and @answers_failures(working))
+}
+
 // Whether it's just as it was, or else alike but with a proposal that keeps more channels.
 pub spec fn Group.keeps_up_with(self, was: Group) -> Bool {
   identical(self, was) or (@observes_as(was) and @proposed_loss() < was.proposed_loss())
@@ -196,6 +202,12 @@ pub spec fn Group.proposed_loss(self) -> Int {
   max(size_of(allocation.plan.runs) - size_of(proposal.runs), 0)
 }
 
+// How far it is from having a sound proposal that, if it's scanning, drops nothing.
+pub spec fn Group.urgent_loss(self, working: [Bool]) -> Int {
+  if not @answers_failures(working) { return channel_count + 1 }
+  if @stage() is :scanning { @proposed_loss() } else { 0 }
+}
+
 // Whether its proposal drops nothing, or else leaves no working node with room for another channel.
 pub spec fn Group.exhausts(self, budgets: [Budget]) -> Bool {
   allocation = @allocation else return true
@@ -224,6 +236,33 @@ pub fn Group.could_keep_more(self, spare: [Budget]) -> Bool {
   }
 
   false
+}
+
+// ## Giving way to a scan
+
+// Whether it holds room that a scan may take, on a node where the scan needs more than is spare.
+pub fn Group.is_in_the_way(self, needs: [Budget], spare: [Budget]) -> Bool {
+  for node, need in needs {
+    is_short = need.processing > spare[node].processing or need.network > spare[node].network
+    if is_short and @tentative_processing_on(node) > 0 { return true }
+  }
+
+  false
+}
+
+// Gives up what a scan needs beyond the spare room, or as much of that as only the proposal holds.
+// The proposal is worked out again in the rest of what the group held.
+pub fn Group.give_way(edit self, needs: [Budget], spare: [Budget]) {
+  budgets = List.filled_by(needs.size, node => Budget {
+    processing: @processing_on(node)
+      - (needs[node].processing - spare[node].processing).clamp(0, @tentative_processing_on(node)),
+    network: @network_on(node)
+      - (needs[node].network - spare[node].network).clamp(0, @tentative_network_on(node)),
+    is_working: spare[node].is_working,
+  })
+
+  if edit @allocation is some(allocation) { allocation.proposal = none }
+  @propose(budgets)
 }
 
 // ## Actions

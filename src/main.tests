@@ -255,7 +255,8 @@ test "both owners are told when a scan takes room from a proposal, and when it g
     expect receive("bo") == "NOTICE proposal b keep 4 of 4 drop none\n"
     expect send("ann", "fail x").ends_with("NOTICE proposal a keep 4 of 4 drop none")
     expect receive("bo") == "NOTICE proposal b keep 2 of 4 drop 0-1\n"
-    expect send("ann", "recover x") == "OK node x working\nNOTICE settled a"
+    expect send("ann", "recover x")
+      == "  proposal b keep 4 of 4 drop none\nOK node x working\nNOTICE settled a"
     expect receive("bo") == "NOTICE proposal b keep 4 of 4 drop none\n"
   })
 }

@@ -17,7 +17,7 @@ pub State is saved_state.Stored {
     proved require changes.respects_scans(before.telescope, after.telescope)
     proved require changes.starts_scans_when_ready(before.telescope, after.telescope)
     proved require if before.telescope.answers_failures() { after.telescope.answers_failures() }
-    proved require after.telescope.drops_fewest()
+    proved require after.telescope.is_settled()
   }
 }
 

@@ -42,9 +42,9 @@ pub type Telescope {
     if succeeds and (old self).answers_failures() { @answers_failures() }
   }
 
-  // No change leaves room spare while a proposal drops a channel that it could carry.
+  // After every change, each proposal keeps all of the channels that it has a right to.
   claim every pub method {
-    if succeeds { @drops_fewest() }
+    if succeeds { @is_settled() }
   }
 
   claim every pub method { disturbs_one_at_most(old self, self) }
@@ -63,6 +63,14 @@ pub spec fn Telescope.working(self) -> [Bool] { @nodes.map(node => node.is_worki
 
 pub spec fn Telescope.answers_failures(self) -> Bool {
   every group in @groups { group.answers_failures(@working()) }
+}
+
+pub spec fn Telescope.is_settled(self) -> Bool {
+  every group in @groups { @has_served(group) }
+}
+
+spec fn Telescope.has_served(self, group: Group) -> Bool {
+  @leaves_no_room_for(group) and @leaves_nothing_to_take_for(group)
 }
 
 // Whether no proposal drops a channel that a working node has room for.
@@ -108,7 +116,7 @@ spec fn Telescope.leaves_nothing_to_take_for(self, group: Group) -> Bool {
 
 pub fn Telescope.set_dish_count(edit self, count: DishCount) {
   claim observe_alike(@groups, old @groups)
-  claim if (old self).drops_fewest() { identical(@groups, old @groups) }
+  claim if (old self).is_settled() { identical(@groups, old @groups) }
   claim scans_only_gain(old self, self)
 
   for group in @groups {
@@ -154,6 +162,22 @@ spec fn Telescope.has_spare(self, spare: [Budget]) -> Bool {
       and budget.network == @nodes[node].network - network_used(@groups, node)
       and budget.is_working == @nodes[node].is_working
   }
+}
+
+// What a scan's proposal could add on each node, if it took all that it may.
+fn Telescope.reach(self, spare: [Budget]) -> List<Budget> {
+  proved require @has_spare(spare)
+  claim result.size == spare.size and every node, budget in result {
+    budget.processing == spare[node].processing + tentative_processing(@groups, node)
+      and budget.network == spare[node].network + tentative_network(@groups, node)
+      and budget.is_working == spare[node].is_working
+  }
+
+  List.filled_by(spare.size, node => Budget {
+    processing: Int(spare[node].processing + tentative_processing(@groups, node)),
+    network: Int(spare[node].network + tentative_network(@groups, node)),
+    is_working: spare[node].is_working,
+  })
 }
 
 // What the group at `at` may use of each node.
@@ -218,7 +242,7 @@ pub fn Telescope.report(edit self, name: Name, is_working: Bool) {
 
 fn Telescope.renew_proposals(edit self) {
   claim observe_alike(@groups, old @groups) and @nodes == old @nodes
-  claim succeeds and @answers_failures() and @drops_fewest()
+  claim succeeds and @answers_failures() and @is_settled()
   claim terminates
 
   turns = @turns()
@@ -231,23 +255,25 @@ fn Telescope.renew_proposals(edit self) {
     }
 
     // The groups that have had their turns need nothing more.
-    invariant every ahead in turns[..done] { @leaves_no_room_for(@groups[ahead]) }
+    invariant every ahead in turns[..done] { @has_served(@groups[ahead]) }
     invariant every turn in 0..done { @groups[turns[turn]].answers_failures(@working()) }
 
     @apply_at(at, :propose, spare)
     spare = @spare()
 
-    // The new proposal may have given up room, which the groups ahead of it choose from first.
+    // The new proposal may have given up room, which the groups ahead of it choose from first. If
+    // it's a scan's, it may also need some from the groups behind it.
     @grow_proposals(turns[..done + 1], edit spare)
   }
 }
 
-// Gives the spare room to the waiting proposals. Every change ends with this, even one that frees
-// nothing, since data that an earlier version saved may have room that was never offered.
+// Gives the waiting proposals all of the room that they may have. Every change ends with this, even
+// one that frees nothing, since data that an earlier version saved may have room that was never
+// offered.
 fn Telescope.offer_room(edit self) {
   claim observe_alike(@groups, old @groups) and @nodes == old @nodes
-  claim succeeds and @drops_fewest()
-  claim if (old self).drops_fewest() { identical(self, old self) }
+  claim succeeds and @is_settled()
+  claim if (old self).is_settled() { identical(self, old self) }
   claim every i, was in old @groups { @groups[i].may_replace(was, @working()) }
   claim terminates
 
@@ -260,23 +286,77 @@ fn Telescope.grow_proposals(edit self, turns: [Size], edit spare: List<Budget>) 
   proved require @has_spare(spare) and every at in turns { at < @groups.size }
   claim observe_alike(@groups, old @groups) and @nodes == old @nodes
   claim succeeds and @has_spare(spare)
-  claim every at in turns { @leaves_no_room_for(@groups[at]) }
-  claim if (old self).drops_fewest() { identical(self, old self) }
+  claim every at in turns { @has_served(@groups[at]) }
+  claim if (old self).is_settled() { identical(self, old self) }
   claim every i, was in old @groups { @groups[i].may_replace(was, @working()) }
   claim terminates
 
   while @first_to_gain(turns, spare) is some(at) {
     invariant @has_spare(spare)
     invariant observe_alike(@groups, old @groups) and @nodes == old @nodes
-    invariant if (old self).drops_fewest() { identical(self, old self) }
+    invariant if (old self).is_settled() { identical(self, old self) }
     invariant every i, was in old @groups { @groups[i].may_replace(was, @working()) }
 
-    // Each pass mends a proposal or saves at least one channel, so this ends.
-    decreases (unanswered(@groups, @working()), proposed_loss(@groups))
+    // Each pass mends a proposal or saves a channel, and none costs a scan one, so this ends.
+    decreases (urgent_loss(@groups, @working()), proposed_loss(@groups))
 
+    // The spare room is used up first, and only a scan has more to gain after that.
+    if not @groups[at].could_keep_more(spare) { @make_room(at, edit spare) }
     @apply_at(at, :propose, spare)
     spare = @spare()
   }
+}
+
+// Frees room for the channels that the scan at `at` drops, by cutting back the proposals of groups
+// that aren't scanning, the newest first.
+fn Telescope.make_room(edit self, at: Size, edit spare: List<Budget>) {
+  proved require @has_spare(spare) and at < @groups.size
+  claim observe_alike(@groups, old @groups) and @nodes == old @nodes and @has_spare(spare)
+  claim every i, was in old @groups { @groups[i].yields_from(was, @working()) }
+  claim if (old self).leaves_no_room_for((old @groups)[at])
+      and not (old self).has_served((old @groups)[at]) {
+    not @leaves_no_room_for(@groups[at])
+  }
+
+  needs = @needs_of(at, spare)
+  for other in reverse 0..@groups.size {
+    invariant observe_alike(@groups, old @groups) and @nodes == old @nodes and @has_spare(spare)
+    invariant every i, was in old @groups { @groups[i].yields_from(was, @working()) }
+    invariant every node, need in needs {
+      need.processing <= spare[node].processing + tentative_processing(@groups[..other], node)
+        and need.network <= spare[node].network + tentative_network(@groups[..other], node)
+    }
+
+    if @groups[other].is_in_the_way(needs, spare) {
+      @groups[other].give_way(needs, spare)
+      spare = @spare()
+    }
+  }
+}
+
+// What the scan at `at` should add on each node to keep the channels that it drops. All that's of
+// use in a newer group's proposal is counted before any in an older one's. Room adds up on a node,
+// since a channel may need some from each of several groups.
+fn Telescope.needs_of(self, at: Size, spare: [Budget]) -> List<Budget> {
+  allocation = @groups[at].allocation else panic("a group with a proposal is configured")
+  each = allocation.each
+  var missing = allocation.plan.size() - @groups[at].proposed_size()
+  var reach = copy spare, counts = List.filled(spare.size, 0)
+  for _, other in reverse @groups {
+    for node in 0..spare.size {
+      reach[node].processing += other.tentative_processing_on(node)
+      reach[node].network += other.tentative_network_on(node)
+      more = min(missing, reach[node].room(each) - counts[node])
+      counts[node] += more
+      missing -= more
+    }
+  }
+
+  List.filled_by(spare.size, node => Budget {
+    processing: counts[node] * each.processing,
+    network: counts[node] * each.network,
+    is_working: spare[node].is_working,
+  })
 }
 
 // Proposals that are no longer needed give up their room first. Then the groups that are scanning
@@ -301,14 +381,16 @@ fn Telescope.is_degraded(self, at: Size) -> Bool {
 fn Telescope.first_to_gain(self, turns: [Size], spare: [Budget]) -> Size? {
   proved require @has_spare(spare) and every at in turns { at < @groups.size }
   claim match result {
-    some(at) => turns.has(at) and not @leaves_no_room_for(@groups[at])
-    none => every at in turns { @leaves_no_room_for(@groups[at]) }
+    some(at) => turns.has(at) and not @has_served(@groups[at])
+    none => every at in turns { @has_served(@groups[at]) }
   }
 
+  reach = @reach(spare)
   for done, at in turns {
-    invariant every ahead in turns[..done] { @leaves_no_room_for(@groups[ahead]) }
+    invariant every ahead in turns[..done] { @has_served(@groups[ahead]) }
 
-    if @groups[at].could_keep_more(spare) { return at }
+    group = @groups[at]
+    if group.could_keep_more(if group.stage() is :scanning { reach } else { spare }) { return at }
   }
 
   none
@@ -316,8 +398,8 @@ fn Telescope.first_to_gain(self, turns: [Size], spare: [Budget]) -> Size? {
 
 spec fn proposed_loss(all: [Group]) -> Int { all.sum(group => group.proposed_loss()) }
 
-spec fn unanswered(all: [Group], working: [Bool]) -> Int {
-  all.count(group => not group.answers_failures(working))
+spec fn urgent_loss(all: [Group], working: [Bool]) -> Int {
+  all.sum(group => group.urgent_loss(working))
 }
 
 spec fn observe_alike(now: [Group], was: [Group]) -> Bool {
@@ -380,7 +462,7 @@ pub fn Telescope.act(edit self, operator: Str, name: Name, action: Action) {
 
   // The owner can accept a proposal just when the count is right.
   claim if action is :accept(keeping)
-      and (old self).drops_fewest()
+      and (old self).is_settled()
       and (old @groups).first_where(group => group.name == name) is some(was) {
     succeeds == (was.owner == operator and was.offers(keeping))
   }
@@ -400,8 +482,8 @@ fn Telescope.apply_at(edit self, at: Size, action: Action, spare: [Budget]) {
   require at < @groups.size
   proved require @has_spare(spare)
 
-  // An accept never drops a channel that there's room for.
-  proved require if action is :accept(_) { @drops_fewest() }
+  // An accept never drops a channel that there's room for, or keeps room that a scan needs.
+  proved require if action is :accept(_) { @is_settled() }
 
   claim @nodes == old @nodes and @groups.size == old @groups.size
   claim every i, group in old @groups { i == at or identical(@groups[i], group) }

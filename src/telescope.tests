@@ -366,3 +366,17 @@ test "room that was saved without being offered can't be given up, or taken by a
     .starts_with("ERR")
   expect send(edit telescope, "accept a 4") == "OK a scanning dishes 0-1 channels 4"
 }
+
+test "room that was saved in a ready group's proposal can't be accepted while a scan needs it" {
+  var telescope = waiting_beside_ready()
+  telescope.nodes[1].is_working = false
+  telescope.nodes.push(Node { name: "z", processing: 6, network: 9_999 })
+  for at in [Size(1), 0] { telescope.apply_at(at, :propose, telescope.spare()) }
+  expect views(edit telescope).map(group => kept(group.proposed)) == [2, 4, 0]
+  expect send(edit telescope, "accept a 2").starts_with("ERR more-room")
+  expect send(edit telescope, "accept b 4")
+    == "ERR stale-proposal the proposal now keeps 2 channels"
+
+  expect not send(edit telescope, each("propose a", "propose b", "accept b 2")).starts_with("ERR")
+  expect send(edit telescope, "accept a 4") == "OK a scanning dishes 0-1 channels 4"
+}
