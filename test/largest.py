@@ -1,6 +1,7 @@
 #!/usr/bin/env python3
 # Runs the built server at its largest: 256 dishes in 64 groups, each with 256 bands of all 65,536
-# channels, on 256 nodes. Nodes then fail one by one while 100 sessions watch.
+# channels, on 256 nodes. Nodes then fail one by one while 100 sessions watch. Last, half of the
+# groups stop scanning, and the scans take the room of their proposals.
 import os
 import socket
 import subprocess
@@ -70,6 +71,33 @@ def check_coverage(shown, dropped):
     assert len(dropped_ranks) == dropped and min(dropped_ranks) == 257 - dropped // 256
 
 
+def kept(proposals):
+    return [int(words[3]) for words in proposals]
+
+
+def take_room(session):
+    """Spreads one node's worth of spare room over all of the others, and then fails two."""
+    planned, half, first = CHANNELS - FAILURES * 256, GROUPS // 2, FAILURES
+    share = GROUPS * CHANNELS // NODES + 66
+    for node in range(first, NODES):
+        send(session, f"node n{node} {share * 6} {share * 24}")
+    for group in range(half):
+        send(session, f"stop g{group}")
+    assert kept(send(session, f"fail n{first}")) == [planned] * GROUPS
+    after = kept(send(session, f"fail n{first + 1}"))
+    assert after[half:] == [planned] * half and max(after[1:half]) < planned
+    assert sum(after) == (NODES - first - 2) * share
+
+    # Now the scans are short too, until one stops, and then a whole group's room comes free.
+    assert kept(send(session, f"fail n{first + 2}"))[-1] < planned
+    send(session, f"stop g{half}")
+    send(session, f"propose g{GROUPS - 1}")
+    send(session, "deconfigure g0")
+    assert kept(send(session, "show g63")[-1:]) == [planned]
+    send(session, "remove g1")
+    send(session, "configure g2")
+
+
 server = start_server()
 try:
     session = sign_in()
@@ -94,7 +122,9 @@ try:
     began = time.monotonic()
     server = start_server()
     slowest["restart"] = time.monotonic() - began
-    assert send(sign_in(), "show g63") == before
+    session = sign_in()
+    assert send(session, "show g63") == before
+    take_room(session)
     print("slowest:", ", ".join(f"{verb} {took * 1000:.0f} ms" for verb, took in slowest.items()))
 finally:
     server.kill()
