@@ -83,6 +83,12 @@ pub fn Group.proposed_size(self) -> ChannelCount {
   proposal.size()
 }
 
+// Whether its proposal has grown since it was `shown`, which is the only way that a scan's changes.
+pub fn Group.has_outgrown(self, shown: Group) -> Bool {
+  if @stage() is :scanning { return @allocation != shown.allocation }
+  @proposed_size() > shown.proposed_size()
+}
+
 // Whether any of its channels is on a node that has failed.
 pub fn Group.is_degraded(self, is_working: fn(Size) -> Bool) -> Bool {
   @allocation is some(allocation) and allocation.plan.runs.any(run => not is_working(run.node))
@@ -101,8 +107,8 @@ pub spec fn Group.answers_failures(self, working: [Bool]) -> Bool {
 pub spec fn Group.has_settings_of(self, other: Group) -> Bool {
   @name == other.name
     and @owner == other.owner
-    and @dishes == other.dishes
-    and @channels == other.channels
+    and identical(@dishes, other.dishes)
+    and identical(@channels, other.channels)
     and @averaging == other.averaging
 }
 
@@ -242,6 +248,13 @@ pub fn Group.could_keep_more(self, spare: [Budget]) -> Bool {
 
 // Whether it holds room that a scan may take, on a node where the scan needs more than is spare.
 pub fn Group.is_in_the_way(self, needs: [Budget], spare: [Budget]) -> Bool {
+  require spare.size == needs.size
+  claim if result { @stage() is not :scanning }
+  claim result or every node, need in needs {
+    (need.processing <= spare[node].processing and need.network <= spare[node].network)
+      or (@tentative_processing_on(node) == 0 and @tentative_network_on(node) == 0)
+  }
+
   for node, need in needs {
     is_short = need.processing > spare[node].processing or need.network > spare[node].network
     if is_short and @tentative_processing_on(node) > 0 { return true }
@@ -253,6 +266,18 @@ pub fn Group.is_in_the_way(self, needs: [Budget], spare: [Budget]) -> Bool {
 // Gives up what a scan needs beyond the spare room, or as much of that as only the proposal holds.
 // The proposal is worked out again in the rest of what the group held.
 pub fn Group.give_way(edit self, needs: [Budget], spare: [Budget]) {
+  proved require spare.size == needs.size and @is_within(needs.size)
+  claim @observes_as(old self) and @is_within(needs.size) and @answers_failures(working_in(spare))
+  claim every node, need in needs {
+    freed_processing = old @processing_on(node) - @processing_on(node)
+    freed_network = old @network_on(node) - @network_on(node)
+    freed_processing >= 0
+      and freed_network >= 0
+      and freed_processing
+        >= min(need.processing - spare[node].processing, old @tentative_processing_on(node))
+      and freed_network >= min(need.network - spare[node].network, old @tentative_network_on(node))
+  }
+
   budgets = List.filled_by(needs.size, node => Budget {
     processing: @processing_on(node)
       - (needs[node].processing - spare[node].processing).clamp(0, @tentative_processing_on(node)),
@@ -262,6 +287,7 @@ pub fn Group.give_way(edit self, needs: [Budget], spare: [Budget]) {
   })
 
   if edit @allocation is some(allocation) { allocation.proposal = none }
+  prove working_in(budgets) == working_in(spare)
   @propose(budgets)
 }
 

@@ -28,6 +28,10 @@ pub spec fn Budget.allows(self, count: Int, each: ChannelLoad) -> Bool {
   count * each.processing <= @processing and count * each.network <= @network
 }
 
+pub spec fn Budget.carries(self, count: Int, each: ChannelLoad) -> Bool {
+  count == 0 or (@is_working and @allows(count, each))
+}
+
 pub fn Budget.has_room(self, each: ChannelLoad) -> Bool {
   each.processing <= @processing and each.network <= @network
 }
