@@ -36,7 +36,7 @@ pub data Allocation {
 }
 
 // A proposal holds its room, so that no other group can take it while the operator decides.
-pub fn Allocation.held_on(self, node: Int) -> ChannelCount {
+fn Allocation.held_on(self, node: Int) -> ChannelCount {
   claim result >= @plan.share(node)
 
   proposal = @proposal else return @plan.share(node)
@@ -326,6 +326,7 @@ pub fn Group.apply(edit self, action: Action, budgets: [Budget]) {
   }
 
   claim if old @stage() is :scanning { @follows_scan(old self) }
+  claim if action is :stop_scan { @allocation?.plan == old @allocation?.plan }
   claim if @stage() is :scanning { @may_scan_after(old self, working_in(budgets)) }
 
   // A scan that's legal starts, and a proposal is accepted by its own count and no other.

@@ -104,12 +104,14 @@ spec fn Telescope.leaves_nothing_to_take_for(self, group: Group) -> Bool {
   allocation = group.allocation else return true
   proposal = allocation.proposal else return true
   not allocation.is_scanning or group.proposed_loss() == 0 or every at, node in @nodes {
-    more = share_in(proposal.runs, at) + 1 - allocation.held_on(at)
-    firm_processing = processing_used(@groups, at) - tentative_processing(@groups, at)
-    firm_network = network_used(@groups, at) - tentative_network(@groups, at)
+    count = share_in(proposal.runs, at) + 1
+    others_processing =
+      processing_used(@groups, at) - tentative_processing(@groups, at) - group.processing_on(at)
+    others_network =
+      network_used(@groups, at) - tentative_network(@groups, at) - group.network_on(at)
     not node.is_working
-      or firm_processing + more * allocation.each.processing > node.processing
-      or firm_network + more * allocation.each.network > node.network
+      or others_processing + count * allocation.each.processing > node.processing
+      or others_network + count * allocation.each.network > node.network
   }
 }
 
@@ -630,16 +632,22 @@ pub fn Telescope.act(edit self, operator: Str, name: Name, action: Action) {
 
   spec offered = @groups[at]
   @apply_at(at, action, @spare())
-  prove if shown.stage() is :scanning { @groups[at].follows_scan(offered) }
-  prove if shown.stage() is :scanning { @groups[at].follows_scan(shown) } by {
-    cases action is :accept(_)
-  }
-
+  proof follows_what_was_shown(shown, offered, @groups[at])
+  prove if shown.stage() is :scanning { @groups[at].follows_scan(shown) }
   @offer_room()
   prove if shown.stage() is :scanning { @groups[at].follows_scan(shown) }
   prove every i, was in old @groups { was.stage() is not :scanning or @groups[i].follows_scan(was) }
   prove every i, was in old @groups { i == at or @groups[i].observes_as(was) }
   prove every i, was in old @groups { i == at or is_undisturbed(was, self) }
+}
+
+proof fn follows_what_was_shown(shown: Group, offered: Group, now: Group) {
+  claim if offered.observes_as(shown)
+      and now.follows_scan(offered)
+      and (offered.allocation == shown.allocation
+        or now.allocation?.plan == offered.allocation?.plan) {
+    now.follows_scan(shown)
+  }
 }
 
 fn Telescope.apply_at(edit self, at: Size, action: Action, spare: [Budget]) {
@@ -662,6 +670,7 @@ fn Telescope.apply_at(edit self, at: Size, action: Action, spare: [Budget]) {
       and (action is :stop_scan | :accept(_) or @groups[at].observes_as(was))
   }
 
+  claim if action is :stop_scan { @groups[at].allocation?.plan == was.allocation?.plan }
   claim if @groups[at].stage() is :scanning { @groups[at].may_scan_after(was, @working()) }
   claim if action is :accept(keeping) { succeeds == was.offers(keeping) }
   claim if action is :propose { @leaves_no_room_for(@groups[at]) }
