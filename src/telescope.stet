@@ -1,4 +1,6 @@
 // The whole telescope, and the rules that span its parts.
+part sharing
+
 import bytes { Bytes }
 import ./changes {
   disturbs_one_at_most, is_undisturbed, respects_scans, scans_only_gain, starts_scans_when_ready,
@@ -167,22 +169,6 @@ spec fn Telescope.has_spare(self, spare: [Budget]) -> Bool {
   }
 }
 
-// What a scan's proposal could add on each node, if it took all that it may.
-fn Telescope.reach(self, spare: [Budget]) -> List<Budget> {
-  proved require @has_spare(spare)
-  claim result.size == spare.size and every node, budget in result {
-    budget.processing == spare[node].processing + tentative_processing(@groups, node)
-      and budget.network == spare[node].network + tentative_network(@groups, node)
-      and budget.is_working == spare[node].is_working
-  }
-
-  List.filled_by(spare.size, node => Budget {
-    processing: Int(spare[node].processing + tentative_processing(@groups, node)),
-    network: Int(spare[node].network + tentative_network(@groups, node)),
-    is_working: spare[node].is_working,
-  })
-}
-
 // What the group at `at` may use of each node.
 fn Telescope.budgets_for(self, at: Size, spare: [Budget]) -> List<Budget> {
   require at < @groups.size
@@ -241,320 +227,6 @@ pub fn Telescope.report(edit self, name: Name, is_working: Bool) {
   at = @nodes.find_where(node => node.name == name) else fail Refusal.no_such_node
   @nodes[at].is_working = is_working
   @renew_proposals()
-}
-
-fn Telescope.renew_proposals(edit self) {
-  claim observe_alike(@groups, old @groups) and @nodes == old @nodes
-  claim succeeds and @answers_failures() and @is_settled()
-  claim terminates
-
-  turns = @turns()
-  var spare = @spare()
-  for done, at in turns {
-    invariant @has_spare(spare)  // It's slow to add up, so that's done once for each proposal.
-    invariant observe_alike(@groups, old @groups) and @nodes == old @nodes
-    invariant every i, group in @groups {
-      turns[done..].has(i) or group.answers_failures(@working())
-    }
-
-    // The groups that have had their turns need nothing more.
-    invariant every ahead in turns[..done] { @has_served(@groups[ahead]) }
-    invariant every turn in 0..done { @groups[turns[turn]].answers_failures(@working()) }
-
-    @apply_at(at, :propose, spare)
-    spare = @spare()
-
-    // The new proposal may have given up room, which the groups ahead of it choose from first. If
-    // it's a scan's, it may also need some from the groups behind it.
-    @grow_proposals(turns[..done + 1], edit spare)
-  }
-}
-
-// Gives the waiting proposals all of the room that they may have. Every change ends with this, even
-// one that frees nothing, since data that an earlier version saved may have room that was never
-// offered.
-fn Telescope.offer_room(edit self) {
-  claim observe_alike(@groups, old @groups) and @nodes == old @nodes
-  claim succeeds and @is_settled()
-  claim if (old self).is_settled() { identical(self, old self) }
-  claim every i, was in old @groups { @groups[i].may_replace(was, @working()) }
-  claim terminates
-
-  var spare = @spare()
-  @grow_proposals(@turns(), edit spare)
-}
-
-// Works out again the first of these proposals that could keep more channels, until none could.
-fn Telescope.grow_proposals(edit self, turns: [Size], edit spare: List<Budget>) {
-  proved require @has_spare(spare) and every at in turns { at < @groups.size }
-  claim observe_alike(@groups, old @groups) and @nodes == old @nodes
-  claim succeeds and @has_spare(spare)
-  claim every at in turns { @has_served(@groups[at]) }
-  claim if (old self).is_settled() { identical(self, old self) }
-  claim every i, was in old @groups { @groups[i].may_replace(was, @working()) }
-  claim terminates
-
-  while @first_to_gain(turns, spare) is some(at) {
-    invariant @has_spare(spare)
-    invariant observe_alike(@groups, old @groups) and @nodes == old @nodes
-    invariant if (old self).is_settled() { identical(self, old self) }
-    invariant every i, was in old @groups { @groups[i].may_replace(was, @working()) }
-
-    // Each pass mends a proposal or saves a channel, and none costs a scan one, so this ends.
-    decreases (urgent_loss(@groups, @working()), proposed_loss(@groups))
-
-    @grow_proposal(at, edit spare)
-  }
-}
-
-fn Telescope.grow_proposal(edit self, at: Size, edit spare: List<Budget>) {
-  proved require @has_spare(spare) and at < @groups.size and not @has_served(@groups[at])
-  claim observe_alike(@groups, old @groups) and @nodes == old @nodes
-  claim succeeds and @has_spare(spare)
-  claim every i, was in old @groups { @groups[i].may_replace(was, @working()) }
-  claim terminates
-
-  claim urgent_loss(@groups, @working()) < urgent_loss(old @groups, @working())
-    or (urgent_loss(@groups, @working()) == urgent_loss(old @groups, @working())
-      and proposed_loss(@groups) < proposed_loss(old @groups))
-
-  spec before = @groups
-  spec working = @working()
-
-  // The spare room is used up first, and only a scan has more to gain after that.
-  if not @groups[at].could_keep_more(spare) { @make_room(at, edit spare) }
-  spec between = @groups
-  prove @working() == working
-  prove every i, was in before { between[i].yields_from(was, working) }
-  prove identical(between[at], before[at])
-  @apply_at(at, :propose, spare)
-  prove every i, was in before { i == at or @groups[i].yields_from(was, working) }
-  prove every i, was in before { @groups[i].urgent_loss(working) <= was.urgent_loss(working) }
-  proof urgent_loss_falls(@groups, before, working, at)
-  spare = @spare()
-}
-
-// Frees room for the channels that the scan at `at` drops, by cutting back the proposals of groups
-// that aren't scanning, the newest first.
-fn Telescope.make_room(edit self, at: Size, edit spare: List<Budget>) {
-  proved require @has_spare(spare) and at < @groups.size
-  proved require @leaves_no_room_for(@groups[at]) and not @has_served(@groups[at])
-  claim @nodes == old @nodes and @groups.size == old @groups.size and @has_spare(spare)
-  claim every i, was in old @groups { @groups[i].yields_from(was, @working()) }
-  claim not @leaves_no_room_for(@groups[at])
-  claim terminates
-
-  allocation = @groups[at].allocation else panic("a group with a proposal is configured")
-  each = allocation.each
-  missing = allocation.plan.size() - @groups[at].proposed_size()
-  prove missing > 0
-  prove any node, budget in spare {
-    budget.is_working
-      and each.processing <= budget.processing + tentative_processing(@groups, node)
-      and each.network <= budget.network + tentative_network(@groups, node)
-  }
-
-  needs = room_to_take(@groups, spare, missing, each)
-  @free(needs, edit spare)
-  prove identical(@groups[at], (old @groups)[at])
-  prove any budget in spare { budget.is_working and budget.has_room(each) }
-  proof spare_room_is_room(self, @groups[at], spare)
-}
-
-// What a scan should add on each node to keep `missing` more channels. All that's of use in a newer
-// group's proposal is counted before any in an older one's. Room adds up on a node, since a channel
-// may need some from each of several groups.
-fn room_to_take(all: [Group], spare: [Budget], missing: Int, each: ChannelLoad) -> List<Budget> {
-  require missing > 0 and all.size > 0
-  claim result.size == spare.size and every node, need in result {
-    need.processing <= spare[node].processing + tentative_processing(all, node)
-      and need.network <= spare[node].network + tentative_network(all, node)
-  }
-
-  // It finds room for at least one channel, if there is any.
-  claim (any node, need in result { spare[node].is_working and need.has_room(each) })
-    or every node, budget in spare {
-      not budget.is_working
-        or each.processing > budget.processing + tentative_processing(all, node)
-        or each.network > budget.network + tentative_network(all, node)
-    }
-
-  var reach = copy spare, counts = List.filled(spare.size, Size(0)), left = missing
-  for at, group in reverse all {
-    invariant reach.size == spare.size and counts.size == spare.size and left >= 0
-    invariant every node, budget in reach {
-      budget.processing == spare[node].processing + tentative_processing(all[at..], node)
-        and budget.network == spare[node].network + tentative_network(all[at..], node)
-        and budget.is_working == spare[node].is_working
-    }
-
-    invariant every node, count in counts { reach[node].carries(count, each) }
-    invariant (any count in counts { count > 0 })
-      or (left > 0 and (at == all.size or every budget in reach { not budget.carries(1, each) }))
-
-    reach = List.filled_by(spare.size, node => Budget {
-      processing: reach[node].processing + group.tentative_processing_on(node),
-      network: reach[node].network + group.tentative_network_on(node),
-      is_working: reach[node].is_working,
-    })
-
-    fill(reach, each, edit counts, edit left)
-  }
-
-  List.filled_by(spare.size, node => Budget {
-    processing: counts[node] * each.processing,
-    network: counts[node] * each.network,
-    is_working: spare[node].is_working,
-  })
-}
-
-// Adds channels to each node's count in turn, until it's full or there are none left.
-fn fill(budgets: [Budget], each: ChannelLoad, edit counts: List<Size>, edit left: Int) {
-  proved require counts.size == budgets.size and left >= 0
-  proved require every node, count in counts { budgets[node].carries(count, each) }
-  claim counts.size == budgets.size and left >= 0
-  claim every node, count in counts {
-    budgets[node].carries(count, each) and count >= (old counts)[node]
-  }
-
-  claim (any count in counts { count > 0 })
-    or (left == old left and (left == 0 or every budget in budgets { not budget.carries(1, each) }))
-
-  for node, budget in budgets {
-    invariant counts.size == budgets.size and left >= 0
-    invariant every i, count in counts {
-      budgets[i].carries(count, each) and count >= (old counts)[i]
-    }
-
-    invariant (any count in counts { count > 0 })
-      or (left == old left
-        and (left == 0 or every done in budgets[..node] { not done.carries(1, each) }))
-
-    more = min(left, budget.room(each) - counts[node])
-    counts[node] += more
-    left -= more
-    prove more == 0 or counts[node] > 0
-  }
-}
-
-// Cuts back the proposals of groups that aren't scanning, the newest first, until this much is
-// spare.
-fn Telescope.free(edit self, needs: [Budget], edit spare: List<Budget>) {
-  proved require @has_spare(spare) and needs.size == spare.size
-  proved require every node, need in needs {
-    need.processing <= spare[node].processing + tentative_processing(@groups, node)
-      and need.network <= spare[node].network + tentative_network(@groups, node)
-  }
-
-  claim @nodes == old @nodes and @groups.size == old @groups.size and @has_spare(spare)
-  claim every i, was in old @groups { @groups[i].yields_from(was, @working()) }
-  claim every node, need in needs {
-    need.processing <= spare[node].processing and need.network <= spare[node].network
-  }
-
-  for at in reverse 0..@groups.size {
-    invariant @nodes == old @nodes and @groups.size == old @groups.size and @has_spare(spare)
-    invariant every i, was in old @groups { @groups[i].yields_from(was, @working()) }
-    invariant every i in 0..at { identical(@groups[i], (old @groups)[i]) }
-    invariant every node, need in needs {
-      need.processing <= spare[node].processing + tentative_processing((old @groups)[..at], node)
-        and need.network <= spare[node].network + tentative_network((old @groups)[..at], node)
-    }
-
-    if @groups[at].is_in_the_way(needs, spare) { @cut_back(at, needs, edit spare) }
-  }
-}
-
-fn Telescope.cut_back(edit self, at: Size, needs: [Budget], edit spare: List<Budget>) {
-  proved require @has_spare(spare) and needs.size == spare.size and at < @groups.size
-  spec was = (old @groups)[at]
-  claim @nodes == old @nodes and @groups.size == old @groups.size and @has_spare(spare)
-  claim every i, group in old @groups { i == at or identical(@groups[i], group) }
-  claim @groups[at].observes_as(was) and @groups[at].answers_failures(@working())
-  claim every node, need in needs {
-    spare[node].processing
-        >= min(need.processing, (old spare)[node].processing + was.tentative_processing_on(node))
-      and spare[node].network
-        >= min(need.network, (old spare)[node].network + was.tentative_network_on(node))
-  }
-
-  prove working_in(spare) == @working()
-  var group = copy @groups[at]
-  group.give_way(needs, spare)
-  @groups[at] = group
-  prove every node in 0..@nodes.size {
-    processing_used(@groups, node)
-        == processing_used(old @groups, node)
-          - was.processing_on(node)
-          + @groups[at].processing_on(node)
-      and network_used(@groups, node)
-        == network_used(old @groups, node) - was.network_on(node) + @groups[at].network_on(node)
-  }
-
-  spare = @spare()
-}
-
-// Proposals that are no longer needed give up their room first. Then the groups that are scanning
-// choose before those that aren't, and the oldest before the others.
-fn Telescope.turns(self) -> List<Size> {
-  claim every at in result { at < @groups.size }
-  claim every at, group in @groups {
-    result.has(at) or (not group.has_proposal() and group.answers_failures(@working()))
-  }
-
-  List
-    .filled_by(@groups.size, at => Size(at))
-    .filter(at => @is_degraded(at) or @groups[at].has_proposal())
-    .sorted_by(at => (@is_degraded(at), @groups[at].stage() is not :scanning, at))
-}
-
-fn Telescope.is_degraded(self, at: Size) -> Bool {
-  @groups[at].is_degraded(node => @nodes[node].is_working)
-}
-
-// The first of these groups whose proposal could keep more channels than it does.
-fn Telescope.first_to_gain(self, turns: [Size], spare: [Budget]) -> Size? {
-  proved require @has_spare(spare) and every at in turns { at < @groups.size }
-  claim match result {
-    some(at) => turns.has(at) and not @has_served(@groups[at])
-    none => every at in turns { @has_served(@groups[at]) }
-  }
-
-  reach = @reach(spare)
-  for done, at in turns {
-    invariant every ahead in turns[..done] { @has_served(@groups[ahead]) }
-
-    group = @groups[at]
-    if group.could_keep_more(if group.stage() is :scanning { reach } else { spare }) { return at }
-  }
-
-  none
-}
-
-spec fn proposed_loss(all: [Group]) -> Int { all.sum(group => group.proposed_loss()) }
-
-spec fn urgent_loss(all: [Group], working: [Bool]) -> Int {
-  all.sum(group => group.urgent_loss(working))
-}
-
-proof fn spare_room_is_room(telescope: Telescope, group: Group, spare: [Budget]) {
-  require telescope.has_spare(spare) and group.proposed_loss() > 0
-  claim if group.allocation is some(allocation) and telescope.leaves_no_room_for(group) {
-    every budget in spare { not (budget.is_working and budget.has_room(allocation.each)) }
-  }
-}
-
-proof fn urgent_loss_falls(now: [Group], was: [Group], working: [Bool], at: Int) {
-  require now.size == was.size
-  require every i, group in now { group.urgent_loss(working) <= was[i].urgent_loss(working) }
-  claim 0 <= urgent_loss(now, working) <= urgent_loss(was, working)
-  claim if 0 <= at < now.size and now[at].urgent_loss(working) < was[at].urgent_loss(working) {
-    urgent_loss(now, working) < urgent_loss(was, working)
-  }
-
-  if now.size > 0 {
-    urgent_loss_falls(now[..now.size - 1], was[..was.size - 1], working, at)
-  }
 }
 
 spec fn observe_alike(now: [Group], was: [Group]) -> Bool {
