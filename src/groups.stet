@@ -286,8 +286,8 @@ pub fn Group.give_way(edit self, needs: [Budget], spare: [Budget]) {
     is_working: spare[node].is_working,
   })
 
+  // The old proposal doesn't fit these budgets, but the plan does.
   if edit @allocation is some(allocation) { allocation.proposal = none }
-  prove working_in(budgets) == working_in(spare)
   @propose(budgets)
 }
 

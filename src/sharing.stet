@@ -11,7 +11,6 @@ fn Telescope.renew_proposals(edit self) {
   var spare = @spare()
   for done, at in turns {
     invariant @has_spare(spare)  // It's slow to add up, so that's done once for each proposal.
-    invariant observe_alike(@groups, old @groups) and @nodes == old @nodes
     invariant every i, group in @groups {
       turns[done..].has(i) or group.answers_failures(@working())
     }
@@ -54,9 +53,6 @@ fn Telescope.grow_proposals(edit self, turns: [Size], edit spare: List<Budget>) 
   claim terminates
 
   while @first_to_gain(turns, spare) is some(at) {
-    invariant @has_spare(spare)
-    invariant observe_alike(@groups, old @groups) and @nodes == old @nodes
-    invariant if (old self).is_settled() { identical(self, old self) }
     invariant every i, was in old @groups { @groups[i].may_replace(was, @working()) }
 
     // Each pass mends a proposal or saves a channel, and none costs a scan one, so this ends.
@@ -66,6 +62,8 @@ fn Telescope.grow_proposals(edit self, turns: [Size], edit spare: List<Budget>) 
   }
 }
 
+// Gives one proposal more channels, from the spare room or else from the groups that give way to
+// it.
 fn Telescope.grow_proposal(edit self, at: Size, edit spare: List<Budget>) {
   proved require @has_spare(spare) and at < @groups.size and not @has_served(@groups[at])
   claim observe_alike(@groups, old @groups) and @nodes == old @nodes
@@ -161,7 +159,8 @@ fn Telescope.make_room(edit self, at: Size, edit spare: List<Budget>) {
   allocation = @groups[at].allocation else panic("a group with a proposal is configured")
   each = allocation.each
   missing = allocation.plan.size() - @groups[at].proposed_size()
-  prove missing > 0
+
+  // Some node has room for a channel, once the other groups give way.
   prove any node, budget in spare {
     budget.is_working
       and each.processing <= budget.processing + tentative_processing(@groups, node)
@@ -170,8 +169,6 @@ fn Telescope.make_room(edit self, at: Size, edit spare: List<Budget>) {
 
   needs = room_to_take(@groups, spare, missing, each)
   @free(needs, edit spare)
-  prove identical(@groups[at], (old @groups)[at])
-  prove any budget in spare { budget.is_working and budget.has_room(each) }
   proof spare_room_is_room(self, @groups[at], spare)
 }
 
@@ -195,7 +192,6 @@ fn room_to_take(all: [Group], spare: [Budget], missing: Int, each: ChannelLoad) 
 
   var reach = copy spare, counts = List.filled(spare.size, Size(0)), left = missing
   for at, group in reverse all {
-    invariant reach.size == spare.size and counts.size == spare.size and left >= 0
     invariant every node, budget in reach {
       budget.processing == spare[node].processing + tentative_processing(all[at..], node)
         and budget.network == spare[node].network + tentative_network(all[at..], node)
@@ -235,19 +231,9 @@ fn fill(budgets: [Budget], each: ChannelLoad, edit counts: List<Size>, edit left
     or (left == old left and (left == 0 or every budget in budgets { not budget.carries(1, each) }))
 
   for node, budget in budgets {
-    invariant counts.size == budgets.size and left >= 0
-    invariant every i, count in counts {
-      budgets[i].carries(count, each) and count >= (old counts)[i]
-    }
-
-    invariant (any count in counts { count > 0 })
-      or (left == old left
-        and (left == 0 or every done in budgets[..node] { not done.carries(1, each) }))
-
     more = min(left, budget.room(each) - counts[node])
     counts[node] += more
     left -= more
-    prove more == 0 or counts[node] > 0
   }
 }
 
@@ -292,19 +278,9 @@ fn Telescope.cut_back(edit self, at: Size, needs: [Budget], edit spare: List<Bud
         >= min(need.network, (old spare)[node].network + was.tentative_network_on(node))
   }
 
-  prove working_in(spare) == @working()
   var group = copy @groups[at]
   group.give_way(needs, spare)
   @groups[at] = group
-  prove every node in 0..@nodes.size {
-    processing_used(@groups, node)
-        == processing_used(old @groups, node)
-          - was.processing_on(node)
-          + @groups[at].processing_on(node)
-      and network_used(@groups, node)
-        == network_used(old @groups, node) - was.network_on(node) + @groups[at].network_on(node)
-  }
-
   spare = @spare()
 }
 

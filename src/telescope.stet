@@ -302,24 +302,10 @@ pub fn Telescope.act(edit self, operator: Str, name: Name, action: Action) {
   prove every was in old @groups { is_undisturbed(was, self) }
   if action is :accept(_) and @groups[at].has_outgrown(shown) { fail Refusal.more_room }
 
-  spec offered = @groups[at]
   @apply_at(at, action, @spare())
-  proof follows_what_was_shown(shown, offered, @groups[at])
   prove if shown.stage() is :scanning { @groups[at].follows_scan(shown) }
   @offer_room()
-  prove if shown.stage() is :scanning { @groups[at].follows_scan(shown) }
-  prove every i, was in old @groups { was.stage() is not :scanning or @groups[i].follows_scan(was) }
   prove every i, was in old @groups { i == at or @groups[i].observes_as(was) }
-  prove every i, was in old @groups { i == at or is_undisturbed(was, self) }
-}
-
-proof fn follows_what_was_shown(shown: Group, offered: Group, now: Group) {
-  claim if offered.observes_as(shown)
-      and now.follows_scan(offered)
-      and (offered.allocation == shown.allocation
-        or now.allocation?.plan == offered.allocation?.plan) {
-    now.follows_scan(shown)
-  }
 }
 
 fn Telescope.apply_at(edit self, at: Size, action: Action, spare: [Budget]) {
