@@ -1,19 +1,7 @@
 # Notes
 
 ## Open questions about the spec
-- **What does a channel cost?** The spec gives no formula. We charge one unit of processing for each
-  pair of different dishes, and 32 bytes of network for each pair once per averaging time. A dish
-  isn't paired with itself.
-- **Does a proposal take effect by itself?** We take it that the operator has to accept it. Until
-  then, the failed node's channels are still assigned to it, and are shown as lost.
-- **Should proposals be packed together?** We work them out one group at a time, and each takes the
-  nodes where it has the most room. So one group may use the only node that suits another, which then
-  drops channels that a different packing would keep.
-- **Should a scan get its dropped channels back when there's room again?** We take it that an accepted
-  loss stands until the group is stopped and configured again. Later proposals leave them out too.
-- **What if a new configuration doesn't fit?** We refuse all of it. Only a failure reduces coverage.
-- **Does a group end with its session?** We take it that a dropped connection or a restart mustn't end
-  a scan. So groups are saved, and each belongs to the operator who created it.
+None.
 
 ## What must always hold
 1. Every channel that was accepted goes to exactly one node.
@@ -35,6 +23,11 @@
     that isn't scanning takes from nobody.
 
 ## Other rules
+- A channel costs one unit of processing for each pair of different dishes, and 32 bytes of network
+  for each pair once per averaging time. A dish isn't paired with itself.
+- A group belongs to the operator who created it, and is saved. A dropped connection or a restart
+  doesn't end its scan.
+- A configuration that doesn't fit is refused whole. Only a failure reduces coverage.
 - A group needs two dishes, a channel and an averaging time before it can be configured. Its
   settings can't change again until it's deconfigured.
 - Configuring gives each working node a share in proportion to its room, to within one channel.
@@ -44,6 +37,11 @@
 - Ranks only count within a group.
 - A failure prompts a proposal even if every channel can be moved. The scan goes on meanwhile, but a
   new one can't start.
+- A proposal takes effect only when its owner accepts it. Until then, the failed node's channels are
+  still assigned to it, and are shown as lost.
+- An accepted loss never comes back by itself. It stands until the group is stopped and configured
+  again, and later proposals leave those channels out too.
+- Proposals are packed one group at a time, and each takes the nodes where it has the most room.
 - A proposal holds its room, which `nodes` counts as used. Proposals are worked out again when a node
   fails, recovers, is added or gets new limits. Scanning groups choose first, and then the oldest.
 - Room that any command frees goes to the waiting proposals at once, in that order, and is saved with

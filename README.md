@@ -2,7 +2,7 @@
 
 A TCP console that takes groups of radio dishes from assignment through configuration to scanning.
 It works out the load from every pair of dishes, and spreads the channels over the compute nodes.
-When a node is reported failed, it proposes which channels to keep.
+When a node is reported failed, it proposes which channels to keep, and scans get the room first.
 
 ## Running it
 Give each operator a token of at least 16 random characters. The data is saved in `./data`, or in
@@ -56,7 +56,7 @@ has a new proposal, or no longer has one.
 | `configure GROUP`, `deconfigure GROUP` | Puts all of the channels on nodes, or gives the nodes back |
 | `scan GROUP`, `stop GROUP` | Starts or ends a scan |
 | `accept GROUP COUNT` | Accepts the proposal, if it still keeps that many channels and no more would fit |
-| `propose GROUP` | Works the proposal out again. It gets any room that comes free without this |
+| `propose GROUP` | Works the proposal out again. You needn't ask for room that comes free |
 | `node NODE PROCESSING NETWORK` | Adds a compute node, or changes its limits |
 | `fail NODE`, `recover NODE` | Reports that a node has failed, or works again |
 | `array COUNT` | Sets the number of dishes, which starts at 64 |
@@ -70,6 +70,15 @@ is rounded up to a whole number of those.
 There can be 256 dishes, 256 nodes and 64 groups. A group can have 256 bands of channels 0 to 65535,
 ranks 1 to 999, and an averaging time of 1 ms to an hour.
 
+## Who gets the room
+Room that any command frees goes to the waiting proposals at once: scans first, and then the oldest
+group. A scan that would still drop channels takes room from the proposals of groups that aren't
+scanning, the newest first. It never takes what a plan or another scan's proposal holds.
+
+Proposals are packed one group at a time, and each takes the nodes where it has the most room. So one
+group may use the only node that suits another, which then drops channels that a different packing
+would keep. Channels that you've agreed to drop come back only when you stop and configure again.
+
 ## What's proved
 Of every change that's saved (src/state.stet, and the claims on `Telescope`):
 - No node is given more processing or network traffic than its limits.
@@ -80,16 +89,17 @@ Of every change that's saved (src/state.stet, and the claims on `Telescope`):
   server and kept by every change, but isn't checked again when the data is loaded.
 - A scan starts only in a configured group whose channels are all on working nodes. A scanning group
   keeps its settings, and its plan can only be replaced by its proposal.
+- No proposal drops a channel of its plan that a working node has spare room for. A scan's drops none
+  that would fit if the groups that aren't scanning held only their plans. Neither rule is about
+  channels that were dropped earlier, or says that the groups are packed in the best way. Data from
+  an earlier version may break them until its first change.
 
 Of every command (`console.run`):
-- A group changes only by a command that names it, in its owner's name. The exception is that a
-  node's failure, recovery, arrival or new limits may change proposals.
-- A scan stays as it is until its owner stops it or accepts a proposal.
-- After `node`, `fail` or `recover`, no proposal drops a channel of its plan that a working node has
-  room for, beside what the other groups and their proposals hold. Room that another group frees
-  later isn't used until the next of those commands, or a `propose`.
-- An `accept` never drops a channel that there's such room for. Neither rule is about channels that
-  were dropped earlier, or says that the groups are packed in the best way.
+- Apart from its proposal, a group changes only by a command that names it, in its owner's name.
+- Another group's command changes a scan's proposal only to keep more channels. This takes it that
+  the loaded data has the proposals described above.
+- A scan's plan and settings stay as they are until its owner stops it or accepts a proposal.
+- A proposal is accepted only while both rules about room hold, even in data from an earlier version.
 
 Of every session (src/talk.stet), taking the libraries' word for checking tokens and saving:
 - No command runs until a token has been accepted, and each runs in the name of that token's operator.
@@ -100,15 +110,16 @@ Of the functions that do one job. That a command reaches them with the right val
 - Under any plan, each chosen channel goes to exactly one node or is listed as dropped, and none is
   dropped while one of a lower rank is kept.
 - A report about a node that exists is recorded, and a ready group on working nodes can start a scan.
-- `propose` keeps all of the plan's channels that fit. The owner can accept a proposal just when they
-  give its count, and no more of them would fit.
+- Once the rules about room hold, the owner can accept a proposal just when they give its count.
+- Sharing out the room always comes to an end.
 
 A claim says nothing about a command that panics. Indexes and arithmetic that aren't proved safe are
 checked as the server runs, and a command that fails such a check saves nothing.
 
 ## What's only tested
-- The order in which groups get the spare room, and that a failure takes no room from another
-  group's waiting proposal.
+- The order in which groups get the spare room. That a scan takes from the newest group first, and
+  no more than it needs. That a group that isn't scanning takes from nobody, and that a failure takes
+  no room from another scan's proposal.
 - That the highest numbers are dropped first among channels of the same rank.
 - That the other valid commands are accepted, and do what they say.
 - Which tokens are accepted, reading commands, the text of replies, and notices.
