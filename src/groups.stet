@@ -182,6 +182,18 @@ pub fn Group.tentative_network_on(self, node: Int) -> Size {
   allocation.tentative_on(node) * allocation.each.network
 }
 
+// The rule that scans come first is stated with the two functions above, so this pins them down.
+pub proof fn only_proposals_are_tentative(group: Group, node: Int) {
+  spec firm_processing = group.processing_on(node) - group.tentative_processing_on(node)
+  spec firm_network = group.network_on(node) - group.tentative_network_on(node)
+  claim if group.allocation is some(allocation) and not allocation.is_scanning {
+    firm_processing == share_in(allocation.plan.runs, node) * allocation.each.processing
+      and firm_network == share_in(allocation.plan.runs, node) * allocation.each.network
+  } else {
+    firm_processing == group.processing_on(node) and firm_network == group.network_on(node)
+  }
+}
+
 // Whether all of its nodes are among the first `node_count`.
 pub fn Group.is_within(self, node_count: Size) -> Bool {
   allocation = @allocation else return true
