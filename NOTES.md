@@ -21,6 +21,11 @@ None.
     scanning.
 12. Room that any group's plan holds is never taken, nor is the room of a scan's proposal. A group
     that isn't scanning takes from nobody.
+13. A restore only adds channels, best rank first. Every channel in any group's plan stays on its
+    node, every scan goes on, and no scan's proposal changes for the worse.
+14. The channels that I'm shown as restorable are exactly those that `restore GROUP` would bring
+    back. After it, none of mine stays dropped that there was room for.
+15. A dropped channel returns only by my own command.
 
 ## Other rules
 - A channel costs one unit of processing for each pair of different dishes, and 32 bytes of network
@@ -39,8 +44,16 @@ None.
   new one can't start.
 - A proposal takes effect only when its owner accepts it. Until then, the failed node's channels are
   still assigned to it, and are shown as lost.
-- An accepted loss never comes back by itself. It stands until the group is stopped and configured
-  again, and later proposals leave those channels out too.
+- An accepted loss never comes back by itself. It stands until its owner restores the channels or
+  configures the group again, and later proposals leave those channels out too.
+- A restore brings back the lowest numbers first within a rank. It gives each working node a share in
+  proportion to how many of the group's channels its spare room could carry, to within one channel.
+- If the spare room isn't enough for a scan's restore, it uses all of that, and takes the rest as its
+  proposal would. A later failure treats restored channels like any others.
+- Being restorable holds no room. `nodes` doesn't count it, two groups may be shown the same room,
+  and another group may be configured into it.
+- A restore's COUNT is checked as the line is read, so `ERR bad-value` comes before any other refusal.
+- When one change brings both kinds of notice, those about proposals come before the `restorable` ones.
 - Proposals are packed one group at a time, and each takes the nodes where it has the most room.
 - A proposal holds its room, which `nodes` counts as used. Proposals are worked out again when a node
   fails, recovers, is added or gets new limits. Scanning groups choose first, and then the oldest.
@@ -55,6 +68,7 @@ None.
 - Data from an earlier version loads as it was saved. Its proposals are brought up to date by the
   first command that succeeds, such as `propose`. Until then, that room can't be taken, and accepting
   a proposal that would grow gives `ERR more-room`, and one that would shrink `ERR stale-proposal`.
+  A `restorable` line may be out of date until then too, since a restore serves the proposals first.
 - If the failed nodes recover before a proposal is accepted, it's withdrawn and the plan stands.
 - Accepting a proposal that keeps no channels ends the scan, and leaves the group idle.
 - Any operator can see every group, and can change the nodes and the number of dishes. A node's
