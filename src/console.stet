@@ -58,6 +58,11 @@ pub fn run(edit telescope: Telescope, operator: Str, command: Command) -> Text {
       group = telescope.group(name)
       reply(proposal_lines([group]), summary(group))
     }
+    :restore(name, count) => {
+      restored = telescope.restore(operator, name, count)
+      group = telescope.group(name)
+      reply(["restored {channels_text(group, restored)}"], summary(group))
+    }
     :remove(name) => {
       telescope.remove_group(operator, name)
       reply([], "{name} removed")
@@ -79,7 +84,7 @@ pub fn run(edit telescope: Telescope, operator: Str, command: Command) -> Text {
 
 spec fn names(command: Command, group: Group) -> Bool {
   match command {
-    :act(name, _) | :remove(name) => name == group.name
+    :act(name, _) | :restore(name, _) | :remove(name) => name == group.name
     else => false
   }
 }
@@ -148,12 +153,8 @@ fn health(is_working: Bool) -> Str {
 
 fn summary(group: Group) -> Text {
   dishes = dishes_text(group.dishes.keys())
-  chosen = group.channels.size()
-  var text = "{group.name} {group.stage().name} dishes {dishes} channels {chosen}"
-  if group.allocation is some(allocation) and allocation.plan.size() < chosen {
-    text.add(" dropped {chosen - allocation.plan.size()}")
-  }
-
+  var text = "{group.name} {group.stage().name} dishes {dishes} channels {group.channels.size()}"
+  if group.dropped_size() > 0 { text.add(" dropped {group.dropped_size()}") }
   if group.has_proposal() { text.add(" degraded") }
   text
 }
@@ -196,6 +197,10 @@ fn plan_lines(label: Str, group: Group, plan: Plan, nodes: [Node]) -> List<Text>
 
     "{label} {block.channels.text()} rank {block.rank} {place}"
   })
+}
+
+fn channels_text(group: Group, positions: Span) -> Text {
+  spans.describe(coverage.channels_at(group.channels, positions))
 }
 
 fn dishes_text(dishes: [Dish]) -> Text {

@@ -79,6 +79,22 @@ pub fn blocks(selection: Selection, plan: Plan) -> List<Block> {
   listed
 }
 
+// The channels at these positions in the order of ranks.
+pub fn channels_at(selection: Selection, positions: Span) -> List<Span> {
+  var listed = List<Span>(), ahead = 0
+  for band in selection.bands {
+    from = max(positions.first - ahead, 0)
+    to = min(positions.end - ahead, band.channels.size())
+    if from < to {
+      listed.push(Span { first: band.channels.first + from, end: band.channels.first + to })
+    }
+
+    ahead += band.channels.size()
+  }
+
+  listed
+}
+
 // Plan.carries_on is about positions. This says what it means for each channel that's listed.
 pub proof fn kept_channels_stay(
   selection: Selection,

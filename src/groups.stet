@@ -3,7 +3,7 @@ import bytes { Bytes }
 import ./channels { channel_count, Selection }
 import ./load { AveragingMs, ChannelLoad }
 import ./names { Name }
-import ./nodes { Budget, working_in }
+import ./nodes { Budget, total_room, working_in }
 import ./plans { ChannelCount, Plan, share_in, size_of }
 import ./refusal { Refusal }
 
@@ -11,6 +11,7 @@ pub const max_dishes = 256
 
 pub type Dish = Int where 0 <= it < max_dishes
 pub type DishCount = Int where 0 <= it <= max_dishes
+pub type RestoreCount = Int where 1 <= it <= channel_count
 
 // What an operator can do to a group of theirs.
 pub type Action =
@@ -74,6 +75,17 @@ pub fn Group.stage(self) -> Stage {
 
 pub fn Group.has_proposal(self) -> Bool {
   @allocation is some(allocation) and allocation.proposal is not none
+}
+
+// How many channels its plan has, or 0 if it has none.
+pub fn Group.planned_size(self) -> ChannelCount {
+  allocation = @allocation else return 0
+  allocation.plan.size()
+}
+
+// How many of its chosen channels its plan leaves out.
+pub fn Group.dropped_size(self) -> Int {
+  if @allocation is none { 0 } else { @channels.size() - @planned_size() }
 }
 
 // How many channels its proposal keeps, or 0 if it has none.
@@ -301,6 +313,29 @@ pub fn Group.give_way(edit self, needs: [Budget], spare: [Budget]) {
   // The old proposal doesn't fit these budgets, but the plan does.
   if edit @allocation is some(allocation) { allocation.proposal = none }
   @propose(budgets)
+}
+
+// ## Restoring
+
+// How many channels a restore brings back, if the group may add `usable` on each node. With no
+// count, that's as many as fit.
+pub fn Group.count_to_restore(self, asked: RestoreCount?, usable: [Budget]) -> RestoreCount {
+  allocation = @allocation else fail Refusal.wrong_stage("configure the group first")
+  if @has_proposal() { fail Refusal.degraded }
+  dropped = @dropped_size()
+  least = asked else 1
+  if dropped < least { fail Refusal.not_dropped(dropped) }
+  wanted = if asked is some(count) { Int(count) } else { dropped }
+  fitting = total_room(usable, allocation.each)
+  if fitting < least { fail Refusal.no_room(fitting, wanted) }
+  min(wanted, fitting)
+}
+
+// Adds the best `count` of its dropped channels to its plan, within `room` on each node.
+pub fn Group.restore(edit self, count: RestoreCount, room: [Budget]) {
+  edit allocation = @allocation else panic("a group with dropped channels is configured")
+  rooms = room.map(budget => budget.room(allocation.each))
+  allocation.plan = allocation.plan.extended(count, rooms)
 }
 
 // ## Actions

@@ -47,4 +47,9 @@ pub fn Budget.room(self, each: ChannelLoad) -> Room {
   min(@processing / each.processing, @network / each.network)
 }
 
+// How many channels all of the nodes can take.
+pub fn total_room(budgets: [Budget], each: ChannelLoad) -> Int {
+  budgets.sum(budget => budget.room(each))
+}
+
 pub spec fn working_in(budgets: [Budget]) -> [Bool] { budgets.map(budget => budget.is_working) }

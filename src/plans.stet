@@ -133,6 +133,24 @@ pub spec fn is_proportional(share: Int, count: Int, room: Int, total: Int) -> Bo
   (share - 1) * total < count * room < (share + 1) * total
 }
 
+// Gives nodes to the next `count` channels, in proportion to the rooms that are left.
+pub fn Plan.extended(self, count: ChannelCount, rooms: [Room]) -> Plan {
+  require @is_within(rooms.size) and @size() + count <= channel_count
+
+  var runs = copy @runs
+  for run in spread(count, rooms).runs { append(edit runs, run) }
+  Plan.of_runs(runs, rooms.size)
+}
+
+// Runs on the same node are joined, so that channels that came back one by one are shown together.
+fn append(edit runs: List<Run>, run: Run) {
+  if edit runs.last() is some(last) and last.node == run.node {
+    last.count += run.count
+  } else {
+    runs.push(run)
+  }
+}
+
 // ## After a failure
 
 // What's kept of a run: the channels that stay on its node, and then those that need another.

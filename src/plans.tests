@@ -24,6 +24,11 @@ test "the last channels are dropped to make room for earlier ones, even from a w
   expect spread(9, [3, 3, 3]).repaired([0, 0, 0]).pairs() == []
 }
 
+test "a plan is extended at its end, in proportion to the rooms that are left" {
+  expect spread(4, [2, 2]).extended(4, [2, 0, 6]).pairs() == [(0, 2), (1, 2), (0, 1), (2, 3)]
+  expect spread(4, [2, 2]).extended(2, [0, 1, 1]).pairs() == [(0, 2), (1, 3), (2, 1)]
+}
+
 type SmallRoom = Int where 0 <= it <= 6
 
 fn Plan.node_by_position(self) -> List<Size> {

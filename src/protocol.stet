@@ -1,6 +1,6 @@
 // Parses a line into a request. Each number's range is checked here.
 import ./channels { Band, channel_count, lowest_rank, Selection }
-import ./groups { Action, Dish, DishCount, max_dishes }
+import ./groups { Action, Dish, DishCount, max_dishes, RestoreCount }
 import ./load { AveragingMs, max_averaging_ms }
 import ./names { Name }
 import ./nodes { Capacity, max_capacity }
@@ -18,6 +18,7 @@ pub type Command =
   | create(Name)
   | remove(Name)
   | act(Name, Action)
+  | restore(Name, count: RestoreCount?)
 
 // How each request is written, and what it does.
 pub const manual: List<(Text, Text)> = [
@@ -31,6 +32,7 @@ pub const manual: List<(Text, Text)> = [
   ("stop GROUP", "end the scan"),
   ("accept GROUP COUNT", "accept the proposal that keeps this many channels"),
   ("propose GROUP", "work out the proposal again, in case there is more room now"),
+  ("restore GROUP [COUNT]", "bring back as many dropped channels as fit, or just this many"),
   ("deconfigure GROUP", "give the nodes back, so that the settings can be changed"),
   ("remove GROUP", "remove a group, and give back all that it holds"),
   ("show GROUP", "show a group"),
@@ -59,6 +61,9 @@ pub fn parse(line: [u8]) -> Request {
     ["stop", group] => act(group, :stop_scan)
     ["accept", group, count] => act(group, :accept(parse_number(count, 0, channel_count)))
     ["propose", group] => act(group, :propose)
+    ["restore", group] => :command(:restore(parse_name(group), none))
+    ["restore", group, count] =>
+      :command(:restore(parse_name(group), RestoreCount(parse_number(count, 1, channel_count))))
     ["deconfigure", group] => act(group, :deconfigure)
     ["remove", group] => :command(:remove(parse_name(group)))
     ["show", group] => :query(:show(parse_name(group)))

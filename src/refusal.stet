@@ -21,6 +21,7 @@ pub type Refusal =
   | no_proposal
   | stale_proposal(keeps: Int)
   | more_room
+  | not_dropped(dropped: Int)
 
 // The words that follow "ERR": a code for programs, and then an explanation for people.
 pub fn Refusal.explanation(self) -> Text {
@@ -45,5 +46,6 @@ pub fn Refusal.explanation(self) -> Text {
     :no_proposal => "no-proposal none of the group's nodes has failed"
     :stale_proposal(keeps) => "stale-proposal the proposal now keeps {keeps} channels"
     :more_room => "more-room more channels fit now, so propose again"
+    :not_dropped(dropped) => "not-dropped the group has dropped {dropped} of its channels"
   }
 }

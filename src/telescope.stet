@@ -1,16 +1,17 @@
 // The whole telescope, and the rules that span its parts.
-part sharing
+part restoring, sharing
 
 import bytes { Bytes }
 import ./changes {
   disturbs_one_at_most, is_undisturbed, respects_scans, scans_only_gain, starts_scans_when_ready,
 }
-import ./groups { Action, DishCount, Group }
+import ./groups { Action, DishCount, Group, RestoreCount }
 import ./load { ChannelLoad }
 import ./names { Name }
 import ./nodes { Budget, Capacity, max_nodes, Node, working_in }
 import ./plans { share_in, size_of }
 import ./refusal { Refusal }
+import ./spans { Span }
 
 const max_groups = 64
 
