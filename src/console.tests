@@ -589,3 +589,64 @@ test "help lists restore" {
   var telescope = Telescope()
   expect send(edit telescope, "help").contains("\n  restore GROUP [COUNT] ")
 }
+
+// As after_a_loss, with room for six on z. Group b is on v, which is about to fail.
+fn after_a_loss_beside_ready() -> Telescope {
+  var telescope = after_a_loss()
+  add_pair(edit telescope, "b", "2-3", "0-3")
+  send_all(edit telescope, ["node v 4 9999", "configure b", "node z 6 9999"])
+  telescope
+}
+
+test "a scan's restore takes from a ready group's proposal, once the spare room is used up" {
+  var telescope = after_a_loss_beside_ready()
+  send_all(edit telescope, ["fail v"])
+  before = send(edit telescope, "show b")
+  expect send(edit telescope, "restore a 2").starts_with("  restored 0-1\n")
+  expect send(edit telescope, "show b") == before
+  expect send(edit telescope, "restore a") == "  restored 2-3\nOK a scanning dishes 0-1 channels 8"
+  expect offers(telescope) == ["b keep 2 of 4 drop 2-3"]
+}
+
+test "a restore takes nothing from a scan's proposal, and a ready group's takes from nobody" {
+  var telescope = after_a_loss_beside_ready()
+  send_all(edit telescope, [each("scan b", "stop a"), "fail v"])
+  before = send(edit telescope, "show b")
+  expect send(edit telescope, "restore a 3") == "ERR no-room only 2 of the 3 channels fit"
+  expect send(edit telescope, "restore a").starts_with("  restored 0-1\n")
+  expect send(edit telescope, "show b") == before
+}
+
+test "a scan's restore uses all of the spare room, though a proposal is on an earlier node" {
+  var telescope = after_a_loss_beside_ready()
+  send_all(edit telescope, ["node z 4 9999", "node w 3 9999", "fail v"])
+  expect shown(edit telescope, "b", "proposed") == ["0-3 rank 1 on z"]
+  send_all(edit telescope, ["restore a"])
+  expect shown(edit telescope, "a", "plan")
+    == ["4-7 rank 1 on x", "0 rank 2 on z", "1-3 rank 2 on w"]
+  expect offers(telescope) == ["b keep 3 of 4 drop 3"]
+}
+
+test "a scan's restore takes from the newest group first, and only what it needs" {
+  var telescope = after_a_loss_beside_ready()
+  add_pair(edit telescope, "c", "4-5", "0-1")
+  send_all(edit telescope, ["node z 1 1", "node v 6 9999", "configure c", "node z 7 9999"])
+  (count, of_b, of_c) = each(
+    (1, "4 of 4 drop none", "2 of 2 drop none"),
+    (2, "4 of 4 drop none", "1 of 2 drop 1"),
+    (3, "4 of 4 drop none", "0 of 2 drop 0-1"),
+    (4, "3 of 4 drop 3", "0 of 2 drop 0-1"),
+  )
+  send_all(edit telescope, ["fail v", "restore a {count}"])
+  expect offers(telescope) == ["b keep {of_b}", "c keep {of_c}"]
+}
+
+test "a proposal that a restore cuts back moves to room that the scan can't use" {
+  var telescope = after_a_loss_beside_ready()
+
+  // Only b's channels are slow enough for w's network.
+  send_all(edit telescope, ["deconfigure b", "average b 8s", "node z 1 1", "configure b"])
+  send_all(edit telescope, ["node z 4 9999", "node w 3 16", "fail v", "restore a"])
+  expect shown(edit telescope, "a", "plan") == ["4-7 rank 1 on x", "0-3 rank 2 on z"]
+  expect shown(edit telescope, "b", "proposed") == ["0-2 rank 1 on w", "3 rank 1 dropped"]
+}

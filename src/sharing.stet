@@ -128,7 +128,7 @@ fn Telescope.first_to_gain(self, turns: [Size], spare: [Budget]) -> Size? {
   none
 }
 
-// What a scan's proposal could add on each node, if it took all that it may.
+// What a scan could add on each node, if it took all that it may.
 fn Telescope.reach(self, spare: [Budget]) -> List<Budget> {
   proved require @has_spare(spare)
   claim result.size == spare.size and every node, budget in result {
@@ -172,9 +172,9 @@ fn Telescope.make_room(edit self, at: Size, edit spare: List<Budget>) {
   proof spare_room_is_room(self, @groups[at], spare)
 }
 
-// What a scan should add on each node to keep `missing` more channels. All that's of use in a newer
-// group's proposal is counted before any in an older one's. Room adds up on a node, since a channel
-// may need some from each of several groups.
+// What a scan should add on each node to have `missing` more channels. The spare room is counted
+// first, and all that's of use in a newer group's proposal before any in an older one's. Room adds
+// up on a node, since a channel may need some from each of several groups.
 fn room_to_take(all: [Group], spare: [Budget], missing: Int, each: ChannelLoad) -> List<Budget> {
   require missing > 0 and all.size > 0
   claim result.size == spare.size and every node, need in result {
@@ -191,6 +191,7 @@ fn room_to_take(all: [Group], spare: [Budget], missing: Int, each: ChannelLoad) 
     }
 
   var reach = copy spare, counts = List.filled(spare.size, Size(0)), left = missing
+  fill(spare, each, edit counts, edit left)
   for at, group in reverse all {
     invariant every node, budget in reach {
       budget.processing == spare[node].processing + tentative_processing(all[at..], node)

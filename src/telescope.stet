@@ -8,7 +8,7 @@ import ./changes {
 import ./groups { Action, DishCount, Group, RestoreCount }
 import ./load { ChannelLoad }
 import ./names { Name }
-import ./nodes { Budget, Capacity, max_nodes, Node, working_in }
+import ./nodes { Budget, Capacity, max_nodes, Node, total_room, working_in }
 import ./plans { share_in, size_of }
 import ./refusal { Refusal }
 import ./spans { Span }
