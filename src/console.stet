@@ -56,12 +56,13 @@ pub fn run(edit telescope: Telescope, operator: Str, command: Command) -> Text {
     :act(name, action) => {
       telescope.act(operator, name, action)
       group = telescope.group(name)
-      reply(proposal_lines([group]), summary(group))
+      reply(choices(telescope, group), summary(group))
     }
     :restore(name, count) => {
       restored = telescope.restore(operator, name, count)
       group = telescope.group(name)
-      reply(["restored {channels_text(group, restored)}"], summary(group))
+      line = "restored {channels_text(group, restored)}"
+      reply([line] + choices(telescope, group), summary(group))
     }
     :remove(name) => {
       telescope.remove_group(operator, name)
@@ -73,11 +74,11 @@ pub fn run(edit telescope: Telescope, operator: Str, command: Command) -> Text {
     }
     :set_node(name, processing, network) => {
       telescope.set_node(name, processing, network)
-      reply(proposal_lines(telescope.groups), "node {name}")
+      reply(all_choices(telescope), "node {name}")
     }
     :report(name, is_working) => {
       telescope.report(name, is_working)
-      reply(proposal_lines(telescope.groups), "node {name} {health(is_working)}")
+      reply(all_choices(telescope), "node {name} {health(is_working)}")
     }
   }
 }
@@ -95,7 +96,7 @@ pub fn answer(telescope: Telescope, query: Query) -> Text {
     :show(name) => {
       group = telescope.group(name)
       reply(
-        settings(group) + placement(group, telescope.nodes) + proposal_lines([group]),
+        settings(group) + placement(group, telescope.nodes) + choices(telescope, group),
         summary(group),
       )
     }
@@ -159,6 +160,15 @@ fn summary(group: Group) -> Text {
   text
 }
 
+// What the group's owner could accept or restore.
+fn choices(telescope: Telescope, group: Group) -> List<Text> {
+  proposal_lines([group]) + restorable_lines(telescope, other => other.name == group.name).values()
+}
+
+fn all_choices(telescope: Telescope) -> List<Text> {
+  proposal_lines(telescope.groups) + restorable_lines(telescope, _ => true).values()
+}
+
 fn proposal_lines(all: [Group]) -> List<Text> { all.filter_map(group => proposal_line(group)) }
 
 fn proposal_line(group: Group) -> Text? {
@@ -167,6 +177,27 @@ fn proposal_line(group: Group) -> Text? {
   dropped = coverage.blocks(group.channels, proposal).filter(block => block.node is none)
   listed = spans.describe(dropped.map(block => block.channels))
   "proposal {group.name} keep {proposal.size()} of {group.channels.size()} drop {listed}"
+}
+
+// The lines of the wanted groups that have one, by name, with the oldest first.
+fn restorable_lines(telescope: Telescope, is_wanted: fn(Group) -> Bool) -> Map<Text, Text> {
+  var lines = Map<Text, Text>()
+
+  // It's slow to add up the room, and every session asks after every change.
+  if not telescope.groups.any(group => is_wanted(group) and group.dropped_size() > 0) {
+    return lines
+  }
+
+  for at, restorable in telescope.restorable() {
+    group = telescope.groups[at]
+    if is_wanted(group) and restorable is some(positions) {
+      counts = "{positions.size()} of {group.dropped_size()}"
+      listed = channels_text(group, positions)
+      lines[group.name] = "restorable {group.name} {counts} channels {listed}"
+    }
+  }
+
+  lines
 }
 
 fn settings(group: Group) -> List<Text> {

@@ -514,8 +514,10 @@ fn after_a_loss() -> Telescope {
 
 test "dropped channels come back when they're asked for, and the scan goes on" {
   var telescope = after_a_loss()
+  expect shown(edit telescope, "a", "restorable") == []
   expect send(edit telescope, "restore a") == "ERR no-room only 0 of the 4 channels fit"
-  send_all(edit telescope, ["recover y"])
+  expect send(edit telescope, "recover y")
+    == "  restorable a 4 of 4 channels 0-3\nOK node y working"
   expect shown(edit telescope, "a", "plan") == ["4-7 rank 1 on x", "0-3 rank 2 dropped"]
   expect send(edit telescope, "restore a") == "  restored 0-3\nOK a scanning dishes 0-1 channels 8"
   expect shown(edit telescope, "a", "plan") == ["4-7 rank 1 on x", "0-3 rank 2 on y"]
@@ -525,7 +527,7 @@ test "dropped channels come back when they're asked for, and the scan goes on" {
 
 test "a restore with a count brings back just that many, or is refused" {
   var telescope = after_a_loss()
-  send_all(edit telescope, ["node z 3 9999"])
+  expect send(edit telescope, "node z 3 9999") == "  restorable a 3 of 4 channels 0-2\nOK node z"
   for (line, error) in [
     ("restore a 4", "no-room only 3 of the 4 channels fit"),
     ("restore a 5", "not-dropped the group has dropped 4 of its channels"),
@@ -541,6 +543,7 @@ test "a restore with a count brings back just that many, or is refused" {
   expect send(edit telescope, "restore a", "bo") == "ERR not-yours that group belongs to ann"
   expect send(edit telescope, "restore a 1") == """
       restored 0
+      restorable a 2 of 3 channels 1-2
     OK a scanning dishes 0-1 channels 8 dropped 3
     """
   expect send(edit telescope, "restore a").starts_with("  restored 1-2\n")
@@ -551,7 +554,8 @@ test "a restore with a count brings back just that many, or is refused" {
 
 test "restored channels are spread in proportion to the spare room, under both limits" {
   var telescope = after_a_loss()
-  send_all(edit telescope, ["node z 99 64", "node w 6 9999", "restore a"])
+  expect send(edit telescope, "node z 99 64") == "  restorable a 2 of 4 channels 0-1\nOK node z"
+  send_all(edit telescope, ["node w 6 9999", "restore a"])
   expect shown(edit telescope, "a", "plan")
     == ["4-7 rank 1 on x", "0 rank 2 on z", "1-3 rank 2 on w"]
 }
@@ -572,7 +576,8 @@ test "a restore waits for the proposal, and a later failure treats its channels 
   send_all(edit telescope, ["node z 6 9999"])
   expect send(edit telescope, "fail x") == "  proposal a keep 4 of 8 drop 0-3\nOK node x failed"
   expect send(edit telescope, each("restore a", "restore a 5")).starts_with("ERR degraded")
-  send_all(edit telescope, ["accept a 4"])
+  expect send(edit telescope, "accept a 4")
+    == "  restorable a 2 of 4 channels 0-1\nOK a scanning dishes 0-1 channels 8 dropped 4"
   expect send(edit telescope, "restore a").starts_with("  restored 0-1\n")
   send_all(edit telescope, ["node w 5 9999"])
   expect send(edit telescope, "fail z") == "  proposal a keep 5 of 8 drop 1-3\nOK node z failed"
@@ -600,7 +605,11 @@ fn after_a_loss_beside_ready() -> Telescope {
 
 test "a scan's restore takes from a ready group's proposal, once the spare room is used up" {
   var telescope = after_a_loss_beside_ready()
-  send_all(edit telescope, ["fail v"])
+  expect send(edit telescope, "fail v") == """
+      proposal b keep 4 of 4 drop none
+      restorable a 4 of 4 channels 0-3
+    OK node v failed
+    """
   before = send(edit telescope, "show b")
   expect send(edit telescope, "restore a 2").starts_with("  restored 0-1\n")
   expect send(edit telescope, "show b") == before
@@ -649,4 +658,60 @@ test "a proposal that a restore cuts back moves to room that the scan can't use"
   send_all(edit telescope, ["node z 4 9999", "node w 3 16", "fail v", "restore a"])
   expect shown(edit telescope, "a", "plan") == ["4-7 rank 1 on x", "0-3 rank 2 on z"]
   expect shown(edit telescope, "b", "proposed") == ["0-2 rank 1 on w", "3 rank 1 dropped"]
+}
+
+test "what's restorable follows which groups are scanning" {
+  var telescope = after_a_loss_beside_ready()
+  send_all(edit telescope, ["scan b"])
+  expect send(edit telescope, "fail v").contains("\n  restorable a 2 of 4 channels 0-1\n")
+  expect send(edit telescope, "stop b")
+    == "  proposal b keep 4 of 4 drop none\nOK b ready dishes 2-3 channels 4 degraded"
+  expect send(edit telescope, "show a", "bo").ends_with(
+    "\n  restorable a 4 of 4 channels 0-3\nOK a scanning dishes 0-1 channels 8 dropped 4"
+  )
+  expect send(edit telescope, "stop a")
+    == "  restorable a 2 of 4 channels 0-1\nOK a ready dishes 0-1 channels 8 dropped 4"
+  expect send(edit telescope, "restore a")
+    == "  restored 0-1\nOK a ready dishes 0-1 channels 8 dropped 2"
+  expect offers(telescope) == ["b keep 4 of 4 drop none"]
+  send_all(edit telescope, ["deconfigure a"])
+  expect send(edit telescope, "restore a").starts_with("ERR wrong-stage")
+}
+
+test "two groups are shown the same room, which is held for neither" {
+  var telescope = after(["node x 2 9999", "node y 6 9999"])
+  add_pair(edit telescope, "older", "0-1", "0-3")
+  add_pair(edit telescope, "newer", "2-3", "0-3")
+  send_all(edit telescope, ["configure newer", "configure older", "scan newer", "fail y"])
+  send_all(edit telescope, ["accept newer 1", "accept older 1"])
+  expect send(edit telescope, "node z 2 9999") == """
+      restorable older 2 of 3 channels 1-2
+      restorable newer 2 of 3 channels 1-2
+    OK node z
+    """
+  expect send(edit telescope, "nodes").contains("z working processing 0/2 network 0/9999")
+
+  add_pair(edit telescope, "third", "4-5", "0")
+  expect send(edit telescope, "configure third") == "OK third ready dishes 4-5 channels 1"
+  send_all(edit telescope, ["restore older"])
+  expect shown(edit telescope, "newer", "restorable") == []
+}
+
+test "2,122 channels come back to a recovered node, and no other channel moves" {
+  var telescope = Telescope()
+  for node in 0..8 { send_all(edit telescope, ["node n{node} 5000000 40000000"]) }
+  add_pair(edit telescope, "hi", "0-47", "0-9999:3 10000-19999:1 20000-32767:2")
+  add_pair(edit telescope, "psr", "48-63", "0-4095")
+  send_all(edit telescope, ["average hi 8s", "configure hi", "scan hi"])
+  send_all(edit telescope, ["average psr 100ms", "configure psr", "scan psr"])
+  send_all(edit telescope, ["fail n2", "accept hi 30646"])
+  expect send(edit telescope, "recover n2")
+    == "  restorable hi 2122 of 2122 channels 7878-9999\nOK node n2 working"
+
+  (plan, other) = (shown(edit telescope, "hi", "plan"), send(edit telescope, "show psr"))
+  expect plan.last() == "7878-9999 rank 3 dropped"
+  expect send(edit telescope, "restore hi")
+    == "  restored 7878-9999\nOK hi scanning dishes 0-47 channels 32768"
+  expect shown(edit telescope, "hi", "plan") == plan[..plan.size - 1] + ["7878-9999 rank 3 on n2"]
+  expect send(edit telescope, "show psr") == other
 }

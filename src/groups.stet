@@ -6,6 +6,7 @@ import ./names { Name }
 import ./nodes { Budget, total_room, working_in }
 import ./plans { ChannelCount, Plan, share_in, size_of }
 import ./refusal { Refusal }
+import ./spans { Span }
 
 pub const max_dishes = 256
 
@@ -317,18 +318,23 @@ pub fn Group.give_way(edit self, needs: [Budget], spare: [Budget]) {
 
 // ## Restoring
 
-// How many channels a restore brings back, if the group may add `usable` on each node. With no
-// count, that's as many as fit.
-pub fn Group.count_to_restore(self, asked: RestoreCount?, usable: [Budget]) -> RestoreCount {
+// The channels that a restore brings back, by their positions in the order of ranks. With no count,
+// that's as many as fit. A scan may use all that's in `reach`, and a ready group only what's spare.
+pub fn Group.to_restore(self, asked: RestoreCount?, spare: [Budget], reach: [Budget]) -> Span {
   allocation = @allocation else fail Refusal.wrong_stage("configure the group first")
   if @has_proposal() { fail Refusal.degraded }
   dropped = @dropped_size()
   least = asked else 1
   if dropped < least { fail Refusal.not_dropped(dropped) }
   wanted = if asked is some(count) { Int(count) } else { dropped }
-  fitting = total_room(usable, allocation.each)
+  fitting = total_room(if allocation.is_scanning { reach } else { spare }, allocation.each)
   if fitting < least { fail Refusal.no_room(fitting, wanted) }
-  min(wanted, fitting)
+  first = allocation.plan.size()
+  Span { first, end: first + min(wanted, fitting) }
+}
+
+pub fn Group.restorable(self, spare: [Budget], reach: [Budget]) -> Span? {
+  @to_restore(none, spare, reach) catch _ { return none }
 }
 
 // Adds the best `count` of its dropped channels to its plan, within `room` on each node.

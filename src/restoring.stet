@@ -1,6 +1,13 @@
 // Brings back the channels that a group has dropped, while its scan goes on.
 part of telescope
 
+// For each group, what a restore with no count would return, or none if it would be refused.
+pub fn Telescope.restorable(self) -> List<Span?> {
+  spare = @spare()
+  reach = @reach(spare)
+  @groups.map(group => group.restorable(spare, reach))
+}
+
 // Returns the positions of the channels that came back, in the order of ranks.
 pub fn Telescope.restore(edit self, operator: Str, name: Name, asked: RestoreCount?) -> Span {
   at = @find_own_group(operator, name)
@@ -8,14 +15,12 @@ pub fn Telescope.restore(edit self, operator: Str, name: Name, asked: RestoreCou
   // If an earlier version saved room that was never offered, the proposals get it first.
   @offer_room()
   spare = @spare()
-  usable = if @groups[at].stage() is :scanning { @reach(spare) } else { copy spare }
-  count = @groups[at].count_to_restore(asked, usable)
-  first = @groups[at].planned_size()
-  @restore_at(at, count, spare)
+  positions = @groups[at].to_restore(asked, spare, @reach(spare))
+  @restore_at(at, positions.size(), spare)
 
   // A proposal that was cut back may have given up more than was needed, or fit somewhere else.
   @offer_room()
-  Span { first, end: first + count }
+  positions
 }
 
 // Uses the spare room, and takes whatever more is needed from the groups that aren't scanning.
