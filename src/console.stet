@@ -117,24 +117,33 @@ pub fn answer(telescope: Telescope, query: Query) -> Text {
   }
 }
 
-// The proposals that wait for an operator, by the name of their group.
-pub fn pending_proposals(telescope: Telescope, operator: Str) -> Map<Text, Text> {
-  var pending = Map<Text, Text>()
+// What an operator could accept or restore. Each line is under the name of its group.
+pub data Pending { proposals: Map<Text, Text> = Map(), restorable: Map<Text, Text> = Map() }
+
+pub fn pending_for(telescope: Telescope, operator: Str) -> Pending {
+  var proposals = Map<Text, Text>()
   for group in telescope.groups {
-    if group.owner == operator and proposal_line(group) is some(line) { pending[group.name] = line }
+    if group.owner == operator and proposal_line(group) is some(line) {
+      proposals[group.name] = line
+    }
   }
 
-  pending
+  Pending { proposals, restorable: restorable_lines(telescope, group => group.owner == operator) }
 }
 
-// What to send a session to bring it up to date, given the proposals that it was last told about.
-pub fn notices(told: Map<Text, Text>, pending: Map<Text, Text>) -> Text {
+// What to send a session to bring it up to date, given what it was last told.
+pub fn notices(told: Pending, pending: Pending) -> Text {
+  updates(told.proposals, pending.proposals, name => "settled {name}")
+    + updates(told.restorable, pending.restorable, name => "restorable {name} none")
+}
+
+fn updates(told: Map<Text, Text>, lines: Map<Text, Text>, gone: fn(Str) -> Text) -> Text {
   var text = ""
   for name, _ in told {
-    if not pending.has(name) { text.add("NOTICE settled {name}\n") }
+    if not lines.has(name) { text.add("NOTICE {gone(name)}\n") }
   }
 
-  for name, line in pending {
+  for name, line in lines {
     if told.get(name) != line { text.add("NOTICE {line}\n") }
   }
 

@@ -300,3 +300,103 @@ test "an accept that races a scan's failure either keeps its room, or is refused
     }
   })
 }
+
+// ## Restoring
+
+// Ann's group a scans with 4-7 on x, which is full. It dropped 0-3 when y failed.
+fn start_after_a_loss() {
+  for name in ["ann", "bo"] { sign_in(name, name) }
+  add_pair("ann", "a", "0-1", "0-3:2 4-7:1")
+  for line in ["node x 4 9999", "node y 4 9999", "configure a", "scan a", "fail y", "accept a 4"] {
+    expect not send("ann", line).contains("ERR")
+  }
+}
+
+test "the owner is told when channels could come back, and a restore survives a kill" {
+  with_server(() => {
+    start_after_a_loss()
+    expect send("ann", "recover y") == """
+        restorable a 4 of 4 channels 0-3
+      OK node y working
+      NOTICE restorable a 4 of 4 channels 0-3
+      """
+    expect send("ann", "restore a")
+      == "  restored 0-3\nOK a scanning dishes 0-1 channels 8\nNOTICE restorable a none"
+
+    kill()
+    start([])
+    sign_in("after", "ann")
+    expect send("after", "show a").contains("plan 4-7 rank 1 on x\n  plan 0-3 rank 2 on y\n")
+    expect send("after", "restore a").starts_with("ERR not-dropped")
+  })
+}
+
+test "only the owner's sessions are told when another group changes what's restorable" {
+  with_server(() => {
+    start_after_a_loss()
+    _ = send("ann", "recover y")
+    add_pair("bo", "b", "2-3", "0-2")
+    expect receive("ann") == ""
+    expect send("bo", "configure b") == "OK b ready dishes 2-3 channels 3"
+    expect receive("ann") == "NOTICE restorable a 1 of 4 channels 0\n"
+    expect send("later", "login ann-0123456789abcdef")
+      == "OK hello ann\nNOTICE restorable a 1 of 4 channels 0"
+
+    expect send("bo", "remove b") == "OK b removed"
+    for session in ["ann", "later"] {
+      expect receive(session) == "NOTICE restorable a 4 of 4 channels 0-3\n"
+    }
+
+    expect send("ann", "show a").ends_with("OK a scanning dishes 0-1 channels 8 dropped 4")
+  })
+}
+
+test "a group has no restorable line while it has a proposal" {
+  with_server(() => {
+    start_after_a_loss()
+    _ = send("ann", "node z 6 9999")
+    _ = send("bo", "fail x")
+    expect receive("ann") == "NOTICE proposal a keep 4 of 8 drop 0-3\nNOTICE restorable a none\n"
+    expect send("ann", "accept a 4")
+      .ends_with("\nNOTICE settled a\nNOTICE restorable a 2 of 4 channels 0-1")
+  })
+}
+
+test "the owner is told when the line goes, whatever the reason" {
+  with_server(() => {
+    start_after_a_loss()
+    for line in ["recover y", "stop a"] { _ = send("ann", line) }
+    expect send("ann", each("remove a", "deconfigure a", "configure a", "fail y", "node y 4 31"))
+      .ends_with("\nNOTICE restorable a none")
+  })
+}
+
+// Bo's group b is on v, which is about to fail, and z has room for six.
+fn start_after_a_loss_beside_ready() {
+  start_after_a_loss()
+  add_pair("bo", "b", "2-3", "0-3")
+  for line in ["node v 4 9999", "configure b", "node z 6 9999"] {
+    expect not send("bo", line).contains("ERR")
+  }
+}
+
+test "a proposal's owner is told just when a restore takes from it" {
+  with_server(() => {
+    start_after_a_loss_beside_ready()
+    _ = send("bo", "fail v")
+    expect send("ann", "restore a 2").contains("  restored 0-1\n")
+    expect receive("bo") == ""
+    expect send("ann", "restore a").starts_with("  restored 2-3\n")
+    expect receive("bo") == "NOTICE proposal b keep 2 of 4 drop 2-3\n"
+  })
+}
+
+test "a scan's owner is told of more that's restorable when another scan stops" {
+  with_server(() => {
+    start_after_a_loss_beside_ready()
+    for line in ["scan b", "fail v"] { _ = send("bo", line) }
+    expect receive("ann").ends_with("NOTICE restorable a 2 of 4 channels 0-1\n")
+    _ = send("bo", "stop b")
+    expect receive("ann") == "NOTICE restorable a 4 of 4 channels 0-3\n"
+  })
+}

@@ -29,15 +29,13 @@ pub fn handle_connection(edit connection: listener.Connection, operators: config
 
   // A scan may leave its operator with nothing to type for hours. TCP keepalive drops a dead peer.
   connection.idle_timeout = forever
-  var told = Map<Text, Text>()
+  var told = console.Pending {}
   loop {
-    // A session that falls behind skips to the latest proposals, so it needs no outbox.
-    pending = console.pending_proposals(database.state().telescope, operator)
+    // A session that falls behind skips to the latest lines, so it needs no outbox.
+    pending = console.pending_for(database.state().telescope, operator)
     if pending != told { connection.send(console.notices(told, pending)) }
     told = pending
-    news = database.watch(
-      state => console.pending_proposals(state.telescope, operator) != told
-    ) catch _ {
+    news = database.watch(state => console.pending_for(state.telescope, operator) != told) catch _ {
       fail listener.EndReason.aborted
     }
 
