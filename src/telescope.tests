@@ -6,19 +6,28 @@ import ./protocol
 type Team = a | b | c
 type Host = x | y | z
 type Small = Int where 0 <= it <= 9
-type Verb = configure | deconfigure | scan | stop | propose
+type Verb = configure | deconfigure | scan | stop | propose | restore
 
 type Step =
   | plain(Team, Verb)
   | set_up(Team, first_dish: Small, ranks: [Small; 3], seconds: Small)
   | accept(Team)
+  | restore(Team, count: Small)
   | break_down(Host)
   | recover(Host)
   | resize(Host, processing: Small, network: Small)
 
 data Place { channel: Int, rank: Int, node: Text?, is_lost: Bool }
 data Cost { processing: Int, network: Int }
-data View { text: Text, dishes: List<Int>, cost: Cost, plan: List<Place>, proposed: List<Place> }
+
+data View {
+  text: Text,  // All that `show` says, apart from the next line.
+  restorable: Text?,
+  dishes: List<Int>,
+  cost: Cost,
+  plan: List<Place>,
+  proposed: List<Place>,
+}
 
 fn number(word: Str) -> Int { word.to_int() else panic("not a number: {word}") }
 
@@ -53,12 +62,16 @@ fn word_after(text: Str, label: Str) -> Text {
 }
 
 fn view(edit telescope: Telescope, team: Team) -> View {
-  text = send(edit telescope, "show {team.name}")
+  shown = send(edit telescope, "show {team.name}")
+  text = shown.lines().filter(line => not line.starts_with("  restorable")).join("\n")
+  restorable =
+    shown.lines().first_where(line => line.starts_with("  restorable")).map(line => "{line}")
   dishes = numbers(word_after(text, "dishes"))
   pairs = dishes.sum(one => dishes.count(other => other > one))
   ms = number(word_after(text, "averaging").trim_suffix("ms"))
   cost = Cost { processing: pairs, network: (pairs * 32_000 + ms - 1) / ms }
-  View { text, dishes, cost, plan: places(text, "plan"), proposed: places(text, "proposed") }
+  (plan, proposed) = (places(text, "plan"), places(text, "proposed"))
+  View { text, restorable, dishes, cost, plan, proposed }
 }
 
 fn views(edit telescope: Telescope) -> List<View> {
@@ -73,10 +86,14 @@ fn kept(list: [Place]) -> Int { list.count(place => place.node is not none) }
 
 fn is_scanning(group: View) -> Bool { group.text.contains(" scanning ") }
 
-// How many of one group's channels the working nodes could take, beside all that the others hold.
-// It also checks that no node is over a limit.
 fn room_for(team: Team, all: [View], nodes: Str) -> Int {
-  var total = 0
+  rooms_for(team, all, nodes).values().sum()
+}
+
+// How many of one group's channels each working node could take, beside all that the others hold.
+// It also checks that no node is over a limit.
+fn rooms_for(team: Team, all: [View], nodes: Str) -> Map<Text, Int> {
+  var rooms = Map<Text, Int>()
   for line in nodes.lines() {
     [name, health, "processing", processing, "network", network] =
       line.words().list()[..] else continue
@@ -96,11 +113,11 @@ fn room_for(team: Team, all: [View], nodes: Str) -> Int {
     expect free.processing >= 0 and free.network >= 0
     cost = all[Int(team)].cost
     if health == "working" and cost.processing > 0 {
-      total += own + min(free.processing / cost.processing, free.network / cost.network)
+      rooms[name] = own + min(free.processing / cost.processing, free.network / cost.network)
     }
   }
 
-  total
+  rooms
 }
 
 // The groups, with no proposals for those that aren't scanning, apart from the oldest `spared`.
@@ -122,7 +139,98 @@ fn check_who_lost(failed: Str, before: [View], now: [View], nodes: Str) {
   }
 }
 
-// All that `show` says of a group, apart from its proposal.
+// The group's dropped channels, with the first to come back first.
+fn dropped_channels(group: View) -> List<Int> {
+  group.plan
+    .filter(place => place.node is none)
+    .sorted_by(place => (place.rank, place.channel))
+    .map(place => place.channel)
+}
+
+// How many channels a group with no proposal has room to add.
+fn room_to_add(team: Team, all: [View], nodes: Str) -> Int {
+  group = all[Int(team)]
+  spared = if is_scanning(group) { 0 } else { all.size }
+  room_for(team, withdrawn(all, spared), nodes) - kept(group.plan)
+}
+
+fn check_restorable(team: Team, all: [View], nodes: Str) {
+  group = all[Int(team)]
+  dropped = dropped_channels(group)
+  count = if group.proposed.is_empty() {
+    min(dropped.size, room_to_add(team, all, nodes))
+  } else {
+    0
+  }
+
+  expect (group.restorable is none) == (count == 0)
+  line = group.restorable else return
+  expect line.starts_with("  restorable {team.name} {count} of {dropped.size} channels ")
+  expect numbers(word_after(line, "channels")) == dropped[..count].sorted()
+}
+
+// How a restore's refusal should begin, if it has one.
+fn refusal_of_restore(team: Team, asked: Int?, all: [View], nodes: Str) -> Text? {
+  group = all[Int(team)]
+  if group.plan.is_empty() { return "ERR wrong-stage" }
+  if not group.proposed.is_empty() { return "ERR degraded" }
+  dropped = dropped_channels(group).size
+  if dropped == 0 or dropped < (asked else 0) { return "ERR not-dropped" }
+  room = room_to_add(team, all, nodes)
+  if room == 0 or room < (asked else 0) {
+    return "ERR no-room only {room} of the {asked else dropped} channels fit"
+  }
+
+  none
+}
+
+fn check_restore(team: Team, asked: Int?, reply: Str, before: [View], now: [View], nodes: Str) {
+  if refusal_of_restore(team, asked, before, nodes) is some(refusal) {
+    expect reply.starts_with(refusal)
+    return
+  }
+
+  (was, group) = (before[Int(team)], now[Int(team)])
+  restored = numbers(word_after(reply, "restored"))
+  match asked {
+    some(count) => expect restored == dropped_channels(was)[..count].sorted()
+    none => {
+      expect restored == numbers(word_after(was.restorable else "", "channels"))
+      expect group.restorable is none
+    }
+  }
+
+  expect is_scanning(group) == is_scanning(was) and group.proposed.is_empty()
+  for at, place in group.plan {
+    if restored.has(place.channel) {
+      expect place.node is not none and not place.is_lost
+    } else {
+      expect place == was.plan[at]
+    }
+  }
+
+  // The spare room is shared in proportion, or else all used.
+  spare = room_for(team, before, nodes) - kept(was.plan)
+  for node, room in rooms_for(team, before, nodes) {
+    (added, left) = (on(group.plan, node) - on(was.plan, node), room - on(was.plan, node))
+    if restored.size <= spare {
+      expect (added * spare - restored.size * left).abs() < spare
+    } else {
+      expect added >= left
+    }
+  }
+
+  // A group loses room only if the spare room and the proposals of newer groups weren't enough.
+  for at, other in before {
+    if at != Int(team) and now[at].text != other.text {
+      expect is_scanning(was) and not is_scanning(other) and restored.size > spare
+      expect kept(now[at].proposed) >= kept(other.proposed)
+        or room_for(team, withdrawn(before, at + 1), nodes) < kept(group.plan)
+    }
+  }
+}
+
+// All that `show` says of a group, apart from its proposal and what's restorable.
 fn without_proposal(group: View) -> List<Text> {
   group.text.lines().filter(line => not line.starts_with("  propos")).map(line => "{line}")
 }
@@ -158,6 +266,7 @@ fn lines_for(step: Step, all: [View]) -> List<Text> {
       "scan {team.name}",
     ]
     :accept(team) => ["accept {team.name} {kept(all[Int(team)].proposed)}"]
+    :restore(team, count) => ["restore {team.name} {count + 1}"]
     :break_down(host) => ["fail {host.name}"]
     :recover(host) => ["recover {host.name}"]
     :resize(host, processing, network) => [
@@ -176,13 +285,23 @@ fn run_and_check(edit telescope: Telescope, line: Str) {
   dishes = now.flat_map(group => copy group.dishes)
   expect Set.of(dishes).size == dishes.size
   if verb == "fail" { check_who_lost(subject, before, now, nodes) }
+  if verb == "restore" and Team.from_name(subject) is some(team) {
+    check_restore(team, line.words().get(2).map(word => number(word)), reply, before, now, nodes)
+  }
+
   has_scan_gained = Team.all.any(team => {
-    is_scanning(now[Int(team)]) and kept(now[Int(team)].proposed) > kept(before[Int(team)].proposed)
+    (was, group) = (before[Int(team)], now[Int(team)])
+    is_scanning(group)
+      and (kept(group.proposed) > kept(was.proposed) or kept(group.plan) > kept(was.plan))
   })
 
   for team in Team.all {
     (was, group) = (before[Int(team)], now[Int(team)])
     check_group(group)
+    check_restorable(team, now, nodes)
+    expect kept(group.plan) <= kept(was.plan)
+      or (subject == team.name and verb is "restore" | "configure")
+
     room = room_for(team, now, nodes)
     if verb is "node" | "fail" | "recover" {
       expect group.plan.map(place => place.node) == was.plan.map(place => place.node)
@@ -191,7 +310,7 @@ fn run_and_check(edit telescope: Telescope, line: Str) {
       expect group == was
     } else if subject != team.name {
       expect without_proposal(group) == without_proposal(was)
-      expect group == was
+      expect group.text == was.text
         or kept(group.proposed) > kept(was.proposed)
         or (not is_scanning(group) and has_scan_gained)
     } else if verb is "scan" | "configure" {
@@ -334,6 +453,30 @@ test "the rules hold when a scan fails after the others' proposals have taken th
   }
 }
 
+test "the rules hold when a group restores channels while the others' proposals hold room" (
+  spare: [(Small, Small); 2],
+  restoring: Team,
+  scanning: [Bool; 3],
+  count: Small,
+  steps: List<Step>,
+) {
+  set_time_limit(120s)
+  var telescope = apart([(0, 0), (0, 0)], scanning)
+  loss: List<Step> = [:break_down(Host.all[Int(restoring)]), :accept(restoring)]
+  for step in loss {
+    for line in lines_for(step, views(edit telescope)) { run_and_check(edit telescope, line) }
+  }
+
+  for at, (processing, network) in spare {
+    run_and_check(edit telescope, "node more{at} {2 * processing + 1} {40 * network + 30}")
+  }
+
+  failures = Host.all.map(host => Step.break_down(host))
+  for step in failures + [:restore(restoring, count % 4), :plain(restoring, :restore)] + steps {
+    for line in lines_for(step, views(edit telescope)) { run_and_check(edit telescope, line) }
+  }
+}
+
 // ## Data that an earlier version saved
 
 // Group a scans on x, which has failed, and b is ready on y. Group c is ready to be configured.
@@ -379,4 +522,20 @@ test "room that was saved in a ready group's proposal can't be accepted while a 
 
   expect not send(edit telescope, each("propose a", "propose b", "accept b 2")).starts_with("ERR")
   expect send(edit telescope, "accept a 4") == "OK a scanning dishes 0-1 channels 4"
+}
+
+test "room that was saved without being offered goes to a scan's proposal before a restore" {
+  var telescope = waiting_beside_ready()
+  for line in ["node w 5 9999", "node v 3 9999", "configure c", "scan c", "fail v", "accept c 1"] {
+    expect not send(edit telescope, line).starts_with("ERR")
+  }
+
+  // The scan's proposal is put back to what it was before w was added, and w gains room for one.
+  telescope.nodes[2].is_working = false
+  telescope.apply_at(0, :propose, telescope.spare())
+  telescope.nodes[2] = Node { name: "w", processing: 6, network: 9_999 }
+  expect view(edit telescope, :c).restorable == "  restorable c 3 of 3 channels 1-3"
+  expect send(edit telescope, "restore c 2") == "ERR no-room only 1 of the 2 channels fit"
+  expect send(edit telescope, "restore c").starts_with("  restored 1\n")
+  expect kept(view(edit telescope, :a).proposed) == 4
 }
