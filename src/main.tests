@@ -400,3 +400,54 @@ test "a scan's owner is told of more that's restorable when another scan stops" 
     expect receive("ann") == "NOTICE restorable a 4 of 4 channels 0-3\n"
   })
 }
+
+test "when two groups restore into the same room at once, one gets it" {
+  with_server(() => {
+    start_after_a_loss()
+    add_pair("bo", "b", "2-3", "0-4")
+    for line in ["node v 1 9999", "recover y", "configure b", "fail y", "accept b 1", "recover y"] {
+      expect not send("bo", line).contains("ERR")
+    }
+
+    expect receive("ann").ends_with("NOTICE restorable a 4 of 4 channels 0-3\n")
+    (of_a, of_b) = simulate(
+      only: [],
+      () => tasks.all(() => send("ann", "restore a"), () => send("bo", "restore b")),
+    )
+    expect [of_a, of_b].count(reply => reply.contains("  restored ")) == 1
+    expect [of_a, of_b].count(reply => reply.contains("ERR no-room only 0 of the 4")) == 1
+  })
+}
+
+test "an accept that races a scan's restore either keeps its room, or is refused" {
+  with_server(() => {
+    start_after_a_loss_beside_ready()
+    _ = send("bo", "fail v")
+    (accepted, restored) = simulate(
+      only: [],
+      () => tasks.all(() => send("bo", "accept b 4"), () => send("ann", "restore a")),
+    )
+    if accepted.contains("ERR stale-proposal") {
+      expect restored.contains("  restored 0-3\n")
+    } else {
+      expect accepted.starts_with("OK b ready") and restored.contains("  restored 0-1\n")
+    }
+  })
+}
+
+test "whatever fails, a restore is saved with the room that it takes, and a confirmed one is kept" {
+  with_server(() => {
+    start_after_a_loss_beside_ready()
+    _ = send("bo", "fail v")
+    _ = receive("ann")
+    reply = simulate(() => send("ann", "restore a"))
+
+    // A save may outlast its connection, so both groups are read from one reply.
+    _ = send("reader", "login bo-0123456789abcdef")
+    listed = send("reader", "fail v")
+    was_saved = not listed.contains("  restorable a 4 of 4 channels 0-3\n")
+    expect listed.contains("  proposal b keep {if was_saved { 2 } else { 4 }} of 4")
+    expect was_saved or not reply.contains("OK a scanning")
+    expect not (was_saved and reply.starts_with("ERR not-saved"))
+  })
+}
