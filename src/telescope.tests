@@ -325,7 +325,8 @@ fn run_and_check(edit telescope: Telescope, line: Str) {
     }
 
     if line.starts_with("accept {team.name}") and not was.proposed.is_empty() {
-      expect reply.starts_with("OK") and kept(group.plan) == kept(was.proposed)
+      lead = group.restorable.map(restorable => "{restorable}\n") else ""
+      expect reply.starts_with("{lead}OK") and kept(group.plan) == kept(was.proposed)
     }
   }
 }
