@@ -1,7 +1,8 @@
 #!/usr/bin/env python3
 # Runs the built server at its largest: 256 dishes in 64 groups, each with 256 bands of all 65,536
-# channels, on 256 nodes. Nodes then fail one by one while 100 sessions watch. Last, half of the
-# groups stop scanning, and the scans take the room of their proposals.
+# channels, on 256 nodes. Nodes then fail one by one while 100 sessions watch. Then half of the
+# groups stop scanning, and the scans take the room of their proposals. Last, the groups restore the
+# channels that they dropped.
 import os
 import socket
 import subprocess
@@ -68,7 +69,8 @@ def check_coverage(shown, dropped):
             if words[4] == "dropped":
                 dropped_ranks += [int(words[3])] * len(block)
     assert sorted(channels) == list(range(CHANNELS))
-    assert len(dropped_ranks) == dropped and min(dropped_ranks) == 257 - dropped // 256
+    assert len(dropped_ranks) == dropped
+    assert min(dropped_ranks, default=257) == 257 - dropped // 256
 
 
 def kept(proposals):
@@ -98,6 +100,28 @@ def take_room(session):
     send(session, "configure g2")
 
 
+def restore(session):
+    """One scan restores from the stopped groups' proposals, and the rest from recovered nodes."""
+    dropped, failed = FAILURES * 256, FAILURES + 9
+    watchers = [sign_in() for _ in range(10)]
+    for node in range(FAILURES + 3, failed):  # This leaves no room spare.
+        held = sum(kept(send(session, f"fail n{node}")))
+    [offer] = send(session, f"accept g63 {CHANNELS - dropped}")
+    assert offer[:5] == ["restorable", "g63", str(dropped), "of", str(dropped)]
+    assert send(session, "restore g63") == [["restored", offer[6]]]
+    check_coverage(send(session, "show g63"), 0)
+    assert sum(kept(send(session, f"fail n{FAILURES}"))) == held - CHANNELS
+
+    for node in range(failed):
+        offers = send(session, f"recover n{node}")
+    assert [words[1] for words in offers] == [f"g{group}" for group in range(3, GROUPS - 1)]
+    for words in offers:
+        assert send(session, f"restore {words[1]}") == [["restored", words[6]]]
+    check_coverage(send(session, "show g3"), 0)
+    for watcher in watchers:
+        assert watcher.readline().startswith(b"NOTICE proposal")
+
+
 server = start_server()
 try:
     session = sign_in()
@@ -125,6 +149,7 @@ try:
     session = sign_in()
     assert send(session, "show g63") == before
     take_room(session)
+    restore(session)
     print("slowest:", ", ".join(f"{verb} {took * 1000:.0f} ms" for verb, took in slowest.items()))
 finally:
     server.kill()
