@@ -16,10 +16,12 @@ pub spec fn disturbs_one_at_most(before: Telescope, after: Telescope) -> Bool {
   }
 }
 
-// Whether every group that was scanning is still there, with its plan or the one that was proposed.
+// Whether every group that was scanning is still there, with its plan, the one that was proposed,
+// or one that only adds channels.
 pub spec fn respects_scans(before: Telescope, after: Telescope) -> Bool {
   every was in before.groups {
-    was.stage() is not :scanning or any now in after.groups { now.follows_scan(was) }
+    was.stage() is not :scanning
+      or any now in after.groups { now.follows_scan(was) or now.adds_to(was) }
   }
 }
 

@@ -31,11 +31,20 @@ pub fn run(edit telescope: Telescope, operator: Str, command: Command) -> Text {
   // Nobody is given a group by someone else's command.
   claim every group in telescope.groups { group.owner == operator or is_undisturbed(group, before) }
 
-  // Even its owner can disturb a scan only by stopping it, or by accepting a proposal.
+  // Even its owner can disturb a scan only by stopping it, accepting a proposal or restoring.
   claim every group in before.groups {
     group.stage() is not :scanning
-      or command is :act(_, :stop_scan | :accept(_))
+      or command is :act(_, :stop_scan | :accept(_)) | :restore(_, _)
       or is_undisturbed(group, telescope)
+  }
+
+  // A restore only adds channels. Every other command leaves a scan its plan or its proposal.
+  claim every was in before.groups {
+    if command is :restore(_, _) {
+      any now in telescope.groups { now.observes_as(was) or now.adds_to(was) }
+    } else {
+      was.stage() is not :scanning or any now in telescope.groups { now.follows_scan(was) }
+    }
   }
 
   claim disturbs_one_at_most(before, telescope)

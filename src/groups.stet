@@ -159,6 +159,16 @@ pub spec fn Group.follows_scan(self, was: Group) -> Bool {
   }
 }
 
+// Whether it's `was` with more channels, and every other one where it was.
+pub spec fn Group.adds_to(self, was: Group) -> Bool {
+  before = was.allocation else return false
+  now = @allocation else return false
+  @has_settings_of(was)
+    and now.is_scanning == before.is_scanning
+    and now.plan.extends(before.plan)
+    and size_of(now.plan.runs) > size_of(before.plan.runs)
+}
+
 // Whether `was` is this group, either already scanning, or ready with this plan on working nodes.
 pub spec fn Group.may_scan_after(self, was: Group, working: [Bool]) -> Bool {
   before = was.allocation else return false
@@ -321,13 +331,25 @@ pub fn Group.give_way(edit self, needs: [Budget], spare: [Budget]) {
 // The channels that a restore brings back, by their positions in the order of ranks. With no count,
 // that's as many as fit. A scan may use all that's in `reach`, and a ready group only what's spare.
 pub fn Group.to_restore(self, asked: RestoreCount?, spare: [Budget], reach: [Budget]) -> Span {
+  spec usable = if @stage() is :scanning { reach } else { spare }
+  claim succeeds
+    == (@allocation is some(now)
+      and now.proposal is none
+      and (asked else 1) <= min(@dropped_size(), total_room(usable, now.each)))
+
+  claim if succeeds and @allocation is some(now) {
+    most = min(@dropped_size(), total_room(usable, now.each))
+    result.first == size_of(now.plan.runs)
+      and result.size() == if asked is some(count) { Int(count) } else { most }
+  }
+
   allocation = @allocation else fail Refusal.wrong_stage("configure the group first")
   if @has_proposal() { fail Refusal.degraded }
   dropped = @dropped_size()
   least = asked else 1
   if dropped < least { fail Refusal.not_dropped(dropped) }
   wanted = if asked is some(count) { Int(count) } else { dropped }
-  fitting = total_room(if allocation.is_scanning { reach } else { spare }, allocation.each)
+  fitting = Int(total_room(if allocation.is_scanning { reach } else { spare }, allocation.each))
   if fitting < least { fail Refusal.no_room(fitting, wanted) }
   first = allocation.plan.size()
   Span { first, end: first + min(wanted, fitting) }
@@ -339,6 +361,25 @@ pub fn Group.restorable(self, spare: [Budget], reach: [Budget]) -> Span? {
 
 // Adds the best `count` of its dropped channels to its plan, within `room` on each node.
 pub fn Group.restore(edit self, count: RestoreCount, room: [Budget]) {
+  proved require @allocation is some(was)
+    and was.proposal is none
+    and count <= total_room(room, was.each)
+  claim @adds_to(old self) and not @has_proposal() and @is_within(room.size)
+  claim @planned_size() == old @planned_size() + count
+  claim if (old self).answers_failures(working_in(room)) { @answers_failures(working_in(room)) }
+  claim every node, budget in room {
+    0 <= @processing_on(node) - old @processing_on(node) <= budget.processing
+      and 0 <= @network_on(node) - old @network_on(node) <= budget.network
+  }
+
+  claim if @allocation is some(now) and old @allocation is some(was) {
+    every node, budget in room {
+      added = now.plan.share(node) - was.plan.share(node)
+      added <= budget.room(now.each)
+        and plans.is_proportional(added, count, budget.room(now.each), total_room(room, now.each))
+    }
+  }
+
   edit allocation = @allocation else panic("a group with dropped channels is configured")
   rooms = room.map(budget => budget.room(allocation.each))
   allocation.plan = allocation.plan.extended(count, rooms)

@@ -82,6 +82,13 @@ pub spec fn Plan.carries_on(self, was: Plan, working: [Bool]) -> Bool {
   }
 }
 
+// Whether it has all of the channels that `was` has, each on the same node.
+pub spec fn Plan.extends(self, was: Plan) -> Bool {
+  size_of(@runs) >= size_of(was.runs) and every position in 0..size_of(was.runs) {
+    node_at(@runs, position) == node_at(was.runs, position)
+  }
+}
+
 // Gives each node a share of the channels in proportion to its room.
 pub fn spread(count: ChannelCount, rooms: [Room]) -> Plan {
   require count <= rooms.sum()
@@ -136,14 +143,54 @@ pub spec fn is_proportional(share: Int, count: Int, room: Int, total: Int) -> Bo
 // Gives nodes to the next `count` channels, in proportion to the rooms that are left.
 pub fn Plan.extended(self, count: ChannelCount, rooms: [Room]) -> Plan {
   require @is_within(rooms.size) and @size() + count <= channel_count
+  proved require 0 < count <= rooms.sum()
+  claim result.extends(self) and size_of(result.runs) == size_of(@runs) + count
+  claim result.is_within(rooms.size)
+  claim every run in result.runs {
+    (run.node < rooms.size and rooms[run.node] > 0) or any was in @runs { was.node == run.node }
+  }
 
+  claim every node, room in rooms {
+    added = result.share(node) - @share(node)
+    0 <= added <= room and is_proportional(added, count, room, rooms.sum())
+  }
+
+  more = spread(count, rooms).runs
   var runs = copy @runs
-  for run in spread(count, rooms).runs { append(edit runs, run) }
+  for at, run in more {
+    invariant size_of(runs) == size_of(@runs) + size_of(more[..at])
+    invariant every node: Int {
+      share_in(runs, node) == share_in(@runs, node) + share_in(more[..at], node)
+    }
+
+    invariant every position in 0..size_of(@runs) {
+      node_at(runs, position) == node_at(@runs, position)
+    }
+
+    invariant every each in runs {
+      (each.node < rooms.size and rooms[each.node] > 0)
+        or any was in @runs { was.node == each.node }
+    }
+
+    append(edit runs, run)
+  }
+
   Plan.of_runs(runs, rooms.size)
 }
 
 // Runs on the same node are joined, so that channels that came back one by one are shown together.
 fn append(edit runs: List<Run>, run: Run) {
+  claim size_of(runs) == size_of(old runs) + run.count
+  claim every node: Int {
+    share_in(runs, node) == share_in(old runs, node) + if node == run.node { run.count } else { 0 }
+  }
+
+  claim every position in 0..size_of(old runs) {
+    node_at(runs, position) == node_at(old runs, position)
+  }
+
+  claim every each in runs { each.node == run.node or (old runs).has(each) }
+
   if edit runs.last() is some(last) and last.node == run.node {
     last.count += run.count
   } else {

@@ -190,6 +190,16 @@ fn room_to_take(all: [Group], spare: [Budget], missing: Int, each: ChannelLoad) 
         or each.network > budget.network + tentative_network(all, node)
     }
 
+  // It finds room for them all, unless it takes all that there is.
+  claim total_room(result, each) == missing or every node, budget in spare {
+    more = result[node].room(each) + 1
+    not budget.is_working
+      or more * each.processing > budget.processing + tentative_processing(all, node)
+      or more * each.network > budget.network + tentative_network(all, node)
+  }
+
+  claim every node, need in result { need.is_working == spare[node].is_working }
+
   var reach = copy spare, counts = List.filled(spare.size, Size(0)), left = missing
   fill(spare, each, edit counts, edit left)
   for at, group in reverse all {
@@ -202,6 +212,8 @@ fn room_to_take(all: [Group], spare: [Budget], missing: Int, each: ChannelLoad) 
     invariant every node, count in counts { reach[node].carries(count, each) }
     invariant (any count in counts { count > 0 })
       or (left > 0 and (at == all.size or every budget in reach { not budget.carries(1, each) }))
+    invariant counts.sum() + left == missing
+    invariant left == 0 or every node, count in counts { count == reach[node].room(each) }
 
     reach = List.filled_by(spare.size, node => Budget {
       processing: reach[node].processing + group.tentative_processing_on(node),
@@ -212,11 +224,15 @@ fn room_to_take(all: [Group], spare: [Budget], missing: Int, each: ChannelLoad) 
     fill(reach, each, edit counts, edit left)
   }
 
-  List.filled_by(spare.size, node => Budget {
+  needs = List.filled_by(spare.size, node => Budget {
     processing: counts[node] * each.processing,
     network: counts[node] * each.network,
     is_working: spare[node].is_working,
   })
+
+  prove every node, need in needs { need.room(each) == counts[node] }
+  prove total_room(needs, each) == counts.sum()
+  needs
 }
 
 // Adds channels to each node's count in turn, until it's full or there are none left.
@@ -230,6 +246,9 @@ fn fill(budgets: [Budget], each: ChannelLoad, edit counts: List<Size>, edit left
 
   claim (any count in counts { count > 0 })
     or (left == old left and (left == 0 or every budget in budgets { not budget.carries(1, each) }))
+
+  claim counts.sum() + left == (old counts).sum() + old left
+  claim left == 0 or every node, count in counts { count == budgets[node].room(each) }
 
   for node, budget in budgets {
     more = min(left, budget.room(each) - counts[node])

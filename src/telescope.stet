@@ -288,6 +288,8 @@ pub fn Telescope.act(edit self, operator: Str, name: Name, action: Action) {
         or @groups[i].observes_as(group))
   }
 
+  claim every i, was in old @groups { was.stage() is not :scanning or @groups[i].follows_scan(was) }
+
   // The owner can accept a proposal just when the count is right.
   claim if action is :accept(keeping)
       and (old self).is_settled()
