@@ -329,9 +329,8 @@ pub fn Group.give_way(edit self, needs: [Budget], spare: [Budget]) {
 // ## Restoring
 
 // The channels that a restore brings back, by their positions in the order of ranks. With no count,
-// that's as many as fit. A scan may use all that's in `reach`, and a ready group only what's spare.
-pub fn Group.to_restore(self, asked: RestoreCount?, spare: [Budget], reach: [Budget]) -> Span {
-  spec usable = if @stage() is :scanning { reach } else { spare }
+// that's as many as fit in what the group may add on each node.
+pub fn Group.to_restore(self, asked: RestoreCount?, usable: [Budget]) -> Span {
   claim succeeds
     == (@allocation is some(now)
       and now.proposal is none
@@ -349,14 +348,10 @@ pub fn Group.to_restore(self, asked: RestoreCount?, spare: [Budget], reach: [Bud
   least = asked else 1
   if dropped < least { fail Refusal.not_dropped(dropped) }
   wanted = if asked is some(count) { Int(count) } else { dropped }
-  fitting = Int(total_room(if allocation.is_scanning { reach } else { spare }, allocation.each))
+  fitting = Int(total_room(usable, allocation.each))
   if fitting < least { fail Refusal.no_room(fitting, wanted) }
   first = allocation.plan.size()
   Span { first, end: first + min(wanted, fitting) }
-}
-
-pub fn Group.restorable(self, spare: [Budget], reach: [Budget]) -> Span? {
-  @to_restore(none, spare, reach) catch _ { return none }
 }
 
 // Adds the best `count` of its dropped channels to its plan, within `room` on each node.

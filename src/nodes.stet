@@ -52,11 +52,4 @@ pub fn total_room(budgets: [Budget], each: ChannelLoad) -> i128 {
   budgets.sum(budget => i128(budget.room(each)))
 }
 
-pub proof fn more_room_in_all(less: [Budget], more: [Budget], each: ChannelLoad) {
-  require less.size == more.size
-  claim if every node, budget in less { budget.room(each) <= more[node].room(each) } {
-    total_room(less, each) <= total_room(more, each)
-  }
-}
-
 pub spec fn working_in(budgets: [Budget]) -> [Bool] { budgets.map(budget => budget.is_working) }

@@ -3,9 +3,17 @@ part of telescope
 
 // For each group, what a restore with no count would return, or none if it would be refused.
 pub fn Telescope.restorable(self) -> List<Span?> {
+  claim result.size == @groups.size and every i, group in @groups {
+    match result[i] {
+      some(positions) =>
+        positions.first == planned_in(group) and positions.size() == @restorable_size(group)
+      none => @restorable_size(group) <= 0
+    }
+  }
+
   spare = @spare()
   reach = @reach(spare)
-  @groups.map(group => group.restorable(spare, reach))
+  List.filled_by(@groups.size, at => @to_restore(at, none, spare, reach) catch _ { return none })
 }
 
 // Returns the positions of the channels that came back, in the order of ranks.
@@ -17,45 +25,193 @@ pub fn Telescope.restore(edit self, operator: Str, name: Name, asked: RestoreCou
       or (@groups[i].observes_as(was) and @groups[i].may_replace(was, @working()))
   }
 
+  // The result is the positions that the plan gained, and a count is met exactly.
+  spec named = (old @groups).find_where(group => group.name == name)
+  claim if succeeds and named is some(i) {
+    result.first == planned_in((old @groups)[i])
+      and result.end == planned_in(@groups[i])
+      and (asked is none or asked == result.size())
+  }
+
+  // The owner is refused only for what isn't restorable, and with no count gets all that is.
+  claim if (old self).is_settled() and named is some(i) {
+    most = (old self).restorable_size((old @groups)[i])
+    succeeds == ((old @groups)[i].owner == operator and (asked else 1) <= most)
+      and if succeeds and asked is none { result.size() == most }
+  }
+
+  // A group that isn't scanning takes from nobody.
+  claim if (old self).is_settled()
+      and named is some(i)
+      and (old @groups)[i].stage() is not :scanning {
+    every j, was in old @groups { j == i or identical(@groups[j], was) }
+  }
+
   at = @find_own_group(operator, name)
 
   // If an earlier version saved room that was never offered, the proposals get it first.
   @offer_room()
   spare = @spare()
-  positions = @groups[at].to_restore(asked, spare, @reach(spare))
-  @restore_at(at, positions.size(), spare)
+  positions = @to_restore(at, asked, spare, @reach(spare))
+  room = @room_to_restore(at, positions.size(), spare)
+  @restore_at(at, positions.size(), room)
 
   // A proposal that was cut back may have given up more than was needed, or fit somewhere else.
   @offer_room()
   positions
 }
 
-// Uses the spare room, and takes whatever more is needed from the groups that aren't scanning.
-fn Telescope.restore_at(edit self, at: Size, count: RestoreCount, take spare: List<Budget>) {
-  spec was = (old @groups)[at]
-  proved require @has_spare(spare) and at < @groups.size
-  proved require @groups[at].allocation is some(now)
-    and now.proposal is none
-    and count <= total_room(if now.is_scanning { @reach(spare) } else { spare }, now.each)
-  claim @nodes == old @nodes and @groups.size == old @groups.size
-  claim every i, group in old @groups { i == at or @groups[i].yields_from(group, @working()) }
-  claim @groups[at].adds_to(was) and @groups[at].planned_size() == was.planned_size() + count
-  claim if was.answers_failures(@working()) { @groups[at].answers_failures(@working()) }
-
-  var group = copy @groups[at]
-  allocation = group.allocation else panic("a group with dropped channels is configured")
-  each = allocation.each
-  if count <= total_room(spare, each) {
-    group.restore(count, spare)
-  } else {
-    needs = room_to_take(@groups, spare, count, each)
-    spec reach = @reach(spare)
-    prove total_room(needs, each) == count
-      or every node, budget in reach { budget.room(each) <= needs[node].room(each) }
-    proof nodes.more_room_in_all(reach, needs, each)
-    @free(needs, edit spare)
-    group.restore(count, needs)
+// A scan may use all that's in `reach`, and a ready group only what's spare.
+fn Telescope.to_restore(
+  self,
+  at: Size,
+  asked: RestoreCount?,
+  spare: [Budget],
+  reach: [Budget],
+) -> Span {
+  proved require @has_spare(spare) and @has_reach(reach) and at < @groups.size
+  spec most = @restorable_size(@groups[at])
+  claim succeeds == ((asked else 1) <= most)
+  claim if succeeds {
+    result.first == planned_in(@groups[at])
+      and result.size() == if asked is some(count) { Int(count) } else { most }
   }
 
+  group = @groups[at]
+  usable = if group.stage() is :scanning { reach } else { spare }
+  proof usable_room_is_room(self, group, usable)
+  group.to_restore(asked, usable)
+}
+
+// Returns the room that `count` more channels should go in. That's the spare room if it's enough.
+// If not, it's all of that and just what more is needed, which this frees.
+fn Telescope.room_to_restore(
+  edit self,
+  at: Size,
+  count: RestoreCount,
+  take spare: List<Budget>,
+) -> List<Budget> {
+  proved require @has_spare(spare) and at < @groups.size and count <= @restorable_size(@groups[at])
+  claim @nodes == old @nodes and @groups.size == old @groups.size
+  claim every i, was in old @groups { @groups[i].yields_from(was, @working()) }
+  claim identical(@groups[at], (old @groups)[at])
+  claim @groups[at].stage() is :scanning or identical(self, old self)
+  claim @groups[at].allocation is some(now) and count <= total_room(result, now.each)
+  claim @is_spare(result)
+
+  allocation = @groups[at].allocation else panic("a group with dropped channels is configured")
+  each = allocation.each
+  if count <= total_room(spare, each) { return spare }
+
+  // Only a scan can restore more than is spare.
+  prove allocation.is_scanning by {
+    if not allocation.is_scanning { usable_room_is_room(self, @groups[at], spare) }
+  }
+
+  needs = room_to_take(@groups, spare, count, each)
+  prove total_room(needs, each) == count
+    or every node, need in needs { @room_to_add_on(node, allocation) <= need.room(each) }
+  proof room_adds_up(self, allocation, needs)
+  @free(needs, edit spare)
+  needs
+}
+
+fn Telescope.restore_at(edit self, at: Size, count: RestoreCount, room: [Budget]) {
+  spec was = (old @groups)[at]
+  proved require at < @groups.size and @is_spare(room)
+  proved require @groups[at].allocation is some(now)
+    and now.proposal is none
+    and count <= total_room(room, now.each)
+  claim @nodes == old @nodes and @groups.size == old @groups.size
+  claim every i, group in old @groups { i == at or identical(@groups[i], group) }
+  claim @groups[at].adds_to(was) and planned_in(@groups[at]) == planned_in(was) + count
+  claim if was.answers_failures(@working()) { @groups[at].answers_failures(@working()) }
+
+  // Nothing comes free, so no proposal has anything to gain.
+  claim if (old self).is_settled() { @is_settled() }
+
+  var group = copy @groups[at]
+  group.restore(count, room)
   @groups[at] = group
+  prove every node in 0..@nodes.size {
+    processing_used(@groups, node) >= processing_used(old @groups, node)
+      and network_used(@groups, node) >= network_used(old @groups, node)
+  }
+
+  prove every node in 0..@nodes.size {
+    tentative_processing(@groups, node) == tentative_processing(old @groups, node)
+      and tentative_network(@groups, node) == tentative_network(old @groups, node)
+  }
+}
+
+// ## The terms that the claims use
+
+// Whether no group holds any of this room.
+spec fn Telescope.is_spare(self, room: [Budget]) -> Bool {
+  room.size == @nodes.size and every node, budget in room {
+    budget.processing <= @nodes[node].processing - processing_used(@groups, node)
+      and budget.network <= @nodes[node].network - network_used(@groups, node)
+      and budget.is_working == @nodes[node].is_working
+  }
+}
+
+spec fn planned_in(group: Group) -> Int {
+  allocation = group.allocation else return 0
+  size_of(allocation.plan.runs)
+}
+
+// How many of the group's dropped channels there's room for. While it has a proposal, that's none.
+spec fn Telescope.restorable_size(self, group: Group) -> Int {
+  allocation = group.allocation else return 0
+  if allocation.proposal is not none { return 0 }
+  chosen = group.channels.bands.sum(band => band.channels.size())
+  min(chosen - size_of(allocation.plan.runs), @room_to_add(allocation))
+}
+
+spec fn Telescope.room_to_add(self, allocation: Allocation) -> Int {
+  range_list(0, @nodes.size).sum(at => @room_to_add_on(at, allocation))
+}
+
+// How many more channels a node could carry. A scan may take the room that only the proposals of
+// groups that aren't scanning hold.
+spec fn Telescope.room_to_add_on(self, at: Int, allocation: Allocation) -> Int {
+  node = @nodes.get(at) else return 0
+  if not node.is_working { return 0 }
+  processing = node.processing
+    - processing_used(@groups, at)
+    + if allocation.is_scanning { tentative_processing(@groups, at) } else { 0 }
+  network = node.network
+    - network_used(@groups, at)
+    + if allocation.is_scanning { tentative_network(@groups, at) } else { 0 }
+  min(processing / allocation.each.processing, network / allocation.each.network)
+}
+
+proof fn usable_room_is_room(telescope: Telescope, group: Group, usable: [Budget]) {
+  require if group.stage() is :scanning {
+    telescope.has_reach(usable)
+  } else {
+    telescope.has_spare(usable)
+  }
+
+  claim if group.allocation is some(allocation) {
+    total_room(usable, allocation.each) == telescope.room_to_add(allocation)
+  }
+
+  if group.allocation is some(allocation) {
+    prove every at, budget in usable {
+      budget.room(allocation.each) == telescope.room_to_add_on(at, allocation)
+    }
+  }
+}
+
+proof fn room_adds_up(telescope: Telescope, allocation: Allocation, budgets: [Budget]) {
+  require budgets.size == telescope.nodes.size
+
+  spec is_enough = every at, budget in budgets {
+    telescope.room_to_add_on(at, allocation) <= budget.room(allocation.each)
+  }
+
+  claim if is_enough {
+    telescope.room_to_add(allocation) <= total_room(budgets, allocation.each)
+  }
 }

@@ -144,6 +144,18 @@ fn Telescope.reach(self, spare: [Budget]) -> List<Budget> {
   })
 }
 
+spec fn Telescope.has_reach(self, reach: [Budget]) -> Bool {
+  reach.size == @nodes.size and every node, budget in reach {
+    budget.processing
+        == @nodes[node].processing
+          - processing_used(@groups, node)
+          + tentative_processing(@groups, node)
+      and budget.network
+        == @nodes[node].network - network_used(@groups, node) + tentative_network(@groups, node)
+      and budget.is_working == @nodes[node].is_working
+  }
+}
+
 // ## Taking room for a scan
 
 // Frees room for the channels that the scan at `at` drops, by cutting back the proposals of groups

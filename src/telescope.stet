@@ -5,7 +5,7 @@ import bytes { Bytes }
 import ./changes {
   disturbs_one_at_most, is_undisturbed, respects_scans, scans_only_gain, starts_scans_when_ready,
 }
-import ./groups { Action, DishCount, Group, RestoreCount }
+import ./groups { Action, Allocation, DishCount, Group, RestoreCount }
 import ./load { ChannelLoad }
 import ./names { Name }
 import ./nodes { Budget, Capacity, max_nodes, Node, total_room, working_in }
