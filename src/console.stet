@@ -47,6 +47,17 @@ pub fn run(edit telescope: Telescope, operator: Str, command: Command) -> Text {
     }
   }
 
+  // A dropped channel returns only if its owner restores it, or configures the group again.
+  claim if before.answers_failures() {
+    every now in telescope.groups {
+      now.stage() is :idle
+        or (command is :restore(_, _) | :act(_, :configure)
+          and names(command, now)
+          and now.owner == operator)
+        or any was in before.groups { now.regains_nothing(was) }
+    }
+  }
+
   claim disturbs_one_at_most(before, telescope)
   claim respects_scans(before, telescope) and starts_scans_when_ready(before, telescope)
   claim if succeeds and before.answers_failures() { telescope.answers_failures() }

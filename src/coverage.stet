@@ -81,8 +81,18 @@ pub fn blocks(selection: Selection, plan: Plan) -> List<Block> {
 
 // The channels at these positions in the order of ranks.
 pub fn channels_at(selection: Selection, positions: Span) -> List<Span> {
+  claim every channel: Int {
+    (any span in result { holds(span, channel) }) == is_at(selection.bands, channel, positions)
+  }
+
   var listed = List<Span>(), ahead = 0
-  for band in selection.bands {
+  for at, band in selection.bands {
+    invariant ahead == selection.bands[..at].sum(each => each.channels.size())
+    invariant every channel: Int {
+      (any span in listed { holds(span, channel) })
+        == is_at(selection.bands[..at], channel, positions)
+    }
+
     from = max(positions.first - ahead, 0)
     to = min(positions.end - ahead, band.channels.size())
     if from < to {
@@ -115,12 +125,44 @@ pub proof fn kept_channels_stay(
   }
 }
 
+// Plan.extends and a restore's result are about positions too. No channel moves, and those that are
+// listed as restored are just the ones that were dropped and now have a node.
+pub proof fn restored_channels_are_listed(
+  selection: Selection,
+  was: Plan,
+  now: Plan,
+  positions: Span,
+  channel: Int,
+) {
+  require now.extends(was)
+  require positions.first == size_of(was.runs) and positions.end == size_of(now.runs)
+  claim every before in blocks(selection, was) {
+    every after in blocks(selection, now) {
+      if holds(before.channels, channel) and holds(after.channels, channel) {
+        is_listed = any span in channels_at(selection, positions) { holds(span, channel) }
+        if is_listed {
+          before.node is none and after.node is not none
+        } else {
+          after.node == before.node
+        }
+      }
+    }
+  }
+}
+
 // ## The terms that the claims use
 
 spec fn holds(span: Span, channel: Int) -> Bool { span.first <= channel < span.end }
 
 spec fn is_chosen(bands: [Band], channel: Int) -> Bool {
   any band in bands { holds(band.channels, channel) }
+}
+
+spec fn is_at(bands: [Band], channel: Int, positions: Span) -> Bool {
+  any at, band in bands {
+    ahead = bands[..at].sum(each => each.channels.size())
+    holds(band.channels, channel) and holds(positions, ahead + channel - band.channels.first)
+  }
 }
 
 spec fn times_listed(listed: [Block], channel: Int) -> Int {

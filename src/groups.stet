@@ -169,6 +169,13 @@ pub spec fn Group.adds_to(self, was: Group) -> Bool {
     and size_of(now.plan.runs) > size_of(before.plan.runs)
 }
 
+// Whether it has no plan, or else the settings of `was` and no channel that `was` had dropped.
+pub spec fn Group.regains_nothing(self, was: Group) -> Bool {
+  now = @allocation else return true
+  before = was.allocation else return false
+  @has_settings_of(was) and size_of(now.plan.runs) <= size_of(before.plan.runs)
+}
+
 // Whether `was` is this group, either already scanning, or ready with this plan on working nodes.
 pub spec fn Group.may_scan_after(self, was: Group, working: [Bool]) -> Bool {
   before = was.allocation else return false
@@ -417,6 +424,10 @@ pub fn Group.apply(edit self, action: Action, budgets: [Budget]) {
   claim if old @stage() is :scanning { @follows_scan(old self) }
   claim if action is :stop_scan { @allocation?.plan == old @allocation?.plan }
   claim if @stage() is :scanning { @may_scan_after(old self, working_in(budgets)) }
+
+  claim if action is not :configure and (old self).answers_failures(working_in(budgets)) {
+    @regains_nothing(old self)
+  }
 
   // A scan that's legal starts, and a proposal is accepted by its own count and no other.
   claim if action is :accept(keeping) { succeeds == (old self).offers(keeping) }

@@ -290,6 +290,13 @@ pub fn Telescope.act(edit self, operator: Str, name: Name, action: Action) {
 
   claim every i, was in old @groups { was.stage() is not :scanning or @groups[i].follows_scan(was) }
 
+  claim if (old self).answers_failures() {
+    every i, now in @groups {
+      (action is :configure and now.name == name and now.owner == operator)
+        or now.regains_nothing((old @groups)[i])
+    }
+  }
+
   // The owner can accept a proposal just when the count is right.
   claim if action is :accept(keeping)
       and (old self).is_settled()
@@ -333,6 +340,10 @@ fn Telescope.apply_at(edit self, at: Size, action: Action, spare: [Budget]) {
 
   claim if action is :stop_scan { @groups[at].allocation?.plan == was.allocation?.plan }
   claim if @groups[at].stage() is :scanning { @groups[at].may_scan_after(was, @working()) }
+  claim if action is not :configure and was.answers_failures(@working()) {
+    @groups[at].regains_nothing(was)
+  }
+
   claim if action is :accept(keeping) { succeeds == was.offers(keeping) }
   claim if action is :propose { @leaves_no_room_for(@groups[at]) }
   claim if action is :propose
