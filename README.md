@@ -3,6 +3,7 @@
 A TCP console that takes groups of radio dishes from assignment through configuration to scanning.
 It works out the load from every pair of dishes, and spreads the channels over the compute nodes.
 When a node is reported failed, it proposes which channels to keep, and scans get the room first.
+When there's room for dropped channels again, it says so, and you can restore them mid-scan.
 
 ## Running it
 Give each operator a token of at least 16 random characters. The data is saved in `./data`, or in
@@ -40,12 +41,20 @@ Then connect with any line-based client, such as `nc 127.0.0.1 9000`. You type w
     > accept pulsar 3332
     OK pulsar scanning dishes 0-15 channels 4096 dropped 764
     NOTICE settled pulsar
+    > recover x
+      restorable pulsar 764 of 764 channels 3332-4095
+    OK node x working
+    NOTICE restorable pulsar 764 of 764 channels 3332-4095
+    > restore pulsar
+      restored 3332-4095
+    OK pulsar scanning dishes 0-15 channels 4096
+    NOTICE restorable pulsar none
 
 ## Commands
 The first line has to be `login TOKEN`. A reply is any number of indented lines, and then one that
 begins with `OK`, or with `ERR` and a code. An `ERR` changes nothing, except `ERR unsure`, which
 means that the disk failed while saving. Between replies, a `NOTICE` says that one of your groups
-has a new proposal, or no longer has one.
+has a new proposal or no longer has one, or that what it could restore has changed.
 
 | Command | What it does |
 |-|-|
@@ -57,6 +66,7 @@ has a new proposal, or no longer has one.
 | `scan GROUP`, `stop GROUP` | Starts or ends a scan |
 | `accept GROUP COUNT` | Accepts the proposal, if it still keeps that many channels and no more would fit |
 | `propose GROUP` | Works the proposal out again. You needn't ask for room that comes free |
+| `restore GROUP`, `restore GROUP COUNT` | Brings back as many dropped channels as fit, or exactly that many |
 | `node NODE PROCESSING NETWORK` | Adds a compute node, or changes its limits |
 | `fail NODE`, `recover NODE` | Reports that a node has failed, or works again |
 | `array COUNT` | Sets the number of dishes, which starts at 64 |
@@ -77,7 +87,23 @@ scanning, the newest first. It never takes what a plan or another scan's proposa
 
 Proposals are packed one group at a time, and each takes the nodes where it has the most room. So one
 group may use the only node that suits another, which then drops channels that a different packing
-would keep. Channels that you've agreed to drop come back only when you stop and configure again.
+would keep.
+
+## Restoring dropped channels
+Channels that you've agreed to drop come back only when you restore them, or stop and configure
+again. `restore` works on a scanning or a ready group, and moves no other channel. The best rank
+returns first, and the lowest numbers within a rank. They're spread in proportion to each working
+node's spare room. If that isn't enough, a scan uses it all and takes the rest as its proposal would,
+while a ready group takes from nobody.
+
+It's refused with `wrong-stage` if the group is idle, `degraded` while it has a proposal,
+`not-dropped` if too few channels are dropped, and `no-room` if too few fit.
+
+Whenever `restore GROUP` would succeed, the group has the line `restorable GROUP N of D channels
+CHANNELS`, which lists the N of its D dropped channels that would come back. It's in the replies to
+`show`, the group's own commands, `node`, `fail` and `recover`. The owner gets it as a `NOTICE` on
+signing in and whenever it changes, and `NOTICE restorable GROUP none` when it goes. It holds no
+room, so another group may get there first.
 
 ## What's proved
 Of every change that's saved (src/state.stet, and the claims on `Telescope`):
@@ -88,7 +114,7 @@ Of every change that's saved (src/state.stet, and the claims on `Telescope`):
   no failed node, and moves no channel that it keeps off a working one. This is proved of a new
   server and kept by every change, but isn't checked again when the data is loaded.
 - A scan starts only in a configured group whose channels are all on working nodes. A scanning group
-  keeps its settings, and its plan can only be replaced by its proposal.
+  keeps its settings, and its plan can only be replaced by its proposal, or have channels added.
 - No proposal drops a channel of its plan that a working node has spare room for. A scan's drops none
   that would fit if the groups that aren't scanning held only their plans. Neither rule is about
   channels that were dropped earlier, or says that the groups are packed in the best way. Data from
@@ -98,7 +124,12 @@ Of every command (`console.run`):
 - Apart from its proposal, a group changes only by a command that names it, in its owner's name.
 - Another group's command changes a scan's proposal only to keep more channels. This takes it that
   the loaded data has the proposals described above.
-- A scan's plan and settings stay as they are until its owner stops it or accepts a proposal.
+- A scan's plan and settings stay as they are until its owner stops it, accepts a proposal or
+  restores channels.
+- A restore only adds channels. Every channel in any group's plan stays on its node, and every scan
+  goes on.
+- A dropped channel returns only when its owner restores it or configures the group again. This too
+  takes it that the loaded data has the proposals described above.
 - A proposal is accepted only while both rules about room hold, even in data from an earlier version.
 
 Of every session (src/talk.stet), taking the libraries' word for checking tokens and saving:
@@ -111,6 +142,12 @@ Of the functions that do one job. That a command reaches them with the right val
   dropped while one of a lower rank is kept.
 - A report about a node that exists is recorded, and a ready group on working nodes can start a scan.
 - Once the rules about room hold, the owner can accept a proposal just when they give its count.
+- Once those rules hold, a restore with no count brings back just the channels that are worked out as
+  restorable, which is as many of the dropped ones as there's room for. One with a count brings back
+  that many, and the owner is refused only if fewer are restorable. A ready group's restore changes
+  no other group.
+- The channels that are listed as restored are just those that were dropped and now have a node. Each
+  node's share of them is less than one channel from its proportion of the room that they're put in.
 - Sharing out the room always comes to an end.
 
 A claim says nothing about a command that panics. Indexes and arithmetic that aren't proved safe are
@@ -118,9 +155,11 @@ checked as the server runs, and a command that fails such a check saves nothing.
 
 ## What's only tested
 - The order in which groups get the spare room. That a scan takes from the newest group first, and
-  no more than it needs. That a group that isn't scanning takes from nobody, and that a failure takes
-  no room from another scan's proposal.
-- That the highest numbers are dropped first among channels of the same rank.
+  no more than it needs. That the proposal of a group that isn't scanning takes from nobody, and that
+  a failure takes no room from another scan's proposal.
+- That a restore is spread over the spare room if that's enough, and otherwise uses all of it. Which
+  refusal it gives.
+- That the highest numbers are dropped first among channels of the same rank, and restored last.
 - That the other valid commands are accepted, and do what they say.
 - Which tokens are accepted, reading commands, the text of replies, and notices.
 - That a refused command changes nothing, that confirmed changes survive crashes, power failures and
