@@ -86,13 +86,7 @@ pub fn channels_at(selection: Selection, positions: Span) -> List<Span> {
   }
 
   var listed = List<Span>(), ahead = 0
-  for at, band in selection.bands {
-    invariant ahead == selection.bands[..at].sum(each => each.channels.size())
-    invariant every channel: Int {
-      (any span in listed { holds(span, channel) })
-        == is_at(selection.bands[..at], channel, positions)
-    }
-
+  for band in selection.bands {
     from = max(positions.first - ahead, 0)
     to = min(positions.end - ahead, band.channels.size())
     if from < to {

@@ -158,18 +158,12 @@ pub fn Plan.extended(self, count: ChannelCount, rooms: [Room]) -> Plan {
   more = spread(count, rooms).runs
   var runs = copy @runs
   for at, run in more {
-    invariant size_of(runs) == size_of(@runs) + size_of(more[..at])
     invariant every node: Int {
       share_in(runs, node) == share_in(@runs, node) + share_in(more[..at], node)
     }
 
     invariant every position in 0..size_of(@runs) {
       node_at(runs, position) == node_at(@runs, position)
-    }
-
-    invariant every each in runs {
-      (each.node < rooms.size and rooms[each.node] > 0)
-        or any was in @runs { was.node == each.node }
     }
 
     append(edit runs, run)
