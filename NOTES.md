@@ -1,7 +1,12 @@
 # Notes
 
 ## Open questions about the spec
-None.
+- Should `rank` be able to put a channel that's already dropped above one that's kept? The ticket
+  doesn't mention dropped channels. For now it can, and the channel stays dropped until it's restored,
+  even through a later failure. So rule 4 is read as being about the channels that a failure drops,
+  by the ranks that they have until its proposal is accepted. The other choices were to refuse, which
+  would stop anyone with an earlier loss from ranking spoiled channels last, or to swap the two
+  channels, which would drop one that nobody agreed to lose.
 
 ## What must always hold
 1. Every channel that was accepted goes to exactly one node.
@@ -26,6 +31,9 @@ None.
 14. The channels that I'm shown as restorable are exactly those that `restore GROUP` would bring
     back. After it, none of mine stays dropped that there was room for.
 15. A dropped channel returns only by my own command.
+16. Changing ranks moves no channel to another node, and my scan goes on.
+17. After a change of ranks my group has the same chosen channels, and only those that I named have a
+    new rank.
 
 ## Other rules
 - A channel costs one unit of processing for each pair of different dishes, and 32 bytes of network
@@ -34,12 +42,18 @@ None.
   doesn't end its scan.
 - A configuration that doesn't fit is refused whole. Only a failure reduces coverage.
 - A group needs two dishes, a channel and an averaging time before it can be configured. Its
-  settings can't change again until it's deconfigured.
+  settings, apart from ranks, can't change again until it's deconfigured.
 - Configuring gives each working node a share in proportion to its room, to within one channel.
   Configuring a ready group again places all of its chosen channels afresh, which brings back dropped
   ones. If they don't fit, the old plan stays.
 - Among channels of the same rank, the highest numbers are dropped first.
 - Ranks only count within a group.
+- `rank` drops no channel and brings none back. Dropped channels are restored by their new ranks.
+- `rank` works a waiting proposal out again under the new ranks, in the room that it already holds. It
+  keeps as many channels as before, so the same `accept` then takes the new loss, which the reply and
+  a notice show.
+- `rank` joins all neighboring bands of one rank, even those that it doesn't name. It may name more
+  than 256 bands, if it leaves no more than that. `not-chosen` comes before the refusal for too many.
 - A failure prompts a proposal even if every channel can be moved. The scan goes on meanwhile, but a
   new one can't start.
 - A proposal takes effect only when its owner accepts it. Until then, the failed node's channels are
@@ -77,6 +91,6 @@ None.
 - To free the group of an operator who has left, give that operator's name a new token and sign in
   with it.
 - A proposal's channels may go to other nodes each time that it's worked out. There's a notice only
-  if it keeps a different number of them.
+  if it keeps different channels.
 - A signed-in session never times out between lines. A bad login, a line of over 8,192 bytes or one
   that's left unfinished for a minute ends the session.
