@@ -26,12 +26,17 @@ pub Selection is Bytes
 
 pub fn Selection.empty() -> Selection { Selection {} }
 
-// Puts bands in order of rank. Among equals, the lower channels come first.
 pub fn Selection.of_bands(chosen: [Band]) -> Selection {
   claim if succeeds { is_permutation(result.bands, chosen) }
 
   if chosen.size > max_bands { fail Refusal.bad_value("at most {max_bands} bands") }
-  bands = chosen.sorted_by(band => (band.rank, band.channels.first))
+  Selection { bands: in_order(chosen) }
+}
+
+// Puts bands in order of rank, and fails if two overlap. Among equals, the lower channels come
+// first.
+pub fn in_order(given: [Band]) -> List<Band> {
+  bands = given.sorted_by(band => (band.rank, band.channels.first))
   for j in 0..bands.size {
     for i in 0..j {
       if bands[i].channels.overlaps(bands[j].channels) {
@@ -40,8 +45,47 @@ pub fn Selection.of_bands(chosen: [Band]) -> Selection {
     }
   }
 
-  Selection { bands }
+  bands
 }
 
 // How many channels were chosen.
 pub fn Selection.size(self) -> Size { @bands.sum(band => band.channels.size()) }
+
+// ## Changing ranks
+
+// The same channels, with new ranks for those that `changes` names.
+pub fn Selection.reranked(self, changes: [Band]) -> Selection {
+  var ranks = ranks_by_channel(@bands)
+  for channel, named in ranks_by_channel(changes) {
+    if named is not none {
+      if ranks[channel] is none { fail Refusal.not_chosen(channel) }
+      ranks[channel] = named
+    }
+  }
+
+  Selection.of_bands(bands_of(ranks))
+}
+
+fn ranks_by_channel(bands: [Band]) -> List<Rank?> {
+  var ranks: List<Rank?> = List.filled(channel_count, none)
+  for band in bands {
+    for channel in band.channels.first..band.channels.end { ranks[channel] = band.rank }
+  }
+
+  ranks
+}
+
+// Neighboring channels of the same rank make one band.
+fn bands_of(ranks: [Rank?]) -> List<Band> {
+  var bands = List<Band>()
+  for channel, entry in ranks {
+    rank = entry else continue
+    if edit bands.last() is some(last) and last.channels.end == channel and last.rank == rank {
+      last.channels.end = channel + 1
+    } else {
+      bands.push(Band { channels: Span { first: channel, end: channel + 1 }, rank })
+    }
+  }
+
+  bands
+}

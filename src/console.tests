@@ -715,3 +715,50 @@ test "2,122 channels come back to a recovered node, and no other channel moves" 
   expect shown(edit telescope, "hi", "plan") == plan[..plan.size - 1] + ["7878-9999 rank 3 on n2"]
   expect send(edit telescope, "show psr") == other
 }
+
+// ## Changing ranks
+
+test "a new rank may cover part of a band or several, and neighbors of one rank are joined" {
+  var telescope = after(["create a", "channels a 0-3:2 4-7:3 8-9:3 20-21:4 22:4 65535:9"])
+  expect send(edit telescope, "rank a 2-5 65535:4") == "OK a idle dishes none channels 14"
+  expect shown(edit telescope, "a", "band")
+    == ["2-5 rank 1", "0-1 rank 2", "6-9 rank 3", "20-22 rank 4", "65535 rank 4"]
+}
+
+test "a change of ranks may leave 256 bands, and no more" {
+  var telescope = after(["create c"])
+  expect send(edit telescope, "rank c 0") == "ERR not-chosen channel 0 is not in this group"
+  odd = List.filled_by(127, i => "{2 * i + 1}:2").join(" ")
+  send_all(edit telescope, ["channels c 0-999", "rank c {odd}"])
+  expect shown(edit telescope, "c", "band").size == 255
+  expect send(edit telescope, "rank c 500:2") == "ERR bad-value expected at most 256 bands"
+  expect send(edit telescope, "rank c 500:2 1000").starts_with("ERR not-chosen channel 1000 ")
+  send_all(edit telescope, ["rank c 999:2"])
+  expect shown(edit telescope, "c", "band").size == 256
+  send_all(edit telescope, ["rank c 0-999:7"])
+  expect shown(edit telescope, "c", "band") == ["0-999 rank 7"]
+}
+
+test "a change of ranks may name more bands than it leaves" {
+  var telescope = after(["create c", "channels c 0-999"])
+  send_all(edit telescope, ["rank c " + List.filled_by(300, i => "{i}:2").join(" ")])
+  expect shown(edit telescope, "c", "band") == ["300-999 rank 1", "0-299 rank 2"]
+}
+
+test "new ranks are checked as they're written, then for their group, and then for their channels" {
+  var telescope = after(["create a", "channels a 0-7"])
+  for (line, operator, error) in [
+    ("rank b 9:0", "bo", "bad-value expected a number from 1 to 999"),
+    ("rank b 9 9", "bo", "overlap channel 9 is in two bands"),
+    ("rank b 9", "bo", "no-such-group no group has that name"),
+    ("rank a 9", "bo", "not-yours that group belongs to ann"),
+    ("rank a 20:1 6-9:2", "ann", "not-chosen channel 8 is not in this group"),
+  ] {
+    expect send(edit telescope, line, operator) == "ERR {error}"
+  }
+}
+
+test "help lists rank" {
+  var telescope = Telescope()
+  expect send(edit telescope, "help").contains("\n  rank GROUP BAND... ")
+}

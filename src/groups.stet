@@ -1,6 +1,6 @@
 // One group of dishes, and the rules for changing it.
 import bytes { Bytes }
-import ./channels { channel_count, Selection }
+import ./channels { Band, channel_count, Selection }
 import ./load { AveragingMs, ChannelLoad }
 import ./names { Name }
 import ./nodes { Budget, total_room, working_in }
@@ -19,6 +19,7 @@ pub type Action =
   | claim_dishes(Set<Dish>)
   | release_dishes(Set<Dish>)
   | choose_channels(Selection)
+  | change_ranks(List<Band>)
   | set_averaging(AveragingMs)
   | configure
   | deconfigure
@@ -453,6 +454,10 @@ pub fn Group.apply(edit self, action: Action, budgets: [Budget]) {
     :choose_channels(channels) => {
       @check_idle()
       @channels = channels
+    }
+    :change_ranks(changes) => {
+      @check_idle()
+      @channels = @channels.reranked(changes)
     }
     :set_averaging(averaging) => {
       @check_idle()

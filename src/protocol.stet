@@ -26,6 +26,7 @@ pub const manual: List<(Text, Text)> = [
   ("claim GROUP DISHES", "add dishes, such as 0-15,20"),
   ("release GROUP DISHES", "give dishes back"),
   ("channels GROUP BAND...", "choose channels, such as 0-99:1 100-499:2, where 1 is the top rank"),
+  ("rank GROUP BAND...", "give new ranks to chosen channels, even during a scan"),
   ("average GROUP TIME", "choose the averaging time, such as 8s or 500ms"),
   ("configure GROUP", "put all of the channels on nodes"),
   ("scan GROUP", "start a scan"),
@@ -55,6 +56,7 @@ pub fn parse(line: [u8]) -> Request {
     ["claim", group, dishes] => act(group, :claim_dishes(parse_dishes(dishes)))
     ["release", group, dishes] => act(group, :release_dishes(parse_dishes(dishes)))
     ["channels", group, _, ..] => act(group, :choose_channels(parse_selection(words[2..])))
+    ["rank", group, _, ..] => act(group, :change_ranks(channels.in_order(parse_bands(words[2..]))))
     ["average", group, time] => act(group, :set_averaging(parse_averaging(time)))
     ["configure", group] => act(group, :configure)
     ["scan", group] => act(group, :start_scan)
@@ -117,9 +119,9 @@ fn parse_dishes(word: Str) -> Set<Dish> {
   dishes
 }
 
-fn parse_selection(words: [Str]) -> Selection {
-  Selection.of_bands(words.map(word => parse_band(word)))
-}
+fn parse_selection(words: [Str]) -> Selection { Selection.of_bands(parse_bands(words)) }
+
+fn parse_bands(words: [Str]) -> List<Band> { words.map(word => parse_band(word)) }
 
 fn parse_band(word: Str) -> Band {
   (range, rank) = word.cut(':')

@@ -14,6 +14,7 @@ pub type Refusal =
   | dish_taken(dish: Int, group: Text)
   | dish_not_held(dish: Int)
   | chosen_twice(channel: Int)
+  | not_chosen(channel: Int)
   | incomplete(missing: Text)
   | no_room(fitting: Int, wanted: Int)
   | wrong_stage(advice: Text)
@@ -39,6 +40,7 @@ pub fn Refusal.explanation(self) -> Text {
     :dish_taken(dish, group) => "dish-taken dish {dish} is in group {group}"
     :dish_not_held(dish) => "dish-not-held dish {dish} is not in this group"
     :chosen_twice(channel) => "overlap channel {channel} is in two bands"
+    :not_chosen(channel) => "not-chosen channel {channel} is not in this group"
     :incomplete(missing) => "incomplete the group needs {missing}"
     :no_room(fitting, wanted) => "no-room only {fitting} of the {wanted} channels fit"
     :wrong_stage(advice) => "wrong-stage {advice}"
