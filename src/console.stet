@@ -1,7 +1,7 @@
 // Carries out requests, and words their replies. Nothing here waits or uses a port.
 import ./changes { disturbs_one_at_most, is_undisturbed, respects_scans, starts_scans_when_ready }
 import ./coverage
-import ./groups { Dish, Group }
+import ./groups { Dish, Group, RestoreCount }
 import ./load
 import ./nodes { Node }
 import ./plans { Plan }
@@ -79,9 +79,10 @@ pub fn run(edit telescope: Telescope, operator: Str, command: Command) -> Text {
       reply(choices(telescope, group), summary(group))
     }
     :restore(name, count) => {
+      was = copy telescope.group(name)
       restored = telescope.restore(operator, name, count)
       group = telescope.group(name)
-      line = "restored {channels_text(group, restored)}"
+      line = "restored {first_dropped_text(was, restored)}"
       reply([line] + choices(telescope, group), summary(group))
     }
     :remove(name) => {
@@ -219,9 +220,9 @@ fn restorable_lines(telescope: Telescope, is_wanted: fn(Group) -> Bool) -> Map<T
 
   for at, restorable in telescope.restorable() {
     group = telescope.groups[at]
-    if is_wanted(group) and restorable is some(positions) {
-      counts = "{positions.size()} of {group.dropped_size()}"
-      listed = channels_text(group, positions)
+    if is_wanted(group) and restorable is some(count) {
+      counts = "{count} of {group.dropped_size()}"
+      listed = first_dropped_text(group, count)
       lines[group.name] = "restorable {group.name} {counts} channels {listed}"
     }
   }
@@ -259,8 +260,9 @@ fn plan_lines(label: Str, group: Group, plan: Plan, nodes: [Node]) -> List<Text>
   })
 }
 
-fn channels_text(group: Group, positions: Span) -> Text {
-  spans.describe(coverage.channels_at(group.channels, positions))
+fn first_dropped_text(group: Group, count: RestoreCount) -> Text {
+  allocation = group.allocation else panic("a group with dropped channels is configured")
+  spans.describe(coverage.first_dropped(group.channels, allocation.plan, count))
 }
 
 fn dishes_text(dishes: [Dish]) -> Text {

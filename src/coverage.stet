@@ -1,6 +1,6 @@
 // Says where each chosen channel goes under a plan. Whatever an operator is shown comes from here.
 import ./channels { Band, Rank, Selection }
-import ./plans { node_at, Plan, share_in, size_of }
+import ./plans { ChannelCount, end_of, node_at, Plan, share_in, size_of }
 import ./spans { Span }
 
 // Neighboring channels of one rank, and their node. They're dropped if it's none.
@@ -9,6 +9,8 @@ pub data Block { channels: Span, rank: Rank, node: Size? }
 // Returns the blocks in order of rank.
 pub fn blocks(selection: Selection, plan: Plan) -> List<Block> {
   spec bands = selection.bands
+  spec chosen = bands.sum(band => band.channels.size())
+  spec skips_none = end_of(plan.runs) == size_of(plan.runs)
 
   // **One node each.** A chosen channel is listed exactly once, under its own rank. No other is.
   claim every channel: Int {
@@ -17,12 +19,16 @@ pub fn blocks(selection: Selection, plan: Plan) -> List<Block> {
 
   claim every block in result { has_its_rank(block, bands) }
 
-  // **Lowest first.** No channel is dropped while one of a lower rank is kept.
-  claim drops_lowest(result)
+  // **Lowest first.** No channel is dropped while one of a lower rank is kept, unless the plan
+  // skips some because ranks have changed since they were dropped.
+  claim if skips_none { drops_lowest(result) }
 
-  // No node is sent more than its share, and only the channels past the plan's end are dropped.
+  // No node is sent more than its share, and only the channels that the plan leaves out are
+  // dropped.
   claim every node: Int { sent_to(result, node) <= share_in(plan.runs, node) }
-  claim accepted(result) == min(size_of(plan.runs), bands.sum(band => band.channels.size()))
+  claim if skips_none or end_of(plan.runs) <= chosen {
+    accepted(result) == min(size_of(plan.runs), chosen)
+  }
 
   // Each channel goes to the node that the plan has for its position in the order of ranks.
   claim every block in result { follows_plan(block, bands, plan) }
@@ -59,10 +65,15 @@ pub fn blocks(selection: Selection, plan: Plan) -> List<Block> {
     var count = band.channels.end - first, node: Size? = none
     if runs.get(run_at) is some(run) {
       proof plans.run_covers(runs, run_at)
-      node = run.node
-      count = min(count, run.count - run_used)
+      if run_used < run.skipped {
+        count = min(count, run.skipped - run_used)
+      } else {
+        node = run.node
+        count = min(count, run.skipped + run.count - run_used)
+      }
+
       run_used += count
-      if run_used == run.count {
+      if run_used == run.skipped + run.count {
         run_at += 1
         run_used = 0
       }
@@ -79,8 +90,13 @@ pub fn blocks(selection: Selection, plan: Plan) -> List<Block> {
   listed
 }
 
+// The channels that a restore of `count` brings back.
+pub fn first_dropped(selection: Selection, plan: Plan, count: ChannelCount) -> List<Span> {
+  plan.first_dropped(count).flat_map(positions => channels_at(selection, positions))
+}
+
 // The channels at these positions in the order of ranks.
-pub fn channels_at(selection: Selection, positions: Span) -> List<Span> {
+fn channels_at(selection: Selection, positions: Span) -> List<Span> {
   claim every channel: Int {
     (any span in result { holds(span, channel) }) == is_at(selection.bands, channel, positions)
   }
@@ -119,21 +135,21 @@ pub proof fn kept_channels_stay(
   }
 }
 
-// Plan.extends and a restore's result are about positions too. No channel moves, and those that are
-// listed as restored are just the ones that were dropped and now have a node.
+// Plan.extends is about positions too. No channel moves, and those that are listed as restored are
+// just the ones that were dropped and now have a node.
 pub proof fn restored_channels_are_listed(
   selection: Selection,
   was: Plan,
   now: Plan,
-  positions: Span,
+  count: ChannelCount,
   channel: Int,
 ) {
   require now.extends(was)
-  require positions.first == size_of(was.runs) and positions.end == size_of(now.runs)
+  require size_of(now.runs) == size_of(was.runs) + count
   claim every before in blocks(selection, was) {
     every after in blocks(selection, now) {
       if holds(before.channels, channel) and holds(after.channels, channel) {
-        is_listed = any span in channels_at(selection, positions) { holds(span, channel) }
+        is_listed = any span in first_dropped(selection, was, count) { holds(span, channel) }
         if is_listed {
           before.node is none and after.node is not none
         } else {

@@ -6,7 +6,6 @@ import ./names { Name }
 import ./nodes { Budget, total_room, working_in }
 import ./plans { ChannelCount, Plan, share_in, size_of }
 import ./refusal { Refusal }
-import ./spans { Span }
 
 pub const max_dishes = 256
 
@@ -336,9 +335,9 @@ pub fn Group.give_way(edit self, needs: [Budget], spare: [Budget]) {
 
 // ## Restoring
 
-// The channels that a restore brings back, by their positions in the order of ranks. With no count,
-// that's as many as fit in what the group may add on each node.
-pub fn Group.to_restore(self, asked: RestoreCount?, usable: [Budget]) -> Span {
+// How many channels a restore brings back. With no count, that's as many as fit in what the group
+// may add on each node.
+pub fn Group.to_restore(self, asked: RestoreCount?, usable: [Budget]) -> RestoreCount {
   claim succeeds
     == (@allocation is some(now)
       and now.proposal is none
@@ -346,8 +345,7 @@ pub fn Group.to_restore(self, asked: RestoreCount?, usable: [Budget]) -> Span {
 
   claim if succeeds and @allocation is some(now) {
     most = min(@dropped_size(), total_room(usable, now.each))
-    result.first == size_of(now.plan.runs)
-      and result.size() == if asked is some(count) { Int(count) } else { most }
+    result == if asked is some(count) { Int(count) } else { most }
   }
 
   allocation = @allocation else fail Refusal.wrong_stage("configure the group first")
@@ -358,8 +356,7 @@ pub fn Group.to_restore(self, asked: RestoreCount?, usable: [Budget]) -> Span {
   wanted = if asked is some(count) { Int(count) } else { dropped }
   fitting = Int(total_room(usable, allocation.each))
   if fitting < least { fail Refusal.no_room(fitting, wanted) }
-  first = allocation.plan.size()
-  Span { first, end: first + min(wanted, fitting) }
+  min(wanted, fitting)
 }
 
 // Adds the best `count` of its dropped channels to its plan, within `room` on each node.

@@ -1,17 +1,19 @@
 // Divides a group's channels among the nodes.
 //
 // A plan only counts channels. It deals them out in the order of their ranks, so its first run is
-// the channels that matter most, and those past its end are dropped.
+// the channels that matter most, and those past its end are dropped. So are those that a run skips,
+// which only happens once ranks have changed after a loss.
 //
 // `rooms` is how many of the group's channels each node can take, by the node's position.
 import bytes { Bytes }
 import ./channels { channel_count }
 import ./nodes { Room }
+import ./spans { Span }
 
 pub type ChannelCount = Int where 0 <= it <= channel_count
 
-// The next `count` channels go to `node`.
-pub data Run { node: Size, count: Int where 1 <= it <= channel_count }
+// The next `skipped` channels are dropped, and the `count` after those go to `node`.
+pub data Run { node: Size, count: Int where 1 <= it <= channel_count, skipped: ChannelCount = 0 }
 
 pub type Plan {
   pub readonly runs: List<Run>,
@@ -51,20 +53,34 @@ pub fn Plan.is_within(self, node_count: Size) -> Bool { @shares.size <= node_cou
 
 pub spec fn size_of(runs: [Run]) -> Int { runs.sum(run => run.count) }
 
+// The position that follows the last channel that has a node.
+pub spec fn end_of(runs: [Run]) -> Int { runs.sum(run => run.skipped + run.count) }
+
 pub spec fn share_in(runs: [Run], node: Int) -> Int {
   runs.sum(run => if run.node == node { run.count } else { 0 })
 }
 
 // The node of the channel at this position in the order of ranks, or none if it's dropped.
 pub spec fn node_at(runs: [Run], position: Int) -> Size? {
-  claim (result is not none) == (0 <= position < size_of(runs))
+  claim if result is not none { 0 <= position < end_of(runs) }
+  claim if end_of(runs) == size_of(runs) and 0 <= position < size_of(runs) { result is not none }
   claim if result is some(node) {
     any run in runs { run.node == node }
   }
 
   last = try runs.last()
   earlier = runs[..runs.size - 1]
-  if 0 <= position - size_of(earlier) < last.count { last.node } else { node_at(earlier, position) }
+  first = end_of(earlier) + last.skipped
+  if 0 <= position - first < last.count { last.node } else { node_at(earlier, position) }
+}
+
+// Whether the channel at this position is one of the first `count` that are dropped.
+pub spec fn is_next_back(runs: [Run], count: Int, position: Int) -> Bool {
+  claim if result { position >= 0 and node_at(runs, position) is none }
+
+  if position >= end_of(runs) { return position - size_of(runs) < count }
+  last = runs.last() else return false
+  position < end_of(runs) - last.count and is_next_back(runs[..runs.size - 1], count, position)
 }
 
 // Whether all of its channels are on nodes that work.
@@ -72,27 +88,34 @@ pub spec fn Plan.is_intact(self, working: [Bool]) -> Bool {
   every run in @runs { run.node < working.size and working[run.node] }
 }
 
-// Whether it keeps only channels that `was` has, and leaves in place those that are on working
-// nodes.
+// Whether it keeps just the first of the channels that `was` has, and leaves in place those that
+// are on working nodes.
 pub spec fn Plan.carries_on(self, was: Plan, working: [Bool]) -> Bool {
-  size_of(@runs) <= size_of(was.runs) and every position in 0..size_of(@runs) {
-    if node_at(was.runs, position) is some(node) and node < working.size and working[node] {
-      node_at(@runs, position) == node
+  size_of(@runs) <= size_of(was.runs) and every position in 0..end_of(@runs) {
+    match node_at(was.runs, position) {
+      some(node) if node < working.size and working[node] => node_at(@runs, position) == node
+      some(_) => node_at(@runs, position) is not none
+      none => node_at(@runs, position) is none
     }
   }
 }
 
-// Whether it has all of the channels that `was` has, each on the same node.
+// Whether it gives nodes to the first of the channels that `was` dropped, and changes no other.
 pub spec fn Plan.extends(self, was: Plan) -> Bool {
-  size_of(@runs) >= size_of(was.runs) and every position in 0..size_of(was.runs) {
-    node_at(@runs, position) == node_at(was.runs, position)
+  added = size_of(@runs) - size_of(was.runs)
+  added >= 0 and every position: Int {
+    if is_next_back(was.runs, added, position) {
+      node_at(@runs, position) is not none
+    } else {
+      node_at(@runs, position) == node_at(was.runs, position)
+    }
   }
 }
 
 // Gives each node a share of the channels in proportion to its room.
 pub fn spread(count: ChannelCount, rooms: [Room]) -> Plan {
   require count <= rooms.sum()
-  claim size_of(result.runs) == count
+  claim size_of(result.runs) == count and end_of(result.runs) == count
   claim every run in result.runs { run.node < rooms.size and rooms[run.node] > 0 }
   claim every node, room in rooms { result.share(node) <= room }
   claim result.is_within(rooms.size)
@@ -140,7 +163,21 @@ pub spec fn is_proportional(share: Int, count: Int, room: Int, total: Int) -> Bo
   (share - 1) * total < count * room < (share + 1) * total
 }
 
-// Gives nodes to the next `count` channels, in proportion to the rooms that are left.
+// The positions of the first `count` channels that are dropped.
+pub fn Plan.first_dropped(self, count: ChannelCount) -> List<Span> {
+  var spans = List<Span>(), first = 0, left: Int = count
+  for run in @runs {
+    taken = min(run.skipped, left)
+    if taken > 0 { spans.push(Span { first, end: first + taken }) }
+    left -= taken
+    first += run.skipped + run.count
+  }
+
+  if left > 0 { spans.push(Span { first, end: first + left }) }
+  spans
+}
+
+// Gives nodes to the first `count` dropped channels, in proportion to the rooms that are left.
 pub fn Plan.extended(self, count: ChannelCount, rooms: [Room]) -> Plan {
   require @is_within(rooms.size) and @size() + count <= channel_count
   proved require 0 < count <= rooms.sum()
@@ -155,37 +192,49 @@ pub fn Plan.extended(self, count: ChannelCount, rooms: [Room]) -> Plan {
     0 <= added <= room and is_proportional(added, count, room, rooms.sum())
   }
 
-  more = spread(count, rooms).runs
-  var runs = copy @runs
-  for at, run in more {
-    invariant every node: Int {
-      share_in(runs, node) == share_in(@runs, node) + share_in(more[..at], node)
+  var owed = spread(count, rooms).shares, runs = List<Run>(), left: Int = count
+  for run in @runs {
+    filled = min(run.skipped, left)
+    deal(filled, edit runs, edit owed)
+    left -= filled
+    if filled > 0 {
+      append(edit runs, Run { ..run, skipped: run.skipped - filled })
+    } else {
+      runs.push(run)
     }
-
-    invariant every position in 0..size_of(@runs) {
-      node_at(runs, position) == node_at(@runs, position)
-    }
-
-    append(edit runs, run)
   }
 
+  deal(left, edit runs, edit owed)
   Plan.of_runs(runs, rooms.size)
+}
+
+// Adds runs for `count` channels, giving each node in turn what it's owed.
+fn deal(count: ChannelCount, edit runs: List<Run>, edit owed: List<ChannelCount>) {
+  var left: Int = count
+  while left > 0 {
+    node = owed.find_where(share => share > 0) else panic("each restored channel has a node")
+    dealt = min(left, owed[node])
+    append(edit runs, Run { node, count: dealt })
+    owed[node] -= dealt
+    left -= dealt
+  }
 }
 
 // Runs on the same node are joined, so that channels that came back one by one are shown together.
 fn append(edit runs: List<Run>, run: Run) {
   claim size_of(runs) == size_of(old runs) + run.count
+  claim end_of(runs) == end_of(old runs) + run.skipped + run.count
   claim every node: Int {
     share_in(runs, node) == share_in(old runs, node) + if node == run.node { run.count } else { 0 }
   }
 
-  claim every position in 0..size_of(old runs) {
-    node_at(runs, position) == node_at(old runs, position)
+  claim every position: Int {
+    node_at(runs, position) == node_at(old runs + [run], position)
   }
 
   claim every each in runs { each.node == run.node or (old runs).has(each) }
 
-  if edit runs.last() is some(last) and last.node == run.node {
+  if edit runs.last() is some(last) and last.node == run.node and run.skipped == 0 {
     last.count += run.count
   } else {
     runs.push(run)
@@ -195,7 +244,7 @@ fn append(edit runs: List<Run>, run: Run) {
 // ## After a failure
 
 // What's kept of a run: the channels that stay on its node, and then those that need another.
-data Remnant { node: Size, staying: ChannelCount, moving: ChannelCount }
+data Remnant { node: Size, skipped: ChannelCount, staying: ChannelCount, moving: ChannelCount }
 
 // Keeps as many channels as the rooms can take. A channel only moves if its node has no room for
 // it, so a scan carries on undisturbed on the nodes that still work.
@@ -205,9 +254,11 @@ pub fn Plan.repaired(self, rooms: [Room]) -> Plan {
   claim every run in result.runs { run.node < rooms.size and rooms[run.node] > 0 }
   claim every node, room in rooms { result.share(node) <= room }
   claim result.is_within(rooms.size)
-  claim every position in 0..size_of(result.runs) {
-    if node_at(@runs, position) is some(node) and has_room(@runs, node, rooms) {
-      node_at(result.runs, position) == node
+  claim every position in 0..end_of(result.runs) {
+    match node_at(@runs, position) {
+      some(node) if has_room(@runs, node, rooms) => node_at(result.runs, position) == node
+      some(_) => node_at(result.runs, position) is not none
+      none => node_at(result.runs, position) is none
     }
   }
 
@@ -232,7 +283,8 @@ pub fn Plan.repaired(self, rooms: [Room]) -> Plan {
 
     count = min(run.count, left)
     staying = min(count, free[run.node])
-    remnants.push(Remnant { node: run.node, staying, moving: count - staying })
+    skipped = if count > 0 { run.skipped } else { 0 }
+    remnants.push(Remnant { node: run.node, skipped, staying, moving: count - staying })
     free[run.node] -= staying
     left -= count
   }
@@ -251,17 +303,19 @@ pub fn Plan.repaired(self, rooms: [Room]) -> Plan {
     }
 
     if remnant.staying > 0 {
-      runs.push(Run { node: remnant.node, count: remnant.staying })
+      runs.push(Run { node: remnant.node, count: remnant.staying, skipped: remnant.skipped })
     }
 
-    move(remnant.moving, edit runs, edit free)
+    skipped = if remnant.staying > 0 { 0 } else { remnant.skipped }
+    move(skipped, remnant.moving, edit runs, edit free)
   }
 
   Plan.of_runs(runs, rooms.size)
 }
 
-// Adds runs for `count` channels. The node with the most room goes first, so there are few runs.
-fn move(count: ChannelCount, edit runs: List<Run>, edit free: List<Room>) {
+// Adds runs for the `count` channels that follow `skipped` dropped ones. The node with the most
+// room goes first, so there are few runs.
+fn move(skipped: ChannelCount, count: ChannelCount, edit runs: List<Run>, edit free: List<Room>) {
   claim size_of(runs) == size_of(old runs) + count
   claim free.size == old free.size
   claim every node in 0..free.size {
@@ -279,7 +333,7 @@ fn move(count: ChannelCount, edit runs: List<Run>, edit free: List<Room>) {
 
     node = free.find_max_by(room => room) else panic("a plan keeps only the channels that fit")
     moved = min(left, free[node])
-    runs.push(Run { node, count: moved })
+    runs.push(Run { node, count: moved, skipped: if left == count { skipped } else { 0 } })
     free[node] -= moved
     left -= moved
   }
@@ -307,8 +361,13 @@ spec fn origin_at(remnants: [Remnant], position: Int) -> Size? {
 pub proof fn run_covers(runs: [Run], at: Int) {
   require 0 <= at < runs.size
   claim every position: Int {
-    if 0 <= position - size_of(runs[..at]) < runs[at].count {
-      node_at(runs, position) == runs[at].node
+    offset = position - end_of(runs[..at]) - runs[at].skipped
+    if -runs[at].skipped <= offset < runs[at].count {
+      if offset < 0 {
+        node_at(runs, position) is none
+      } else {
+        node_at(runs, position) == runs[at].node
+      }
     }
   }
 

@@ -51,3 +51,41 @@ test "a repair keeps all that fits, and moves nothing off a node that still has 
     }
   }
 }
+
+// ## Plans that skip channels
+
+// Each character is a channel's node, or a dot if it's dropped.
+fn plan_of(picture: Str) -> Plan {
+  var runs = List<Run>(), skipped = 0
+  for byte in picture.bytes {
+    if byte == '.' {
+      skipped += 1
+    } else {
+      append(edit runs, Run { node: Int(byte - '0'), count: 1, skipped })
+      skipped = 0
+    }
+  }
+
+  Plan.of_runs(runs, 3)
+}
+
+fn Plan.picture(self) -> Text {
+  @runs.map(run => ".".repeat(run.skipped) + "{run.node}".repeat(run.count)).join("")
+}
+
+test "a repair leaves out what the plan skips, and drops from the end of the rest" {
+  plan = plan_of(".00..11.0")
+  expect plan.repaired([0, 3, 3]).picture() == ".22..11.1"
+  expect plan.repaired([0, 2, 1]).picture() == ".12..1"
+  expect plan.repaired([3, 0, 0]).picture() == ".00..0"
+  expect plan.repaired([1, 0, 1]).picture() == ".02"
+  expect plan.repaired([0, 0, 0]).picture() == ""
+}
+
+test "the channels that a plan skips come back first, in order" {
+  plan = plan_of(".00..11")
+  expect plan.first_dropped(2).map(span => span.text()) == ["0", "3"]
+  expect plan.extended(2, [0, 0, 9]).picture() == "2002.11"
+  expect plan.first_dropped(5).map(span => span.text()) == ["0", "3-4", "7-8"]
+  expect plan.extended(5, [2, 2, 1]).pairs() == [(0, 4), (1, 4), (2, 1)]
+}

@@ -2,11 +2,10 @@
 part of telescope
 
 // For each group, what a restore with no count would return, or none if it would be refused.
-pub fn Telescope.restorable(self) -> List<Span?> {
+pub fn Telescope.restorable(self) -> List<RestoreCount?> {
   claim result.size == @groups.size and every i, group in @groups {
     match result[i] {
-      some(positions) =>
-        positions.first == planned_in(group) and positions.size() == @restorable_size(group)
+      some(count) => count == @restorable_size(group)
       none => @restorable_size(group) <= 0
     }
   }
@@ -16,8 +15,13 @@ pub fn Telescope.restorable(self) -> List<Span?> {
   List.filled_by(@groups.size, at => @to_restore(at, none, spare, reach) catch _ { return none })
 }
 
-// Returns the positions of the channels that came back, in the order of ranks.
-pub fn Telescope.restore(edit self, operator: Str, name: Name, asked: RestoreCount?) -> Span {
+// Returns how many channels came back.
+pub fn Telescope.restore(
+  edit self,
+  operator: Str,
+  name: Name,
+  asked: RestoreCount?,
+) -> RestoreCount {
   // **Isolation.** Only the named group's plan changes, only for its owner, and only by growing.
   claim @nodes == old @nodes and @groups.size == old @groups.size
   claim every i, was in old @groups {
@@ -25,19 +29,18 @@ pub fn Telescope.restore(edit self, operator: Str, name: Name, asked: RestoreCou
       or (@groups[i].observes_as(was) and @groups[i].may_replace(was, @working()))
   }
 
-  // The result is the positions that the plan gained, and a count is met exactly.
+  // The result is what the plan gained, and a count is met exactly.
   spec named = (old @groups).find_where(group => group.name == name)
   claim if succeeds and named is some(i) {
-    result.first == planned_in((old @groups)[i])
-      and result.end == planned_in(@groups[i])
-      and (asked is none or asked == result.size())
+    planned_in(@groups[i]) == planned_in((old @groups)[i]) + result
+      and (asked is none or asked == result)
   }
 
   // The owner is refused only for what isn't restorable, and with no count gets all that is.
   claim if (old self).is_settled() and named is some(i) {
     most = (old self).restorable_size((old @groups)[i])
     succeeds == ((old @groups)[i].owner == operator and (asked else 1) <= most)
-      and if succeeds and asked is none { result.size() == most }
+      and if succeeds and asked is none { result == most }
   }
 
   // A group that isn't scanning takes from nobody.
@@ -52,13 +55,13 @@ pub fn Telescope.restore(edit self, operator: Str, name: Name, asked: RestoreCou
   // If an earlier version saved room that was never offered, the proposals get it first.
   @offer_room()
   spare = @spare()
-  positions = @to_restore(at, asked, spare, @reach(spare))
-  room = @room_to_restore(at, positions.size(), spare)
-  @restore_at(at, positions.size(), room)
+  count = @to_restore(at, asked, spare, @reach(spare))
+  room = @room_to_restore(at, count, spare)
+  @restore_at(at, count, room)
 
   // A proposal that was cut back may have given up more than was needed, or fit somewhere else.
   @offer_room()
-  positions
+  count
 }
 
 // A scan may use all that's in `reach`, and a ready group only what's spare.
@@ -68,13 +71,12 @@ fn Telescope.to_restore(
   asked: RestoreCount?,
   spare: [Budget],
   reach: [Budget],
-) -> Span {
+) -> RestoreCount {
   proved require @has_spare(spare) and @has_reach(reach) and at < @groups.size
   spec most = @restorable_size(@groups[at])
   claim succeeds == ((asked else 1) <= most)
   claim if succeeds {
-    result.first == planned_in(@groups[at])
-      and result.size() == if asked is some(count) { Int(count) } else { most }
+    result == if asked is some(count) { Int(count) } else { most }
   }
 
   group = @groups[at]

@@ -11,7 +11,6 @@ import ./names { Name }
 import ./nodes { Budget, Capacity, max_nodes, Node, total_room, working_in }
 import ./plans { share_in, size_of }
 import ./refusal { Refusal }
-import ./spans { Span }
 
 const max_groups = 64
 
