@@ -51,6 +51,16 @@ pub fn in_order(given: [Band]) -> List<Band> {
 // How many channels were chosen.
 pub fn Selection.size(self) -> Size { @bands.sum(band => band.channels.size()) }
 
+// Every chosen channel, in the order that a plan deals them out.
+pub fn Selection.channels(self) -> List<Size> {
+  var listed = List<Size>()
+  for band in @bands {
+    for channel in band.channels.first..band.channels.end { listed.push(channel) }
+  }
+
+  listed
+}
+
 // ## Changing ranks
 
 // The same channels, with new ranks for those that `changes` names.

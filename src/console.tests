@@ -762,3 +762,150 @@ test "help lists rank" {
   var telescope = Telescope()
   expect send(edit telescope, "help").contains("\n  rank GROUP BAND... ")
 }
+
+// Group a scans with 4-7 on x and 0-3 on y, which are both full.
+fn scanning_on_two_nodes() -> Telescope {
+  var telescope = after(["node x 4 9999", "node y 4 9999"])
+  add_pair(edit telescope, "a", "0-1", "0-3:2 4-7:1")
+  send_all(edit telescope, ["configure a", "scan a"])
+  telescope
+}
+
+test "a scan's ranks can change, and no channel moves" {
+  var telescope = scanning_on_two_nodes()
+  nodes = send(edit telescope, "nodes")
+  expect send(edit telescope, "rank a 0-1:1 6-7:3") == "OK a scanning dishes 0-1 channels 8"
+  expect shown(edit telescope, "a", "plan")
+    == ["0-1 rank 1 on y", "4-5 rank 1 on x", "2-3 rank 2 on y", "6-7 rank 3 on x"]
+  expect send(edit telescope, "nodes") == nodes
+}
+
+test "a failure and a restore go by the new ranks" {
+  var telescope = scanning_on_two_nodes()
+  send_all(edit telescope, ["rank a 0-1:1 6-7:3"])
+  expect send(edit telescope, "fail y") == "  proposal a keep 4 of 8 drop 2-3,6-7\nOK node y failed"
+  send_all(edit telescope, ["accept a 4"])
+  expect shown(edit telescope, "a", "plan")
+    == ["0-1 rank 1 on x", "4-5 rank 1 on x", "2-3 rank 2 dropped", "6-7 rank 3 dropped"]
+  expect send(edit telescope, "node z 3 9999") == "  restorable a 3 of 4 channels 2-3,6\nOK node z"
+}
+
+test "a scan's bands are joined and split, and giving the same ranks again changes nothing" {
+  var telescope = scanning_on_two_nodes()
+  send_all(edit telescope, ["rank a 2-5"])
+  expect shown(edit telescope, "a", "band") == ["2-7 rank 1", "0-1 rank 2"]
+  expect shown(edit telescope, "a", "plan")
+    == ["2-3 rank 1 on y", "4-7 rank 1 on x", "0-1 rank 2 on y"]
+  before = send(edit telescope, "show a")
+  send_all(edit telescope, ["rank a 2-5"])
+  expect send(edit telescope, "show a") == before
+  send_all(edit telescope, ["rank a 2-3:2"])
+  expect shown(edit telescope, "a", "band") == ["4-7 rank 1", "0-3 rank 2"]
+  expect shown(edit telescope, "a", "plan") == ["4-7 rank 1 on x", "0-3 rank 2 on y"]
+}
+
+test "a refused change of ranks leaves a scan as it was" {
+  var telescope = scanning_on_two_nodes()
+  before = send(edit telescope, "show a")
+  for (line, operator, error) in [
+    ("rank a 20:3 6-9:2", "ann", "not-chosen channel 8 is not in this group"),
+    ("rank a 0-3:1 3-4:2", "ann", "overlap channel 3 is in two bands"),
+    ("rank a 0:1000", "ann", "bad-value expected a number from 1 to 999"),
+    ("rank a", "ann", "usage rank GROUP BAND..."),
+    ("rank a 0:1", "bob", "not-yours that group belongs to ann"),
+    ("channels a 0-7", "ann", "wrong-stage stop the scan first"),
+  ] {
+    expect send(edit telescope, line, operator) == "ERR {error}"
+  }
+
+  expect send(edit telescope, "show a") == before
+}
+
+test "a ready or idle group stays so when its ranks change, and is configured by the new ones" {
+  var telescope = scanning_on_two_nodes()
+  send_all(edit telescope, ["stop a"])
+  expect send(edit telescope, "rank a 7:5") == "OK a ready dishes 0-1 channels 8"
+  expect shown(edit telescope, "a", "plan").last() == "7 rank 5 on x"
+  send_all(edit telescope, ["deconfigure a"])
+  expect send(edit telescope, "rank a 0") == "OK a idle dishes 0-1 channels 8"
+  send_all(edit telescope, ["configure a"])
+  expect send(edit telescope, "fail y").starts_with("  proposal a keep 4 of 8 drop 1-3,7\n")
+}
+
+test "a waiting proposal drops by the new ranks, and the plan stands if the node recovers" {
+  var telescope = scanning_on_two_nodes()
+  send_all(edit telescope, ["fail y"])
+  expect send(edit telescope, "rank a 0-1:1 6-7:3")
+    == "  proposal a keep 4 of 8 drop 2-3,6-7\nOK a scanning dishes 0-1 channels 8 degraded"
+  expect shown(edit telescope, "a", "proposed")
+    == ["0-1 rank 1 on x", "4-5 rank 1 on x", "2-3 rank 2 dropped", "6-7 rank 3 dropped"]
+  send_all(edit telescope, ["recover y"])
+  expect shown(edit telescope, "a", "plan")
+    == ["0-1 rank 1 on y", "4-5 rank 1 on x", "2-3 rank 2 on y", "6-7 rank 3 on x"]
+}
+
+test "a proposal stays in its room when ranks change, though another node now has more" {
+  var telescope = scanning_on_two_nodes()
+  add_pair(edit telescope, "b", "2-3", "0-8")
+  send_all(edit telescope, ["node w 9 9999", "configure b", "node z 4 9999", "fail y", "remove b"])
+  nodes = send(edit telescope, "nodes")
+  send_all(edit telescope, ["rank a 4-7:3"])
+  expect shown(edit telescope, "a", "proposed") == ["0-3 rank 2 on z", "4-7 rank 3 on x"]
+  expect send(edit telescope, "nodes") == nodes
+}
+
+test "a dropped channel stays dropped whatever its new rank, and is restored by that rank" {
+  var telescope = after_a_loss()
+  send_all(edit telescope, ["node z 2 9999"])
+  expect send(edit telescope, "rank a 3:1 1:3 6-7:4")
+    == "  restorable a 2 of 4 channels 0,3\nOK a scanning dishes 0-1 channels 8 dropped 4"
+  expect shown(edit telescope, "a", "plan") == [
+    "3 rank 1 dropped",
+    "4-5 rank 1 on x",
+    "0 rank 2 dropped",
+    "2 rank 2 dropped",
+    "1 rank 3 dropped",
+    "6-7 rank 4 on x",
+  ]
+  expect send(edit telescope, "restore a 1")
+    .starts_with("  restored 3\n  restorable a 1 of 3 channels 0\n")
+  expect shown(edit telescope, "a", "plan")[..2] == ["3 rank 1 on z", "4-5 rank 1 on x"]
+}
+
+test "a later failure drops the lowest of the kept channels, and brings back no better one" {
+  var telescope = after_a_loss()
+  send_all(edit telescope, ["rank a 0-3:1 4:3 5-7:2", "node z 3 9999"])
+  expect send(edit telescope, "fail x").starts_with("  proposal a keep 3 of 8 drop 0-4\n")
+  send_all(edit telescope, ["accept a 3"])
+  expect shown(edit telescope, "a", "plan")
+    == ["0-3 rank 1 dropped", "5-7 rank 2 on z", "4 rank 3 dropped"]
+  expect send(edit telescope, "recover x").starts_with("  restorable a 4 of 5 channels 0-3\n")
+}
+
+// The node of each of a group's channels, by number.
+fn nodes_by_channel(edit telescope: Telescope, name: Str) -> List<Text> {
+  var nodes = List<Text>()
+  for line in shown(edit telescope, name, "plan") {
+    span = spans.parse(line.cut(' ').0, 65_536) else panic("no channels in {line}")
+    nodes.grow_to(span.end, "")
+    for channel in span.first..span.end { nodes[channel] = line.cut_last(' ').1 else "" }
+  }
+
+  nodes
+}
+
+test "3,000 spoiled channels are ranked last during a scan, and are then the first to go" {
+  var telescope = Telescope()
+  for node in 0..8 { send_all(edit telescope, ["node n{node} 5000000 40000000"]) }
+  add_pair(edit telescope, "hi", "0-47", "0-9999:3 10000-19999:1 20000-32767:2")
+  add_pair(edit telescope, "psr", "48-63", "0-4095")
+  send_all(edit telescope, ["average hi 8s", "configure hi", "scan hi"])
+  send_all(edit telescope, ["average psr 100ms", "configure psr", "scan psr"])
+  (nodes, other) = (nodes_by_channel(edit telescope, "hi"), send(edit telescope, "show psr"))
+  expect send(edit telescope, "rank hi 24000-26999:4")
+    == "OK hi scanning dishes 0-47 channels 32768"
+  expect nodes.size == 32_768 and nodes_by_channel(edit telescope, "hi") == nodes
+  expect send(edit telescope, "show psr") == other
+  expect send(edit telescope, "fail n2")
+    .starts_with("  proposal hi keep 30646 of 32768 drop 24878-26999\n")
+}

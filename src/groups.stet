@@ -452,10 +452,7 @@ pub fn Group.apply(edit self, action: Action, budgets: [Budget]) {
       @check_idle()
       @channels = channels
     }
-    :change_ranks(changes) => {
-      @check_idle()
-      @channels = @channels.reranked(changes)
-    }
+    :change_ranks(changes) => @change_ranks(changes, budgets)
     :set_averaging(averaging) => {
       @check_idle()
       @averaging = averaging
@@ -496,6 +493,26 @@ pub fn Group.check_not_scanning(self) {
 fn Group.check_idle(self) {
   @check_not_scanning()
   if @allocation is not none { fail Refusal.wrong_stage("deconfigure the group first") }
+}
+
+fn Group.change_ranks(edit self, changes: [Band], budgets: [Budget]) {
+  reranked = @channels.reranked(changes)
+  if reranked == @channels { return }
+
+  // A proposal now has other channels to drop. It stays in the room that it holds, so that nothing
+  // changes for any other group.
+  held = List.filled_by(budgets.size, node => Budget {
+    processing: @processing_on(node),
+    network: @network_on(node),
+    is_working: budgets[node].is_working,
+  })
+
+  if edit @allocation is some(allocation) {
+    allocation.plan = allocation.plan.reordered(@channels.channels(), reranked.channels())
+  }
+
+  @channels = reranked
+  @propose(held)
 }
 
 // Places every chosen channel afresh.
@@ -567,8 +584,8 @@ fn Group.propose(edit self, budgets: [Budget]) {
   proof plans.fills_rooms((allocation.proposal else allocation.plan).runs, rooms)
 }
 
-// A plan's size says just which channels it keeps. So by giving it, operators can't accept a loss
-// that they haven't seen.
+// A proposal's size says just which channels it keeps, until its owner changes their ranks. So by
+// giving it, operators can't accept a loss that they haven't been shown.
 fn Group.accept(edit self, keeping: ChannelCount) {
   claim if succeeds and keeping > 0 {
     @allocation is some(now)

@@ -305,11 +305,8 @@ test "an accept that races a scan's failure either keeps its room, or is refused
 
 // Ann's group a scans with 4-7 on x, which is full. It dropped 0-3 when y failed.
 fn start_after_a_loss() {
-  for name in ["ann", "bo"] { sign_in(name, name) }
-  add_pair("ann", "a", "0-1", "0-3:2 4-7:1")
-  for line in ["node x 4 9999", "node y 4 9999", "configure a", "scan a", "fail y", "accept a 4"] {
-    expect not send("ann", line).contains("ERR")
-  }
+  start_on_two_full_nodes()
+  for line in ["fail y", "accept a 4"] { expect not send("ann", line).contains("ERR") }
 }
 
 test "the owner is told when channels could come back, and a restore survives a kill" {
@@ -449,5 +446,29 @@ test "whatever fails, a restore is saved with the room that it takes, and a conf
     expect listed.contains("  proposal b keep {if was_saved { 2 } else { 4 }} of 4")
     expect was_saved or not reply.contains("OK a scanning")
     expect not (was_saved and reply.starts_with("ERR not-saved"))
+  })
+}
+
+// ## Changing ranks
+
+// Ann's group a scans with 4-7 on x and 0-3 on y, which are both full.
+fn start_on_two_full_nodes() {
+  for name in ["ann", "bo"] { sign_in(name, name) }
+  add_pair("ann", "a", "0-1", "0-3:2 4-7:1")
+  for line in ["node x 4 9999", "node y 4 9999", "configure a", "scan a"] {
+    expect send("ann", line).starts_with("OK")
+  }
+}
+
+test "new ranks survive a kill" {
+  with_server(() => {
+    start_on_two_full_nodes()
+    expect send("ann", "rank a 0-1:1 6-7:3") == "OK a scanning dishes 0-1 channels 8"
+    before = send("ann", "show a")
+    expect before.contains("  plan 0-1 rank 1 on y\n")
+    kill()
+    start([])
+    sign_in("after", "ann")
+    expect send("after", "show a") == before
   })
 }

@@ -241,6 +241,36 @@ fn append(edit runs: List<Run>, run: Run) {
   }
 }
 
+// ## After a change of ranks
+
+// This plan is for channels in the order `was`. Returns one for the order `now`, in which each
+// channel has the same node, or is still dropped.
+pub fn Plan.reordered(self, was: [Size], now: [Size]) -> Plan {
+  homes = @nodes_by_channel(was)
+  var runs = List<Run>(), skipped = 0
+  for channel in now {
+    if homes[channel] is some(node) {
+      append(edit runs, Run { node, count: 1, skipped })
+      skipped = 0
+    } else {
+      skipped += 1
+    }
+  }
+
+  Plan.of_runs(runs, @shares.size)
+}
+
+fn Plan.nodes_by_channel(self, order: [Size]) -> List<Size?> {
+  var homes: List<Size?> = List.filled(channel_count, none), end = 0
+  for run in @runs {
+    first = end + run.skipped
+    end = first + run.count
+    for position in first..end { homes[order[position]] = run.node }
+  }
+
+  homes
+}
+
 // ## After a failure
 
 // What's kept of a run: the channels that stay on its node, and then those that need another.
