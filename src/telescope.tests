@@ -13,10 +13,12 @@ type Step =
   | set_up(Team, first_dish: Small, ranks: [Small; 3], seconds: Small)
   | accept(Team)
   | restore(Team, count: Small)
+  | rank(Team, one: Ranking, other: Ranking?)
   | break_down(Host)
   | recover(Host)
   | resize(Host, processing: Small, network: Small)
 
+data Ranking { first: Small, more: Int where 0 <= it <= 3, rank: Int where 1 <= it <= 4 }
 data Place { channel: Int, rank: Int, node: Text?, is_lost: Bool }
 data Cost { processing: Int, network: Int }
 
@@ -230,6 +232,55 @@ fn check_restore(team: Team, asked: Int?, reply: Str, before: [View], now: [View
   }
 }
 
+// Each channel that a line of `rank` names, and its new rank.
+fn ranks_in(line: Str) -> List<(Int, Int)> {
+  line.words().list()[2..].flat_map(band => {
+    (range, rank) = band.cut(':')
+    numbers(range).map(channel => (channel, number(rank else "1")))
+  })
+}
+
+fn homes(list: [Place]) -> Map<Int, Text?> {
+  Map.of(list, place => (place.channel, copy place.node))
+}
+
+fn check_rank(line: Str, reply: Str, was: View, group: View) {
+  var ranks = Map.of(places(was.text, "band"), place => (place.channel, place.rank))
+  named = ranks_in(line)
+  if Map.of_pairs(named).size < named.size {
+    expect reply.starts_with("ERR overlap")
+    return
+  }
+
+  if named.map(each => each.0).filter(channel => not ranks.has(channel)).min() is some(missing) {
+    expect reply == "ERR not-chosen channel {missing} is not in this group"
+    return
+  }
+
+  // The last line gives the stage, and how many channels are chosen and dropped.
+  expect reply.lines().last() == was.text.lines().last()
+  for (channel, rank) in named { ranks[channel] = rank }
+  expect Map.of(places(group.text, "band"), place => (place.channel, place.rank)) == ranks
+  expect group.text.count("  band ")
+    == ranks.count((channel, rank) => ranks.get(channel - 1) != rank)
+  expect homes(group.plan) == homes(was.plan)
+  expect kept(group.proposed) == kept(was.proposed)
+}
+
+// Each dropped channel, paired with each kept one that should have gone before it.
+fn passed_over(list: [Place]) -> Set<(Int, Int)> {
+  var pairs = Set<(Int, Int)>()
+  for dropped in list.filter(place => place.node is none) {
+    for other in list.filter(place => place.node is not none) {
+      if (other.rank, other.channel) > (dropped.rank, dropped.channel) {
+        pairs.add((dropped.channel, other.channel))
+      }
+    }
+  }
+
+  pairs
+}
+
 // All that `show` says of a group, apart from its proposal and what's restorable.
 fn without_proposal(group: View) -> List<Text> {
   group.text.lines().filter(line => not line.starts_with("  propos")).map(line => "{line}")
@@ -240,11 +291,9 @@ fn check_group(group: View) {
   for list in [group.plan, group.proposed] {
     expect list.is_empty()
       or list.map(place => (place.channel, place.rank)).sorted() == chosen.sorted()
-    for dropped in list.filter(place => place.node is none) {
-      expect list.all(other => other.node is none or other.rank <= dropped.rank)
-    }
   }
 
+  expect passed_over(group.plan).has_all(passed_over(group.proposed))
   expect group.plan.any(place => place.is_lost) == not group.proposed.is_empty()
   for at, place in group.proposed {
     was = group.plan[at]
@@ -267,6 +316,13 @@ fn lines_for(step: Step, all: [View]) -> List<Text> {
     ]
     :accept(team) => ["accept {team.name} {kept(all[Int(team)].proposed)}"]
     :restore(team, count) => ["restore {team.name} {count + 1}"]
+    :rank(team, one, other) => {
+      bands = [some(one), other].filter_map(band => {
+        band.map(it => "{it.first}-{it.first + it.more}:{it.rank}")
+      })
+
+      ["rank {team.name} {bands.join(" ")}"]
+    }
     :break_down(host) => ["fail {host.name}"]
     :recover(host) => ["recover {host.name}"]
     :resize(host, processing, network) => [
@@ -277,6 +333,7 @@ fn lines_for(step: Step, all: [View]) -> List<Text> {
 
 fn run_and_check(edit telescope: Telescope, line: Str) {
   before = views(edit telescope)
+  loads = send(edit telescope, "nodes")
   reply = send(edit telescope, line)
   now = views(edit telescope)
   nodes = send(edit telescope, "nodes")
@@ -287,6 +344,12 @@ fn run_and_check(edit telescope: Telescope, line: Str) {
   if verb == "fail" { check_who_lost(subject, before, now, nodes) }
   if verb == "restore" and Team.from_name(subject) is some(team) {
     check_restore(team, line.words().get(2).map(word => number(word)), reply, before, now, nodes)
+  }
+
+  if verb == "rank" and Team.from_name(subject) is some(team) {
+    check_rank(line, reply, before[Int(team)], now[Int(team)])
+    expect nodes == loads
+    expect Team.all.all(other => other == team or now[Int(other)] == before[Int(other)])
   }
 
   has_scan_gained = Team.all.any(team => {
@@ -301,6 +364,10 @@ fn run_and_check(edit telescope: Telescope, line: Str) {
     check_restorable(team, now, nodes)
     expect kept(group.plan) <= kept(was.plan)
       or (subject == team.name and verb is "restore" | "configure")
+
+    // Only a change of ranks leaves a channel dropped while a worse one is kept.
+    expect (verb == "rank" and subject == team.name)
+      or passed_over(was.plan).has_all(passed_over(group.plan))
 
     room = room_for(team, now, nodes)
     if verb is "node" | "fail" | "recover" {
@@ -475,6 +542,24 @@ test "the rules hold when a group restores channels while the others' proposals 
   failures = Host.all.map(host => Step.break_down(host))
   for step in failures + [:restore(restoring, count % 4), :plain(restoring, :restore)] + steps {
     for line in lines_for(step, views(edit telescope)) { run_and_check(edit telescope, line) }
+  }
+}
+
+test "the rules hold when ranks change around losses, proposals and restores" (
+  spare: [Small; 3],
+  stopped: [Bool; 3],
+  team: Team,
+  rankings: [Ranking; 5],
+  count: Small,
+) {
+  set_time_limit(120s)
+  var telescope = crowded(spare, stopped)
+  steps: List<Step> = [:break_down(:x), :accept(team), :break_down(:y), :accept(team), :recover(:x)]
+  for at, step in steps {
+    ranking = Ranking { ..rankings[at], first: rankings[at].first % 5 }
+    for each in [step, :rank(team, ranking, none), :restore(team, count % 3)] {
+      for line in lines_for(each, views(edit telescope)) { run_and_check(edit telescope, line) }
+    }
   }
 }
 
