@@ -472,3 +472,60 @@ test "new ranks survive a kill" {
     expect send("after", "show a") == before
   })
 }
+
+test "the owner's sessions are told when new ranks change what would be dropped or restored" {
+  with_server(() => {
+    start_on_two_full_nodes()
+    sign_in("other", "ann")
+    _ = send("ann", "fail y")
+    expect receive("other") == "NOTICE proposal a keep 4 of 8 drop 0-3\n"
+    _ = send("ann", "rank a 7:3")
+    expect receive("other") == "NOTICE proposal a keep 4 of 8 drop 1-3,7\n"
+    _ = send("ann", "rank a 7:4")
+    expect receive("other") == ""
+
+    for line in ["accept a 4", "node z 1 9999"] { _ = send("ann", line) }
+    expect receive("other").ends_with("NOTICE restorable a 1 of 4 channels 1\n")
+    _ = send("ann", "rank a 7:1")
+    expect receive("other") == "NOTICE restorable a 1 of 4 channels 7\n"
+    expect receive("bo") == ""
+  })
+}
+
+test "when new ranks race a failure, the proposal goes by them whichever is first" {
+  with_server(() => {
+    start_on_two_full_nodes()
+    _ = simulate(
+      only: [],
+      () => tasks.all(() => send("ann", "rank a 0-1:1 6-7:3"), () => send("bo", "fail y")),
+    )
+    expect send("bo", "show a").contains("  proposal a keep 4 of 8 drop 2-3,6-7\n")
+  })
+}
+
+test "when two sessions change ranks at once, both changes are kept" {
+  with_server(() => {
+    start_on_two_full_nodes()
+    sign_in("other", "ann")
+    _ = simulate(
+      only: [],
+      () => tasks.all(() => send("ann", "rank a 0-1:1"), () => send("other", "rank a 6-7:3")),
+    )
+    shown = send("bo", "show a")
+    expect shown.contains("  plan 0-1 rank 1 on y\n") and shown.contains("  plan 6-7 rank 3 on x\n")
+  })
+}
+
+test "whatever fails, new ranks are saved with their plan, and confirmed ones are kept" {
+  with_server(() => {
+    start_after_a_loss()
+    reply = simulate(() => send("ann", "rank a 4-7:3"))
+    sign_in("reader", "bo")
+    shown = send("reader", "show a")
+    was_saved = shown.contains("  band 4-7 rank 3\n")
+    expect shown.contains("  plan 0-3 rank 2 dropped\n")
+    expect shown.contains("  plan 4-7 rank {if was_saved { 3 } else { 1 }} on x\n")
+    expect was_saved or not reply.starts_with("OK")
+    expect not (was_saved and reply.starts_with("ERR not-saved"))
+  })
+}
