@@ -2,7 +2,7 @@
 # Runs the built server at its largest: 256 dishes in 64 groups, each with 256 bands of all 65,536
 # channels, on 256 nodes. Nodes then fail one by one while 100 sessions watch. Then half of the
 # groups stop scanning, and the scans take the room of their proposals. Last, the groups restore the
-# channels that they dropped.
+# channels that they dropped. One group reverses its ranks with a proposal waiting, and after a loss.
 import os
 import socket
 import subprocess
@@ -42,19 +42,28 @@ def sign_in():
     return session
 
 
+def all_bands(is_reversed=False):
+    ranks = [256 - at * 7 % 256 if is_reversed else at * 7 % 256 + 1 for at in range(256)]
+    return " ".join(f"{at * 256}-{at * 256 + 255}:{rank}" for at, rank in enumerate(ranks))
+
+
 def set_up(session):
     send(session, "array 256")
     share = GROUPS * CHANNELS // NODES  # The nodes have exactly enough room.
     for node in range(NODES):
         send(session, f"node n{node} {share * 6} {share * 24}")
-    bands = " ".join(f"{at * 256}-{at * 256 + 255}:{at * 7 % 256 + 1}" for at in range(256))
     for group in range(GROUPS):
         send(session, f"create g{group}")
         send(session, f"claim g{group} {group * 4}-{group * 4 + 3}")
-        send(session, f"channels g{group} {bands}")
+        send(session, f"channels g{group} {all_bands()}")
         send(session, f"average g{group} 8s")
         send(session, f"configure g{group}")
         send(session, f"scan g{group}")
+
+
+def channels_in(text):
+    first, _, last = text.partition("-")
+    return range(int(first), int(last or first) + 1)
 
 
 def check_coverage(shown, dropped):
@@ -62,8 +71,7 @@ def check_coverage(shown, dropped):
     channels, dropped_ranks = [], []
     for words in shown:
         if words[0] == "plan":
-            first, _, last = words[1].partition("-")
-            block = range(int(first), int(last or first) + 1)
+            block = channels_in(words[1])
             channels += block
             assert words[4] != "lost"
             if words[4] == "dropped":
@@ -71,6 +79,19 @@ def check_coverage(shown, dropped):
     assert sorted(channels) == list(range(CHANNELS))
     assert len(dropped_ranks) == dropped
     assert min(dropped_ranks, default=257) == 257 - dropped // 256
+
+
+def homes(session):
+    plan = [words for words in send(session, "show g63") if words[0] == "plan"]
+    return {channel: words[-1] for words in plan for channel in channels_in(words[1])}
+
+
+def rank(session, is_reversed):
+    """Gives every channel of one group a new rank, which moves none."""
+    before = homes(session)
+    details = send(session, f"rank g63 {all_bands(is_reversed)}")
+    assert homes(session) == before and len(before) == CHANNELS
+    return details
 
 
 def kept(proposals):
@@ -134,10 +155,14 @@ try:
     assert send(session, f"recover n{FAILURES}") == proposals
     for watcher in watchers:
         assert watcher.readline().startswith(b"NOTICE proposal g0 keep")
+    [offer] = rank(session, is_reversed=True)
+    assert offer[:-1] == proposals[-1][:-1] and offer[-1] == "0-255,28160-28415,46848-47103"
+    assert rank(session, is_reversed=False) == proposals[-1:]
     for words in proposals:
         send(session, f"accept {words[1]} {words[3]}")
+    check_coverage(send(session, "show g63"), FAILURES * 256)
+    rank(session, is_reversed=True)
     before = send(session, "show g63")
-    check_coverage(before, FAILURES * 256)
     for line in ["nodes", "groups", "dishes"]:
         send(session, line)
 
@@ -148,6 +173,7 @@ try:
     slowest["restart"] = time.monotonic() - began
     session = sign_in()
     assert send(session, "show g63") == before
+    rank(session, is_reversed=False)
     take_room(session)
     restore(session)
     print("slowest:", ", ".join(f"{verb} {took * 1000:.0f} ms" for verb, took in slowest.items()))
