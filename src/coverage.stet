@@ -1,6 +1,6 @@
 // Says where each chosen channel goes under a plan. Whatever an operator is shown comes from here.
-import ./channels { Band, Rank, Selection }
-import ./plans { ChannelCount, end_of, node_at, Plan, share_in, size_of }
+import ./channels { Band, position_of, Rank, rank_of, Selection }
+import ./plans { ChannelCount, end_of, is_next_back, node_at, Plan, share_in, size_of }
 import ./spans { Span }
 
 // Neighboring channels of one rank, and their node. They're dropped if it's none.
@@ -31,35 +31,47 @@ pub fn blocks(selection: Selection, plan: Plan) -> List<Block> {
   }
 
   // Each channel goes to the node that the plan has for its position in the order of ranks.
-  claim every block in result { follows_plan(block, bands, plan) }
+  claim every block in result { follows_plan(block, selection, plan) }
 
   // This walks the bands and the runs together, and ends a block where either of them ends.
   runs = plan.runs
+  proof plans.skips_add_up(runs)
   var listed = List<Block>(), band_at = 0, band_used = 0, run_at = 0, run_used = 0
   while band_at < selection.bands.size {
     invariant 0 <= band_used < if band_at < bands.size { bands[band_at].channels.size() } else { 1 }
-    invariant 0 <= run_used < if run_at < runs.size { runs[run_at].count } else { 1 }
+    invariant 0
+      <= run_used
+      < if run_at < runs.size { runs[run_at].skipped + runs[run_at].count } else { 1 }
     invariant every channel: Int {
       is_done = is_chosen(bands[..band_at], channel)
         or (band_at < bands.size and 0 <= channel - bands[band_at].channels.first < band_used)
       times_listed(listed, channel) == if is_done { 1 } else { 0 }
     }
 
-    // The ranks only get lower, and nothing is dropped until the runs are used up.
+    // The ranks only get lower, and with no skips, nothing is dropped until the runs are used up.
     invariant every block in listed { band_at == bands.size or block.rank <= bands[band_at].rank }
-    invariant every block in listed { block.node is not none or run_at == runs.size }
+    invariant every block in listed {
+      block.node is not none or run_at == runs.size or not skips_none
+    }
+
+    invariant if skips_none { drops_lowest(listed) }
     invariant every node: Int {
       is_current = run_at < runs.size and runs[run_at].node == node
       sent_to(listed, node)
-        == share_in(runs[..run_at], node) + if is_current { run_used } else { 0 }
+        == share_in(runs[..run_at], node)
+          + if is_current { max(run_used - runs[run_at].skipped, 0) } else { 0 }
     }
 
-    invariant accepted(listed) == size_of(runs[..run_at]) + run_used
+    invariant accepted(listed)
+      == size_of(runs[..run_at])
+        + if run_at < runs.size { max(run_used - runs[run_at].skipped, 0) } else { 0 }
     invariant {
       passed = bands[..band_at].sum(band => band.channels.size()) + band_used
-      if run_at < runs.size { accepted(listed) == passed } else { accepted(listed) <= passed }
+      walked = end_of(runs[..run_at]) + run_used
+      if run_at < runs.size { walked == passed } else { walked <= passed }
     }
 
+    proof channels.band_covers(selection, band_at)
     band = selection.bands[band_at]
     first = band.channels.first + band_used
     var count = band.channels.end - first, node: Size? = none
@@ -92,17 +104,29 @@ pub fn blocks(selection: Selection, plan: Plan) -> List<Block> {
 
 // The channels that a restore of `count` brings back.
 pub fn first_dropped(selection: Selection, plan: Plan, count: ChannelCount) -> List<Span> {
+  claim every channel: Int {
+    (any span in result { span.holds(channel) })
+      == (position_of(selection.bands, channel) is some(position)
+        and is_next_back(plan.runs, count, position))
+  }
+
   plan.first_dropped(count).flat_map(positions => channels_at(selection, positions))
 }
 
 // The channels at these positions in the order of ranks.
 fn channels_at(selection: Selection, positions: Span) -> List<Span> {
   claim every channel: Int {
-    (any span in result { holds(span, channel) }) == is_at(selection.bands, channel, positions)
+    (any span in result { span.holds(channel) }) == is_at(selection.bands, channel, positions)
   }
 
   var listed = List<Span>(), ahead = 0
-  for band in selection.bands {
+  for at, band in selection.bands {
+    invariant ahead == selection.bands[..at].sum(each => each.channels.size())
+    invariant every channel: Int {
+      (any span in listed { span.holds(channel) })
+        == is_at(selection.bands[..at], channel, positions)
+    }
+
     from = max(positions.first - ahead, 0)
     to = min(positions.end - ahead, band.channels.size())
     if from < to {
@@ -126,8 +150,8 @@ pub proof fn kept_channels_stay(
   require now.carries_on(was, working)
   claim every before in blocks(selection, was) {
     every after in blocks(selection, now) {
-      if holds(before.channels, channel)
-          and holds(after.channels, channel)
+      if before.channels.holds(channel)
+          and after.channels.holds(channel)
           and after.node is some(to) {
         before.node is some(from) and (to == from or working.get(from) != true)
       }
@@ -148,8 +172,8 @@ pub proof fn restored_channels_are_listed(
   require size_of(now.runs) == size_of(was.runs) + count
   claim every before in blocks(selection, was) {
     every after in blocks(selection, now) {
-      if holds(before.channels, channel) and holds(after.channels, channel) {
-        is_listed = any span in first_dropped(selection, was, count) { holds(span, channel) }
+      if before.channels.holds(channel) and after.channels.holds(channel) {
+        is_listed = any span in first_dropped(selection, was, count) { span.holds(channel) }
         if is_listed {
           before.node is none and after.node is not none
         } else {
@@ -158,42 +182,89 @@ pub proof fn restored_channels_are_listed(
       }
     }
   }
+
+  if position_of(selection.bands, channel) is some(position) {
+    plans.extension_at(was, now, position)
+  }
+}
+
+// **Lowest first.** A proposal never drops a channel of the plan while it keeps one of a lower
+// rank.
+pub proof fn proposals_drop_the_lowest(
+  selection: Selection,
+  was: Plan,
+  now: Plan,
+  working: [Bool],
+  dropped: Int,
+  kept: Int,
+) {
+  require now.carries_on(was, working)
+  claim if node_of(selection, was, dropped) is not none
+      and node_of(selection, now, dropped) is none
+      and node_of(selection, now, kept) is not none {
+    not selection.outranks(dropped, kept)
+  }
+
+  channels.best_come_first(selection, dropped, kept)
+}
+
+// **Best first.** A restore never brings a channel back while it leaves one of a better rank
+// dropped.
+pub proof fn restores_bring_back_the_best(
+  selection: Selection,
+  was: Plan,
+  now: Plan,
+  restored: Int,
+  left: Int,
+) {
+  require now.extends(was)
+  claim if node_of(selection, was, restored) is none
+      and node_of(selection, now, restored) is not none
+      and node_of(selection, now, left) is none {
+    not selection.outranks(left, restored)
+  }
+
+  channels.best_come_first(selection, left, restored)
+  if position_of(selection.bands, left) is some(earlier)
+      and position_of(selection.bands, restored) is some(later) {
+    plans.extension_at(was, now, earlier)
+    plans.extension_at(was, now, later)
+    plans.earlier_is_back_first(was.runs, size_of(now.runs) - size_of(was.runs), earlier, later)
+  }
 }
 
 // ## The terms that the claims use
 
-spec fn holds(span: Span, channel: Int) -> Bool { span.first <= channel < span.end }
-
 spec fn is_chosen(bands: [Band], channel: Int) -> Bool {
-  any band in bands { holds(band.channels, channel) }
+  any band in bands { band.channels.holds(channel) }
+}
+
+// The node that a channel goes to, or none if it's dropped or wasn't chosen.
+pub spec fn node_of(selection: Selection, plan: Plan, channel: Int) -> Size? {
+  node_at(plan.runs, try position_of(selection.bands, channel))
 }
 
 spec fn is_at(bands: [Band], channel: Int, positions: Span) -> Bool {
-  any at, band in bands {
-    ahead = bands[..at].sum(each => each.channels.size())
-    holds(band.channels, channel) and holds(positions, ahead + channel - band.channels.first)
-  }
+  position_of(bands, channel) is some(position) and positions.holds(position)
 }
 
 spec fn times_listed(listed: [Block], channel: Int) -> Int {
-  listed.count(block => holds(block.channels, channel))
+  listed.count(block => block.channels.holds(channel))
 }
 
 spec fn has_its_rank(block: Block, bands: [Band]) -> Bool {
   any band in bands {
     band.rank == block.rank
-      and holds(band.channels, block.channels.first)
-      and holds(band.channels, block.channels.end - 1)
+      and band.channels.holds(block.channels.first)
+      and band.channels.holds(block.channels.end - 1)
   }
 }
 
-spec fn follows_plan(block: Block, bands: [Band], plan: Plan) -> Bool {
-  every at, band in bands {
-    ahead = bands[..at].sum(each => each.channels.size())
-    every channel: Int {
-      if holds(band.channels, channel) and holds(block.channels, channel) {
-        block.node == node_at(plan.runs, ahead + channel - band.channels.first)
-      }
+spec fn follows_plan(block: Block, selection: Selection, plan: Plan) -> Bool {
+  every channel: Int {
+    if block.channels.holds(channel) {
+      block.node == node_of(selection, plan, channel)
+        and rank_of(selection.bands, channel) == block.rank
     }
   }
 }

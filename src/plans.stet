@@ -29,7 +29,7 @@ pub Plan is Bytes
 
 fn Plan.of_runs(take runs: List<Run>, node_count: Size) -> Plan {
   proved require size_of(runs) <= channel_count and every run in runs { run.node < node_count }
-  claim result.runs == old runs and result.is_within(node_count)
+  claim result.runs == old runs and result.shares.size == node_count
 
   shares = List.filled_by(node_count, node => {
     ChannelCount(runs.sum(run => if run.node == node { run.count } else { 0 }))
@@ -103,7 +103,7 @@ pub spec fn Plan.carries_on(self, was: Plan, working: [Bool]) -> Bool {
 // Whether it gives nodes to the first of the channels that `was` dropped, and changes no other.
 pub spec fn Plan.extends(self, was: Plan) -> Bool {
   added = size_of(@runs) - size_of(was.runs)
-  added >= 0 and every position: Int {
+  added >= 0 and every position in 0..max(end_of(@runs), end_of(was.runs) + added) {
     if is_next_back(was.runs, added, position) {
       node_at(@runs, position) is not none
     } else {
@@ -118,7 +118,7 @@ pub fn spread(count: ChannelCount, rooms: [Room]) -> Plan {
   claim size_of(result.runs) == count and end_of(result.runs) == count
   claim every run in result.runs { run.node < rooms.size and rooms[run.node] > 0 }
   claim every node, room in rooms { result.share(node) <= room }
-  claim result.is_within(rooms.size)
+  claim result.shares.size == rooms.size
   claim if count > 0 {
     every node, room in rooms {
       is_proportional(result.share(node), count, room, rooms.sum())
@@ -131,6 +131,7 @@ pub fn spread(count: ChannelCount, rooms: [Room]) -> Plan {
   var runs = List<Run>(), excess = 0
   for node, room in rooms {
     invariant 0 <= excess < total and size_of(runs) * total == count * rooms[..node].sum() + excess
+    invariant end_of(runs) == size_of(runs)
     invariant every other, limit in rooms {
       share_in(runs, other) <= if other < node { limit } else { 0 }
     }
@@ -165,8 +166,19 @@ pub spec fn is_proportional(share: Int, count: Int, room: Int, total: Int) -> Bo
 
 // The positions of the first `count` channels that are dropped.
 pub fn Plan.first_dropped(self, count: ChannelCount) -> List<Span> {
+  claim every position: Int {
+    (any span in result { span.holds(position) }) == is_next_back(@runs, count, position)
+  }
+
   var spans = List<Span>(), first = 0, left: Int = count
-  for run in @runs {
+  for at, run in @runs {
+    invariant first == end_of(@runs[..at])
+    invariant left == max(count - (first - size_of(@runs[..at])), 0)
+    invariant every position: Int {
+      (any span in spans { span.holds(position) })
+        == (position < first and is_next_back(@runs[..at], count, position))
+    }
+
     taken = min(run.skipped, left)
     if taken > 0 { spans.push(Span { first, end: first + taken }) }
     left -= taken
@@ -192,8 +204,32 @@ pub fn Plan.extended(self, count: ChannelCount, rooms: [Room]) -> Plan {
     0 <= added <= room and is_proportional(added, count, room, rooms.sum())
   }
 
-  var owed = spread(count, rooms).shares, runs = List<Run>(), left: Int = count
-  for run in @runs {
+  more = spread(count, rooms)
+  proof shares_add_up(more)
+  var owed = copy more.shares, runs = List<Run>(), left: Int = count
+  for at, run in @runs {
+    invariant owed.size == more.shares.size and owed.sum() == left
+    invariant end_of(runs) == end_of(@runs[..at])
+    invariant left == max(count - (end_of(runs) - size_of(@runs[..at])), 0)
+    invariant size_of(runs) == size_of(@runs[..at]) + count - left
+    invariant every node, share in more.shares {
+      owed[node] <= share
+        and share_in(runs, node) + owed[node] == share_in(@runs[..at], node) + share
+    }
+
+    invariant every each in runs {
+      (each.node < owed.size and more.shares[each.node] > 0)
+        or any was in @runs { was.node == each.node }
+    }
+
+    invariant every position in 0..end_of(runs) {
+      if is_next_back(@runs[..at], count, position) {
+        node_at(runs, position) is not none
+      } else {
+        node_at(runs, position) == node_at(@runs[..at], position)
+      }
+    }
+
     filled = min(run.skipped, left)
     deal(filled, edit runs, edit owed)
     left -= filled
@@ -205,13 +241,48 @@ pub fn Plan.extended(self, count: ChannelCount, rooms: [Room]) -> Plan {
   }
 
   deal(left, edit runs, edit owed)
+  prove every share in owed { share == 0 }
+  prove every node in 0..rooms.size {
+    share_in(runs, node) == share_in(@runs, node) + more.share(node)
+  }
+
   Plan.of_runs(runs, rooms.size)
 }
 
 // Adds runs for `count` channels, giving each node in turn what it's owed.
 fn deal(count: ChannelCount, edit runs: List<Run>, edit owed: List<ChannelCount>) {
+  claim size_of(runs) == size_of(old runs) + count and end_of(runs) == end_of(old runs) + count
+  claim owed.size == old owed.size and owed.sum() == (old owed).sum() - count
+  claim every node, share in old owed {
+    owed[node] <= share and share_in(runs, node) + owed[node] == share_in(old runs, node) + share
+  }
+
+  claim every run in runs {
+    (run.node < owed.size and (old owed)[run.node] > 0)
+      or any was in old runs { was.node == run.node }
+  }
+
+  claim every position in 0..end_of(runs) {
+    if position < end_of(old runs) {
+      node_at(runs, position) == node_at(old runs, position)
+    } else {
+      node_at(runs, position) is not none
+    }
+  }
+
   var left: Int = count
   while left > 0 {
+    invariant size_of(runs) + left == size_of(old runs) + count
+    invariant end_of(runs) + left == end_of(old runs) + count
+    invariant owed.sum() == (old owed).sum() - count + left
+    invariant every position in 0..end_of(runs) {
+      if position < end_of(old runs) {
+        node_at(runs, position) == node_at(old runs, position)
+      } else {
+        node_at(runs, position) is not none
+      }
+    }
+
     node = owed.find_where(share => share > 0) else panic("each restored channel has a node")
     dealt = min(left, owed[node])
     append(edit runs, Run { node, count: dealt })
@@ -229,7 +300,11 @@ fn append(edit runs: List<Run>, run: Run) {
   }
 
   claim every position: Int {
-    node_at(runs, position) == node_at(old runs + [run], position)
+    if 0 <= position - end_of(old runs) - run.skipped < run.count {
+      node_at(runs, position) == run.node
+    } else {
+      node_at(runs, position) == node_at(old runs, position)
+    }
   }
 
   claim every each in runs { each.node == run.node or (old runs).has(each) }
@@ -246,9 +321,22 @@ fn append(edit runs: List<Run>, run: Run) {
 // This plan is for channels in the order `was`. Returns one for the order `now`, in which each
 // channel has the same node, or is still dropped.
 pub fn Plan.reordered(self, was: [Size], now: [Size]) -> Plan {
+  proved require is_permutation(was, now) and was.all_distinct(channel => channel)
+  claim every node: Int { share_in(result.runs, node) == share_in(@runs, node) }
+  claim size_of(result.runs) == size_of(@runs)
+  claim every node_count: Size { result.is_within(node_count) == @is_within(node_count) }
+  claim every from, channel in was {
+    every to, other in now {
+      other != channel or node_at(result.runs, to) == node_at(@runs, from)
+    }
+  }
+
   homes = @nodes_by_channel(was)
   var runs = List<Run>(), skipped = 0
-  for channel in now {
+  for at, channel in now {
+    invariant skipped >= 0 and end_of(runs) + skipped == at
+    invariant every to in 0..at { node_at(runs, to) == home_in(homes, now[to]) }
+
     if homes[channel] is some(node) {
       append(edit runs, Run { node, count: 1, skipped })
       skipped = 0
@@ -257,18 +345,66 @@ pub fn Plan.reordered(self, was: [Size], now: [Size]) -> Plan {
     }
   }
 
+  prove every node: Int { share_in(runs, node) == share_in(@runs, node) } by {
+    share_is_count(@runs, was, homes, node)
+    share_is_count(runs, now, homes, node)
+  }
+
+  prove every run in runs { run.node < @shares.size }
+  proof fills_rooms(runs, @shares.map(share => Room(share)))
+  proof shares_add_up(self)
   Plan.of_runs(runs, @shares.size)
 }
 
 fn Plan.nodes_by_channel(self, order: [Size]) -> List<Size?> {
+  proved require order.all_distinct(channel => channel)
+  claim end_of(@runs) <= order.size
+  claim every position, channel in order { home_in(result, channel) == node_at(@runs, position) }
+
   var homes: List<Size?> = List.filled(channel_count, none), end = 0
-  for run in @runs {
+  for at, run in @runs {
+    invariant end == end_of(@runs[..at]) and end <= order.size
+    invariant every position, channel in order {
+      home_in(homes, channel) == node_at(@runs[..at], position)
+    }
+
     first = end + run.skipped
     end = first + run.count
-    for position in first..end { homes[order[position]] = run.node }
+    for position in first..end {
+      invariant position == first or position <= order.size
+      invariant every other, channel in order {
+        if first <= other < position {
+          home_in(homes, channel) == run.node
+        } else {
+          home_in(homes, channel) == node_at(@runs[..at], other)
+        }
+      }
+
+      homes[order[position]] = run.node
+    }
   }
 
   homes
+}
+
+spec fn home_in(homes: [Size?], channel: Int) -> Size? {
+  if 0 <= channel < homes.size { homes[channel] } else { none }
+}
+
+// A node's share is the number of channels that are on it, whatever their order.
+proof fn share_is_count(runs: [Run], order: [Size], homes: [Size?], node: Int) {
+  require end_of(runs) <= order.size
+  require every position, channel in order { home_in(homes, channel) == node_at(runs, position) }
+  claim share_in(runs, node)
+    == order.count(channel => home_in(homes, channel) is some(on) and on == node)
+
+  if runs.last() is some(last) {
+    earlier = runs[..runs.size - 1]
+    first = end_of(earlier) + last.skipped
+    share_is_count(earlier, order[..first], homes, node)
+    prove every channel in order[first..end_of(runs)] { home_in(homes, channel) == last.node }
+    prove every channel in order[end_of(runs)..] { home_in(homes, channel) is none }
+  }
 }
 
 // ## After a failure
@@ -304,7 +440,12 @@ pub fn Plan.repaired(self, rooms: [Room]) -> Plan {
       remnant.moving == 0 or not has_room(@runs, remnant.node, rooms)
     }
 
-    invariant every position in 0..total_in(remnants) {
+    invariant left == 0 or reach_of(remnants) == end_of(@runs[..at])
+    invariant every remnant in remnants {
+      remnant.staying + remnant.moving > 0 or remnant.skipped == 0
+    }
+
+    invariant every position in 0..reach_of(remnants) {
       origin_at(remnants, position) == node_at(@runs, position)
     }
 
@@ -326,9 +467,12 @@ pub fn Plan.repaired(self, rooms: [Room]) -> Plan {
       share_in(runs, node) + staying_on(remnants[at..], node) + free[node] == room
     }
 
-    invariant every position in 0..size_of(runs) {
-      if origin_at(remnants[..at], position) is some(node) and has_room(@runs, node, rooms) {
-        node_at(runs, position) == node
+    invariant end_of(runs) == reach_of(remnants[..at])
+    invariant every position in 0..end_of(runs) {
+      match origin_at(remnants[..at], position) {
+        some(node) if has_room(@runs, node, rooms) => node_at(runs, position) == node
+        some(_) => node_at(runs, position) is not none
+        none => node_at(runs, position) is none
       }
     }
 
@@ -353,13 +497,20 @@ fn move(skipped: ChannelCount, count: ChannelCount, edit runs: List<Run>, edit f
   }
 
   claim every run in runs { run.node < free.size or (old runs).has(run) }
-  claim every position in 0..size_of(old runs) {
-    node_at(runs, position) == node_at(old runs, position)
+  claim end_of(runs) == end_of(old runs) + if count > 0 { skipped + count } else { 0 }
+  claim every position in 0..end_of(runs) {
+    if position < end_of(old runs) + skipped {
+      node_at(runs, position) == node_at(old runs, position)
+    } else {
+      node_at(runs, position) is not none
+    }
   }
 
   var left: Int = count
   while left > 0 {
     invariant size_of(runs) + left == size_of(old runs) + count
+    invariant end_of(runs)
+      == end_of(old runs) + if left < count { skipped + count - left } else { 0 }
 
     node = free.find_max_by(room => room) else panic("a plan keeps only the channels that fit")
     moved = min(left, free[node])
@@ -370,6 +521,10 @@ fn move(skipped: ChannelCount, count: ChannelCount, edit runs: List<Run>, edit f
 }
 
 spec fn total_in(remnants: [Remnant]) -> Int { remnants.sum(each => each.staying + each.moving) }
+
+spec fn reach_of(remnants: [Remnant]) -> Int {
+  remnants.sum(each => each.skipped + each.staying + each.moving)
+}
 
 spec fn staying_on(remnants: [Remnant], node: Int) -> Int {
   remnants.sum(each => if each.node == node { each.staying } else { 0 })
@@ -384,7 +539,8 @@ spec fn has_room(runs: [Run], node: Int, rooms: [Room]) -> Bool {
 spec fn origin_at(remnants: [Remnant], position: Int) -> Size? {
   last = try remnants.last()
   earlier = remnants[..remnants.size - 1]
-  if position >= total_in(earlier) { last.node } else { origin_at(earlier, position) }
+  if position < reach_of(earlier) { return origin_at(earlier, position) }
+  if position < reach_of(earlier) + last.skipped { none } else { last.node }
 }
 
 // A run takes the positions that follow those of the runs before it.
@@ -404,6 +560,41 @@ pub proof fn run_covers(runs: [Run], at: Int) {
   if at < runs.size - 1 { run_covers(runs[..runs.size - 1], at) }
 }
 
+// Plan.extends is true of every position, and not only of those that it looks at.
+pub proof fn extension_at(was: Plan, now: Plan, position: Int) {
+  require now.extends(was)
+  claim if is_next_back(was.runs, size_of(now.runs) - size_of(was.runs), position) {
+    node_at(now.runs, position) is not none
+  } else {
+    node_at(now.runs, position) == node_at(was.runs, position)
+  }
+}
+
+pub proof fn earlier_is_back_first(runs: [Run], count: Int, earlier: Int, later: Int) {
+  claim if is_next_back(runs, count, later)
+      and 0 <= earlier < later
+      and node_at(runs, earlier) is none {
+    is_next_back(runs, count, earlier)
+  }
+
+  if runs.last() is some(last) {
+    rest = runs[..runs.size - 1]
+    earlier_is_back_first(rest, count, earlier, min(later, end_of(runs) - last.count))
+  }
+}
+
+// If the runs skip nothing in all, then none of them does.
+pub proof fn skips_add_up(runs: [Run]) {
+  claim size_of(runs) <= end_of(runs)
+  claim if end_of(runs) == size_of(runs) {
+    every run in runs { run.skipped == 0 }
+  }
+
+  claim if end_of(runs) == size_of(runs) {
+    every at in 0..=runs.size { end_of(runs[..at]) == size_of(runs[..at]) }
+  }
+}
+
 // Runs that fit take all of the room just when every node is full.
 pub proof fn fills_rooms(runs: [Run], rooms: [Room]) {
   spec fits = (every run in runs { run.node < rooms.size })
@@ -414,6 +605,12 @@ pub proof fn fills_rooms(runs: [Run], rooms: [Room]) {
   }
 
   if fits { fills_first_rooms(runs, rooms, rooms.size) }
+}
+
+proof fn shares_add_up(plan: Plan) {
+  claim size_of(plan.runs) == plan.shares.sum()
+
+  fills_rooms(plan.runs, plan.shares.map(share => Room(share)))
 }
 
 spec fn share_below(runs: [Run], end: Int) -> Int {

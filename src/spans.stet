@@ -5,6 +5,8 @@ pub data Span { first: Size, end: Size } where first < end
 
 pub fn Span.size(self) -> Size { @end - @first }
 
+pub spec fn Span.holds(self, number: Int) -> Bool { @first <= number < @end }
+
 pub fn Span.overlaps(self, other: Span) -> Bool { @first < other.end and other.first < @end }
 
 // Reads "7" or "0-15", whose numbers have to be under `limit`.
