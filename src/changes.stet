@@ -17,11 +17,12 @@ pub spec fn disturbs_one_at_most(before: Telescope, after: Telescope) -> Bool {
 }
 
 // Whether every group that was scanning is still there, with its plan, the one that was proposed,
-// or one that only adds channels.
+// or one that only adds channels. Or else only its ranks have changed.
 pub spec fn respects_scans(before: Telescope, after: Telescope) -> Bool {
   every was in before.groups {
-    was.stage() is not :scanning
-      or any now in after.groups { now.follows_scan(was) or now.adds_to(was) }
+    was.stage() is not :scanning or any now in after.groups {
+      now.follows_scan(was) or now.adds_to(was) or now.reranks(was)
+    }
   }
 }
 
@@ -35,7 +36,8 @@ pub spec fn scans_only_gain(before: Telescope, after: Telescope) -> Bool {
 // Whether every new scan is of a group that was ready, with all of its channels on working nodes.
 pub spec fn starts_scans_when_ready(before: Telescope, after: Telescope) -> Bool {
   every now in after.groups {
-    now.stage() is not :scanning
-      or any was in before.groups { now.may_scan_after(was, before.working()) }
+    now.stage() is not :scanning or any was in before.groups {
+      now.may_scan_after(was, before.working()) or now.reranks(was)
+    }
   }
 }

@@ -53,7 +53,11 @@ pub fn Selection.size(self) -> Size { @bands.sum(band => band.channels.size()) }
 
 // Every chosen channel, in the order that a plan deals them out.
 pub fn Selection.channels(self) -> List<Size> {
-  claim result.size == size_of(@bands)
+  claim result.size == size_of(@bands) and result.all_distinct(channel => channel)
+  claim every channel: Size {
+    result.count_of(channel) == if rank_of(@bands, channel) is none { 0 } else { 1 }
+  }
+
   claim every position, channel in result { position_of(@bands, channel) == position }
   claim every channel: Int {
     if position_of(@bands, channel) is some(position) { result[position] == channel }
@@ -171,6 +175,12 @@ pub spec fn Selection.has_ranks(self, was: Selection, changes: [Band]) -> Bool {
     } else {
       rank_of(@bands, channel) == rank_of(was.bands, channel)
     }
+  }
+}
+
+pub spec fn Selection.has_channels_of(self, was: Selection) -> Bool {
+  every channel: Int {
+    (rank_of(@bands, channel) is none) == (rank_of(was.bands, channel) is none)
   }
 }
 

@@ -11,6 +11,7 @@ import ./telescope { network_used, processing_used, Telescope }
 
 pub fn run(edit telescope: Telescope, operator: Str, command: Command) -> Text {
   spec before = old telescope
+  spec is_for_ranks = command is :act(_, :change_ranks(_))
   spec is_for_node = command is :set_node(_, _, _) | :report(_, _)
 
   // **Isolation.** Apart from its proposal, a group changes only by a command that names it and
@@ -31,17 +32,21 @@ pub fn run(edit telescope: Telescope, operator: Str, command: Command) -> Text {
   // Nobody is given a group by someone else's command.
   claim every group in telescope.groups { group.owner == operator or is_undisturbed(group, before) }
 
-  // Even its owner can disturb a scan only by stopping it, accepting a proposal or restoring.
+  // Even its owner can disturb a scan only by stopping it, accepting a proposal, restoring or
+  // changing ranks.
   claim every group in before.groups {
     group.stage() is not :scanning
-      or command is :act(_, :stop_scan | :accept(_)) | :restore(_, _)
+      or command is :act(_, :stop_scan | :accept(_) | :change_ranks(_)) | :restore(_, _)
       or is_undisturbed(group, telescope)
   }
 
-  // A restore only adds channels. Every other command leaves a scan its plan or its proposal.
+  // A restore only adds channels, and new ranks move, drop and bring back none. Every other command
+  // leaves a scan its plan or its proposal.
   claim every was in before.groups {
     if command is :restore(_, _) {
       any now in telescope.groups { now.observes_as(was) or now.adds_to(was) }
+    } else if is_for_ranks {
+      any now in telescope.groups { now.reranks(was) }
     } else {
       was.stage() is not :scanning or any now in telescope.groups { now.follows_scan(was) }
     }
@@ -54,8 +59,17 @@ pub fn run(edit telescope: Telescope, operator: Str, command: Command) -> Text {
         or (command is :restore(_, _) | :act(_, :configure)
           and names(command, now)
           and now.owner == operator)
-        or any was in before.groups { now.regains_nothing(was) }
+        or any was in before.groups {
+          if is_for_ranks { now.reranks(was) } else { now.regains_nothing(was) }
+        }
     }
+  }
+
+  // The channels that were named have their new ranks, and the others keep theirs.
+  claim if succeeds
+      and command is :act(name, :change_ranks(changes))
+      and before.groups.find_where(group => group.name == name) is some(at) {
+    telescope.groups[at].channels.has_ranks(before.groups[at].channels, changes)
   }
 
   claim disturbs_one_at_most(before, telescope)

@@ -139,6 +139,16 @@ fn channels_at(selection: Selection, positions: Span) -> List<Span> {
   listed
 }
 
+// The plan that gives each channel the same node under the ranks of `now` as under those of `was`.
+pub fn replanned(was: Selection, plan: Plan, now: Selection) -> Plan {
+  proved require now.has_channels_of(was)
+  claim places_alike(now, result, was, plan)
+  claim every node: Int { share_in(result.runs, node) == share_in(plan.runs, node) }
+  claim every node_count: Size { result.is_within(node_count) == plan.is_within(node_count) }
+
+  plan.reordered(was.channels(), now.channels())
+}
+
 // Plan.carries_on is about positions. This says what it means for each channel that's listed.
 pub proof fn kept_channels_stay(
   selection: Selection,
@@ -242,6 +252,18 @@ spec fn is_chosen(bands: [Band], channel: Int) -> Bool {
 // The node that a channel goes to, or none if it's dropped or wasn't chosen.
 pub spec fn node_of(selection: Selection, plan: Plan, channel: Int) -> Size? {
   node_at(plan.runs, try position_of(selection.bands, channel))
+}
+
+// Whether each channel has the same node under both, or is dropped under both.
+pub spec fn places_alike(
+  selection: Selection,
+  plan: Plan,
+  other: Selection,
+  other_plan: Plan,
+) -> Bool {
+  size_of(plan.runs) == size_of(other_plan.runs) and every channel: Int {
+    node_of(selection, plan, channel) == node_of(other, other_plan, channel)
+  }
 }
 
 spec fn is_at(bands: [Band], channel: Int, positions: Span) -> Bool {

@@ -1,6 +1,7 @@
 // One group of dishes, and the rules for changing it.
 import bytes { Bytes }
 import ./channels { Band, channel_count, Selection }
+import ./coverage
 import ./load { AveragingMs, ChannelLoad }
 import ./names { Name }
 import ./nodes { Budget, total_room, working_in }
@@ -169,11 +170,27 @@ pub spec fn Group.adds_to(self, was: Group) -> Bool {
     and size_of(now.plan.runs) > size_of(before.plan.runs)
 }
 
+// Whether it's `was` apart from its ranks and its proposal. It has the same stage and the same
+// channels, and each of those has the same node or is still dropped.
+pub spec fn Group.reranks(self, was: Group) -> Bool {
+  @name == was.name
+    and @owner == was.owner
+    and identical(@dishes, was.dishes)
+    and @averaging == was.averaging
+    and @stage() == was.stage()
+    and @channels.has_channels_of(was.channels)
+    and if @allocation is some(now) and was.allocation is some(before) {
+      coverage.places_alike(@channels, now.plan, was.channels, before.plan)
+    } else {
+      true
+    }
+}
+
 // Whether it has no plan, or else the settings of `was` and no channel that `was` had dropped.
 pub spec fn Group.regains_nothing(self, was: Group) -> Bool {
   now = @allocation else return true
   before = was.allocation else return false
-  @has_settings_of(was) and size_of(now.plan.runs) <= size_of(before.plan.runs)
+  @has_settings_of(was) and now.plan.is_part_of(before.plan)
 }
 
 // Whether `was` is this group, either already scanning, or ready with this plan on working nodes.
@@ -412,18 +429,31 @@ pub fn Group.apply(edit self, action: Action, budgets: [Budget]) {
       and every run in allocation.plan.runs { budgets[run.node].is_working }
   }
 
-  // A proposal changes nothing by itself, and a scan goes on as it is until it's stopped or one is
-  // accepted.
+  // New ranks move no channel, and go to just the channels that were named.
+  claim if action is :change_ranks(changes) {
+    @reranks(old self)
+      and if succeeds {
+        @channels.has_ranks(old @channels, changes)
+      } else {
+        identical(self, old self)
+      }
+  }
+
+  // A proposal changes nothing by itself, and a scan goes on as it is until it's stopped, one is
+  // accepted or its ranks change.
   claim if action is :propose
-      or (old @stage() is :scanning and action is not :stop_scan | :accept(_)) {
+      or (old @stage() is :scanning and action is not :stop_scan | :accept(_) | :change_ranks(_)) {
     @observes_as(old self)
   }
 
-  claim if old @stage() is :scanning { @follows_scan(old self) }
+  claim if old @stage() is :scanning and action is not :change_ranks(_) { @follows_scan(old self) }
   claim if action is :stop_scan { @allocation?.plan == old @allocation?.plan }
-  claim if @stage() is :scanning { @may_scan_after(old self, working_in(budgets)) }
+  claim if @stage() is :scanning and action is not :change_ranks(_) {
+    @may_scan_after(old self, working_in(budgets))
+  }
 
-  claim if action is not :configure and (old self).answers_failures(working_in(budgets)) {
+  claim if action is not :configure | :change_ranks(_)
+      and (old self).answers_failures(working_in(budgets)) {
     @regains_nothing(old self)
   }
 
@@ -496,6 +526,23 @@ fn Group.check_idle(self) {
 }
 
 fn Group.change_ranks(edit self, changes: [Band], budgets: [Budget]) {
+  proved require @fits(budgets)
+  claim @fits(budgets) and @reranks(old self)
+  claim if succeeds {
+    @channels.has_ranks(old @channels, changes)
+  } else {
+    identical(self, old self)
+  }
+
+  claim if (old self).answers_failures(working_in(budgets)) {
+    @answers_failures(working_in(budgets))
+  }
+
+  // It takes no more room.
+  claim every node in 0..budgets.size {
+    @processing_on(node) <= old @processing_on(node) and @network_on(node) <= old @network_on(node)
+  }
+
   reranked = @channels.reranked(changes)
   if reranked == @channels { return }
 
@@ -508,7 +555,7 @@ fn Group.change_ranks(edit self, changes: [Band], budgets: [Budget]) {
   })
 
   if edit @allocation is some(allocation) {
-    allocation.plan = allocation.plan.reordered(@channels.channels(), reranked.channels())
+    allocation.plan = coverage.replanned(@channels, allocation.plan, reranked)
   }
 
   @channels = reranked

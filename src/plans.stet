@@ -100,6 +100,13 @@ pub spec fn Plan.carries_on(self, was: Plan, working: [Bool]) -> Bool {
   }
 }
 
+// Whether it has no channel that `was` dropped.
+pub spec fn Plan.is_part_of(self, was: Plan) -> Bool {
+  size_of(@runs) <= size_of(was.runs) and every position in 0..end_of(@runs) {
+    node_at(@runs, position) is none or node_at(was.runs, position) is not none
+  }
+}
+
 // Whether it gives nodes to the first of the channels that `was` dropped, and changes no other.
 pub spec fn Plan.extends(self, was: Plan) -> Bool {
   added = size_of(@runs) - size_of(was.runs)

@@ -283,13 +283,25 @@ pub fn Telescope.act(edit self, operator: Str, name: Name, action: Action) {
   claim every i, group in old @groups {
     @groups[i].owner == group.owner
       and (group.stage() is not :scanning
-        or action is :stop_scan | :accept(_)
+        or action is :stop_scan | :accept(_) | :change_ranks(_)
         or @groups[i].observes_as(group))
   }
 
-  claim every i, was in old @groups { was.stage() is not :scanning or @groups[i].follows_scan(was) }
+  claim every i, was in old @groups {
+    if action is :change_ranks(_) {
+      @groups[i].reranks(was)
+    } else {
+      was.stage() is not :scanning or @groups[i].follows_scan(was)
+    }
+  }
 
-  claim if (old self).answers_failures() {
+  claim if succeeds
+      and action is :change_ranks(changes)
+      and (old @groups).find_where(group => group.name == name) is some(i) {
+    @groups[i].channels.has_ranks((old @groups)[i].channels, changes)
+  }
+
+  claim if (old self).answers_failures() and action is not :change_ranks(_) {
     every i, now in @groups {
       (action is :configure and now.name == name and now.owner == operator)
         or now.regains_nothing((old @groups)[i])
@@ -312,7 +324,11 @@ pub fn Telescope.act(edit self, operator: Str, name: Name, action: Action) {
   if action is :accept(_) and @groups[at].has_outgrown(shown) { fail Refusal.more_room }
 
   @apply_at(at, action, @spare())
-  prove if shown.stage() is :scanning { @groups[at].follows_scan(shown) }
+  prove if action is :change_ranks(_) { @groups[at].reranks(shown) }
+  prove if shown.stage() is :scanning and action is not :change_ranks(_) {
+    @groups[at].follows_scan(shown)
+  }
+
   @offer_room()
   prove every i, was in old @groups { i == at or @groups[i].observes_as(was) }
 }
@@ -332,14 +348,22 @@ fn Telescope.apply_at(edit self, at: Size, action: Action, spare: [Budget]) {
   }
 
   spec was = (old @groups)[at]
-  claim if was.stage() is :scanning {
+  claim if action is :change_ranks(changes) {
+    @groups[at].reranks(was)
+      and if succeeds { @groups[at].channels.has_ranks(was.channels, changes) }
+  }
+
+  claim if was.stage() is :scanning and action is not :change_ranks(_) {
     @groups[at].follows_scan(was)
       and (action is :stop_scan | :accept(_) or @groups[at].observes_as(was))
   }
 
   claim if action is :stop_scan { @groups[at].allocation?.plan == was.allocation?.plan }
-  claim if @groups[at].stage() is :scanning { @groups[at].may_scan_after(was, @working()) }
-  claim if action is not :configure and was.answers_failures(@working()) {
+  claim if @groups[at].stage() is :scanning and action is not :change_ranks(_) {
+    @groups[at].may_scan_after(was, @working())
+  }
+
+  claim if action is not :configure | :change_ranks(_) and was.answers_failures(@working()) {
     @groups[at].regains_nothing(was)
   }
 
