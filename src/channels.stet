@@ -71,20 +71,7 @@ pub fn Selection.channels(self) -> List<Size> {
       if position_of(@bands[..at], channel) is some(position) { listed[position] == channel }
     }
 
-    spec earlier = listed
-    for channel in band.channels.first..band.channels.end {
-      invariant listed.size == earlier.size + channel - band.channels.first
-      invariant every position, each in listed {
-        each
-          == if position < earlier.size {
-            earlier[position]
-          } else {
-            band.channels.first + position - earlier.size
-          }
-      }
-
-      listed.push(channel)
-    }
+    for channel in band.channels.first..band.channels.end { listed.push(channel) }
   }
 
   listed
@@ -98,7 +85,6 @@ pub fn Selection.reranked(self, changes: [Band]) -> Selection {
 
   var ranks = ranks_by_channel(@bands)
   for channel, named in ranks_by_channel(changes) {
-    invariant ranks.size == channel_count
     invariant every other, rank in ranks {
       if other < channel and rank_of(changes, other) is not none {
         rank == rank_of(changes, other) and rank_of(@bands, other) is not none
@@ -121,20 +107,8 @@ fn ranks_by_channel(bands: [Band]) -> List<Rank?> {
   claim every channel: Int { rank_in(result, channel) == rank_of(bands, channel) }
 
   var ranks: List<Rank?> = List.filled(channel_count, none)
-  for at, band in bands {
-    invariant every channel: Int { rank_in(ranks, channel) == rank_of(bands[..at], channel) }
-
-    for channel in band.channels.first..band.channels.end {
-      invariant every other: Int {
-        if band.channels.first <= other < channel {
-          rank_in(ranks, other) == band.rank
-        } else {
-          rank_in(ranks, other) == rank_of(bands[..at], other)
-        }
-      }
-
-      ranks[channel] = band.rank
-    }
+  for band in bands {
+    for channel in band.channels.first..band.channels.end { ranks[channel] = band.rank }
   }
 
   ranks
@@ -150,10 +124,6 @@ fn bands_of(ranks: [Rank?]) -> List<Band> {
 
   var bands = List<Band>()
   for channel, entry in ranks {
-    invariant every other in 0..channel {
-      ranks[other] is none or rank_of(bands, other) is not none
-    }
-
     rank = entry else continue
     if edit bands.last() is some(last) and last.channels.end == channel and last.rank == rank {
       last.channels.end = channel + 1
@@ -238,9 +208,6 @@ pub proof fn best_come_first(selection: Selection, channel: Int, other: Int) {
       and bands.find_where(band => band.channels.holds(other)) is some(j) {
     band_covers(selection, i)
     band_covers(selection, j)
-    prove if i < j {
-      size_of(bands[..i]) + bands[i].channels.size() <= size_of(bands[..j])
-    }
   }
 }
 

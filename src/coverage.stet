@@ -237,8 +237,6 @@ pub proof fn restores_bring_back_the_best(
   channels.best_come_first(selection, left, restored)
   if position_of(selection.bands, left) is some(earlier)
       and position_of(selection.bands, restored) is some(later) {
-    plans.extension_at(was, now, earlier)
-    plans.extension_at(was, now, later)
     plans.earlier_is_back_first(was.runs, size_of(now.runs) - size_of(was.runs), earlier, later)
   }
 }

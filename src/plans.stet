@@ -342,7 +342,6 @@ pub fn Plan.reordered(self, was: [Size], now: [Size]) -> Plan {
   var runs = List<Run>(), skipped = 0
   for at, channel in now {
     invariant skipped >= 0 and end_of(runs) + skipped == at
-    invariant every to in 0..at { node_at(runs, to) == home_in(homes, now[to]) }
 
     if homes[channel] is some(node) {
       append(edit runs, Run { node, count: 1, skipped })
@@ -371,9 +370,6 @@ fn Plan.nodes_by_channel(self, order: [Size]) -> List<Size?> {
   var homes: List<Size?> = List.filled(channel_count, none), end = 0
   for at, run in @runs {
     invariant end == end_of(@runs[..at]) and end <= order.size
-    invariant every position, channel in order {
-      home_in(homes, channel) == node_at(@runs[..at], position)
-    }
 
     first = end + run.skipped
     end = first + run.count

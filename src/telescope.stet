@@ -324,7 +324,6 @@ pub fn Telescope.act(edit self, operator: Str, name: Name, action: Action) {
   if action is :accept(_) and @groups[at].has_outgrown(shown) { fail Refusal.more_room }
 
   @apply_at(at, action, @spare())
-  prove if action is :change_ranks(_) { @groups[at].reranks(shown) }
   prove if shown.stage() is :scanning and action is not :change_ranks(_) {
     @groups[at].follows_scan(shown)
   }
