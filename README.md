@@ -3,7 +3,8 @@
 A TCP console that takes groups of radio dishes from assignment through configuration to scanning.
 It works out the load from every pair of dishes, and spreads the channels over the compute nodes.
 When a node is reported failed, it proposes which channels to keep, and scans get the room first.
-When there's room for dropped channels again, it says so, and you can restore them mid-scan.
+When there's room for dropped channels again, it says so, and you can restore them mid-scan. You can
+change the channels' ranks mid-scan too.
 
 ## Running it
 Give each operator a token of at least 16 random characters. The data is saved in `./data`, or in
@@ -49,6 +50,8 @@ Then connect with any line-based client, such as `nc 127.0.0.1 9000`. You type w
       restored 3332-4095
     OK pulsar scanning dishes 0-15 channels 4096
     NOTICE restorable pulsar none
+    > rank pulsar 500-599:3
+    OK pulsar scanning dishes 0-15 channels 4096
 
 ## Commands
 The first line has to be `login TOKEN`. A reply is any number of indented lines, and then one that
@@ -61,6 +64,7 @@ has a new proposal or no longer has one, or that what it could restore has chang
 | `create GROUP`, `remove GROUP` | Starts a group that only you can change, or gives back all that it holds |
 | `claim GROUP 0-15,20`, `release GROUP 20` | Adds dishes, or gives them back |
 | `channels GROUP 0-99:1 100-499:2` | Chooses all of the channels, in bands. Rank 1 matters most, and is the default |
+| `rank GROUP 50-149:3` | Gives new ranks to channels that are already chosen, even during a scan |
 | `average GROUP 8s` | Chooses the averaging time, in whole `s` or `ms` |
 | `configure GROUP`, `deconfigure GROUP` | Puts all of the channels on nodes, or gives the nodes back |
 | `scan GROUP`, `stop GROUP` | Starts or ends a scan |
@@ -105,16 +109,29 @@ CHANNELS`, which lists the N of its D dropped channels that would come back. It'
 signing in and whenever it changes, and `NOTICE restorable GROUP none` when it goes. It holds no
 room, so another group may get there first.
 
+## Changing ranks
+`rank` takes bands as `channels` does, and works on an idle, a ready or a scanning group. Channels
+that you don't name keep their ranks, and neighbors of the same rank become one band. No channel
+moves, and the next failure, restore or `configure` goes by the new ranks. It's refused with
+`not-chosen` if you name a channel that the group doesn't have, and `bad-value` if it would leave
+more than 256 bands.
+
+A waiting proposal is worked out again at once. It keeps as many channels, but they may be different
+ones, so read it before you accept. A channel that's already dropped stays dropped until you restore
+it, even if it now outranks some that are kept.
+
 ## What's proved
 Of every change that's saved (src/state.stet, and the claims on `Telescope`):
 - No node is given more processing or network traffic than its limits.
 - No dish is in two groups, and every claimed dish is in the array.
 - Apart from proposals, one change alters one group at most.
 - A group has a proposal exactly when some of its channels are on a failed node. The proposal uses
-  no failed node, and moves no channel that it keeps off a working one. This is proved of a new
-  server and kept by every change, but isn't checked again when the data is loaded.
+  no failed node, and moves no channel that it keeps off a working one. It drops no channel of the
+  plan while keeping one whose rank is now lower. This is proved of a new server and kept by every
+  change, but isn't checked again when the data is loaded.
 - A scan starts only in a configured group whose channels are all on working nodes. A scanning group
-  keeps its settings, and its plan can only be replaced by its proposal, or have channels added.
+  keeps its settings apart from ranks, and its channels' nodes change only when its proposal replaces
+  its plan, or channels are added.
 - No proposal drops a channel of its plan that a working node has spare room for. A scan's drops none
   that would fit if the groups that aren't scanning held only their plans. Neither rule is about
   channels that were dropped earlier, or says that the groups are packed in the best way. Data from
@@ -124,10 +141,12 @@ Of every command (`console.run`):
 - Apart from its proposal, a group changes only by a command that names it, in its owner's name.
 - Another group's command changes a scan's proposal only to keep more channels. This takes it that
   the loaded data has the proposals described above.
-- A scan's plan and settings stay as they are until its owner stops it, accepts a proposal or
-  restores channels.
-- A restore only adds channels. Every channel in any group's plan stays on its node, and every scan
-  goes on.
+- A scan's plan and settings stay as they are until its owner stops it, accepts a proposal,
+  restores channels or changes ranks.
+- A restore only adds channels, and leaves none dropped that outranks one of those. Every channel in
+  any group's plan stays on its node, and every scan goes on.
+- After `rank`, every group has the same stage and the same chosen channels, and each channel has the
+  same node or is still dropped. Those that were named have their new ranks, and no other has changed.
 - A dropped channel returns only when its owner restores it or configures the group again. This too
   takes it that the loaded data has the proposals described above.
 - A proposal is accepted only while both rules about room hold, even in data from an earlier version.
@@ -138,8 +157,7 @@ Of every session (src/talk.stet), taking the libraries' word for checking tokens
 Of the functions that do one job. That a command reaches them with the right values is only tested:
 - Configuring gives every chosen channel a node, and is refused only if a setting is missing or the
   channels don't fit. Each node's share is less than one channel from its proportion of the room.
-- Under any plan, each chosen channel goes to exactly one node or is listed as dropped, and none is
-  dropped while one of a lower rank is kept.
+- Under any plan, each chosen channel goes to exactly one node or is listed as dropped.
 - A report about a node that exists is recorded, and a ready group on working nodes can start a scan.
 - Once the rules about room hold, the owner can accept a proposal just when they give its count.
 - Once those rules hold, a restore with no count brings back just the channels that are worked out as
@@ -160,6 +178,8 @@ checked as the server runs, and a command that fails such a check saves nothing.
 - That a restore is spread over the spare room if that's enough, and otherwise uses all of it. Which
   refusal it gives.
 - That the highest numbers are dropped first among channels of the same rank, and restored last.
+- That `rank` joins neighboring bands, which refusal it gives, and that it leaves the nodes' loads, the
+  number that a proposal keeps and the other groups' proposals as they were.
 - That the other valid commands are accepted, and do what they say.
 - Which tokens are accepted, reading commands, the text of replies, and notices.
 - That a refused command changes nothing, that confirmed changes survive crashes, power failures and
