@@ -121,55 +121,68 @@ ones, so read it before you accept. A channel that's already dropped stays dropp
 it, even if it now outranks some that are kept.
 
 ## What's proved
+A group's *plan* says which node each of its channels is on. Channels that it has already dropped
+aren't in its plan.
+
 Of every change that's saved (src/state.stet, and the claims on `Telescope`):
 - No node is given more processing or network traffic than its limits.
 - No dish is in two groups, and every claimed dish is in the array.
 - Apart from proposals, one change alters one group at most.
-- A group has a proposal exactly when some of its channels are on a failed node. The proposal uses
-  no failed node, and moves no channel that it keeps off a working one. It drops no channel of the
-  plan while keeping one whose rank is now lower. This is proved of a new server and kept by every
-  change, but isn't checked again when the data is loaded.
-- A scan starts only in a configured group whose channels are all on working nodes. A scanning group
-  keeps its settings apart from ranks, and its channels' nodes change only when its proposal replaces
-  its plan, or channels are added.
-- No proposal drops a channel of its plan that a working node has spare room for. A scan's drops none
-  that would fit if the groups that aren't scanning held only their plans. Neither rule is about
-  channels that were dropped earlier, or says that the groups are packed in the best way. Data from
-  an earlier version may break them until its first change.
+- A group has a proposal exactly when some of its channels are on a failed node.
+- A proposal uses no failed node, and a channel that it keeps moves only if its node has failed.
+- A proposal drops the plan's lowest ranks first, going by the ranks as they are now.
+- A proposal drops none of the plan's channels that a working node has spare room for. A scan's
+  proposal also drops none for the sake of the proposal of a group that isn't scanning. A different
+  packing of the groups might still keep more.
+- A scan starts only in a configured group whose whole plan is on working nodes. It may start with
+  channels that are still dropped.
+- A scan keeps its settings, apart from ranks. Its channels change nodes only when its proposal
+  replaces its plan, or dropped ones are restored.
 
 Of every command (`console.run`):
-- Apart from its proposal, a group changes only by a command that names it, in its owner's name.
-- Another group's command changes a scan's proposal only to keep more channels. This takes it that
-  the loaded data has the proposals described above.
+- Apart from its proposal, a group changes only by its owner's command that names it.
 - A scan's plan and settings stay as they are until its owner stops it, accepts a proposal,
   restores channels or changes ranks.
-- A restore only adds channels, and leaves none dropped that outranks one of those. Every channel in
-  any group's plan stays on its node, and every scan goes on.
+- Another group's command changes a scan's proposal only to keep more channels. This leaves out
+  `node`, `fail` and `recover`.
+- A dropped channel returns only when its owner restores it or configures the group again.
+- A restore only adds channels, best rank first. Every channel in any group's plan stays on its node,
+  and every scan goes on.
 - After `rank`, every group has the same stage and the same chosen channels, and each channel has the
-  same node or is still dropped. Those that were named have their new ranks, and no other has changed.
-- A dropped channel returns only when its owner restores it or configures the group again. This too
-  takes it that the loaded data has the proposals described above.
-- A proposal is accepted only while both rules about room hold, even in data from an earlier version.
+  same node or is still dropped. If it succeeds, the named channels have their new ranks, and the
+  others keep theirs.
 
 Of every session (src/talk.stet), taking the libraries' word for checking tokens and saving:
 - No command runs until a token has been accepted, and each runs in the name of that token's operator.
 
 Of the functions that do one job. That a command reaches them with the right values is only tested:
-- Configuring gives every chosen channel a node, and is refused only if a setting is missing or the
-  channels don't fit. Each node's share is less than one channel from its proportion of the room.
+- Configuring gives every chosen channel a node. The owner of a group that isn't scanning is refused
+  only if a setting is missing or the channels don't fit.
 - Under any plan, each chosen channel goes to exactly one node or is listed as dropped.
 - A report about a node that exists is recorded, and a ready group on working nodes can start a scan.
-- Once the rules about room hold, the owner can accept a proposal just when they give its count.
-- Once those rules hold, a restore with no count brings back just the channels that are worked out as
-  restorable, which is as many of the dropped ones as there's room for. One with a count brings back
-  that many, and the owner is refused only if fewer are restorable. A ready group's restore changes
-  no other group.
-- The channels that are listed as restored are just those that were dropped and now have a node. Each
-  node's share of them is less than one channel from its proportion of the room that they're put in.
+- The owner can accept a proposal just when they give its count. Only the count is checked, so after
+  a `rank` it may drop other channels than they last saw.
+- A restore with no count brings back just the restorable channels, which are as many of the dropped
+  ones as there's room for. One with a count brings back that many, and the owner is refused only if
+  fewer are restorable.
+- The channels that are listed as restored are just those that were dropped and now have a node.
+- A ready group's restore changes no other group.
+- Configuring and restoring spread the channels in proportion to the room that they're put in, to
+  within one channel on each node.
 - Sharing out the room always comes to an end.
 
-A claim says nothing about a command that panics. Indexes and arithmetic that aren't proved safe are
-checked as the server runs, and a command that fails such a check saves nothing.
+Where the proofs stop:
+- They take each node's limits and health as recorded. It's only tested that `node` records what was
+  typed, that a failed node stays failed when its limits change, or that a command about one node
+  leaves the others' records alone.
+- Proposals aren't checked again when saved data is loaded, so the rules about them, and about dropped
+  channels returning, assume that they were sound when they were saved.
+- A proposal that an earlier version saved may drop more than it has to, or hold room that a scan
+  needs, until the first command that succeeds. What's said of accepting by count, of what's
+  restorable and of a ready group's restore holds from then on. It's proved that such a proposal is
+  brought up to date before it can be accepted.
+- They say nothing about a command that panics. Indexes and arithmetic that aren't proved safe are
+  checked as the server runs, and a command that fails such a check saves nothing.
 
 ## What's only tested
 - The order in which groups get the spare room. That a scan takes from the newest group first, and
@@ -178,8 +191,9 @@ checked as the server runs, and a command that fails such a check saves nothing.
 - That a restore is spread over the spare room if that's enough, and otherwise uses all of it. Which
   refusal it gives.
 - That the highest numbers are dropped first among channels of the same rank, and restored last.
-- That `rank` joins neighboring bands, which refusal it gives, and that it leaves the nodes' loads, the
-  number that a proposal keeps and the other groups' proposals as they were.
+- That a valid `rank` succeeds and joins neighboring bands, and which refusal a bad one gets. That it
+  leaves the nodes' loads, the number that a proposal keeps and the other groups' proposals as they
+  were.
 - That the other valid commands are accepted, and do what they say.
 - Which tokens are accepted, reading commands, the text of replies, and notices.
 - That a refused command changes nothing, that confirmed changes survive crashes, power failures and
