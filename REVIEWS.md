@@ -41,3 +41,79 @@ channels. The first two begin as the ticket's cases do: `node x 4 9999`, `node y
   file was cut short, altered and removed. The server then had all of its data, or refused to start
   (exit 4). The exception was a log cut inside its last change after a kill, which looks like a torn
   write: that change was lost, and the server logged it.
+
+## 2027-01-07, second review, at acd0d72
+One bug was found.
+
+### Bug: a scan takes far more from a ready group's proposal than it needs
+NOTES.md says that a scan "takes only what it needs", and that a restore "takes the rest as its
+proposal would". The ticket for `restore` asked for both. No scan loses a channel by this, but a ready
+group can be offered none of its channels where it could keep nearly all. On a fresh server:
+
+    node w 1 3200
+    node x 10 32000
+    (set up a: dishes 0-1, channels 0-10, 10ms. Configure it and scan.)
+    fail x
+    accept a 1
+    node y 9999 99999
+    (set up b: dishes 2-6, channels 0-720, 8s. Configure it.)
+    node p 9999 28800
+    node q 10 99999
+    fail y
+    restore a
+
+- **Right answer:** `proposal b keep 720 of 721 drop 720`. The one channel of b on q makes room for
+  all ten of a's. It's what a's proposal takes: leave out `fail x` and `accept a 1`, and end with
+  `fail x` in place of `restore a`, and b is offered 720.
+- **What it did:** `show b` has `proposal b keep 0 of 721 drop 0-720`. The restore took that channel
+  on q, and all 720 on p as well. `nodes` shows q at `processing 1/10`, with room for the nine that
+  were put on p. `propose b` doesn't help. If q is added before p, b keeps 720.
+
+A scan's proposal can do it too. On a fresh server, add `node x 12 38400`, and scan with a (dishes
+0-1, channels 0-11, 10ms). Add `node y 9999 99999`, and configure b (dishes 2-6, channels 0-880, 8s).
+Then send `node p 9999 35200`, `node q 10 99999`, `fail y` and `fail x`.
+
+- **Right answer:** b keeps 720 of 881, with ten of a's channels on q and two on p. That's the answer
+  if q is added before p.
+- **What it did:** `proposal b keep 0 of 881 drop 0-880`. It put 11 on p and one on q, so a holds room
+  that it took from b while room for nine of its channels stands spare on q. Neither `propose a` nor
+  `propose b` helps.
+
+### For the owner to decide
+README.md or NOTES.md allows each of these, so none counts as a bug.
+
+1. **A node that's added to save a scan can go to a proposal that needed nothing.** With
+   `node x 8 99999`, a (dishes 0-1, channels 0-3, 1s) and then b (dishes 2-3, channels 0-3, 100ms) are
+   scanning. After `node y 4 128` and `fail x`, a is offered 4 of 4 on y, and b none. `node z 5 9999`
+   has room for all of b, but a's proposal moves there and leaves y empty, so b is offered 1 of 4.
+   Should a proposal that keeps every channel stay where it is? This is close to the first review's
+   third gap, but here the proposals were already well placed.
+2. **The console can't be told that a node in use has less capacity.** With `node x 8 9999`, a (dishes
+   0-1, channels 0-7, 1s) is scanning. After `fail x`, `node z 40 9999` is typed for `node z 4 9999`.
+   The correction gets `ERR node-in-use`, though only a proposal holds the room, and `accept a 8` then
+   gives z twice what it can really take. Before that accept, `fail z`, the correction and
+   `recover z` work, but nothing says so. After it, or when a node loses half of its hardware, the
+   lower limit is refused even once the node has failed, until the owners move their groups off it.
+   Adding it again under another name works, but uses up one of the 256 nodes for good. Should a lower
+   limit prompt a proposal, as a failure does?
+3. **What a ready group loses to a scan depends on the order in which nodes were added.** With
+   `node x 1 9999`, a (dishes 0-1, channel 0, 100ms) is scanning. Add `node y 160 9999`, and configure
+   b (dishes 2-3, channels 0-159, 8s). After `node p 999 320`, `node q 80 9999`, `fail y` and
+   `fail x`, b is offered 80 of 160. With q added before p, it's 159. Unlike in the bug, the scan uses
+   all that it takes. Should it take where that costs the fewest channels?
+
+### What was tried
+- **Who gets the room,** which is only tested. 830,000 random commands among up to five groups with
+  unequal loads, checking the order of turns, who lost room to whom, and whether it was needed. No
+  scan lost more than the failed node carried, and no ready group lost room except to a scan. About 40
+  commands looked out of turn or wasteful. The ten that were read came from packing groups whose
+  channels differ in size. The bug's inputs were built by hand.
+- **Size.** 30 rounds with 64 groups of 65,536 channels, half of the rounds with unequal loads, and
+  with 130 or all 256 nodes down at once. The slowest command took 0.3 s, the server stayed near 30 MB
+  and its data under 8 MB, and every group was the same after a kill.
+- **Long sessions.** 400 s of silence with and without notices, blank lines, slow typing, and lines
+  left unfinished while notices arrived. 8,000 lines sent at once at the largest size, and clients
+  that hang up without reading. Memory grew by 1 MB over 500,000 queries and 10,000 sessions.
+- **Starting.** Missing, repeated and odd `OPERATORS`, and `--data` naming a file, a folder with other
+  files in it, or one inside another server's. A token with a space in it is accepted at startup, but
+  `login` with it gives `ERR usage`.
