@@ -909,3 +909,43 @@ test "3,000 spoiled channels are ranked last during a scan, and are then the fir
   expect send(edit telescope, "fail n2")
     .starts_with("  proposal hi keep 30646 of 32768 drop 24878-26999\n")
 }
+
+// ## Proposals that bring channels back
+
+test "a failure proposes the best of all the chosen channels, even those that were dropped" {
+  var telescope = after_a_loss()
+  send_all(edit telescope, ["rank a 0-3:1 4-7:9", "node z 2 9999"])
+  expect send(edit telescope, "fail x") == "  proposal a keep 2 of 8 drop 2-7\nOK node x failed"
+  expect send(edit telescope, "node z 6 9999") == "  proposal a keep 6 of 8 drop 6-7\nOK node z"
+  expect send(edit telescope, "recover x")
+    == "  restorable a 4 of 4 channels 0-3\nOK node x working"
+  expect shown(edit telescope, "a", "plan") == ["0-3 rank 1 dropped", "4-7 rank 9 on x"]
+  send_all(edit telescope, ["fail x"])
+  expect send(edit telescope, "accept a 6") == "OK a scanning dishes 0-1 channels 8 dropped 2"
+  expect shown(edit telescope, "a", "plan")
+    == ["0-3 rank 1 on z", "4-5 rank 9 on z", "6-7 rank 9 dropped"]
+}
+
+test "new ranks add a dropped channel to a proposal just while it's ahead of one in the plan" {
+  var telescope = after_a_loss()
+  send_all(edit telescope, ["node z 8 9999"])
+  expect send(edit telescope, "fail x").starts_with("  proposal a keep 4 of 8 drop 0-3\n")
+  expect send(edit telescope, "rank a 0-1:1").starts_with("  proposal a keep 6 of 8 drop 2-3\n")
+  expect send(edit telescope, "rank a 0-1:2").starts_with("  proposal a keep 4 of 8 drop 0-3\n")
+  expect send(edit telescope, "nodes").contains("  z working processing 4/8 ")
+}
+
+test "1,744 dropped channels that are ranked first return with the next proposal" {
+  var telescope = Telescope()
+  for node in 0..8 { send_all(edit telescope, ["node n{node} 5000000 40000000"]) }
+  add_pair(edit telescope, "hi", "0-47", "0-9999:3 10000-19999:1 20000-32767:2")
+  send_all(edit telescope, ["average hi 8s", "configure hi", "scan hi", "fail n2"])
+  send_all(edit telescope, ["accept hi 31024", "rank hi 8000-9999:1 24000-26999:4"])
+  before = nodes_by_channel(edit telescope, "hi")
+  expect send(edit telescope, "fail n3")
+    .starts_with("  proposal hi keep 26592 of 32768 drop 4824-7999,24000-26999\n")
+  send_all(edit telescope, ["accept hi 26592"])
+  for channel, node in nodes_by_channel(edit telescope, "hi") {
+    expect node == before[channel] or node == "dropped" or before[channel] is "n3" | "dropped"
+  }
+}

@@ -1,5 +1,6 @@
 // Runs random commands, and checks the rules in NOTES.md channel by channel. It goes only by what
 // the console prints, and does its own arithmetic.
+import codec
 import ./helpers { after, send }
 import ./protocol
 
@@ -624,4 +625,43 @@ test "room that was saved without being offered goes to a scan's proposal before
   expect send(edit telescope, "restore c 2") == "ERR no-room only 1 of the 2 channels fit"
   expect send(edit telescope, "restore c").starts_with("  restored 1\n")
   expect kept(view(edit telescope, :a).proposed) == 4
+}
+
+// These are the bytes of a scan whose proposal leaves out 0-3, of rank 1, and keeps some of 4-7, of
+// rank 9. The one working node has room for two channels in the first, and for six in the second.
+const saved_with_room_for_two: List<Text> = [
+  "83c543066414c11840a106df30855888849d93b3b9a8f94161849436e462d97052b582e9b909f743000002a10399cb",
+  "45e4ccff0402020182e9b909f7420400a10399cb45e4ccff040400829b51ddd401182019e80381d355a202bc329d93",
+  "0182241fc09004000982241fc090080443616e6e620001a304df309b51aa89ddd441780400190f2741790400190f27",
+  "417a0201190f27",
+]
+
+const saved_with_room_for_six: List<Text> = [
+  "83c543066414c11840a106df30855888849d93b3b9a8f94161849436e462d97052b582e9b909f743000004a10399cb",
+  "45e4ccff0404020182e9b909f7420400a10399cb45e4ccff040400829b51ddd401182019e80381d355a202bc329d93",
+  "0182241fc09004000982241fc090080443616e6e620001a304df309b51aa89ddd441780400190f2741790400190f27",
+  "417a0601190f27",
+]
+
+fn loaded(hex: [Text]) -> Telescope {
+  saved = codec.from_hex(hex.join("")) else panic("it isn't hex")
+  bytes.try_decode<Telescope>(saved) else panic("it doesn't load")
+}
+
+test "a saved proposal that passes over better channels is mended before it can be accepted" {
+  (hex, was, refusal, now) = each(
+    (saved_with_room_for_two, "2 of 8 drop 0-3,6-7", "stale-proposal", "2 of 8 drop 2-7"),
+    (saved_with_room_for_six, "4 of 8 drop 0-3", "more-room", "6 of 8 drop 6-7"),
+  )
+  var telescope = loaded(hex)
+  expect send(edit telescope, "show a").contains("  proposal a keep {was}\n")
+  for proposal in [was, now] {
+    reply = send(edit telescope, "accept a {proposal.cut(' ').0}")
+    expect reply.starts_with("ERR {refusal} ") and reply.contains("propose again")
+  }
+
+  line = each("propose a", "create b", "array 9", "rank a 4:9", "stop a", "fail y", "node y 5 9999")
+  expect not send(edit telescope, line).starts_with("ERR")
+  expect send(edit telescope, "show a").contains("  proposal a keep {now}\n")
+  expect send(edit telescope, "accept a {now.cut(' ').0}").starts_with("OK")
 }
