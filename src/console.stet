@@ -76,6 +76,9 @@ pub fn run(edit telescope: Telescope, operator: Str, command: Command) -> Text {
   claim respects_scans(before, telescope) and starts_scans_when_ready(before, telescope)
   claim if succeeds and before.answers_failures() { telescope.answers_failures() }
 
+  // No proposal leaves out a chosen channel while it keeps one of a lower rank.
+  claim if succeeds { telescope.proposes_the_best() }
+
   // No room is left spare while a proposal drops a channel that it could carry.
   claim if succeeds { telescope.drops_fewest() }
 

@@ -252,6 +252,17 @@ pub spec fn node_of(selection: Selection, plan: Plan, channel: Int) -> Size? {
   node_at(plan.runs, try position_of(selection.bands, channel))
 }
 
+// Whether the plan leaves out no chosen channel while it keeps one of a lower rank.
+pub spec fn keeps_the_best(selection: Selection, plan: Plan) -> Bool {
+  every dropped: Int {
+    every kept: Int {
+      if node_of(selection, plan, dropped) is none and node_of(selection, plan, kept) is not none {
+        not selection.outranks(dropped, kept)
+      }
+    }
+  }
+}
+
 // Whether each channel has the same node under both, or is dropped under both.
 pub spec fn places_alike(
   selection: Selection,

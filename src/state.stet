@@ -18,6 +18,7 @@ pub State is saved_state.Stored {
     proved require changes.starts_scans_when_ready(before.telescope, after.telescope)
     proved require if before.telescope.answers_failures() { after.telescope.answers_failures() }
     proved require after.telescope.is_settled()
+    proved require after.telescope.proposes_the_best()
   }
 }
 

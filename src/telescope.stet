@@ -5,6 +5,7 @@ import bytes { Bytes }
 import ./changes {
   disturbs_one_at_most, is_undisturbed, respects_scans, scans_only_gain, starts_scans_when_ready,
 }
+import ./coverage
 import ./groups { Action, Allocation, DishCount, Group, RestoreCount }
 import ./load { ChannelLoad }
 import ./names { Name }
@@ -74,6 +75,15 @@ pub spec fn Telescope.is_settled(self) -> Bool {
 
 spec fn Telescope.has_served(self, group: Group) -> Bool {
   @leaves_no_room_for(group) and @leaves_nothing_to_take_for(group)
+}
+
+// Whether no proposal leaves out a chosen channel while it keeps one of a lower rank.
+pub spec fn Telescope.proposes_the_best(self) -> Bool {
+  every group in @groups {
+    if group.allocation is some(allocation) and allocation.proposal is some(proposal) {
+      coverage.keeps_the_best(group.channels, proposal)
+    }
+  }
 }
 
 // Whether no proposal drops a channel that a working node has room for.

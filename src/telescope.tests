@@ -87,6 +87,12 @@ fn on(list: [Place], node: Str) -> Int { list.count(place => place.node == node)
 
 fn kept(list: [Place]) -> Int { list.count(place => place.node is not none) }
 
+// How many channels a proposal should keep if it has room: all up to the last that the plan has.
+fn wanted(group: View) -> Int {
+  order = group.plan.sorted_by(place => (place.rank, place.channel))
+  order.find_last_where(place => place.node is not none).map(last => last + 1) else 0
+}
+
 fn is_scanning(group: View) -> Bool { group.text.contains(" scanning ") }
 
 fn room_for(team: Team, all: [View], nodes: Str) -> Int {
@@ -265,7 +271,7 @@ fn check_rank(line: Str, reply: Str, was: View, group: View) {
   expect group.text.count("  band ")
     == ranks.count((channel, rank) => ranks.get(channel - 1) != rank)
   expect homes(group.plan) == homes(was.plan)
-  expect kept(group.proposed) == kept(was.proposed)
+  expect group.proposed.is_empty() == was.proposed.is_empty()
 }
 
 // Each dropped channel, paired with each kept one that should have gone before it.
@@ -294,11 +300,12 @@ fn check_group(group: View) {
       or list.map(place => (place.channel, place.rank)).sorted() == chosen.sorted()
   }
 
-  expect passed_over(group.plan).has_all(passed_over(group.proposed))
+  expect passed_over(group.proposed).is_empty()
   expect group.plan.any(place => place.is_lost) == not group.proposed.is_empty()
   for at, place in group.proposed {
     was = group.plan[at]
-    expect not place.is_lost and (place.node is none or was.is_lost or place.node == was.node)
+    expect not place.is_lost
+    expect place.node is none or was.node is none or was.is_lost or place.node == was.node
   }
 }
 
@@ -348,9 +355,12 @@ fn run_and_check(edit telescope: Telescope, line: Str) {
   }
 
   if verb == "rank" and Team.from_name(subject) is some(team) {
-    check_rank(line, reply, before[Int(team)], now[Int(team)])
-    expect nodes == loads
-    expect Team.all.all(other => other == team or now[Int(other)] == before[Int(other)])
+    (was, group) = (before[Int(team)], now[Int(team)])
+    check_rank(line, reply, was, group)
+    if was.proposed.is_empty() or wanted(group) == wanted(was) {
+      expect kept(group.proposed) == kept(was.proposed) and nodes == loads
+      expect Team.all.all(other => other == team or now[Int(other)] == before[Int(other)])
+    }
   }
 
   has_scan_gained = Team.all.any(team => {
@@ -363,8 +373,11 @@ fn run_and_check(edit telescope: Telescope, line: Str) {
     (was, group) = (before[Int(team)], now[Int(team)])
     check_group(group)
     check_restorable(team, now, nodes)
+    expect Set.of(dropped_channels(group)).has_all(Set.of(dropped_channels(was)))
+      or group.plan.is_empty()
+      or (subject == team.name and verb is "restore" | "configure" | "accept")
     expect kept(group.plan) <= kept(was.plan)
-      or (subject == team.name and verb is "restore" | "configure")
+      or (subject == team.name and verb is "restore" | "configure" | "accept")
 
     // Only a change of ranks leaves a channel dropped while a worse one is kept.
     expect (verb == "rank" and subject == team.name)
@@ -389,12 +402,13 @@ fn run_and_check(edit telescope: Telescope, line: Str) {
     if subject == team.name and reply.starts_with("ERR no-room") { expect room < 8 }
     if not group.proposed.is_empty() {
       reach = if is_scanning(group) { room_for(team, withdrawn(now, 0), nodes) } else { room }
-      expect kept(group.proposed) == min(kept(group.plan), reach)
+      expect kept(group.proposed) == min(wanted(group), reach)
     }
 
     if line.starts_with("accept {team.name}") and not was.proposed.is_empty() {
       lead = group.restorable.map(restorable => "{restorable}\n") else ""
       expect reply.starts_with("{lead}OK") and kept(group.plan) == kept(was.proposed)
+      expect group.plan.is_empty() or group.plan == was.proposed
     }
   }
 }
