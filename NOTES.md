@@ -1,27 +1,23 @@
 # Notes
 
 ## Open questions about the spec
-- Should `rank` be able to put a channel that's already dropped above one that's kept? The ticket
-  doesn't mention dropped channels. For now it can, and the channel stays dropped until it's restored,
-  even through a later failure. So rule 4 is read as being about the channels that a failure drops,
-  by the ranks that they have until its proposal is accepted. The other choices were to refuse, which
-  would stop anyone with an earlier loss from ranking spoiled channels last, or to swap the two
-  channels, which would drop one that nobody agreed to lose.
+None.
 
 ## What must always hold
 1. Every channel that was accepted goes to exactly one node.
 2. No node is given more processing or more network traffic than it can take.
 3. Nothing that's done to set up another group changes my scan's plan, or makes its proposal keep
    fewer channels. Another group's command changes that proposal only to keep more.
-4. After a failure, the channels that I ranked lowest are dropped first. No more are dropped than have
-   to be, beside what the other groups hold and my group may not take.
+4. No proposal leaves out one of my chosen channels while it keeps one of a lower rank. It keeps them
+   up to the last one that my plan has, and drops no more of those than it has to, beside what the
+   other groups hold and my group may not take.
 5. No dish is in two groups.
 6. A scan only starts once my group is configured, with all of its channels on working nodes.
 7. What the console has confirmed is still so after a crash.
 8. My group has a proposal exactly when some of its channels are on a failed node.
 9. A channel that a proposal keeps doesn't move, unless its node has failed.
-10. After every command, no waiting proposal drops a channel of its plan that the spare room could
-    carry.
+10. After every command, no waiting proposal drops a channel that the spare room could carry, up to
+    the last one that its plan has.
 11. My scan's proposal never drops a channel for the sake of a proposal of a group that isn't
     scanning.
 12. Room that any group's plan holds is never taken, nor is the room of a scan's proposal. A group
@@ -30,7 +26,7 @@
     node, every scan goes on, and no scan's proposal changes for the worse.
 14. The channels that I'm shown as restorable are exactly those that `restore GROUP` would bring
     back. After it, none of mine stays dropped that there was room for.
-15. A dropped channel returns only by my own command.
+15. A dropped channel returns only by my own `restore`, `configure` or `accept`.
 16. Changing ranks moves no channel to another node, and my scan goes on.
 17. After a change of ranks my group has the same chosen channels, and only those that I named have a
     new rank.
@@ -48,18 +44,18 @@
   ones. If they don't fit, the old plan stays.
 - Among channels of the same rank, the highest numbers are dropped first.
 - Ranks only count within a group.
-- `rank` drops no channel and brings none back. Dropped channels are restored by their new ranks.
-- `rank` works a waiting proposal out again under the new ranks, in the room that it already holds. It
-  keeps as many channels as before, so the same `accept` then takes the new loss, which the reply and
-  a notice show.
+- `rank` drops no channel, brings none back and prompts no proposal, though it may put a dropped
+  channel above a kept one. Dropped channels are restored by their new ranks.
+- `rank` works a waiting proposal out again under the new ranks, in the room that it already holds. If
+  it then needs more, it gets that in its turn, and what it no longer needs comes free.
 - `rank` joins all neighboring bands of one rank, even those that it doesn't name. It may name more
   than 256 bands, if it leaves no more than that. `not-chosen` comes before the refusal for too many.
 - A failure prompts a proposal even if every channel can be moved. The scan goes on meanwhile, but a
   new one can't start.
 - A proposal takes effect only when its owner accepts it. Until then, the failed node's channels are
   still assigned to it, and are shown as lost.
-- An accepted loss never comes back by itself. It stands until its owner restores the channels or
-  configures the group again, and later proposals leave those channels out too.
+- An accepted loss never comes back by itself. Later proposals leave a dropped channel out too, unless
+  it now comes ahead of one in the plan.
 - A restore brings back the lowest numbers first within a rank. It gives each working node a share in
   proportion to how many of the group's channels its spare room could carry, to within one channel.
 - If the spare room isn't enough for a scan's restore, it uses all of that, and takes the rest as its
@@ -81,8 +77,8 @@
   it waits its turn like any other.
 - Data from an earlier version loads as it was saved. Its proposals are brought up to date by the
   first command that succeeds, such as `propose`. Until then, that room can't be taken, and accepting
-  a proposal that would grow gives `ERR more-room`, and one that would shrink `ERR stale-proposal`.
-  A `restorable` line may be out of date until then too, since a restore serves the proposals first.
+  a proposal that would grow gives `ERR more-room`, and one that would shrink or keep better
+  channels `ERR stale-proposal`. A `restorable` line may be out of date until then too, since a restore serves the proposals first.
 - If the failed nodes recover before a proposal is accepted, it's withdrawn and the plan stands.
 - Accepting a proposal that keeps no channels ends the scan, and leaves the group idle.
 - Any operator can see every group, and can change the nodes and the number of dishes. A node's

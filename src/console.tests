@@ -872,14 +872,14 @@ test "a dropped channel stays dropped whatever its new rank, and is restored by 
   expect shown(edit telescope, "a", "plan")[..2] == ["3 rank 1 on z", "4-5 rank 1 on x"]
 }
 
-test "a later failure drops the lowest of the kept channels, and brings back no better one" {
+test "a later failure drops kept channels for the sake of better ones that were dropped" {
   var telescope = after_a_loss()
   send_all(edit telescope, ["rank a 0-3:1 4:3 5-7:2", "node z 3 9999"])
-  expect send(edit telescope, "fail x").starts_with("  proposal a keep 3 of 8 drop 0-4\n")
+  expect send(edit telescope, "fail x").starts_with("  proposal a keep 3 of 8 drop 3-7\n")
   send_all(edit telescope, ["accept a 3"])
   expect shown(edit telescope, "a", "plan")
-    == ["0-3 rank 1 dropped", "5-7 rank 2 on z", "4 rank 3 dropped"]
-  expect send(edit telescope, "recover x").starts_with("  restorable a 4 of 5 channels 0-3\n")
+    == ["0-2 rank 1 on z", "3 rank 1 dropped", "5-7 rank 2 dropped", "4 rank 3 dropped"]
+  expect send(edit telescope, "recover x").starts_with("  restorable a 4 of 5 channels 3,5-7\n")
 }
 
 // The node of each of a group's channels, by number.
@@ -948,4 +948,17 @@ test "1,744 dropped channels that are ranked first return with the next proposal
   for channel, node in nodes_by_channel(edit telescope, "hi") {
     expect node == before[channel] or node == "dropped" or before[channel] is "n3" | "dropped"
   }
+}
+
+test "a dropped channel that's ranked ahead gets room as a lost one does, and gives it back" {
+  var telescope = after_a_loss_beside_ready()
+  send_all(edit telescope, ["node z 8 9999", "fail x", "fail v"])
+  (line, of_a, of_b) = each(
+    ("propose a", "6 of 8 drop 2-3", "2 of 4 drop 2-3"),
+    ("stop a", "4 of 8 drop 2-3,6-7", "4 of 4 drop none"),
+  )
+  send_all(edit telescope, [line, "rank a 0-1:1"])
+  expect offers(telescope) == ["a keep {of_a}", "b keep {of_b}"]
+  send_all(edit telescope, ["rank a 0-1:2"])
+  expect offers(telescope) == ["a keep 4 of 8 drop 0-3", "b keep 4 of 4 drop none"]
 }

@@ -5,7 +5,7 @@ import ./coverage
 import ./load { AveragingMs, ChannelLoad }
 import ./names { Name }
 import ./nodes { Budget, total_room, working_in }
-import ./plans { ChannelCount, Plan, share_in, size_of }
+import ./plans { ChannelCount, end_of, Plan, share_in, size_of }
 import ./refusal { Refusal }
 
 pub const max_dishes = 256
@@ -97,10 +97,17 @@ pub fn Group.proposed_size(self) -> ChannelCount {
   proposal.size()
 }
 
-// Whether its proposal has grown since it was `shown`, which is the only way that a scan's changes.
-pub fn Group.has_outgrown(self, shown: Group) -> Bool {
-  if @stage() is :scanning { return @allocation != shown.allocation }
-  @proposed_size() > shown.proposed_size()
+// Whether its proposal drops a channel that comes ahead of one that it keeps. Only one that an
+// earlier version saved can.
+pub fn Group.passes_over(self) -> Bool {
+  allocation = @allocation else return false
+  allocation.proposal is some(proposal) and proposal.skips_any()
+}
+
+// Fails if its proposal now keeps channels that it didn't when it was `shown`.
+pub fn Group.check_gained_nothing(self, shown: Group) {
+  if @proposed_size() > shown.proposed_size() { fail Refusal.more_room }
+  if shown.passes_over() { fail Refusal.outdated_proposal }
 }
 
 // Whether any of its channels is on a node that has failed.
@@ -260,11 +267,11 @@ pub spec fn Group.offers(self, keeping: Int) -> Bool {
   allocation.proposal is some(proposal) and size_of(proposal.runs) == keeping
 }
 
-// How many of its plan's channels its proposal drops.
+// How many channels its proposal drops for lack of room.
 pub spec fn Group.proposed_loss(self) -> Int {
   allocation = @allocation else return 0
   proposal = allocation.proposal else return 0
-  max(size_of(allocation.plan.runs) - size_of(proposal.runs), 0)
+  max(end_of(allocation.plan.runs) - size_of(proposal.runs), 0)
 }
 
 // How far it is from having a sound proposal that, if it's scanning, drops nothing.
@@ -282,12 +289,15 @@ pub spec fn Group.exhausts(self, budgets: [Budget]) -> Bool {
   }
 }
 
+// Whether its proposal would keep more or better channels, if it were worked out again.
+pub fn Group.could_gain(self, spare: [Budget]) -> Bool { @passes_over() or @could_keep_more(spare) }
+
 // Whether its proposal drops a channel that would fit, in the spare room or in what its plan holds.
-pub fn Group.could_keep_more(self, spare: [Budget]) -> Bool {
+fn Group.could_keep_more(self, spare: [Budget]) -> Bool {
   claim result
     == (@allocation is some(now)
       and now.proposal is some(offer)
-      and size_of(offer.runs) < size_of(now.plan.runs)
+      and size_of(offer.runs) < end_of(now.plan.runs)
       and any node, budget in spare {
         budget.is_working and budget.allows(offer.share(node) + 1 - now.held_on(node), now.each)
       })
@@ -297,7 +307,7 @@ pub fn Group.could_keep_more(self, spare: [Budget]) -> Bool {
   for node, budget in spare {
     has_room =
       proposal.share(node) < allocation.plan.share(node) or budget.has_room(allocation.each)
-    if budget.is_working and has_room { return proposal.size() < allocation.plan.size() }
+    if budget.is_working and has_room { return proposal.size() < allocation.plan.extent() }
   }
 
   false
@@ -546,8 +556,8 @@ fn Group.change_ranks(edit self, changes: [Band], budgets: [Budget]) {
   reranked = @channels.reranked(changes)
   if reranked == @channels { return }
 
-  // A proposal now has other channels to drop. It stays in the room that it holds, so that nothing
-  // changes for any other group.
+  // A proposal now has other channels to keep. It stays in the room that it holds, and waits its
+  // turn for any more.
   held = List.filled_by(budgets.size, node => Budget {
     processing: @processing_on(node),
     network: @network_on(node),
@@ -607,7 +617,7 @@ fn Group.propose(edit self, budgets: [Budget]) {
   // A proposal keeps all that there's room for, and puts nothing on a node that has failed.
   claim if @allocation is some(allocation) and allocation.proposal is some(proposal) {
     size_of(proposal.runs)
-        == min(size_of(allocation.plan.runs), budgets.sum(budget => budget.room(allocation.each)))
+        == min(end_of(allocation.plan.runs), budgets.sum(budget => budget.room(allocation.each)))
       and every node, budget in budgets { budget.is_working or proposal.share(node) == 0 }
   }
 

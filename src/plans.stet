@@ -2,7 +2,8 @@
 //
 // A plan only counts channels. It deals them out in the order of their ranks, so its first run is
 // the channels that matter most, and those past its end are dropped. So are those that a run skips,
-// which only happens once ranks have changed after a loss.
+// which only happens once ranks have changed after a loss. A proposal skips none, unless an earlier
+// version saved it.
 //
 // `rooms` is how many of the group's channels each node can take, by the node's position.
 import bytes { Bytes }
@@ -40,6 +41,20 @@ fn Plan.of_runs(take runs: List<Run>, node_count: Size) -> Plan {
 
 // How many channels have a node.
 pub fn Plan.size(self) -> ChannelCount { @runs.sum(run => run.count) }
+
+// How many channels come no later than the last that has a node. A proposal keeps them if it can.
+pub fn Plan.extent(self) -> ChannelCount {
+  claim result == end_of(@runs)
+
+  @runs.sum(run => run.skipped + run.count)
+}
+
+// Whether it drops a channel that comes ahead of one that it keeps.
+pub fn Plan.skips_any(self) -> Bool {
+  claim result == (end_of(@runs) != size_of(@runs))
+
+  @runs.any(run => run.skipped > 0)
+}
 
 // How many channels go to this node. One that's newer than the plan gets none.
 pub fn Plan.share(self, node: Int) -> ChannelCount {
@@ -88,14 +103,12 @@ pub spec fn Plan.is_intact(self, working: [Bool]) -> Bool {
   every run in @runs { run.node < working.size and working[run.node] }
 }
 
-// Whether it keeps just the first of the channels that `was` has, and leaves in place those that
+// Whether it goes no further than `was` does, and leaves in place the channels that it keeps which
 // are on working nodes.
 pub spec fn Plan.carries_on(self, was: Plan, working: [Bool]) -> Bool {
-  size_of(@runs) <= size_of(was.runs) and every position in 0..end_of(@runs) {
-    match node_at(was.runs, position) {
-      some(node) if node < working.size and working[node] => node_at(@runs, position) == node
-      some(_) => node_at(@runs, position) is not none
-      none => node_at(@runs, position) is none
+  end_of(@runs) <= end_of(was.runs) and every position in 0..end_of(@runs) {
+    if node_at(was.runs, position) is some(node) and node < working.size and working[node] {
+      node_at(@runs, position) == node
     }
   }
 }
@@ -412,121 +425,106 @@ proof fn share_is_count(runs: [Run], order: [Size], homes: [Size?], node: Int) {
 
 // ## After a failure
 
-// What's kept of a run: the channels that stay on its node, and then those that need another.
-data Remnant { node: Size, skipped: ChannelCount, staying: ChannelCount, moving: ChannelCount }
+// What's kept of a run: the channels that it skipped, those that stay on its node, and then those
+// that need another.
+data Remnant { node: Size, returning: ChannelCount, staying: ChannelCount, moving: ChannelCount }
 
-// Keeps as many channels as the rooms can take. A channel only moves if its node has no room for
-// it, so a scan carries on undisturbed on the nodes that still work.
+// Keeps the first channels, even those that it skips, up to its last or as far as the rooms can
+// take. A channel only moves if its node has no room for it, so a scan carries on undisturbed on
+// the nodes that still work.
 pub fn Plan.repaired(self, rooms: [Room]) -> Plan {
   require @is_within(rooms.size)
-  claim size_of(result.runs) == min(size_of(@runs), rooms.sum())
+  claim size_of(result.runs) == min(end_of(@runs), rooms.sum())
+  claim end_of(result.runs) == size_of(result.runs)
   claim every run in result.runs { run.node < rooms.size and rooms[run.node] > 0 }
   claim every node, room in rooms { result.share(node) <= room }
   claim result.is_within(rooms.size)
   claim every position in 0..end_of(result.runs) {
-    match node_at(@runs, position) {
-      some(node) if has_room(@runs, node, rooms) => node_at(result.runs, position) == node
-      some(_) => node_at(result.runs, position) is not none
-      none => node_at(result.runs, position) is none
+    if node_at(@runs, position) is some(node) and has_room(@runs, node, rooms) {
+      node_at(result.runs, position) == node
     }
   }
 
   // The channels that stay get their room first, or one that moves could push them out.
-  kept: Int = min(@size(), rooms.sum())
+  kept: Int = min(@extent(), rooms.sum())
   var free = copy rooms, remnants = List<Remnant>(), left = kept
   for at, run in @runs {
     invariant free.size == rooms.size and every remnant in remnants { remnant.node < rooms.size }
-    invariant left == max(kept - size_of(@runs[..at]), 0)
+    invariant left == max(kept - end_of(@runs[..at]), 0)
     invariant total_in(remnants) == kept - left
     invariant every node, room in rooms { free[node] >= room - share_in(@runs[..at], node) }
     invariant every remnant in remnants {
       remnant.moving == 0 or not has_room(@runs, remnant.node, rooms)
     }
 
-    invariant left == 0 or reach_of(remnants) == end_of(@runs[..at])
-    invariant every remnant in remnants {
-      remnant.staying + remnant.moving > 0 or remnant.skipped == 0
-    }
-
-    invariant every position in 0..reach_of(remnants) {
+    invariant every position in 0..total_in(remnants) {
       origin_at(remnants, position) == node_at(@runs, position)
     }
 
     prove share_in(@runs[..at], run.node) + run.count <= share_in(@runs, run.node)
     proof run_covers(@runs, at)
 
-    count = min(run.count, left)
+    returning = min(run.skipped, left)
+    count = min(run.count, left - returning)
     staying = min(count, free[run.node])
-    skipped = if count > 0 { run.skipped } else { 0 }
-    remnants.push(Remnant { node: run.node, skipped, staying, moving: count - staying })
+    remnants.push(Remnant { node: run.node, returning, staying, moving: count - staying })
     free[run.node] -= staying
-    left -= count
+    left -= returning + count
   }
 
   var runs = List<Run>()
   for at, remnant in remnants {
-    invariant size_of(runs) == total_in(remnants[..at])
+    invariant size_of(runs) == total_in(remnants[..at]) and end_of(runs) == size_of(runs)
     invariant every node, room in rooms {
       share_in(runs, node) + staying_on(remnants[at..], node) + free[node] == room
     }
 
-    invariant end_of(runs) == reach_of(remnants[..at])
     invariant every position in 0..end_of(runs) {
-      match origin_at(remnants[..at], position) {
-        some(node) if has_room(@runs, node, rooms) => node_at(runs, position) == node
-        some(_) => node_at(runs, position) is not none
-        none => node_at(runs, position) is none
+      if origin_at(remnants[..at], position) is some(node) and has_room(@runs, node, rooms) {
+        node_at(runs, position) == node
       }
     }
 
+    place(remnant.returning, edit runs, edit free)
     if remnant.staying > 0 {
-      runs.push(Run { node: remnant.node, count: remnant.staying, skipped: remnant.skipped })
+      runs.push(Run { node: remnant.node, count: remnant.staying })
     }
 
-    skipped = if remnant.staying > 0 { 0 } else { remnant.skipped }
-    move(skipped, remnant.moving, edit runs, edit free)
+    place(remnant.moving, edit runs, edit free)
   }
 
   Plan.of_runs(runs, rooms.size)
 }
 
-// Adds runs for the `count` channels that follow `skipped` dropped ones. The node with the most
-// room goes first, so there are few runs.
-fn move(skipped: ChannelCount, count: ChannelCount, edit runs: List<Run>, edit free: List<Room>) {
-  claim size_of(runs) == size_of(old runs) + count
+// Adds runs for the next `count` channels. The node with the most room goes first, so there are few
+// runs.
+fn place(count: ChannelCount, edit runs: List<Run>, edit free: List<Room>) {
+  claim size_of(runs) == size_of(old runs) + count and end_of(runs) == end_of(old runs) + count
   claim free.size == old free.size
   claim every node in 0..free.size {
     share_in(runs, node) + free[node] == share_in(old runs, node) + (old free)[node]
   }
 
   claim every run in runs { run.node < free.size or (old runs).has(run) }
-  claim end_of(runs) == end_of(old runs) + if count > 0 { skipped + count } else { 0 }
-  claim every position in 0..end_of(runs) {
-    if position < end_of(old runs) + skipped {
-      node_at(runs, position) == node_at(old runs, position)
-    } else {
-      node_at(runs, position) is not none
-    }
+  claim every position in 0..end_of(old runs) {
+    node_at(runs, position) == node_at(old runs, position)
   }
 
   var left: Int = count
   while left > 0 {
     invariant size_of(runs) + left == size_of(old runs) + count
-    invariant end_of(runs)
-      == end_of(old runs) + if left < count { skipped + count - left } else { 0 }
+    invariant end_of(runs) + left == end_of(old runs) + count
 
     node = free.find_max_by(room => room) else panic("a plan keeps only the channels that fit")
-    moved = min(left, free[node])
-    runs.push(Run { node, count: moved, skipped: if left == count { skipped } else { 0 } })
-    free[node] -= moved
-    left -= moved
+    placed = min(left, free[node])
+    runs.push(Run { node, count: placed })
+    free[node] -= placed
+    left -= placed
   }
 }
 
-spec fn total_in(remnants: [Remnant]) -> Int { remnants.sum(each => each.staying + each.moving) }
-
-spec fn reach_of(remnants: [Remnant]) -> Int {
-  remnants.sum(each => each.skipped + each.staying + each.moving)
+spec fn total_in(remnants: [Remnant]) -> Int {
+  remnants.sum(each => each.returning + each.staying + each.moving)
 }
 
 spec fn staying_on(remnants: [Remnant], node: Int) -> Int {
@@ -542,8 +540,8 @@ spec fn has_room(runs: [Run], node: Int, rooms: [Room]) -> Bool {
 spec fn origin_at(remnants: [Remnant], position: Int) -> Size? {
   last = try remnants.last()
   earlier = remnants[..remnants.size - 1]
-  if position < reach_of(earlier) { return origin_at(earlier, position) }
-  if position < reach_of(earlier) + last.skipped { none } else { last.node }
+  if position < total_in(earlier) { return origin_at(earlier, position) }
+  if position < total_in(earlier) + last.returning { none } else { last.node }
 }
 
 // A run takes the positions that follow those of the runs before it.

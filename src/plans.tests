@@ -73,12 +73,13 @@ fn Plan.picture(self) -> Text {
   @runs.map(run => ".".repeat(run.skipped) + "{run.node}".repeat(run.count)).join("")
 }
 
-test "a repair leaves out what the plan skips, and drops from the end of the rest" {
+test "a repair keeps what the plan skips, drops from the end, and goes no further than the plan" {
   plan = plan_of(".00..11.0")
-  expect plan.repaired([0, 3, 3]).picture() == ".22..11.1"
-  expect plan.repaired([0, 2, 1]).picture() == ".12..1"
-  expect plan.repaired([3, 0, 0]).picture() == ".00..0"
-  expect plan.repaired([1, 0, 1]).picture() == ".02"
+  expect plan.repaired([0, 3, 99]).picture() == "222221122"
+  expect plan.repaired([0, 3, 3]).picture() == "211221"
+  expect plan.repaired([0, 2, 1]).picture() == "112"
+  expect plan.repaired([3, 0, 0]).picture() == "000"
+  expect plan.repaired([1, 0, 1]).picture() == "20"
   expect plan.repaired([0, 0, 0]).picture() == ""
 }
 

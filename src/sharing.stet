@@ -30,7 +30,7 @@ fn Telescope.renew_proposals(edit self) {
 
 // Gives the waiting proposals all of the room that they may have. Every change ends with this, even
 // one that frees nothing, since data that an earlier version saved may have room that was never
-// offered.
+// offered, or a proposal that passes over better channels.
 fn Telescope.offer_room(edit self) {
   claim observe_alike(@groups, old @groups) and @nodes == old @nodes
   claim succeeds and @is_settled()
@@ -42,7 +42,8 @@ fn Telescope.offer_room(edit self) {
   @grow_proposals(@turns(), edit spare)
 }
 
-// Works out again the first of these proposals that could keep more channels, until none could.
+// Works out again the first of these proposals that could keep more or better channels, until none
+// could.
 fn Telescope.grow_proposals(edit self, turns: [Size], edit spare: List<Budget>) {
   proved require @has_spare(spare) and every at in turns { at < @groups.size }
   claim observe_alike(@groups, old @groups) and @nodes == old @nodes
@@ -62,8 +63,8 @@ fn Telescope.grow_proposals(edit self, turns: [Size], edit spare: List<Budget>) 
   }
 }
 
-// Gives one proposal more channels, from the spare room or else from the groups that give way to
-// it.
+// Gives one proposal more or better channels, from the spare room or else from the groups that give
+// way to it.
 fn Telescope.grow_proposal(edit self, at: Size, edit spare: List<Budget>) {
   proved require @has_spare(spare) and at < @groups.size and not @has_served(@groups[at])
   claim observe_alike(@groups, old @groups) and @nodes == old @nodes
@@ -79,7 +80,7 @@ fn Telescope.grow_proposal(edit self, at: Size, edit spare: List<Budget>) {
   spec working = @working()
 
   // The spare room is used up first, and only a scan has more to gain after that.
-  if not @groups[at].could_keep_more(spare) { @make_room(at, edit spare) }
+  if not @groups[at].could_gain(spare) { @make_room(at, edit spare) }
   spec between = @groups
   prove @working() == working
   prove every i, was in before { between[i].yields_from(was, working) }
@@ -109,7 +110,7 @@ fn Telescope.is_degraded(self, at: Size) -> Bool {
   @groups[at].is_degraded(node => @nodes[node].is_working)
 }
 
-// The first of these groups whose proposal could keep more channels than it does.
+// The first of these groups whose proposal could keep more or better channels than it does.
 fn Telescope.first_to_gain(self, turns: [Size], spare: [Budget]) -> Size? {
   proved require @has_spare(spare) and every at in turns { at < @groups.size }
   claim match result {
@@ -122,7 +123,7 @@ fn Telescope.first_to_gain(self, turns: [Size], spare: [Budget]) -> Size? {
     invariant every ahead in turns[..done] { @has_served(@groups[ahead]) }
 
     group = @groups[at]
-    if group.could_keep_more(if group.stage() is :scanning { reach } else { spare }) { return at }
+    if group.could_gain(if group.stage() is :scanning { reach } else { spare }) { return at }
   }
 
   none
@@ -170,7 +171,7 @@ fn Telescope.make_room(edit self, at: Size, edit spare: List<Budget>) {
 
   allocation = @groups[at].allocation else panic("a group with a proposal is configured")
   each = allocation.each
-  missing = allocation.plan.size() - @groups[at].proposed_size()
+  missing = allocation.plan.extent() - @groups[at].proposed_size()
 
   // Some node has room for a channel, once the other groups give way.
   prove any node, budget in spare {

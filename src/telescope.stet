@@ -10,7 +10,7 @@ import ./groups { Action, Allocation, DishCount, Group, RestoreCount }
 import ./load { ChannelLoad }
 import ./names { Name }
 import ./nodes { Budget, Capacity, max_nodes, Node, total_room, working_in }
-import ./plans { share_in, size_of }
+import ./plans { end_of, share_in, size_of }
 import ./refusal { Refusal }
 
 const max_groups = 64
@@ -74,7 +74,7 @@ pub spec fn Telescope.is_settled(self) -> Bool {
 }
 
 spec fn Telescope.has_served(self, group: Group) -> Bool {
-  @leaves_no_room_for(group) and @leaves_nothing_to_take_for(group)
+  not group.passes_over() and @leaves_no_room_for(group) and @leaves_nothing_to_take_for(group)
 }
 
 // Whether no proposal leaves out a chosen channel while it keeps one of a lower rank.
@@ -95,7 +95,7 @@ pub spec fn Telescope.drops_fewest(self) -> Bool {
 pub spec fn Telescope.leaves_no_room_for(self, group: Group) -> Bool {
   allocation = group.allocation else return true
   proposal = allocation.proposal else return true
-  size_of(proposal.runs) >= size_of(allocation.plan.runs) or every at, node in @nodes {
+  size_of(proposal.runs) >= end_of(allocation.plan.runs) or every at, node in @nodes {
     count = share_in(proposal.runs, at) + 1
     others_processing = processing_used(@groups, at) - group.processing_on(at)
     others_network = network_used(@groups, at) - group.network_on(at)
@@ -331,7 +331,7 @@ pub fn Telescope.act(edit self, operator: Str, name: Name, action: Action) {
   shown = copy @groups[at]
   @offer_room()
   prove every was in old @groups { is_undisturbed(was, self) }
-  if action is :accept(_) and @groups[at].has_outgrown(shown) { fail Refusal.more_room }
+  if action is :accept(_) { @groups[at].check_gained_nothing(shown) }
 
   @apply_at(at, action, @spare())
   prove if shown.stage() is :scanning and action is not :change_ranks(_) {
