@@ -962,3 +962,19 @@ test "a dropped channel that's ranked ahead gets room as a lost one does, and gi
   send_all(edit telescope, ["rank a 0-1:2"])
   expect offers(telescope) == ["a keep 4 of 8 drop 0-3", "b keep 4 of 4 drop none"]
 }
+
+// ## Room that a node adds
+
+test "a node that's added or recovers goes first to the proposal that drops channels" {
+  var telescope = after(["node x 8 99999"])
+  add_pair(edit telescope, "a", "0-1", "0-3")
+  add_pair(edit telescope, "b", "2-3", "0-3")
+  send_all(edit telescope, ["average b 100ms", "configure a", "scan a", "configure b", "scan b"])
+  send_all(edit telescope, ["node y 4 128"])
+  line = each("node z 5 9999", "recover z")
+  if line == "recover z" { send_all(edit telescope, ["node z 5 9999", "fail z"]) }
+  send_all(edit telescope, ["fail x"])
+  expect offers(telescope) == ["a keep 4 of 4 drop none", "b keep 0 of 4 drop 0-3"]
+  expect send(edit telescope, line)
+    .starts_with("  proposal a keep 4 of 4 drop none\n  proposal b keep 4 of 4 drop none\nOK ")
+}
