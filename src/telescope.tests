@@ -148,6 +148,40 @@ fn check_who_lost(failed: Str, before: [View], now: [View], nodes: Str) {
   }
 }
 
+// Whether its proposal drops any channel for lack of room.
+fn is_short(group: View) -> Bool {
+  not group.proposed.is_empty() and kept(group.proposed) < wanted(group)
+}
+
+// Scans first, and then the oldest.
+fn in_turn(all: [View]) -> List<Team> {
+  Team.all.sorted_by(team => not is_scanning(all[Int(team)]))
+}
+
+// The first proposal in line that dropped channels gets all that it can use of the room that a node
+// adds. One that dropped none gets only what's no use to those that still do.
+fn check_who_gained(node: Str, before: [View], now: [View], nodes: Str) {
+  waiting = in_turn(now).filter(team => is_short(before[Int(team)]))
+  if waiting.first() is some(team) and not now[Int(team)].proposed.is_empty() {
+    group = now[Int(team)]
+    expect kept(group.proposed) >= min(wanted(group), room_for(team, before, nodes))
+  }
+
+  // A group that a scan took room from has had to wait in line too.
+  if waiting.any(team => is_scanning(now[Int(team)])) and not now.all(is_scanning) { return }
+  unmoved = List.filled_by(now.size, at => {
+    has_moved_in = on(now[at].proposed, node) > on(before[at].proposed, node)
+    if has_moved_in and not is_short(before[at]) { before[at] } else { now[at] }
+  })
+
+  line = nodes.lines().first_where(each => each.starts_with("  {node} ")) else panic("no {node}")
+  for team in waiting.filter(team => is_short(now[Int(team)])) {
+    if rooms_for(team, unmoved, line).get(node) is some(room) {
+      expect room == on(now[Int(team)].proposed, node)
+    }
+  }
+}
+
 // The group's dropped channels, with the first to come back first.
 fn dropped_channels(group: View) -> List<Int> {
   group.plan
@@ -350,6 +384,7 @@ fn run_and_check(edit telescope: Telescope, line: Str) {
   dishes = now.flat_map(group => copy group.dishes)
   expect Set.of(dishes).size == dishes.size
   if verb == "fail" { check_who_lost(subject, before, now, nodes) }
+  if verb is "node" | "recover" { check_who_gained(subject, before, now, nodes) }
   if verb == "restore" and Team.from_name(subject) is some(team) {
     check_restore(team, line.words().get(2).map(word => number(word)), reply, before, now, nodes)
   }
@@ -490,18 +525,18 @@ test "the rules hold when a group accepts after another has acted" (
   }
 }
 
-// Each group fills a node of its own, and two more nodes are empty. The groups' channels differ in
-// both of their costs, so room that suits one may be no use to another.
-fn apart(spare: [(Small, Small); 2], scanning: [Bool; 3]) -> Telescope {
+// Each group fills a node of its own. It has this many dishes, and this averaging time in ms.
+fn on_own_nodes(settings: [(Int, Int)], scanning: [Bool; 3]) -> Telescope {
   var telescope = Telescope()
   for at, team in Team.all {
-    (dishes, pairs, seconds) = [("0-1", 1, 1), ("2-4", 3, 4), ("5-6", 1, 2)][at]
+    (dishes, ms) = settings[at]
+    first = settings[..at].sum(earlier => earlier.0)
     for line in [
-      "node {Host.all[at].name} {8 * pairs} 9999",
+      "node {Host.all[at].name} {4 * dishes * (dishes - 1)} 9999",
       "create {team.name}",
-      "claim {team.name} {dishes}",
+      "claim {team.name} {first}-{first + dishes - 1}",
       "channels {team.name} 0-3:2 4-7:1",
-      "average {team.name} {seconds}s",
+      "average {team.name} {ms}ms",
       "configure {team.name}",
     ] {
       expect send(edit telescope, line).starts_with("OK")
@@ -512,6 +547,13 @@ fn apart(spare: [(Small, Small); 2], scanning: [Bool; 3]) -> Telescope {
     }
   }
 
+  telescope
+}
+
+// Two more nodes are empty. The groups' channels differ in both of their costs, so room that suits
+// one may be no use to another.
+fn apart(spare: [(Small, Small); 2], scanning: [Bool; 3]) -> Telescope {
+  var telescope = on_own_nodes([(2, 1_000), (3, 4_000), (2, 2_000)], scanning)
   for at, (processing, network) in spare {
     line = "node spare{at} {2 * processing + 3} {40 * network + 70}"
     expect send(edit telescope, line).starts_with("OK")
@@ -575,6 +617,43 @@ test "the rules hold when ranks change around losses, proposals and restores" (
     for each in [step, :rank(team, ranking, none), :restore(team, count % 3)] {
       for line in lines_for(each, views(edit telescope)) { run_and_check(edit telescope, line) }
     }
+  }
+}
+
+// A channel takes 1 of a node's processing and 320 of its network, or 10 and 40, or 3 and 96.
+table Kind | dishes: Int | ms: Int {
+  fast     | 2           | 100
+  wide     | 5           | 8_000
+  middling | 3           | 1_000
+}
+
+fn unequal(kinds: [Kind; 3], scanning: [Bool; 3]) -> Telescope {
+  on_own_nodes(kinds.map(kind => (kind.dishes, kind.ms)), scanning)
+}
+
+// A node may have room for many channels of one kind, and for few or none of another.
+data Limits { processing: Small, network: Small }
+
+fn node_line(name: Str, limits: Limits) -> Text {
+  "node {name} {(limits.processing + 1).pow(2)} {40 * (limits.network + 1).pow(2)}"
+}
+
+test "the rules hold when nodes are added or recover while unequal proposals wait" (
+  kinds: [Kind; 3],
+  scanning: [Bool; 3],
+  first: Limits,
+  added: [Limits; 2],
+  was_failed: Bool,
+) {
+  set_time_limit(120s)
+  var telescope = unequal(kinds, scanning)
+  var lines: List<Text> = [node_line("first", first), "fail x", "fail y", "fail z"]
+  if was_failed {
+    lines = [node_line("added0", added[0]), "fail added0"] + lines + ["recover added0"]
+  }
+
+  for line in lines + [node_line("added0", added[0]), node_line("added1", added[1]), "recover x"] {
+    run_and_check(edit telescope, line)
   }
 }
 
