@@ -67,6 +67,8 @@ None.
 - Proposals are packed one group at a time, and each takes the nodes where it has the most room.
 - A proposal holds its room, which `nodes` counts as used. Proposals are worked out again when a node
   fails, recovers, is added or gets new limits. Scanning groups choose first, and then the oldest.
+- Room that `node` or `recover` adds goes first to the proposals that drop channels, in that order. One
+  that drops nothing for lack of room may then move into what they leave.
 - Room that any command frees goes to the waiting proposals at once, in that order, and is saved with
   the command.
 - A scan that would otherwise drop a channel takes room that only the proposal of a group that isn't

@@ -978,3 +978,26 @@ test "a node that's added or recovers goes first to the proposal that drops chan
   expect send(edit telescope, line)
     .starts_with("  proposal a keep 4 of 4 drop none\n  proposal b keep 4 of 4 drop none\nOK ")
 }
+
+test "a recovered node's spare room goes to a proposal that drops channels, even a ready group's" {
+  var telescope = after(["node u 4 9999"])
+  add_pair(edit telescope, "a", "0-1", "0-3")
+  add_pair(edit telescope, "b", "2-3", "0-3")
+  send_all(edit telescope, ["average b 100ms", "configure b", "node x 6 9999", "node v 6 9999"])
+
+  // Only a's channels are slow enough for y's network.
+  send_all(edit telescope, ["configure a", "scan a", "node y 4 128", "fail x", "fail v", "fail u"])
+  expect offers(telescope) == ["a keep 4 of 4 drop none", "b keep 0 of 4 drop 0-3"]
+  send_all(edit telescope, ["recover x"])
+  expect offers(telescope) == ["a keep 4 of 4 drop none", "b keep 4 of 4 drop none"]
+  expect shown(edit telescope, "a", "proposed") == ["0-1 rank 1 on x", "2-3 rank 1 on y"]
+}
+
+test "a proposal that drops nothing may move to a new node, and another gets the room it leaves" {
+  var telescope = after(["node x 8 99999"])
+  add_pair(edit telescope, "a", "0-1", "0-3")
+  add_pair(edit telescope, "b", "2-3", "0-3")
+  send_all(edit telescope, ["average b 100ms", "configure a", "scan a", "configure b", "scan b"])
+  send_all(edit telescope, ["node y 4 9999", "fail x", "node z 5 160"])
+  expect offers(telescope) == ["a keep 4 of 4 drop none", "b keep 4 of 4 drop none"]
+}

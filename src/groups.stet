@@ -313,6 +313,41 @@ fn Group.could_keep_more(self, spare: [Budget]) -> Bool {
   false
 }
 
+// ## A proposal's own room
+
+// What its plan holds of a node.
+pub fn Group.planned_processing_on(self, node: Int) -> Size {
+  allocation = @allocation else return 0
+  allocation.plan.share(node) * allocation.each.processing
+}
+
+pub fn Group.planned_network_on(self, node: Int) -> Size {
+  allocation = @allocation else return 0
+  allocation.plan.share(node) * allocation.each.network
+}
+
+// What only its proposal holds of each node. `nodes` says which of them work.
+pub fn Group.proposed_room(self, nodes: [Budget]) -> List<Budget> {
+  List.filled_by(nodes.size, node => Budget {
+    processing: @processing_on(node) - @planned_processing_on(node),
+    network: @network_on(node) - @planned_network_on(node),
+    is_working: nodes[node].is_working,
+  })
+}
+
+// Works out its proposal again, in what its plan holds and this much more.
+pub fn Group.propose_in(edit self, room: [Budget]) {
+  budgets = List.filled_by(room.size, node => Budget {
+    processing: @planned_processing_on(node) + room[node].processing,
+    network: @planned_network_on(node) + room[node].network,
+    is_working: room[node].is_working,
+  })
+
+  // The old proposal may not fit these budgets, but the plan does.
+  if edit @allocation is some(allocation) { allocation.proposal = none }
+  @propose(budgets)
+}
+
 // ## Giving way to a scan
 
 // Whether it holds room that a scan may take, on a node where the scan needs more than is spare.

@@ -1,7 +1,7 @@
 // Shares the room among the proposals: scans first, and then the oldest group.
 part of telescope
 
-// Works out every proposal again, after a change to a node.
+// Works out every proposal again, after a node has failed.
 fn Telescope.renew_proposals(edit self) {
   claim observe_alike(@groups, old @groups) and @nodes == old @nodes
   claim succeeds and @answers_failures() and @is_settled()
@@ -26,6 +26,37 @@ fn Telescope.renew_proposals(edit self) {
     // it's a scan's, it may also need some from the groups behind it.
     @grow_proposals(turns[..done + 1], edit spare)
   }
+}
+
+// Works out every proposal again, after a node has been added, has recovered or has new limits.
+fn Telescope.share_new_room(edit self) {
+  claim observe_alike(@groups, old @groups) and @nodes == old @nodes
+  claim succeeds and @answers_failures() and @is_settled()
+  claim terminates
+
+  // A recovered node's own channels go back to it, but no proposal takes any more room yet.
+  turns = @turns()
+  var spare = @spare()
+  for at in turns {
+    @propose_in(at, @groups[at].proposed_room(spare), edit spare)
+  }
+
+  // Those that drop channels choose first. The others may then move into what's left, and any room
+  // that one of them gives up is offered before the next has its turn.
+  @grow_proposals(turns, edit spare)
+  for at in turns {
+    @apply_at(at, :propose, spare)
+    spare = @spare()
+    @grow_proposals(turns, edit spare)
+  }
+}
+
+// Works out one proposal again, in what its group's plan holds and this much more.
+fn Telescope.propose_in(edit self, at: Size, room: [Budget], edit spare: List<Budget>) {
+  var group = copy @groups[at]
+  group.propose_in(room)
+  @groups[at] = group
+  spare = @spare()
 }
 
 // Gives the waiting proposals all of the room that they may have. Every change ends with this, even

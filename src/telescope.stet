@@ -221,7 +221,7 @@ pub fn Telescope.set_node(edit self, name: Name, processing: Capacity, network: 
     @nodes.push(Node { name, processing, network })
   }
 
-  @renew_proposals()
+  @share_new_room()
 }
 
 // Records that a node has failed, or that it works again.
@@ -236,7 +236,7 @@ pub fn Telescope.report(edit self, name: Name, is_working: Bool) {
 
   at = @nodes.find_where(node => node.name == name) else fail Refusal.no_such_node
   @nodes[at].is_working = is_working
-  @renew_proposals()
+  if is_working { @share_new_room() } else { @renew_proposals() }
 }
 
 spec fn observe_alike(now: [Group], was: [Group]) -> Bool {
