@@ -1001,3 +1001,35 @@ test "a proposal that drops nothing may move to a new node, and another gets the
   send_all(edit telescope, ["node y 4 9999", "fail x", "node z 5 160"])
   expect offers(telescope) == ["a keep 4 of 4 drop none", "b keep 4 of 4 drop none"]
 }
+
+// ## Lowering a node's limits
+
+// Groups a and b have lost x. Their proposals hold 8 of z, whose limit was meant to be 6.
+fn after_a_typo(scanning: [Str]) -> Telescope {
+  var telescope = after(["node x 8 9999"])
+  for (name, dishes) in [("a", "0-1"), ("b", "2-3")] {
+    add_pair(edit telescope, name, dishes, "0-3")
+    send_all(edit telescope, ["configure {name}"])
+    if scanning.has(name) { send_all(edit telescope, ["scan {name}"]) }
+  }
+
+  send_all(edit telescope, ["fail x", "node z 60 9999"])
+  expect offers(telescope) == ["a keep 4 of 4 drop none", "b keep 4 of 4 drop none"]
+  telescope
+}
+
+test "a limit can be lowered under proposals, but not under a plan" {
+  var telescope = after_a_typo(["a", "b"])
+  expect send(edit telescope, "node z 6 9999")
+    == "  proposal a keep 4 of 4 drop none\n  proposal b keep 2 of 4 drop 2-3\nOK node z"
+  expect send(edit telescope, "accept b 4").starts_with("ERR stale-proposal")
+  send_all(edit telescope, ["accept a 4"])
+  expect send(edit telescope, each("node z 3 9999", "node z 6 127")).starts_with("ERR node-in-use")
+  expect send(edit telescope, "node z 4 9999") == "  proposal b keep 0 of 4 drop 0-3\nOK node z"
+}
+
+test "a group that isn't scanning gives way to a lower limit first, even if it's older" {
+  var telescope = after_a_typo(["b"])
+  send_all(edit telescope, [each("node z 6 9999", "node z 99 192")])
+  expect offers(telescope) == ["a keep 2 of 4 drop 2-3", "b keep 4 of 4 drop none"]
+}
