@@ -206,6 +206,16 @@ fn Telescope.budgets_for(self, at: Size, spare: [Budget]) -> List<Budget> {
 pub fn Telescope.set_node(edit self, name: Name, processing: Capacity, network: Capacity) {
   claim observe_alike(@groups, old @groups)
 
+  // New limits are refused only if the plans hold more than that, and are otherwise recorded.
+  claim if (old @nodes).find_where(node => node.name == name) is some(at) {
+    succeeds
+        == ((old @groups).sum(group => real_processing(group, at)) <= processing
+          and (old @groups).sum(group => real_network(group, at)) <= network)
+      and if succeeds {
+        @nodes[at] == Node { ..(old @nodes)[at], processing, network }
+      }
+  }
+
   if @nodes.find_where(node => node.name == name) is some(at) {
     if processing < processing_used(@groups, at) or network < network_used(@groups, at) {
       fail Refusal.node_in_use

@@ -182,6 +182,33 @@ fn check_who_gained(node: Str, before: [View], now: [View], nodes: Str) {
   }
 }
 
+// A node's limits are refused just if the plans don't fit them. Otherwise each proposal loses only
+// what won't fit there beside those that are ahead of it in line, or what a scan then takes.
+fn check_limits(line: Str, reply: Str, before: [View], now: [View], nodes: Str) {
+  [_, node, processing, network] = line.words().list()[..] else panic("no limits in {line}")
+  var left = Cost {
+    processing: number(processing) - before.sum(was => on(was.plan, node) * was.cost.processing),
+    network: number(network) - before.sum(was => on(was.plan, node) * was.cost.network),
+  }
+
+  expect reply.starts_with("ERR node-in-use") == (left.processing < 0 or left.network < 0)
+  if reply.starts_with("ERR") { return }
+  var has_scan_waited = false, has_any_lost = false
+  for team in in_turn(before).filter(team => not before[Int(team)].proposed.is_empty()) {
+    was = before[Int(team)]
+    held = max(on(was.proposed, node) - on(was.plan, node), 0)
+    fitting = min(held, min(left.processing / was.cost.processing, left.network / was.cost.network))
+    left.processing -= fitting * was.cost.processing
+    left.network -= fitting * was.cost.network
+    expect kept(now[Int(team)].proposed) >= kept(was.proposed) - (held - fitting)
+      or (has_scan_waited and not is_scanning(was))
+    if fitting < held { has_any_lost = true }
+    if is_scanning(was) and (fitting < held or is_short(was)) { has_scan_waited = true }
+  }
+
+  if not has_any_lost { check_who_gained(node, before, now, nodes) }
+}
+
 // The group's dropped channels, with the first to come back first.
 fn dropped_channels(group: View) -> List<Int> {
   group.plan
@@ -384,7 +411,8 @@ fn run_and_check(edit telescope: Telescope, line: Str) {
   dishes = now.flat_map(group => copy group.dishes)
   expect Set.of(dishes).size == dishes.size
   if verb == "fail" { check_who_lost(subject, before, now, nodes) }
-  if verb is "node" | "recover" { check_who_gained(subject, before, now, nodes) }
+  if verb == "recover" { check_who_gained(subject, before, now, nodes) }
+  if verb == "node" { check_limits(line, reply, before, now, nodes) }
   if verb == "restore" and Team.from_name(subject) is some(team) {
     check_restore(team, line.words().get(2).map(word => number(word)), reply, before, now, nodes)
   }
@@ -654,6 +682,27 @@ test "the rules hold when nodes are added or recover while unequal proposals wai
 
   for line in lines + [node_line("added0", added[0]), node_line("added1", added[1]), "recover x"] {
     run_and_check(edit telescope, line)
+  }
+}
+
+test "the rules hold when the limits change on a node that unequal proposals hold" (
+  kinds: [Kind; 3],
+  scanning: [Bool; 3],
+  other: Limits,
+  corrections: [Limits; 2],
+  accepting: Team,
+) {
+  set_time_limit(120s)
+  var telescope = unequal(kinds, scanning)
+  for line in ["node typo 999 99999", node_line("other", other), "fail x", "fail y", "fail z"] {
+    run_and_check(edit telescope, line)
+  }
+
+  for limits in corrections {
+    run_and_check(edit telescope, node_line("typo", limits))
+    for line in lines_for(:accept(accepting), views(edit telescope)) {
+      run_and_check(edit telescope, line)
+    }
   }
 }
 
