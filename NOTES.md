@@ -5,7 +5,8 @@ None.
 
 ## What must always hold
 1. Every channel that was accepted goes to exactly one node.
-2. No node is given more processing or more network traffic than it can take.
+2. No plan or proposal gives a node more processing or more network traffic than its limits, even just
+   after they're lowered.
 3. Nothing that's done to set up another group changes my scan's plan, or makes its proposal keep
    fewer channels. Another group's command changes that proposal only to keep more.
 4. No proposal leaves out one of my chosen channels while it keeps one of a lower rank. It keeps them
@@ -20,8 +21,8 @@ None.
     the last one that its plan has.
 11. My scan's proposal never drops a channel for the sake of a proposal of a group that isn't
     scanning.
-12. Room that any group's plan holds is never taken, nor is the room of a scan's proposal. A group
-    that isn't scanning takes from nobody.
+12. Room that any group's plan holds is never taken. Nor is the room of a scan's proposal, unless the
+    node's limits are lowered. A group that isn't scanning takes from nobody.
 13. A restore only adds channels, best rank first. Every channel in any group's plan stays on its
     node, every scan goes on, and no scan's proposal changes for the worse.
 14. The channels that I'm shown as restorable are exactly those that `restore GROUP` would bring
@@ -75,6 +76,8 @@ None.
   scanning holds, from the moment that group stops. It uses the spare room first, then the newest such
   group's, and the next one's only if it would still drop a channel. It takes only what it needs, and
   leaves room that's no use to it.
+- When a node's limits are lowered, the proposals give up no more than they have to: groups that aren't
+  scanning first, then scans, and the newest first within each.
 - A group that loses room has its proposal worked out again in what's left. If room comes free later,
   it waits its turn like any other.
 - Data from an earlier version loads as it was saved. Its proposals are brought up to date by the
@@ -84,7 +87,7 @@ None.
 - If the failed nodes recover before a proposal is accepted, it's withdrawn and the plan stands.
 - Accepting a proposal that keeps no channels ends the scan, and leaves the group idle.
 - Any operator can see every group, and can change the nodes and the number of dishes. A node's
-  limits can't go below what's in use, even while it has failed, until its groups have moved off it.
+  limits can't go below what the plans hold, even while it has failed, until its groups have moved off it.
   A node can't be removed, so report a retired one as failed.
 - To free the group of an operator who has left, give that operator's name a new token and sign in
   with it.

@@ -1033,3 +1033,27 @@ test "a group that isn't scanning gives way to a lower limit first, even if it's
   send_all(edit telescope, [each("node z 6 9999", "node z 99 192")])
   expect offers(telescope) == ["a keep 2 of 4 drop 2-3", "b keep 4 of 4 drop none"]
 }
+
+test "a proposal loses nothing to a lower limit, if an older one has to give up enough anyway" {
+  var telescope = after(["node x 8 9999"])
+  add_pair(edit telescope, "costly", "0-2", "0-1")
+  add_pair(edit telescope, "cheap", "3-4", "0-1")
+  send_all(edit telescope, ["configure costly", "configure cheap", "fail x", "node z 60 9999"])
+  send_all(edit telescope, ["node z 5 9999"])
+  expect offers(telescope) == ["costly keep 1 of 2 drop 1", "cheap keep 2 of 2 drop none"]
+}
+
+test "a proposal that gives way to a lower limit moves to what's left on the other nodes" {
+  var telescope = after_a_typo(["a", "b"])
+  send_all(edit telescope, ["node w 1 9999", "node z 6 9999"])
+  expect offers(telescope) == ["a keep 4 of 4 drop none", "b keep 3 of 4 drop 3"]
+}
+
+test "a node that a plan uses can be given less, once it's failed and the plan has moved off it" {
+  var telescope = scanning_on_two_nodes()
+  send_all(edit telescope, ["fail y"])
+  expect send(edit telescope, "node y 2 9999").starts_with("ERR node-in-use")
+  send_all(edit telescope, ["accept a 4", "node y 2 9999", "recover y"])
+  expect send(edit telescope, "restore a")
+    == "  restored 0-1\nOK a scanning dishes 0-1 channels 8 dropped 2"
+}

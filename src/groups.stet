@@ -335,6 +335,10 @@ pub fn Group.proposed_room(self, nodes: [Budget]) -> List<Budget> {
   })
 }
 
+pub fn Group.without_proposal(self) -> Group {
+  Group { ..self, allocation: @allocation.map(now => Allocation { ..now, proposal: none }) }
+}
+
 // Works out its proposal again, in what its plan holds and this much more.
 pub fn Group.propose_in(edit self, room: [Budget]) {
   budgets = List.filled_by(room.size, node => Budget {

@@ -52,4 +52,15 @@ pub fn total_room(budgets: [Budget], each: ChannelLoad) -> i128 {
   budgets.sum(budget => i128(budget.room(each)))
 }
 
+// The room that's in both, node by node.
+pub fn lesser(one: [Budget], other: [Budget]) -> List<Budget> {
+  require one.size == other.size
+
+  List.filled_by(one.size, node => Budget {
+    processing: min(one[node].processing, other[node].processing),
+    network: min(one[node].network, other[node].network),
+    is_working: one[node].is_working and other[node].is_working,
+  })
+}
+
 pub spec fn working_in(budgets: [Budget]) -> [Bool] { budgets.map(budget => budget.is_working) }

@@ -28,18 +28,32 @@ fn Telescope.renew_proposals(edit self) {
   }
 }
 
+// Gives a node new limits, or has it work again. No proposal takes any more room yet. Each in turn
+// keeps what it held so far as that still fits, so those at the end of the line give way first.
+fn Telescope.replace_node(edit self, at: Size, node: Node) {
+  proved require at < @nodes.size
+  proved require planned_processing(@groups, at) <= node.processing
+  proved require planned_network(@groups, at) <= node.network
+  claim observe_alike(@groups, old @groups) and @nodes == (old @nodes).with_item_at(at, node)
+  claim terminates
+
+  before = copy @groups
+  @groups = before.map(group => group.without_proposal())
+  @nodes[at] = node
+  var spare = @spare()
+  for turn in @turns() {
+    @propose_in(turn, lesser(before[turn].proposed_room(spare), spare), edit spare)
+  }
+}
+
 // Works out every proposal again, after a node has been added, has recovered or has new limits.
 fn Telescope.share_new_room(edit self) {
   claim observe_alike(@groups, old @groups) and @nodes == old @nodes
   claim succeeds and @answers_failures() and @is_settled()
   claim terminates
 
-  // A recovered node's own channels go back to it, but no proposal takes any more room yet.
   turns = @turns()
   var spare = @spare()
-  for at in turns {
-    @propose_in(at, @groups[at].proposed_room(spare), edit spare)
-  }
 
   // Those that drop channels choose first. The others may then move into what's left, and any room
   // that one of them gives up is offered before the next has its turn.

@@ -9,7 +9,7 @@ import ./coverage
 import ./groups { Action, Allocation, DishCount, Group, RestoreCount }
 import ./load { ChannelLoad }
 import ./names { Name }
-import ./nodes { Budget, Capacity, max_nodes, Node, total_room, working_in }
+import ./nodes { Budget, Capacity, lesser, max_nodes, Node, total_room, working_in }
 import ./plans { end_of, share_in, size_of }
 import ./refusal { Refusal }
 
@@ -152,6 +152,14 @@ pub fn network_used(all: [Group], node: Int) -> i128 {
   all.sum(group => i128(group.network_on(node)))
 }
 
+fn planned_processing(all: [Group], node: Int) -> i128 {
+  all.sum(group => i128(group.planned_processing_on(node)))
+}
+
+fn planned_network(all: [Group], node: Int) -> i128 {
+  all.sum(group => i128(group.planned_network_on(node)))
+}
+
 fn tentative_processing(all: [Group], node: Int) -> i128 {
   all.sum(group => i128(group.tentative_processing_on(node)))
 }
@@ -217,11 +225,11 @@ pub fn Telescope.set_node(edit self, name: Name, processing: Capacity, network: 
   }
 
   if @nodes.find_where(node => node.name == name) is some(at) {
-    if processing < processing_used(@groups, at) or network < network_used(@groups, at) {
+    if processing < planned_processing(@groups, at) or network < planned_network(@groups, at) {
       fail Refusal.node_in_use
     }
 
-    @nodes[at] = Node { ..@nodes[at], processing, network }
+    @replace_node(at, Node { ..@nodes[at], processing, network })
   } else {
     if @nodes.size == max_nodes { fail Refusal.full("nodes") }
     prove every group in @groups {
@@ -245,8 +253,13 @@ pub fn Telescope.report(edit self, name: Name, is_working: Bool) {
   claim observe_alike(@groups, old @groups)
 
   at = @nodes.find_where(node => node.name == name) else fail Refusal.no_such_node
-  @nodes[at].is_working = is_working
-  if is_working { @share_new_room() } else { @renew_proposals() }
+  if is_working {
+    @replace_node(at, Node { ..@nodes[at], is_working })
+    @share_new_room()
+  } else {
+    @nodes[at].is_working = false
+    @renew_proposals()
+  }
 }
 
 spec fn observe_alike(now: [Group], was: [Group]) -> Bool {
