@@ -529,3 +529,30 @@ test "whatever fails, new ranks are saved with their plan, and confirmed ones ar
     expect not (was_saved and reply.starts_with("ERR not-saved"))
   })
 }
+
+// ## Accepting what was seen
+
+const look_again =
+  "ERR stale-proposal the proposal's channels have changed, so look again with show"
+
+// Ann's first session has been shown that 0-3 would be dropped, and she has a second one.
+fn start_with_two_sessions() {
+  start_on_two_full_nodes()
+  sign_in("other", "ann")
+  expect send("ann", "fail y").starts_with("  proposal a keep 4 of 8 drop 0-3\n")
+}
+
+test "a session can't accept other channels than it was shown, until it looks again" {
+  with_server(() => {
+    start_with_two_sessions()
+    expect send("other", "rank a 0-3:1 4-7:2").contains("  proposal a keep 4 of 8 drop 4-7\n")
+    expect receive("ann") == "NOTICE proposal a keep 4 of 8 drop 4-7\n"
+    for _ in 0..2 { expect send("ann", "accept a 4") == look_again }
+
+    accepting = each("ann", "other")
+    if accepting == "ann" { _ = send("ann", "show a") }
+    expect send(accepting, "accept a 4")
+      == "OK a scanning dishes 0-1 channels 8 dropped 4\nNOTICE settled a"
+    expect send("bo", "show a").contains("  plan 4-7 rank 2 dropped\n")
+  })
+}
