@@ -556,3 +556,60 @@ test "a session can't accept other channels than it was shown, until it looks ag
     expect send("bo", "show a").contains("  plan 4-7 rank 2 dropped\n")
   })
 }
+
+type Desk = ann | other
+type Few = Int where 1 <= it <= 3
+
+type Move = rank(pair: Few, rank: Few) | resize(Few) | report(is_working: Bool) | ask(Question)
+type Question = show | propose | groups
+
+fn Move.line(self) -> Text {
+  match self {
+    :rank(pair, rank) => "rank a {2 * pair}-{2 * pair + 1}:{rank}"
+    :resize(processing) => "node z {processing} 9999"
+    :report(is_working) => if is_working { "recover y" } else { "fail y" }
+    :ask(:groups) => "groups"
+    :ask(question) => "{question.name} a"
+  }
+}
+
+fn count_in(proposal: Str) -> Text { "{proposal.words().list()[3]}" }
+
+// Keeps the proposals that a session may believe in: the last that a reply listed, and those in the
+// notices since then.
+fn read_into(edit beliefs: List<Text>, received: Str) {
+  for line in received.lines() {
+    if line.starts_with("  proposal ") or line == "NOTICE settled a" { beliefs.clear() }
+    if line.contains(" proposal a keep ") { beliefs.push(line.trim().trim_prefix("NOTICE ")) }
+  }
+}
+
+// Whether two of these proposals have the same count, and different channels.
+fn is_unsure(beliefs: [Text]) -> Bool {
+  Set.of(beliefs).size > Set.of(beliefs.map(line => count_in(line))).size
+}
+
+test "an accept is refused just if its session may believe in other channels" (
+  moves: [(Desk, Move); 12],
+  last: Desk,
+) {
+  with_server(() => {
+    start_with_two_sessions()
+    var beliefs = List.filled(2, List<Text>())
+    read_into(edit beliefs[0], send("ann", "show a"))
+    for (desk, move) in moves {
+      read_into(edit beliefs[Int(desk)], send(desk.name, move.line()))
+      for at, each in Desk.all {
+        read_into(edit beliefs[at], receive(each.name))
+        if is_unsure(beliefs[at]) and beliefs[at].last() is some(latest) {
+          expect send(each.name, "accept a {count_in(latest)}") == look_again
+        }
+      }
+    }
+
+    believed = beliefs[Int(last)]
+    if not is_unsure(believed) and believed.last() is some(latest) {
+      expect send(last.name, "accept a {count_in(latest)}").starts_with("OK a ")
+    }
+  })
+}
