@@ -31,6 +31,8 @@ None.
 16. Changing ranks moves no channel to another node, and my scan goes on.
 17. After a change of ranks my group has the same chosen channels, and only those that I named have a
     new rank.
+18. Once my session has been told of a proposal, its `accept` takes no other with the same count, until
+    a reply to it has listed the proposal or the proposal is settled.
 
 ## Other rules
 - A channel costs one unit of processing for each pair of different dishes, and 32 bytes of network
@@ -53,6 +55,9 @@ None.
   than 256 bands, if it leaves no more than that. `not-chosen` comes before the refusal for too many.
 - A failure prompts a proposal even if every channel can be moved. The scan goes on meanwhile, but a
   new one can't start.
+- A session that has been told of two proposals with the same count and different channels has to look
+  again, even if the count or the channels have changed since, or changed back. Any reply with the
+  `proposal` line will do. A session that signs in later is told only of the latest, and may accept it.
 - A proposal takes effect only when its owner accepts it. Until then, the failed node's channels are
   still assigned to it, and are shown as lost.
 - An accepted loss never comes back by itself. Later proposals leave a dropped channel out too, unless

@@ -6,6 +6,8 @@ import ./load
 import ./nodes { Node }
 import ./plans { Plan }
 import ./protocol { Command, Query }
+import ./refusal { Refusal }
+import ./seen { Seen }
 import ./spans { Span }
 import ./telescope { network_used, processing_used, Telescope }
 
@@ -125,6 +127,15 @@ spec fn names(command: Command, group: Group) -> Bool {
   match command {
     :act(name, _) | :restore(name, _) | :remove(name) => name == group.name
     else => false
+  }
+}
+
+// Refuses an accept from a session that may take the proposal's count to mean other channels.
+pub fn check_seen(telescope: Telescope, operator: Str, command: Command, seen: Seen) {
+  :act(name, :accept(_)) = command else return
+  group = telescope.group(name)
+  if group.owner == operator and proposal_line(group) is some(line) and seen.is_stale(line) {
+    fail Refusal.unseen_proposal
   }
 }
 

@@ -681,7 +681,7 @@ fn Group.propose(edit self, budgets: [Budget]) {
 }
 
 // A proposal's size says just which channels it keeps, until its owner changes their ranks. So by
-// giving it, operators can't accept a loss that they haven't been shown.
+// giving it, operators can't accept a loss that they haven't been shown. seen.stet covers the rest.
 fn Group.accept(edit self, keeping: ChannelCount) {
   claim if succeeds and keeping > 0 {
     @allocation is some(now)

@@ -613,3 +613,42 @@ test "an accept is refused just if its session may believe in other channels" (
     }
   })
 }
+
+test "an accept that races new ranks never takes a loss that wasn't seen" {
+  with_server(() => {
+    start_with_two_sessions()
+    (reply, _) = simulate(
+      only: [],
+      () => tasks.all(() => send("ann", "accept a 4"), () => send("other", "rank a 0-3:1 4-7:2")),
+    )
+    expect reply.contains(look_again) or send("bo", "show a").contains("0-3 rank 1 dropped")
+  })
+}
+
+test "a session has to look again, whatever the proposal went through in between" {
+  with_server(() => {
+    start_with_two_sessions()
+    (first, second, third, count) = each(
+      ("rank a 0-3:1 4-7:2", "rank a 0-3:2 4-7:1", "nodes", 4),
+      ("node z 2 9999", "rank a 0-3:1 4-7:2", "fail z", 4),
+      ("rank a 0-3:1 4-7:2", "node z 2 9999", "nodes", 6),
+    )
+    for line in [first, second, third] { expect not send("other", line).contains("ERR") }
+    expect send("ann", "accept a {count}").ends_with(look_again)
+    expect send("bo", "accept a {count}").starts_with("ERR not-yours")
+  })
+}
+
+test "a notice is enough for a new session, a new count, or a proposal after one was settled" {
+  with_server(() => {
+    start_with_two_sessions()
+    (session, first, second, count) = each(
+      ("later", "rank a 0-3:1 4-7:2", "nodes", 4),
+      ("ann", "rank a 0-3:3", "node z 2 9999", 6),
+      ("ann", "rank a 0-3:1 4-7:2", "recover y", 4),
+    )
+    for line in [first, second, "fail y"] { expect not send("other", line).contains("ERR") }
+    if session == "later" { _ = send("later", "login ann-0123456789abcdef") }
+    expect send(session, "accept a {count}").contains("OK a scanning")
+  })
+}

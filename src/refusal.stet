@@ -21,6 +21,7 @@ pub type Refusal =
   | degraded
   | no_proposal
   | stale_proposal(keeps: Int)
+  | unseen_proposal
   | outdated_proposal
   | more_room
   | not_dropped(dropped: Int)
@@ -48,6 +49,8 @@ pub fn Refusal.explanation(self) -> Text {
     :degraded => "degraded a node has failed, so accept the proposal or configure again"
     :no_proposal => "no-proposal none of the group's nodes has failed"
     :stale_proposal(keeps) => "stale-proposal the proposal now keeps {keeps} channels"
+    :unseen_proposal =>
+      "stale-proposal the proposal's channels have changed, so look again with show"
     :outdated_proposal => "stale-proposal better channels fit now, so propose again"
     :more_room => "more-room more channels fit now, so propose again"
     :not_dropped(dropped) => "not-dropped the group has dropped {dropped} of its channels"

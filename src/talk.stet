@@ -9,6 +9,7 @@ import server/rules
 import ./console
 import ./protocol
 import ./refusal { Refusal }
+import ./seen { Seen }
 import ./state { database }
 
 const max_line_size = 8_192
@@ -22,18 +23,19 @@ pub const options: listener.Options = listener.Options {
 
 pub fn handle_connection(edit connection: listener.Connection, operators: config.Tokens) {
   // Every line is carried out in the name that this connection signed in with.
-  claim before respond(name, _) { last sign_in returned some(signed_in) and name == signed_in }
+  claim before respond(name, _, _) { last sign_in returned some(signed_in) and name == signed_in }
 
   operator = sign_in(edit connection, operators) else return
   connection.send("OK hello {operator}\n")
 
   // A scan may leave its operator with nothing to type for hours. TCP keepalive drops a dead peer.
   connection.idle_timeout = forever
-  var told = console.Pending {}
+  var told = console.Pending {}, seen = Seen()
   loop {
     // A session that falls behind skips to the latest lines, so it needs no outbox.
     pending = console.pending_for(database.state().telescope, operator)
     if pending != told { connection.send(console.notices(told, pending)) }
+    seen.note_notices(pending.proposals)
     told = pending
     news = database.watch(state => console.pending_for(state.telescope, operator) != told) catch _ {
       fail listener.EndReason.aborted
@@ -42,7 +44,8 @@ pub fn handle_connection(edit connection: listener.Connection, operators: config
     connection.mark_idle()  // A shutdown doesn't wait for a connection that is between requests.
     line = connection.read_line_or(max_line_size, news.key, () => news.is_due()) else continue
     if line.trim().is_empty() { continue }
-    reply = respond(operator, line) else return connection.send("OK goodbye\n")
+    reply = respond(operator, seen, line) else return connection.send("OK goodbye\n")
+    seen.note_reply(reply)
     connection.send(reply)
   }
 }
@@ -71,17 +74,18 @@ fn sign_in(edit connection: listener.Connection, operators: config.Tokens) -> Te
 }
 
 // Returns none if the operator asked to quit.
-fn respond(operator: Str, line: [u8]) -> Text? {
+fn respond(operator: Str, seen: Seen, line: [u8]) -> Text? {
   claim before console.run(_, name, _) { name == operator }
 
   {
     match protocol.parse(line) {
       :quit => none
       :query(query) => console.answer(database.state().telescope, query)
-      :command(command) => database.change(
-        rules.no_caller(),
-        (state, _) => console.run(edit state.telescope, operator, command),
-      )
+      :command(command) => database.change(rules.no_caller(), (state, _) => {
+        // This is part of the change, since another session's may have only just been saved.
+        console.check_seen(state.telescope, operator, command, seen)
+        console.run(edit state.telescope, operator, command)
+      })
     }
   } catch e {
     match e {
