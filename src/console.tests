@@ -1057,3 +1057,42 @@ test "a node that a plan uses can be given less, once it's failed and the plan h
   expect send(edit telescope, "restore a")
     == "  restored 0-1\nOK a scanning dishes 0-1 channels 8 dropped 2"
 }
+
+// ## Taking no more than is needed
+
+// Group a's channels are fast, and b's take much processing. Node p has room for few of a's and
+// many of b's, and q for ten of a's or one of b's. Group b is ready, and its proposal fills both.
+fn add_wide_group(edit telescope: Telescope, channels: Str, network_of_p: Int) {
+  add_pair(edit telescope, "b", "2-6", channels)
+  send_all(edit telescope, ["average b 8s", "node y 9999 99999", "configure b"])
+  (p, q) = ("node p 9999 {network_of_p}", "node q 10 99999")
+  send_all(edit telescope, if each(true, false) { [p, q] } else { [q, p] })
+  send_all(edit telescope, ["fail y"])
+}
+
+fn fast_scan(nodes: [Str], channels: Str) -> Telescope {
+  var telescope = after(nodes)
+  add_pair(edit telescope, "a", "0-1", channels)
+  send_all(edit telescope, ["average a 10ms", "configure a", "scan a"])
+  telescope
+}
+
+test "a restore uses all of the room that one channel leaves, before it takes hundreds more" {
+  var telescope = fast_scan(["node w 1 3200", "node x 10 32000"], "0-10")
+  send_all(edit telescope, ["fail x", "accept a 1"])
+  add_wide_group(edit telescope, "0-720", 28_800)
+  expect send(edit telescope, "restore a").starts_with("  restored 1-10\n")
+  expect shown(edit telescope, "a", "plan") == ["0 rank 1 on w", "1-10 rank 1 on q"]
+  expect offers(telescope) == ["b keep 720 of 721 drop 720"]
+}
+
+test "a scan's proposal uses all of the room that one channel leaves, and takes only the rest" {
+  var telescope = fast_scan(["node x 12 38400"], "0-11")
+  add_wide_group(edit telescope, "0-880", 35_200)
+  expect send(edit telescope, "fail x") == """
+      proposal a keep 12 of 12 drop none
+      proposal b keep 720 of 881 drop 720-880
+    OK node x failed
+    """
+  expect shown(edit telescope, "a", "proposed") == ["0-9 rank 1 on q", "10-11 rank 1 on p"]
+}
