@@ -99,10 +99,9 @@ fn room_for(team: Team, all: [View], nodes: Str) -> Int {
   rooms_for(team, all, nodes).values().sum()
 }
 
-// How many of one group's channels each working node could take, beside all that the others hold.
-// It also checks that no node is over a limit.
-fn rooms_for(team: Team, all: [View], nodes: Str) -> Map<Text, Int> {
-  var rooms = Map<Text, Int>()
+// What no group holds of each working node. It also checks that no node is over a limit.
+fn spare_room(all: [View], nodes: Str) -> Map<Text, Cost> {
+  var spare = Map<Text, Cost>()
   for line in nodes.lines() {
     [name, health, "processing", processing, "network", network] =
       line.words().list()[..] else continue
@@ -111,18 +110,31 @@ fn rooms_for(team: Team, all: [View], nodes: Str) -> Map<Text, Int> {
       network: number(network.cut('/').1 else ""),
     }
 
-    var own = 0
-    for at, group in all {
-      held = max(on(group.plan, name), on(group.proposed, name))
-      free.processing -= held * group.cost.processing
-      free.network -= held * group.cost.network
-      if at == Int(team) { own = held }
+    for group in all {
+      free.processing -= held_on(group, name) * group.cost.processing
+      free.network -= held_on(group, name) * group.cost.network
     }
 
     expect free.processing >= 0 and free.network >= 0
-    cost = all[Int(team)].cost
-    if health == "working" and cost.processing > 0 {
-      rooms[name] = own + min(free.processing / cost.processing, free.network / cost.network)
+    if health == "working" { spare[name] = free }
+  }
+
+  spare
+}
+
+fn held_on(group: View, node: Str) -> Int { max(on(group.plan, node), on(group.proposed, node)) }
+
+fn Cost.room_for(self, each: Cost) -> Int {
+  min(@processing / each.processing, @network / each.network)
+}
+
+// How many of one group's channels each working node could take, beside all that the others hold.
+fn rooms_for(team: Team, all: [View], nodes: Str) -> Map<Text, Int> {
+  group = all[Int(team)]
+  var rooms = Map<Text, Int>()
+  for name, free in spare_room(all, nodes) {
+    if group.cost.processing > 0 {
+      rooms[name] = held_on(group, name) + free.room_for(group.cost)
     }
   }
 
@@ -197,7 +209,7 @@ fn check_limits(line: Str, reply: Str, before: [View], now: [View], nodes: Str) 
   for team in in_turn(before).filter(team => not before[Int(team)].proposed.is_empty()) {
     was = before[Int(team)]
     held = max(on(was.proposed, node) - on(was.plan, node), 0)
-    fitting = min(held, min(left.processing / was.cost.processing, left.network / was.cost.network))
+    fitting = min(held, left.room_for(was.cost))
     left.processing -= fitting * was.cost.processing
     left.network -= fitting * was.cost.network
     expect kept(now[Int(team)].proposed) >= kept(was.proposed) - (held - fitting)
@@ -207,6 +219,24 @@ fn check_limits(line: Str, reply: Str, before: [View], now: [View], nodes: Str) 
   }
 
   if not has_any_lost { check_who_gained(node, before, now, nodes) }
+}
+
+// No group that isn't scanning drops a channel that it could keep, if the channels that a scan has
+// just placed were moved into the spare room.
+fn check_scan_left_room(was: View, scan: View, now: [View], nodes: Str) {
+  spare = spare_room(now, nodes)
+  for node, free in spare {
+    elsewhere = spare.values().sum(each => each.room_for(scan.cost)) - free.room_for(scan.cost)
+    moved = min(held_on(scan, node) - on(was.plan, node), elsewhere)
+    freed = Cost {
+      processing: free.processing + moved * scan.cost.processing,
+      network: free.network + moved * scan.cost.network,
+    }
+
+    for other in now.filter(group => is_short(group) and not is_scanning(group)) {
+      expect freed.room_for(other.cost) == 0
+    }
+  }
 }
 
 // The group's dropped channels, with the first to come back first.
@@ -445,6 +475,13 @@ fn run_and_check(edit telescope: Telescope, line: Str) {
     // Only a change of ranks leaves a channel dropped while a worse one is kept.
     expect (verb == "rank" and subject == team.name)
       or passed_over(was.plan).has_all(passed_over(group.plan))
+
+    has_placed = verb is "node" | "fail" | "recover"
+      or (subject == team.name and verb is "restore" | "propose")
+      or (kept(group.proposed) != kept(was.proposed) and not group.proposed.is_empty())
+    if is_scanning(group) and has_placed and not reply.starts_with("ERR") {
+      check_scan_left_room(was, group, now, nodes)
+    }
 
     room = room_for(team, now, nodes)
     if verb is "node" | "fail" | "recover" {
@@ -703,6 +740,35 @@ test "the rules hold when the limits change on a node that unequal proposals hol
     for line in lines_for(:accept(accepting), views(edit telescope)) {
       run_and_check(edit telescope, line)
     }
+  }
+}
+
+test "the rules hold when scans take room from unequal proposals" (
+  kinds: [Kind; 3],
+  is_b_scanning: Bool,
+  spare: [Limits; 3],
+  verb: Verb,
+) {
+  set_time_limit(120s)
+  var telescope = unequal(kinds, [true, is_b_scanning, false])
+  var lines = List.filled_by(3, at => node_line("spare{at}", spare[at]))
+  for line in lines + ["fail z", "fail y", "fail x", "{verb.name} b", "propose a"] {
+    run_and_check(edit telescope, line)
+  }
+}
+
+test "the rules hold when a scan restores from unequal proposals" (
+  kinds: [Kind; 3],
+  spare: [Limits; 3],
+  count: Small,
+) {
+  set_time_limit(120s)
+  var telescope = unequal(kinds, [true, false, false])
+  cost = view(edit telescope, :a).cost
+  loss: List<Text> = ["node one {cost.processing} {cost.network}", "fail x", "accept a 1"]
+  added = List.filled_by(3, at => node_line("spare{at}", spare[at]))
+  for line in loss + added + ["fail y", "fail z", "restore a {count + 1}", "restore a"] {
+    run_and_check(edit telescope, line)
   }
 }
 
