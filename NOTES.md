@@ -1,7 +1,10 @@
 # Notes
 
 ## Open questions about the spec
-None.
+- Should a scan also move aside when it used only spare room, and took nothing? The ticket says that
+  its proposal shouldn't cost a group channels that the spare room would save, and also that packing
+  stays one group at a time. For now it does move for a group that isn't scanning, since that costs it
+  nothing, and it doesn't for another scan.
 
 ## What must always hold
 1. Every channel that was accepted goes to exactly one node.
@@ -65,7 +68,8 @@ None.
 - A restore brings back the lowest numbers first within a rank. It gives each working node a share in
   proportion to how many of the group's channels its spare room could carry, to within one channel.
 - If the spare room isn't enough for a scan's restore, it uses all of that, and takes the rest as its
-  proposal would. A later failure treats restored channels like any others.
+  proposal would. If that frees more than it needs, it leaves the room that saves other groups'
+  channels, even room that was spare. A later failure treats restored channels like any others.
 - Being restorable holds no room. `nodes` doesn't count it, two groups may be shown the same room,
   and another group may be configured into it.
 - A restore's COUNT is checked as the line is read, so `ERR bad-value` comes before any other refusal.
@@ -80,7 +84,11 @@ None.
 - A scan that would otherwise drop a channel takes room that only the proposal of a group that isn't
   scanning holds, from the moment that group stops. It uses the spare room first, then the newest such
   group's, and the next one's only if it would still drop a channel. It takes only what it needs, and
-  leaves room that's no use to it.
+  leaves room that's no use to it. One channel of another group's may make room for many of its own,
+  and it uses all of that before it takes another.
+- A scan's proposal then moves into the spare room, wherever that lets a group that isn't scanning keep
+  more. It does so on `node`, `fail`, `recover` and its own `propose`, and whenever its count changes.
+  Rule 3 keeps it from moving at other times.
 - When a node's limits are lowered, the proposals give up no more than they have to: groups that aren't
   scanning first, then scans, and the newest first within each.
 - A group that loses room has its proposal worked out again in what's left. If room comes free later,

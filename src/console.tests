@@ -1096,3 +1096,65 @@ test "a scan's proposal uses all of the room that one channel leaves, and takes 
     """
   expect shown(edit telescope, "a", "proposed") == ["0-9 rank 1 on q", "10-11 rank 1 on p"]
 }
+
+test "room that a scan doesn't need stays with its group, though an older one is waiting" {
+  var telescope = fast_scan(["node x 10 32000"], "0-9")
+  add_pair(edit telescope, "older", "7-11", "0-99")
+  send_all(edit telescope, ["average older 8s", "node v 1000 4000", "configure older"])
+  add_wide_group(edit telescope, "0-720", 28_800)
+  send_all(edit telescope, ["fail v", "fail x"])
+  expect offers(telescope)
+    == ["a keep 10 of 10 drop none", "older keep 0 of 100 drop 0-99", "b keep 720 of 721 drop 720"]
+}
+
+test "a scan moves off the room that it took, once another scan's taking leaves enough spare" {
+  var telescope = fast_scan(["node x 10 32000"], "0-4")
+  add_pair(edit telescope, "second", "7-8", "0-4")
+  send_all(edit telescope, ["average second 10ms", "configure second", "scan second"])
+  add_wide_group(edit telescope, "0-720", 28_800)
+  send_all(edit telescope, ["fail x"])
+  expect offers(telescope)[2] == "b keep 720 of 721 drop 720"
+}
+
+test "a scan leaves the spare room to a group that it takes from, if it can do without it" {
+  var telescope = fast_scan(["node w 1 3200", "node x 5 16000"], "0-5")
+  is_restoring = each(true, false)
+  if is_restoring { send_all(edit telescope, ["fail x", "accept a 1"]) }
+  add_pair(edit telescope, "b", "2-6", "0")
+  send_all(edit telescope, ["average b 8s", "node y 10 40", "configure b"])
+
+  // Node r has room for one channel of either group.
+  send_all(edit telescope, ["node q 10 99999", "node r 10 3200", "fail y"])
+  expect shown(edit telescope, "b", "proposed") == ["0 rank 1 on q"]
+  send_all(edit telescope, [if is_restoring { "restore a" } else { "fail x" }])
+  expect shown(edit telescope, "b", "proposed") == ["0 rank 1 on r"]
+}
+
+test "a scan moves aside for a ready group when it's asked to, but not by another group's command" {
+  var telescope = after(["node x 8 99999"])
+  add_pair(edit telescope, "a", "0-1", "0-3")
+  add_pair(edit telescope, "b", "2-3", "0-3")
+  send_all(edit telescope, ["average b 100ms", "configure a", "scan a", "configure b", "scan b"])
+
+  // Only a's channels are slow enough for z's network.
+  send_all(edit telescope, ["node y 4 9999", "node z 4 128", "fail x", "stop b", "propose b"])
+  expect offers(telescope) == ["a keep 4 of 4 drop none", "b keep 0 of 4 drop 0-3"]
+  send_all(edit telescope, [each("propose a", "fail x", "recover z")])
+  expect offers(telescope) == ["a keep 4 of 4 drop none", "b keep 4 of 4 drop none"]
+}
+
+test "a scan moves onto a new node, if the groups that are waiting keep more that way" {
+  var telescope = after(["node x 999 99999"])
+  for (name, dishes, time) in [("a", "0-1", "100ms"), ("b", "2-6", "8s"), ("c", "7-9", "1s")] {
+    add_pair(edit telescope, name, dishes, "0-7")
+    send_all(edit telescope, ["average {name} {time}", "configure {name}"])
+  }
+
+  // If a stayed where it is, w would carry two of b's channels and one of c's. With the faster
+  // network, the room that they then leave lets a move a second time.
+  (network, of_c) = each((640, "3 of 8 drop 3-7"), (1_000, "4 of 8 drop 4-7"))
+  send_all(edit telescope, ["scan a", "node y 81 640", "node z 9 1960", "fail x"])
+  send_all(edit telescope, ["node w 25 {network}"])
+  expect offers(telescope)
+    == ["a keep 8 of 8 drop none", "b keep 8 of 8 drop none", "c keep {of_c}"]
+}

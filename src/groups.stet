@@ -47,7 +47,7 @@ fn Allocation.held_on(self, node: Int) -> ChannelCount {
 }
 
 // How much of that a scan may take. It's what only the proposal holds, unless this is a scan too.
-fn Allocation.tentative_on(self, node: Int) -> ChannelCount {
+pub fn Allocation.tentative_on(self, node: Int) -> ChannelCount {
   if @is_scanning { 0 } else { @held_on(node) - @plan.share(node) }
 }
 
@@ -95,6 +95,13 @@ pub fn Group.proposed_size(self) -> ChannelCount {
   allocation = @allocation else return 0
   proposal = allocation.proposal else return 0
   proposal.size()
+}
+
+// How many channels its proposal drops for lack of room, or 0 if it has none.
+pub fn Group.shortfall(self) -> ChannelCount {
+  allocation = @allocation else return 0
+  proposal = allocation.proposal else return 0
+  allocation.plan.extent() - proposal.size()
 }
 
 // Whether its proposal drops a channel that comes ahead of one that it keeps. Only one that an

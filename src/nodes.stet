@@ -47,9 +47,37 @@ pub fn Budget.room(self, each: ChannelLoad) -> Room {
   min(@processing / each.processing, @network / each.network)
 }
 
+// What's left once it carries `count` more channels.
+pub fn Budget.less(self, count: Int, each: ChannelLoad) -> Budget {
+  Budget {
+    ..self,
+    processing: @processing - count * each.processing,
+    network: @network - count * each.network,
+  }
+}
+
+pub spec fn Budget.is_within(self, other: Budget) -> Bool {
+  @processing <= other.processing and @network <= other.network and @is_working == other.is_working
+}
+
+pub spec fn is_within(budgets: [Budget], others: [Budget]) -> Bool {
+  budgets.size == others.size and every node, budget in budgets { budget.is_within(others[node]) }
+}
+
 // How many channels all of the nodes can take.
 pub fn total_room(budgets: [Budget], each: ChannelLoad) -> i128 {
   budgets.sum(budget => i128(budget.room(each)))
+}
+
+// The room of the two together, node by node.
+pub fn combined(one: [Budget], other: [Budget]) -> List<Budget> {
+  require one.size == other.size
+
+  List.filled_by(one.size, node => Budget {
+    processing: one[node].processing + other[node].processing,
+    network: one[node].network + other[node].network,
+    is_working: one[node].is_working and other[node].is_working,
+  })
 }
 
 // The room that's in both, node by node.

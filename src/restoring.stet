@@ -86,7 +86,7 @@ fn Telescope.to_restore(
 }
 
 // Returns the room that `count` more channels should go in. That's the spare room if it's enough.
-// If not, it's all of that and just what more is needed, which this frees.
+// If not, this frees just what more is needed.
 fn Telescope.room_to_restore(
   edit self,
   at: Size,
@@ -110,12 +110,13 @@ fn Telescope.room_to_restore(
     if not allocation.is_scanning { usable_room_is_room(self, @groups[at], spare) }
   }
 
-  needs = room_to_take(@groups, spare, count, each)
-  prove total_room(needs, each) == count
-    or every node, need in needs { @room_to_add_on(node, allocation) <= need.room(each) }
-  proof room_adds_up(self, allocation, needs)
+  reach = @reach(spare)
+  proof usable_room_is_room(self, @groups[at], reach)
+  needs = room_to_take(@groups, spare, reach, count, each)
   @free(needs, edit spare)
-  needs
+
+  // That may have freed more than enough, so the groups that gave way can have some of the rest.
+  just_enough(leeway.leave_wanted(@groups, spare, count, each), needs, count, each)
 }
 
 fn Telescope.restore_at(edit self, at: Size, count: RestoreCount, room: [Budget]) {
@@ -203,17 +204,5 @@ proof fn usable_room_is_room(telescope: Telescope, group: Group, usable: [Budget
     prove every at, budget in usable {
       budget.room(allocation.each) == telescope.room_to_add_on(at, allocation)
     }
-  }
-}
-
-proof fn room_adds_up(telescope: Telescope, allocation: Allocation, budgets: [Budget]) {
-  require budgets.size == telescope.nodes.size
-
-  spec is_enough = every at, budget in budgets {
-    telescope.room_to_add_on(at, allocation) <= budget.room(allocation.each)
-  }
-
-  claim if is_enough {
-    telescope.room_to_add(allocation) <= total_room(budgets, allocation.each)
   }
 }

@@ -26,6 +26,8 @@ fn Telescope.renew_proposals(edit self) {
     // it's a scan's, it may also need some from the groups behind it.
     @grow_proposals(turns[..done + 1], edit spare)
   }
+
+  @move_scans_aside(List.filled(@groups.size, 0))
 }
 
 // Gives a node new limits, or has it work again. No proposal takes any more room yet. Each in turn
@@ -63,6 +65,8 @@ fn Telescope.share_new_room(edit self) {
     spare = @spare()
     @grow_proposals(turns, edit spare)
   }
+
+  @move_scans_aside(List.filled(@groups.size, 0))
 }
 
 // Works out one proposal again, in what its group's plan holds and this much more.
@@ -83,8 +87,10 @@ fn Telescope.offer_room(edit self) {
   claim every i, was in old @groups { @groups[i].may_replace(was, @working()) }
   claim terminates
 
+  sizes = @proposed_sizes()
   var spare = @spare()
   @grow_proposals(@turns(), edit spare)
+  @move_scans_aside(sizes)
 }
 
 // Works out again the first of these proposals that could keep more or better channels, until none
@@ -216,7 +222,6 @@ fn Telescope.make_room(edit self, at: Size, edit spare: List<Budget>) {
 
   allocation = @groups[at].allocation else panic("a group with a proposal is configured")
   each = allocation.each
-  missing = allocation.plan.extent() - @groups[at].proposed_size()
 
   // Some node has room for a channel, once the other groups give way.
   prove any node, budget in spare {
@@ -225,67 +230,40 @@ fn Telescope.make_room(edit self, at: Size, edit spare: List<Budget>) {
       and each.network <= budget.network + tentative_network(@groups, node)
   }
 
-  needs = room_to_take(@groups, spare, missing, each)
+  needs = room_to_take(@groups, spare, @reach(spare), @groups[at].shortfall(), each)
   @free(needs, edit spare)
   proof spare_room_is_room(self, @groups[at], spare)
 }
 
-// What a scan should add on each node to have `missing` more channels. The spare room is counted
-// first, and all that's of use in a newer group's proposal before any in an older one's. Room adds
-// up on a node, since a channel may need some from each of several groups.
-fn room_to_take(all: [Group], spare: [Budget], missing: Int, each: ChannelLoad) -> List<Budget> {
-  require missing > 0 and all.size > 0
-  claim result.size == spare.size and every node, need in result {
-    need.processing <= spare[node].processing + tentative_processing(all, node)
-      and need.network <= spare[node].network + tentative_network(all, node)
-  }
+// What a scan should add on each node to have `missing` more channels, or as many as `reach` has
+// room for. It's all of the spare room, and then only what the other groups' proposals can't keep.
+fn room_to_take(
+  all: [Group],
+  spare: [Budget],
+  reach: [Budget],
+  missing: Int,
+  each: ChannelLoad,
+) -> List<Budget> {
+  proved require missing >= 0 and is_within(spare, reach)
+  claim is_within(result, reach)
+  claim total_room(result, each) == min(missing, total_room(reach, each))
 
-  // It finds room for at least one channel, if there is any.
-  claim (any node, need in result { spare[node].is_working and need.has_room(each) })
-    or every node, budget in spare {
-      not budget.is_working
-        or each.processing > budget.processing + tentative_processing(all, node)
-        or each.network > budget.network + tentative_network(all, node)
-    }
+  just_enough(leeway.leave_held(all, reach, missing, each), spare, missing, each)
+}
 
-  // It finds room for them all, unless it takes all that there is.
-  claim total_room(result, each) == missing or every node, budget in spare {
-    more = result[node].room(each) + 1
-    not budget.is_working
-      or more * each.processing > budget.processing + tentative_processing(all, node)
-      or more * each.network > budget.network + tentative_network(all, node)
-  }
+// The part of `room` that `count` channels take, if they fill what's also in `preferred` first.
+fn just_enough(room: [Budget], preferred: [Budget], count: Int, each: ChannelLoad) -> List<Budget> {
+  proved require count >= 0 and preferred.size == room.size
+  claim is_within(result, room)
+  claim total_room(result, each) == min(count, total_room(room, each))
 
-  claim every node, need in result { need.is_working == spare[node].is_working }
-
-  var reach = copy spare, counts = List.filled(spare.size, Size(0)), left = missing
-  fill(spare, each, edit counts, edit left)
-  for at, group in reverse all {
-    invariant every node, budget in reach {
-      budget.processing == spare[node].processing + tentative_processing(all[at..], node)
-        and budget.network == spare[node].network + tentative_network(all[at..], node)
-        and budget.is_working == spare[node].is_working
-    }
-
-    invariant every node, count in counts { reach[node].carries(count, each) }
-    invariant (any count in counts { count > 0 })
-      or (left > 0 and (at == all.size or every budget in reach { not budget.carries(1, each) }))
-    invariant counts.sum() + left == missing
-    invariant left == 0 or every node, count in counts { count == reach[node].room(each) }
-
-    reach = List.filled_by(spare.size, node => Budget {
-      processing: reach[node].processing + group.tentative_processing_on(node),
-      network: reach[node].network + group.tentative_network_on(node),
-      is_working: reach[node].is_working,
-    })
-
-    fill(reach, each, edit counts, edit left)
-  }
-
-  needs = List.filled_by(spare.size, node => Budget {
+  var counts = List.filled(room.size, Size(0)), left = count
+  fill(lesser(room, preferred), each, edit counts, edit left)
+  fill(room, each, edit counts, edit left)
+  needs = List.filled_by(room.size, node => Budget {
     processing: counts[node] * each.processing,
     network: counts[node] * each.network,
-    is_working: spare[node].is_working,
+    is_working: room[node].is_working,
   })
 
   prove every node, need in needs { need.room(each) == counts[node] }
@@ -298,13 +276,7 @@ fn fill(budgets: [Budget], each: ChannelLoad, edit counts: List<Size>, edit left
   proved require counts.size == budgets.size and left >= 0
   proved require every node, count in counts { budgets[node].carries(count, each) }
   claim counts.size == budgets.size and left >= 0
-  claim every node, count in counts {
-    budgets[node].carries(count, each) and count >= (old counts)[node]
-  }
-
-  claim (any count in counts { count > 0 })
-    or (left == old left and (left == 0 or every budget in budgets { not budget.carries(1, each) }))
-
+  claim every node, count in counts { budgets[node].carries(count, each) }
   claim counts.sum() + left == (old counts).sum() + old left
   claim left == 0 or every node, count in counts { count == budgets[node].room(each) }
 
@@ -360,6 +332,50 @@ fn Telescope.cut_back(edit self, at: Size, needs: [Budget], edit spare: List<Bud
   group.give_way(needs, spare)
   @groups[at] = group
   spare = @spare()
+}
+
+// ## Moving aside
+
+// Moves the scans' proposals into the spare room, wherever that saves channels for a group that
+// isn't scanning. A scan only moves if it keeps more than `pinned` has for it, since another
+// group's command may change its proposal only to keep more.
+fn Telescope.move_scans_aside(edit self, pinned: [ChannelCount]) {
+  // A proposal that gains may leave room of its own, so this goes on until none does.
+  loop {
+    before = @shortfalls()
+    for at in 0..@groups.size {
+      if @groups[at].stage() is :scanning and @groups[at].proposed_size() > pinned[at] {
+        @move_aside(at)
+      }
+    }
+
+    if @shortfalls() >= before { return }
+  }
+}
+
+// The scan keeps as many channels as before.
+fn Telescope.move_aside(edit self, at: Size) {
+  if @shortfalls().1 == 0 { return }
+  allocation = @groups[at].allocation else panic("a group with a proposal is configured")
+  var spare = @spare()
+  held = @groups[at].proposed_room(spare)
+  room = combined(held, spare)
+  left = leeway.leave_wanted(@groups, room, Int(total_room(held, allocation.each)), allocation.each)
+  if left == room { return }
+  @propose_in(at, left, edit spare)
+  @grow_proposals(@turns(), edit spare)
+}
+
+fn Telescope.proposed_sizes(self) -> List<ChannelCount> {
+  @groups.map(group => group.proposed_size())
+}
+
+// How many channels the scans' proposals drop for lack of room, and how many the others do.
+fn Telescope.shortfalls(self) -> (Size, Size) {
+  (
+    @groups.sum(group => if group.stage() is :scanning { group.shortfall() } else { 0 }),
+    @groups.sum(group => if group.stage() is :scanning { 0 } else { group.shortfall() }),
+  )
 }
 
 // ## For the proofs

@@ -7,10 +7,13 @@ import ./changes {
 }
 import ./coverage
 import ./groups { Action, Allocation, DishCount, Group, RestoreCount }
+import ./leeway
 import ./load { ChannelLoad }
 import ./names { Name }
-import ./nodes { Budget, Capacity, lesser, max_nodes, Node, total_room, working_in }
-import ./plans { end_of, share_in, size_of }
+import ./nodes {
+  Budget, Capacity, combined, is_within, lesser, max_nodes, Node, total_room, working_in,
+}
+import ./plans { ChannelCount, end_of, share_in, size_of }
 import ./refusal { Refusal }
 
 const max_groups = 64
@@ -362,6 +365,14 @@ pub fn Telescope.act(edit self, operator: Str, name: Name, action: Action) {
   }
 
   @offer_room()
+
+  // A scan's proposal that has shrunk may have kept room that's of more use to another group.
+  if action is :propose or @groups[at].proposed_size() < shown.proposed_size() {
+    var pinned = @proposed_sizes()
+    pinned[at] = 0
+    @move_scans_aside(pinned)
+  }
+
   prove every i, was in old @groups { i == at or @groups[i].observes_as(was) }
 }
 

@@ -171,7 +171,8 @@ fn in_turn(all: [View]) -> List<Team> {
 }
 
 // The first proposal in line that dropped channels gets all that it can use of the room that a node
-// adds. One that dropped none gets only what's no use to those that still do.
+// adds. One that dropped none gets only what's no use to those that still do, unless it's a scan
+// that moved there to make way for a group that's ahead of them.
 fn check_who_gained(node: Str, before: [View], now: [View], nodes: Str) {
   waiting = in_turn(now).filter(team => is_short(before[Int(team)]))
   if waiting.first() is some(team) and not now[Int(team)].proposed.is_empty() {
@@ -181,17 +182,34 @@ fn check_who_gained(node: Str, before: [View], now: [View], nodes: Str) {
 
   // A group that a scan took room from has had to wait in line too.
   if waiting.any(team => is_scanning(now[Int(team)])) and not now.all(is_scanning) { return }
-  unmoved = List.filled_by(now.size, at => {
-    has_moved_in = on(now[at].proposed, node) > on(before[at].proposed, node)
-    if has_moved_in and not is_short(before[at]) { before[at] } else { now[at] }
-  })
-
   line = nodes.lines().first_where(each => each.starts_with("  {node} ")) else panic("no {node}")
-  for team in waiting.filter(team => is_short(now[Int(team)])) {
-    if rooms_for(team, unmoved, line).get(node) is some(room) {
+  for ahead, team in waiting {
+    unmoved = List.filled_by(now.size, at => {
+      has_moved_in = has_moved_onto(node, before[at], now[at])
+      has_made_way = is_scanning(now[at])
+        and waiting[..ahead].any(other => took_over(Int(other), at, before, now))
+      if has_moved_in and not is_short(before[at]) and not has_made_way {
+        before[at]
+      } else {
+        now[at]
+      }
+    })
+
+    if is_short(now[Int(team)]) and rooms_for(team, unmoved, line).get(node) is some(room) {
       expect room == on(now[Int(team)].proposed, node)
     }
   }
+}
+
+// Whether one group's proposal has more on a node where another's has less.
+fn took_over(one: Int, other: Int, before: [View], now: [View]) -> Bool {
+  now[one].proposed.filter_map(place => copy place.node).any(node => {
+    has_moved_onto(node, before[one], now[one]) and has_moved_onto(node, now[other], before[other])
+  })
+}
+
+fn has_moved_onto(node: Str, was: View, group: View) -> Bool {
+  on(group.proposed, node) > on(was.proposed, node)
 }
 
 // A node's limits are refused just if the plans don't fit them. Otherwise each proposal loses only
@@ -309,7 +327,7 @@ fn check_restore(team: Team, asked: Int?, reply: Str, before: [View], now: [View
     }
   }
 
-  // The spare room is shared in proportion, or else all used.
+  // The spare room is shared in proportion, or else all used, unless it's left to another proposal.
   spare = room_for(team, before, nodes) - kept(was.plan)
   for node, room in rooms_for(team, before, nodes) {
     (added, left) = (on(group.plan, node) - on(was.plan, node), room - on(was.plan, node))
@@ -317,6 +335,7 @@ fn check_restore(team: Team, asked: Int?, reply: Str, before: [View], now: [View
       expect (added * spare - restored.size * left).abs() < spare
     } else {
       expect added >= left
+        or Team.all.any(other => has_moved_onto(node, before[Int(other)], now[Int(other)]))
     }
   }
 
