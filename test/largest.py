@@ -1,8 +1,9 @@
 #!/usr/bin/env python3
 # Runs the built server at its largest: 256 dishes in 64 groups, each with 256 bands of all 65,536
 # channels, on 256 nodes. Nodes then fail one by one while 100 sessions watch. Then half of the
-# groups stop scanning, and the scans take the room of their proposals. Last, the groups restore the
+# groups stop scanning, and the scans take the room of their proposals. The groups then restore the
 # channels that they dropped. One group reverses its ranks with a proposal waiting, and after a loss.
+# Last, a mistyped limit is corrected under every group's proposal.
 import os
 import socket
 import subprocess
@@ -143,6 +144,21 @@ def restore(session):
         assert watcher.readline().startswith(b"NOTICE proposal")
 
 
+def correct_limits(session):
+    """Every group is offered room on a node that turns out to have much less."""
+    failures, room = 32, 5 * CHANNELS
+    send(session, "node n255 1000000000 1000000000")
+    for node in range(failures):
+        proposals = send(session, f"fail n{node}")
+    assert kept(proposals) == [CHANNELS] * (GROUPS - 2)
+
+    # The scans are the newest 31 groups, and keep everything. The others lose just what's gone.
+    after = kept(send(session, f"node n255 {room * 6} {room * 24}"))
+    limits = [int(words[3].split("/")[1]) for words in send(session, "nodes")[failures:]]
+    assert sum(after) == sum(limits) // 6
+    assert after[-31:] == [CHANNELS] * 31 and after[0] == CHANNELS and after[-32] < CHANNELS
+
+
 server = start_server()
 try:
     session = sign_in()
@@ -176,6 +192,7 @@ try:
     rank(session, is_reversed=False)
     take_room(session)
     restore(session)
+    correct_limits(session)
     print("slowest:", ", ".join(f"{verb} {took * 1000:.0f} ms" for verb, took in slowest.items()))
 finally:
     server.kill()
