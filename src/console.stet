@@ -9,7 +9,7 @@ import ./protocol { Command, Query }
 import ./refusal { Refusal }
 import ./seen { Seen }
 import ./spans { Span }
-import ./telescope { network_used, processing_used, Telescope }
+import ./telescope { network_used, processing_used, settled_proposals_keep_the_best, Telescope }
 
 pub fn run(edit telescope: Telescope, operator: Str, command: Command) -> Text {
   spec before = old telescope
@@ -54,17 +54,33 @@ pub fn run(edit telescope: Telescope, operator: Str, command: Command) -> Text {
     }
   }
 
-  // A dropped channel returns only if its owner restores it, or configures the group again.
+  // A dropped channel returns only if its owner restores it, configures the group again or accepts
+  // a proposal.
   claim if before.answers_failures() {
     every now in telescope.groups {
       now.stage() is :idle
-        or (command is :restore(_, _) | :act(_, :configure)
+        or (command is :restore(_, _) | :act(_, :configure | :accept(_))
           and names(command, now)
           and now.owner == operator)
         or any was in before.groups {
           if is_for_ranks { now.reranks(was) } else { now.regains_nothing(was) }
         }
     }
+  } by {
+    prove if command is not :act(_, _) | :restore(_, _) {
+      every now in telescope.groups { now.stage() is :idle or is_undisturbed(now, before) }
+    }
+
+    prove if command is :restore(_, _) {
+      every now in telescope.groups {
+        (names(command, now) and now.owner == operator) or is_undisturbed(now, before)
+      }
+    }
+  }
+
+  // An accept brings back only channels that come ahead of one in the plan.
+  claim if before.answers_failures() and command is :act(_, :accept(_)) {
+    every i, now in telescope.groups { now.goes_no_further_than(before.groups[i]) }
   }
 
   // The channels that were named have their new ranks, and the others keep theirs.
@@ -79,7 +95,9 @@ pub fn run(edit telescope: Telescope, operator: Str, command: Command) -> Text {
   claim if succeeds and before.answers_failures() { telescope.answers_failures() }
 
   // No proposal leaves out a chosen channel while it keeps one of a lower rank.
-  claim if succeeds { telescope.proposes_the_best() }
+  claim if succeeds { telescope.is_settled() and telescope.proposes_the_best() } by {
+    settled_proposals_keep_the_best(telescope)
+  }
 
   // No room is left spare while a proposal drops a channel that it could carry.
   claim if succeeds { telescope.drops_fewest() }

@@ -145,6 +145,7 @@ pub fn replanned(was: Selection, plan: Plan, now: Selection) -> Plan {
   claim places_alike(now, result, was, plan)
   claim every node: Int { share_in(result.runs, node) == share_in(plan.runs, node) }
   claim every node_count: Size { result.is_within(node_count) == plan.is_within(node_count) }
+  claim end_of(result.runs) <= now.bands.sum(band => band.channels.size())
 
   plan.reordered(was.channels(), now.channels())
 }
@@ -163,7 +164,7 @@ pub proof fn kept_channels_stay(
       if before.channels.holds(channel)
           and after.channels.holds(channel)
           and after.node is some(to) {
-        before.node is some(from) and (to == from or working.get(from) != true)
+        if before.node is some(from) { to == from or working.get(from) != true } else { true }
       }
     }
   }
@@ -198,24 +199,22 @@ pub proof fn restored_channels_are_listed(
   }
 }
 
-// **Lowest first.** A proposal never drops a channel of the plan while it keeps one of a lower
+// **Lowest first.** A plan that skips no channel leaves out none while it keeps one of a lower
 // rank.
-pub proof fn proposals_drop_the_lowest(
-  selection: Selection,
-  was: Plan,
-  now: Plan,
-  working: [Bool],
-  dropped: Int,
-  kept: Int,
-) {
-  require now.carries_on(was, working)
-  claim if node_of(selection, was, dropped) is not none
-      and node_of(selection, now, dropped) is none
-      and node_of(selection, now, kept) is not none {
-    not selection.outranks(dropped, kept)
-  }
+pub proof fn skipping_none_keeps_the_best(selection: Selection, plan: Plan) {
+  claim if end_of(plan.runs) == size_of(plan.runs) { keeps_the_best(selection, plan) }
 
-  channels.best_come_first(selection, dropped, kept)
+  prove every dropped: Int {
+    every kept: Int {
+      if selection.outranks(dropped, kept) {
+        position_of(selection.bands, dropped) is some(earlier)
+          and position_of(selection.bands, kept) is some(later)
+          and earlier < later
+      }
+    }
+  } by {
+    channels.best_come_first(selection, dropped, kept)
+  }
 }
 
 // **Best first.** A restore never brings a channel back while it leaves one of a better rank
@@ -312,6 +311,6 @@ spec fn sent_to(listed: [Block], node: Int) -> Int {
   listed.sum(block => if block.node is some(to) and to == node { block.channels.size() } else { 0 })
 }
 
-spec fn accepted(listed: [Block]) -> Int {
+pub spec fn accepted(listed: [Block]) -> Int {
   listed.sum(block => if block.node is none { 0 } else { block.channels.size() })
 }

@@ -4,7 +4,7 @@ import ./channels { Band, channel_count, Selection }
 import ./coverage
 import ./load { AveragingMs, ChannelLoad }
 import ./names { Name }
-import ./nodes { Budget, total_room, working_in }
+import ./nodes { Budget, Room, total_room, working_in }
 import ./plans { ChannelCount, end_of, Plan, share_in, size_of }
 import ./refusal { Refusal }
 
@@ -66,6 +66,13 @@ pub type Group {
       and allocation.each == load.per_channel(@dishes.size, ms)
   }
 
+  // Neither its plan nor its proposal goes past the last chosen channel.
+  claim if @allocation is some(allocation) {
+    chosen = @channels.bands.sum(band => band.channels.end - band.channels.first)
+    end_of(allocation.plan.runs) <= chosen
+      and if allocation.proposal is some(proposal) { end_of(proposal.runs) <= chosen } else { true }
+  }
+
 pub Group is Bytes
 
 pub fn Group.new(name: Name, owner: Str) -> Group { Group { name, owner } }
@@ -114,7 +121,9 @@ pub fn Group.passes_over(self) -> Bool {
 // Fails if its proposal now keeps channels that it didn't when it was `shown`.
 pub fn Group.check_gained_nothing(self, shown: Group) {
   if @proposed_size() > shown.proposed_size() { fail Refusal.more_room }
-  if shown.passes_over() { fail Refusal.outdated_proposal }
+  if shown.passes_over() or (@stage() is :scanning and @allocation != shown.allocation) {
+    fail Refusal.outdated_proposal
+  }
 }
 
 // Whether any of its channels is on a node that has failed.
@@ -154,15 +163,32 @@ pub spec fn Group.may_replace(self, was: Group, working: [Bool]) -> Bool {
     or (@answers_failures(working) and (was.stage() is not :scanning or @keeps_up_with(was)))
 }
 
+// Whether it has a sound proposal that keeps as many channels as that of `was`, on any nodes.
+pub spec fn Group.moves_from(self, was: Group, working: [Bool]) -> Bool {
+  @answers_failures(working) and @proposed_loss() <= was.proposed_loss()
+}
+
+// As may_replace, except that a proposal that kept more than `pinned` channels may have moved.
+pub spec fn Group.may_follow(self, was: Group, pinned: Int, working: [Bool]) -> Bool {
+  @may_replace(was, working) or (was.proposed_size() > pinned and @moves_from(was, working))
+}
+
 // Whether it's just as it was, or else isn't scanning and has had its proposal worked out again.
 pub spec fn Group.yields_from(self, was: Group, working: [Bool]) -> Bool {
   identical(self, was)
-    or (@observes_as(was) and was.stage() is not :scanning and @answers_failures(working))
+    or (@observes_as(was)
+      and was.stage() is not :scanning
+      and @answers_failures(working)
+      and not @passes_over())
 }
 
-// Whether it's just as it was, or else alike but with a proposal that keeps more channels.
+// Whether it's just as it was, or else alike but with a proposal that keeps more channels. One that
+// passed over better channels may keep just as many.
 pub spec fn Group.keeps_up_with(self, was: Group) -> Bool {
-  identical(self, was) or (@observes_as(was) and @proposed_loss() < was.proposed_loss())
+  identical(self, was)
+    or (@observes_as(was)
+      and (@proposed_loss() < was.proposed_loss()
+        or (was.passes_over() and not @passes_over() and @proposed_loss() == was.proposed_loss())))
 }
 
 // Whether it has the settings of `was`, and either its plan or what was proposed for it.
@@ -207,12 +233,27 @@ pub spec fn Group.regains_nothing(self, was: Group) -> Bool {
   @has_settings_of(was) and now.plan.is_part_of(before.plan)
 }
 
+// Whether it has no plan, or else the settings of `was` and no channel that comes after the last
+// one in the plan of `was`.
+pub spec fn Group.goes_no_further_than(self, was: Group) -> Bool {
+  now = @allocation else return true
+  before = was.allocation else return false
+  @has_settings_of(was) and end_of(now.plan.runs) <= end_of(before.plan.runs)
+}
+
 // Whether `was` is this group, either already scanning, or ready with this plan on working nodes.
 pub spec fn Group.may_scan_after(self, was: Group, working: [Bool]) -> Bool {
   before = was.allocation else return false
   @has_settings_of(was)
     and (before.is_scanning
       or (@allocation?.plan == before.plan and before.plan.is_intact(working)))
+}
+
+// **The count is right.** Whatever plan or proposal a group has, the channels that are listed on
+// nodes are as many as it's said to keep.
+pub proof fn counts_are_right(group: Group, plan: Plan) {
+  require group.allocation is some(now) and (plan == now.plan or now.proposal == plan)
+  claim coverage.accepted(coverage.blocks(group.channels, plan)) == plan.size()
 }
 
 // ## Load
@@ -283,8 +324,12 @@ pub spec fn Group.proposed_loss(self) -> Int {
 
 // How far it is from having a sound proposal that, if it's scanning, drops nothing.
 pub spec fn Group.urgent_loss(self, working: [Bool]) -> Int {
-  if not @answers_failures(working) { return channel_count + 1 }
-  if @stage() is :scanning { @proposed_loss() } else { 0 }
+  claim result >= 0
+
+  allocation = @allocation else return 0
+  if not @answers_failures(working) { return end_of(allocation.plan.runs) + 2 }
+  loss = if allocation.is_scanning { @proposed_loss() } else { 0 }
+  if @passes_over() { loss + 1 } else { loss }
 }
 
 // Whether its proposal drops nothing, or else leaves no working node with room for another channel.
@@ -335,28 +380,104 @@ pub fn Group.planned_network_on(self, node: Int) -> Size {
 
 // What only its proposal holds of each node. `nodes` says which of them work.
 pub fn Group.proposed_room(self, nodes: [Budget]) -> List<Budget> {
-  List.filled_by(nodes.size, node => Budget {
+  claim result.size == nodes.size and every node, budget in result {
+    budget.processing == @processing_on(node) - @planned_processing_on(node)
+      and budget.network == @network_on(node) - @planned_network_on(node)
+      and budget.is_working == nodes[node].is_working
+  }
+
+  claim if @allocation is some(now) {
+    total_room(result, now.each) == now.proposed_beyond_plan(working_in(nodes))
+  }
+
+  room = List.filled_by(nodes.size, node => Budget {
     processing: @processing_on(node) - @planned_processing_on(node),
     network: @network_on(node) - @planned_network_on(node),
     is_working: nodes[node].is_working,
   })
+
+  prove if @allocation is some(now) {
+    every node, budget in room {
+      budget.room(now.each)
+        == if budget.is_working { now.held_on(node) - now.plan.share(node) } else { 0 }
+    }
+  }
+
+  room
 }
 
 pub fn Group.without_proposal(self) -> Group {
+  claim result.observes_as(self) and not result.has_proposal()
+  claim every node: Int {
+    result.processing_on(node) == @planned_processing_on(node)
+      and result.network_on(node) == @planned_network_on(node)
+  }
+
   Group { ..self, allocation: @allocation.map(now => Allocation { ..now, proposal: none }) }
 }
 
 // Works out its proposal again, in what its plan holds and this much more.
 pub fn Group.propose_in(edit self, room: [Budget]) {
+  proved require @is_within(room.size)
+  claim @observes_as(old self) and @is_within(room.size)
+  claim @answers_failures(working_in(room)) and not @passes_over()
+  claim every node, budget in room {
+    @processing_on(node) <= @planned_processing_on(node) + budget.processing
+      and @network_on(node) <= @planned_network_on(node) + budget.network
+  }
+
+  // If the room carries as many channels as the old proposal's own did, the new one keeps no fewer.
+  claim if (old self).answers_failures(working_in(room))
+      and old @allocation is some(was)
+      and was.proposed_beyond_plan(working_in(room)) <= total_room(room, was.each) {
+    @proposed_loss() <= old @proposed_loss()
+  }
+
   budgets = List.filled_by(room.size, node => Budget {
     processing: @planned_processing_on(node) + room[node].processing,
     network: @planned_network_on(node) + room[node].network,
     is_working: room[node].is_working,
   })
 
+  prove working_in(budgets) == working_in(room)
+  if @allocation is some(now) {
+    proof proposal_still_fits(now, room, budgets)
+  }
+
   // The old proposal may not fit these budgets, but the plan does.
   if edit @allocation is some(allocation) { allocation.proposal = none }
   @propose(budgets)
+}
+
+// How many channels only its proposal has room for, on the nodes that work.
+pub spec fn Allocation.proposed_beyond_plan(self, working: [Bool]) -> Int {
+  range_list(0, working.size).sum(node => {
+    if working.get(node) == true { @held_on(node) - @plan.share(node) } else { 0 }
+  })
+}
+
+// A proposal fits in its plan's room and its own, so any room that carries as many will do for it.
+proof fn proposal_still_fits(now: Allocation, room: [Budget], budgets: [Budget]) {
+  require budgets.size == room.size and every node, budget in room {
+    planned = if budget.is_working { now.plan.share(node) } else { 0 }
+    budgets[node].room(now.each) == planned + budget.room(now.each)
+  }
+
+  spec working = working_in(room)
+  claim if now.proposal is some(last)
+      and last.is_intact(working)
+      and now.proposed_beyond_plan(working) <= total_room(room, now.each) {
+    size_of(last.runs) <= total_room(budgets, now.each)
+  }
+
+  if now.proposal is some(last) and last.is_intact(working) {
+    held = range_list(0, room.size)
+      .map(node => Room(if room[node].is_working { now.held_on(node) } else { 0 }))
+    prove every node, count in held { share_in(last.runs, node) <= count }
+    plans.fills_rooms(last.runs, held)
+    prove held.sum() + total_room(room, now.each)
+      == total_room(budgets, now.each) + now.proposed_beyond_plan(working)
+  }
 }
 
 // ## Giving way to a scan
@@ -383,6 +504,7 @@ pub fn Group.is_in_the_way(self, needs: [Budget], spare: [Budget]) -> Bool {
 pub fn Group.give_way(edit self, needs: [Budget], spare: [Budget]) {
   proved require spare.size == needs.size and @is_within(needs.size)
   claim @observes_as(old self) and @is_within(needs.size) and @answers_failures(working_in(spare))
+  claim not @passes_over()
   claim every node, need in needs {
     freed_processing = old @processing_on(node) - @processing_on(node)
     freed_network = old @network_on(node) - @network_on(node)
@@ -436,6 +558,7 @@ pub fn Group.to_restore(self, asked: RestoreCount?, usable: [Budget]) -> Restore
 pub fn Group.restore(edit self, count: RestoreCount, room: [Budget]) {
   proved require @allocation is some(was)
     and was.proposal is none
+    and count <= @dropped_size()
     and count <= total_room(room, was.each)
   claim @adds_to(old self) and not @has_proposal() and @is_within(room.size)
   claim @planned_size() == old @planned_size() + count
@@ -465,7 +588,11 @@ pub fn Group.apply(edit self, action: Action, budgets: [Budget]) {
   proved require @fits(budgets)
   claim @name == old @name and @owner == old @owner
   claim @fits(budgets)
-  claim if action is :propose { succeeds and @exhausts(budgets) }
+  claim if action is :propose { succeeds and @exhausts(budgets) and not @passes_over() }
+  claim if action is :propose and (old self).answers_failures(working_in(budgets)) {
+    @proposed_loss() <= old @proposed_loss()
+  }
+
   claim if action is :propose
       and (old self).answers_failures(working_in(budgets))
       and not (old self).exhausts(budgets) {
@@ -508,9 +635,9 @@ pub fn Group.apply(edit self, action: Action, budgets: [Budget]) {
     @may_scan_after(old self, working_in(budgets))
   }
 
-  claim if action is not :configure | :change_ranks(_)
-      and (old self).answers_failures(working_in(budgets)) {
-    @regains_nothing(old self)
+  claim if action is not :configure | :change_ranks(_) | :accept(_) { @regains_nothing(old self) }
+  claim if action is :accept(_) and (old self).answers_failures(working_in(budgets)) {
+    @goes_no_further_than(old self)
   }
 
   // A scan that's legal starts, and a proposal is accepted by its own count and no other.
@@ -611,6 +738,7 @@ fn Group.change_ranks(edit self, changes: [Band], budgets: [Budget]) {
   })
 
   if edit @allocation is some(allocation) {
+    allocation.proposal = none
     allocation.plan = coverage.replanned(@channels, allocation.plan, reranked)
   }
 
@@ -655,7 +783,11 @@ fn Group.configure(edit self, budgets: [Budget]) {
 fn Group.propose(edit self, budgets: [Budget]) {
   proved require @fits(budgets)
   claim @fits(budgets) and @observes_as(old self)
-  claim @answers_failures(working_in(budgets)) and @exhausts(budgets)
+  claim @answers_failures(working_in(budgets)) and @exhausts(budgets) and not @passes_over()
+  claim if (old self).answers_failures(working_in(budgets)) {
+    @proposed_loss() <= old @proposed_loss()
+  }
+
   claim if (old self).answers_failures(working_in(budgets)) and not (old self).exhausts(budgets) {
     @proposed_loss() < old @proposed_loss()
   }

@@ -30,17 +30,24 @@ pub fn leave_wanted(all: [Group], room: [Budget], count: Int, each: ChannelLoad)
   claim total_room(result, each) >= min(count, total_room(room, each))
 
   var left = copy room, surplus = max(Int(total_room(room, each)) - count, 0)
+  spec least = total_room(room, each) - surplus
   for group in all {
+    invariant total_room(left, each) - surplus >= least
+
     allocation = group.allocation else continue
     if allocation.is_scanning or group.shortfall() == 0 { continue }
 
     // Room that's no use to the scan goes first.
     var wanted: Int = group.shortfall(), nothing = 0
     for node in 0..left.size {
+      invariant nothing == 0 and total_room(left, each) - surplus >= least
+
       wanted -= leave(edit left[node], wanted, allocation.each, each, edit nothing)
     }
 
     for node in 0..left.size {
+      invariant total_room(left, each) - surplus >= least
+
       wanted -= leave(edit left[node], wanted, allocation.each, each, edit surplus)
     }
   }
@@ -59,7 +66,8 @@ fn leave(
 ) -> Int {
   proved require wanted >= 0 and surplus >= 0
   claim 0 <= result <= wanted and budget.is_within(old budget)
-  claim surplus >= 0 and budget.room(each) - surplus == (old budget).room(each) - old surplus
+  claim 0 <= surplus <= old surplus
+    and budget.room(each) - surplus == (old budget).room(each) - old surplus
 
   room = budget.room(each)
   count = min(wanted, budget.less(max(room - surplus, 0), each).room(theirs))

@@ -53,6 +53,7 @@ pub fn Plan.extent(self) -> ChannelCount {
 pub fn Plan.skips_any(self) -> Bool {
   claim result == (end_of(@runs) != size_of(@runs))
 
+  proof skips_add_up(@runs)
   @runs.any(run => run.skipped > 0)
 }
 
@@ -214,6 +215,7 @@ pub fn Plan.extended(self, count: ChannelCount, rooms: [Room]) -> Plan {
   require @is_within(rooms.size) and @size() + count <= channel_count
   proved require 0 < count <= rooms.sum()
   claim result.extends(self) and size_of(result.runs) == size_of(@runs) + count
+  claim end_of(result.runs) == max(end_of(@runs), size_of(result.runs))
   claim result.is_within(rooms.size)
   claim every run in result.runs {
     (run.node < rooms.size and rooms[run.node] > 0) or any was in @runs { was.node == run.node }
@@ -343,7 +345,7 @@ fn append(edit runs: List<Run>, run: Run) {
 pub fn Plan.reordered(self, was: [Size], now: [Size]) -> Plan {
   proved require is_permutation(was, now) and was.all_distinct(channel => channel)
   claim every node: Int { share_in(result.runs, node) == share_in(@runs, node) }
-  claim size_of(result.runs) == size_of(@runs)
+  claim size_of(result.runs) == size_of(@runs) and end_of(result.runs) <= now.size
   claim every node_count: Size { result.is_within(node_count) == @is_within(node_count) }
   claim every from, channel in was {
     every to, other in now {

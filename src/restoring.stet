@@ -113,7 +113,10 @@ fn Telescope.room_to_restore(
   reach = @reach(spare)
   proof usable_room_is_room(self, @groups[at], reach)
   needs = room_to_take(@groups, spare, reach, count, each)
+  prove total_room(needs, each) == count
   @free(needs, edit spare)
+  prove every node, need in needs { need.room(each) <= spare[node].room(each) }
+  prove count <= total_room(spare, each)
 
   // That may have freed more than enough, so the groups that gave way can have some of the rest.
   just_enough(leeway.leave_wanted(@groups, spare, count, each), needs, count, each)
@@ -124,6 +127,7 @@ fn Telescope.restore_at(edit self, at: Size, count: RestoreCount, room: [Budget]
   proved require at < @groups.size and @is_spare(room)
   proved require @groups[at].allocation is some(now)
     and now.proposal is none
+    and count <= @groups[at].dropped_size()
     and count <= total_room(room, now.each)
   claim @nodes == old @nodes and @groups.size == old @groups.size
   claim every i, group in old @groups { i == at or identical(@groups[i], group) }

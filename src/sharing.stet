@@ -15,6 +15,9 @@ fn Telescope.renew_proposals(edit self) {
       turns[done..].has(i) or group.answers_failures(@working())
     }
 
+    invariant observe_alike(@groups, old @groups) and @nodes == old @nodes
+    invariant every i, group in @groups { turns.has(i) or not group.has_proposal() }
+
     // The groups that have had their turns need nothing more.
     invariant every ahead in turns[..done] { @has_served(@groups[ahead]) }
     invariant every turn in 0..done { @groups[turns[turn]].answers_failures(@working()) }
@@ -41,9 +44,21 @@ fn Telescope.replace_node(edit self, at: Size, node: Node) {
 
   before = copy @groups
   @groups = before.map(group => group.without_proposal())
+  prove every other in 0..@nodes.size {
+    processing_used(@groups, other) == planned_processing(before, other)
+      and network_used(@groups, other) == planned_network(before, other)
+  }
+
+  prove every other in 0..@nodes.size {
+    planned_processing(before, other) <= processing_used(before, other)
+      and planned_network(before, other) <= network_used(before, other)
+  }
+
   @nodes[at] = node
   var spare = @spare()
   for turn in @turns() {
+    invariant @has_spare(spare) and observe_alike(@groups, before)
+
     @propose_in(turn, lesser(before[turn].proposed_room(spare), spare), edit spare)
   }
 }
@@ -54,16 +69,18 @@ fn Telescope.share_new_room(edit self) {
   claim succeeds and @answers_failures() and @is_settled()
   claim terminates
 
-  turns = @turns()
-  var spare = @spare()
-
   // Those that drop channels choose first. The others may then move into what's left, and any room
   // that one of them gives up is offered before the next has its turn.
-  @grow_proposals(turns, edit spare)
-  for at in turns {
-    @apply_at(at, :propose, spare)
-    spare = @spare()
-    @grow_proposals(turns, edit spare)
+  @grow_all()
+  turns = @turns()
+  for done, at in turns {
+    invariant observe_alike(@groups, old @groups) and @nodes == old @nodes and @is_settled()
+    invariant every i, group in @groups {
+      turns[done..].has(i) or group.answers_failures(@working())
+    }
+
+    @apply_at(at, :propose, @spare())
+    @grow_all()
   }
 
   @move_scans_aside(List.filled(@groups.size, 0))
@@ -71,6 +88,27 @@ fn Telescope.share_new_room(edit self) {
 
 // Works out one proposal again, in what its group's plan holds and this much more.
 fn Telescope.propose_in(edit self, at: Size, room: [Budget], edit spare: List<Budget>) {
+  proved require @has_spare(spare) and at < @groups.size and room.size == spare.size
+  proved require every node, budget in room {
+    group = @groups[at]
+    budget.processing
+        <= spare[node].processing + group.processing_on(node) - group.planned_processing_on(node)
+      and budget.network
+        <= spare[node].network + group.network_on(node) - group.planned_network_on(node)
+      and budget.is_working == spare[node].is_working
+  }
+
+  claim @nodes == old @nodes and @groups.size == old @groups.size and @has_spare(spare)
+  claim every i, group in old @groups { i == at or identical(@groups[i], group) }
+  spec was = (old @groups)[at]
+  claim @groups[at].observes_as(was) and @groups[at].answers_failures(@working())
+  claim if was.answers_failures(@working())
+      and was.allocation is some(before)
+      and before.proposed_beyond_plan(@working()) <= total_room(room, before.each) {
+    @groups[at].proposed_loss() <= was.proposed_loss()
+  }
+
+  prove working_in(room) == @working()
   var group = copy @groups[at]
   group.propose_in(room)
   @groups[at] = group
@@ -88,9 +126,19 @@ fn Telescope.offer_room(edit self) {
   claim terminates
 
   sizes = @proposed_sizes()
+  @grow_all()
+  @move_scans_aside(sizes)
+}
+
+fn Telescope.grow_all(edit self) {
+  claim observe_alike(@groups, old @groups) and @nodes == old @nodes
+  claim succeeds and @is_settled()
+  claim if (old self).is_settled() { identical(self, old self) }
+  claim every i, was in old @groups { @groups[i].may_replace(was, @working()) }
+  claim terminates
+
   var spare = @spare()
   @grow_proposals(@turns(), edit spare)
-  @move_scans_aside(sizes)
 }
 
 // Works out again the first of these proposals that could keep more or better channels, until none
@@ -214,7 +262,7 @@ spec fn Telescope.has_reach(self, reach: [Budget]) -> Bool {
 // that aren't scanning, the newest first.
 fn Telescope.make_room(edit self, at: Size, edit spare: List<Budget>) {
   proved require @has_spare(spare) and at < @groups.size
-  proved require @leaves_no_room_for(@groups[at]) and not @has_served(@groups[at])
+  proved require @leaves_no_room_for(@groups[at]) and not @leaves_nothing_to_take_for(@groups[at])
   claim @nodes == old @nodes and @groups.size == old @groups.size and @has_spare(spare)
   claim every i, was in old @groups { @groups[i].yields_from(was, @working()) }
   claim not @leaves_no_room_for(@groups[at])
@@ -230,7 +278,10 @@ fn Telescope.make_room(edit self, at: Size, edit spare: List<Budget>) {
       and each.network <= budget.network + tentative_network(@groups, node)
   }
 
-  needs = room_to_take(@groups, spare, @reach(spare), @groups[at].shortfall(), each)
+  reach = @reach(spare)
+  prove total_room(reach, each) > 0
+  needs = room_to_take(@groups, spare, reach, @groups[at].shortfall(), each)
+  prove any need in needs { need.room(each) > 0 }
   @free(needs, edit spare)
   proof spare_room_is_room(self, @groups[at], spare)
 }
@@ -321,6 +372,7 @@ fn Telescope.cut_back(edit self, at: Size, needs: [Budget], edit spare: List<Bud
   claim @nodes == old @nodes and @groups.size == old @groups.size and @has_spare(spare)
   claim every i, group in old @groups { i == at or identical(@groups[i], group) }
   claim @groups[at].observes_as(was) and @groups[at].answers_failures(@working())
+  claim not @groups[at].passes_over()
   claim every node, need in needs {
     spare[node].processing
         >= min(need.processing, (old spare)[node].processing + was.tentative_processing_on(node))
@@ -340,8 +392,22 @@ fn Telescope.cut_back(edit self, at: Size, needs: [Budget], edit spare: List<Bud
 // isn't scanning. A scan only moves if it keeps more than `pinned` has for it, since another
 // group's command may change its proposal only to keep more.
 fn Telescope.move_scans_aside(edit self, pinned: [ChannelCount]) {
+  proved require pinned.size == @groups.size and @is_settled()
+  claim observe_alike(@groups, old @groups) and @nodes == old @nodes
+  claim succeeds and @is_settled()
+  claim every i, was in old @groups { @groups[i].may_follow(was, pinned[i], @working()) }
+  claim if every i, was in old @groups { was.proposed_size() <= pinned[i] } {
+    identical(self, old self)
+  }
+
+  claim terminates
+
   // A proposal that gains may leave room of its own, so this goes on until none does.
   loop {
+    invariant observe_alike(@groups, old @groups) and @nodes == old @nodes and @is_settled()
+    invariant every i, was in old @groups { @groups[i].may_follow(was, pinned[i], @working()) }
+    decreases (@shortfalls().0, @shortfalls().1)
+
     before = @shortfalls()
     for at in 0..@groups.size {
       if @groups[at].stage() is :scanning and @groups[at].proposed_size() > pinned[at] {
@@ -355,6 +421,15 @@ fn Telescope.move_scans_aside(edit self, pinned: [ChannelCount]) {
 
 // The scan keeps as many channels as before.
 fn Telescope.move_aside(edit self, at: Size) {
+  proved require at < @groups.size and @is_settled()
+  claim observe_alike(@groups, old @groups) and @nodes == old @nodes
+  claim succeeds and @is_settled()
+  claim every i, was in old @groups {
+    @groups[i].may_replace(was, @working()) or (i == at and @groups[i].moves_from(was, @working()))
+  }
+
+  claim terminates
+
   if @shortfalls().1 == 0 { return }
   allocation = @groups[at].allocation else panic("a group with a proposal is configured")
   var spare = @spare()
@@ -362,8 +437,14 @@ fn Telescope.move_aside(edit self, at: Size) {
   room = combined(held, spare)
   left = leeway.leave_wanted(@groups, room, Int(total_room(held, allocation.each)), allocation.each)
   if left == room { return }
+  prove every node, budget in held {
+    budget.room(allocation.each) <= room[node].room(allocation.each)
+  }
+
+  prove total_room(held, allocation.each) <= total_room(room, allocation.each)
+  prove working_in(spare) == @working()
   @propose_in(at, left, edit spare)
-  @grow_proposals(@turns(), edit spare)
+  @grow_all()
 }
 
 fn Telescope.proposed_sizes(self) -> List<ChannelCount> {

@@ -76,6 +76,7 @@ fn sign_in(edit connection: listener.Connection, operators: config.Tokens) -> Te
 // Returns none if the operator asked to quit.
 fn respond(operator: Str, seen: Seen, line: [u8]) -> Text? {
   claim before console.run(_, name, _) { name == operator }
+  claim before console.run(_, _, _) { console.check_seen returned _ }
 
   {
     match protocol.parse(line) {

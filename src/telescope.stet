@@ -89,6 +89,22 @@ pub spec fn Telescope.proposes_the_best(self) -> Bool {
   }
 }
 
+pub proof fn settled_proposals_keep_the_best(telescope: Telescope) {
+  claim if telescope.is_settled() { telescope.proposes_the_best() }
+
+  prove every group in telescope.groups {
+    if not group.passes_over()
+        and group.allocation is some(now)
+        and now.proposal is some(proposal) {
+      coverage.keeps_the_best(group.channels, proposal)
+    }
+  } by {
+    if group.allocation is some(now) and now.proposal is some(proposal) {
+      coverage.skipping_none_keeps_the_best(group.channels, proposal)
+    }
+  }
+}
+
 // Whether no proposal drops a channel that a working node has room for.
 pub spec fn Telescope.drops_fewest(self) -> Bool {
   every group in @groups { @leaves_no_room_for(group) }
@@ -228,6 +244,7 @@ pub fn Telescope.set_node(edit self, name: Name, processing: Capacity, network: 
   }
 
   if @nodes.find_where(node => node.name == name) is some(at) {
+    proof plans_hold_their_load(@groups, at)
     if processing < planned_processing(@groups, at) or network < planned_network(@groups, at) {
       fail Refusal.node_in_use
     }
@@ -284,7 +301,10 @@ fn Telescope.find_own_group(self, operator: Str, name: Name) -> Size {
 
 pub fn Telescope.create_group(edit self, operator: Str, name: Name) {
   claim every group in old @groups { is_undisturbed(group, self) }
-  claim every group in @groups { group.owner == operator or is_undisturbed(group, old self) }
+  claim every group in @groups {
+    (group.owner == operator and group.stage() is :idle) or is_undisturbed(group, old self)
+  }
+
   claim scans_only_gain(old self, self)
 
   if @groups.any(group => group.name == name) { fail Refusal.name_taken }
@@ -339,9 +359,13 @@ pub fn Telescope.act(edit self, operator: Str, name: Name, action: Action) {
 
   claim if (old self).answers_failures() and action is not :change_ranks(_) {
     every i, now in @groups {
-      (action is :configure and now.name == name and now.owner == operator)
+      (action is :configure | :accept(_) and now.name == name and now.owner == operator)
         or now.regains_nothing((old @groups)[i])
     }
+  }
+
+  claim if (old self).answers_failures() and action is :accept(_) {
+    every i, now in @groups { now.goes_no_further_than((old @groups)[i]) }
   }
 
   // The owner can accept a proposal just when the count is right.
@@ -406,12 +430,23 @@ fn Telescope.apply_at(edit self, at: Size, action: Action, spare: [Budget]) {
     @groups[at].may_scan_after(was, @working())
   }
 
-  claim if action is not :configure | :change_ranks(_) and was.answers_failures(@working()) {
+  claim if action is not :configure | :change_ranks(_) | :accept(_) {
     @groups[at].regains_nothing(was)
   }
 
+  claim if action is :accept(_) and was.answers_failures(@working()) {
+    @groups[at].goes_no_further_than(was)
+  }
+
   claim if action is :accept(keeping) { succeeds == was.offers(keeping) }
-  claim if action is :propose { @leaves_no_room_for(@groups[at]) }
+  claim if action is :propose {
+    @leaves_no_room_for(@groups[at]) and not @groups[at].passes_over()
+  }
+
+  claim if action is :propose and was.answers_failures(@working()) {
+    @groups[at].proposed_loss() <= was.proposed_loss()
+  }
+
   claim if action is :propose
       and was.answers_failures(@working())
       and not (old self).leaves_no_room_for(was) {
@@ -467,6 +502,14 @@ pub proof fn no_node_is_overloaded(telescope: Telescope, at: Size) {
 
   sum_le(telescope.groups, group => real_processing(group, at), group => group.processing_on(at))
   sum_le(telescope.groups, group => real_network(group, at), group => group.network_on(at))
+}
+
+proof fn plans_hold_their_load(all: [Group], at: Int) {
+  claim planned_processing(all, at) == all.sum(group => real_processing(group, at))
+  claim planned_network(all, at) == all.sum(group => real_network(group, at))
+
+  sum_same(all, group => real_processing(group, at), group => group.planned_processing_on(at))
+  sum_same(all, group => real_network(group, at), group => group.planned_network_on(at))
 }
 
 spec fn pairs_in(group: Group) -> Int { group.dishes.size * (group.dishes.size - 1) / 2 }
