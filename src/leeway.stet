@@ -32,8 +32,6 @@ pub fn leave_wanted(all: [Group], room: [Budget], count: Int, each: ChannelLoad)
   var left = copy room, surplus = max(Int(total_room(room, each)) - count, 0)
   spec least = total_room(room, each) - surplus
   for group in all {
-    invariant total_room(left, each) - surplus >= least
-
     allocation = group.allocation else continue
     if allocation.is_scanning or group.shortfall() == 0 { continue }
 

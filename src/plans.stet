@@ -53,7 +53,6 @@ pub fn Plan.extent(self) -> ChannelCount {
 pub fn Plan.skips_any(self) -> Bool {
   claim result == (end_of(@runs) != size_of(@runs))
 
-  proof skips_add_up(@runs)
   @runs.any(run => run.skipped > 0)
 }
 

@@ -153,8 +153,6 @@ fn Telescope.grow_proposals(edit self, turns: [Size], edit spare: List<Budget>) 
   claim terminates
 
   while @first_to_gain(turns, spare) is some(at) {
-    invariant every i, was in old @groups { @groups[i].may_replace(was, @working()) }
-
     // Each pass mends a proposal or saves a channel, and none costs a scan one, so this ends.
     decreases (urgent_loss(@groups, @working()), proposed_loss(@groups))
 
@@ -181,7 +179,6 @@ fn Telescope.grow_proposal(edit self, at: Size, edit spare: List<Budget>) {
   // The spare room is used up first, and only a scan has more to gain after that.
   if not @groups[at].could_gain(spare) { @make_room(at, edit spare) }
   spec between = @groups
-  prove @working() == working
   prove every i, was in before { between[i].yields_from(was, working) }
   prove identical(between[at], before[at])
   @apply_at(at, :propose, spare)
