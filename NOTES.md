@@ -11,7 +11,8 @@
 2. No plan or proposal gives a node more processing or more network traffic than its limits, even just
    after they're lowered.
 3. Nothing that's done to set up another group changes my scan's plan, or makes its proposal keep
-   fewer channels. Another group's command changes that proposal only to keep more.
+   fewer channels. Another group's command changes that proposal only to keep more, or to bring one
+   that an earlier version saved up to date.
 4. No proposal leaves out one of my chosen channels while it keeps one of a lower rank. It keeps them
    up to the last one that my plan has, and drops no more of those than it has to, beside what the
    other groups hold and my group may not take.
@@ -34,8 +35,10 @@
 16. Changing ranks moves no channel to another node, and my scan goes on.
 17. After a change of ranks my group has the same chosen channels, and only those that I named have a
     new rank.
-18. Once my session has been told of a proposal, its `accept` takes no other with the same count, until
-    a reply to it has listed the proposal or the proposal is settled.
+18. Once my session has been told of a proposal, its `accept` takes no other with the same count,
+    until a reply to it has listed the proposal or the proposal is settled.
+19. A scan's restore or proposal doesn't cost a group that isn't scanning channels that it would keep
+    if the scan used the room that's left spare, within the limits that README.md gives.
 
 ## Other rules
 - A channel costs one unit of processing for each pair of different dishes, and 32 bytes of network
@@ -58,9 +61,10 @@
   than 256 bands, if it leaves no more than that. `not-chosen` comes before the refusal for too many.
 - A failure prompts a proposal even if every channel can be moved. The scan goes on meanwhile, but a
   new one can't start.
-- A session that has been told of two proposals with the same count and different channels has to look
-  again, even if the count or the channels have changed since, or changed back. Any reply with the
-  `proposal` line will do. A session that signs in later is told only of the latest, and may accept it.
+- A session that has been told of two proposals with the same count and different channels has to
+  look again, even if the count or the channels have changed since, or changed back. Any reply with
+  the `proposal` line will do. A session that signs in later is told only of the latest, and may
+  accept it.
 - A proposal takes effect only when its owner accepts it. Until then, the failed node's channels are
   still assigned to it, and are shown as lost.
 - An accepted loss never comes back by itself. Later proposals leave a dropped channel out too, unless
@@ -73,12 +77,11 @@
 - Being restorable holds no room. `nodes` doesn't count it, two groups may be shown the same room,
   and another group may be configured into it.
 - A restore's COUNT is checked as the line is read, so `ERR bad-value` comes before any other refusal.
-- When one change brings both kinds of notice, those about proposals come before the `restorable` ones.
+- When one change brings both kinds of notice, those about proposals come before the `restorable`
+  ones.
 - Proposals are packed one group at a time, and each takes the nodes where it has the most room.
 - A proposal holds its room, which `nodes` counts as used. Proposals are worked out again when a node
   fails, recovers, is added or gets new limits. Scanning groups choose first, and then the oldest.
-- Room that `node` or `recover` adds goes first to the proposals that drop channels, in that order. One
-  that drops nothing for lack of room may then move into what they leave.
 - Room that any command frees goes to the waiting proposals at once, in that order, and is saved with
   the command.
 - A scan that would otherwise drop a channel takes room that only the proposal of a group that isn't
@@ -86,22 +89,23 @@
   group's, and the next one's only if it would still drop a channel. It takes only what it needs, and
   leaves room that's no use to it. One channel of another group's may make room for many of its own,
   and it uses all of that before it takes another.
-- A scan's proposal then moves into the spare room, wherever that lets a group that isn't scanning keep
-  more. It does so on `node`, `fail`, `recover` and its own `propose`, and whenever its count changes.
-  Rule 3 keeps it from moving at other times.
-- When a node's limits are lowered, the proposals give up no more than they have to: groups that aren't
-  scanning first, then scans, and the newest first within each.
+- A scan's proposal then moves into the spare room, wherever that lets a group that isn't scanning
+  keep more. It does so on `node`, `fail`, `recover` and its own `propose`, and whenever its count
+  changes. Rule 3 keeps it from moving at other times.
+- A newer group loses nothing to a lower limit if an older one's larger channel has to go anyway, and
+  frees enough.
 - A group that loses room has its proposal worked out again in what's left. If room comes free later,
   it waits its turn like any other.
 - Data from an earlier version loads as it was saved. Its proposals are brought up to date by the
   first command that succeeds, such as `propose`. Until then, that room can't be taken, and accepting
-  a proposal that would grow gives `ERR more-room`, and one that would shrink or keep better
-  channels `ERR stale-proposal`. A `restorable` line may be out of date until then too, since a restore serves the proposals first.
+  a proposal that would grow gives `ERR more-room`, and one that would shrink or keep better channels
+  `ERR stale-proposal`. A `restorable` line may be out of date until then too, since a restore serves
+  the proposals first.
 - If the failed nodes recover before a proposal is accepted, it's withdrawn and the plan stands.
 - Accepting a proposal that keeps no channels ends the scan, and leaves the group idle.
 - Any operator can see every group, and can change the nodes and the number of dishes. A node's
-  limits can't go below what the plans hold, even while it has failed, until its groups have moved off it.
-  A node can't be removed, so report a retired one as failed.
+  limits can't go below what the plans hold, even while it has failed, until its groups have moved
+  off it. A node can't be removed, so report a retired one as failed.
 - To free the group of an operator who has left, give that operator's name a new token and sign in
   with it.
 - A proposal's channels may go to other nodes each time that it's worked out. There's a notice only
