@@ -1158,3 +1158,31 @@ test "a scan moves onto a new node, if the groups that are waiting keep more tha
   expect offers(telescope)
     == ["a keep 8 of 8 drop none", "b keep 8 of 8 drop none", "c keep {of_c}"]
 }
+
+// Group a scans with one channel. The proposals of b and c, with two channels each, fill z. If
+// there's an older group, it's waiting for room. Each group has this many dishes.
+fn taking_beside(older: Int?, a: Int, b: Int, c: Int) -> Telescope {
+  var telescope = Telescope()
+  for at, (name, dishes) in [("older", older), ("a", some(a)), ("b", some(b)), ("c", some(c))] {
+    count = dishes else continue
+    size = if name == "a" { 1 } else { 2 }
+    add_pair(edit telescope, name, "{5 * at}-{5 * at + count - 1}", "0-{size - 1}")
+    send_all(edit telescope, ["node {name} {size * load.pair_count(count)} 9999"])
+    send_all(edit telescope, ["configure {name}"])
+  }
+
+  room = 2 * (load.pair_count(b) + load.pair_count(c))
+  send_all(edit telescope, ["scan a", "node z {room} 9999", "fail b", "fail c"])
+  if older is not none { send_all(edit telescope, ["fail older"]) }
+  send_all(edit telescope, ["fail a"])
+  telescope
+}
+
+test "a scan takes nothing from the newest group, if the next has to give up enough anyway" {
+  expect offers(taking_beside(2, 3, 3, 2)) == [
+    "older keep 0 of 2 drop 0-1",
+    "a keep 1 of 1 drop none",
+    "b keep 1 of 2 drop 1",
+    "c keep 2 of 2 drop none",
+  ]
+}
