@@ -1186,3 +1186,8 @@ test "a scan takes nothing from the newest group, if the next has to give up eno
     "c keep 2 of 2 drop none",
   ]
 }
+
+test "what a scan costs each group is the same, whether or not an older one is waiting for room" {
+  (older, a, b, c) = (each(2..=3), each(2..=5), each(2..=5), each(2..=5))
+  expect offers(taking_beside(older, a, b, c))[1..] == offers(taking_beside(none, a, b, c))
+}
