@@ -92,8 +92,8 @@
 - A scan's proposal then moves into the spare room, wherever that lets a group that isn't scanning
   keep more. It does so on `node`, `fail`, `recover` and its own `propose`, and whenever its count
   changes. Rule 3 keeps it from moving at other times.
-- A newer group loses nothing to a lower limit if an older one's larger channel has to go anyway, and
-  frees enough.
+- A newer group loses nothing to a scan or a lower limit if an older one's larger channel has to go
+  anyway, and frees enough.
 - A group that loses room has its proposal worked out again in what's left. If room comes free later,
   it waits its turn like any other.
 - Data from an earlier version loads as it was saved. Its proposals are brought up to date by the

@@ -480,54 +480,6 @@ proof fn proposal_still_fits(now: Allocation, room: [Budget], budgets: [Budget])
   }
 }
 
-// ## Giving way to a scan
-
-// Whether it holds room that a scan may take, on a node where the scan needs more than is spare.
-pub fn Group.is_in_the_way(self, needs: [Budget], spare: [Budget]) -> Bool {
-  require spare.size == needs.size
-  claim if result { @stage() is not :scanning }
-  claim result or every node, need in needs {
-    (need.processing <= spare[node].processing and need.network <= spare[node].network)
-      or (@tentative_processing_on(node) == 0 and @tentative_network_on(node) == 0)
-  }
-
-  for node, need in needs {
-    is_short = need.processing > spare[node].processing or need.network > spare[node].network
-    if is_short and @tentative_processing_on(node) > 0 { return true }
-  }
-
-  false
-}
-
-// Gives up what a scan needs beyond the spare room, or as much of that as only the proposal holds.
-// The proposal is worked out again in the rest of what the group held.
-pub fn Group.give_way(edit self, needs: [Budget], spare: [Budget]) {
-  proved require spare.size == needs.size and @is_within(needs.size)
-  claim @observes_as(old self) and @is_within(needs.size) and @answers_failures(working_in(spare))
-  claim not @passes_over()
-  claim every node, need in needs {
-    freed_processing = old @processing_on(node) - @processing_on(node)
-    freed_network = old @network_on(node) - @network_on(node)
-    freed_processing >= 0
-      and freed_network >= 0
-      and freed_processing
-        >= min(need.processing - spare[node].processing, old @tentative_processing_on(node))
-      and freed_network >= min(need.network - spare[node].network, old @tentative_network_on(node))
-  }
-
-  budgets = List.filled_by(needs.size, node => Budget {
-    processing: @processing_on(node)
-      - (needs[node].processing - spare[node].processing).clamp(0, @tentative_processing_on(node)),
-    network: @network_on(node)
-      - (needs[node].network - spare[node].network).clamp(0, @tentative_network_on(node)),
-    is_working: spare[node].is_working,
-  })
-
-  // The old proposal doesn't fit these budgets, but the plan does.
-  if edit @allocation is some(allocation) { allocation.proposal = none }
-  @propose(budgets)
-}
-
 // ## Restoring
 
 // How many channels a restore brings back. With no count, that's as many as fit in what the group

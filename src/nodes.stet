@@ -80,6 +80,17 @@ pub fn combined(one: [Budget], other: [Budget]) -> List<Budget> {
   })
 }
 
+// What's left of some room once a part of it is taken, node by node.
+pub fn without(room: [Budget], part: [Budget]) -> List<Budget> {
+  require room.size == part.size
+
+  List.filled_by(room.size, node => Budget {
+    ..room[node],
+    processing: room[node].processing - part[node].processing,
+    network: room[node].network - part[node].network,
+  })
+}
+
 // The room that's in both, node by node.
 pub fn lesser(one: [Budget], other: [Budget]) -> List<Budget> {
   require one.size == other.size

@@ -102,6 +102,14 @@ fn Telescope.propose_in(edit self, at: Size, room: [Budget], edit spare: List<Bu
   claim every i, group in old @groups { i == at or identical(@groups[i], group) }
   spec was = (old @groups)[at]
   claim @groups[at].observes_as(was) and @groups[at].answers_failures(@working())
+  claim not @groups[at].passes_over()
+  claim every node, budget in spare {
+    budget.processing + @groups[at].processing_on(node)
+        == (old spare)[node].processing + was.processing_on(node)
+      and budget.network + @groups[at].network_on(node)
+        == (old spare)[node].network + was.network_on(node)
+  }
+
   claim if was.answers_failures(@working())
       and was.allocation is some(before)
       and before.proposed_beyond_plan(@working()) <= total_room(room, before.each) {
@@ -335,8 +343,8 @@ fn fill(budgets: [Budget], each: ChannelLoad, edit counts: List<Size>, edit left
   }
 }
 
-// Cuts back the proposals of groups that aren't scanning, the newest first, until this much is
-// spare.
+// Cuts back the proposals of groups that aren't scanning, until this much is spare. Each keeps what
+// still fits beside the older ones, so the newest loses first, and none loses more than it has to.
 fn Telescope.free(edit self, needs: [Budget], edit spare: List<Budget>) {
   proved require @has_spare(spare) and needs.size == spare.size
   proved require every node, need in needs {
@@ -350,37 +358,40 @@ fn Telescope.free(edit self, needs: [Budget], edit spare: List<Budget>) {
     need.processing <= spare[node].processing and need.network <= spare[node].network
   }
 
-  for at in reverse 0..@groups.size {
+  claim terminates
+
+  var left = without(@reach(spare), needs)
+  for at in 0..@groups.size {
     invariant @nodes == old @nodes and @groups.size == old @groups.size and @has_spare(spare)
     invariant every i, was in old @groups { @groups[i].yields_from(was, @working()) }
-    invariant every i in 0..at { identical(@groups[i], (old @groups)[i]) }
-    invariant every node, need in needs {
-      need.processing <= spare[node].processing + tentative_processing((old @groups)[..at], node)
-        and need.network <= spare[node].network + tentative_network((old @groups)[..at], node)
+    invariant every i in at..@groups.size { identical(@groups[i], (old @groups)[i]) }
+    invariant left.size == spare.size and every node, budget in left {
+      budget.processing + needs[node].processing
+          == spare[node].processing + tentative_processing((old @groups)[at..], node)
+        and budget.network + needs[node].network
+          == spare[node].network + tentative_network((old @groups)[at..], node)
+        and budget.is_working == spare[node].is_working
     }
 
-    if @groups[at].is_in_the_way(needs, spare) { @cut_back(at, needs, edit spare) }
-  }
-}
+    spec was = (old @groups)[at]
+    prove every node in 0..spare.size {
+      tentative_processing((old @groups)[at..], node)
+          == was.tentative_processing_on(node) + tentative_processing((old @groups)[at + 1..], node)
+        and tentative_network((old @groups)[at..], node)
+          == was.tentative_network_on(node) + tentative_network((old @groups)[at + 1..], node)
+    }
 
-fn Telescope.cut_back(edit self, at: Size, needs: [Budget], edit spare: List<Budget>) {
-  proved require @has_spare(spare) and needs.size == spare.size and at < @groups.size
-  spec was = (old @groups)[at]
-  claim @nodes == old @nodes and @groups.size == old @groups.size and @has_spare(spare)
-  claim every i, group in old @groups { i == at or identical(@groups[i], group) }
-  claim @groups[at].observes_as(was) and @groups[at].answers_failures(@working())
-  claim not @groups[at].passes_over()
-  claim every node, need in needs {
-    spare[node].processing
-        >= min(need.processing, (old spare)[node].processing + was.tentative_processing_on(node))
-      and spare[node].network
-        >= min(need.network, (old spare)[node].network + was.tentative_network_on(node))
-  }
+    if @groups[at].stage() is :scanning { continue }
+    held = @groups[at].proposed_room(spare)
+    prove every node, budget in held {
+      budget.processing == was.tentative_processing_on(node)
+        and budget.network == was.tentative_network_on(node)
+    }
 
-  var group = copy @groups[at]
-  group.give_way(needs, spare)
-  @groups[at] = group
-  spare = @spare()
+    kept = lesser(held, left)
+    if kept != held { @propose_in(at, kept, edit spare) }
+    left = without(left, @groups[at].proposed_room(spare))
+  }
 }
 
 // ## Moving aside

@@ -11,7 +11,7 @@ import ./leeway
 import ./load { ChannelLoad }
 import ./names { Name }
 import ./nodes {
-  Budget, Capacity, combined, is_within, lesser, max_nodes, Node, total_room, working_in,
+  Budget, Capacity, combined, is_within, lesser, max_nodes, Node, total_room, without, working_in,
 }
 import ./plans { ChannelCount, end_of, share_in, size_of }
 import ./refusal { Refusal }
