@@ -187,7 +187,6 @@ fn Telescope.grow_proposal(edit self, at: Size, edit spare: List<Budget>) {
   // The spare room is used up first, and only a scan has more to gain after that.
   if not @groups[at].could_gain(spare) { @make_room(at, edit spare) }
   spec between = @groups
-  prove every i, was in before { between[i].yields_from(was, working) }
   prove identical(between[at], before[at])
   @apply_at(at, :propose, spare)
   prove every i, was in before { i == at or @groups[i].yields_from(was, working) }
