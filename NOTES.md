@@ -1,10 +1,6 @@
 # Notes
 
-## Open questions about the spec
-- Should a scan also move aside when it used only spare room, and took nothing? The ticket says that
-  its proposal shouldn't cost a group channels that the spare room would save, and also that packing
-  stays one group at a time. For now it does move for a group that isn't scanning, since that costs it
-  nothing, and it doesn't for another scan.
+There are no open questions about the spec.
 
 ## What must always hold
 1. Every channel that was accepted goes to exactly one node.
@@ -89,9 +85,9 @@
   group's, and the next one's only if it would still drop a channel. It takes only what it needs, and
   leaves room that's no use to it. One channel of another group's may make room for many of its own,
   and it uses all of that before it takes another.
-- A scan's proposal then moves into the spare room, wherever that lets a group that isn't scanning
-  keep more. It does so on `node`, `fail`, `recover` and its own `propose`, and whenever its count
-  changes. Rule 3 keeps it from moving at other times.
+- A scan's proposal moves aside into the spare room wherever that lets a group that isn't scanning
+  keep more, even if the scan took nothing from it. It doesn't move aside for another scan. It moves
+  on `node`, `fail`, `recover` and its own `propose`, and whenever its count changes.
 - A newer group loses nothing to a scan or a lower limit if an older one's larger channel has to go
   anyway, and frees enough.
 - A group that loses room has its proposal worked out again in what's left. If room comes free later,
