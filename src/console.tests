@@ -66,6 +66,36 @@ test "the array can grow, but can't lose a dish that's claimed" {
   expect send(edit telescope, "array 101") == "OK array 101"
 }
 
+test "the array can have from 0 to 256 dishes" {
+  var telescope = Telescope()
+  expect send(edit telescope, "array 257") == "ERR bad-value expected a number from 0 to 256"
+  send_all(edit telescope, ["array 256", "create a"])
+  expect send(edit telescope, "claim a 255") == "OK a idle dishes 255 channels 0"
+  send_all(edit telescope, ["release a 255"])
+  expect send(edit telescope, "array 0") == "OK array 0"
+  expect send(edit telescope, "dishes") == "OK free none"
+  expect send(edit telescope, "claim a 0") == "ERR no-such-dish the array has no dish 0"
+}
+
+test "a group's name can have 32 letters" {
+  var telescope = Telescope()
+  name = "a".repeat(32)
+  expect send(edit telescope, "create {name}") == "OK {name} idle dishes none channels 0"
+  expect send(edit telescope, "create {name}a")
+    == "ERR bad-value expected a name of up to 32 of a-z, 0-9, - and _"
+}
+
+test "a new group has nothing to propose, deconfigure or accept" {
+  var telescope = after(["create a"])
+  for line in ["propose a", "deconfigure a"] {
+    expect send(edit telescope, line) == "OK a idle dishes none channels 0"
+  }
+
+  expect send(edit telescope, "accept a 0")
+    == "ERR no-proposal none of the group's nodes has failed"
+  expect send(edit telescope, "accept a 65537") == "ERR bad-value expected a number from 0 to 65536"
+}
+
 test "there's room for 64 groups" {
   var telescope = Telescope()
   for i in 0..64 { expect send(edit telescope, "create g{i}").starts_with("OK") }
@@ -258,6 +288,34 @@ test "a new scan waits for the proposal, which a recovery withdraws" {
   expect send(edit telescope, "recover w") == "ERR no-such-node no node has that name"
   expect send(edit telescope, "recover x") == "OK node x working"
   expect send(edit telescope, "scan a") == "OK a scanning dishes 0-1 channels 12"
+}
+
+test "a ready group can be configured again in place of accepting, once all of its channels fit" {
+  var telescope = scanning_on_two_nodes()
+  send_all(edit telescope, ["stop a", "fail y"])
+  expect send(edit telescope, "configure a") == "ERR no-room only 4 of the 8 channels fit"
+  expect shown(edit telescope, "a", "plan") == ["4-7 rank 1 on x", "0-3 rank 2 lost on y"]
+  expect shown(edit telescope, "a", "proposal") == ["a keep 4 of 8 drop 0-3"]
+
+  send_all(edit telescope, ["node z 4 9999"])
+  expect send(edit telescope, "configure a") == "OK a ready dishes 0-1 channels 8"
+  expect shown(edit telescope, "a", "plan") == ["4-7 rank 1 on x", "0-3 rank 2 on z"]
+  expect send(edit telescope, "nodes").contains("  y failed processing 0/4 network 0/9999\n")
+  expect send(edit telescope, "scan a") == "OK a scanning dishes 0-1 channels 8"
+}
+
+test "accepting a proposal that keeps nothing gives the nodes back, and leaves nothing to restore" {
+  var telescope = scanning_on_two_nodes()
+  send_all(edit telescope, ["fail x", "fail y"])
+  expect send(edit telescope, "nodes").count(" failed processing 4/4 ") == 2
+  expect send(edit telescope, "accept a 0") == "OK a idle dishes 0-1 channels 8"
+  expect send(edit telescope, "nodes").count(" failed processing 0/4 ") == 2
+  for node in ["x", "y"] {
+    expect send(edit telescope, "recover {node}") == "OK node {node} working"
+  }
+
+  expect send(edit telescope, "restore a") == "ERR wrong-stage configure the group first"
+  expect send(edit telescope, "configure a") == "OK a ready dishes 0-1 channels 8"
 }
 
 test "a group that's being set up can't take the room of another's proposal" {
@@ -1128,6 +1186,25 @@ test "a scan leaves the spare room to a group that it takes from, if it can do w
   expect shown(edit telescope, "b", "proposed") == ["0 rank 1 on q"]
   send_all(edit telescope, [if is_restoring { "restore a" } else { "fail x" }])
   expect shown(edit telescope, "b", "proposed") == ["0 rank 1 on r"]
+}
+
+test "a scan moves aside for a group that isn't scanning, and not for another scan" {
+  var telescope = after(["node x 8 99999"])
+  add_pair(edit telescope, "a", "0-1", "0-3")
+  add_pair(edit telescope, "b", "2-3", "0-3")
+  send_all(edit telescope, ["configure a", "scan a", "average b 100ms", "configure b"])
+  (is_b_scanning, node_of_a, of_b, place_of_b) =
+    each((false, "z", "4 of 4 drop none", "on y"), (true, "y", "0 of 4 drop 0-3", "dropped"))
+  if is_b_scanning { send_all(edit telescope, ["scan b"]) }
+
+  // Only a's channels are slow enough for z's network.
+  send_all(edit telescope, ["node y 4 9999", "node z 4 128"])
+  expect send(edit telescope, "fail x")
+    == "  proposal a keep 4 of 4 drop none\n  proposal b keep {of_b}\nOK node x failed"
+  expect shown(edit telescope, "a", "proposed") == ["0-3 rank 1 on {node_of_a}"]
+  expect shown(edit telescope, "b", "proposed") == ["0-3 rank 1 {place_of_b}"]
+  send_all(edit telescope, ["propose a"])
+  expect shown(edit telescope, "a", "proposed") == ["0-3 rank 1 on {node_of_a}"]
 }
 
 test "a scan moves aside for a ready group when it's asked to, but not by another group's command" {

@@ -1,6 +1,8 @@
 // These tests run the real main on a simulated network, disk and clock.
 import tasks
-import server/scenarios { close, kill, power_loss, set_disk_fault, start, wait, write_bytes }
+import server/scenarios {
+  close, kill, power_loss, run_command, set_disk_fault, start, wait, write_bytes,
+}
 
 with scenarios
 
@@ -68,6 +70,55 @@ test "a typing mistake leaves the session open, and quit or an endless line ends
     reply = write_bytes("ann", "quit\nnodes\n", 1s)
     expect reply.bytes() == "OK goodbye\n" and reply.is_closed()
     expect send("bo", "x".repeat(9_000)) == "ERR too-long a line can have 8192 bytes"
+  })
+}
+
+test "a second login, a line that isn't UTF-8 and a misused quit leave the session open" {
+  with_server(() => {
+    sign_in("ann", "ann")
+    expect send("ann", "login ann-0123456789abcdef") == "ERR unknown-command try help"
+    expect write_bytes("ann", [0xff, '\n'], 1s).bytes() == "ERR unknown-command try help\n"
+    expect send("ann", "quit now") == "ERR usage quit"
+    expect send("ann", "groups") == "OK groups 0"
+  })
+}
+
+test "a line that's left unfinished for a minute ends the session, and isn't run" {
+  with_server(() => {
+    sign_in("ann", "ann")
+    early = write_bytes("ann", "create b", 59s)
+    expect early.bytes() == "" and not early.is_closed()
+    late = write_bytes("ann", "", 3s)
+    expect late.bytes() == "" and late.is_closed()
+    sign_in("later", "ann")
+    expect send("later", "groups") == "OK groups 0"
+  })
+}
+
+test "an operator's groups go with their name when it's given a new token" {
+  with_server(() => {
+    sign_in("before", "ann")
+    for line in ["create a", "claim a 0-1"] { expect send("before", line).starts_with("OK") }
+    start(["OPERATORS=ann:new-0123456789abcdef"])
+    expect send("old", "login ann-0123456789abcdef") == "ERR denied no operator has that token"
+    expect send("new", "login new-0123456789abcdef") == "OK hello ann"
+    expect send("new", "remove a") == "OK a removed"
+    expect send("new", "dishes") == "OK free 0-63"
+  })
+}
+
+test "the server doesn't start without operators" {
+  scenarios.run(main, autostart: false, () => {
+    result = run_command("--listen 127.0.0.1:8090")
+    expect result.exit_code == 2 and result.stderr.contains("OPERATORS")
+  })
+}
+
+test "a second server can't use the data of a running one, which goes on answering" {
+  with_server(() => {
+    sign_in("ann", "ann")
+    expect run_command("--listen 127.0.0.1:8091").exit_code == 3
+    expect send("ann", "create a") == "OK a idle dishes none channels 0"
   })
 }
 
