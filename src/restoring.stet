@@ -53,14 +53,14 @@ pub fn Telescope.restore(
   at = @find_own_group(operator, name)
 
   // If an earlier version saved room that was never offered, the proposals get it first.
-  @offer_room()
+  @settle()
   spare = @spare()
   count = @to_restore(at, asked, spare, @reach(spare))
   room = @room_to_restore(at, count, spare)
   @restore_at(at, count, room)
 
   // A proposal that was cut back may have given up more than was needed, or fit somewhere else.
-  @offer_room()
+  @settle()
   count
 }
 

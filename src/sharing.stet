@@ -1,14 +1,24 @@
 // Shares the room among the proposals: scans first, and then the oldest group.
+//
+// A command about a node ends with renew_proposals, which works every proposal out again. Any other
+// ends with settle, which changes a proposal only for the sake of one that can do better. Both use
+// serve_in_turn to find the first in line that can, and improve_proposal to give it the room.
 part of telescope
 
-// Works out every proposal again, after a node has failed.
-fn Telescope.renew_proposals(edit self) {
+// A node has failed, or else one has been added, has recovered or has new limits.
+type NodeChange = failure | new_room
+
+// Works out every proposal again, each in its turn.
+fn Telescope.renew_proposals(edit self, change: NodeChange) {
   claim observe_alike(@groups, old @groups) and @nodes == old @nodes
   claim succeeds and @answers_failures() and @is_settled()
   claim terminates
 
+  // New room goes first to the proposals that drop channels, so the whole line is served before any
+  // other moves into it. After a failure, a group isn't served until it has had its turn.
   turns = @turns()
-  var spare = @spare()
+  var spare = @spare(), served = if change is :new_room { turns.size } else { 0 }
+  @serve_in_turn(turns[..served], edit spare)
   for done, at in turns {
     invariant @has_spare(spare)  // It's slow to add up, so that's done once for each proposal.
     invariant every i, group in @groups {
@@ -17,17 +27,17 @@ fn Telescope.renew_proposals(edit self) {
 
     invariant observe_alike(@groups, old @groups) and @nodes == old @nodes
     invariant every i, group in @groups { turns.has(i) or not group.has_proposal() }
-
-    // The groups that have had their turns need nothing more.
-    invariant every ahead in turns[..done] { @has_served(@groups[ahead]) }
+    invariant done <= served <= turns.size
+    invariant every ahead in turns[..served] { @has_served(@groups[ahead]) }
     invariant every turn in 0..done { @groups[turns[turn]].answers_failures(@working()) }
 
     @apply_at(at, :propose, spare)
     spare = @spare()
 
-    // The new proposal may have given up room, which the groups ahead of it choose from first. If
+    // The new proposal may have given up room, which is offered before the next has its turn. If
     // it's a scan's, it may also need some from the groups behind it.
-    @grow_proposals(turns[..done + 1], edit spare)
+    served = max(served, done + 1)
+    @serve_in_turn(turns[..served], edit spare)
   }
 
   @move_scans_aside(List.filled(@groups.size, 0))
@@ -61,29 +71,6 @@ fn Telescope.replace_node(edit self, at: Size, node: Node) {
 
     @propose_in(turn, lesser(before[turn].proposed_room(spare), spare), edit spare)
   }
-}
-
-// Works out every proposal again, after a node has been added, has recovered or has new limits.
-fn Telescope.share_new_room(edit self) {
-  claim observe_alike(@groups, old @groups) and @nodes == old @nodes
-  claim succeeds and @answers_failures() and @is_settled()
-  claim terminates
-
-  // Those that drop channels choose first. The others may then move into what's left, and any room
-  // that one of them gives up is offered before the next has its turn.
-  @grow_all()
-  turns = @turns()
-  for done, at in turns {
-    invariant observe_alike(@groups, old @groups) and @nodes == old @nodes and @is_settled()
-    invariant every i, group in @groups {
-      turns[done..].has(i) or group.answers_failures(@working())
-    }
-
-    @apply_at(at, :propose, @spare())
-    @grow_all()
-  }
-
-  @move_scans_aside(List.filled(@groups.size, 0))
 }
 
 // Works out one proposal again, in what its group's plan holds and this much more.
@@ -126,7 +113,7 @@ fn Telescope.propose_in(edit self, at: Size, room: [Budget], edit spare: List<Bu
 // Gives the waiting proposals all of the room that they may have. Every change ends with this, even
 // one that frees nothing, since data that an earlier version saved may have room that was never
 // offered, or a proposal that passes over better channels.
-fn Telescope.offer_room(edit self) {
+fn Telescope.settle(edit self) {
   claim observe_alike(@groups, old @groups) and @nodes == old @nodes
   claim succeeds and @is_settled()
   claim if (old self).is_settled() { identical(self, old self) }
@@ -134,24 +121,13 @@ fn Telescope.offer_room(edit self) {
   claim terminates
 
   sizes = @proposed_sizes()
-  @grow_all()
+  var spare = @spare()
+  @serve_in_turn(@turns(), edit spare)
   @move_scans_aside(sizes)
 }
 
-fn Telescope.grow_all(edit self) {
-  claim observe_alike(@groups, old @groups) and @nodes == old @nodes
-  claim succeeds and @is_settled()
-  claim if (old self).is_settled() { identical(self, old self) }
-  claim every i, was in old @groups { @groups[i].may_replace(was, @working()) }
-  claim terminates
-
-  var spare = @spare()
-  @grow_proposals(@turns(), edit spare)
-}
-
-// Works out again the first of these proposals that could keep more or better channels, until none
-// could.
-fn Telescope.grow_proposals(edit self, turns: [Size], edit spare: List<Budget>) {
+// Improves the first of these proposals that could keep more or better channels, until none could.
+fn Telescope.serve_in_turn(edit self, turns: [Size], edit spare: List<Budget>) {
   proved require @has_spare(spare) and every at in turns { at < @groups.size }
   claim observe_alike(@groups, old @groups) and @nodes == old @nodes
   claim succeeds and @has_spare(spare)
@@ -164,13 +140,13 @@ fn Telescope.grow_proposals(edit self, turns: [Size], edit spare: List<Budget>) 
     // Each pass mends a proposal or saves a channel, and none costs a scan one, so this ends.
     decreases (urgent_loss(@groups, @working()), proposed_loss(@groups))
 
-    @grow_proposal(at, edit spare)
+    @improve_proposal(at, edit spare)
   }
 }
 
 // Gives one proposal more or better channels, from the spare room or else from the groups that give
 // way to it.
-fn Telescope.grow_proposal(edit self, at: Size, edit spare: List<Budget>) {
+fn Telescope.improve_proposal(edit self, at: Size, edit spare: List<Budget>) {
   proved require @has_spare(spare) and at < @groups.size and not @has_served(@groups[at])
   claim observe_alike(@groups, old @groups) and @nodes == old @nodes
   claim succeeds and @has_spare(spare)
@@ -451,7 +427,7 @@ fn Telescope.move_aside(edit self, at: Size) {
   prove total_room(held, allocation.each) <= total_room(room, allocation.each)
   prove working_in(spare) == @working()
   @propose_in(at, left, edit spare)
-  @grow_all()
+  @serve_in_turn(@turns(), edit spare)
 }
 
 fn Telescope.proposed_sizes(self) -> List<ChannelCount> {

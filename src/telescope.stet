@@ -160,7 +160,7 @@ pub fn Telescope.set_dish_count(edit self, count: DishCount) {
   }
 
   @dish_count = count
-  @offer_room()
+  @settle()
 }
 
 pub fn processing_used(all: [Group], node: Int) -> i128 {
@@ -259,7 +259,7 @@ pub fn Telescope.set_node(edit self, name: Name, processing: Capacity, network: 
     @nodes.push(Node { name, processing, network })
   }
 
-  @share_new_room()
+  @renew_proposals(:new_room)
 }
 
 // Records that a node has failed, or that it works again.
@@ -275,10 +275,10 @@ pub fn Telescope.report(edit self, name: Name, is_working: Bool) {
   at = @nodes.find_where(node => node.name == name) else fail Refusal.no_such_node
   if is_working {
     @replace_node(at, Node { ..@nodes[at], is_working })
-    @share_new_room()
+    @renew_proposals(:new_room)
   } else {
     @nodes[at].is_working = false
-    @renew_proposals()
+    @renew_proposals(:failure)
   }
 }
 
@@ -310,7 +310,7 @@ pub fn Telescope.create_group(edit self, operator: Str, name: Name) {
   if @groups.any(group => group.name == name) { fail Refusal.name_taken }
   if @groups.size == max_groups { fail Refusal.full("groups") }
   @groups.push(Group(name, operator))
-  @offer_room()
+  @settle()
 }
 
 pub fn Telescope.remove_group(edit self, operator: Str, name: Name) {
@@ -325,7 +325,7 @@ pub fn Telescope.remove_group(edit self, operator: Str, name: Name) {
   at = @find_own_group(operator, name)
   @groups[at].check_not_scanning()
   _ = @groups.remove(at)
-  @offer_room()
+  @settle()
 }
 
 pub fn Telescope.act(edit self, operator: Str, name: Name, action: Action) {
@@ -379,7 +379,7 @@ pub fn Telescope.act(edit self, operator: Str, name: Name, action: Action) {
 
   // If an earlier version saved room that was never offered, this action mustn't get to it first.
   shown = copy @groups[at]
-  @offer_room()
+  @settle()
   prove every was in old @groups { is_undisturbed(was, self) }
   if action is :accept(_) { @groups[at].check_gained_nothing(shown) }
 
@@ -388,7 +388,7 @@ pub fn Telescope.act(edit self, operator: Str, name: Name, action: Action) {
     @groups[at].follows_scan(shown)
   }
 
-  @offer_room()
+  @settle()
 
   // A scan's proposal that has shrunk may have kept room that's of more use to another group.
   if action is :propose or @groups[at].proposed_size() < shown.proposed_size() {
