@@ -168,11 +168,6 @@ pub spec fn Group.moves_from(self, was: Group, working: [Bool]) -> Bool {
   @answers_failures(working) and @proposed_loss() <= was.proposed_loss()
 }
 
-// As may_replace, except that a proposal that kept more than `pinned` channels may have moved.
-pub spec fn Group.may_follow(self, was: Group, pinned: Int, working: [Bool]) -> Bool {
-  @may_replace(was, working) or (was.proposed_size() > pinned and @moves_from(was, working))
-}
-
 // Whether it's just as it was, or else isn't scanning and has had its proposal worked out again.
 pub spec fn Group.yields_from(self, was: Group, working: [Bool]) -> Bool {
   identical(self, was)

@@ -40,7 +40,7 @@ fn Telescope.renew_proposals(edit self, change: NodeChange) {
     @serve_in_turn(turns[..served], edit spare)
   }
 
-  @move_scans_aside(List.filled(@groups.size, 0))
+  @move_scans_aside(turns)
 }
 
 // Gives a node new limits, or has it work again. No proposal takes any more room yet. Each in turn
@@ -123,7 +123,7 @@ fn Telescope.settle(edit self) {
   sizes = @proposed_sizes()
   var spare = @spare()
   @serve_in_turn(@turns(), edit spare)
-  @move_scans_aside(sizes)
+  @move_scans_aside(@grown_since(sizes))
 }
 
 // Improves the first of these proposals that could keep more or better channels, until none could.
@@ -371,34 +371,43 @@ fn Telescope.free(edit self, needs: [Budget], edit spare: List<Budget>) {
 
 // ## Moving aside
 
-// Moves the scans' proposals into the spare room, wherever that saves channels for a group that
-// isn't scanning. A scan only moves if it keeps more than `pinned` has for it, since another
-// group's command may change its proposal only to keep more.
-fn Telescope.move_scans_aside(edit self, pinned: [ChannelCount]) {
-  proved require pinned.size == @groups.size and @is_settled()
+// Moves scans' proposals into the spare room, wherever that saves channels for a group that isn't
+// scanning. Another group's command may move a scan only if it then keeps more, so the only ones
+// that move are those at the positions in `movable`, and any that grow along the way.
+fn Telescope.move_scans_aside(edit self, movable: [Size]) {
+  proved require @is_settled()
   claim observe_alike(@groups, old @groups) and @nodes == old @nodes
   claim succeeds and @is_settled()
-  claim every i, was in old @groups { @groups[i].may_follow(was, pinned[i], @working()) }
-  claim if every i, was in old @groups { was.proposed_size() <= pinned[i] } {
-    identical(self, old self)
+  claim every i, was in old @groups {
+    @groups[i].may_replace(was, @working())
+      or (movable.has(i) and @groups[i].moves_from(was, @working()))
   }
 
+  claim if movable.is_empty() { identical(self, old self) }
   claim terminates
+
+  if movable.is_empty() { return }
+  sizes = @proposed_sizes()
 
   // A proposal that gains may leave room of its own, so this goes on until none does.
   loop {
     invariant observe_alike(@groups, old @groups) and @nodes == old @nodes and @is_settled()
-    invariant every i, was in old @groups { @groups[i].may_follow(was, pinned[i], @working()) }
-    decreases (@shortfalls().0, @shortfalls().1)
+    invariant every i, was in old @groups {
+      @groups[i].may_replace(was, @working())
+        or (movable.has(i) and @groups[i].moves_from(was, @working()))
+    }
 
-    before = @shortfalls()
+    decreases (@shortfall().scanning, @shortfall().ready)
+
+    before = @shortfall()
     for at in 0..@groups.size {
-      if @groups[at].stage() is :scanning and @groups[at].proposed_size() > pinned[at] {
+      size = @groups[at].proposed_size()
+      if @groups[at].stage() is :scanning and size > 0 and (movable.has(at) or size > sizes[at]) {
         @move_aside(at)
       }
     }
 
-    if @shortfalls() >= before { return }
+    if @shortfall() >= before { return }
   }
 }
 
@@ -413,7 +422,7 @@ fn Telescope.move_aside(edit self, at: Size) {
 
   claim terminates
 
-  if @shortfalls().1 == 0 { return }
+  if @shortfall().ready == 0 { return }
   allocation = @groups[at].allocation else panic("a group with a proposal is configured")
   var spare = @spare()
   held = @groups[at].proposed_room(spare)
@@ -434,12 +443,24 @@ fn Telescope.proposed_sizes(self) -> List<ChannelCount> {
   @groups.map(group => group.proposed_size())
 }
 
-// How many channels the scans' proposals drop for lack of room, and how many the others do.
-fn Telescope.shortfalls(self) -> (Size, Size) {
-  (
-    @groups.sum(group => if group.stage() is :scanning { group.shortfall() } else { 0 }),
-    @groups.sum(group => if group.stage() is :scanning { 0 } else { group.shortfall() }),
-  )
+// The positions of the groups whose proposals keep more channels than `sizes` says.
+fn Telescope.grown_since(self, sizes: [ChannelCount]) -> List<Size> {
+  proved require sizes.size == @groups.size
+  claim every at in result {
+    at < @groups.size and @groups[at].proposed_size() > sizes[at]
+  }
+
+  List.filled_by(@groups.size, at => Size(at)).filter(at => @groups[at].proposed_size() > sizes[at])
+}
+
+// How many channels the proposals drop for lack of room. The scans' count first in a comparison.
+data Shortfall is Ordered { scanning: Size, ready: Size }
+
+fn Telescope.shortfall(self) -> Shortfall {
+  Shortfall {
+    scanning: @groups.sum(group => if group.stage() is :scanning { group.shortfall() } else { 0 }),
+    ready: @groups.sum(group => if group.stage() is :scanning { 0 } else { group.shortfall() }),
+  }
 }
 
 // ## For the proofs

@@ -392,9 +392,7 @@ pub fn Telescope.act(edit self, operator: Str, name: Name, action: Action) {
 
   // A scan's proposal that has shrunk may have kept room that's of more use to another group.
   if action is :propose or @groups[at].proposed_size() < shown.proposed_size() {
-    var pinned = @proposed_sizes()
-    pinned[at] = 0
-    @move_scans_aside(pinned)
+    @move_scans_aside([at])
   }
 
   prove every i, was in old @groups { i == at or @groups[i].observes_as(was) }
