@@ -112,14 +112,14 @@ fn Telescope.room_to_restore(
 
   reach = @reach(spare)
   proof usable_room_is_room(self, @groups[at], reach)
-  needs = room_to_take(@groups, spare, reach, count, each)
+  needs = scan_room.to_take(@groups, spare, reach, count, each)
   prove total_room(needs, each) == count
   @free(needs, edit spare)
   prove every node, need in needs { need.room(each) <= spare[node].room(each) }
   prove count <= total_room(spare, each)
 
   // That may have freed more than enough, so the groups that gave way can have some of the rest.
-  just_enough(leeway.leave_wanted(@groups, spare, count, each), needs, count, each)
+  scan_room.to_restore_into(@groups, spare, needs, count, each)
 }
 
 fn Telescope.restore_at(edit self, at: Size, count: RestoreCount, room: [Budget]) {

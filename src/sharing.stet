@@ -260,62 +260,10 @@ fn Telescope.make_room(edit self, at: Size, edit spare: List<Budget>) {
 
   reach = @reach(spare)
   prove total_room(reach, each) > 0
-  needs = room_to_take(@groups, spare, reach, @groups[at].shortfall(), each)
+  needs = scan_room.to_take(@groups, spare, reach, @groups[at].shortfall(), each)
   prove any need in needs { need.room(each) > 0 }
   @free(needs, edit spare)
   proof spare_room_is_room(self, @groups[at], spare)
-}
-
-// What a scan should add on each node to have `missing` more channels, or as many as `reach` has
-// room for. It's all of the spare room, and then only what the other groups' proposals can't keep.
-fn room_to_take(
-  all: [Group],
-  spare: [Budget],
-  reach: [Budget],
-  missing: Int,
-  each: ChannelLoad,
-) -> List<Budget> {
-  proved require missing >= 0 and is_within(spare, reach)
-  claim is_within(result, reach)
-  claim total_room(result, each) == min(missing, total_room(reach, each))
-
-  just_enough(leeway.leave_held(all, reach, missing, each), spare, missing, each)
-}
-
-// The part of `room` that `count` channels take, if they fill what's also in `preferred` first.
-fn just_enough(room: [Budget], preferred: [Budget], count: Int, each: ChannelLoad) -> List<Budget> {
-  proved require count >= 0 and preferred.size == room.size
-  claim is_within(result, room)
-  claim total_room(result, each) == min(count, total_room(room, each))
-
-  var counts = List.filled(room.size, Size(0)), left = count
-  fill(lesser(room, preferred), each, edit counts, edit left)
-  fill(room, each, edit counts, edit left)
-  needs = List.filled_by(room.size, node => Budget {
-    processing: counts[node] * each.processing,
-    network: counts[node] * each.network,
-    is_working: room[node].is_working,
-  })
-
-  prove every node, need in needs { need.room(each) == counts[node] }
-  prove total_room(needs, each) == counts.sum()
-  needs
-}
-
-// Adds channels to each node's count in turn, until it's full or there are none left.
-fn fill(budgets: [Budget], each: ChannelLoad, edit counts: List<Size>, edit left: Int) {
-  proved require counts.size == budgets.size and left >= 0
-  proved require every node, count in counts { budgets[node].carries(count, each) }
-  claim counts.size == budgets.size and left >= 0
-  claim every node, count in counts { budgets[node].carries(count, each) }
-  claim counts.sum() + left == (old counts).sum() + old left
-  claim left == 0 or every node, count in counts { count == budgets[node].room(each) }
-
-  for node, budget in budgets {
-    more = min(left, budget.room(each) - counts[node])
-    counts[node] += more
-    left -= more
-  }
 }
 
 // Cuts back the proposals of groups that aren't scanning, until this much is spare. Each keeps what
@@ -426,14 +374,7 @@ fn Telescope.move_aside(edit self, at: Size) {
   allocation = @groups[at].allocation else panic("a group with a proposal is configured")
   var spare = @spare()
   held = @groups[at].proposed_room(spare)
-  room = combined(held, spare)
-  left = leeway.leave_wanted(@groups, room, Int(total_room(held, allocation.each)), allocation.each)
-  if left == room { return }
-  prove every node, budget in held {
-    budget.room(allocation.each) <= room[node].room(allocation.each)
-  }
-
-  prove total_room(held, allocation.each) <= total_room(room, allocation.each)
+  left = scan_room.to_move_into(@groups, spare, held, allocation.each) else return
   prove working_in(spare) == @working()
   @propose_in(at, left, edit spare)
   @serve_in_turn(@turns(), edit spare)

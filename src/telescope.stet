@@ -7,7 +7,7 @@ import ./changes {
 }
 import ./coverage
 import ./groups { Action, Allocation, DishCount, Group, RestoreCount }
-import ./leeway
+import ./scan_room
 import ./load { ChannelLoad }
 import ./names { Name }
 import ./nodes {
