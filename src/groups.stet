@@ -4,7 +4,7 @@ import ./channels { Band, channel_count, Selection }
 import ./coverage
 import ./load { AveragingMs, ChannelLoad }
 import ./names { Name }
-import ./nodes { Budget, Room, total_room, working_in }
+import ./nodes { Amount, Room, total_room, working_in }
 import ./plans { ChannelCount, end_of, Plan, share_in, size_of }
 import ./refusal { Refusal }
 
@@ -298,7 +298,7 @@ pub fn Group.is_within(self, node_count: Size) -> Bool {
     and if allocation.proposal is some(proposal) { proposal.is_within(node_count) } else { true }
 }
 
-pub spec fn Group.fits(self, budgets: [Budget]) -> Bool {
+pub spec fn Group.fits(self, budgets: [Amount]) -> Bool {
   @is_within(budgets.size) and every node, budget in budgets {
     @processing_on(node) <= budget.processing and @network_on(node) <= budget.network
   }
@@ -328,7 +328,7 @@ pub spec fn Group.urgent_loss(self, working: [Bool]) -> Int {
 }
 
 // Whether its proposal drops nothing, or else leaves no working node with room for another channel.
-pub spec fn Group.exhausts(self, budgets: [Budget]) -> Bool {
+pub spec fn Group.exhausts(self, budgets: [Amount]) -> Bool {
   allocation = @allocation else return true
   proposal = allocation.proposal else return true
   @proposed_loss() == 0 or every node, budget in budgets {
@@ -337,24 +337,24 @@ pub spec fn Group.exhausts(self, budgets: [Budget]) -> Bool {
 }
 
 // Whether its proposal would keep more or better channels, if it were worked out again.
-pub fn Group.could_gain(self, spare: [Budget]) -> Bool { @passes_over() or @could_keep_more(spare) }
+pub fn Group.could_gain(self, spare: [Amount]) -> Bool { @passes_over() or @could_keep_more(spare) }
 
 // Whether its proposal drops a channel that would fit, in the spare room or in what its plan holds.
-fn Group.could_keep_more(self, spare: [Budget]) -> Bool {
+fn Group.could_keep_more(self, spare: [Amount]) -> Bool {
   claim result
     == (@allocation is some(now)
       and now.proposal is some(offer)
       and size_of(offer.runs) < end_of(now.plan.runs)
-      and any node, budget in spare {
-        budget.is_working and budget.allows(offer.share(node) + 1 - now.held_on(node), now.each)
+      and any node, amount in spare {
+        amount.is_working and amount.allows(offer.share(node) + 1 - now.held_on(node), now.each)
       })
 
   allocation = @allocation else return false
   proposal = allocation.proposal else return false
-  for node, budget in spare {
+  for node, amount in spare {
     has_room =
-      proposal.share(node) < allocation.plan.share(node) or budget.has_room(allocation.each)
-    if budget.is_working and has_room { return proposal.size() < allocation.plan.extent() }
+      proposal.share(node) < allocation.plan.share(node) or amount.has_room(allocation.each)
+    if amount.is_working and has_room { return proposal.size() < allocation.plan.extent() }
   }
 
   false
@@ -374,27 +374,27 @@ pub fn Group.planned_network_on(self, node: Int) -> Size {
 }
 
 // What only its proposal holds of each node. `nodes` says which of them work.
-pub fn Group.proposed_room(self, nodes: [Budget]) -> List<Budget> {
-  claim result.size == nodes.size and every node, budget in result {
-    budget.processing == @processing_on(node) - @planned_processing_on(node)
-      and budget.network == @network_on(node) - @planned_network_on(node)
-      and budget.is_working == nodes[node].is_working
+pub fn Group.proposed_room(self, nodes: [Amount]) -> List<Amount> {
+  claim result.size == nodes.size and every node, amount in result {
+    amount.processing == @processing_on(node) - @planned_processing_on(node)
+      and amount.network == @network_on(node) - @planned_network_on(node)
+      and amount.is_working == nodes[node].is_working
   }
 
   claim if @allocation is some(now) {
     total_room(result, now.each) == now.proposed_beyond_plan(working_in(nodes))
   }
 
-  room = List.filled_by(nodes.size, node => Budget {
+  room = List.filled_by(nodes.size, node => Amount {
     processing: @processing_on(node) - @planned_processing_on(node),
     network: @network_on(node) - @planned_network_on(node),
     is_working: nodes[node].is_working,
   })
 
   prove if @allocation is some(now) {
-    every node, budget in room {
-      budget.room(now.each)
-        == if budget.is_working { now.held_on(node) - now.plan.share(node) } else { 0 }
+    every node, amount in room {
+      amount.room(now.each)
+        == if amount.is_working { now.held_on(node) - now.plan.share(node) } else { 0 }
     }
   }
 
@@ -412,13 +412,13 @@ pub fn Group.without_proposal(self) -> Group {
 }
 
 // Works out its proposal again, in what its plan holds and this much more.
-pub fn Group.propose_in(edit self, room: [Budget]) {
+pub fn Group.propose_in(edit self, room: [Amount]) {
   proved require @is_within(room.size)
   claim @observes_as(old self) and @is_within(room.size)
   claim @answers_failures(working_in(room)) and not @passes_over()
-  claim every node, budget in room {
-    @processing_on(node) <= @planned_processing_on(node) + budget.processing
-      and @network_on(node) <= @planned_network_on(node) + budget.network
+  claim every node, amount in room {
+    @processing_on(node) <= @planned_processing_on(node) + amount.processing
+      and @network_on(node) <= @planned_network_on(node) + amount.network
   }
 
   // If the room carries as many channels as the old proposal's own did, the new one keeps no fewer.
@@ -428,7 +428,7 @@ pub fn Group.propose_in(edit self, room: [Budget]) {
     @proposed_loss() <= old @proposed_loss()
   }
 
-  budgets = List.filled_by(room.size, node => Budget {
+  budgets = List.filled_by(room.size, node => Amount {
     processing: @planned_processing_on(node) + room[node].processing,
     network: @planned_network_on(node) + room[node].network,
     is_working: room[node].is_working,
@@ -452,10 +452,10 @@ pub spec fn Allocation.proposed_beyond_plan(self, working: [Bool]) -> Int {
 }
 
 // A proposal fits in its plan's room and its own, so any room that carries as many will do for it.
-proof fn proposal_still_fits(now: Allocation, room: [Budget], budgets: [Budget]) {
-  require budgets.size == room.size and every node, budget in room {
-    planned = if budget.is_working { now.plan.share(node) } else { 0 }
-    budgets[node].room(now.each) == planned + budget.room(now.each)
+proof fn proposal_still_fits(now: Allocation, room: [Amount], budgets: [Amount]) {
+  require budgets.size == room.size and every node, amount in room {
+    planned = if amount.is_working { now.plan.share(node) } else { 0 }
+    budgets[node].room(now.each) == planned + amount.room(now.each)
   }
 
   spec working = working_in(room)
@@ -479,7 +479,7 @@ proof fn proposal_still_fits(now: Allocation, room: [Budget], budgets: [Budget])
 
 // How many channels a restore brings back. With no count, that's as many as fit in what the group
 // may add on each node.
-pub fn Group.to_restore(self, asked: RestoreCount?, usable: [Budget]) -> RestoreCount {
+pub fn Group.to_restore(self, asked: RestoreCount?, usable: [Amount]) -> RestoreCount {
   claim succeeds
     == (@allocation is some(now)
       and now.proposal is none
@@ -502,7 +502,7 @@ pub fn Group.to_restore(self, asked: RestoreCount?, usable: [Budget]) -> Restore
 }
 
 // Adds the best `count` of its dropped channels to its plan, within `room` on each node.
-pub fn Group.restore(edit self, count: RestoreCount, room: [Budget]) {
+pub fn Group.restore(edit self, count: RestoreCount, room: [Amount]) {
   proved require @allocation is some(was)
     and was.proposal is none
     and count <= @dropped_size()
@@ -510,28 +510,28 @@ pub fn Group.restore(edit self, count: RestoreCount, room: [Budget]) {
   claim @adds_to(old self) and not @has_proposal() and @is_within(room.size)
   claim @planned_size() == old @planned_size() + count
   claim if (old self).answers_failures(working_in(room)) { @answers_failures(working_in(room)) }
-  claim every node, budget in room {
-    0 <= @processing_on(node) - old @processing_on(node) <= budget.processing
-      and 0 <= @network_on(node) - old @network_on(node) <= budget.network
+  claim every node, amount in room {
+    0 <= @processing_on(node) - old @processing_on(node) <= amount.processing
+      and 0 <= @network_on(node) - old @network_on(node) <= amount.network
   }
 
   claim if @allocation is some(now) and old @allocation is some(was) {
-    every node, budget in room {
+    every node, amount in room {
       added = now.plan.share(node) - was.plan.share(node)
-      added <= budget.room(now.each)
-        and plans.is_proportional(added, count, budget.room(now.each), total_room(room, now.each))
+      added <= amount.room(now.each)
+        and plans.is_proportional(added, count, amount.room(now.each), total_room(room, now.each))
     }
   }
 
   edit allocation = @allocation else panic("a group with dropped channels is configured")
-  rooms = room.map(budget => budget.room(allocation.each))
+  rooms = room.map(amount => amount.room(allocation.each))
   allocation.plan = allocation.plan.extended(count, rooms)
 }
 
 // ## Actions
 
-// There's a budget for each node.
-pub fn Group.apply(edit self, action: Action, budgets: [Budget]) {
+// The group's budget on a node is what it may use there, which is whatever the other groups leave.
+pub fn Group.apply(edit self, action: Action, budgets: [Amount]) {
   proved require @fits(budgets)
   claim @name == old @name and @owner == old @owner
   claim @fits(budgets)
@@ -655,7 +655,7 @@ fn Group.check_idle(self) {
   if @allocation is not none { fail Refusal.wrong_stage("deconfigure the group first") }
 }
 
-fn Group.change_ranks(edit self, changes: [Band], budgets: [Budget]) {
+fn Group.change_ranks(edit self, changes: [Band], budgets: [Amount]) {
   proved require @fits(budgets)
   claim @fits(budgets) and @reranks(old self)
   claim if succeeds {
@@ -678,7 +678,7 @@ fn Group.change_ranks(edit self, changes: [Band], budgets: [Budget]) {
 
   // A proposal now has other channels to keep. It stays in the room that it holds, and waits its
   // turn for any more.
-  held = List.filled_by(budgets.size, node => Budget {
+  held = List.filled_by(budgets.size, node => Amount {
     processing: @processing_on(node),
     network: @network_on(node),
     is_working: budgets[node].is_working,
@@ -694,7 +694,7 @@ fn Group.change_ranks(edit self, changes: [Band], budgets: [Budget]) {
 }
 
 // Places every chosen channel afresh.
-fn Group.configure(edit self, budgets: [Budget]) {
+fn Group.configure(edit self, budgets: [Amount]) {
   claim if succeeds {
     @fits(budgets)
       and @answers_failures(working_in(budgets))
@@ -727,7 +727,7 @@ fn Group.configure(edit self, budgets: [Budget]) {
 }
 
 // Makes a new proposal if the group needs one, and withdraws any that it had.
-fn Group.propose(edit self, budgets: [Budget]) {
+fn Group.propose(edit self, budgets: [Amount]) {
   proved require @fits(budgets)
   claim @fits(budgets) and @observes_as(old self)
   claim @answers_failures(working_in(budgets)) and @exhausts(budgets) and not @passes_over()

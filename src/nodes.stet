@@ -17,26 +17,27 @@ pub data Node {
   is_working: Bool = true,
 }
 
-// What one group may use of a node, which is whatever the other groups leave.
-pub data Budget {
+// An amount of room on one node, such as what's spare there, or what a group holds or needs. A list
+// of these has one for each node. Room on a node that has failed carries no channels.
+pub data Amount {
   processing: Int where 0 <= it <= max_capacity,
   network: Int where 0 <= it <= max_capacity,
   is_working: Bool,
 }
 
-pub spec fn Budget.allows(self, count: Int, each: ChannelLoad) -> Bool {
+pub spec fn Amount.allows(self, count: Int, each: ChannelLoad) -> Bool {
   count * each.processing <= @processing and count * each.network <= @network
 }
 
-pub spec fn Budget.carries(self, count: Int, each: ChannelLoad) -> Bool {
+pub spec fn Amount.carries(self, count: Int, each: ChannelLoad) -> Bool {
   count == 0 or (@is_working and @allows(count, each))
 }
 
-pub fn Budget.has_room(self, each: ChannelLoad) -> Bool {
+pub fn Amount.has_room(self, each: ChannelLoad) -> Bool {
   each.processing <= @processing and each.network <= @network
 }
 
-pub fn Budget.room(self, each: ChannelLoad) -> Room {
+pub fn Amount.room(self, each: ChannelLoad) -> Room {
   claim if @is_working {
     every count: Size { @allows(count, each) == (count <= result) }
   } else {
@@ -48,32 +49,32 @@ pub fn Budget.room(self, each: ChannelLoad) -> Room {
 }
 
 // What's left once it carries `count` more channels.
-pub fn Budget.less(self, count: Int, each: ChannelLoad) -> Budget {
-  Budget {
+pub fn Amount.less(self, count: Int, each: ChannelLoad) -> Amount {
+  Amount {
     ..self,
     processing: @processing - count * each.processing,
     network: @network - count * each.network,
   }
 }
 
-pub spec fn Budget.is_within(self, other: Budget) -> Bool {
+pub spec fn Amount.is_within(self, other: Amount) -> Bool {
   @processing <= other.processing and @network <= other.network and @is_working == other.is_working
 }
 
-pub spec fn is_within(budgets: [Budget], others: [Budget]) -> Bool {
-  budgets.size == others.size and every node, budget in budgets { budget.is_within(others[node]) }
+pub spec fn is_within(room: [Amount], others: [Amount]) -> Bool {
+  room.size == others.size and every node, amount in room { amount.is_within(others[node]) }
 }
 
 // How many channels all of the nodes can take.
-pub fn total_room(budgets: [Budget], each: ChannelLoad) -> i128 {
-  budgets.sum(budget => i128(budget.room(each)))
+pub fn total_room(room: [Amount], each: ChannelLoad) -> i128 {
+  room.sum(amount => i128(amount.room(each)))
 }
 
 // The room of the two together, node by node.
-pub fn combined(one: [Budget], other: [Budget]) -> List<Budget> {
+pub fn combined(one: [Amount], other: [Amount]) -> List<Amount> {
   require one.size == other.size
 
-  List.filled_by(one.size, node => Budget {
+  List.filled_by(one.size, node => Amount {
     processing: one[node].processing + other[node].processing,
     network: one[node].network + other[node].network,
     is_working: one[node].is_working and other[node].is_working,
@@ -81,10 +82,10 @@ pub fn combined(one: [Budget], other: [Budget]) -> List<Budget> {
 }
 
 // What's left of some room once a part of it is taken, node by node.
-pub fn without(room: [Budget], part: [Budget]) -> List<Budget> {
+pub fn without(room: [Amount], part: [Amount]) -> List<Amount> {
   require room.size == part.size
 
-  List.filled_by(room.size, node => Budget {
+  List.filled_by(room.size, node => Amount {
     ..room[node],
     processing: room[node].processing - part[node].processing,
     network: room[node].network - part[node].network,
@@ -92,14 +93,14 @@ pub fn without(room: [Budget], part: [Budget]) -> List<Budget> {
 }
 
 // The room that's in both, node by node.
-pub fn lesser(one: [Budget], other: [Budget]) -> List<Budget> {
+pub fn lesser(one: [Amount], other: [Amount]) -> List<Amount> {
   require one.size == other.size
 
-  List.filled_by(one.size, node => Budget {
+  List.filled_by(one.size, node => Amount {
     processing: min(one[node].processing, other[node].processing),
     network: min(one[node].network, other[node].network),
     is_working: one[node].is_working and other[node].is_working,
   })
 }
 
-pub spec fn working_in(budgets: [Budget]) -> [Bool] { budgets.map(budget => budget.is_working) }
+pub spec fn working_in(room: [Amount]) -> [Bool] { room.map(amount => amount.is_working) }

@@ -69,8 +69,8 @@ fn Telescope.to_restore(
   self,
   at: Size,
   asked: RestoreCount?,
-  spare: [Budget],
-  reach: [Budget],
+  spare: [Amount],
+  reach: [Amount],
 ) -> RestoreCount {
   proved require @has_spare(spare) and @has_reach(reach) and at < @groups.size
   spec most = @restorable_size(@groups[at])
@@ -91,8 +91,8 @@ fn Telescope.room_to_restore(
   edit self,
   at: Size,
   count: RestoreCount,
-  take spare: List<Budget>,
-) -> List<Budget> {
+  take spare: List<Amount>,
+) -> List<Amount> {
   proved require @has_spare(spare) and at < @groups.size and count <= @restorable_size(@groups[at])
   claim @nodes == old @nodes and @groups.size == old @groups.size
   claim every i, was in old @groups { @groups[i].yields_from(was, @working()) }
@@ -122,7 +122,7 @@ fn Telescope.room_to_restore(
   scan_room.to_restore_into(@groups, spare, needs, count, each)
 }
 
-fn Telescope.restore_at(edit self, at: Size, count: RestoreCount, room: [Budget]) {
+fn Telescope.restore_at(edit self, at: Size, count: RestoreCount, room: [Amount]) {
   spec was = (old @groups)[at]
   proved require at < @groups.size and @is_spare(room)
   proved require @groups[at].allocation is some(now)
@@ -154,11 +154,11 @@ fn Telescope.restore_at(edit self, at: Size, count: RestoreCount, room: [Budget]
 // ## The terms that the claims use
 
 // Whether no group holds any of this room.
-spec fn Telescope.is_spare(self, room: [Budget]) -> Bool {
-  room.size == @nodes.size and every node, budget in room {
-    budget.processing <= @nodes[node].processing - processing_used(@groups, node)
-      and budget.network <= @nodes[node].network - network_used(@groups, node)
-      and budget.is_working == @nodes[node].is_working
+spec fn Telescope.is_spare(self, room: [Amount]) -> Bool {
+  room.size == @nodes.size and every node, amount in room {
+    amount.processing <= @nodes[node].processing - processing_used(@groups, node)
+      and amount.network <= @nodes[node].network - network_used(@groups, node)
+      and amount.is_working == @nodes[node].is_working
   }
 }
 
@@ -193,7 +193,7 @@ spec fn Telescope.room_to_add_on(self, at: Int, allocation: Allocation) -> Int {
   min(processing / allocation.each.processing, network / allocation.each.network)
 }
 
-proof fn usable_room_is_room(telescope: Telescope, group: Group, usable: [Budget]) {
+proof fn usable_room_is_room(telescope: Telescope, group: Group, usable: [Amount]) {
   require if group.stage() is :scanning {
     telescope.has_reach(usable)
   } else {
@@ -205,8 +205,8 @@ proof fn usable_room_is_room(telescope: Telescope, group: Group, usable: [Budget
   }
 
   if group.allocation is some(allocation) {
-    prove every at, budget in usable {
-      budget.room(allocation.each) == telescope.room_to_add_on(at, allocation)
+    prove every at, amount in usable {
+      amount.room(allocation.each) == telescope.room_to_add_on(at, allocation)
     }
   }
 }

@@ -5,17 +5,17 @@
 // much as it can do without. `all` is every group, and `each` is the load of a channel of the scan.
 import ./groups { Group }
 import ./load { ChannelLoad }
-import ./nodes { Budget, combined, is_within, lesser, total_room }
+import ./nodes { Amount, combined, is_within, lesser, total_room }
 
 // What a scan should add on each node to have `missing` more channels, or as many as `reach` has
 // room for. It's all of the spare room, and then only what the other groups' proposals can't keep.
 pub fn to_take(
   all: [Group],
-  spare: [Budget],
-  reach: [Budget],
+  spare: [Amount],
+  reach: [Amount],
   missing: Int,
   each: ChannelLoad,
-) -> List<Budget> {
+) -> List<Amount> {
   proved require missing >= 0 and is_within(spare, reach)
   claim is_within(result, reach)
   claim total_room(result, each) == min(missing, total_room(reach, each))
@@ -27,11 +27,11 @@ pub fn to_take(
 // have freed more than enough, so the groups that gave way can have some of the rest.
 pub fn to_restore_into(
   all: [Group],
-  spare: [Budget],
-  taken: [Budget],
+  spare: [Amount],
+  taken: [Amount],
   count: Int,
   each: ChannelLoad,
-) -> List<Budget> {
+) -> List<Amount> {
   proved require count >= 0 and taken.size == spare.size
   claim is_within(result, spare)
   claim total_room(result, each) == min(count, total_room(spare, each))
@@ -43,19 +43,19 @@ pub fn to_restore_into(
 // proposals can keep more. It's none if they could use nothing that the scan can do without.
 pub fn to_move_into(
   all: [Group],
-  spare: [Budget],
-  reserved: [Budget],
+  spare: [Amount],
+  reserved: [Amount],
   each: ChannelLoad,
-) -> List<Budget>? {
+) -> List<Amount>? {
   proved require reserved.size == spare.size
-    and every node, budget in reserved { budget.is_working == spare[node].is_working }
+    and every node, amount in reserved { amount.is_working == spare[node].is_working }
   claim if result is some(left) {
     is_within(left, combined(reserved, spare))
       and total_room(left, each) >= total_room(reserved, each)
   }
 
   room = combined(reserved, spare)
-  prove every node, budget in reserved { budget.room(each) <= room[node].room(each) }
+  prove every node, amount in reserved { amount.room(each) <= room[node].room(each) }
   prove total_room(reserved, each) <= total_room(room, each)
   left = leave_wanted(all, room, Int(total_room(reserved, each)), each)
   if left == room { none } else { left }
@@ -66,7 +66,7 @@ pub fn to_move_into(
 // What these leave the scan carries `count` of its channels, or as many as `room` does.
 
 // Leaves the proposals what they hold. The oldest group comes first, so the newest loses first.
-fn leave_held(all: [Group], room: [Budget], count: Int, each: ChannelLoad) -> List<Budget> {
+fn leave_held(all: [Group], room: [Amount], count: Int, each: ChannelLoad) -> List<Amount> {
   claim is_within(result, room)
   claim total_room(result, each) >= min(count, total_room(room, each))
 
@@ -82,7 +82,7 @@ fn leave_held(all: [Group], room: [Budget], count: Int, each: ChannelLoad) -> Li
 }
 
 // Leaves the proposals room for the channels that they drop, with the oldest group's first.
-fn leave_wanted(all: [Group], room: [Budget], count: Int, each: ChannelLoad) -> List<Budget> {
+fn leave_wanted(all: [Group], room: [Amount], count: Int, each: ChannelLoad) -> List<Amount> {
   claim is_within(result, room)
   claim total_room(result, each) >= min(count, total_room(room, each))
 
@@ -110,31 +110,31 @@ fn leave_wanted(all: [Group], room: [Budget], count: Int, each: ChannelLoad) -> 
   left
 }
 
-// Takes room for up to `wanted` of another group's channels out of a node's budget, and returns for
-// how many. The scan can do without room for `surplus` of its own.
+// Takes room for up to `wanted` of another group's channels out of one node's amount, and returns
+// for how many. The scan can do without room for `surplus` of its own.
 fn leave(
-  edit budget: Budget,
+  edit amount: Amount,
   wanted: Int,
   theirs: ChannelLoad,
   each: ChannelLoad,
   edit surplus: Int,
 ) -> Int {
   proved require wanted >= 0 and surplus >= 0
-  claim 0 <= result <= wanted and budget.is_within(old budget)
+  claim 0 <= result <= wanted and amount.is_within(old amount)
   claim 0 <= surplus <= old surplus
-    and budget.room(each) - surplus == (old budget).room(each) - old surplus
+    and amount.room(each) - surplus == (old amount).room(each) - old surplus
 
-  room = budget.room(each)
-  count = min(wanted, budget.less(max(room - surplus, 0), each).room(theirs))
-  budget = budget.less(count, theirs)
-  surplus -= room - budget.room(each)
+  room = amount.room(each)
+  count = min(wanted, amount.less(max(room - surplus, 0), each).room(theirs))
+  amount = amount.less(count, theirs)
+  surplus -= room - amount.room(each)
   count
 }
 
 // ## Taking no more than is needed
 
 // The part of `room` that `count` channels take, if they fill what's also in `preferred` first.
-fn just_enough(room: [Budget], preferred: [Budget], count: Int, each: ChannelLoad) -> List<Budget> {
+fn just_enough(room: [Amount], preferred: [Amount], count: Int, each: ChannelLoad) -> List<Amount> {
   proved require count >= 0 and preferred.size == room.size
   claim is_within(result, room)
   claim total_room(result, each) == min(count, total_room(room, each))
@@ -142,7 +142,7 @@ fn just_enough(room: [Budget], preferred: [Budget], count: Int, each: ChannelLoa
   var counts = List.filled(room.size, Size(0)), left = count
   fill(lesser(room, preferred), each, edit counts, edit left)
   fill(room, each, edit counts, edit left)
-  needs = List.filled_by(room.size, node => Budget {
+  needs = List.filled_by(room.size, node => Amount {
     processing: counts[node] * each.processing,
     network: counts[node] * each.network,
     is_working: room[node].is_working,
@@ -154,16 +154,16 @@ fn just_enough(room: [Budget], preferred: [Budget], count: Int, each: ChannelLoa
 }
 
 // Adds channels to each node's count in turn, until it's full or there are none left.
-fn fill(budgets: [Budget], each: ChannelLoad, edit counts: List<Size>, edit left: Int) {
-  proved require counts.size == budgets.size and left >= 0
-  proved require every node, count in counts { budgets[node].carries(count, each) }
-  claim counts.size == budgets.size and left >= 0
-  claim every node, count in counts { budgets[node].carries(count, each) }
+fn fill(room: [Amount], each: ChannelLoad, edit counts: List<Size>, edit left: Int) {
+  proved require counts.size == room.size and left >= 0
+  proved require every node, count in counts { room[node].carries(count, each) }
+  claim counts.size == room.size and left >= 0
+  claim every node, count in counts { room[node].carries(count, each) }
   claim counts.sum() + left == (old counts).sum() + old left
-  claim left == 0 or every node, count in counts { count == budgets[node].room(each) }
+  claim left == 0 or every node, count in counts { count == room[node].room(each) }
 
-  for node, budget in budgets {
-    more = min(left, budget.room(each) - counts[node])
+  for node, amount in room {
+    more = min(left, amount.room(each) - counts[node])
     counts[node] += more
     left -= more
   }

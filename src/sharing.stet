@@ -74,15 +74,15 @@ fn Telescope.replace_node(edit self, at: Size, node: Node) {
 }
 
 // Works out one proposal again, in what its group's plan holds and this much more.
-fn Telescope.propose_in(edit self, at: Size, room: [Budget], edit spare: List<Budget>) {
+fn Telescope.propose_in(edit self, at: Size, room: [Amount], edit spare: List<Amount>) {
   proved require @has_spare(spare) and at < @groups.size and room.size == spare.size
-  proved require every node, budget in room {
+  proved require every node, amount in room {
     group = @groups[at]
-    budget.processing
+    amount.processing
         <= spare[node].processing + group.processing_on(node) - group.planned_processing_on(node)
-      and budget.network
+      and amount.network
         <= spare[node].network + group.network_on(node) - group.planned_network_on(node)
-      and budget.is_working == spare[node].is_working
+      and amount.is_working == spare[node].is_working
   }
 
   claim @nodes == old @nodes and @groups.size == old @groups.size and @has_spare(spare)
@@ -90,10 +90,10 @@ fn Telescope.propose_in(edit self, at: Size, room: [Budget], edit spare: List<Bu
   spec was = (old @groups)[at]
   claim @groups[at].observes_as(was) and @groups[at].answers_failures(@working())
   claim not @groups[at].passes_over()
-  claim every node, budget in spare {
-    budget.processing + @groups[at].processing_on(node)
+  claim every node, amount in spare {
+    amount.processing + @groups[at].processing_on(node)
         == (old spare)[node].processing + was.processing_on(node)
-      and budget.network + @groups[at].network_on(node)
+      and amount.network + @groups[at].network_on(node)
         == (old spare)[node].network + was.network_on(node)
   }
 
@@ -127,7 +127,7 @@ fn Telescope.settle(edit self) {
 }
 
 // Improves the first of these proposals that could keep more or better channels, until none could.
-fn Telescope.serve_in_turn(edit self, turns: [Size], edit spare: List<Budget>) {
+fn Telescope.serve_in_turn(edit self, turns: [Size], edit spare: List<Amount>) {
   proved require @has_spare(spare) and every at in turns { at < @groups.size }
   claim observe_alike(@groups, old @groups) and @nodes == old @nodes
   claim succeeds and @has_spare(spare)
@@ -146,7 +146,7 @@ fn Telescope.serve_in_turn(edit self, turns: [Size], edit spare: List<Budget>) {
 
 // Gives one proposal more or better channels, from the spare room or else from the groups that give
 // way to it.
-fn Telescope.improve_proposal(edit self, at: Size, edit spare: List<Budget>) {
+fn Telescope.improve_proposal(edit self, at: Size, edit spare: List<Amount>) {
   proved require @has_spare(spare) and at < @groups.size and not @has_served(@groups[at])
   claim observe_alike(@groups, old @groups) and @nodes == old @nodes
   claim succeeds and @has_spare(spare)
@@ -190,7 +190,7 @@ fn Telescope.is_degraded(self, at: Size) -> Bool {
 }
 
 // The first of these groups whose proposal could keep more or better channels than it does.
-fn Telescope.first_to_gain(self, turns: [Size], spare: [Budget]) -> Size? {
+fn Telescope.first_to_gain(self, turns: [Size], spare: [Amount]) -> Size? {
   proved require @has_spare(spare) and every at in turns { at < @groups.size }
   claim match result {
     some(at) => turns.has(at) and not @has_served(@groups[at])
@@ -209,30 +209,30 @@ fn Telescope.first_to_gain(self, turns: [Size], spare: [Budget]) -> Size? {
 }
 
 // What a scan could add on each node, if it took all that it may.
-fn Telescope.reach(self, spare: [Budget]) -> List<Budget> {
+fn Telescope.reach(self, spare: [Amount]) -> List<Amount> {
   proved require @has_spare(spare)
-  claim result.size == spare.size and every node, budget in result {
-    budget.processing == spare[node].processing + tentative_processing(@groups, node)
-      and budget.network == spare[node].network + tentative_network(@groups, node)
-      and budget.is_working == spare[node].is_working
+  claim result.size == spare.size and every node, amount in result {
+    amount.processing == spare[node].processing + tentative_processing(@groups, node)
+      and amount.network == spare[node].network + tentative_network(@groups, node)
+      and amount.is_working == spare[node].is_working
   }
 
-  List.filled_by(spare.size, node => Budget {
+  List.filled_by(spare.size, node => Amount {
     processing: Int(spare[node].processing + tentative_processing(@groups, node)),
     network: Int(spare[node].network + tentative_network(@groups, node)),
     is_working: spare[node].is_working,
   })
 }
 
-spec fn Telescope.has_reach(self, reach: [Budget]) -> Bool {
-  reach.size == @nodes.size and every node, budget in reach {
-    budget.processing
+spec fn Telescope.has_reach(self, reach: [Amount]) -> Bool {
+  reach.size == @nodes.size and every node, amount in reach {
+    amount.processing
         == @nodes[node].processing
           - processing_used(@groups, node)
           + tentative_processing(@groups, node)
-      and budget.network
+      and amount.network
         == @nodes[node].network - network_used(@groups, node) + tentative_network(@groups, node)
-      and budget.is_working == @nodes[node].is_working
+      and amount.is_working == @nodes[node].is_working
   }
 }
 
@@ -240,7 +240,7 @@ spec fn Telescope.has_reach(self, reach: [Budget]) -> Bool {
 
 // Frees room for the channels that the scan at `at` drops, by cutting back the proposals of groups
 // that aren't scanning, the newest first.
-fn Telescope.make_room(edit self, at: Size, edit spare: List<Budget>) {
+fn Telescope.make_room(edit self, at: Size, edit spare: List<Amount>) {
   proved require @has_spare(spare) and at < @groups.size
   proved require @leaves_no_room_for(@groups[at]) and not @leaves_nothing_to_take_for(@groups[at])
   claim @nodes == old @nodes and @groups.size == old @groups.size and @has_spare(spare)
@@ -252,10 +252,10 @@ fn Telescope.make_room(edit self, at: Size, edit spare: List<Budget>) {
   each = allocation.each
 
   // Some node has room for a channel, once the other groups give way.
-  prove any node, budget in spare {
-    budget.is_working
-      and each.processing <= budget.processing + tentative_processing(@groups, node)
-      and each.network <= budget.network + tentative_network(@groups, node)
+  prove any node, amount in spare {
+    amount.is_working
+      and each.processing <= amount.processing + tentative_processing(@groups, node)
+      and each.network <= amount.network + tentative_network(@groups, node)
   }
 
   reach = @reach(spare)
@@ -268,7 +268,7 @@ fn Telescope.make_room(edit self, at: Size, edit spare: List<Budget>) {
 
 // Cuts back the proposals of groups that aren't scanning, until this much is spare. Each keeps what
 // still fits beside the older ones, so the newest loses first, and none loses more than it has to.
-fn Telescope.free(edit self, needs: [Budget], edit spare: List<Budget>) {
+fn Telescope.free(edit self, needs: [Amount], edit spare: List<Amount>) {
   proved require @has_spare(spare) and needs.size == spare.size
   proved require every node, need in needs {
     need.processing <= spare[node].processing + tentative_processing(@groups, node)
@@ -288,12 +288,12 @@ fn Telescope.free(edit self, needs: [Budget], edit spare: List<Budget>) {
     invariant @nodes == old @nodes and @groups.size == old @groups.size and @has_spare(spare)
     invariant every i, was in old @groups { @groups[i].yields_from(was, @working()) }
     invariant every i in at..@groups.size { identical(@groups[i], (old @groups)[i]) }
-    invariant left.size == spare.size and every node, budget in left {
-      budget.processing + needs[node].processing
+    invariant left.size == spare.size and every node, amount in left {
+      amount.processing + needs[node].processing
           == spare[node].processing + tentative_processing((old @groups)[at..], node)
-        and budget.network + needs[node].network
+        and amount.network + needs[node].network
           == spare[node].network + tentative_network((old @groups)[at..], node)
-        and budget.is_working == spare[node].is_working
+        and amount.is_working == spare[node].is_working
     }
 
     spec was = (old @groups)[at]
@@ -306,9 +306,9 @@ fn Telescope.free(edit self, needs: [Budget], edit spare: List<Budget>) {
 
     if @groups[at].stage() is :scanning { continue }
     held = @groups[at].proposed_room(spare)
-    prove every node, budget in held {
-      budget.processing == was.tentative_processing_on(node)
-        and budget.network == was.tentative_network_on(node)
+    prove every node, amount in held {
+      amount.processing == was.tentative_processing_on(node)
+        and amount.network == was.tentative_network_on(node)
     }
 
     kept = lesser(held, left)
@@ -412,10 +412,10 @@ spec fn urgent_loss(all: [Group], working: [Bool]) -> Int {
   all.sum(group => group.urgent_loss(working))
 }
 
-proof fn spare_room_is_room(telescope: Telescope, group: Group, spare: [Budget]) {
+proof fn spare_room_is_room(telescope: Telescope, group: Group, spare: [Amount]) {
   require telescope.has_spare(spare) and group.proposed_loss() > 0
   claim if group.allocation is some(allocation) and telescope.leaves_no_room_for(group) {
-    every budget in spare { not (budget.is_working and budget.has_room(allocation.each)) }
+    every amount in spare { not (amount.is_working and amount.has_room(allocation.each)) }
   }
 }
 

@@ -11,7 +11,7 @@ import ./scan_room
 import ./load { ChannelLoad }
 import ./names { Name }
 import ./nodes {
-  Budget, Capacity, combined, is_within, lesser, max_nodes, Node, total_room, without, working_in,
+  Amount, Capacity, combined, is_within, lesser, max_nodes, Node, total_room, without, working_in,
 }
 import ./plans { ChannelCount, end_of, share_in, size_of }
 import ./refusal { Refusal }
@@ -188,26 +188,26 @@ fn tentative_network(all: [Group], node: Int) -> i128 {
 }
 
 // What no group holds of each node.
-fn Telescope.spare(self) -> List<Budget> {
+fn Telescope.spare(self) -> List<Amount> {
   claim @has_spare(result)
 
-  List.filled_by(@nodes.size, node => Budget {
+  List.filled_by(@nodes.size, node => Amount {
     processing: Int(@nodes[node].processing - processing_used(@groups, node)),
     network: Int(@nodes[node].network - network_used(@groups, node)),
     is_working: @nodes[node].is_working,
   })
 }
 
-spec fn Telescope.has_spare(self, spare: [Budget]) -> Bool {
-  spare.size == @nodes.size and every node, budget in spare {
-    budget.processing == @nodes[node].processing - processing_used(@groups, node)
-      and budget.network == @nodes[node].network - network_used(@groups, node)
-      and budget.is_working == @nodes[node].is_working
+spec fn Telescope.has_spare(self, spare: [Amount]) -> Bool {
+  spare.size == @nodes.size and every node, amount in spare {
+    amount.processing == @nodes[node].processing - processing_used(@groups, node)
+      and amount.network == @nodes[node].network - network_used(@groups, node)
+      and amount.is_working == @nodes[node].is_working
   }
 }
 
 // What the group at `at` may use of each node.
-fn Telescope.budgets_for(self, at: Size, spare: [Budget]) -> List<Budget> {
+fn Telescope.budgets_for(self, at: Size, spare: [Amount]) -> List<Amount> {
   require at < @groups.size
   proved require @has_spare(spare)
   claim result.size == @nodes.size
@@ -222,7 +222,7 @@ fn Telescope.budgets_for(self, at: Size, spare: [Budget]) -> List<Budget> {
         == @nodes[node].network - network_used(@groups, node) + @groups[at].network_on(node)
   }
 
-  List.filled_by(@nodes.size, node => Budget {
+  List.filled_by(@nodes.size, node => Amount {
     processing: spare[node].processing + @groups[at].processing_on(node),
     network: spare[node].network + @groups[at].network_on(node),
     is_working: @nodes[node].is_working,
@@ -398,7 +398,7 @@ pub fn Telescope.act(edit self, operator: Str, name: Name, action: Action) {
   prove every i, was in old @groups { i == at or @groups[i].observes_as(was) }
 }
 
-fn Telescope.apply_at(edit self, at: Size, action: Action, spare: [Budget]) {
+fn Telescope.apply_at(edit self, at: Size, action: Action, spare: [Amount]) {
   require at < @groups.size
   proved require @has_spare(spare)
 
