@@ -2,14 +2,14 @@
 import ./changes { disturbs_one_at_most, is_undisturbed, respects_scans, starts_scans_when_ready }
 import ./coverage
 import ./groups { Dish, Group, RestoreCount }
-import ./load
+import ./load { Resource }
 import ./nodes { Node }
 import ./plans { Plan }
 import ./protocol { Command, Query }
 import ./refusal { Refusal }
 import ./seen { Seen }
 import ./spans { Span }
-import ./telescope { network_used, processing_used, settled_proposals_keep_the_best, Telescope }
+import ./telescope { settled_proposals_keep_the_best, Telescope, total_held }
 
 pub fn run(edit telescope: Telescope, operator: Str, command: Command) -> Text {
   spec before = old telescope
@@ -219,9 +219,11 @@ fn updates(told: Map<Text, Text>, lines: Map<Text, Text>, gone: fn(Str) -> Text)
 
 fn node_line(telescope: Telescope, at: Size) -> Text {
   node = telescope.nodes[at]
-  processing = "{processing_used(telescope.groups, at)}/{node.processing}"
-  network = "{network_used(telescope.groups, at)}/{node.network}"
-  "{node.name} {health(node.is_working)} processing {processing} network {network}"
+  loads = Resource.all.map(resource => {
+    "{resource.name} {total_held(telescope.groups, at, resource)}/{node.limit(resource)}"
+  })
+
+  "{node.name} {health(node.is_working)} {loads.join(" ")}"
 }
 
 fn health(is_working: Bool) -> Str {

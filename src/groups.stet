@@ -2,7 +2,7 @@
 import bytes { Bytes }
 import ./channels { Band, channel_count, Selection }
 import ./coverage
-import ./load { AveragingMs, ChannelLoad }
+import ./load { AveragingMs, ChannelLoad, Resource }
 import ./names { Name }
 import ./nodes { Amount, Room, total_room, working_in }
 import ./plans { ChannelCount, end_of, Plan, share_in, size_of }
@@ -39,7 +39,7 @@ pub data Allocation {
 }
 
 // A proposal holds its room, so that no other group can take it while the operator decides.
-fn Allocation.held_on(self, node: Int) -> ChannelCount {
+fn Allocation.held_count(self, node: Int) -> ChannelCount {
   claim result >= @plan.share(node)
 
   proposal = @proposal else return @plan.share(node)
@@ -48,7 +48,7 @@ fn Allocation.held_on(self, node: Int) -> ChannelCount {
 
 // How much of that a scan may take. It's what only the proposal holds, unless this is a scan too.
 pub fn Allocation.tentative_on(self, node: Int) -> ChannelCount {
-  if @is_scanning { 0 } else { @held_on(node) - @plan.share(node) }
+  if @is_scanning { 0 } else { @held_count(node) - @plan.share(node) }
 }
 
 pub type Group {
@@ -259,35 +259,30 @@ pub fn Group.channel_load(self) -> ChannelLoad? {
   load.per_channel(@dishes.size, try @averaging)
 }
 
-pub fn Group.processing_on(self, node: Int) -> Size {
+// What it holds of a node, for its plan or its proposal.
+pub fn Group.held_on(self, node: Int, resource: Resource) -> Size {
   allocation = @allocation else return 0
-  allocation.held_on(node) * allocation.each.processing
+  allocation.held_count(node) * allocation.each.cost(resource)
 }
 
-pub fn Group.network_on(self, node: Int) -> Size {
+// What its plan holds of a node.
+pub fn Group.planned_on(self, node: Int, resource: Resource) -> Size {
   allocation = @allocation else return 0
-  allocation.held_on(node) * allocation.each.network
+  allocation.plan.share(node) * allocation.each.cost(resource)
 }
 
-pub fn Group.tentative_processing_on(self, node: Int) -> Size {
+pub fn Group.tentative_on(self, node: Int, resource: Resource) -> Size {
   allocation = @allocation else return 0
-  allocation.tentative_on(node) * allocation.each.processing
+  allocation.tentative_on(node) * allocation.each.cost(resource)
 }
 
-pub fn Group.tentative_network_on(self, node: Int) -> Size {
-  allocation = @allocation else return 0
-  allocation.tentative_on(node) * allocation.each.network
-}
-
-// The rule that scans come first is stated with the two functions above, so this pins them down.
-pub proof fn only_proposals_are_tentative(group: Group, node: Int) {
-  spec firm_processing = group.processing_on(node) - group.tentative_processing_on(node)
-  spec firm_network = group.network_on(node) - group.tentative_network_on(node)
+// The rule that scans come first is stated with the function above, so this pins it down.
+pub proof fn only_proposals_are_tentative(group: Group, node: Int, resource: Resource) {
+  spec firm = group.held_on(node, resource) - group.tentative_on(node, resource)
   claim if group.allocation is some(allocation) and not allocation.is_scanning {
-    firm_processing == share_in(allocation.plan.runs, node) * allocation.each.processing
-      and firm_network == share_in(allocation.plan.runs, node) * allocation.each.network
+    firm == share_in(allocation.plan.runs, node) * allocation.each.cost(resource)
   } else {
-    firm_processing == group.processing_on(node) and firm_network == group.network_on(node)
+    firm == group.held_on(node, resource)
   }
 }
 
@@ -300,7 +295,7 @@ pub fn Group.is_within(self, node_count: Size) -> Bool {
 
 pub spec fn Group.fits(self, budgets: [Amount]) -> Bool {
   @is_within(budgets.size) and every node, budget in budgets {
-    @processing_on(node) <= budget.processing and @network_on(node) <= budget.network
+    every resource: Resource { @held_on(node, resource) <= budget.of(resource) }
   }
 }
 
@@ -346,7 +341,7 @@ fn Group.could_keep_more(self, spare: [Amount]) -> Bool {
       and now.proposal is some(offer)
       and size_of(offer.runs) < end_of(now.plan.runs)
       and any node, amount in spare {
-        amount.is_working and amount.allows(offer.share(node) + 1 - now.held_on(node), now.each)
+        amount.is_working and amount.allows(offer.share(node) + 1 - now.held_count(node), now.each)
       })
 
   allocation = @allocation else return false
@@ -362,39 +357,29 @@ fn Group.could_keep_more(self, spare: [Amount]) -> Bool {
 
 // ## A proposal's own room
 
-// What its plan holds of a node.
-pub fn Group.planned_processing_on(self, node: Int) -> Size {
-  allocation = @allocation else return 0
-  allocation.plan.share(node) * allocation.each.processing
-}
-
-pub fn Group.planned_network_on(self, node: Int) -> Size {
-  allocation = @allocation else return 0
-  allocation.plan.share(node) * allocation.each.network
-}
-
 // What only its proposal holds of each node. `nodes` says which of them work.
 pub fn Group.proposed_room(self, nodes: [Amount]) -> List<Amount> {
   claim result.size == nodes.size and every node, amount in result {
-    amount.processing == @processing_on(node) - @planned_processing_on(node)
-      and amount.network == @network_on(node) - @planned_network_on(node)
-      and amount.is_working == nodes[node].is_working
+    amount.is_working == nodes[node].is_working and every resource: Resource {
+      amount.of(resource) == @held_on(node, resource) - @planned_on(node, resource)
+    }
   }
 
   claim if @allocation is some(now) {
     total_room(result, now.each) == now.proposed_beyond_plan(working_in(nodes))
   }
 
-  room = List.filled_by(nodes.size, node => Amount {
-    processing: @processing_on(node) - @planned_processing_on(node),
-    network: @network_on(node) - @planned_network_on(node),
-    is_working: nodes[node].is_working,
+  room = List.filled_by(nodes.size, node => {
+    Amount(
+      nodes[node].is_working,
+      resource => @held_on(node, resource) - @planned_on(node, resource),
+    )
   })
 
   prove if @allocation is some(now) {
     every node, amount in room {
       amount.room(now.each)
-        == if amount.is_working { now.held_on(node) - now.plan.share(node) } else { 0 }
+        == if amount.is_working { now.held_count(node) - now.plan.share(node) } else { 0 }
     }
   }
 
@@ -404,8 +389,9 @@ pub fn Group.proposed_room(self, nodes: [Amount]) -> List<Amount> {
 pub fn Group.without_proposal(self) -> Group {
   claim result.observes_as(self) and not result.has_proposal()
   claim every node: Int {
-    result.processing_on(node) == @planned_processing_on(node)
-      and result.network_on(node) == @planned_network_on(node)
+    every resource: Resource {
+      result.held_on(node, resource) == @planned_on(node, resource)
+    }
   }
 
   Group { ..self, allocation: @allocation.map(now => Allocation { ..now, proposal: none }) }
@@ -417,8 +403,9 @@ pub fn Group.propose_in(edit self, room: [Amount]) {
   claim @observes_as(old self) and @is_within(room.size)
   claim @answers_failures(working_in(room)) and not @passes_over()
   claim every node, amount in room {
-    @processing_on(node) <= @planned_processing_on(node) + amount.processing
-      and @network_on(node) <= @planned_network_on(node) + amount.network
+    every resource: Resource {
+      @held_on(node, resource) <= @planned_on(node, resource) + amount.of(resource)
+    }
   }
 
   // If the room carries as many channels as the old proposal's own did, the new one keeps no fewer.
@@ -428,10 +415,8 @@ pub fn Group.propose_in(edit self, room: [Amount]) {
     @proposed_loss() <= old @proposed_loss()
   }
 
-  budgets = List.filled_by(room.size, node => Amount {
-    processing: @planned_processing_on(node) + room[node].processing,
-    network: @planned_network_on(node) + room[node].network,
-    is_working: room[node].is_working,
+  budgets = List.filled_by(room.size, node => {
+    Amount(room[node].is_working, resource => @planned_on(node, resource) + room[node].of(resource))
   })
 
   prove working_in(budgets) == working_in(room)
@@ -447,7 +432,7 @@ pub fn Group.propose_in(edit self, room: [Amount]) {
 // How many channels only its proposal has room for, on the nodes that work.
 pub spec fn Allocation.proposed_beyond_plan(self, working: [Bool]) -> Int {
   range_list(0, working.size).sum(node => {
-    if working.get(node) == true { @held_on(node) - @plan.share(node) } else { 0 }
+    if working.get(node) == true { @held_count(node) - @plan.share(node) } else { 0 }
   })
 }
 
@@ -467,7 +452,7 @@ proof fn proposal_still_fits(now: Allocation, room: [Amount], budgets: [Amount])
 
   if now.proposal is some(last) and last.is_intact(working) {
     held = range_list(0, room.size)
-      .map(node => Room(if room[node].is_working { now.held_on(node) } else { 0 }))
+      .map(node => Room(if room[node].is_working { now.held_count(node) } else { 0 }))
     prove every node, count in held { share_in(last.runs, node) <= count }
     plans.fills_rooms(last.runs, held)
     prove held.sum() + total_room(room, now.each)
@@ -511,8 +496,9 @@ pub fn Group.restore(edit self, count: RestoreCount, room: [Amount]) {
   claim @planned_size() == old @planned_size() + count
   claim if (old self).answers_failures(working_in(room)) { @answers_failures(working_in(room)) }
   claim every node, amount in room {
-    0 <= @processing_on(node) - old @processing_on(node) <= amount.processing
-      and 0 <= @network_on(node) - old @network_on(node) <= amount.network
+    every resource: Resource {
+      0 <= @held_on(node, resource) - old @held_on(node, resource) <= amount.of(resource)
+    }
   }
 
   claim if @allocation is some(now) and old @allocation is some(was) {
@@ -670,7 +656,7 @@ fn Group.change_ranks(edit self, changes: [Band], budgets: [Amount]) {
 
   // It takes no more room.
   claim every node in 0..budgets.size {
-    @processing_on(node) <= old @processing_on(node) and @network_on(node) <= old @network_on(node)
+    every resource: Resource { @held_on(node, resource) <= old @held_on(node, resource) }
   }
 
   reranked = @channels.reranked(changes)
@@ -678,10 +664,8 @@ fn Group.change_ranks(edit self, changes: [Band], budgets: [Amount]) {
 
   // A proposal now has other channels to keep. It stays in the room that it holds, and waits its
   // turn for any more.
-  held = List.filled_by(budgets.size, node => Amount {
-    processing: @processing_on(node),
-    network: @network_on(node),
-    is_working: budgets[node].is_working,
+  held = List.filled_by(budgets.size, node => {
+    Amount(budgets[node].is_working, resource => @held_on(node, resource))
   })
 
   if edit @allocation is some(allocation) {

@@ -10,10 +10,20 @@ const max_pairs = max_dishes * (max_dishes - 1) / 2
 
 pub type AveragingMs = Int where 1 <= it <= max_averaging_ms
 
+// The two things that a node has a limit on.
+pub type Resource = processing | network
+
 // The units are those of a Node.
 pub data ChannelLoad {
   processing: Int where 1 <= it <= max_pairs,
   network: Int where 1 <= it <= max_pairs * bytes_per_pair * 1_000,
+}
+
+pub fn ChannelLoad.cost(self, resource: Resource) -> Size {
+  match resource {
+    :processing => @processing
+    :network => @network
+  }
 }
 
 pub fn pair_count(dishes: DishCount) -> Int {

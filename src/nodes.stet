@@ -1,5 +1,5 @@
 // A compute node, and how many channels fit on it.
-import ./load { ChannelLoad }
+import ./load { ChannelLoad, Resource }
 import ./names { Name }
 
 pub const max_nodes = 256
@@ -17,12 +17,30 @@ pub data Node {
   is_working: Bool = true,
 }
 
+pub fn Node.limit(self, resource: Resource) -> Capacity {
+  match resource {
+    :processing => @processing
+    :network => @network
+  }
+}
+
 // An amount of room on one node, such as what's spare there, or what a group holds or needs. A list
 // of these has one for each node. Room on a node that has failed carries no channels.
 pub data Amount {
   processing: Int where 0 <= it <= max_capacity,
   network: Int where 0 <= it <= max_capacity,
   is_working: Bool,
+}
+
+pub fn Amount.new(is_working: Bool, of: fn(Resource) -> i128) -> Amount {
+  Amount { processing: Int(of(:processing)), network: Int(of(:network)), is_working }
+}
+
+pub fn Amount.of(self, resource: Resource) -> Size {
+  match resource {
+    :processing => @processing
+    :network => @network
+  }
 }
 
 pub spec fn Amount.allows(self, count: Int, each: ChannelLoad) -> Bool {
@@ -50,11 +68,7 @@ pub fn Amount.room(self, each: ChannelLoad) -> Room {
 
 // What's left once it carries `count` more channels.
 pub fn Amount.less(self, count: Int, each: ChannelLoad) -> Amount {
-  Amount {
-    ..self,
-    processing: @processing - count * each.processing,
-    network: @network - count * each.network,
-  }
+  Amount(@is_working, resource => @of(resource) - count * each.cost(resource))
 }
 
 pub spec fn Amount.is_within(self, other: Amount) -> Bool {
@@ -74,10 +88,9 @@ pub fn total_room(room: [Amount], each: ChannelLoad) -> i128 {
 pub fn combined(one: [Amount], other: [Amount]) -> List<Amount> {
   require one.size == other.size
 
-  List.filled_by(one.size, node => Amount {
-    processing: one[node].processing + other[node].processing,
-    network: one[node].network + other[node].network,
-    is_working: one[node].is_working and other[node].is_working,
+  List.filled_by(one.size, node => {
+    is_working = one[node].is_working and other[node].is_working
+    Amount(is_working, resource => one[node].of(resource) + other[node].of(resource))
   })
 }
 
@@ -85,10 +98,8 @@ pub fn combined(one: [Amount], other: [Amount]) -> List<Amount> {
 pub fn without(room: [Amount], part: [Amount]) -> List<Amount> {
   require room.size == part.size
 
-  List.filled_by(room.size, node => Amount {
-    ..room[node],
-    processing: room[node].processing - part[node].processing,
-    network: room[node].network - part[node].network,
+  List.filled_by(room.size, node => {
+    Amount(room[node].is_working, resource => room[node].of(resource) - part[node].of(resource))
   })
 }
 
@@ -96,10 +107,9 @@ pub fn without(room: [Amount], part: [Amount]) -> List<Amount> {
 pub fn lesser(one: [Amount], other: [Amount]) -> List<Amount> {
   require one.size == other.size
 
-  List.filled_by(one.size, node => Amount {
-    processing: min(one[node].processing, other[node].processing),
-    network: min(one[node].network, other[node].network),
-    is_working: one[node].is_working and other[node].is_working,
+  List.filled_by(one.size, node => {
+    is_working = one[node].is_working and other[node].is_working
+    Amount(is_working, resource => min(one[node].of(resource), other[node].of(resource)))
   })
 }
 

@@ -141,13 +141,15 @@ fn Telescope.restore_at(edit self, at: Size, count: RestoreCount, room: [Amount]
   group.restore(count, room)
   @groups[at] = group
   prove every node in 0..@nodes.size {
-    processing_used(@groups, node) >= processing_used(old @groups, node)
-      and network_used(@groups, node) >= network_used(old @groups, node)
+    every resource: Resource {
+      total_held(@groups, node, resource) >= total_held(old @groups, node, resource)
+    }
   }
 
   prove every node in 0..@nodes.size {
-    tentative_processing(@groups, node) == tentative_processing(old @groups, node)
-      and tentative_network(@groups, node) == tentative_network(old @groups, node)
+    every resource: Resource {
+      total_tentative(@groups, node, resource) == total_tentative(old @groups, node, resource)
+    }
   }
 }
 
@@ -156,9 +158,9 @@ fn Telescope.restore_at(edit self, at: Size, count: RestoreCount, room: [Amount]
 // Whether no group holds any of this room.
 spec fn Telescope.is_spare(self, room: [Amount]) -> Bool {
   room.size == @nodes.size and every node, amount in room {
-    amount.processing <= @nodes[node].processing - processing_used(@groups, node)
-      and amount.network <= @nodes[node].network - network_used(@groups, node)
-      and amount.is_working == @nodes[node].is_working
+    amount.is_working == @nodes[node].is_working and every resource: Resource {
+      amount.of(resource) <= @nodes[node].limit(resource) - total_held(@groups, node, resource)
+    }
   }
 }
 
@@ -184,13 +186,15 @@ spec fn Telescope.room_to_add(self, allocation: Allocation) -> Int {
 spec fn Telescope.room_to_add_on(self, at: Int, allocation: Allocation) -> Int {
   node = @nodes.get(at) else return 0
   if not node.is_working { return 0 }
-  processing = node.processing
-    - processing_used(@groups, at)
-    + if allocation.is_scanning { tentative_processing(@groups, at) } else { 0 }
-  network = node.network
-    - network_used(@groups, at)
-    + if allocation.is_scanning { tentative_network(@groups, at) } else { 0 }
-  min(processing / allocation.each.processing, network / allocation.each.network)
+  min(@room_by(:processing, at, allocation), @room_by(:network, at, allocation))
+}
+
+// The same, going by just one of its limits.
+spec fn Telescope.room_by(self, resource: Resource, at: Int, allocation: Allocation) -> Int {
+  node = @nodes.get(at) else return 0
+  taken = if allocation.is_scanning { total_tentative(@groups, at, resource) } else { 0 }
+  (node.limit(resource) - total_held(@groups, at, resource) + taken)
+    / allocation.each.cost(resource)
 }
 
 proof fn usable_room_is_room(telescope: Telescope, group: Group, usable: [Amount]) {

@@ -142,10 +142,8 @@ fn just_enough(room: [Amount], preferred: [Amount], count: Int, each: ChannelLoa
   var counts = List.filled(room.size, Size(0)), left = count
   fill(lesser(room, preferred), each, edit counts, edit left)
   fill(room, each, edit counts, edit left)
-  needs = List.filled_by(room.size, node => Amount {
-    processing: counts[node] * each.processing,
-    network: counts[node] * each.network,
-    is_working: room[node].is_working,
+  needs = List.filled_by(room.size, node => {
+    Amount(room[node].is_working, resource => counts[node] * each.cost(resource))
   })
 
   prove every node, need in needs { need.room(each) == counts[node] }

@@ -47,21 +47,25 @@ fn Telescope.renew_proposals(edit self, change: NodeChange) {
 // keeps what it held so far as that still fits, so those at the end of the line give way first.
 fn Telescope.replace_node(edit self, at: Size, node: Node) {
   proved require at < @nodes.size
-  proved require planned_processing(@groups, at) <= node.processing
-  proved require planned_network(@groups, at) <= node.network
+  proved require every resource: Resource {
+    total_planned(@groups, at, resource) <= node.limit(resource)
+  }
+
   claim observe_alike(@groups, old @groups) and @nodes == (old @nodes).with_item_at(at, node)
   claim terminates
 
   before = copy @groups
   @groups = before.map(group => group.without_proposal())
   prove every other in 0..@nodes.size {
-    processing_used(@groups, other) == planned_processing(before, other)
-      and network_used(@groups, other) == planned_network(before, other)
+    every resource: Resource {
+      total_held(@groups, other, resource) == total_planned(before, other, resource)
+    }
   }
 
   prove every other in 0..@nodes.size {
-    planned_processing(before, other) <= processing_used(before, other)
-      and planned_network(before, other) <= network_used(before, other)
+    every resource: Resource {
+      total_planned(before, other, resource) <= total_held(before, other, resource)
+    }
   }
 
   @nodes[at] = node
@@ -77,12 +81,10 @@ fn Telescope.replace_node(edit self, at: Size, node: Node) {
 fn Telescope.propose_in(edit self, at: Size, room: [Amount], edit spare: List<Amount>) {
   proved require @has_spare(spare) and at < @groups.size and room.size == spare.size
   proved require every node, amount in room {
-    group = @groups[at]
-    amount.processing
-        <= spare[node].processing + group.processing_on(node) - group.planned_processing_on(node)
-      and amount.network
-        <= spare[node].network + group.network_on(node) - group.planned_network_on(node)
-      and amount.is_working == spare[node].is_working
+    amount.is_working == spare[node].is_working and every resource: Resource {
+      own = @groups[at].held_on(node, resource) - @groups[at].planned_on(node, resource)
+      amount.of(resource) <= spare[node].of(resource) + own
+    }
   }
 
   claim @nodes == old @nodes and @groups.size == old @groups.size and @has_spare(spare)
@@ -91,10 +93,10 @@ fn Telescope.propose_in(edit self, at: Size, room: [Amount], edit spare: List<Am
   claim @groups[at].observes_as(was) and @groups[at].answers_failures(@working())
   claim not @groups[at].passes_over()
   claim every node, amount in spare {
-    amount.processing + @groups[at].processing_on(node)
-        == (old spare)[node].processing + was.processing_on(node)
-      and amount.network + @groups[at].network_on(node)
-        == (old spare)[node].network + was.network_on(node)
+    every resource: Resource {
+      amount.of(resource) + @groups[at].held_on(node, resource)
+        == (old spare)[node].of(resource) + was.held_on(node, resource)
+    }
   }
 
   claim if was.answers_failures(@working())
@@ -212,27 +214,25 @@ fn Telescope.first_to_gain(self, turns: [Size], spare: [Amount]) -> Size? {
 fn Telescope.reach(self, spare: [Amount]) -> List<Amount> {
   proved require @has_spare(spare)
   claim result.size == spare.size and every node, amount in result {
-    amount.processing == spare[node].processing + tentative_processing(@groups, node)
-      and amount.network == spare[node].network + tentative_network(@groups, node)
-      and amount.is_working == spare[node].is_working
+    amount.is_working == spare[node].is_working and every resource: Resource {
+      amount.of(resource) == spare[node].of(resource) + total_tentative(@groups, node, resource)
+    }
   }
 
-  List.filled_by(spare.size, node => Amount {
-    processing: Int(spare[node].processing + tentative_processing(@groups, node)),
-    network: Int(spare[node].network + tentative_network(@groups, node)),
-    is_working: spare[node].is_working,
+  List.filled_by(spare.size, node => {
+    Amount(
+      spare[node].is_working,
+      resource => spare[node].of(resource) + total_tentative(@groups, node, resource),
+    )
   })
 }
 
 spec fn Telescope.has_reach(self, reach: [Amount]) -> Bool {
   reach.size == @nodes.size and every node, amount in reach {
-    amount.processing
-        == @nodes[node].processing
-          - processing_used(@groups, node)
-          + tentative_processing(@groups, node)
-      and amount.network
-        == @nodes[node].network - network_used(@groups, node) + tentative_network(@groups, node)
-      and amount.is_working == @nodes[node].is_working
+    amount.is_working == @nodes[node].is_working and every resource: Resource {
+      firm = total_held(@groups, node, resource) - total_tentative(@groups, node, resource)
+      amount.of(resource) == @nodes[node].limit(resource) - firm
+    }
   }
 }
 
@@ -253,9 +253,9 @@ fn Telescope.make_room(edit self, at: Size, edit spare: List<Amount>) {
 
   // Some node has room for a channel, once the other groups give way.
   prove any node, amount in spare {
-    amount.is_working
-      and each.processing <= amount.processing + tentative_processing(@groups, node)
-      and each.network <= amount.network + tentative_network(@groups, node)
+    amount.is_working and every resource: Resource {
+      each.cost(resource) <= amount.of(resource) + total_tentative(@groups, node, resource)
+    }
   }
 
   reach = @reach(spare)
@@ -271,14 +271,15 @@ fn Telescope.make_room(edit self, at: Size, edit spare: List<Amount>) {
 fn Telescope.free(edit self, needs: [Amount], edit spare: List<Amount>) {
   proved require @has_spare(spare) and needs.size == spare.size
   proved require every node, need in needs {
-    need.processing <= spare[node].processing + tentative_processing(@groups, node)
-      and need.network <= spare[node].network + tentative_network(@groups, node)
+    every resource: Resource {
+      need.of(resource) <= spare[node].of(resource) + total_tentative(@groups, node, resource)
+    }
   }
 
   claim @nodes == old @nodes and @groups.size == old @groups.size and @has_spare(spare)
   claim every i, was in old @groups { @groups[i].yields_from(was, @working()) }
   claim every node, need in needs {
-    need.processing <= spare[node].processing and need.network <= spare[node].network
+    every resource: Resource { need.of(resource) <= spare[node].of(resource) }
   }
 
   claim terminates
@@ -289,26 +290,25 @@ fn Telescope.free(edit self, needs: [Amount], edit spare: List<Amount>) {
     invariant every i, was in old @groups { @groups[i].yields_from(was, @working()) }
     invariant every i in at..@groups.size { identical(@groups[i], (old @groups)[i]) }
     invariant left.size == spare.size and every node, amount in left {
-      amount.processing + needs[node].processing
-          == spare[node].processing + tentative_processing((old @groups)[at..], node)
-        and amount.network + needs[node].network
-          == spare[node].network + tentative_network((old @groups)[at..], node)
-        and amount.is_working == spare[node].is_working
+      amount.is_working == spare[node].is_working and every resource: Resource {
+        amount.of(resource) + needs[node].of(resource)
+          == spare[node].of(resource) + total_tentative((old @groups)[at..], node, resource)
+      }
     }
 
     spec was = (old @groups)[at]
     prove every node in 0..spare.size {
-      tentative_processing((old @groups)[at..], node)
-          == was.tentative_processing_on(node) + tentative_processing((old @groups)[at + 1..], node)
-        and tentative_network((old @groups)[at..], node)
-          == was.tentative_network_on(node) + tentative_network((old @groups)[at + 1..], node)
+      every resource: Resource {
+        total_tentative((old @groups)[at..], node, resource)
+          == was.tentative_on(node, resource)
+            + total_tentative((old @groups)[at + 1..], node, resource)
+      }
     }
 
     if @groups[at].stage() is :scanning { continue }
     held = @groups[at].proposed_room(spare)
     prove every node, amount in held {
-      amount.processing == was.tentative_processing_on(node)
-        and amount.network == was.tentative_network_on(node)
+      every resource: Resource { amount.of(resource) == was.tentative_on(node, resource) }
     }
 
     kept = lesser(held, left)

@@ -8,7 +8,7 @@ import ./changes {
 import ./coverage
 import ./groups { Action, Allocation, DishCount, Group, RestoreCount }
 import ./scan_room
-import ./load { ChannelLoad }
+import ./load { ChannelLoad, Resource }
 import ./names { Name }
 import ./nodes {
   Amount, Capacity, combined, is_within, lesser, max_nodes, Node, total_room, without, working_in,
@@ -40,7 +40,7 @@ pub type Telescope {
   // **Limits.** No node is given more than it can take.
   // allow(slow-guard): there are at most 64 groups and 256 nodes
   claim every at, node in @nodes {
-    processing_used(@groups, at) <= node.processing and network_used(@groups, at) <= node.network
+    every resource in Resource.all { total_held(@groups, at, resource) <= node.limit(resource) }
   }
   claim every group in @groups { group.is_within(@nodes.size) }
 
@@ -116,11 +116,10 @@ pub spec fn Telescope.leaves_no_room_for(self, group: Group) -> Bool {
   proposal = allocation.proposal else return true
   size_of(proposal.runs) >= end_of(allocation.plan.runs) or every at, node in @nodes {
     count = share_in(proposal.runs, at) + 1
-    others_processing = processing_used(@groups, at) - group.processing_on(at)
-    others_network = network_used(@groups, at) - group.network_on(at)
-    not node.is_working
-      or others_processing + count * allocation.each.processing > node.processing
-      or others_network + count * allocation.each.network > node.network
+    not node.is_working or any resource: Resource {
+      others = total_held(@groups, at, resource) - group.held_on(at, resource)
+      others + count * allocation.each.cost(resource) > node.limit(resource)
+    }
   }
 }
 
@@ -136,13 +135,11 @@ spec fn Telescope.leaves_nothing_to_take_for(self, group: Group) -> Bool {
   proposal = allocation.proposal else return true
   not allocation.is_scanning or group.proposed_loss() == 0 or every at, node in @nodes {
     count = share_in(proposal.runs, at) + 1
-    others_processing =
-      processing_used(@groups, at) - tentative_processing(@groups, at) - group.processing_on(at)
-    others_network =
-      network_used(@groups, at) - tentative_network(@groups, at) - group.network_on(at)
-    not node.is_working
-      or others_processing + count * allocation.each.processing > node.processing
-      or others_network + count * allocation.each.network > node.network
+    not node.is_working or any resource: Resource {
+      firm = total_held(@groups, at, resource) - total_tentative(@groups, at, resource)
+      others = firm - group.held_on(at, resource)
+      others + count * allocation.each.cost(resource) > node.limit(resource)
+    }
   }
 }
 
@@ -163,46 +160,33 @@ pub fn Telescope.set_dish_count(edit self, count: DishCount) {
   @settle()
 }
 
-pub fn processing_used(all: [Group], node: Int) -> i128 {
-  all.sum(group => i128(group.processing_on(node)))
+pub fn total_held(all: [Group], node: Int, resource: Resource) -> i128 {
+  all.sum(group => i128(group.held_on(node, resource)))
 }
 
-pub fn network_used(all: [Group], node: Int) -> i128 {
-  all.sum(group => i128(group.network_on(node)))
+fn total_planned(all: [Group], node: Int, resource: Resource) -> i128 {
+  all.sum(group => i128(group.planned_on(node, resource)))
 }
 
-fn planned_processing(all: [Group], node: Int) -> i128 {
-  all.sum(group => i128(group.planned_processing_on(node)))
-}
-
-fn planned_network(all: [Group], node: Int) -> i128 {
-  all.sum(group => i128(group.planned_network_on(node)))
-}
-
-fn tentative_processing(all: [Group], node: Int) -> i128 {
-  all.sum(group => i128(group.tentative_processing_on(node)))
-}
-
-fn tentative_network(all: [Group], node: Int) -> i128 {
-  all.sum(group => i128(group.tentative_network_on(node)))
+fn total_tentative(all: [Group], node: Int, resource: Resource) -> i128 {
+  all.sum(group => i128(group.tentative_on(node, resource)))
 }
 
 // What no group holds of each node.
 fn Telescope.spare(self) -> List<Amount> {
   claim @has_spare(result)
 
-  List.filled_by(@nodes.size, node => Amount {
-    processing: Int(@nodes[node].processing - processing_used(@groups, node)),
-    network: Int(@nodes[node].network - network_used(@groups, node)),
-    is_working: @nodes[node].is_working,
+  List.filled_by(@nodes.size, at => {
+    node = @nodes[at]
+    Amount(node.is_working, resource => node.limit(resource) - total_held(@groups, at, resource))
   })
 }
 
 spec fn Telescope.has_spare(self, spare: [Amount]) -> Bool {
   spare.size == @nodes.size and every node, amount in spare {
-    amount.processing == @nodes[node].processing - processing_used(@groups, node)
-      and amount.network == @nodes[node].network - network_used(@groups, node)
-      and amount.is_working == @nodes[node].is_working
+    amount.is_working == @nodes[node].is_working and every resource: Resource {
+      amount.of(resource) == @nodes[node].limit(resource) - total_held(@groups, node, resource)
+    }
   }
 }
 
@@ -214,18 +198,17 @@ fn Telescope.budgets_for(self, at: Size, spare: [Amount]) -> List<Amount> {
   claim every node, budget in result { budget.is_working == @nodes[node].is_working }
   claim working_in(result) == @working()
   claim every node, budget in result {
-    budget.processing
-        == @nodes[node].processing
-          - processing_used(@groups, node)
-          + @groups[at].processing_on(node)
-      and budget.network
-        == @nodes[node].network - network_used(@groups, node) + @groups[at].network_on(node)
+    every resource: Resource {
+      others = total_held(@groups, node, resource) - @groups[at].held_on(node, resource)
+      budget.of(resource) == @nodes[node].limit(resource) - others
+    }
   }
 
-  List.filled_by(@nodes.size, node => Amount {
-    processing: spare[node].processing + @groups[at].processing_on(node),
-    network: spare[node].network + @groups[at].network_on(node),
-    is_working: @nodes[node].is_working,
+  List.filled_by(@nodes.size, node => {
+    Amount(
+      @nodes[node].is_working,
+      resource => spare[node].of(resource) + @groups[at].held_on(node, resource),
+    )
   })
 }
 
@@ -245,15 +228,16 @@ pub fn Telescope.set_node(edit self, name: Name, processing: Capacity, network: 
 
   if @nodes.find_where(node => node.name == name) is some(at) {
     proof plans_hold_their_load(@groups, at)
-    if processing < planned_processing(@groups, at) or network < planned_network(@groups, at) {
+    node = Node { ..@nodes[at], processing, network }
+    if Resource.all.any(resource => node.limit(resource) < total_planned(@groups, at, resource)) {
       fail Refusal.node_in_use
     }
 
-    @replace_node(at, Node { ..@nodes[at], processing, network })
+    @replace_node(at, node)
   } else {
     if @nodes.size == max_nodes { fail Refusal.full("nodes") }
     prove every group in @groups {
-      group.processing_on(@nodes.size) == 0 and group.network_on(@nodes.size) == 0
+      every resource: Resource { group.held_on(@nodes.size, resource) == 0 }
     }
 
     @nodes.push(Node { name, processing, network })
@@ -463,14 +447,10 @@ fn Telescope.apply_at(edit self, at: Size, action: Action, spare: [Amount]) {
 
   // Each total moves by just this group's change, which its budgets allowed.
   prove every node in 0..@nodes.size {
-    processing_used(@groups, node)
-        == processing_used(old @groups, node)
-          - (old @groups)[at].processing_on(node)
-          + @groups[at].processing_on(node)
-      and network_used(@groups, node)
-        == network_used(old @groups, node)
-          - (old @groups)[at].network_on(node)
-          + @groups[at].network_on(node)
+    every resource: Resource {
+      change = @groups[at].held_on(node, resource) - was.held_on(node, resource)
+      total_held(@groups, node, resource) == total_held(old @groups, node, resource) + change
+    }
   }
 }
 
@@ -498,16 +478,20 @@ pub proof fn no_node_is_overloaded(telescope: Telescope, at: Size) {
   claim telescope.groups.sum(group => real_processing(group, at)) <= telescope.nodes[at].processing
   claim telescope.groups.sum(group => real_network(group, at)) <= telescope.nodes[at].network
 
-  sum_le(telescope.groups, group => real_processing(group, at), group => group.processing_on(at))
-  sum_le(telescope.groups, group => real_network(group, at), group => group.network_on(at))
+  sum_le(
+    telescope.groups,
+    group => real_processing(group, at),
+    group => group.held_on(at, :processing),
+  )
+  sum_le(telescope.groups, group => real_network(group, at), group => group.held_on(at, :network))
 }
 
 proof fn plans_hold_their_load(all: [Group], at: Int) {
-  claim planned_processing(all, at) == all.sum(group => real_processing(group, at))
-  claim planned_network(all, at) == all.sum(group => real_network(group, at))
+  claim total_planned(all, at, :processing) == all.sum(group => real_processing(group, at))
+  claim total_planned(all, at, :network) == all.sum(group => real_network(group, at))
 
-  sum_same(all, group => real_processing(group, at), group => group.planned_processing_on(at))
-  sum_same(all, group => real_network(group, at), group => group.planned_network_on(at))
+  sum_same(all, group => real_processing(group, at), group => group.planned_on(at, :processing))
+  sum_same(all, group => real_network(group, at), group => group.planned_on(at, :network))
 }
 
 spec fn pairs_in(group: Group) -> Int { group.dishes.size * (group.dishes.size - 1) / 2 }
