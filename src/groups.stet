@@ -4,7 +4,7 @@ import ./channels { Band, channel_count, Selection }
 import ./coverage
 import ./load { AveragingMs, ChannelLoad, Resource }
 import ./names { Name }
-import ./nodes { Amount, Room, total_room, working_in }
+import ./nodes { Amount, Node, Room, total_room, working_in }
 import ./plans { ChannelCount, end_of, Plan, share_in, size_of }
 import ./refusal { Refusal }
 
@@ -46,9 +46,9 @@ fn Allocation.held_count(self, node: Int) -> ChannelCount {
   max(@plan.share(node), proposal.share(node))
 }
 
-// How much of that a scan may take. It's what only the proposal holds, unless this is a scan too.
-pub fn Allocation.tentative_on(self, node: Int) -> ChannelCount {
-  if @is_scanning { 0 } else { @held_count(node) - @plan.share(node) }
+// How many of those only its proposal holds.
+pub fn Allocation.reserved_count(self, node: Int) -> ChannelCount {
+  @held_count(node) - @plan.share(node)
 }
 
 pub type Group {
@@ -252,6 +252,9 @@ pub proof fn counts_are_right(group: Group, plan: Plan) {
 }
 
 // ## Load
+//
+// The room that a group *holds* on a node is what's *planned* there, and what its proposal has
+// *reserved* beyond that. Reserved room is *takeable* by a scan, unless the group is scanning too.
 
 // Returns none until the group has a pair of dishes and an averaging time.
 pub fn Group.channel_load(self) -> ChannelLoad? {
@@ -259,26 +262,30 @@ pub fn Group.channel_load(self) -> ChannelLoad? {
   load.per_channel(@dishes.size, try @averaging)
 }
 
-// What it holds of a node, for its plan or its proposal.
 pub fn Group.held_on(self, node: Int, resource: Resource) -> Size {
   allocation = @allocation else return 0
   allocation.held_count(node) * allocation.each.cost(resource)
 }
 
-// What its plan holds of a node.
 pub fn Group.planned_on(self, node: Int, resource: Resource) -> Size {
   allocation = @allocation else return 0
   allocation.plan.share(node) * allocation.each.cost(resource)
 }
 
-pub fn Group.tentative_on(self, node: Int, resource: Resource) -> Size {
+pub fn Group.reserved_on(self, node: Int, resource: Resource) -> Size {
+  claim result == @held_on(node, resource) - @planned_on(node, resource)
+
   allocation = @allocation else return 0
-  allocation.tentative_on(node) * allocation.each.cost(resource)
+  allocation.reserved_count(node) * allocation.each.cost(resource)
+}
+
+pub fn Group.takeable_on(self, node: Int, resource: Resource) -> Size {
+  if @stage() is :scanning { 0 } else { @reserved_on(node, resource) }
 }
 
 // The rule that scans come first is stated with the function above, so this pins it down.
-pub proof fn only_proposals_are_tentative(group: Group, node: Int, resource: Resource) {
-  spec firm = group.held_on(node, resource) - group.tentative_on(node, resource)
+pub proof fn only_proposals_are_takeable(group: Group, node: Int, resource: Resource) {
+  spec firm = group.held_on(node, resource) - group.takeable_on(node, resource)
   claim if group.allocation is some(allocation) and not allocation.is_scanning {
     firm == share_in(allocation.plan.runs, node) * allocation.each.cost(resource)
   } else {
@@ -357,29 +364,23 @@ fn Group.could_keep_more(self, spare: [Amount]) -> Bool {
 
 // ## A proposal's own room
 
-// What only its proposal holds of each node. `nodes` says which of them work.
-pub fn Group.proposed_room(self, nodes: [Amount]) -> List<Amount> {
+pub fn Group.reserved_room(self, nodes: [Node]) -> List<Amount> {
   claim result.size == nodes.size and every node, amount in result {
-    amount.is_working == nodes[node].is_working and every resource: Resource {
-      amount.of(resource) == @held_on(node, resource) - @planned_on(node, resource)
-    }
+    amount.is_working == nodes[node].is_working
+      and every resource: Resource { amount.of(resource) == @reserved_on(node, resource) }
   }
 
   claim if @allocation is some(now) {
-    total_room(result, now.each) == now.proposed_beyond_plan(working_in(nodes))
+    total_room(result, now.each) == now.reserved_size(nodes.map(node => node.is_working))
   }
 
   room = List.filled_by(nodes.size, node => {
-    Amount(
-      nodes[node].is_working,
-      resource => @held_on(node, resource) - @planned_on(node, resource),
-    )
+    Amount(nodes[node].is_working, resource => @reserved_on(node, resource))
   })
 
   prove if @allocation is some(now) {
     every node, amount in room {
-      amount.room(now.each)
-        == if amount.is_working { now.held_count(node) - now.plan.share(node) } else { 0 }
+      amount.room(now.each) == if amount.is_working { now.reserved_count(node) } else { 0 }
     }
   }
 
@@ -408,10 +409,10 @@ pub fn Group.propose_in(edit self, room: [Amount]) {
     }
   }
 
-  // If the room carries as many channels as the old proposal's own did, the new one keeps no fewer.
+  // If the room carries as many channels as were reserved, the new proposal keeps no fewer.
   claim if (old self).answers_failures(working_in(room))
       and old @allocation is some(was)
-      and was.proposed_beyond_plan(working_in(room)) <= total_room(room, was.each) {
+      and was.reserved_size(working_in(room)) <= total_room(room, was.each) {
     @proposed_loss() <= old @proposed_loss()
   }
 
@@ -429,14 +430,14 @@ pub fn Group.propose_in(edit self, room: [Amount]) {
   @propose(budgets)
 }
 
-// How many channels only its proposal has room for, on the nodes that work.
-pub spec fn Allocation.proposed_beyond_plan(self, working: [Bool]) -> Int {
+// How many channels its proposal has reserved room for, on the nodes that work.
+pub spec fn Allocation.reserved_size(self, working: [Bool]) -> Int {
   range_list(0, working.size).sum(node => {
-    if working.get(node) == true { @held_count(node) - @plan.share(node) } else { 0 }
+    if working.get(node) == true { @reserved_count(node) } else { 0 }
   })
 }
 
-// A proposal fits in its plan's room and its own, so any room that carries as many will do for it.
+// A proposal fits in its planned and reserved room, so any that carries as many will do for it.
 proof fn proposal_still_fits(now: Allocation, room: [Amount], budgets: [Amount]) {
   require budgets.size == room.size and every node, amount in room {
     planned = if amount.is_working { now.plan.share(node) } else { 0 }
@@ -446,7 +447,7 @@ proof fn proposal_still_fits(now: Allocation, room: [Amount], budgets: [Amount])
   spec working = working_in(room)
   claim if now.proposal is some(last)
       and last.is_intact(working)
-      and now.proposed_beyond_plan(working) <= total_room(room, now.each) {
+      and now.reserved_size(working) <= total_room(room, now.each) {
     size_of(last.runs) <= total_room(budgets, now.each)
   }
 
@@ -456,7 +457,7 @@ proof fn proposal_still_fits(now: Allocation, room: [Amount], budgets: [Amount])
     prove every node, count in held { share_in(last.runs, node) <= count }
     plans.fills_rooms(last.runs, held)
     prove held.sum() + total_room(room, now.each)
-      == total_room(budgets, now.each) + now.proposed_beyond_plan(working)
+      == total_room(budgets, now.each) + now.reserved_size(working)
   }
 }
 

@@ -148,7 +148,7 @@ fn Telescope.restore_at(edit self, at: Size, count: RestoreCount, room: [Amount]
 
   prove every node in 0..@nodes.size {
     every resource: Resource {
-      total_tentative(@groups, node, resource) == total_tentative(old @groups, node, resource)
+      total_takeable(@groups, node, resource) == total_takeable(old @groups, node, resource)
     }
   }
 }
@@ -192,7 +192,7 @@ spec fn Telescope.room_to_add_on(self, at: Int, allocation: Allocation) -> Int {
 // The same, going by just one of its limits.
 spec fn Telescope.room_by(self, resource: Resource, at: Int, allocation: Allocation) -> Int {
   node = @nodes.get(at) else return 0
-  taken = if allocation.is_scanning { total_tentative(@groups, at, resource) } else { 0 }
+  taken = if allocation.is_scanning { total_takeable(@groups, at, resource) } else { 0 }
   (node.limit(resource) - total_held(@groups, at, resource) + taken)
     / allocation.each.cost(resource)
 }

@@ -20,7 +20,7 @@ pub fn to_take(
   claim is_within(result, reach)
   claim total_room(result, each) == min(missing, total_room(reach, each))
 
-  just_enough(leave_held(all, reach, missing, each), spare, missing, each)
+  just_enough(leave_reserved(all, reach, missing, each), spare, missing, each)
 }
 
 // Where `count` restored channels should go, once what to_take chose is spare. Freeing that may
@@ -65,16 +65,18 @@ pub fn to_move_into(
 //
 // What these leave the scan carries `count` of its channels, or as many as `room` does.
 
-// Leaves the proposals what they hold. The oldest group comes first, so the newest loses first.
-fn leave_held(all: [Group], room: [Amount], count: Int, each: ChannelLoad) -> List<Amount> {
+// Leaves the proposals what they've reserved. The oldest comes first, so the newest loses first.
+fn leave_reserved(all: [Group], room: [Amount], count: Int, each: ChannelLoad) -> List<Amount> {
   claim is_within(result, room)
   claim total_room(result, each) >= min(count, total_room(room, each))
 
   var left = copy room, surplus = max(Int(total_room(room, each)) - count, 0)
   for group in all {
     allocation = group.allocation else continue
+    if allocation.is_scanning { continue }
     for node in reverse 0..left.size {
-      _ = leave(edit left[node], allocation.tentative_on(node), allocation.each, each, edit surplus)
+      reserved = allocation.reserved_count(node)
+      _ = leave(edit left[node], reserved, allocation.each, each, edit surplus)
     }
   }
 

@@ -73,7 +73,7 @@ fn Telescope.replace_node(edit self, at: Size, node: Node) {
   for turn in @turns() {
     invariant @has_spare(spare) and observe_alike(@groups, before)
 
-    @propose_in(turn, lesser(before[turn].proposed_room(spare), spare), edit spare)
+    @propose_in(turn, lesser(before[turn].reserved_room(@nodes), spare), edit spare)
   }
 }
 
@@ -82,8 +82,7 @@ fn Telescope.propose_in(edit self, at: Size, room: [Amount], edit spare: List<Am
   proved require @has_spare(spare) and at < @groups.size and room.size == spare.size
   proved require every node, amount in room {
     amount.is_working == spare[node].is_working and every resource: Resource {
-      own = @groups[at].held_on(node, resource) - @groups[at].planned_on(node, resource)
-      amount.of(resource) <= spare[node].of(resource) + own
+      amount.of(resource) <= spare[node].of(resource) + @groups[at].reserved_on(node, resource)
     }
   }
 
@@ -101,7 +100,7 @@ fn Telescope.propose_in(edit self, at: Size, room: [Amount], edit spare: List<Am
 
   claim if was.answers_failures(@working())
       and was.allocation is some(before)
-      and before.proposed_beyond_plan(@working()) <= total_room(room, before.each) {
+      and before.reserved_size(@working()) <= total_room(room, before.each) {
     @groups[at].proposed_loss() <= was.proposed_loss()
   }
 
@@ -215,14 +214,14 @@ fn Telescope.reach(self, spare: [Amount]) -> List<Amount> {
   proved require @has_spare(spare)
   claim result.size == spare.size and every node, amount in result {
     amount.is_working == spare[node].is_working and every resource: Resource {
-      amount.of(resource) == spare[node].of(resource) + total_tentative(@groups, node, resource)
+      amount.of(resource) == spare[node].of(resource) + total_takeable(@groups, node, resource)
     }
   }
 
   List.filled_by(spare.size, node => {
     Amount(
       spare[node].is_working,
-      resource => spare[node].of(resource) + total_tentative(@groups, node, resource),
+      resource => spare[node].of(resource) + total_takeable(@groups, node, resource),
     )
   })
 }
@@ -230,7 +229,7 @@ fn Telescope.reach(self, spare: [Amount]) -> List<Amount> {
 spec fn Telescope.has_reach(self, reach: [Amount]) -> Bool {
   reach.size == @nodes.size and every node, amount in reach {
     amount.is_working == @nodes[node].is_working and every resource: Resource {
-      firm = total_held(@groups, node, resource) - total_tentative(@groups, node, resource)
+      firm = total_held(@groups, node, resource) - total_takeable(@groups, node, resource)
       amount.of(resource) == @nodes[node].limit(resource) - firm
     }
   }
@@ -254,7 +253,7 @@ fn Telescope.make_room(edit self, at: Size, edit spare: List<Amount>) {
   // Some node has room for a channel, once the other groups give way.
   prove any node, amount in spare {
     amount.is_working and every resource: Resource {
-      each.cost(resource) <= amount.of(resource) + total_tentative(@groups, node, resource)
+      each.cost(resource) <= amount.of(resource) + total_takeable(@groups, node, resource)
     }
   }
 
@@ -272,7 +271,7 @@ fn Telescope.free(edit self, needs: [Amount], edit spare: List<Amount>) {
   proved require @has_spare(spare) and needs.size == spare.size
   proved require every node, need in needs {
     every resource: Resource {
-      need.of(resource) <= spare[node].of(resource) + total_tentative(@groups, node, resource)
+      need.of(resource) <= spare[node].of(resource) + total_takeable(@groups, node, resource)
     }
   }
 
@@ -292,28 +291,28 @@ fn Telescope.free(edit self, needs: [Amount], edit spare: List<Amount>) {
     invariant left.size == spare.size and every node, amount in left {
       amount.is_working == spare[node].is_working and every resource: Resource {
         amount.of(resource) + needs[node].of(resource)
-          == spare[node].of(resource) + total_tentative((old @groups)[at..], node, resource)
+          == spare[node].of(resource) + total_takeable((old @groups)[at..], node, resource)
       }
     }
 
     spec was = (old @groups)[at]
     prove every node in 0..spare.size {
       every resource: Resource {
-        total_tentative((old @groups)[at..], node, resource)
-          == was.tentative_on(node, resource)
-            + total_tentative((old @groups)[at + 1..], node, resource)
+        total_takeable((old @groups)[at..], node, resource)
+          == was.takeable_on(node, resource)
+            + total_takeable((old @groups)[at + 1..], node, resource)
       }
     }
 
     if @groups[at].stage() is :scanning { continue }
-    held = @groups[at].proposed_room(spare)
-    prove every node, amount in held {
-      every resource: Resource { amount.of(resource) == was.tentative_on(node, resource) }
+    reserved = @groups[at].reserved_room(@nodes)
+    prove every node, amount in reserved {
+      every resource: Resource { amount.of(resource) == was.takeable_on(node, resource) }
     }
 
-    kept = lesser(held, left)
-    if kept != held { @propose_in(at, kept, edit spare) }
-    left = without(left, @groups[at].proposed_room(spare))
+    kept = lesser(reserved, left)
+    if kept != reserved { @propose_in(at, kept, edit spare) }
+    left = without(left, @groups[at].reserved_room(@nodes))
   }
 }
 
@@ -373,8 +372,8 @@ fn Telescope.move_aside(edit self, at: Size) {
   if @shortfall().ready == 0 { return }
   allocation = @groups[at].allocation else panic("a group with a proposal is configured")
   var spare = @spare()
-  held = @groups[at].proposed_room(spare)
-  left = scan_room.to_move_into(@groups, spare, held, allocation.each) else return
+  reserved = @groups[at].reserved_room(@nodes)
+  left = scan_room.to_move_into(@groups, spare, reserved, allocation.each) else return
   prove working_in(spare) == @working()
   @propose_in(at, left, edit spare)
   @serve_in_turn(@turns(), edit spare)

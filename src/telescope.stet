@@ -136,7 +136,7 @@ spec fn Telescope.leaves_nothing_to_take_for(self, group: Group) -> Bool {
   not allocation.is_scanning or group.proposed_loss() == 0 or every at, node in @nodes {
     count = share_in(proposal.runs, at) + 1
     not node.is_working or any resource: Resource {
-      firm = total_held(@groups, at, resource) - total_tentative(@groups, at, resource)
+      firm = total_held(@groups, at, resource) - total_takeable(@groups, at, resource)
       others = firm - group.held_on(at, resource)
       others + count * allocation.each.cost(resource) > node.limit(resource)
     }
@@ -168,8 +168,8 @@ fn total_planned(all: [Group], node: Int, resource: Resource) -> i128 {
   all.sum(group => i128(group.planned_on(node, resource)))
 }
 
-fn total_tentative(all: [Group], node: Int, resource: Resource) -> i128 {
-  all.sum(group => i128(group.tentative_on(node, resource)))
+fn total_takeable(all: [Group], node: Int, resource: Resource) -> i128 {
+  all.sum(group => i128(group.takeable_on(node, resource)))
 }
 
 // What no group holds of each node.
