@@ -1,7 +1,7 @@
 // Carries out requests, and words their replies. Nothing here waits or uses a port.
 import ./changes { disturbs_one_at_most, is_undisturbed, respects_scans, starts_scans_when_ready }
 import ./coverage
-import ./groups { Dish, Group, RestoreCount }
+import ./groups { Dish, Group, RestoreCount, total_held }
 import ./load { Resource }
 import ./nodes { Node }
 import ./plans { Plan }
@@ -9,7 +9,7 @@ import ./protocol { Command, Query }
 import ./refusal { Refusal }
 import ./seen { Seen }
 import ./spans { Span }
-import ./telescope { settled_proposals_keep_the_best, Telescope, total_held }
+import ./telescope { settled_proposals_keep_the_best, Telescope }
 
 pub fn run(edit telescope: Telescope, operator: Str, command: Command) -> Text {
   spec before = old telescope

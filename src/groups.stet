@@ -1,4 +1,6 @@
-// One group of dishes, and the rules for changing it.
+// One group of dishes, and what can be done to it.
+part holding
+
 import bytes { Bytes }
 import ./channels { Band, channel_count, Selection }
 import ./coverage
@@ -38,19 +40,6 @@ pub data Allocation {
   is_scanning: Bool = false,
 }
 
-// A proposal holds its room, so that no other group can take it while the operator decides.
-fn Allocation.held_count(self, node: Int) -> ChannelCount {
-  claim result >= @plan.share(node)
-
-  proposal = @proposal else return @plan.share(node)
-  max(@plan.share(node), proposal.share(node))
-}
-
-// How many of those only its proposal holds.
-pub fn Allocation.reserved_count(self, node: Int) -> ChannelCount {
-  @held_count(node) - @plan.share(node)
-}
-
 pub type Group {
   pub readonly name: Name,
   pub readonly owner: Text,
@@ -84,6 +73,12 @@ pub fn Group.stage(self) -> Stage {
 
 pub fn Group.has_proposal(self) -> Bool {
   @allocation is some(allocation) and allocation.proposal is not none
+}
+
+// Returns none until the group has a pair of dishes and an averaging time.
+pub fn Group.channel_load(self) -> ChannelLoad? {
+  if @dishes.size < 2 { return none }
+  load.per_channel(@dishes.size, try @averaging)
 }
 
 // How many channels its plan has, or 0 if it has none.
@@ -129,16 +124,6 @@ pub fn Group.check_gained_nothing(self, shown: Group) {
 // Whether any of its channels is on a node that has failed.
 pub fn Group.is_degraded(self, is_working: fn(Size) -> Bool) -> Bool {
   @allocation is some(allocation) and allocation.plan.runs.any(run => not is_working(run.node))
-}
-
-// Whether it has a proposal exactly when it has lost channels. That has to use only working nodes,
-// and move no channel that's already on one.
-pub spec fn Group.answers_failures(self, working: [Bool]) -> Bool {
-  allocation = @allocation else return true
-  proposal = allocation.proposal else return allocation.plan.is_intact(working)
-  not allocation.plan.is_intact(working)
-    and proposal.is_intact(working)
-    and proposal.carries_on(allocation.plan, working)
 }
 
 pub spec fn Group.has_settings_of(self, other: Group) -> Bool {
@@ -242,277 +227,6 @@ pub spec fn Group.may_scan_after(self, was: Group, working: [Bool]) -> Bool {
   @has_settings_of(was)
     and (before.is_scanning
       or (@allocation?.plan == before.plan and before.plan.is_intact(working)))
-}
-
-// **The count is right.** Whatever plan or proposal a group has, the channels that are listed on
-// nodes are as many as it's said to keep.
-pub proof fn counts_are_right(group: Group, plan: Plan) {
-  require group.allocation is some(now) and (plan == now.plan or now.proposal == plan)
-  claim coverage.accepted(coverage.blocks(group.channels, plan)) == plan.size()
-}
-
-// ## Load
-//
-// The room that a group *holds* on a node is what's *planned* there, and what its proposal has
-// *reserved* beyond that. Reserved room is *takeable* by a scan, unless the group is scanning too.
-
-// Returns none until the group has a pair of dishes and an averaging time.
-pub fn Group.channel_load(self) -> ChannelLoad? {
-  if @dishes.size < 2 { return none }
-  load.per_channel(@dishes.size, try @averaging)
-}
-
-pub fn Group.held_on(self, node: Int, resource: Resource) -> Size {
-  allocation = @allocation else return 0
-  allocation.held_count(node) * allocation.each.cost(resource)
-}
-
-pub fn Group.planned_on(self, node: Int, resource: Resource) -> Size {
-  allocation = @allocation else return 0
-  allocation.plan.share(node) * allocation.each.cost(resource)
-}
-
-pub fn Group.reserved_on(self, node: Int, resource: Resource) -> Size {
-  claim result == @held_on(node, resource) - @planned_on(node, resource)
-
-  allocation = @allocation else return 0
-  allocation.reserved_count(node) * allocation.each.cost(resource)
-}
-
-pub fn Group.takeable_on(self, node: Int, resource: Resource) -> Size {
-  if @stage() is :scanning { 0 } else { @reserved_on(node, resource) }
-}
-
-// The rule that scans come first is stated with the function above, so this pins it down.
-pub proof fn only_proposals_are_takeable(group: Group, node: Int, resource: Resource) {
-  spec firm = group.held_on(node, resource) - group.takeable_on(node, resource)
-  claim if group.allocation is some(allocation) and not allocation.is_scanning {
-    firm == share_in(allocation.plan.runs, node) * allocation.each.cost(resource)
-  } else {
-    firm == group.held_on(node, resource)
-  }
-}
-
-// Whether all of its nodes are among the first `node_count`.
-pub fn Group.is_within(self, node_count: Size) -> Bool {
-  allocation = @allocation else return true
-  allocation.plan.is_within(node_count)
-    and if allocation.proposal is some(proposal) { proposal.is_within(node_count) } else { true }
-}
-
-pub spec fn Group.fits(self, budgets: [Amount]) -> Bool {
-  @is_within(budgets.size) and every node, budget in budgets {
-    every resource: Resource { @held_on(node, resource) <= budget.of(resource) }
-  }
-}
-
-// Whether it has a proposal that keeps just this many channels.
-pub spec fn Group.offers(self, keeping: Int) -> Bool {
-  allocation = @allocation else return false
-  allocation.proposal is some(proposal) and size_of(proposal.runs) == keeping
-}
-
-// How many channels its proposal drops for lack of room.
-pub spec fn Group.proposed_loss(self) -> Int {
-  allocation = @allocation else return 0
-  proposal = allocation.proposal else return 0
-  max(end_of(allocation.plan.runs) - size_of(proposal.runs), 0)
-}
-
-// How far it is from having a sound proposal that, if it's scanning, drops nothing.
-pub spec fn Group.urgent_loss(self, working: [Bool]) -> Int {
-  claim result >= 0
-
-  allocation = @allocation else return 0
-  if not @answers_failures(working) { return end_of(allocation.plan.runs) + 2 }
-  loss = if allocation.is_scanning { @proposed_loss() } else { 0 }
-  if @passes_over() { loss + 1 } else { loss }
-}
-
-// Whether its proposal drops nothing, or else leaves no working node with room for another channel.
-pub spec fn Group.exhausts(self, budgets: [Amount]) -> Bool {
-  allocation = @allocation else return true
-  proposal = allocation.proposal else return true
-  @proposed_loss() == 0 or every node, budget in budgets {
-    not (budget.is_working and budget.allows(share_in(proposal.runs, node) + 1, allocation.each))
-  }
-}
-
-// Whether its proposal would keep more or better channels, if it were worked out again.
-pub fn Group.could_gain(self, spare: [Amount]) -> Bool { @passes_over() or @could_keep_more(spare) }
-
-// Whether its proposal drops a channel that would fit, in the spare room or in what its plan holds.
-fn Group.could_keep_more(self, spare: [Amount]) -> Bool {
-  claim result
-    == (@allocation is some(now)
-      and now.proposal is some(offer)
-      and size_of(offer.runs) < end_of(now.plan.runs)
-      and any node, amount in spare {
-        amount.is_working and amount.allows(offer.share(node) + 1 - now.held_count(node), now.each)
-      })
-
-  allocation = @allocation else return false
-  proposal = allocation.proposal else return false
-  for node, amount in spare {
-    has_room =
-      proposal.share(node) < allocation.plan.share(node) or amount.has_room(allocation.each)
-    if amount.is_working and has_room { return proposal.size() < allocation.plan.extent() }
-  }
-
-  false
-}
-
-// ## A proposal's own room
-
-pub fn Group.reserved_room(self, nodes: [Node]) -> List<Amount> {
-  claim result.size == nodes.size and every node, amount in result {
-    amount.is_working == nodes[node].is_working
-      and every resource: Resource { amount.of(resource) == @reserved_on(node, resource) }
-  }
-
-  claim if @allocation is some(now) {
-    total_room(result, now.each) == now.reserved_size(nodes.map(node => node.is_working))
-  }
-
-  room = List.filled_by(nodes.size, node => {
-    Amount(nodes[node].is_working, resource => @reserved_on(node, resource))
-  })
-
-  prove if @allocation is some(now) {
-    every node, amount in room {
-      amount.room(now.each) == if amount.is_working { now.reserved_count(node) } else { 0 }
-    }
-  }
-
-  room
-}
-
-pub fn Group.without_proposal(self) -> Group {
-  claim result.observes_as(self) and not result.has_proposal()
-  claim every node: Int {
-    every resource: Resource {
-      result.held_on(node, resource) == @planned_on(node, resource)
-    }
-  }
-
-  Group { ..self, allocation: @allocation.map(now => Allocation { ..now, proposal: none }) }
-}
-
-// Works out its proposal again, in what its plan holds and this much more.
-pub fn Group.propose_in(edit self, room: [Amount]) {
-  proved require @is_within(room.size)
-  claim @observes_as(old self) and @is_within(room.size)
-  claim @answers_failures(working_in(room)) and not @passes_over()
-  claim every node, amount in room {
-    every resource: Resource {
-      @held_on(node, resource) <= @planned_on(node, resource) + amount.of(resource)
-    }
-  }
-
-  // If the room carries as many channels as were reserved, the new proposal keeps no fewer.
-  claim if (old self).answers_failures(working_in(room))
-      and old @allocation is some(was)
-      and was.reserved_size(working_in(room)) <= total_room(room, was.each) {
-    @proposed_loss() <= old @proposed_loss()
-  }
-
-  budgets = List.filled_by(room.size, node => {
-    Amount(room[node].is_working, resource => @planned_on(node, resource) + room[node].of(resource))
-  })
-
-  prove working_in(budgets) == working_in(room)
-  if @allocation is some(now) {
-    proof proposal_still_fits(now, room, budgets)
-  }
-
-  // The old proposal may not fit these budgets, but the plan does.
-  if edit @allocation is some(allocation) { allocation.proposal = none }
-  @propose(budgets)
-}
-
-// How many channels its proposal has reserved room for, on the nodes that work.
-pub spec fn Allocation.reserved_size(self, working: [Bool]) -> Int {
-  range_list(0, working.size).sum(node => {
-    if working.get(node) == true { @reserved_count(node) } else { 0 }
-  })
-}
-
-// A proposal fits in its planned and reserved room, so any that carries as many will do for it.
-proof fn proposal_still_fits(now: Allocation, room: [Amount], budgets: [Amount]) {
-  require budgets.size == room.size and every node, amount in room {
-    planned = if amount.is_working { now.plan.share(node) } else { 0 }
-    budgets[node].room(now.each) == planned + amount.room(now.each)
-  }
-
-  spec working = working_in(room)
-  claim if now.proposal is some(last)
-      and last.is_intact(working)
-      and now.reserved_size(working) <= total_room(room, now.each) {
-    size_of(last.runs) <= total_room(budgets, now.each)
-  }
-
-  if now.proposal is some(last) and last.is_intact(working) {
-    held = range_list(0, room.size)
-      .map(node => Room(if room[node].is_working { now.held_count(node) } else { 0 }))
-    prove every node, count in held { share_in(last.runs, node) <= count }
-    plans.fills_rooms(last.runs, held)
-    prove held.sum() + total_room(room, now.each)
-      == total_room(budgets, now.each) + now.reserved_size(working)
-  }
-}
-
-// ## Restoring
-
-// How many channels a restore brings back. With no count, that's as many as fit in what the group
-// may add on each node.
-pub fn Group.to_restore(self, asked: RestoreCount?, usable: [Amount]) -> RestoreCount {
-  claim succeeds
-    == (@allocation is some(now)
-      and now.proposal is none
-      and (asked else 1) <= min(@dropped_size(), total_room(usable, now.each)))
-
-  claim if succeeds and @allocation is some(now) {
-    most = min(@dropped_size(), total_room(usable, now.each))
-    result == if asked is some(count) { Int(count) } else { most }
-  }
-
-  allocation = @allocation else fail Refusal.wrong_stage("configure the group first")
-  if @has_proposal() { fail Refusal.degraded }
-  dropped = @dropped_size()
-  least = asked else 1
-  if dropped < least { fail Refusal.not_dropped(dropped) }
-  wanted = if asked is some(count) { Int(count) } else { dropped }
-  fitting = Int(total_room(usable, allocation.each))
-  if fitting < least { fail Refusal.no_room(fitting, wanted) }
-  min(wanted, fitting)
-}
-
-// Adds the best `count` of its dropped channels to its plan, within `room` on each node.
-pub fn Group.restore(edit self, count: RestoreCount, room: [Amount]) {
-  proved require @allocation is some(was)
-    and was.proposal is none
-    and count <= @dropped_size()
-    and count <= total_room(room, was.each)
-  claim @adds_to(old self) and not @has_proposal() and @is_within(room.size)
-  claim @planned_size() == old @planned_size() + count
-  claim if (old self).answers_failures(working_in(room)) { @answers_failures(working_in(room)) }
-  claim every node, amount in room {
-    every resource: Resource {
-      0 <= @held_on(node, resource) - old @held_on(node, resource) <= amount.of(resource)
-    }
-  }
-
-  claim if @allocation is some(now) and old @allocation is some(was) {
-    every node, amount in room {
-      added = now.plan.share(node) - was.plan.share(node)
-      added <= amount.room(now.each)
-        and plans.is_proportional(added, count, amount.room(now.each), total_room(room, now.each))
-    }
-  }
-
-  edit allocation = @allocation else panic("a group with dropped channels is configured")
-  rooms = room.map(amount => amount.room(allocation.each))
-  allocation.plan = allocation.plan.extended(count, rooms)
 }
 
 // ## Actions
@@ -768,4 +482,145 @@ fn Group.accept(edit self, keeping: ChannelCount) {
   allocation.plan = proposal
   allocation.proposal = none
   if keeping == 0 { @allocation = none }
+}
+
+// ## Giving up room
+
+pub fn Group.without_proposal(self) -> Group {
+  claim result.observes_as(self) and not result.has_proposal()
+  claim every node: Int {
+    every resource: Resource {
+      result.held_on(node, resource) == @planned_on(node, resource)
+    }
+  }
+
+  Group { ..self, allocation: @allocation.map(now => Allocation { ..now, proposal: none }) }
+}
+
+// Works out its proposal again, in what its plan holds and this much more.
+pub fn Group.propose_in(edit self, room: [Amount]) {
+  proved require @is_within(room.size)
+  claim @observes_as(old self) and @is_within(room.size)
+  claim @answers_failures(working_in(room)) and not @passes_over()
+  claim every node, amount in room {
+    every resource: Resource {
+      @held_on(node, resource) <= @planned_on(node, resource) + amount.of(resource)
+    }
+  }
+
+  // If the room carries as many channels as were reserved, the new proposal keeps no fewer.
+  claim if (old self).answers_failures(working_in(room))
+      and old @allocation is some(was)
+      and was.reserved_size(working_in(room)) <= total_room(room, was.each) {
+    @proposed_loss() <= old @proposed_loss()
+  }
+
+  budgets = List.filled_by(room.size, node => {
+    Amount(room[node].is_working, resource => @planned_on(node, resource) + room[node].of(resource))
+  })
+
+  prove working_in(budgets) == working_in(room)
+  if @allocation is some(now) {
+    proof proposal_still_fits(now, room, budgets)
+  }
+
+  // The old proposal may not fit these budgets, but the plan does.
+  if edit @allocation is some(allocation) { allocation.proposal = none }
+  @propose(budgets)
+}
+
+// ## Restoring
+
+// How many channels a restore brings back. With no count, that's as many as fit in what the group
+// may add on each node.
+pub fn Group.to_restore(self, asked: RestoreCount?, usable: [Amount]) -> RestoreCount {
+  claim succeeds
+    == (@allocation is some(now)
+      and now.proposal is none
+      and (asked else 1) <= min(@dropped_size(), total_room(usable, now.each)))
+
+  claim if succeeds and @allocation is some(now) {
+    most = min(@dropped_size(), total_room(usable, now.each))
+    result == if asked is some(count) { Int(count) } else { most }
+  }
+
+  allocation = @allocation else fail Refusal.wrong_stage("configure the group first")
+  if @has_proposal() { fail Refusal.degraded }
+  dropped = @dropped_size()
+  least = asked else 1
+  if dropped < least { fail Refusal.not_dropped(dropped) }
+  wanted = if asked is some(count) { Int(count) } else { dropped }
+  fitting = Int(total_room(usable, allocation.each))
+  if fitting < least { fail Refusal.no_room(fitting, wanted) }
+  min(wanted, fitting)
+}
+
+// Adds the best `count` of its dropped channels to its plan, within `room` on each node.
+pub fn Group.restore(edit self, count: RestoreCount, room: [Amount]) {
+  proved require @allocation is some(was)
+    and was.proposal is none
+    and count <= @dropped_size()
+    and count <= total_room(room, was.each)
+  claim @adds_to(old self) and not @has_proposal() and @is_within(room.size)
+  claim @planned_size() == old @planned_size() + count
+  claim if (old self).answers_failures(working_in(room)) { @answers_failures(working_in(room)) }
+  claim every node, amount in room {
+    every resource: Resource {
+      0 <= @held_on(node, resource) - old @held_on(node, resource) <= amount.of(resource)
+    }
+  }
+
+  claim if @allocation is some(now) and old @allocation is some(was) {
+    every node, amount in room {
+      added = now.plan.share(node) - was.plan.share(node)
+      added <= amount.room(now.each)
+        and plans.is_proportional(added, count, amount.room(now.each), total_room(room, now.each))
+    }
+  }
+
+  edit allocation = @allocation else panic("a group with dropped channels is configured")
+  rooms = room.map(amount => amount.room(allocation.each))
+  allocation.plan = allocation.plan.extended(count, rooms)
+}
+
+// ## The terms that the claims use
+
+// Whether it has a proposal exactly when it has lost channels. That has to use only working nodes,
+// and move no channel that's already on one.
+pub spec fn Group.answers_failures(self, working: [Bool]) -> Bool {
+  allocation = @allocation else return true
+  proposal = allocation.proposal else return allocation.plan.is_intact(working)
+  not allocation.plan.is_intact(working)
+    and proposal.is_intact(working)
+    and proposal.carries_on(allocation.plan, working)
+}
+
+// Whether it has a proposal that keeps just this many channels.
+pub spec fn Group.offers(self, keeping: Int) -> Bool {
+  allocation = @allocation else return false
+  allocation.proposal is some(proposal) and size_of(proposal.runs) == keeping
+}
+
+// How many channels its proposal drops for lack of room.
+pub spec fn Group.proposed_loss(self) -> Int {
+  allocation = @allocation else return 0
+  proposal = allocation.proposal else return 0
+  max(end_of(allocation.plan.runs) - size_of(proposal.runs), 0)
+}
+
+// How far it is from having a sound proposal that, if it's scanning, drops nothing.
+pub spec fn Group.urgent_loss(self, working: [Bool]) -> Int {
+  claim result >= 0
+
+  allocation = @allocation else return 0
+  if not @answers_failures(working) { return end_of(allocation.plan.runs) + 2 }
+  loss = if allocation.is_scanning { @proposed_loss() } else { 0 }
+  if @passes_over() { loss + 1 } else { loss }
+}
+
+// **The count is right.** Whatever plan or proposal a group has, the channels that are listed on
+// nodes are as many as it's said to keep.
+pub proof fn counts_are_right(group: Group, plan: Plan) {
+  require group.allocation is some(now) and (plan == now.plan or now.proposal == plan)
+  claim coverage.accepted(coverage.blocks(group.channels, plan)) == plan.size()
 }

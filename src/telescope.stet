@@ -6,7 +6,9 @@ import ./changes {
   disturbs_one_at_most, is_undisturbed, respects_scans, scans_only_gain, starts_scans_when_ready,
 }
 import ./coverage
-import ./groups { Action, Allocation, DishCount, Group, RestoreCount }
+import ./groups {
+  Action, Allocation, DishCount, Group, RestoreCount, total_held, total_planned, total_takeable,
+}
 import ./scan_room
 import ./load { ChannelLoad, Resource }
 import ./names { Name }
@@ -158,18 +160,6 @@ pub fn Telescope.set_dish_count(edit self, count: DishCount) {
 
   @dish_count = count
   @settle()
-}
-
-pub fn total_held(all: [Group], node: Int, resource: Resource) -> i128 {
-  all.sum(group => i128(group.held_on(node, resource)))
-}
-
-fn total_planned(all: [Group], node: Int, resource: Resource) -> i128 {
-  all.sum(group => i128(group.planned_on(node, resource)))
-}
-
-fn total_takeable(all: [Group], node: Int, resource: Resource) -> i128 {
-  all.sum(group => i128(group.takeable_on(node, resource)))
 }
 
 // What no group holds of each node.
