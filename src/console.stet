@@ -1,7 +1,9 @@
 // Carries out requests, and words their replies. Nothing here waits or uses a port.
-import ./changes { disturbs_one_at_most, is_undisturbed, respects_scans, starts_scans_when_ready }
 import ./coverage
-import ./groups { Dish, Group, RestoreCount, total_held }
+import ./groups {
+  Dish, disturbs_one_at_most, Group, is_undisturbed, respects_scans, RestoreCount,
+  starts_scans_when_ready, total_held,
+}
 import ./load { Resource }
 import ./nodes { Node }
 import ./plans { Plan }
@@ -22,12 +24,13 @@ pub fn run(edit telescope: Telescope, operator: Str, command: Command) -> Text {
     (names(command, group) and group.owner == operator) or is_undisturbed(group, telescope)
   }
 
-  // Another group's command changes a scan's proposal only to keep more channels.
+  // Another group's command changes a scan's proposal only to keep more channels, or better ones if
+  // an earlier version saved it.
   claim if before.answers_failures() and not is_for_node {
     every was in before.groups {
       was.stage() is not :scanning
         or (names(command, was) and was.owner == operator)
-        or any now in telescope.groups { now.keeps_up_with(was) }
+        or any now in telescope.groups { now.is_same_or_improved(was) }
     }
   }
 
@@ -99,10 +102,10 @@ pub fn run(edit telescope: Telescope, operator: Str, command: Command) -> Text {
     settled_proposals_keep_the_best(telescope)
   }
 
-  // No room is left spare while a proposal drops a channel that it could carry.
+  // is_settled covers both of these. They're claimed by name so that neither is lost if it changes.
+  // No room is left spare while a proposal drops a channel that it could carry, and no scan drops
+  // one for the sake of a proposal of a group that isn't scanning.
   claim if succeeds { telescope.drops_fewest() }
-
-  // No scan drops a channel for the sake of a proposal of a group that isn't scanning.
   claim if succeeds { telescope.puts_scans_first() }
 
   match command {

@@ -1,5 +1,5 @@
 // One group of dishes, and what can be done to it.
-part holding
+part changes, holding
 
 import bytes { Bytes }
 import ./channels { Band, channel_count, Selection }
@@ -9,6 +9,7 @@ import ./names { Name }
 import ./nodes { Amount, Node, Room, total_room, working_in }
 import ./plans { ChannelCount, end_of, Plan, share_in, size_of }
 import ./refusal { Refusal }
+import ./telescope { Telescope }
 
 pub const max_dishes = 256
 
@@ -124,109 +125,6 @@ pub fn Group.check_gained_nothing(self, shown: Group) {
 // Whether any of its channels is on a node that has failed.
 pub fn Group.is_degraded(self, is_working: fn(Size) -> Bool) -> Bool {
   @allocation is some(allocation) and allocation.plan.runs.any(run => not is_working(run.node))
-}
-
-pub spec fn Group.has_settings_of(self, other: Group) -> Bool {
-  @name == other.name
-    and @owner == other.owner
-    and identical(@dishes, other.dishes)
-    and identical(@channels, other.channels)
-    and @averaging == other.averaging
-}
-
-// Whether the two are alike in everything but their proposals.
-pub spec fn Group.observes_as(self, other: Group) -> Bool {
-  @has_settings_of(other)
-    and @stage() == other.stage()
-    and @allocation?.plan == other.allocation?.plan
-}
-
-// Whether it's what `was` may become by another group's command. A sound proposal stays sound, and
-// a scan's changes only to keep more channels.
-pub spec fn Group.may_replace(self, was: Group, working: [Bool]) -> Bool {
-  not was.answers_failures(working)
-    or (@answers_failures(working) and (was.stage() is not :scanning or @keeps_up_with(was)))
-}
-
-// Whether it has a sound proposal that keeps as many channels as that of `was`, on any nodes.
-pub spec fn Group.moves_from(self, was: Group, working: [Bool]) -> Bool {
-  @answers_failures(working) and @proposed_loss() <= was.proposed_loss()
-}
-
-// Whether it's just as it was, or else isn't scanning and has had its proposal worked out again.
-pub spec fn Group.yields_from(self, was: Group, working: [Bool]) -> Bool {
-  identical(self, was)
-    or (@observes_as(was)
-      and was.stage() is not :scanning
-      and @answers_failures(working)
-      and not @passes_over())
-}
-
-// Whether it's just as it was, or else alike but with a proposal that keeps more channels. One that
-// passed over better channels may keep just as many.
-pub spec fn Group.keeps_up_with(self, was: Group) -> Bool {
-  identical(self, was)
-    or (@observes_as(was)
-      and (@proposed_loss() < was.proposed_loss()
-        or (was.passes_over() and not @passes_over() and @proposed_loss() == was.proposed_loss())))
-}
-
-// Whether it has the settings of `was`, and either its plan or what was proposed for it.
-pub spec fn Group.follows_scan(self, was: Group) -> Bool {
-  before = was.allocation else return false
-  @has_settings_of(was) and match @allocation {
-    some(now) => now.plan == before.plan or before.proposal == now.plan
-    none => before.proposal is some(proposal) and size_of(proposal.runs) == 0
-  }
-}
-
-// Whether it's `was` with more channels, and every other one where it was.
-pub spec fn Group.adds_to(self, was: Group) -> Bool {
-  before = was.allocation else return false
-  now = @allocation else return false
-  @has_settings_of(was)
-    and now.is_scanning == before.is_scanning
-    and now.plan.extends(before.plan)
-    and size_of(now.plan.runs) > size_of(before.plan.runs)
-}
-
-// Whether it's `was` apart from its ranks and its proposal. It has the same stage and the same
-// channels, and each of those has the same node or is still dropped.
-pub spec fn Group.reranks(self, was: Group) -> Bool {
-  @name == was.name
-    and @owner == was.owner
-    and identical(@dishes, was.dishes)
-    and @averaging == was.averaging
-    and @stage() == was.stage()
-    and @channels.has_channels_of(was.channels)
-    and if @allocation is some(now) and was.allocation is some(before) {
-      coverage.places_alike(@channels, now.plan, was.channels, before.plan)
-    } else {
-      true
-    }
-}
-
-// Whether it has no plan, or else the settings of `was` and no channel that `was` had dropped.
-pub spec fn Group.regains_nothing(self, was: Group) -> Bool {
-  now = @allocation else return true
-  before = was.allocation else return false
-  @has_settings_of(was) and now.plan.is_part_of(before.plan)
-}
-
-// Whether it has no plan, or else the settings of `was` and no channel that comes after the last
-// one in the plan of `was`.
-pub spec fn Group.goes_no_further_than(self, was: Group) -> Bool {
-  now = @allocation else return true
-  before = was.allocation else return false
-  @has_settings_of(was) and end_of(now.plan.runs) <= end_of(before.plan.runs)
-}
-
-// Whether `was` is this group, either already scanning, or ready with this plan on working nodes.
-pub spec fn Group.may_scan_after(self, was: Group, working: [Bool]) -> Bool {
-  before = was.allocation else return false
-  @has_settings_of(was)
-    and (before.is_scanning
-      or (@allocation?.plan == before.plan and before.plan.is_intact(working)))
 }
 
 // ## Actions
@@ -585,8 +483,8 @@ pub fn Group.restore(edit self, count: RestoreCount, room: [Amount]) {
 
 // ## The terms that the claims use
 
-// Whether it has a proposal exactly when it has lost channels. That has to use only working nodes,
-// and move no channel that's already on one.
+// Whether it has a proposal exactly when it has lost channels. That has to be *sound*: it uses only
+// working nodes, and moves no channel that's already on one.
 pub spec fn Group.answers_failures(self, working: [Bool]) -> Bool {
   allocation = @allocation else return true
   proposal = allocation.proposal else return allocation.plan.is_intact(working)

@@ -26,7 +26,7 @@ pub fn Telescope.restore(
   claim @nodes == old @nodes and @groups.size == old @groups.size
   claim every i, was in old @groups {
     (was.name == name and was.owner == operator and @groups[i].adds_to(was))
-      or (@groups[i].observes_as(was) and @groups[i].may_replace(was, @working()))
+      or (@groups[i].observes_as(was) and @groups[i].only_improves_if_scanning(was, @working()))
   }
 
   // The result is what the plan gained, and a count is met exactly.
@@ -95,7 +95,7 @@ fn Telescope.room_to_restore(
 ) -> List<Amount> {
   proved require @has_spare(spare) and at < @groups.size and count <= @restorable_size(@groups[at])
   claim @nodes == old @nodes and @groups.size == old @groups.size
-  claim every i, was in old @groups { @groups[i].yields_from(was, @working()) }
+  claim every i, was in old @groups { @groups[i].is_same_or_gave_way(was, @working()) }
   claim identical(@groups[at], (old @groups)[at])
   claim @groups[at].stage() is :scanning or identical(self, old self)
   claim @groups[at].allocation is some(now) and count <= total_room(result, now.each)

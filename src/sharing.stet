@@ -118,7 +118,7 @@ fn Telescope.settle(edit self) {
   claim observe_alike(@groups, old @groups) and @nodes == old @nodes
   claim succeeds and @is_settled()
   claim if (old self).is_settled() { identical(self, old self) }
-  claim every i, was in old @groups { @groups[i].may_replace(was, @working()) }
+  claim every i, was in old @groups { @groups[i].only_improves_if_scanning(was, @working()) }
   claim terminates
 
   sizes = @proposed_sizes()
@@ -134,7 +134,7 @@ fn Telescope.serve_in_turn(edit self, turns: [Size], edit spare: List<Amount>) {
   claim succeeds and @has_spare(spare)
   claim every at in turns { @has_served(@groups[at]) }
   claim if (old self).is_settled() { identical(self, old self) }
-  claim every i, was in old @groups { @groups[i].may_replace(was, @working()) }
+  claim every i, was in old @groups { @groups[i].only_improves_if_scanning(was, @working()) }
   claim terminates
 
   while @first_to_gain(turns, spare) is some(at) {
@@ -151,7 +151,7 @@ fn Telescope.improve_proposal(edit self, at: Size, edit spare: List<Amount>) {
   proved require @has_spare(spare) and at < @groups.size and not @has_served(@groups[at])
   claim observe_alike(@groups, old @groups) and @nodes == old @nodes
   claim succeeds and @has_spare(spare)
-  claim every i, was in old @groups { @groups[i].may_replace(was, @working()) }
+  claim every i, was in old @groups { @groups[i].only_improves_if_scanning(was, @working()) }
   claim terminates
 
   claim urgent_loss(@groups, @working()) < urgent_loss(old @groups, @working())
@@ -166,7 +166,7 @@ fn Telescope.improve_proposal(edit self, at: Size, edit spare: List<Amount>) {
   spec between = @groups
   prove identical(between[at], before[at])
   @apply_at(at, :propose, spare)
-  prove every i, was in before { i == at or @groups[i].yields_from(was, working) }
+  prove every i, was in before { i == at or @groups[i].is_same_or_gave_way(was, working) }
   prove every i, was in before { @groups[i].urgent_loss(working) <= was.urgent_loss(working) }
   proof urgent_loss_falls(@groups, before, working, at)
   spare = @spare()
@@ -243,7 +243,7 @@ fn Telescope.make_room(edit self, at: Size, edit spare: List<Amount>) {
   proved require @has_spare(spare) and at < @groups.size
   proved require @leaves_no_room_for(@groups[at]) and not @leaves_nothing_to_take_for(@groups[at])
   claim @nodes == old @nodes and @groups.size == old @groups.size and @has_spare(spare)
-  claim every i, was in old @groups { @groups[i].yields_from(was, @working()) }
+  claim every i, was in old @groups { @groups[i].is_same_or_gave_way(was, @working()) }
   claim not @leaves_no_room_for(@groups[at])
   claim terminates
 
@@ -276,7 +276,7 @@ fn Telescope.free(edit self, needs: [Amount], edit spare: List<Amount>) {
   }
 
   claim @nodes == old @nodes and @groups.size == old @groups.size and @has_spare(spare)
-  claim every i, was in old @groups { @groups[i].yields_from(was, @working()) }
+  claim every i, was in old @groups { @groups[i].is_same_or_gave_way(was, @working()) }
   claim every node, need in needs {
     every resource: Resource { need.of(resource) <= spare[node].of(resource) }
   }
@@ -286,7 +286,7 @@ fn Telescope.free(edit self, needs: [Amount], edit spare: List<Amount>) {
   var left = without(@reach(spare), needs)
   for at in 0..@groups.size {
     invariant @nodes == old @nodes and @groups.size == old @groups.size and @has_spare(spare)
-    invariant every i, was in old @groups { @groups[i].yields_from(was, @working()) }
+    invariant every i, was in old @groups { @groups[i].is_same_or_gave_way(was, @working()) }
     invariant every i in at..@groups.size { identical(@groups[i], (old @groups)[i]) }
     invariant left.size == spare.size and every node, amount in left {
       amount.is_working == spare[node].is_working and every resource: Resource {
@@ -326,8 +326,8 @@ fn Telescope.move_scans_aside(edit self, movable: [Size]) {
   claim observe_alike(@groups, old @groups) and @nodes == old @nodes
   claim succeeds and @is_settled()
   claim every i, was in old @groups {
-    @groups[i].may_replace(was, @working())
-      or (movable.has(i) and @groups[i].moves_from(was, @working()))
+    @groups[i].only_improves_if_scanning(was, @working())
+      or (movable.has(i) and @groups[i].keeps_as_many_as(was, @working()))
   }
 
   claim if movable.is_empty() { identical(self, old self) }
@@ -340,8 +340,8 @@ fn Telescope.move_scans_aside(edit self, movable: [Size]) {
   loop {
     invariant observe_alike(@groups, old @groups) and @nodes == old @nodes and @is_settled()
     invariant every i, was in old @groups {
-      @groups[i].may_replace(was, @working())
-        or (movable.has(i) and @groups[i].moves_from(was, @working()))
+      @groups[i].only_improves_if_scanning(was, @working())
+        or (movable.has(i) and @groups[i].keeps_as_many_as(was, @working()))
     }
 
     decreases (@shortfall().scanning, @shortfall().ready)
@@ -364,7 +364,8 @@ fn Telescope.move_aside(edit self, at: Size) {
   claim observe_alike(@groups, old @groups) and @nodes == old @nodes
   claim succeeds and @is_settled()
   claim every i, was in old @groups {
-    @groups[i].may_replace(was, @working()) or (i == at and @groups[i].moves_from(was, @working()))
+    @groups[i].only_improves_if_scanning(was, @working())
+      or (i == at and @groups[i].keeps_as_many_as(was, @working()))
   }
 
   claim terminates

@@ -2,12 +2,11 @@
 part restoring, sharing
 
 import bytes { Bytes }
-import ./changes {
-  disturbs_one_at_most, is_undisturbed, respects_scans, scans_only_gain, starts_scans_when_ready,
-}
 import ./coverage
 import ./groups {
-  Action, Allocation, DishCount, Group, RestoreCount, total_held, total_planned, total_takeable,
+  Action, Allocation, DishCount, disturbs_one_at_most, Group, is_undisturbed, observe_alike,
+  respects_scans, RestoreCount, scans_only_improve, starts_scans_when_ready, total_held,
+  total_planned, total_takeable,
 }
 import ./scan_room
 import ./load { ChannelLoad, Resource }
@@ -150,7 +149,7 @@ spec fn Telescope.leaves_nothing_to_take_for(self, group: Group) -> Bool {
 pub fn Telescope.set_dish_count(edit self, count: DishCount) {
   claim observe_alike(@groups, old @groups)
   claim if (old self).is_settled() { identical(@groups, old @groups) }
-  claim scans_only_gain(old self, self)
+  claim scans_only_improve(old self, self)
 
   for group in @groups {
     for dish in group.dishes {
@@ -256,10 +255,6 @@ pub fn Telescope.report(edit self, name: Name, is_working: Bool) {
   }
 }
 
-spec fn observe_alike(now: [Group], was: [Group]) -> Bool {
-  now.size == was.size and every i, group in now { group.observes_as(was[i]) }
-}
-
 // ## Groups
 
 pub fn Telescope.group(self, name: Name) -> read Group {
@@ -279,7 +274,7 @@ pub fn Telescope.create_group(edit self, operator: Str, name: Name) {
     (group.owner == operator and group.stage() is :idle) or is_undisturbed(group, old self)
   }
 
-  claim scans_only_gain(old self, self)
+  claim scans_only_improve(old self, self)
 
   if @groups.any(group => group.name == name) { fail Refusal.name_taken }
   if @groups.size == max_groups { fail Refusal.full("groups") }
@@ -294,7 +289,7 @@ pub fn Telescope.remove_group(edit self, operator: Str, name: Name) {
   }
 
   claim every group in @groups { is_undisturbed(group, old self) }
-  claim scans_only_gain(old self, self)
+  claim scans_only_improve(old self, self)
 
   at = @find_own_group(operator, name)
   @groups[at].check_not_scanning()
@@ -307,7 +302,7 @@ pub fn Telescope.act(edit self, operator: Str, name: Name, action: Action) {
   claim @nodes == old @nodes and @groups.size == old @groups.size
   claim every i, group in old @groups {
     (group.name == name and group.owner == operator)
-      or (@groups[i].observes_as(group) and @groups[i].may_replace(group, @working()))
+      or (@groups[i].observes_as(group) and @groups[i].only_improves_if_scanning(group, @working()))
   }
 
   claim every i, group in old @groups {
