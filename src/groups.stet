@@ -108,18 +108,10 @@ pub fn Group.shortfall(self) -> ChannelCount {
 }
 
 // Whether its proposal drops a channel that comes ahead of one that it keeps. Only one that an
-// earlier version saved can.
+// earlier version saved can (src/older_data.stet).
 pub fn Group.passes_over(self) -> Bool {
   allocation = @allocation else return false
   allocation.proposal is some(proposal) and proposal.skips_any()
-}
-
-// Fails if its proposal now keeps channels that it didn't when it was `shown`.
-pub fn Group.check_gained_nothing(self, shown: Group) {
-  if @proposed_size() > shown.proposed_size() { fail Refusal.more_room }
-  if shown.passes_over() or (@stage() is :scanning and @allocation != shown.allocation) {
-    fail Refusal.outdated_proposal
-  }
 }
 
 // Whether any of its channels is on a node that has failed.

@@ -20,7 +20,7 @@ pub type Refusal =
   | wrong_stage(advice: Text)
   | degraded
   | no_proposal
-  | stale_proposal(keeps: Int)
+  | stale_proposal(keeps: Int)  // src/older_data.stet tells this and the next three apart.
   | unseen_proposal
   | outdated_proposal
   | more_room

@@ -51,9 +51,7 @@ pub fn Telescope.restore(
   }
 
   at = @find_own_group(operator, name)
-
-  // If an earlier version saved room that was never offered, the proposals get it first.
-  @settle()
+  @catch_up()
   spare = @spare()
   count = @to_restore(at, asked, spare, @reach(spare))
   room = @room_to_restore(at, count, spare)

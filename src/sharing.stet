@@ -111,9 +111,8 @@ fn Telescope.propose_in(edit self, at: Size, room: [Amount], edit spare: List<Am
   spare = @spare()
 }
 
-// Gives the waiting proposals all of the room that they may have. Every change ends with this, even
-// one that frees nothing, since data that an earlier version saved may have room that was never
-// offered, or a proposal that passes over better channels.
+// Gives the waiting proposals all of the room that they may have. Even a command that frees nothing
+// ends with this, for the sake of older data (src/older_data.stet).
 fn Telescope.settle(edit self) {
   claim observe_alike(@groups, old @groups) and @nodes == old @nodes
   claim succeeds and @is_settled()

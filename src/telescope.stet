@@ -1,5 +1,5 @@
 // The whole telescope, and the rules that span its parts.
-part restoring, sharing
+part older_data, restoring, sharing
 
 import bytes { Bytes }
 import ./coverage
@@ -345,22 +345,20 @@ pub fn Telescope.act(edit self, operator: Str, name: Name, action: Action) {
   }
 
   at = @find_own_group(operator, name)
-
-  // If an earlier version saved room that was never offered, this action mustn't get to it first.
-  shown = copy @groups[at]
-  @settle()
+  saved = copy @groups[at]
+  @catch_up()
   prove every was in old @groups { is_undisturbed(was, self) }
-  if action is :accept(_) { @groups[at].check_gained_nothing(shown) }
+  if action is :accept(_) { check_not_outdated(saved, @groups[at]) }
 
   @apply_at(at, action, @spare())
-  prove if shown.stage() is :scanning and action is not :change_ranks(_) {
-    @groups[at].follows_scan(shown)
+  prove if saved.stage() is :scanning and action is not :change_ranks(_) {
+    @groups[at].follows_scan(saved)
   }
 
   @settle()
 
   // A scan's proposal that has shrunk may have kept room that's of more use to another group.
-  if action is :propose or @groups[at].proposed_size() < shown.proposed_size() {
+  if action is :propose or @groups[at].proposed_size() < saved.proposed_size() {
     @move_scans_aside([at])
   }
 
