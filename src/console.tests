@@ -1,4 +1,7 @@
-import ./helpers { after, send }
+import ./helpers {
+  add_group, after, after_a_loss, large_scan, offers, scanning_on_two_nodes, send, send_all, shown,
+  two_large_scans,
+}
 
 test "a node can be added, and its limits changed" {
   var telescope = after(["node a 1 2", "node b 3 4", "node a 5 6"])
@@ -124,28 +127,9 @@ test "a group can have 256 bands" {
   expect send(edit telescope, "{line} 256") == "ERR bad-value expected at most 256 bands"
 }
 
-// Each channel of a group from here takes 1 of a node's processing and 32 of its network.
-fn add_pair(edit telescope: Telescope, name: Str, dishes: Str, bands: Str) {
-  for line in [
-    "create {name}",
-    "claim {name} {dishes}",
-    "average {name} 1s",
-    "channels {name} {bands}",
-  ] {
-    expect send(edit telescope, line).starts_with("OK")
-  }
-}
-
-// The lines that `show` gives under a label, without it.
-fn shown(edit telescope: Telescope, name: Str, label: Str) -> List<Text> {
-  send(edit telescope, "show {name}")
-    .lines()
-    .filter_map(line => line.strip_prefix("  {label} ").map(rest => "{rest}"))
-}
-
 test "configuring is limited by processing on one node, and by network on another" {
   var telescope = after(["node slow 4 9999", "node narrow 9999 223"])
-  add_pair(edit telescope, "a", "0-1", "0-10")
+  add_group(edit telescope, "a", "0-1", "0-10")
   expect send(edit telescope, "configure a") == "ERR no-room only 10 of the 11 channels fit"
   _ = send(edit telescope, "channels a 0-9")
   expect send(edit telescope, "configure a") == "OK a ready dishes 0-1 channels 10"
@@ -159,7 +143,7 @@ test "configuring is limited by processing on one node, and by network on anothe
 
 test "shares are in proportion to room, even where a node has room for more channels than exist" {
   var telescope = after(["node small 1000 999999999", "node big 999000 999999999"])
-  add_pair(edit telescope, "a", "0-1", "0-59999")
+  add_group(edit telescope, "a", "0-1", "0-59999")
   expect send(edit telescope, "configure a").starts_with("OK a ready")
   expect shown(edit telescope, "a", "plan") == ["0-59 rank 1 on small", "60-59999 rank 1 on big"]
 }
@@ -170,8 +154,8 @@ test "the largest nodes share the most channels, and take over from one that fai
     send_all(edit telescope, ["node n{i} 1000000000000 1000000000000"])
   }
 
-  add_pair(edit telescope, "a", "0-1", "0-65535")
-  send_all(edit telescope, ["average a 3600s", "configure a"])
+  add_group(edit telescope, "a", "0-1", "0-65535", "3600s")
+  send_all(edit telescope, ["configure a"])
   expect shown(edit telescope, "a", "plan")
     == List.filled_by(256, i => "{i * 256}-{i * 256 + 255} rank 1 on n{i}")
   expect send(edit telescope, "fail n0").starts_with("  proposal a keep 65536 of 65536 drop none")
@@ -179,8 +163,8 @@ test "the largest nodes share the most channels, and take over from one that fai
 
 test "a group gets only what the others leave, until they give it back" {
   var telescope = after(["node n 10 9999"])
-  add_pair(edit telescope, "a", "0-1", "0-5")
-  add_pair(edit telescope, "b", "2-3", "0-5")
+  add_group(edit telescope, "a", "0-1", "0-5")
+  add_group(edit telescope, "b", "2-3", "0-5")
   for _ in 0..2 {
     expect send(edit telescope, "configure a").starts_with("OK a ready")
   }
@@ -206,7 +190,7 @@ test "a group can't be configured until it has all of its settings" {
 
 test "a configured group's settings are fixed, and its node can't shrink under it" {
   var telescope = after(["node n 10 9999"])
-  add_pair(edit telescope, "a", "0-1", "0-5")
+  add_group(edit telescope, "a", "0-1", "0-5")
   _ = send(edit telescope, "configure a")
   for line in ["claim a 2", "release a 1", "channels a 0", "average a 1ms"] {
     expect send(edit telescope, line) == "ERR wrong-stage deconfigure the group first"
@@ -221,7 +205,7 @@ test "a configured group's settings are fixed, and its node can't shrink under i
 
 test "a scan is legal once a group is configured, and nothing else is until it stops" {
   var telescope = after(["node n 10 9999"])
-  add_pair(edit telescope, "a", "0-1", "0-5")
+  add_group(edit telescope, "a", "0-1", "0-5")
   expect send(edit telescope, "scan a") == "ERR wrong-stage configure the group first"
   _ = send(edit telescope, "configure a")
   expect send(edit telescope, "stop a") == "ERR wrong-stage the group is not scanning"
@@ -241,7 +225,7 @@ test "a scan is legal once a group is configured, and nothing else is until it s
 // Group a scans with its top channels, 100-103, on x, and the rest on y and z.
 fn scanning_on_three_nodes() -> Telescope {
   var telescope = after(["node x 5 9999", "node y 5 9999", "node z 5 9999"])
-  add_pair(edit telescope, "a", "0-1", "0-3:3 50-53:2 100-103:1")
+  add_group(edit telescope, "a", "0-1", "0-3:3 50-53:2 100-103:1")
   for line in ["configure a", "scan a"] { expect send(edit telescope, line).starts_with("OK") }
   telescope
 }
@@ -321,15 +305,15 @@ test "accepting a proposal that keeps nothing gives the nodes back, and leaves n
 test "a group that's being set up can't take the room of another's proposal" {
   var telescope = scanning_on_three_nodes()
   _ = send(edit telescope, "fail x")
-  add_pair(edit telescope, "b", "2-3", "0")
+  add_group(edit telescope, "b", "2-3", "0")
   expect send(edit telescope, "configure b") == "ERR no-room only 0 of the 1 channels fit"
   expect send(edit telescope, "node w 3 9999").starts_with("  proposal a keep 12 of 12 drop none")
 }
 
 test "a scanning group gets the spare room first, and another gets it when it's given up" {
   var telescope = after(["node x 8 9999"])
-  add_pair(edit telescope, "a", "0-1", "0-3")
-  add_pair(edit telescope, "b", "2-3", "0-3")
+  add_group(edit telescope, "a", "0-1", "0-3")
+  add_group(edit telescope, "b", "2-3", "0-3")
   for line in ["configure a", "configure b", "scan b", "node y 5 9999"] {
     _ = send(edit telescope, line)
   }
@@ -345,14 +329,10 @@ test "a scanning group gets the spare room first, and another gets it when it's 
   expect send(edit telescope, "propose a").starts_with("  proposal a keep 4 of 4 drop none")
 }
 
-fn send_all(edit telescope: Telescope, lines: [Str]) {
-  for line in lines { expect not send(edit telescope, line).starts_with("ERR") }
-}
-
 test "the older of two groups chooses first, whichever was configured or began to scan first" {
   var telescope = after(["node x 8 9999"])
-  add_pair(edit telescope, "older", "0-1", "0-3")
-  add_pair(edit telescope, "newer", "2-3", "0-3")
+  add_group(edit telescope, "older", "0-1", "0-3")
+  add_group(edit telescope, "newer", "2-3", "0-3")
   send_all(edit telescope, ["configure newer", "configure older", "node y 5 9999"])
   if each(true, false) { send_all(edit telescope, ["scan newer", "scan older"]) }
   expect send(edit telescope, "fail x") == """
@@ -367,7 +347,7 @@ test "the older of two groups chooses first, whichever was configured or began t
 fn waiting_for_room() -> Telescope {
   var telescope = after(["node x 8 9999"])
   for (name, dishes) in [("a", "0-1"), ("b", "2-3"), ("c", "4-5")] {
-    add_pair(edit telescope, name, dishes, "0-3")
+    add_group(edit telescope, name, dishes, "0-3")
   }
 
   send_all(edit telescope, ["configure a", "configure c", "scan a"])
@@ -399,15 +379,10 @@ test "room that a proposal gives up goes to the first group in line, though its 
 // Group a scans on x, and b is ready on y. Both nodes are full.
 fn scanning_beside_ready() -> Telescope {
   var telescope = after(["node x 4 9999"])
-  add_pair(edit telescope, "a", "0-1", "0-3")
-  add_pair(edit telescope, "b", "2-3", "0-1:2 2-3:1")
+  add_group(edit telescope, "a", "0-1", "0-3")
+  add_group(edit telescope, "b", "2-3", "0-1:2 2-3:1")
   send_all(edit telescope, ["configure a", "scan a", "node y 4 9999", "configure b"])
   telescope
-}
-
-// The proposals that are waiting, with the oldest group's first.
-fn offers(telescope: Telescope) -> List<Text> {
-  proposal_lines(telescope.groups).map(line => "{line.trim_prefix("proposal ")}")
 }
 
 test "room that a group frees goes to a waiting scan before a new group can take it" {
@@ -419,7 +394,7 @@ test "room that a group frees goes to a waiting scan before a new group can take
   expect send(edit telescope, line) == outcome
   expect offers(telescope) == ["a keep 4 of 4 drop none"]
 
-  add_pair(edit telescope, "c", "4-5", "0-3")
+  add_group(edit telescope, "c", "4-5", "0-3")
   expect send(edit telescope, "configure c") == "ERR no-room only 0 of the 4 channels fit"
   expect send(edit telescope, "accept a 0").starts_with("ERR stale-proposal")
   expect send(edit telescope, "accept a 4") == "OK a scanning dishes 0-1 channels 4"
@@ -427,8 +402,8 @@ test "room that a group frees goes to a waiting scan before a new group can take
 
 test "room that's freed by configuring again goes to a waiting scan" {
   var telescope = after(["node x 4 9999"])
-  add_pair(edit telescope, "a", "0-1", "0-3")
-  add_pair(edit telescope, "b", "2-3", "0-3")
+  add_group(edit telescope, "a", "0-1", "0-3")
+  add_group(edit telescope, "b", "2-3", "0-3")
 
   // Only b's channels are slow enough for z's network.
   send_all(edit telescope, ["configure a", "scan a", "node y 4 9999", "average b 8s"])
@@ -441,11 +416,11 @@ test "room that's freed by configuring again goes to a waiting scan" {
 test "freed room goes to the scans first, and then to the oldest group" {
   var telescope = after(["node x 12 9999"])
   for (name, dishes) in [("a", "0-1"), ("b", "2-3"), ("c", "4-5")] {
-    add_pair(edit telescope, name, dishes, "0-3")
+    add_group(edit telescope, name, dishes, "0-3")
     send_all(edit telescope, ["configure {name}"])
   }
 
-  add_pair(edit telescope, "d", "6-7", "0-5")
+  add_group(edit telescope, "d", "6-7", "0-5")
   send_all(edit telescope, ["scan c", "node y 6 9999", "configure d", "fail x", "remove d"])
   expect offers(telescope)
     == ["a keep 2 of 4 drop 2-3", "b keep 0 of 4 drop 0-3", "c keep 4 of 4 drop none"]
@@ -484,7 +459,7 @@ test "a scan takes nothing that another group's plan holds" {
 
 test "a scan takes from the newest group first, and from the next only if it has to" {
   var telescope = scanning_beside_ready()
-  add_pair(edit telescope, "c", "4-5", "0-3")
+  add_group(edit telescope, "c", "4-5", "0-3")
   (room, of_b, of_c) = each(
     (10, "4 of 4 drop none", "2 of 4 drop 2-3"),
     (8, "4 of 4 drop none", "0 of 4 drop 0-3"),
@@ -516,9 +491,9 @@ test "a scan uses spare room that only it can, before it takes any" {
 // Group a scans on x with one channel that costs 3. The others, which cost 1, are ready on y.
 fn costly_scan(bands_of_b: Str, bands_of_c: Str) -> Telescope {
   var telescope = after(["node x 3 9999"])
-  add_pair(edit telescope, "a", "0-2", "0")
-  add_pair(edit telescope, "b", "3-4", bands_of_b)
-  add_pair(edit telescope, "c", "5-6", bands_of_c)
+  add_group(edit telescope, "a", "0-2", "0")
+  add_group(edit telescope, "b", "3-4", bands_of_b)
+  add_group(edit telescope, "c", "5-6", bands_of_c)
   send_all(edit telescope, ["configure a", "scan a", "node y 9 9999", "configure b", "configure c"])
   telescope
 }
@@ -544,8 +519,8 @@ test "a scan of 32 dishes keeps every channel after two of eight nodes fail" {
       send_all(edit telescope, ["node n{node} 600000 100000000"])
     }
 
-    add_pair(edit telescope, name, dishes, "0-4095")
-    send_all(edit telescope, ["average {name} 8s", "configure {name}"])
+    add_group(edit telescope, name, dishes, "0-4095", "8s")
+    send_all(edit telescope, ["configure {name}"])
     if name == "live" { send_all(edit telescope, ["scan live"]) }
   }
 
@@ -561,14 +536,6 @@ test "a group that isn't scanning takes from nobody, even if it's older" {
 }
 
 // ## Restoring
-
-// Group a scans with 4-7 on x, which is full. It dropped 0-3 when y failed.
-fn after_a_loss() -> Telescope {
-  var telescope = after(["node x 4 9999", "node y 4 9999"])
-  add_pair(edit telescope, "a", "0-1", "0-3:2 4-7:1")
-  send_all(edit telescope, ["configure a", "scan a", "fail y", "accept a 4"])
-  telescope
-}
 
 test "dropped channels come back when they're asked for, and the scan goes on" {
   var telescope = after_a_loss()
@@ -620,7 +587,7 @@ test "restored channels are spread in proportion to the spare room, under both l
 
 test "the best rank comes back first, and the lowest numbers within a rank" {
   var telescope = after(["node x 1 9999", "node y 9 9999"])
-  add_pair(edit telescope, "a", "0-1", "0-1:3 30-32:2 20-21:2 40-42:1")
+  add_group(edit telescope, "a", "0-1", "0-1:3 30-32:2 20-21:2 40-42:1")
   send_all(edit telescope, ["configure a", "fail y", "accept a 1", "recover y"])
   for (count, listed) in [(1, "41"), (4, "20-21,30,42"), (3, "0,31-32")] {
     expect send(edit telescope, "restore a {count}").starts_with("  restored {listed}\n")
@@ -656,7 +623,7 @@ test "help lists restore" {
 // As after_a_loss, with room for six on z. Group b is on v, which is about to fail.
 fn after_a_loss_beside_ready() -> Telescope {
   var telescope = after_a_loss()
-  add_pair(edit telescope, "b", "2-3", "0-3")
+  add_group(edit telescope, "b", "2-3", "0-3")
   send_all(edit telescope, ["node v 4 9999", "configure b", "node z 6 9999"])
   telescope
 }
@@ -696,7 +663,7 @@ test "a scan's restore uses all of the spare room, though a proposal is on an ea
 
 test "a scan's restore takes from the newest group first, and only what it needs" {
   var telescope = after_a_loss_beside_ready()
-  add_pair(edit telescope, "c", "4-5", "0-1")
+  add_group(edit telescope, "c", "4-5", "0-1")
   send_all(edit telescope, ["node z 1 1", "node v 6 9999", "configure c", "node z 7 9999"])
   (count, of_b, of_c) = each(
     (1, "4 of 4 drop none", "2 of 2 drop none"),
@@ -738,8 +705,8 @@ test "what's restorable follows which groups are scanning" {
 
 test "two groups are shown the same room, which is held for neither" {
   var telescope = after(["node x 2 9999", "node y 6 9999"])
-  add_pair(edit telescope, "older", "0-1", "0-3")
-  add_pair(edit telescope, "newer", "2-3", "0-3")
+  add_group(edit telescope, "older", "0-1", "0-3")
+  add_group(edit telescope, "newer", "2-3", "0-3")
   send_all(edit telescope, ["configure newer", "configure older", "scan newer", "fail y"])
   send_all(edit telescope, ["accept newer 1", "accept older 1"])
   expect send(edit telescope, "node z 2 9999") == """
@@ -749,19 +716,14 @@ test "two groups are shown the same room, which is held for neither" {
     """
   expect send(edit telescope, "nodes").contains("z working processing 0/2 network 0/9999")
 
-  add_pair(edit telescope, "third", "4-5", "0")
+  add_group(edit telescope, "third", "4-5", "0")
   expect send(edit telescope, "configure third") == "OK third ready dishes 4-5 channels 1"
   send_all(edit telescope, ["restore older"])
   expect shown(edit telescope, "newer", "restorable") == []
 }
 
 test "2,122 channels come back to a recovered node, and no other channel moves" {
-  var telescope = Telescope()
-  for node in 0..8 { send_all(edit telescope, ["node n{node} 5000000 40000000"]) }
-  add_pair(edit telescope, "hi", "0-47", "0-9999:3 10000-19999:1 20000-32767:2")
-  add_pair(edit telescope, "psr", "48-63", "0-4095")
-  send_all(edit telescope, ["average hi 8s", "configure hi", "scan hi"])
-  send_all(edit telescope, ["average psr 100ms", "configure psr", "scan psr"])
+  var telescope = two_large_scans()
   send_all(edit telescope, ["fail n2", "accept hi 30646"])
   expect send(edit telescope, "recover n2")
     == "  restorable hi 2122 of 2122 channels 7878-9999\nOK node n2 working"
@@ -819,14 +781,6 @@ test "new ranks are checked as they're written, then for their group, and then f
 test "help lists rank" {
   var telescope = Telescope()
   expect send(edit telescope, "help").contains("\n  rank GROUP BAND... ")
-}
-
-// Group a scans with 4-7 on x and 0-3 on y, which are both full.
-fn scanning_on_two_nodes() -> Telescope {
-  var telescope = after(["node x 4 9999", "node y 4 9999"])
-  add_pair(edit telescope, "a", "0-1", "0-3:2 4-7:1")
-  send_all(edit telescope, ["configure a", "scan a"])
-  telescope
 }
 
 test "a scan's ranks can change, and no channel moves" {
@@ -904,7 +858,7 @@ test "a waiting proposal drops by the new ranks, and the plan stands if the node
 
 test "a proposal stays in its room when ranks change, though another node now has more" {
   var telescope = scanning_on_two_nodes()
-  add_pair(edit telescope, "b", "2-3", "0-8")
+  add_group(edit telescope, "b", "2-3", "0-8")
   send_all(edit telescope, ["node w 9 9999", "configure b", "node z 4 9999", "fail y", "remove b"])
   nodes = send(edit telescope, "nodes")
   send_all(edit telescope, ["rank a 4-7:3"])
@@ -953,12 +907,7 @@ fn nodes_by_channel(edit telescope: Telescope, name: Str) -> List<Text> {
 }
 
 test "3,000 spoiled channels are ranked last during a scan, and are then the first to go" {
-  var telescope = Telescope()
-  for node in 0..8 { send_all(edit telescope, ["node n{node} 5000000 40000000"]) }
-  add_pair(edit telescope, "hi", "0-47", "0-9999:3 10000-19999:1 20000-32767:2")
-  add_pair(edit telescope, "psr", "48-63", "0-4095")
-  send_all(edit telescope, ["average hi 8s", "configure hi", "scan hi"])
-  send_all(edit telescope, ["average psr 100ms", "configure psr", "scan psr"])
+  var telescope = two_large_scans()
   (nodes, other) = (nodes_by_channel(edit telescope, "hi"), send(edit telescope, "show psr"))
   expect send(edit telescope, "rank hi 24000-26999:4")
     == "OK hi scanning dishes 0-47 channels 32768"
@@ -994,11 +943,8 @@ test "new ranks add a dropped channel to a proposal just while it's ahead of one
 }
 
 test "1,744 dropped channels that are ranked first return with the next proposal" {
-  var telescope = Telescope()
-  for node in 0..8 { send_all(edit telescope, ["node n{node} 5000000 40000000"]) }
-  add_pair(edit telescope, "hi", "0-47", "0-9999:3 10000-19999:1 20000-32767:2")
-  send_all(edit telescope, ["average hi 8s", "configure hi", "scan hi", "fail n2"])
-  send_all(edit telescope, ["accept hi 31024", "rank hi 8000-9999:1 24000-26999:4"])
+  var telescope = large_scan()
+  send_all(edit telescope, ["fail n2", "accept hi 31024", "rank hi 8000-9999:1 24000-26999:4"])
   before = nodes_by_channel(edit telescope, "hi")
   expect send(edit telescope, "fail n3")
     .starts_with("  proposal hi keep 26592 of 32768 drop 4824-7999,24000-26999\n")
@@ -1023,11 +969,18 @@ test "a dropped channel that's ranked ahead gets room as a lost one does, and gi
 
 // ## Room that a node adds
 
-test "a node that's added or recovers goes first to the proposal that drops channels" {
+// Groups a and b scan on x, which is full. A channel of a's takes 32 of a node's network, and one
+// of b's takes 320.
+fn slow_and_fast_scans() -> Telescope {
   var telescope = after(["node x 8 99999"])
-  add_pair(edit telescope, "a", "0-1", "0-3")
-  add_pair(edit telescope, "b", "2-3", "0-3")
-  send_all(edit telescope, ["average b 100ms", "configure a", "scan a", "configure b", "scan b"])
+  add_group(edit telescope, "a", "0-1", "0-3")
+  add_group(edit telescope, "b", "2-3", "0-3", "100ms")
+  send_all(edit telescope, ["configure a", "scan a", "configure b", "scan b"])
+  telescope
+}
+
+test "a node that's added or recovers goes first to the proposal that drops channels" {
+  var telescope = slow_and_fast_scans()
   send_all(edit telescope, ["node y 4 128"])
   line = each("node z 5 9999", "recover z")
   if line == "recover z" { send_all(edit telescope, ["node z 5 9999", "fail z"]) }
@@ -1039,9 +992,9 @@ test "a node that's added or recovers goes first to the proposal that drops chan
 
 test "a recovered node's spare room goes to a proposal that drops channels, even a ready group's" {
   var telescope = after(["node u 4 9999"])
-  add_pair(edit telescope, "a", "0-1", "0-3")
-  add_pair(edit telescope, "b", "2-3", "0-3")
-  send_all(edit telescope, ["average b 100ms", "configure b", "node x 6 9999", "node v 6 9999"])
+  add_group(edit telescope, "a", "0-1", "0-3")
+  add_group(edit telescope, "b", "2-3", "0-3", "100ms")
+  send_all(edit telescope, ["configure b", "node x 6 9999", "node v 6 9999"])
 
   // Only a's channels are slow enough for y's network.
   send_all(edit telescope, ["configure a", "scan a", "node y 4 128", "fail x", "fail v", "fail u"])
@@ -1052,10 +1005,7 @@ test "a recovered node's spare room goes to a proposal that drops channels, even
 }
 
 test "a proposal that drops nothing may move to a new node, and another gets the room it leaves" {
-  var telescope = after(["node x 8 99999"])
-  add_pair(edit telescope, "a", "0-1", "0-3")
-  add_pair(edit telescope, "b", "2-3", "0-3")
-  send_all(edit telescope, ["average b 100ms", "configure a", "scan a", "configure b", "scan b"])
+  var telescope = slow_and_fast_scans()
   send_all(edit telescope, ["node y 4 9999", "fail x", "node z 5 160"])
   expect offers(telescope) == ["a keep 4 of 4 drop none", "b keep 4 of 4 drop none"]
 }
@@ -1066,7 +1016,7 @@ test "a proposal that drops nothing may move to a new node, and another gets the
 fn after_a_typo(scanning: [Str]) -> Telescope {
   var telescope = after(["node x 8 9999"])
   for (name, dishes) in [("a", "0-1"), ("b", "2-3")] {
-    add_pair(edit telescope, name, dishes, "0-3")
+    add_group(edit telescope, name, dishes, "0-3")
     send_all(edit telescope, ["configure {name}"])
     if scanning.has(name) { send_all(edit telescope, ["scan {name}"]) }
   }
@@ -1094,8 +1044,8 @@ test "a group that isn't scanning gives way to a lower limit first, even if it's
 
 test "a proposal loses nothing to a lower limit, if an older one has to give up enough anyway" {
   var telescope = after(["node x 8 9999"])
-  add_pair(edit telescope, "costly", "0-2", "0-1")
-  add_pair(edit telescope, "cheap", "3-4", "0-1")
+  add_group(edit telescope, "costly", "0-2", "0-1")
+  add_group(edit telescope, "cheap", "3-4", "0-1")
   send_all(edit telescope, ["configure costly", "configure cheap", "fail x", "node z 60 9999"])
   send_all(edit telescope, ["node z 5 9999"])
   expect offers(telescope) == ["costly keep 1 of 2 drop 1", "cheap keep 2 of 2 drop none"]
@@ -1121,8 +1071,8 @@ test "a node that a plan uses can be given less, once it's failed and the plan h
 // Group a's channels are fast, and b's take much processing. Node p has room for few of a's and
 // many of b's, and q for ten of a's or one of b's. Group b is ready, and its proposal fills both.
 fn add_wide_group(edit telescope: Telescope, channels: Str, network_of_p: Int) {
-  add_pair(edit telescope, "b", "2-6", channels)
-  send_all(edit telescope, ["average b 8s", "node y 9999 99999", "configure b"])
+  add_group(edit telescope, "b", "2-6", channels, "8s")
+  send_all(edit telescope, ["node y 9999 99999", "configure b"])
   (p, q) = ("node p 9999 {network_of_p}", "node q 10 99999")
   send_all(edit telescope, if each(true, false) { [p, q] } else { [q, p] })
   send_all(edit telescope, ["fail y"])
@@ -1130,8 +1080,8 @@ fn add_wide_group(edit telescope: Telescope, channels: Str, network_of_p: Int) {
 
 fn fast_scan(nodes: [Str], channels: Str) -> Telescope {
   var telescope = after(nodes)
-  add_pair(edit telescope, "a", "0-1", channels)
-  send_all(edit telescope, ["average a 10ms", "configure a", "scan a"])
+  add_group(edit telescope, "a", "0-1", channels, "10ms")
+  send_all(edit telescope, ["configure a", "scan a"])
   telescope
 }
 
@@ -1157,8 +1107,8 @@ test "a scan's proposal uses all of the room that one channel leaves, and takes 
 
 test "room that a scan doesn't need stays with its group, though an older one is waiting" {
   var telescope = fast_scan(["node x 10 32000"], "0-9")
-  add_pair(edit telescope, "older", "7-11", "0-99")
-  send_all(edit telescope, ["average older 8s", "node v 1000 4000", "configure older"])
+  add_group(edit telescope, "older", "7-11", "0-99", "8s")
+  send_all(edit telescope, ["node v 1000 4000", "configure older"])
   add_wide_group(edit telescope, "0-720", 28_800)
   send_all(edit telescope, ["fail v", "fail x"])
   expect offers(telescope)
@@ -1167,8 +1117,8 @@ test "room that a scan doesn't need stays with its group, though an older one is
 
 test "a scan moves off the room that it took, once another scan's taking leaves enough spare" {
   var telescope = fast_scan(["node x 10 32000"], "0-4")
-  add_pair(edit telescope, "second", "7-8", "0-4")
-  send_all(edit telescope, ["average second 10ms", "configure second", "scan second"])
+  add_group(edit telescope, "second", "7-8", "0-4", "10ms")
+  send_all(edit telescope, ["configure second", "scan second"])
   add_wide_group(edit telescope, "0-720", 28_800)
   send_all(edit telescope, ["fail x"])
   expect offers(telescope)[2] == "b keep 720 of 721 drop 720"
@@ -1178,8 +1128,8 @@ test "a scan leaves the spare room to a group that it takes from, if it can do w
   var telescope = fast_scan(["node w 1 3200", "node x 5 16000"], "0-5")
   is_restoring = each(true, false)
   if is_restoring { send_all(edit telescope, ["fail x", "accept a 1"]) }
-  add_pair(edit telescope, "b", "2-6", "0")
-  send_all(edit telescope, ["average b 8s", "node y 10 40", "configure b"])
+  add_group(edit telescope, "b", "2-6", "0", "8s")
+  send_all(edit telescope, ["node y 10 40", "configure b"])
 
   // Node r has room for one channel of either group.
   send_all(edit telescope, ["node q 10 99999", "node r 10 3200", "fail y"])
@@ -1190,8 +1140,8 @@ test "a scan leaves the spare room to a group that it takes from, if it can do w
 
 test "a scan moves aside for a group that isn't scanning, and not for another scan" {
   var telescope = after(["node x 8 99999"])
-  add_pair(edit telescope, "a", "0-1", "0-3")
-  add_pair(edit telescope, "b", "2-3", "0-3")
+  add_group(edit telescope, "a", "0-1", "0-3")
+  add_group(edit telescope, "b", "2-3", "0-3")
   send_all(edit telescope, ["configure a", "scan a", "average b 100ms", "configure b"])
   (is_b_scanning, node_of_a, of_b, place_of_b) =
     each((false, "z", "4 of 4 drop none", "on y"), (true, "y", "0 of 4 drop 0-3", "dropped"))
@@ -1208,10 +1158,7 @@ test "a scan moves aside for a group that isn't scanning, and not for another sc
 }
 
 test "a scan moves aside for a ready group when it's asked to, but not by another group's command" {
-  var telescope = after(["node x 8 99999"])
-  add_pair(edit telescope, "a", "0-1", "0-3")
-  add_pair(edit telescope, "b", "2-3", "0-3")
-  send_all(edit telescope, ["average b 100ms", "configure a", "scan a", "configure b", "scan b"])
+  var telescope = slow_and_fast_scans()
 
   // Only a's channels are slow enough for z's network.
   send_all(edit telescope, ["node y 4 9999", "node z 4 128", "fail x", "stop b", "propose b"])
@@ -1223,8 +1170,8 @@ test "a scan moves aside for a ready group when it's asked to, but not by anothe
 test "a scan moves onto a new node, if the groups that are waiting keep more that way" {
   var telescope = after(["node x 999 99999"])
   for (name, dishes, time) in [("a", "0-1", "100ms"), ("b", "2-6", "8s"), ("c", "7-9", "1s")] {
-    add_pair(edit telescope, name, dishes, "0-7")
-    send_all(edit telescope, ["average {name} {time}", "configure {name}"])
+    add_group(edit telescope, name, dishes, "0-7", time)
+    send_all(edit telescope, ["configure {name}"])
   }
 
   // If a stayed where it is, w would carry two of b's channels and one of c's. With the faster
@@ -1243,7 +1190,7 @@ fn taking_beside(older: Int?, a: Int, b: Int, c: Int) -> Telescope {
   for at, (name, dishes) in [("older", older), ("a", some(a)), ("b", some(b)), ("c", some(c))] {
     count = dishes else continue
     size = if name == "a" { 1 } else { 2 }
-    add_pair(edit telescope, name, "{5 * at}-{5 * at + count - 1}", "0-{size - 1}")
+    add_group(edit telescope, name, "{5 * at}-{5 * at + count - 1}", "0-{size - 1}")
     send_all(edit telescope, ["node {name} {size * load.pair_count(count)} 9999"])
     send_all(edit telescope, ["configure {name}"])
   }

@@ -3,6 +3,7 @@ import tasks
 import server/scenarios {
   close, kill, power_loss, run_command, set_disk_fault, start, wait, write_bytes,
 }
+import ./helpers { set_up_lines }
 
 with scenarios
 
@@ -18,6 +19,10 @@ fn send(connection: Str, line: Str) -> Text {
 
 fn sign_in(connection: Str, operator: Str) {
   expect send(connection, "login {operator}-0123456789abcdef") == "OK hello {operator}"
+}
+
+fn add_group(connection: Str, name: Str, dishes: Str, bands: Str) {
+  for line in set_up_lines(name, dishes, bands) { expect send(connection, line).starts_with("OK") }
 }
 
 test "without a valid token, the connection is closed and nothing is run" {
@@ -136,25 +141,13 @@ test "when two operators claim the same dish at once, one gets it" {
   })
 }
 
-// Creates a group of two dishes, each of whose channels takes 1 of a node's processing.
-fn add_pair(connection: Str, name: Str, dishes: Str, bands: Str) {
-  for line in [
-    "create {name}",
-    "claim {name} {dishes}",
-    "average {name} 1s",
-    "channels {name} {bands}",
-  ] {
-    expect send(connection, line).starts_with("OK")
-  }
-}
-
 test "when two groups are configured at once with room for one, one gets it" {
   with_server(() => {
     operators = ["ann", "bo"]
     for name in operators { sign_in(name, name) }
     _ = send("ann", "node n 10 9999")
-    add_pair("ann", "ann", "0-1", "0-5")
-    add_pair("bo", "bo", "2-3", "0-5")
+    add_group("ann", "ann", "0-1", "0-5")
+    add_group("bo", "bo", "2-3", "0-5")
     replies = simulate(only: [], () => tasks.map(operators, name => send(name, "configure {name}")))
     expect replies.count(reply => reply.starts_with("OK")) == 1
     expect replies.has("ERR no-room only 4 of the 6 channels fit")
@@ -164,7 +157,7 @@ test "when two groups are configured at once with room for one, one gets it" {
 test "a scan outlasts its session, and a power failure" {
   with_server(() => {
     sign_in("first", "ann")
-    add_pair("first", "a", "0-1", "0-5")
+    add_group("first", "a", "0-1", "0-5")
     for line in ["node n 10 9999", "configure a", "scan a"] { _ = send("first", line) }
     before = send("first", "show a")
     expect before.ends_with("OK a scanning dishes 0-1 channels 6")
@@ -185,7 +178,7 @@ fn receive(connection: Str) -> Text { write_bytes(connection, "", 1s).bytes().ut
 // Ann scans channels 0-7 on two nodes that each have room for five, and Bo is signed in.
 fn start_scanning() {
   for name in ["ann", "bo"] { sign_in(name, name) }
-  add_pair("ann", "a", "0-1", "0-7")
+  add_group("ann", "a", "0-1", "0-7")
   for line in ["node x 5 9999", "node y 5 9999", "configure a", "scan a"] {
     expect send("ann", line).starts_with("OK")
   }
@@ -253,12 +246,12 @@ test "whatever fails, a report and its proposal are saved together, and a confir
 // Ann's group a scans on x, and Bo's group b is ready on y. Both nodes are full.
 fn start_scanning_beside_ready() {
   for name in ["ann", "bo"] { sign_in(name, name) }
-  add_pair("ann", "a", "0-1", "0-3")
+  add_group("ann", "a", "0-1", "0-3")
   for line in ["node x 4 9999", "configure a", "scan a", "node y 4 9999"] {
     expect send("ann", line).starts_with("OK")
   }
 
-  add_pair("bo", "b", "2-3", "0-1:2 2-3:1")
+  add_group("bo", "b", "2-3", "0-1:2 2-3:1")
   expect send("bo", "configure b").starts_with("OK")
 }
 
@@ -288,7 +281,7 @@ test "a new group that races the freeing of room never gets it before a waiting 
   with_server(() => {
     start_scanning_beside_ready()
     sign_in("other", "bo")
-    add_pair("other", "c", "4-5", "0-3")
+    add_group("other", "c", "4-5", "0-3")
     _ = send("bo", "fail x")
     (removed, configured) = simulate(
       only: [],
@@ -325,7 +318,7 @@ test "both owners are told when a group stops scanning and loses room to a scan"
 test "there's no notice about a group that a scan took nothing from" {
   with_server(() => {
     start_scanning_beside_ready()
-    add_pair("bo", "c", "4-5", "0-3")
+    add_group("bo", "c", "4-5", "0-3")
     (room, notices) = each((10, "NOTICE proposal c keep 2 of 4 drop 2-3\n"), (12, ""))
     for line in ["node y 8 9999", "configure c", "node z {room} 9999", "fail y"] {
       _ = send("bo", line)
@@ -383,7 +376,7 @@ test "only the owner's sessions are told when another group changes what's resto
   with_server(() => {
     start_after_a_loss()
     _ = send("ann", "recover y")
-    add_pair("bo", "b", "2-3", "0-2")
+    add_group("bo", "b", "2-3", "0-2")
     expect receive("ann") == ""
     expect send("bo", "configure b") == "OK b ready dishes 2-3 channels 3"
     expect receive("ann") == "NOTICE restorable a 1 of 4 channels 0\n"
@@ -422,7 +415,7 @@ test "the owner is told when the line goes, whatever the reason" {
 // Bo's group b is on v, which is about to fail, and z has room for six.
 fn start_after_a_loss_beside_ready() {
   start_after_a_loss()
-  add_pair("bo", "b", "2-3", "0-3")
+  add_group("bo", "b", "2-3", "0-3")
   for line in ["node v 4 9999", "configure b", "node z 6 9999"] {
     expect not send("bo", line).contains("ERR")
   }
@@ -452,7 +445,7 @@ test "a scan's owner is told of more that's restorable when another scan stops" 
 test "when two groups restore into the same room at once, one gets it" {
   with_server(() => {
     start_after_a_loss()
-    add_pair("bo", "b", "2-3", "0-4")
+    add_group("bo", "b", "2-3", "0-4")
     for line in ["node v 1 9999", "recover y", "configure b", "fail y", "accept b 1", "recover y"] {
       expect not send("bo", line).contains("ERR")
     }
@@ -505,7 +498,7 @@ test "whatever fails, a restore is saved with the room that it takes, and a conf
 // Ann's group a scans with 4-7 on x and 0-3 on y, which are both full.
 fn start_on_two_full_nodes() {
   for name in ["ann", "bo"] { sign_in(name, name) }
-  add_pair("ann", "a", "0-1", "0-3:2 4-7:1")
+  add_group("ann", "a", "0-1", "0-3:2 4-7:1")
   for line in ["node x 4 9999", "node y 4 9999", "configure a", "scan a"] {
     expect send("ann", line).starts_with("OK")
   }
