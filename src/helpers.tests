@@ -83,6 +83,14 @@ pub fn after_a_loss() -> Telescope {
   telescope
 }
 
+// Group a scans with its top channels, 100-103, on x, and the rest on y and z.
+pub fn scanning_on_three_nodes() -> Telescope {
+  var telescope = after(["node x 5 9999", "node y 5 9999", "node z 5 9999"])
+  add_group(edit telescope, "a", "0-1", "0-3:3 50-53:2 100-103:1")
+  for line in ["configure a", "scan a"] { expect send(edit telescope, line).starts_with("OK") }
+  telescope
+}
+
 // Group hi scans 32,768 channels from 48 dishes, on the eight nodes n0 to n7.
 pub fn large_scan() -> Telescope {
   var telescope = Telescope()
