@@ -1,22 +1,6 @@
+// Tests the commands that take a group from its creation to a scan, and through a failure.
 import ./helpers {
-  add_group, after, after_a_loss, large_scan, scanning_on_three_nodes, scanning_on_two_nodes, send,
-  send_all, shown, two_large_scans,
-}
-
-test "a node can be added, and its limits changed" {
-  var telescope = after(["node a 1 2", "node b 3 4", "node a 5 6"])
-  expect send(edit telescope, "nodes")
-    == "  a working processing 0/5 network 0/6\n  b working processing 0/3 network 0/4\nOK nodes 2"
-}
-
-test "there's room for 256 nodes" {
-  var telescope = Telescope()
-  for i in 0..256 {
-    expect send(edit telescope, "node n{i} 1 1") == "OK node n{i}"
-  }
-
-  expect send(edit telescope, "node more 1 1") == "ERR full there is no room for more nodes"
-  expect send(edit telescope, "node n0 2 2") == "OK node n0"
+  add_group, after, scanning_on_three_nodes, scanning_on_two_nodes, send, send_all, shown,
 }
 
 test "a badly written line is told what was expected" {
@@ -40,6 +24,43 @@ test "a badly written line is told what was expected" {
   }
 }
 
+// ## Nodes and dishes
+
+test "a node can be added, and its limits changed" {
+  var telescope = after(["node a 1 2", "node b 3 4", "node a 5 6"])
+  expect send(edit telescope, "nodes")
+    == "  a working processing 0/5 network 0/6\n  b working processing 0/3 network 0/4\nOK nodes 2"
+}
+
+test "there's room for 256 nodes" {
+  var telescope = Telescope()
+  for i in 0..256 {
+    expect send(edit telescope, "node n{i} 1 1") == "OK node n{i}"
+  }
+
+  expect send(edit telescope, "node more 1 1") == "ERR full there is no room for more nodes"
+  expect send(edit telescope, "node n0 2 2") == "OK node n0"
+}
+
+test "the array can grow, but can't lose a dish that's claimed" {
+  var telescope = after(["array 197", "create a", "claim a 100"])
+  expect send(edit telescope, "array 100") == "ERR dish-taken dish 100 is in group a"
+  expect send(edit telescope, "array 101") == "OK array 101"
+}
+
+test "the array can have from 0 to 256 dishes" {
+  var telescope = Telescope()
+  expect send(edit telescope, "array 257") == "ERR bad-value expected a number from 0 to 256"
+  send_all(edit telescope, ["array 256", "create a"])
+  expect send(edit telescope, "claim a 255") == "OK a idle dishes 255 channels 0"
+  send_all(edit telescope, ["release a 255"])
+  expect send(edit telescope, "array 0") == "OK array 0"
+  expect send(edit telescope, "dishes") == "OK free none"
+  expect send(edit telescope, "claim a 0") == "ERR no-such-dish the array has no dish 0"
+}
+
+// ## Setting a group up
+
 test "a dish is in one group at a time, and a claim is all or nothing" {
   var telescope = after(["create a", "create b"])
   expect send(edit telescope, "claim a 5,0-3,2") == "OK a idle dishes 0-3,5 channels 0"
@@ -61,23 +82,6 @@ test "anyone can see a group, but only its owner can change it" {
   expect send(edit telescope, each("claim a 1", "remove a"), "bo")
     == "ERR not-yours that group belongs to ann"
   expect send(edit telescope, "show b") == "ERR no-such-group no group has that name"
-}
-
-test "the array can grow, but can't lose a dish that's claimed" {
-  var telescope = after(["array 197", "create a", "claim a 100"])
-  expect send(edit telescope, "array 100") == "ERR dish-taken dish 100 is in group a"
-  expect send(edit telescope, "array 101") == "OK array 101"
-}
-
-test "the array can have from 0 to 256 dishes" {
-  var telescope = Telescope()
-  expect send(edit telescope, "array 257") == "ERR bad-value expected a number from 0 to 256"
-  send_all(edit telescope, ["array 256", "create a"])
-  expect send(edit telescope, "claim a 255") == "OK a idle dishes 255 channels 0"
-  send_all(edit telescope, ["release a 255"])
-  expect send(edit telescope, "array 0") == "OK array 0"
-  expect send(edit telescope, "dishes") == "OK free none"
-  expect send(edit telescope, "claim a 0") == "ERR no-such-dish the array has no dish 0"
 }
 
 test "a group's name can have 32 letters" {
@@ -126,6 +130,8 @@ test "a group can have 256 bands" {
   expect send(edit telescope, line) == "OK a idle dishes none channels 256"
   expect send(edit telescope, "{line} 256") == "ERR bad-value expected at most 256 bands"
 }
+
+// ## Configuring and scanning
 
 test "configuring is limited by processing on one node, and by network on another" {
   var telescope = after(["node slow 4 9999", "node narrow 9999 223"])
@@ -222,6 +228,8 @@ test "a scan is legal once a group is configured, and nothing else is until it s
   expect send(edit telescope, "stop a") == "OK a ready dishes 0-1 channels 6"
 }
 
+// ## Failures
+
 test "a failure prompts a proposal that drops the lowest rank, and the scan goes on" {
   var telescope = scanning_on_three_nodes()
   expect send(edit telescope, "fail x", "bo")
@@ -292,311 +300,4 @@ test "accepting a proposal that keeps nothing gives the nodes back, and leaves n
 
   expect send(edit telescope, "restore a") == "ERR wrong-stage configure the group first"
   expect send(edit telescope, "configure a") == "OK a ready dishes 0-1 channels 8"
-}
-
-// ## Restoring
-
-test "dropped channels come back when they're asked for, and the scan goes on" {
-  var telescope = after_a_loss()
-  expect shown(edit telescope, "a", "restorable") == []
-  expect send(edit telescope, "restore a") == "ERR no-room only 0 of the 4 channels fit"
-  expect send(edit telescope, "recover y")
-    == "  restorable a 4 of 4 channels 0-3\nOK node y working"
-  expect shown(edit telescope, "a", "plan") == ["4-7 rank 1 on x", "0-3 rank 2 dropped"]
-  expect send(edit telescope, "restore a") == "  restored 0-3\nOK a scanning dishes 0-1 channels 8"
-  expect shown(edit telescope, "a", "plan") == ["4-7 rank 1 on x", "0-3 rank 2 on y"]
-  expect send(edit telescope, each("restore a", "restore a 1"))
-    == "ERR not-dropped the group has dropped 0 of its channels"
-}
-
-test "a restore with a count brings back just that many, or is refused" {
-  var telescope = after_a_loss()
-  expect send(edit telescope, "node z 3 9999") == "  restorable a 3 of 4 channels 0-2\nOK node z"
-  for (line, error) in [
-    ("restore a 4", "no-room only 3 of the 4 channels fit"),
-    ("restore a 5", "not-dropped the group has dropped 4 of its channels"),
-    ("restore a 65536", "not-dropped the group has dropped 4 of its channels"),
-    ("restore a 0", "bad-value expected a number from 1 to 65536"),
-    ("restore a 65537", "bad-value expected a number from 1 to 65536"),
-    ("restore a 1 2", "usage restore GROUP [COUNT]"),
-    ("restore b", "no-such-group no group has that name"),
-  ] {
-    expect send(edit telescope, line) == "ERR {error}"
-  }
-
-  expect send(edit telescope, "restore a", "bo") == "ERR not-yours that group belongs to ann"
-  expect send(edit telescope, "restore a 1") == """
-      restored 0
-      restorable a 2 of 3 channels 1-2
-    OK a scanning dishes 0-1 channels 8 dropped 3
-    """
-  expect send(edit telescope, "restore a").starts_with("  restored 1-2\n")
-  expect shown(edit telescope, "a", "plan")
-    == ["4-7 rank 1 on x", "0-2 rank 2 on z", "3 rank 2 dropped"]
-  expect send(edit telescope, "restore a 1") == "ERR no-room only 0 of the 1 channels fit"
-}
-
-test "restored channels are spread in proportion to the spare room, under both limits" {
-  var telescope = after_a_loss()
-  expect send(edit telescope, "node z 99 64") == "  restorable a 2 of 4 channels 0-1\nOK node z"
-  send_all(edit telescope, ["node w 6 9999", "restore a"])
-  expect shown(edit telescope, "a", "plan")
-    == ["4-7 rank 1 on x", "0 rank 2 on z", "1-3 rank 2 on w"]
-}
-
-test "the best rank comes back first, and the lowest numbers within a rank" {
-  var telescope = after(["node x 1 9999", "node y 9 9999"])
-  add_group(edit telescope, "a", "0-1", "0-1:3 30-32:2 20-21:2 40-42:1")
-  send_all(edit telescope, ["configure a", "fail y", "accept a 1", "recover y"])
-  for (count, listed) in [(1, "41"), (4, "20-21,30,42"), (3, "0,31-32")] {
-    expect send(edit telescope, "restore a {count}").starts_with("  restored {listed}\n")
-  }
-
-  expect send(edit telescope, "restore a") == "  restored 1\nOK a ready dishes 0-1 channels 10"
-}
-
-test "a restore waits for the proposal, and a later failure treats its channels like any others" {
-  var telescope = after_a_loss()
-  send_all(edit telescope, ["node z 6 9999"])
-  expect send(edit telescope, "fail x") == "  proposal a keep 4 of 8 drop 0-3\nOK node x failed"
-  expect send(edit telescope, each("restore a", "restore a 5")).starts_with("ERR degraded")
-  expect send(edit telescope, "accept a 4")
-    == "  restorable a 2 of 4 channels 0-1\nOK a scanning dishes 0-1 channels 8 dropped 4"
-  expect send(edit telescope, "restore a").starts_with("  restored 0-1\n")
-  send_all(edit telescope, ["node w 5 9999"])
-  expect send(edit telescope, "fail z") == "  proposal a keep 5 of 8 drop 1-3\nOK node z failed"
-}
-
-test "an idle group has nothing to restore" {
-  var telescope = after_a_loss()
-  send_all(edit telescope, ["recover y", "stop a", "deconfigure a"])
-  expect send(edit telescope, each("restore a", "restore a 9"))
-    == "ERR wrong-stage configure the group first"
-}
-
-test "help lists restore" {
-  var telescope = Telescope()
-  expect send(edit telescope, "help").contains("\n  restore GROUP [COUNT] ")
-}
-
-test "2,122 channels come back to a recovered node, and no other channel moves" {
-  var telescope = two_large_scans()
-  send_all(edit telescope, ["fail n2", "accept hi 30646"])
-  expect send(edit telescope, "recover n2")
-    == "  restorable hi 2122 of 2122 channels 7878-9999\nOK node n2 working"
-
-  (plan, other) = (shown(edit telescope, "hi", "plan"), send(edit telescope, "show psr"))
-  expect plan.last() == "7878-9999 rank 3 dropped"
-  expect send(edit telescope, "restore hi")
-    == "  restored 7878-9999\nOK hi scanning dishes 0-47 channels 32768"
-  expect shown(edit telescope, "hi", "plan") == plan[..plan.size - 1] + ["7878-9999 rank 3 on n2"]
-  expect send(edit telescope, "show psr") == other
-}
-
-// ## Changing ranks
-
-test "a new rank may cover part of a band or several, and neighbors of one rank are joined" {
-  var telescope = after(["create a", "channels a 0-3:2 4-7:3 8-9:3 20-21:4 22:4 65535:9"])
-  expect send(edit telescope, "rank a 2-5 65535:4") == "OK a idle dishes none channels 14"
-  expect shown(edit telescope, "a", "band")
-    == ["2-5 rank 1", "0-1 rank 2", "6-9 rank 3", "20-22 rank 4", "65535 rank 4"]
-}
-
-test "a change of ranks may leave 256 bands, and no more" {
-  var telescope = after(["create c"])
-  expect send(edit telescope, "rank c 0") == "ERR not-chosen channel 0 is not in this group"
-  odd = List.filled_by(127, i => "{2 * i + 1}:2").join(" ")
-  send_all(edit telescope, ["channels c 0-999", "rank c {odd}"])
-  expect shown(edit telescope, "c", "band").size == 255
-  expect send(edit telescope, "rank c 500:2") == "ERR bad-value expected at most 256 bands"
-  expect send(edit telescope, "rank c 500:2 1000").starts_with("ERR not-chosen channel 1000 ")
-  send_all(edit telescope, ["rank c 999:2"])
-  expect shown(edit telescope, "c", "band").size == 256
-  send_all(edit telescope, ["rank c 0-999:7"])
-  expect shown(edit telescope, "c", "band") == ["0-999 rank 7"]
-}
-
-test "a change of ranks may name more bands than it leaves" {
-  var telescope = after(["create c", "channels c 0-999"])
-  send_all(edit telescope, ["rank c " + List.filled_by(300, i => "{i}:2").join(" ")])
-  expect shown(edit telescope, "c", "band") == ["300-999 rank 1", "0-299 rank 2"]
-}
-
-test "new ranks are checked as they're written, then for their group, and then for their channels" {
-  var telescope = after(["create a", "channels a 0-7"])
-  for (line, operator, error) in [
-    ("rank b 9:0", "bo", "bad-value expected a number from 1 to 999"),
-    ("rank b 9 9", "bo", "overlap channel 9 is in two bands"),
-    ("rank b 9", "bo", "no-such-group no group has that name"),
-    ("rank a 9", "bo", "not-yours that group belongs to ann"),
-    ("rank a 20:1 6-9:2", "ann", "not-chosen channel 8 is not in this group"),
-  ] {
-    expect send(edit telescope, line, operator) == "ERR {error}"
-  }
-}
-
-test "help lists rank" {
-  var telescope = Telescope()
-  expect send(edit telescope, "help").contains("\n  rank GROUP BAND... ")
-}
-
-test "a scan's ranks can change, and no channel moves" {
-  var telescope = scanning_on_two_nodes()
-  nodes = send(edit telescope, "nodes")
-  expect send(edit telescope, "rank a 0-1:1 6-7:3") == "OK a scanning dishes 0-1 channels 8"
-  expect shown(edit telescope, "a", "plan")
-    == ["0-1 rank 1 on y", "4-5 rank 1 on x", "2-3 rank 2 on y", "6-7 rank 3 on x"]
-  expect send(edit telescope, "nodes") == nodes
-}
-
-test "a failure and a restore go by the new ranks" {
-  var telescope = scanning_on_two_nodes()
-  send_all(edit telescope, ["rank a 0-1:1 6-7:3"])
-  expect send(edit telescope, "fail y") == "  proposal a keep 4 of 8 drop 2-3,6-7\nOK node y failed"
-  send_all(edit telescope, ["accept a 4"])
-  expect shown(edit telescope, "a", "plan")
-    == ["0-1 rank 1 on x", "4-5 rank 1 on x", "2-3 rank 2 dropped", "6-7 rank 3 dropped"]
-  expect send(edit telescope, "node z 3 9999") == "  restorable a 3 of 4 channels 2-3,6\nOK node z"
-}
-
-test "a scan's bands are joined and split, and giving the same ranks again changes nothing" {
-  var telescope = scanning_on_two_nodes()
-  send_all(edit telescope, ["rank a 2-5"])
-  expect shown(edit telescope, "a", "band") == ["2-7 rank 1", "0-1 rank 2"]
-  expect shown(edit telescope, "a", "plan")
-    == ["2-3 rank 1 on y", "4-7 rank 1 on x", "0-1 rank 2 on y"]
-  before = send(edit telescope, "show a")
-  send_all(edit telescope, ["rank a 2-5"])
-  expect send(edit telescope, "show a") == before
-  send_all(edit telescope, ["rank a 2-3:2"])
-  expect shown(edit telescope, "a", "band") == ["4-7 rank 1", "0-3 rank 2"]
-  expect shown(edit telescope, "a", "plan") == ["4-7 rank 1 on x", "0-3 rank 2 on y"]
-}
-
-test "a refused change of ranks leaves a scan as it was" {
-  var telescope = scanning_on_two_nodes()
-  before = send(edit telescope, "show a")
-  for (line, operator, error) in [
-    ("rank a 20:3 6-9:2", "ann", "not-chosen channel 8 is not in this group"),
-    ("rank a 0-3:1 3-4:2", "ann", "overlap channel 3 is in two bands"),
-    ("rank a 0:1000", "ann", "bad-value expected a number from 1 to 999"),
-    ("rank a", "ann", "usage rank GROUP BAND..."),
-    ("rank a 0:1", "bob", "not-yours that group belongs to ann"),
-    ("channels a 0-7", "ann", "wrong-stage stop the scan first"),
-  ] {
-    expect send(edit telescope, line, operator) == "ERR {error}"
-  }
-
-  expect send(edit telescope, "show a") == before
-}
-
-test "a ready or idle group stays so when its ranks change, and is configured by the new ones" {
-  var telescope = scanning_on_two_nodes()
-  send_all(edit telescope, ["stop a"])
-  expect send(edit telescope, "rank a 7:5") == "OK a ready dishes 0-1 channels 8"
-  expect shown(edit telescope, "a", "plan").last() == "7 rank 5 on x"
-  send_all(edit telescope, ["deconfigure a"])
-  expect send(edit telescope, "rank a 0") == "OK a idle dishes 0-1 channels 8"
-  send_all(edit telescope, ["configure a"])
-  expect send(edit telescope, "fail y").starts_with("  proposal a keep 4 of 8 drop 1-3,7\n")
-}
-
-test "a waiting proposal drops by the new ranks, and the plan stands if the node recovers" {
-  var telescope = scanning_on_two_nodes()
-  send_all(edit telescope, ["fail y"])
-  expect send(edit telescope, "rank a 0-1:1 6-7:3")
-    == "  proposal a keep 4 of 8 drop 2-3,6-7\nOK a scanning dishes 0-1 channels 8 degraded"
-  expect shown(edit telescope, "a", "proposed")
-    == ["0-1 rank 1 on x", "4-5 rank 1 on x", "2-3 rank 2 dropped", "6-7 rank 3 dropped"]
-  send_all(edit telescope, ["recover y"])
-  expect shown(edit telescope, "a", "plan")
-    == ["0-1 rank 1 on y", "4-5 rank 1 on x", "2-3 rank 2 on y", "6-7 rank 3 on x"]
-}
-
-test "a dropped channel stays dropped whatever its new rank, and is restored by that rank" {
-  var telescope = after_a_loss()
-  send_all(edit telescope, ["node z 2 9999"])
-  expect send(edit telescope, "rank a 3:1 1:3 6-7:4")
-    == "  restorable a 2 of 4 channels 0,3\nOK a scanning dishes 0-1 channels 8 dropped 4"
-  expect shown(edit telescope, "a", "plan") == [
-    "3 rank 1 dropped",
-    "4-5 rank 1 on x",
-    "0 rank 2 dropped",
-    "2 rank 2 dropped",
-    "1 rank 3 dropped",
-    "6-7 rank 4 on x",
-  ]
-  expect send(edit telescope, "restore a 1")
-    .starts_with("  restored 3\n  restorable a 1 of 3 channels 0\n")
-  expect shown(edit telescope, "a", "plan")[..2] == ["3 rank 1 on z", "4-5 rank 1 on x"]
-}
-
-test "a later failure drops kept channels for the sake of better ones that were dropped" {
-  var telescope = after_a_loss()
-  send_all(edit telescope, ["rank a 0-3:1 4:3 5-7:2", "node z 3 9999"])
-  expect send(edit telescope, "fail x").starts_with("  proposal a keep 3 of 8 drop 3-7\n")
-  send_all(edit telescope, ["accept a 3"])
-  expect shown(edit telescope, "a", "plan")
-    == ["0-2 rank 1 on z", "3 rank 1 dropped", "5-7 rank 2 dropped", "4 rank 3 dropped"]
-  expect send(edit telescope, "recover x").starts_with("  restorable a 4 of 5 channels 3,5-7\n")
-}
-
-// The node of each of a group's channels, by number.
-fn nodes_by_channel(edit telescope: Telescope, name: Str) -> List<Text> {
-  var nodes = List<Text>()
-  for line in shown(edit telescope, name, "plan") {
-    span = spans.parse(line.cut(' ').0, 65_536) else panic("no channels in {line}")
-    nodes.grow_to(span.end, "")
-    for channel in span.first..span.end { nodes[channel] = line.cut_last(' ').1 else "" }
-  }
-
-  nodes
-}
-
-test "3,000 spoiled channels are ranked last during a scan, and are then the first to go" {
-  var telescope = two_large_scans()
-  (nodes, other) = (nodes_by_channel(edit telescope, "hi"), send(edit telescope, "show psr"))
-  expect send(edit telescope, "rank hi 24000-26999:4")
-    == "OK hi scanning dishes 0-47 channels 32768"
-  expect nodes.size == 32_768 and nodes_by_channel(edit telescope, "hi") == nodes
-  expect send(edit telescope, "show psr") == other
-  expect send(edit telescope, "fail n2")
-    .starts_with("  proposal hi keep 30646 of 32768 drop 24878-26999\n")
-}
-
-// ## Proposals that bring channels back
-
-test "a failure proposes the best of all the chosen channels, even those that were dropped" {
-  var telescope = after_a_loss()
-  send_all(edit telescope, ["rank a 0-3:1 4-7:9", "node z 2 9999"])
-  expect send(edit telescope, "fail x") == "  proposal a keep 2 of 8 drop 2-7\nOK node x failed"
-  expect send(edit telescope, "node z 6 9999") == "  proposal a keep 6 of 8 drop 6-7\nOK node z"
-  expect send(edit telescope, "recover x")
-    == "  restorable a 4 of 4 channels 0-3\nOK node x working"
-  expect shown(edit telescope, "a", "plan") == ["0-3 rank 1 dropped", "4-7 rank 9 on x"]
-  send_all(edit telescope, ["fail x"])
-  expect send(edit telescope, "accept a 6") == "OK a scanning dishes 0-1 channels 8 dropped 2"
-  expect shown(edit telescope, "a", "plan")
-    == ["0-3 rank 1 on z", "4-5 rank 9 on z", "6-7 rank 9 dropped"]
-}
-
-test "new ranks add a dropped channel to a proposal just while it's ahead of one in the plan" {
-  var telescope = after_a_loss()
-  send_all(edit telescope, ["node z 8 9999"])
-  expect send(edit telescope, "fail x").starts_with("  proposal a keep 4 of 8 drop 0-3\n")
-  expect send(edit telescope, "rank a 0-1:1").starts_with("  proposal a keep 6 of 8 drop 2-3\n")
-  expect send(edit telescope, "rank a 0-1:2").starts_with("  proposal a keep 4 of 8 drop 0-3\n")
-  expect send(edit telescope, "nodes").contains("  z working processing 4/8 ")
-}
-
-test "1,744 dropped channels that are ranked first return with the next proposal" {
-  var telescope = large_scan()
-  send_all(edit telescope, ["fail n2", "accept hi 31024", "rank hi 8000-9999:1 24000-26999:4"])
-  before = nodes_by_channel(edit telescope, "hi")
-  expect send(edit telescope, "fail n3")
-    .starts_with("  proposal hi keep 26592 of 32768 drop 4824-7999,24000-26999\n")
-  send_all(edit telescope, ["accept hi 26592"])
-  for channel, node in nodes_by_channel(edit telescope, "hi") {
-    expect node == before[channel] or node == "dropped" or before[channel] is "n3" | "dropped"
-  }
 }
