@@ -1,22 +1,15 @@
 // These use the views of src/telescope.tests.
 import codec
-import ./helpers { after, send }
+import ./helpers { add_group, after, send, send_all }
 
 // Group a scans on x, which has failed, and b is ready on y. Group c is ready to be configured.
 fn waiting_beside_ready() -> Telescope {
   var telescope = after(["node x 4 9999"])
   for (name, dishes) in [("a", "0-1"), ("b", "2-3"), ("c", "4-5")] {
-    for line in ["create {name}", "claim {name} {dishes}", "channels {name} 0-3"] {
-      expect send(edit telescope, line).starts_with("OK")
-    }
-
-    expect send(edit telescope, "average {name} 1s").starts_with("OK")
+    add_group(edit telescope, name, dishes, "0-3")
   }
 
-  for line in ["configure a", "scan a", "node y 4 9999", "configure b", "fail x"] {
-    expect not send(edit telescope, line).starts_with("ERR")
-  }
-
+  send_all(edit telescope, ["configure a", "scan a", "node y 4 9999", "configure b", "fail x"])
   telescope
 }
 
@@ -49,9 +42,8 @@ test "room that was saved in a ready group's proposal can't be accepted while a 
 
 test "room that was saved without being offered goes to a scan's proposal before a restore" {
   var telescope = waiting_beside_ready()
-  for line in ["node w 5 9999", "node v 3 9999", "configure c", "scan c", "fail v", "accept c 1"] {
-    expect not send(edit telescope, line).starts_with("ERR")
-  }
+  send_all(edit telescope, ["node w 5 9999", "node v 3 9999", "configure c", "scan c"])
+  send_all(edit telescope, ["fail v", "accept c 1"])
 
   // The scan's proposal is put back to what it was before w was added, and w gains room for one.
   telescope.nodes[2].is_working = false

@@ -1,6 +1,6 @@
 // Runs random commands, and checks the rules in NOTES.md channel by channel. It goes only by what
 // the console prints, and does its own arithmetic.
-import ./helpers { after, send }
+import ./helpers { add_group, after, send }
 import ./protocol
 
 type Team = a | b | c
@@ -531,6 +531,16 @@ fn run_and_check(edit telescope: Telescope, line: Str) {
   }
 }
 
+fn run_lines(edit telescope: Telescope, lines: [Text]) {
+  for line in lines { run_and_check(edit telescope, line) }
+}
+
+fn run_steps(edit telescope: Telescope, steps: [Step]) {
+  for step in steps {
+    run_lines(edit telescope, lines_for(step, views(edit telescope)))
+  }
+}
+
 test "the rules hold after any commands" (steps: List<Step>) {
   set_time_limit(120s)
   var telescope = after(["node x 9 900", "node y 30 200", "node z 12 400"])
@@ -539,15 +549,22 @@ test "the rules hold after any commands" (steps: List<Step>) {
   }
 
   busy: List<Step> = [:set_up(:a, 0, [2, 0, 1], 0), :set_up(:b, 2, [0, 1, 1], 1)]
-  for step in busy + steps {
-    for line in lines_for(step, views(edit telescope)) { run_and_check(edit telescope, line) }
-  }
+  run_steps(edit telescope, busy + steps)
 }
 
 test "no line makes the console panic" (words: List<Text>) {
   var telescope = after(["node x 9 900", "create a"])
   for (form, _) in protocol.manual {
     _ = send(edit telescope, "{form.cut(' ').0} a {words.join(" ")}")
+  }
+}
+
+// Sets a group up with eight channels, and configures it on the nodes that there are so far.
+fn add_team(edit telescope: Telescope, team: Team, dishes: Str, ms: Int, should_scan: Bool) {
+  add_group(edit telescope, team.name, dishes, "0-3:2 4-7:1", "{ms}ms")
+  expect send(edit telescope, "configure {team.name}").starts_with("OK")
+  if should_scan {
+    expect send(edit telescope, "scan {team.name}").starts_with("OK")
   }
 }
 
@@ -558,21 +575,8 @@ fn crowded(spare: [Small; 3], stopped: [Bool; 3]) -> Telescope {
     expect send(edit telescope, "node {host.name} {15 + spare[at]} 9999").starts_with("OK")
   }
 
-  dishes = ["0-1", "2-4", "5-6"]
-  for at, team in Team.all {
-    for line in [
-      "create {team.name}",
-      "claim {team.name} {dishes[at]}",
-      "channels {team.name} 0-3:2 4-7:1",
-      "average {team.name} 1s",
-      "configure {team.name}",
-    ] {
-      expect send(edit telescope, line).starts_with("OK")
-    }
-
-    if not stopped[at] {
-      expect send(edit telescope, "scan {team.name}").starts_with("OK")
-    }
+  for at, dishes in ["0-1", "2-4", "5-6"] {
+    add_team(edit telescope, Team.all[at], dishes, 1_000, not stopped[at])
   }
 
   telescope
@@ -603,9 +607,7 @@ test "the rules hold when a group accepts after another has acted" (
 ) {
   set_time_limit(120s)
   var telescope = crowded(spare, stopped)
-  for step in [Step.break_down(failed), :plain(other, verb), :accept(accepting)] {
-    for line in lines_for(step, views(edit telescope)) { run_and_check(edit telescope, line) }
-  }
+  run_steps(edit telescope, [Step.break_down(failed), :plain(other, verb), :accept(accepting)])
 }
 
 // Each group fills a node of its own. It has this many dishes, and this averaging time in ms.
@@ -614,20 +616,9 @@ fn on_own_nodes(settings: [(Int, Int)], scanning: [Bool; 3]) -> Telescope {
   for at, team in Team.all {
     (dishes, ms) = settings[at]
     first = settings[..at].sum(earlier => earlier.0)
-    for line in [
-      "node {Host.all[at].name} {4 * dishes * (dishes - 1)} 9999",
-      "create {team.name}",
-      "claim {team.name} {first}-{first + dishes - 1}",
-      "channels {team.name} 0-3:2 4-7:1",
-      "average {team.name} {ms}ms",
-      "configure {team.name}",
-    ] {
-      expect send(edit telescope, line).starts_with("OK")
-    }
-
-    if scanning[at] {
-      expect send(edit telescope, "scan {team.name}").starts_with("OK")
-    }
+    node = "node {Host.all[at].name} {4 * dishes * (dishes - 1)} 9999"
+    expect send(edit telescope, node).starts_with("OK")
+    add_team(edit telescope, team, "{first}-{first + dishes - 1}", ms, scanning[at])
   }
 
   telescope
@@ -656,9 +647,7 @@ test "the rules hold when a scan fails after the others' proposals have taken th
   for team in [last, also_scanning] { scanning[Int(team)] = true }
   var telescope = apart(spare, scanning)
   failures = Host.all.sorted_by(host => Int(host) == Int(last)).map(host => Step.break_down(host))
-  for step in failures + steps {
-    for line in lines_for(step, views(edit telescope)) { run_and_check(edit telescope, line) }
-  }
+  run_steps(edit telescope, failures + steps)
 }
 
 test "the rules hold when a group restores channels while the others' proposals hold room" (
@@ -670,19 +659,14 @@ test "the rules hold when a group restores channels while the others' proposals 
 ) {
   set_time_limit(120s)
   var telescope = apart([(0, 0), (0, 0)], scanning)
-  loss: List<Step> = [:break_down(Host.all[Int(restoring)]), :accept(restoring)]
-  for step in loss {
-    for line in lines_for(step, views(edit telescope)) { run_and_check(edit telescope, line) }
-  }
-
+  run_steps(edit telescope, [:break_down(Host.all[Int(restoring)]), :accept(restoring)])
   for at, (processing, network) in spare {
     run_and_check(edit telescope, "node more{at} {2 * processing + 1} {40 * network + 30}")
   }
 
   failures = Host.all.map(host => Step.break_down(host))
-  for step in failures + [:restore(restoring, count % 4), :plain(restoring, :restore)] + steps {
-    for line in lines_for(step, views(edit telescope)) { run_and_check(edit telescope, line) }
-  }
+  restores: List<Step> = [:restore(restoring, count % 4), :plain(restoring, :restore)]
+  run_steps(edit telescope, failures + restores + steps)
 }
 
 test "the rules hold when ranks change around losses, proposals and restores" (
@@ -697,9 +681,7 @@ test "the rules hold when ranks change around losses, proposals and restores" (
   steps: List<Step> = [:break_down(:x), :accept(team), :break_down(:y), :accept(team), :recover(:x)]
   for at, step in steps {
     ranking = Ranking { ..rankings[at], first: rankings[at].first % 5 }
-    for each in [step, :rank(team, ranking, none), :restore(team, count % 3)] {
-      for line in lines_for(each, views(edit telescope)) { run_and_check(edit telescope, line) }
-    }
+    run_steps(edit telescope, [step, :rank(team, ranking, none), :restore(team, count % 3)])
   }
 }
 
@@ -735,9 +717,8 @@ test "the rules hold when nodes are added or recover while unequal proposals wai
     lines = [node_line("added0", added[0]), "fail added0"] + lines + ["recover added0"]
   }
 
-  for line in lines + [node_line("added0", added[0]), node_line("added1", added[1]), "recover x"] {
-    run_and_check(edit telescope, line)
-  }
+  lines += [node_line("added0", added[0]), node_line("added1", added[1]), "recover x"]
+  run_lines(edit telescope, lines)
 }
 
 test "the rules hold when the limits change on a node that unequal proposals hold" (
@@ -749,15 +730,11 @@ test "the rules hold when the limits change on a node that unequal proposals hol
 ) {
   set_time_limit(120s)
   var telescope = unequal(kinds, scanning)
-  for line in ["node typo 999 99999", node_line("other", other), "fail x", "fail y", "fail z"] {
-    run_and_check(edit telescope, line)
-  }
-
+  run_lines(edit telescope, ["node typo 999 99999", node_line("other", other)])
+  run_lines(edit telescope, ["fail x", "fail y", "fail z"])
   for limits in corrections {
     run_and_check(edit telescope, node_line("typo", limits))
-    for line in lines_for(:accept(accepting), views(edit telescope)) {
-      run_and_check(edit telescope, line)
-    }
+    run_steps(edit telescope, [:accept(accepting)])
   }
 }
 
@@ -770,9 +747,7 @@ test "the rules hold when scans take room from unequal proposals" (
   set_time_limit(120s)
   var telescope = unequal(kinds, [true, is_b_scanning, false])
   var lines = List.filled_by(3, at => node_line("spare{at}", spare[at]))
-  for line in lines + ["fail z", "fail y", "fail x", "{verb.name} b", "propose a"] {
-    run_and_check(edit telescope, line)
-  }
+  run_lines(edit telescope, lines + ["fail z", "fail y", "fail x", "{verb.name} b", "propose a"])
 }
 
 test "the rules hold when a scan restores from unequal proposals" (
@@ -785,7 +760,6 @@ test "the rules hold when a scan restores from unequal proposals" (
   cost = view(edit telescope, :a).cost
   loss: List<Text> = ["node one {cost.processing} {cost.network}", "fail x", "accept a 1"]
   added = List.filled_by(3, at => node_line("spare{at}", spare[at]))
-  for line in loss + added + ["fail y", "fail z", "restore a {count + 1}", "restore a"] {
-    run_and_check(edit telescope, line)
-  }
+  run_lines(edit telescope, loss + added)
+  run_lines(edit telescope, ["fail y", "fail z", "restore a {count + 1}", "restore a"])
 }
