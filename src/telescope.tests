@@ -3,6 +3,8 @@
 import ./helpers { add_group, after, send }
 import ./protocol
 
+const channels_chosen = 8  // Every group that's set up here has this many.
+
 type Team = a | b | c
 type Host = x | y | z
 type Small = Int where 0 <= it <= 9
@@ -30,6 +32,8 @@ data View {
   plan: List<Place>,
   proposed: List<Place>,
 }
+
+// ## Reading the console, and working out the room
 
 fn number(word: Str) -> Int { word.to_int() else panic("not a number: {word}") }
 
@@ -98,9 +102,20 @@ fn room_for(team: Team, all: [View], nodes: Str) -> Int {
   rooms_for(team, all, nodes).values().sum()
 }
 
-// What no group holds of each working node. It also checks that no node is over a limit.
+// What no group holds of each working node.
 fn spare_room(all: [View], nodes: Str) -> Map<Text, Cost> {
-  var spare = Map<Text, Cost>()
+  expect no_node_is_over_a_limit(all, nodes)
+  Map.of(unheld(all, nodes).filter(node => node.is_working), node => (node.name, node.free))
+}
+
+fn no_node_is_over_a_limit(all: [View], nodes: Str) -> Bool {
+  unheld(all, nodes).all(node => node.free.processing >= 0 and node.free.network >= 0)
+}
+
+data Unheld { name: Text, is_working: Bool, free: Cost }
+
+fn unheld(all: [View], nodes: Str) -> List<Unheld> {
+  var listed = List<Unheld>()
   for line in nodes.lines() {
     [name, health, "processing", processing, "network", network] =
       line.words().list()[..] else continue
@@ -114,11 +129,10 @@ fn spare_room(all: [View], nodes: Str) -> Map<Text, Cost> {
       free.network -= held_on(group, name) * group.cost.network
     }
 
-    expect free.processing >= 0 and free.network >= 0
-    if health == "working" { spare[name] = free }
+    listed.push(Unheld { name, is_working: health == "working", free })
   }
 
-  spare
+  listed
 }
 
 fn held_on(group: View, node: Str) -> Int { max(on(group.plan, node), on(group.proposed, node)) }
@@ -146,6 +160,8 @@ fn withdrawn(all: [View], spared: Int) -> List<View> {
     if at < spared or is_scanning(all[at]) { all[at] } else { View { ..all[at], proposed: [] } }
   })
 }
+
+// ## Who gets the room
 
 // After a node fails, a group with nothing on it has lost room only if a scan couldn't have kept as
 // much from the spare room and the proposals of newer groups. This knows that of a lone scan.
@@ -255,6 +271,8 @@ fn check_scan_left_room(was: View, scan: View, now: [View], nodes: Str) {
     }
   }
 }
+
+// ## Restoring and ranks
 
 // The group's dropped channels, with the first to come back first.
 fn dropped_channels(group: View) -> List<Int> {
@@ -402,20 +420,209 @@ fn without_proposal(group: View) -> List<Text> {
   group.text.lines().filter(line => not line.starts_with("  propos")).map(line => "{line}")
 }
 
-fn check_group(group: View) {
-  chosen = places(group.text, "band").map(place => (place.channel, place.rank))
-  for list in [group.plan, group.proposed] {
-    expect list.is_empty()
-      or list.map(place => (place.channel, place.rank)).sorted() == chosen.sorted()
-  }
+// ## The rules that every command keeps
+//
+// A failure shows just the `expect` that broke, so each of these is a function with the rule's
+// name.
 
-  expect passed_over(group.proposed).is_empty()
-  expect group.plan.any(place => place.is_lost) == not group.proposed.is_empty()
-  for at, place in group.proposed {
+// A line, its reply, and what the console showed of the groups and the nodes before and after it.
+data Exchange {
+  line: Text,
+  reply: Text,
+  before: List<View>,
+  now: List<View>,
+  nodes_before: Text,
+  nodes: Text,
+}
+
+fn Exchange.verb(self) -> Str { @line.words().list()[0] }
+
+fn Exchange.subject(self) -> Str { @line.words().list()[1] }
+
+fn Exchange.is_refused(self) -> Bool { @reply.starts_with("ERR") }
+
+fn Exchange.is_about_a_node(self) -> Bool { @verb() is "node" | "fail" | "recover" }
+
+// Whether the line names this group, and has one of these verbs.
+fn Exchange.asks(self, team: Team, verbs: [Str]) -> Bool {
+  @subject() == team.name and verbs.has(@verb())
+}
+
+fn no_dish_is_in_two_groups(all: [View]) -> Bool {
+  dishes = all.flat_map(group => copy group.dishes)
+  Set.of(dishes).size == dishes.size
+}
+
+fn lists_each_chosen_channel_once(group: View) -> Bool {
+  chosen = places(group.text, "band").map(place => (place.channel, place.rank)).sorted()
+  [group.plan, group.proposed].all(list => {
+    list.is_empty() or list.map(place => (place.channel, place.rank)).sorted() == chosen
+  })
+}
+
+fn proposes_the_best_channels(group: View) -> Bool { passed_over(group.proposed).is_empty() }
+
+fn has_a_proposal_just_if_channels_are_lost(group: View) -> Bool {
+  group.plan.any(place => place.is_lost) == not group.proposed.is_empty()
+}
+
+fn proposes_only_working_nodes(group: View) -> Bool {
+  not group.proposed.any(place => place.is_lost)
+}
+
+fn proposes_to_move_only_lost_channels(group: View) -> Bool {
+  every at, place in group.proposed {
     was = group.plan[at]
-    expect not place.is_lost
-    expect place.node is none or was.node is none or was.is_lost or place.node == was.node
+    place.node is none or was.node is none or was.is_lost or place.node == was.node
   }
+}
+
+fn Exchange.proposes_all_that_fits(self, team: Team) -> Bool {
+  group = @now[Int(team)]
+  if group.proposed.is_empty() { return true }
+  room = room_for(team, if is_scanning(group) { withdrawn(@now, 0) } else { @now }, @nodes)
+  kept(group.proposed) == min(wanted(group), room)
+}
+
+fn Exchange.brings_channels_back_only_if_asked(self, team: Team) -> Bool {
+  if @asks(team, ["restore", "configure", "accept"]) { return true }
+  (was, group) = (@before[Int(team)], @now[Int(team)])
+  stay_dropped = Set.of(dropped_channels(group)).has_all(Set.of(dropped_channels(was)))
+  (stay_dropped or group.plan.is_empty()) and kept(group.plan) <= kept(was.plan)
+}
+
+// Only a change of ranks leaves a channel dropped while a worse one is kept.
+fn Exchange.drops_the_worst_first(self, team: Team) -> Bool {
+  @asks(team, ["rank"])
+    or passed_over(@before[Int(team)].plan).has_all(passed_over(@now[Int(team)].plan))
+}
+
+fn Exchange.refusal_changes_nothing(self, team: Team) -> Bool {
+  not @is_refused() or @now[Int(team)] == @before[Int(team)]
+}
+
+fn Exchange.node_leaves_plans_and_scans_alone(self, team: Team) -> Bool {
+  if not @is_about_a_node() { return true }
+  (was, group) = (@before[Int(team)], @now[Int(team)])
+  group.plan.map(place => place.node) == was.plan.map(place => place.node)
+    and is_scanning(group) == is_scanning(was)
+}
+
+fn Exchange.others_change_only_its_proposal(self, team: Team) -> Bool {
+  if @is_about_a_node() or @subject() == team.name { return true }
+  without_proposal(@now[Int(team)]) == without_proposal(@before[Int(team)])
+}
+
+// Another group's command changes a proposal only to keep more, unless it gives way to a scan.
+fn Exchange.others_take_room_only_for_a_scan(self, team: Team) -> Bool {
+  if @is_about_a_node() or @subject() == team.name { return true }
+  (was, group) = (@before[Int(team)], @now[Int(team)])
+  group.text == was.text
+    or kept(group.proposed) > kept(was.proposed)
+    or (not is_scanning(group) and Team.all.any(other => @is_scan_that_gained(other)))
+}
+
+fn Exchange.is_scan_that_gained(self, team: Team) -> Bool {
+  (was, group) = (@before[Int(team)], @now[Int(team)])
+  is_scanning(group)
+    and (kept(group.proposed) > kept(was.proposed) or kept(group.plan) > kept(was.plan))
+}
+
+fn Exchange.starts_on_working_nodes(self, team: Team) -> Bool {
+  if @is_refused() or not @asks(team, ["scan", "configure"]) { return true }
+  plan = @now[Int(team)].plan
+  kept(plan) > 0 and not plan.any(place => place.is_lost)
+}
+
+fn Exchange.configures_every_channel(self, team: Team) -> Bool {
+  @is_refused() or not @asks(team, ["configure"]) or kept(@now[Int(team)].plan) == channels_chosen
+}
+
+fn Exchange.says_no_room_only_if_so(self, team: Team) -> Bool {
+  if @subject() != team.name or not @reply.starts_with("ERR no-room") { return true }
+  room_for(team, @now, @nodes) < channels_chosen
+}
+
+fn Exchange.accepts_what_was_proposed(self, team: Team) -> Bool {
+  (was, group) = (@before[Int(team)], @now[Int(team)])
+  if not @asks(team, ["accept"]) or was.proposed.is_empty() { return true }
+  lead = group.restorable.map(restorable => "{restorable}\n") else ""
+  @reply.starts_with("{lead}OK")
+    and kept(group.plan) == kept(was.proposed)
+    and (group.plan.is_empty() or group.plan == was.proposed)
+}
+
+// This leaves out new ranks that give a proposal more or fewer channels to keep.
+fn Exchange.ranks_leave_the_room_as_it_was(self, team: Team) -> Bool {
+  (was, group) = (@before[Int(team)], @now[Int(team)])
+  if not @asks(team, ["rank"]) { return true }
+  if not was.proposed.is_empty() and wanted(group) != wanted(was) { return true }
+  kept(group.proposed) == kept(was.proposed)
+    and @nodes == @nodes_before
+    and Team.all.all(other => other == team or @now[Int(other)] == @before[Int(other)])
+}
+
+// Whether this group is a scan that has just had its proposal or its restored channels put on
+// nodes.
+fn Exchange.has_placed_scan(self, team: Team) -> Bool {
+  (was, group) = (@before[Int(team)], @now[Int(team)])
+  has_placed = @is_about_a_node()
+    or @asks(team, ["restore", "propose"])
+    or (kept(group.proposed) != kept(was.proposed) and not group.proposed.is_empty())
+  is_scanning(group) and has_placed and not @is_refused()
+}
+
+fn check_group(exchange: Exchange, team: Team) {
+  (was, group) = (exchange.before[Int(team)], exchange.now[Int(team)])
+  expect lists_each_chosen_channel_once(group)
+  expect has_a_proposal_just_if_channels_are_lost(group)
+  expect proposes_the_best_channels(group)
+  expect proposes_only_working_nodes(group)
+  expect proposes_to_move_only_lost_channels(group)
+  expect exchange.proposes_all_that_fits(team)
+  expect exchange.brings_channels_back_only_if_asked(team)
+  expect exchange.drops_the_worst_first(team)
+  expect exchange.refusal_changes_nothing(team)
+  expect exchange.node_leaves_plans_and_scans_alone(team)
+  expect exchange.others_change_only_its_proposal(team)
+  expect exchange.others_take_room_only_for_a_scan(team)
+  expect exchange.starts_on_working_nodes(team)
+  expect exchange.configures_every_channel(team)
+  expect exchange.says_no_room_only_if_so(team)
+  expect exchange.accepts_what_was_proposed(team)
+  expect exchange.ranks_leave_the_room_as_it_was(team)
+  check_restorable(team, exchange.now, exchange.nodes)
+  if exchange.has_placed_scan(team) {
+    check_scan_left_room(was, group, exchange.now, exchange.nodes)
+  }
+}
+
+// The rules that are about just one verb.
+fn check_verb(exchange: Exchange) {
+  Exchange { line, reply, before, now, nodes, .. } = exchange
+  match (exchange.verb(), Team.from_name(exchange.subject())) {
+    ("fail", _) => check_who_lost(exchange.subject(), before, now, nodes)
+    ("recover", _) => check_who_gained(exchange.subject(), before, now, nodes)
+    ("node", _) => check_limits(line, reply, before, now, nodes)
+    ("restore", some(team)) =>
+      check_restore(team, line.words().get(2).map(word => number(word)), reply, before, now, nodes)
+    ("rank", some(team)) => check_rank(line, reply, before[Int(team)], now[Int(team)])
+    else => {}
+  }
+}
+
+// ## Running commands
+
+fn run_and_check(edit telescope: Telescope, line: Str) {
+  (before, nodes_before) = (views(edit telescope), send(edit telescope, "nodes"))
+  reply = send(edit telescope, line)
+  (now, nodes) = (views(edit telescope), send(edit telescope, "nodes"))
+  exchange = Exchange { line, reply, before, now, nodes_before, nodes }
+
+  expect no_dish_is_in_two_groups(exchange.now)
+  expect no_node_is_over_a_limit(exchange.now, exchange.nodes)
+  check_verb(exchange)
+  for team in Team.all { check_group(exchange, team) }
 }
 
 fn lines_for(step: Step, all: [View]) -> List<Text> {
@@ -445,89 +652,6 @@ fn lines_for(step: Step, all: [View]) -> List<Text> {
     :resize(host, processing, network) => [
       "node {host.name} {3 * processing + 1} {100 * network + 1}",
     ]
-  }
-}
-
-fn run_and_check(edit telescope: Telescope, line: Str) {
-  before = views(edit telescope)
-  loads = send(edit telescope, "nodes")
-  reply = send(edit telescope, line)
-  now = views(edit telescope)
-  nodes = send(edit telescope, "nodes")
-  (verb, subject) = (line.words().list()[0], line.words().list()[1])
-
-  dishes = now.flat_map(group => copy group.dishes)
-  expect Set.of(dishes).size == dishes.size
-  if verb == "fail" { check_who_lost(subject, before, now, nodes) }
-  if verb == "recover" { check_who_gained(subject, before, now, nodes) }
-  if verb == "node" { check_limits(line, reply, before, now, nodes) }
-  if verb == "restore" and Team.from_name(subject) is some(team) {
-    check_restore(team, line.words().get(2).map(word => number(word)), reply, before, now, nodes)
-  }
-
-  if verb == "rank" and Team.from_name(subject) is some(team) {
-    (was, group) = (before[Int(team)], now[Int(team)])
-    check_rank(line, reply, was, group)
-    if was.proposed.is_empty() or wanted(group) == wanted(was) {
-      expect kept(group.proposed) == kept(was.proposed) and nodes == loads
-      expect Team.all.all(other => other == team or now[Int(other)] == before[Int(other)])
-    }
-  }
-
-  has_scan_gained = Team.all.any(team => {
-    (was, group) = (before[Int(team)], now[Int(team)])
-    is_scanning(group)
-      and (kept(group.proposed) > kept(was.proposed) or kept(group.plan) > kept(was.plan))
-  })
-
-  for team in Team.all {
-    (was, group) = (before[Int(team)], now[Int(team)])
-    check_group(group)
-    check_restorable(team, now, nodes)
-    expect Set.of(dropped_channels(group)).has_all(Set.of(dropped_channels(was)))
-      or group.plan.is_empty()
-      or (subject == team.name and verb is "restore" | "configure" | "accept")
-    expect kept(group.plan) <= kept(was.plan)
-      or (subject == team.name and verb is "restore" | "configure" | "accept")
-
-    // Only a change of ranks leaves a channel dropped while a worse one is kept.
-    expect (verb == "rank" and subject == team.name)
-      or passed_over(was.plan).has_all(passed_over(group.plan))
-
-    has_placed = verb is "node" | "fail" | "recover"
-      or (subject == team.name and verb is "restore" | "propose")
-      or (kept(group.proposed) != kept(was.proposed) and not group.proposed.is_empty())
-    if is_scanning(group) and has_placed and not reply.starts_with("ERR") {
-      check_scan_left_room(was, group, now, nodes)
-    }
-
-    room = room_for(team, now, nodes)
-    if verb is "node" | "fail" | "recover" {
-      expect group.plan.map(place => place.node) == was.plan.map(place => place.node)
-      expect is_scanning(group) == is_scanning(was)
-    } else if reply.starts_with("ERR") {
-      expect group == was
-    } else if subject != team.name {
-      expect without_proposal(group) == without_proposal(was)
-      expect group.text == was.text
-        or kept(group.proposed) > kept(was.proposed)
-        or (not is_scanning(group) and has_scan_gained)
-    } else if verb is "scan" | "configure" {
-      expect kept(group.plan) > 0 and not group.plan.any(place => place.is_lost)
-      expect verb == "scan" or kept(group.plan) == 8
-    }
-
-    if subject == team.name and reply.starts_with("ERR no-room") { expect room < 8 }
-    if not group.proposed.is_empty() {
-      reach = if is_scanning(group) { room_for(team, withdrawn(now, 0), nodes) } else { room }
-      expect kept(group.proposed) == min(wanted(group), reach)
-    }
-
-    if line.starts_with("accept {team.name}") and not was.proposed.is_empty() {
-      lead = group.restorable.map(restorable => "{restorable}\n") else ""
-      expect reply.starts_with("{lead}OK") and kept(group.plan) == kept(was.proposed)
-      expect group.plan.is_empty() or group.plan == was.proposed
-    }
   }
 }
 
