@@ -4,7 +4,7 @@ import ./groups {
   Dish, disturbs_one_at_most, Group, is_undisturbed, respects_scans, RestoreCount,
   starts_scans_when_ready, total_held,
 }
-import ./load { Resource }
+import ./load
 import ./nodes { Node }
 import ./plans { Plan }
 import ./protocol { Command, Query }
@@ -222,11 +222,9 @@ fn updates(told: Map<Text, Text>, lines: Map<Text, Text>, gone: fn(Str) -> Text)
 
 fn node_line(telescope: Telescope, at: Size) -> Text {
   node = telescope.nodes[at]
-  loads = Resource.all.map(resource => {
-    "{resource.name} {total_held(telescope.groups, at, resource)}/{node.limit(resource)}"
-  })
-
-  "{node.name} {health(node.is_working)} {loads.join(" ")}"
+  processing = "{total_held(telescope.groups, at, :processing)}/{node.processing}"
+  network = "{total_held(telescope.groups, at, :network)}/{node.network}"
+  "{node.name} {health(node.is_working)} processing {processing} network {network}"
 }
 
 fn health(is_working: Bool) -> Str {

@@ -14,11 +14,15 @@ fn Telescope.renew_proposals(edit self, change: NodeChange) {
   claim succeeds and @answers_failures() and @is_settled()
   claim terminates
 
-  // New room goes first to the proposals that drop channels, so the whole line is served before any
-  // other moves into it. After a failure, a group isn't served until it has had its turn.
+  // After a failure, a group isn't served until it has had its turn. But new room goes first to the
+  // proposals that drop channels, so then the whole line is served before any other moves into it.
   turns = @turns()
-  var spare = @spare(), served = if change is :new_room { turns.size } else { 0 }
-  @serve_in_turn(turns[..served], edit spare)
+  var spare = @spare(), served = 0
+  if change is :new_room {
+    served = turns.size
+    @serve_in_turn(turns, edit spare)
+  }
+
   for done, at in turns {
     invariant @has_spare(spare)  // It's slow to add up, so that's done once for each proposal.
     invariant every i, group in @groups {
@@ -393,7 +397,7 @@ fn Telescope.grown_since(self, sizes: [ChannelCount]) -> List<Size> {
   List.filled_by(@groups.size, at => Size(at)).filter(at => @groups[at].proposed_size() > sizes[at])
 }
 
-// How many channels the proposals drop for lack of room. The scans' count first in a comparison.
+// How many channels the proposals drop for lack of room. A comparison goes by the scans first.
 data Shortfall is Ordered { scanning: Size, ready: Size }
 
 fn Telescope.shortfall(self) -> Shortfall {

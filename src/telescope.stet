@@ -73,6 +73,7 @@ pub spec fn Telescope.answers_failures(self) -> Bool {
   every group in @groups { group.answers_failures(@working()) }
 }
 
+// Whether no proposal could keep more or better channels, in the room that it may have.
 pub spec fn Telescope.is_settled(self) -> Bool {
   every group in @groups { @has_served(group) }
 }
