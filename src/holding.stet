@@ -36,7 +36,8 @@ pub fn Group.reserved_on(self, node: Int, resource: Resource) -> Size {
 
 pub fn Group.takeable_on(self, node: Int, resource: Resource) -> Size {
   allocation = @allocation else return 0
-  if allocation.is_scanning { 0 } else { @reserved_on(node, resource) }
+  if allocation.is_scanning { return 0 }
+  allocation.reserved_count(node) * allocation.each.cost(resource)
 }
 
 // The rule that scans come first is stated with takeable_on, so this pins it down.

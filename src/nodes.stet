@@ -32,8 +32,8 @@ pub data Amount {
   is_working: Bool,
 }
 
-pub fn Amount.new(is_working: Bool, of: fn(Resource) -> i128) -> Amount {
-  Amount { processing: Int(of(:processing)), network: Int(of(:network)), is_working }
+pub fn Amount.new(is_working: Bool, of: fn(Resource) -> Int) -> Amount {
+  Amount { processing: of(:processing), network: of(:network), is_working }
 }
 
 pub fn Amount.of(self, resource: Resource) -> Size {

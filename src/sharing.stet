@@ -224,7 +224,7 @@ fn Telescope.reach(self, spare: [Amount]) -> List<Amount> {
   List.filled_by(spare.size, node => {
     Amount(
       spare[node].is_working,
-      resource => spare[node].of(resource) + total_takeable(@groups, node, resource),
+      resource => spare[node].of(resource) + Int(total_takeable(@groups, node, resource)),
     )
   })
 }

@@ -168,7 +168,10 @@ fn Telescope.spare(self) -> List<Amount> {
 
   List.filled_by(@nodes.size, at => {
     node = @nodes[at]
-    Amount(node.is_working, resource => node.limit(resource) - total_held(@groups, at, resource))
+    Amount(
+      node.is_working,
+      resource => node.limit(resource) - Int(total_held(@groups, at, resource)),
+    )
   })
 }
 
