@@ -1,19 +1,33 @@
 # Telescope subarray setup
 
-A TCP console that takes groups of radio dishes from assignment through configuration to scanning.
-It works out the load from every pair of dishes, and spreads the channels over the compute nodes.
-When a node is reported failed, it proposes which channels to keep, and scans get the room first.
-When there's room for dropped channels again, it says so, and you can restore them mid-scan. You can
-change the channels' ranks mid-scan too.
+This server lets the operators of a radio telescope split its dishes into *groups* that observe
+independently. Operators connect over TCP and type one command on each line.
+
+You claim some dishes for a group, choose its frequency channels and averaging time, and *rank* the
+channels by how much they matter. When you *configure* the group, the server works out the load from
+every pair of dishes and spreads the channels over the compute *nodes*, which have limited processing
+and network capacity. The result is the group's *plan*, which says which node each channel is on. A
+group is *idle* until it has a plan, then *ready*, and *scanning* once you start its scan.
+
+When a node is reported failed, each group that used it gets a *proposal*. That's a new plan on the
+nodes that still work, which *drops* the lowest-ranked channels if they don't all fit. Your plan stays
+as it is until you accept the proposal. When there's room for the dropped channels again, the server
+tells you, and you can *restore* them without stopping the scan.
 
 ## Running it
-Give each operator a token of at least 16 random characters. The data is saved in `./data`, or in
-the folder that `--data` names. There's no TLS, so listen only on a network that you trust.
+Build the server, and start it with a name and a token for each operator.
 
     stet build
     OPERATORS=ann:change-this-token-0123 tmp/main --listen 127.0.0.1:9000
 
-Then connect with any line-based client, such as `nc 127.0.0.1 9000`. You type what follows `>`.
+Put commas between operators, as in `ann:TOKEN,bo:TOKEN`. Make each token at least 16 random
+characters. A token can't have a space in it: the server would start, but nobody could ever sign in
+with that token. There's no TLS, so listen only on a network that you trust. The data is saved in
+`./data`, or in the folder that `--data` names.
+
+Then connect with any line-based client, such as `nc 127.0.0.1 9000`. You type what follows `>`. This
+session adds three nodes, sets a group up and starts its scan. It then loses a node, accepts the
+proposal, and restores the dropped channels once the node is back.
 
     > login change-this-token-0123
     OK hello ann
@@ -57,7 +71,8 @@ Then connect with any line-based client, such as `nc 127.0.0.1 9000`. You type w
 The first line has to be `login TOKEN`. A reply is any number of indented lines, and then one that
 begins with `OK`, or with `ERR` and a code. An `ERR` changes nothing, except `ERR unsure`, which
 means that the disk failed while saving. Between replies, a `NOTICE` says that one of your groups
-has a new proposal or no longer has one, or that what it could restore has changed.
+has a new proposal, that its proposal is `settled` and no longer waiting, or that what it could
+restore has changed.
 
 | Command | What it does |
 |-|-|
@@ -84,39 +99,51 @@ is rounded up to a whole number of those.
 There can be 256 dishes, 256 nodes and 64 groups. A group can have 256 bands of channels 0 to 65535,
 ranks 1 to 999, and an averaging time of 1 ms to an hour.
 
-## Proposals
-A proposal keeps your chosen channels in order, best rank and then lowest number, as far as there's
-room, up to the last one that your plan has. So a channel that you dropped earlier is proposed just
-when it now comes ahead of one in the plan, and fits. It returns when you accept.
+Any operator can see every group, and can change the nodes and the number of dishes. A group belongs
+to the operator who created it, and its scan goes on through a dropped connection or a restart. To
+free the group of an operator who has left, give that name a new token and sign in with it.
 
-If a proposal's channels change and its count doesn't, a session that was told of the earlier one
-gets `ERR stale-proposal` for its `accept`. That lasts until a reply to that session lists the
-proposal, as `show` does, or the proposal is settled. A notice isn't enough, since it may be unread.
+## When a node fails
+Report the failure with `fail NODE`. The channels on that node are shown as lost. A scan goes on
+meanwhile, but a new one can't start until you accept the proposal or configure the group again. If
+the failed nodes recover first, the proposal is withdrawn and the plan stands.
 
-## Who gets the room
-Room that any command frees goes to the waiting proposals at once: scans first, and then the oldest
-group. A scan that would still drop channels takes room from the proposals of groups that aren't
-scanning, the newest first. It never takes what a plan or another scan's proposal holds. Room that
-`node` or `recover` adds goes first to the proposals that drop channels for lack of room, and the
-others may use only what they leave.
+A proposal keeps your channels in order, best rank and then lowest number, as far as there's room. It
+stops at the last channel that your plan has. So a channel that you dropped earlier is proposed only
+if it now comes ahead of one in the plan.
 
-When a scan restores channels or has its proposal worked out, it doesn't cost a group that isn't
-scanning any channel that it would keep if the scan used the room that's left spare. That has limits:
+Accept with the number of channels that the proposal keeps, so that you can't agree to a loss that
+you haven't seen. If that number has changed, you get `ERR stale-proposal`. You also get it if the
+channels have changed and the number hasn't, until a reply to your session lists the proposal, as
+`show` does. A notice isn't enough, since you may not have read it. Accepting a proposal that keeps
+nothing ends the scan, and leaves the group idle.
+
+### Who gets the room
+A waiting proposal holds its room, which `nodes` counts as used. Room that any command frees goes to
+the waiting proposals at once: scans first, and then the oldest group. Room that `node` or `recover`
+adds goes first to the proposals that drop channels for lack of room, and the others may use only
+what they leave.
+
+A scan that would still drop channels takes room from the proposals of groups that aren't scanning,
+the newest first. It never takes what a plan or another scan's proposal holds. It also moves into the
+spare room where that lets such a group keep more channels.
+
+### The limits of packing
+The server doesn't search for the best way to pack every group, so another packing may keep more.
 - A scan doesn't look for the cheapest node. It may take many of a group's channels on one node,
   where taking one on another would have done.
 - Proposals are packed one group at a time, and each takes the nodes where it has the most room. So
-  one group may use the only node that suits another, which then drops channels that a different
-  packing would keep.
+  one group may use the only node that suits another, which then drops channels.
 - Another group's command moves a scan's proposal only if the scan then keeps more. If room that suits
   the scan comes free later, its owner can move it there with `propose`.
 
-## Lowering a node's limits
-A lower limit is refused with `node-in-use` only if the groups' plans hold more than that. Otherwise
-the proposals give up the room that's gone, and no more: groups that aren't scanning first, then
-scans, and the newest first within each. They're worked out again in what's left.
+## When a node loses capacity
+Give the lower limits with `node`. That's refused with `node-in-use` only if the groups' plans hold
+more. Otherwise the proposals give up the room that's gone, and no more: groups that aren't scanning
+first, then scans, and the newest first within each. They're worked out again in what's left.
 
-If a node that plans use loses capacity:
-1. Report it with `fail NODE`.
+If the plans do hold more, take these steps:
+1. Report the node with `fail NODE`.
 2. Have each owner accept their proposal, which moves their plan off it. A group that isn't scanning
    can be configured again or deconfigured instead. Accepting a proposal that keeps nothing ends the
    scan, so add a node first if there's no other room.
@@ -124,116 +151,76 @@ If a node that plans use loses capacity:
 4. Have the owners `restore` the channels that now fit.
 
 ## Restoring dropped channels
-Channels that you've agreed to drop come back only when you restore them, accept a proposal that has
-them, or stop and configure again. `restore` works on a scanning or a ready group, and moves no other
-channel. The best rank returns first, and the lowest numbers within a rank. They're spread in
-proportion to each working node's spare room. If that isn't enough, a scan uses it all and takes the
-rest as its proposal would, while a ready group takes from nobody. If that frees more than the scan
-needs, it leaves the room that saves other groups' channels.
+Dropped channels never come back by themselves. They return when you restore them, accept a proposal
+that has them, or stop and configure again, which places all of your chosen channels afresh.
 
-It's refused with `wrong-stage` if the group is idle, `degraded` while it has a proposal,
-`not-dropped` if too few channels are dropped, and `no-room` if too few fit.
+`restore` works on a scanning or a ready group, and moves no other channel. The best rank returns
+first, and the lowest numbers within a rank. If the spare room isn't enough, a scan uses it all and
+takes the rest as its proposal would, while a ready group takes from nobody. A restore is refused with
+`wrong-stage` if the group is idle, `degraded` while it has a proposal, `not-dropped` if too few
+channels are dropped, and `no-room` if too few fit.
 
 Whenever `restore GROUP` would succeed, the group has the line `restorable GROUP N of D channels
 CHANNELS`, which lists the N of its D dropped channels that would come back. It's in the replies to
 `show`, the group's own commands, `node`, `fail` and `recover`. The owner gets it as a `NOTICE` on
 signing in and whenever it changes, and `NOTICE restorable GROUP none` when it goes. It holds no
-room, so another group may get there first.
+room, so two groups may be shown the same room, and another group may get there first.
 
 ## Changing ranks
-`rank` takes bands as `channels` does, and works on an idle, a ready or a scanning group. Channels
-that you don't name keep their ranks, and neighbors of the same rank become one band. No channel
-moves, and the next failure, restore or `configure` goes by the new ranks. It's refused with
+`rank` takes bands as `channels` does, and works at any time, even during a scan. Channels that you
+don't name keep their ranks, and neighbors of the same rank become one band. It's refused with
 `not-chosen` if you name a channel that the group doesn't have, and `bad-value` if it would leave
 more than 256 bands.
 
-A waiting proposal is worked out again at once, and may keep other channels, or more or fewer. `rank`
-prompts no proposal, so a dropped channel that now outranks some that are kept stays dropped until you
-restore it, or accept the next failure's proposal.
+No channel moves, is dropped or comes back, even if a dropped one now outranks some that are kept.
+The next failure, restore or `configure` goes by the new ranks. A waiting proposal is worked out again
+at once, and may keep other channels, or more or fewer.
 
 ## What's proved
-A group's *plan* says which node each of its channels is on. Channels that it has already dropped
-aren't in its plan.
+`stet prove` shows that these hold for every command.
+- **Limits.** No plan or proposal gives a node more processing or network traffic than its limits.
+- **Dishes.** No dish is in two groups, and every claimed dish is in the array.
+- **Ownership.** No command runs until a token has been accepted. Apart from its proposal, a group
+  changes only by a command that names it and comes from its owner.
+- **Scans.** A scan starts only when its whole plan is on working nodes. Its plan and settings stay as
+  they are until its owner stops it, accepts, restores or changes ranks. Apart from `node`, `fail`
+  and `recover`, a command that isn't about its group changes its proposal only to keep more channels.
+- **Failures.** A group has a proposal exactly when some of its channels are on a failed node. The
+  proposal uses only working nodes, and moves no channel that it keeps from a working one.
+- **Lowest rank first.** No proposal leaves out a channel while it keeps one of a lower rank.
+- **No needless loss.** Up to its plan's last channel, a proposal drops none that would fit in the
+  spare room. A scan's also drops none for the sake of the proposal of a group that isn't scanning.
+- **Dropped channels.** One returns only when its owner restores, accepts or configures. A restore
+  only adds channels, best rank first, and moves none.
+- **Ranks.** A `rank` that succeeds gives the named channels their new ranks, leaves the others'
+  alone, and changes no channel's node.
 
-Of every change that's saved (src/state.stet, and the claims on `Telescope`):
-- No plan or proposal gives a node more processing or network traffic than its limits, even just after
-  they're lowered.
-- No dish is in two groups, and every claimed dish is in the array.
-- Apart from proposals, one change alters one group at most.
-- A group has a proposal exactly when some of its channels are on a failed node.
-- A proposal uses no failed node, and a channel that it keeps moves only if its node has failed.
-- No proposal leaves out a chosen channel while it keeps one of a lower rank, going by the ranks as
-  they are now. None goes past the last channel that its plan has.
-- Up to that channel, a proposal drops none that a working node has spare room for. A scan's proposal
-  also drops none for the sake of the proposal of a group that isn't scanning. A different packing of
-  the groups might still keep more.
-- Under every plan and proposal that a group can have, the channels that have a node are as many as
-  its count says.
-- A scan starts only in a configured group whose whole plan is on working nodes. It may start with
-  channels that are still dropped.
-- A scan keeps its settings, apart from ranks. Its channels change nodes only when its proposal
-  replaces its plan, or dropped ones are restored.
-
-Of every command (`console.run`):
-- Apart from its proposal, a group changes only by its owner's command that names it.
-- A scan's plan and settings stay as they are until its owner stops it, accepts a proposal,
-  restores channels or changes ranks.
-- Another group's command changes a scan's proposal only to keep more channels. This leaves out
-  `node`, `fail` and `recover`.
-- A dropped channel returns only when its owner restores it, configures the group again or accepts a
-  proposal. An accept brings back only channels that come ahead of one in the plan.
-- A restore only adds channels, best rank first. Every channel in any group's plan stays on its node,
-  and every scan goes on.
-- After `rank`, every group has the same stage and the same chosen channels, and each channel has the
-  same node or is still dropped. If it succeeds, the named channels have their new ranks, and the
-  others keep theirs.
-
-Of every session (src/talk.stet), taking the libraries' word for checking tokens and saving:
-- No command runs until a token has been accepted, and each runs in the name of that token's operator.
-
-Of the functions that do one job. That a command reaches them with the right values is only tested:
+These are proved of the function that does each job. That a command passes it the right values is
+only tested.
+- Under any plan or proposal, each chosen channel goes to exactly one node or is listed as dropped,
+  and the count of those that are kept is right.
 - Configuring gives every chosen channel a node. The owner of a group that isn't scanning is refused
   only if a setting is missing or the channels don't fit.
-- Under any plan, each chosen channel goes to exactly one node or is listed as dropped.
-- A report about a node that exists is recorded, and a ready group on working nodes can start a scan.
-- A node's new limits are refused only if the plans hold more than that, and are otherwise recorded.
-- The owner can accept a proposal just when they give its count, once their session has passed the
-  check on what it has seen. That check runs before every command, but its answer is only tested.
-- A restore with no count brings back just the restorable channels, which are as many of the dropped
-  ones as there's room for. One with a count brings back that many, and the owner is refused only if
-  fewer are restorable.
-- The channels that are listed as restored are just those that were dropped and now have a node.
-- A ready group's restore changes no other group.
-- Configuring and restoring spread the channels in proportion to the room that they're put in, to
-  within one channel on each node.
+- Configuring and restoring spread the channels in proportion to the room that they're put in.
+- A node's new limits are refused only if the plans hold more, and an accept needs the right count.
+- A restore with no count brings back as many dropped channels as fit, and lists just those.
 - Sharing out the room always comes to an end.
 
-Where the proofs stop:
-- They take each node's limits and health as recorded. It's only tested that a new node gets the
-  limits that were typed, or that a command about one node leaves the others' records alone.
-- Proposals aren't checked again when saved data is loaded, so the rules about them, and about dropped
-  channels returning, assume that they were sound when they were saved.
-- A proposal that an earlier version saved may drop more than it has to, pass over better channels or
-  hold room that a scan needs, until the first command that succeeds. That command may give a scan's
-  proposal better channels and no more of them. What's said of accepting by count, of what's
-  restorable and of a ready group's restore holds from then on. It's proved that such a proposal is
-  brought up to date before it can be accepted.
-- They say nothing about a command that panics. Indexes and arithmetic that aren't proved safe are
-  checked as the server runs, and a command that fails such a check saves nothing.
+The proofs have limits. They trust the libraries that check tokens and save data, and take each
+node's limits and health as recorded. They say nothing about a command that panics, which saves
+nothing. They assume that proposals loaded from disk were sound when they were saved. One that an
+earlier version saved may fall short of these rules until the first command that succeeds, which may
+give a scan better channels and no more of them.
 
 ## What's only tested
-- The order in which groups get the spare room or a node's new room, and give way to a lower limit.
-  That a scan takes from the newest group first and no more than it needs, and leaves no room spare
-  that would save that group a channel. That the proposal of a group that isn't scanning takes from
-  nobody, and that a failure takes no room from another scan's proposal.
-- That a restore is spread over the spare room if that's enough, and otherwise uses all of it that
-  no other proposal gets. Which refusal it gives.
-- That the highest numbers are dropped first among channels of the same rank, and restored last.
-- That a valid `rank` succeeds and joins neighboring bands, and which refusal a bad one gets. That it
-  leaves the nodes' loads and the other groups' proposals as they were, unless its proposal now has
-  more or fewer channels to keep.
-- That an accept is refused just when its session has been told of other channels with the same count.
-- That the other valid commands are accepted, and do what they say.
-- Which tokens are accepted, reading commands, the text of replies, and notices.
-- That a refused command changes nothing, that confirmed changes survive crashes, power failures and
-  disk faults, and that operators who act at the same time can't both get the same dish or room.
+`stet test --scripts` checks these with examples, random commands and simulated faults.
+- Groups get room, and give it up, in the order that this page gives. Only a scan takes room, and it
+  takes no more than it needs and none from another scan.
+- A restore goes into the spare room if that's enough.
+- Within a rank, the highest numbers are dropped first and restored last.
+- An accept is refused when its session has been told of other channels with the same count.
+- The other valid commands succeed and do what they say. A refused one gets the right refusal, and
+  changes nothing.
+- The right tokens are accepted, lines are read correctly, and replies and notices say what happened.
+- Confirmed changes survive crashes, power failures and disk faults.
+- Operators who act at the same time can't both get the same dish or room.
