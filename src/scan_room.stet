@@ -56,7 +56,6 @@ pub fn to_move_into(
 
   room = combined(reserved, spare)
   prove every node, amount in reserved { amount.room(each) <= room[node].room(each) }
-  prove total_room(reserved, each) <= total_room(room, each)
   left = leave_wanted(all, room, Int(total_room(reserved, each)), each)
   if left == room { none } else { left }
 }

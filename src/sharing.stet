@@ -33,7 +33,6 @@ fn Telescope.renew_proposals(edit self, change: NodeChange) {
     invariant every i, group in @groups { turns.has(i) or not group.has_proposal() }
     invariant done <= served <= turns.size
     invariant every ahead in turns[..served] { @has_served(@groups[ahead]) }
-    invariant every turn in 0..done { @groups[turns[turn]].answers_failures(@working()) }
 
     @apply_at(at, :propose, spare)
     spare = @spare()

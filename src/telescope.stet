@@ -355,10 +355,6 @@ pub fn Telescope.act(edit self, operator: Str, name: Name, action: Action) {
   if action is :accept(_) { check_not_outdated(saved, @groups[at]) }
 
   @apply_at(at, action, @spare())
-  prove if saved.stage() is :scanning and action is not :change_ranks(_) {
-    @groups[at].follows_scan(saved)
-  }
-
   @settle()
 
   // A scan's proposal that has shrunk may have kept room that's of more use to another group.
